@@ -1,0 +1,21 @@
+// The rules that every change has to follow. Each compares the State before a change with the State
+// after it. They don't call access.stet, so that one slip can't weaken both.
+part of state
+
+fn names_are_own(before: State, after: State, tx: saved_state.Tx) -> Bool {
+  tx.role >= Role.curator.rank()
+    or after.names.all_changes(before.names, (user_id, _, _) => user_id == tx.user_id)
+}
+
+// Whether this change is made by a curator who isn't on the round's panel.
+fn is_by_curator(before: State, tx: saved_state.Tx, round_id: Str) -> Bool {
+  tx.role >= Role.curator.rank() and not before.is_on_panel(round_id, tx.user_id)
+}
+
+fn State.is_on_panel(self, round_id: Str, user_id: Str) -> Bool {
+  @rounds.get(round_id) is some(round) and round.panel.has(user_id)
+}
+
+fn only_curators_run(before: State, after: State, tx: saved_state.Tx) -> Bool {
+  after.rounds.all_changes(before.rounds, (id, _, _) => is_by_curator(before, tx, id))
+}
