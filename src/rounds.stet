@@ -1,7 +1,8 @@
 // Starting a round, and the list of those that someone takes part in.
 import server/backend { Tx, User }
+import ../share/cutoff { Grains }
 import ./access
-import ./state { Grains, Paragraphs, Round, State, Title }
+import ./state { Paragraphs, Round, State, Title }
 
 pub data Details { title: Title, sample: Paragraphs = "", grains: Grains }
 

@@ -5,6 +5,8 @@ part rules
 import server/members
 import server/saved_state
 import server/store
+import ../share/cutoff { Grains }
+import ../share/cutoff_proofs
 import ./roles { Role }
 
 // A form shows the message that follows each `where`.
@@ -15,7 +17,6 @@ pub type Title = Text
   where not it.is_blank() and it.char_count() <= 160, "Enter a title of up to 160 characters."
 
 pub type Paragraphs = Text where it.char_count() <= 5_000, "Keep this to 5,000 characters."
-pub type Grains = Int where it >= 1, "There has to be at least one grain to lend."
 
 // One call for proposals. `panel` has the ids of its reviewers.
 pub data Round { title: Title, sample: Paragraphs, grains: Grains, panel: List<Text> = [] }
