@@ -62,6 +62,8 @@ pub proof fn clear_winners_fit(contest: Contest) {
 pub proof fn enough_are_left(contest: Contest) {
   claim contest.entries_with(:accepted).size + contest.entries_with(:lottery).size
     >= min(contest.grains, contest.entries.size)
+  claim contest.entries_with(:accepted).size + contest.entries_with(:lottery).size
+    <= contest.entries.size
 
   // Enough are sure to beat the strongest that's declined, and none of those is declined.
   if contest.entries_with(:declined).max_by(entry => entry.high) is some(strongest) {

@@ -6,7 +6,7 @@ import server/members
 import server/saved_state
 import server/store
 import ../share/cutoff { Grains }
-import ../share/cutoff_proofs
+import ./lottery
 import ./roles { Role }
 
 // A form shows the message that follows each `where`.
