@@ -18,9 +18,26 @@ pub fn duty(user: User, round: Round) -> Duty? {
   if user.role >= Role.curator.rank() { :curator } else { none }
 }
 
-// The rounds that the user may see, with their ids, newest first.
-pub fn rounds(db: State, user: User) -> List<(Text, Round)> {
-  db.rounds.all().reversed().to_list().filter(((_, round)) => duty(user, round) is not none)
+// The rounds that the user may see, newest first.
+pub fn round_ids(db: State, user: User) -> List<Text> {
+  rows = db.rounds.all().reversed().to_list()
+  rows.filter(((_, saved)) => duty(user, saved) is not none).map(((id, _)) => id)
+}
+
+// Returns the round if the user may see it. A stranger can't tell it from one that doesn't exist.
+pub fn round(db: State, user: User, id: Str) -> Round {
+  if db.rounds.get(id) is some(saved) and duty(user, saved) is not none { return saved }
+  fail calls.not_found("There's no such round, or you aren't on its panel.")
+}
+
+// Returns the round if the user is one of its curators.
+pub fn round_to_run(db: State, user: User, id: Str) -> Round {
+  saved = round(db, user, id)
+  if duty(user, saved) != :curator {
+    fail calls.forbidden("You're a reviewer in this round, and only a curator can do that.")
+  }
+
+  saved
 }
 
 pub fn check_may_start(user: User) {

@@ -1,7 +1,8 @@
-// Starting a round, and the list of those that someone takes part in.
+// Starting, editing and deleting a round, and the overview of those that someone takes part in.
+import calls { Edit, Seen }
 import server/backend { Tx, User }
 import ../share/cutoff { Grains }
-import ./access
+import ./access { Duty }
 import ./state { Paragraphs, Round, State, Title }
 
 pub data Details { title: Title, sample: Paragraphs = "", grains: Grains }
@@ -10,11 +11,18 @@ fn Details.new(round: Round) -> Details {
   Details { title: round.title, sample: round.sample, grains: round.grains }
 }
 
-pub data Overview { key id: Text, details: Details }
+pub data Overview { key id: Text, details: Details, duty: Duty }
+
+fn overview(db: State, user: User, id: Str) -> Overview {
+  round = access.round(db, user, id)
+  Overview { id, details: Details(round), duty: access.duty(user, round) else never }
+}
 
 export query list(user: User, db: State) -> List<Overview> {
-  access.rounds(db, user).map(((id, round)) => Overview { id, details: Details(round) })
+  access.round_ids(db, user).map(id => overview(db, user, id))
 }
+
+export query one(user: User, db: State, id: Text) -> Overview { overview(db, user, id) }
 
 // Returns the new round's id.
 export mutation start(user: User, edit db: State, edit tx: Tx, details: Details) -> Text {
@@ -23,4 +31,18 @@ export mutation start(user: User, edit db: State, edit tx: Tx, details: Details)
   id = tx.new_id()
   db.rounds.insert(id, Round { title, sample, grains })
   id
+}
+
+export mutation update(user: User, edit db: State, id: Text, change: Edit<Details>) -> Details {
+  round = access.round_to_run(db, user, id)
+  details = change.over(Details(round))
+  Details { title, sample, grains } = details
+  db.rounds.put(id, Round { ..round, title, sample, grains })
+  details
+}
+
+// This is for a round that was started by mistake.
+export mutation delete(user: User, edit db: State, id: Text, seen: Seen<Details>) {
+  seen.check_unchanged(Details(access.round_to_run(db, user, id)))
+  db.rounds.remove(id)
 }

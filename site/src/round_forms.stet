@@ -1,7 +1,8 @@
 // The dialogs that start a round and edit one.
 import editing { Draft }
+import router
 import widgets/dialog
-import ../../src/rounds { Details }
+import ../../src/rounds { Details, Overview }
 import ./layout { Field, LongField }
 
 pub view NewRoundDialog(on.close) {
@@ -12,8 +13,8 @@ pub view NewRoundDialog(on.close) {
       edits={edit @draft}
       key={1}
       on.submit={
-        _ = await Server.rounds.start(form)
-        on.close()
+        id = await Server.rounds.start(form)
+        router.push("/rounds/{id}")
       }
     >
       <h2>"New round"</h2>
@@ -21,6 +22,28 @@ pub view NewRoundDialog(on.close) {
       <footer>
         <button type="button" on.click={on.close()}>"Cancel"</button>
         <button class="primary">"Start the round"</button>
+      </footer>
+    </form>
+  </dialog.Dialog>
+}
+
+pub view EditRoundDialog(round: Overview, on.close) {
+  var draft = Draft.of(round.details)
+
+  <dialog.Dialog aria-label="Edit round" class="form-dialog" on.close={on.close()}>
+    <form
+      edits={edit @draft}
+      key={round.id}
+      on.submit={
+        await Server.rounds.update(round.id, form)
+        on.close()
+      }
+    >
+      <h2>"Edit round"</h2>
+      <RoundFields round={edit @draft}/>
+      <footer>
+        <button type="button" on.click={on.close()}>"Cancel"</button>
+        <button class="primary">"Save"</button>
       </footer>
     </form>
   </dialog.Dialog>

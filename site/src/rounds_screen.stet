@@ -40,7 +40,7 @@ view RoundsScreen() at "/" in Shell {
 
 view RoundCard(round: Overview) {
   <li class="card stack">
-    <h2>{round.details.title}</h2>
+    <h2><a href="/rounds/{round.id}">{round.details.title}</a></h2>
     <p class="muted">{round.details.grains.with_noun("grain", "grains")}</p>
   </li>
 }

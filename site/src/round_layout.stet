@@ -1,0 +1,47 @@
+// The heading and the links that go around each of a round's screens.
+import calls
+import icons { Icon }
+import router
+import widgets/dialog
+import widgets/menus
+import ../../src/rounds { Overview }
+import ./layout { Shell }
+import ./round_forms { EditRoundDialog }
+
+pub view RoundLayout(id: Text, children: view()) at "/rounds/{id}" in Shell {
+  live round = await Server.rounds.one(id)
+
+  <title>"{@round.details.title} · Too Close to Call"</title>
+  <header>
+    <hgroup>
+      <h1>{@round.details.title}</h1>
+      <p>"{@round.details.grains.with_noun("grain", "grains")} to lend"</p>
+    </hgroup>
+    if @round.duty is :curator { <RoundMenu round={@round}/> }
+  </header>
+  children()
+}
+
+view RoundMenu(round: Overview) {
+  live decision = calls.deciding_on(round.details)
+  var is_editing = false
+
+  action delete() {
+    skip if running
+
+    question = "Delete “{round.details.title}”?"
+    if await dialog.confirm(question, accept: "Delete", is_destructive: true) {
+      await Server.rounds.delete(round.id, @decision.seen)
+      router.replace("/")
+    }
+  }
+
+  <menus.Menu aria-label="Round settings">
+    view label() { <Icon name={icons.settings_2}/> "Settings" }
+    <menus.MenuItem on.click={@is_editing = true}>"Edit round"</menus.MenuItem>
+    <menus.MenuItem on.click={delete()}>"Delete round"</menus.MenuItem>
+  </menus.Menu>
+  if @is_editing {
+    <EditRoundDialog round={round} on.close={@is_editing = false}/>
+  }
+}
