@@ -3,7 +3,9 @@
 import calls
 import server/backend { User }
 import ./roles { Role }
-import ./state { Round, State }
+import ./state { Proposal, Round, State }
+
+// ## Rounds
 
 // What someone does in one round.
 pub type Duty = curator | reviewer
@@ -42,4 +44,23 @@ pub fn round_to_run(db: State, user: User, id: Str) -> Round {
 
 pub fn check_may_start(user: User) {
   if user.role < Role.curator.rank() { fail calls.forbidden("Only a curator can start a round.") }
+}
+
+// ## Proposals
+
+// A round's proposals, with their numbers.
+pub fn proposals(db: State, user: User, round_id: Str) -> List<(Int, Proposal)> {
+  _ = round(db, user, round_id)
+  db.proposals.all().under(round_id).map(row => (row.key().1, row.value()))
+}
+
+pub fn proposal(db: State, user: User, round_id: Str, number: Int) -> Proposal {
+  _ = round(db, user, round_id)
+  db.proposals.get((round_id, number))
+    else fail calls.not_found("There's no such proposal. It may have been withdrawn.")
+}
+
+pub fn proposal_to_change(db: State, user: User, round_id: Str, number: Int) -> Proposal {
+  _ = round_to_run(db, user, round_id)
+  proposal(db, user, round_id, number)
 }

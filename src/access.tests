@@ -31,6 +31,11 @@ test "only curators can tell what a member's email address is" with scenarios {
 }
 
 // List what a lower role may use after `except`, so that a route that's added later is refused too.
+const only_for_curators = """
+  /_calls/people/* /_calls/rounds/* /_calls/proposals/*
+  except /_calls/rounds/list /_calls/rounds/one /_calls/proposals/list /_calls/proposals/one
+  """
+
 const only_for_admins = """
   /_calls/people/* except /_calls/people/list /_calls/people/invite /_calls/people/withdraw
   /_calls/people/set_disabled
@@ -46,7 +51,7 @@ fn set_up_users(name: Str) -> Customer {
   Customer {
     people: [user],
     staff: [copy admin, copy clerk],  // They may see every user's data.
-    staff_only: ["/_calls/people/* /_calls/rounds/* except /_calls/rounds/list /_calls/rounds/one"],
+    staff_only: [only_for_curators],
     refused: [(signed_out, "/_calls/account/my_name"), (clerk, only_for_admins)],
     leavers: [(leaver, admin.new_call(Server.people.set_disabled(leaver_id, true)))],
   }

@@ -11,11 +11,16 @@ fn Details.new(round: Round) -> Details {
   Details { title: round.title, sample: round.sample, grains: round.grains }
 }
 
-pub data Overview { key id: Text, details: Details, duty: Duty }
+pub data Overview { key id: Text, details: Details, duty: Duty, proposals: Int }
 
 fn overview(db: State, user: User, id: Str) -> Overview {
   round = access.round(db, user, id)
-  Overview { id, details: Details(round), duty: access.duty(user, round) else never }
+  Overview {
+    id,
+    details: Details(round),
+    duty: access.duty(user, round) else never,
+    proposals: db.proposals.count_under(id),
+  }
 }
 
 export query list(user: User, db: State) -> List<Overview> {
@@ -44,5 +49,9 @@ export mutation update(user: User, edit db: State, id: Text, change: Edit<Detail
 // This is for a round that was started by mistake.
 export mutation delete(user: User, edit db: State, id: Text, seen: Seen<Details>) {
   seen.check_unchanged(Details(access.round_to_run(db, user, id)))
+  if db.proposals.count_under(id) > 0 {
+    fail calls.invalid("This round has proposals. Withdraw them before you delete it.")
+  }
+
   db.rounds.remove(id)
 }

@@ -1,7 +1,12 @@
 import test_tabs { css, open_tab }
-import server/scenarios { anonymous, kill, start }
+import server/scenarios { TestClient, anonymous, kill, start }
 import ./account { join_by_form, joined, signed_in }
 import ./main { play }
+
+// Starts a round, and returns its id.
+pub fn started(curator: TestClient, grains: Grains) -> Text {
+  curator.send(Server.rounds.start(Details { title: "Ryugu", grains }))
+}
 
 test "a curator starts a round, but not one with no grains" with scenarios, test_tabs {
   play(() => {
@@ -46,7 +51,7 @@ test "a round is started once, even if it's sent again after a restart" with sce
 test "a curator edits a round, and deletes it" with scenarios, test_tabs {
   play(() => {
     admin = signed_in("admin")
-    id = admin.send(Server.rounds.start(Details { title: "Ryugu", grains: 1 }))
+    id = started(admin, 1)
     tab = admin.open_tab("/")
     tab.click("Ryugu")
     tab.click("Round settings")

@@ -18,4 +18,8 @@ fn State.is_on_panel(self, round_id: Str, user_id: Str) -> Bool {
 
 fn only_curators_run(before: State, after: State, tx: saved_state.Tx) -> Bool {
   after.rounds.all_changes(before.rounds, (id, _, _) => is_by_curator(before, tx, id))
+    and after.proposals.all_changes(
+      before.proposals,
+      (key, _, _) => is_by_curator(before, tx, key.0),
+    )
 }

@@ -16,15 +16,28 @@ pub type UserName = Text
 pub type Title = Text
   where not it.is_blank() and it.char_count() <= 160, "Enter a title of up to 160 characters."
 
+pub type Laboratory = Text
+  where not it.is_blank() and it.char_count() <= 160, "Name the laboratory in up to 160 characters."
+
 pub type Paragraphs = Text where it.char_count() <= 5_000, "Keep this to 5,000 characters."
 
-// One call for proposals. `panel` has the ids of its reviewers.
-pub data Round { title: Title, sample: Paragraphs, grains: Grains, panel: List<Text> = [] }
+// One call for proposals.
+pub data Round {
+  title: Title,
+  sample: Paragraphs,
+  grains: Grains,
+  panel: List<Text> = [],  // its reviewers' ids
+  last_number: Int = 0,    // the newest proposal's, even if that has been withdrawn
+}
+
+// `revision` goes up with each edit.
+pub data Proposal { title: Title, laboratory: Laboratory, summary: Paragraphs, revision: Int = 1 }
 
 pub type State {
   // By user id. Show these to others, and not email addresses.
   pub names: store.Table<Text, UserName> = store.Table(),
-  pub rounds: store.Table<Text, Round> = store.Table(),  // by id
+  pub rounds: store.Table<Text, Round> = store.Table(),               // by id
+  pub proposals: store.Table<(Text, Int), Proposal> = store.Table(),  // by round and number
 }
 
 pub State is store.Tables
@@ -52,7 +65,7 @@ pub State is saved_state.Stored {
   // rule.
   fn rules(before: State, after: State, edit tx: saved_state.Tx) {
     // A new table won't compile until it's listed here. Give it a rule in rules.stet.
-    State { names: _, rounds: _ } = after
+    State { names: _, rounds: _, proposals: _ } = after
 
     tx.guard_rule("only a curator can set someone else's name", names_are_own(before, after, tx))
 

@@ -5,10 +5,15 @@ fn sample_round() -> Round {
   Round { title: "Ryugu", sample: "", grains: 1, panel: ["ann", "bo"] }
 }
 
-// Ann and Bo are on the panel of the round "r".
+fn sample_proposal() -> Proposal {
+  Proposal { title: "Salts", laboratory: "Kyushu", summary: "" }
+}
+
+// The round "r" has three proposals, and Ann and Bo are on its panel.
 fn open_state() -> State {
   var sample = State {}
   sample.rounds.insert("r", sample_round())
+  for number in 1..=3 { sample.proposals.insert(("r", number), sample_proposal()) }
   sample
 }
 
@@ -31,4 +36,6 @@ test "only a curator who isn't on its panel can change a round" {
   more_grains = Round { ..sample_round(), grains: 2 }
   expect is_allowed(open_state(), user, db => db.rounds.put("r", more_grains)) == (user == "cora")
   expect is_allowed(open_state(), user, db => db.rounds.remove("r")) == (user == "cora")
+  expect is_allowed(open_state(), user, db => db.proposals.put(("r", 4), sample_proposal()))
+    == (user == "cora")
 }

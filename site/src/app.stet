@@ -5,6 +5,7 @@ import site
 import ./layout { Doorway }
 import ./account_screen
 import ./people_screen
+import ./proposal_screen
 import ./proposals_screen
 import ./reset_screens
 import ./rounds_screen

@@ -39,7 +39,9 @@ view RoundMenu(round: Overview) {
   <menus.Menu aria-label="Round settings">
     view label() { <Icon name={icons.settings_2}/> "Settings" }
     <menus.MenuItem on.click={@is_editing = true}>"Edit round"</menus.MenuItem>
-    <menus.MenuItem on.click={delete()}>"Delete round"</menus.MenuItem>
+    if round.proposals == 0 {
+      <menus.MenuItem on.click={delete()}>"Delete round"</menus.MenuItem>
+    }
   </menus.Menu>
   if @is_editing {
     <EditRoundDialog round={round} on.close={@is_editing = false}/>

@@ -1,0 +1,54 @@
+// One proposal, in full.
+import calls
+import router
+import widgets/dialog
+import ../../src/proposals { Opened }
+import ../../src/rounds
+import ./proposal_forms { EditProposalDialog }
+import ./round_layout { RoundLayout }
+
+view ProposalScreen(id: Text, number: Int) at "/rounds/{id}/proposals/{number}" in RoundLayout {
+  live round = await Server.rounds.one(id)
+  live proposal = await Server.proposals.one(id, number)
+  live content = @proposal.content
+
+  <title>"{@content.title} · Too Close to Call"</title>
+  <div class="columns">
+    <article class="wide stack">
+      <hgroup>
+        <h2>"{number}. {@content.title}"</h2>
+        <p>{@content.laboratory}</p>
+      </hgroup>
+      if @content.summary.is_blank() {
+        <p class="muted">"This proposal has no summary."</p>
+      } else {
+        <p class="prose">{@content.summary}</p>
+      }
+      if @round.duty is :curator { <CuratorButtons round_id={id} proposal={@proposal}/> }
+    </article>
+  </div>
+}
+
+view CuratorButtons(round_id: Text, proposal: Opened) {
+  live decision = calls.deciding_on(proposal.revision)
+  var is_editing = false
+
+  action withdraw() {
+    skip if running
+
+    question = "Withdraw “{proposal.content.title}”?"
+    detail = "It leaves the round for good, and any scores for it are deleted."
+    if await dialog.confirm(question, detail, accept: "Withdraw", is_destructive: true) {
+      await Server.proposals.withdraw(round_id, proposal.number, @decision.seen)
+      router.replace("/rounds/{round_id}")
+    }
+  }
+
+  <div class="row">
+    <button on.click={@is_editing = true}>"Edit proposal"</button>
+    <button class="ghost" on.click={withdraw()}>"Withdraw proposal"</button>
+  </div>
+  if @is_editing {
+    <EditProposalDialog round_id={round_id} proposal={proposal} on.close={@is_editing = false}/>
+  }
+}

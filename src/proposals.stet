@@ -1,0 +1,72 @@
+// The laboratories' proposals, which a curator enters.
+import calls { Edit, Seen }
+import fields
+import server/backend { User }
+import ./access
+import ./state { Laboratory, Paragraphs, Proposal, Round, State, Title }
+
+pub data Content { title: Title, laboratory: Laboratory, summary: Paragraphs = "" }
+
+fn Content.new(proposal: Proposal) -> Content {
+  Content { title: proposal.title, laboratory: proposal.laboratory, summary: proposal.summary }
+}
+
+pub data Listed { key number: Int, title: Text, laboratory: Text }
+
+pub Listed is fields.Fields
+
+export query list(user: User, db: State, round_id: Text) -> List<Listed> {
+  access.proposals(db, user, round_id).map(((number, proposal)) => Listed {
+    number,
+    title: proposal.title,
+    laboratory: proposal.laboratory,
+  })
+}
+
+pub data Opened { number: Int, revision: Int, content: Content }
+
+export query one(user: User, db: State, round_id: Text, number: Int) -> Opened {
+  proposal = access.proposal(db, user, round_id, number)
+  Opened { number, revision: proposal.revision, content: Content(proposal) }
+}
+
+// Returns the new proposal's number.
+export mutation add(user: User, edit db: State, round_id: Text, content: Content) -> Int {
+  round = access.round_to_run(db, user, round_id)
+  Content { title, laboratory, summary } = content
+  number = round.last_number + 1
+  db.rounds.put(round_id, Round { ..round, last_number: number })
+  db.proposals.insert((round_id, number), Proposal { title, laboratory, summary })
+  number
+}
+
+export mutation update(
+  user: User,
+  edit db: State,
+  round_id: Text,
+  number: Int,
+  change: Edit<Content>,
+) -> Content {
+  saved = access.proposal_to_change(db, user, round_id, number)
+  content = change.over(Content(saved))
+
+  // Reviewers are told of each new revision, so saving the form as it was mustn't make one.
+  if content != Content(saved) {
+    Content { title, laboratory, summary } = content
+    revised = Proposal { title, laboratory, summary, revision: saved.revision + 1 }
+    db.proposals.put((round_id, number), revised)
+  }
+
+  content
+}
+
+export mutation withdraw(
+  user: User,
+  edit db: State,
+  round_id: Text,
+  number: Int,
+  revision: Seen<Int>,
+) {
+  revision.check_unchanged(access.proposal_to_change(db, user, round_id, number).revision)
+  db.proposals.remove((round_id, number))
+}
