@@ -46,6 +46,13 @@ pub fn check_may_start(user: User) {
   if user.role < Role.curator.rank() { fail calls.forbidden("Only a curator can start a round.") }
 }
 
+// They would stop being its curator, and might leave it with none.
+pub fn check_may_seat(user: User, reviewer_id: Str) {
+  if reviewer_id == user.id {
+    fail calls.invalid("You can't review a round that you're running.")
+  }
+}
+
 // ## Proposals
 
 // A round's proposals, with their numbers.

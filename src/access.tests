@@ -1,9 +1,12 @@
 import server/access_test { Customer }
-import server/scenarios { anonymous }
+import server/scenarios { TestClient, anonymous }
 import server/two_worlds
 import ./account { joined, signed_in }
 import ./main { play }
-import ./people { invited }
+import ./people { id_of, invited }
+import ./proposals { Content }
+import ./rounds { Details }
+import ./panel
 
 // This fails if a user can see or change what's another's, or use what's only for staff. It finds
 // each export by itself, so it covers those that are added later.
@@ -32,8 +35,9 @@ test "only curators can tell what a member's email address is" with scenarios {
 
 // List what a lower role may use after `except`, so that a route that's added later is refused too.
 const only_for_curators = """
-  /_calls/people/* /_calls/rounds/* /_calls/proposals/*
+  /_calls/people/* /_calls/rounds/* /_calls/proposals/* /_calls/panel/*
   except /_calls/rounds/list /_calls/rounds/one /_calls/proposals/list /_calls/proposals/one
+  /_calls/panel/list
   """
 
 const only_for_admins = """
@@ -48,6 +52,7 @@ fn set_up_users(name: Str) -> Customer {
   expect signed_out.post("/_calls/sign_out", "").status() == 204
   ((clerk, _), (leaver, leaver_id)) =
     (invited("clerk-{name}", :curator), invited("left-{name}", :curator))
+  _ = set_up_round(admin, name, [id_of(admin, name), leaver_id])
   Customer {
     people: [user],
     staff: [copy admin, copy clerk],  // They may see every user's data.
@@ -55,4 +60,16 @@ fn set_up_users(name: Str) -> Customer {
     refused: [(signed_out, "/_calls/account/my_name"), (clerk, only_for_admins)],
     leavers: [(leaver, admin.new_call(Server.people.set_disabled(leaver_id, true)))],
   }
+}
+
+// Its texts have `name` in them, which is how the test knows a leak.
+fn set_up_round(curator: TestClient, name: Str, reviewers: List<Text>) -> Text {
+  id = curator.send(Server.rounds.start(Details { title: "{name}'s round", grains: 1 }))
+  curator.send(Server.panel.seat(id, reviewers))
+  for _ in 0..2 {
+    content = Content { title: "{name}'s proposal", laboratory: "{name}'s laboratory" }
+    _ = curator.send(Server.proposals.add(id, content))
+  }
+
+  id
 }

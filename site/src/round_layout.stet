@@ -19,7 +19,21 @@ pub view RoundLayout(id: Text, children: view()) at "/rounds/{id}" in Shell {
     </hgroup>
     if @round.duty is :curator { <RoundMenu round={@round}/> }
   </header>
+  <RoundLinks id={id}/>
   children()
+}
+
+view RoundLinks(id: Text) {
+  live area = router.segments().get(2) else "proposals"
+
+  <nav class="round-links" aria-label="This round">
+    <a href="/rounds/{id}" aria-current={if @area == "proposals" { "page" }}>
+      "Proposals"
+    </a>
+    <a href="/rounds/{id}/panel" aria-current={if @area == "panel" { "page" }}>
+      "Panel"
+    </a>
+  </nav>
 }
 
 view RoundMenu(round: Overview) {

@@ -1,0 +1,87 @@
+// Who is on a round's panel.
+import avatar { Avatar }
+import text_search
+import widgets/combobox
+import widgets/dialog
+import ../../src/panel { Reviewer }
+import ../../src/people
+import ../../src/rounds { Overview }
+import ./round_layout { RoundLayout }
+
+view PanelScreen(id: Text) at "/rounds/{id}/panel" in RoundLayout {
+  live round = await Server.rounds.one(id)
+  live reviewers = await Server.panel.list(id)
+
+  <div class="columns">
+    <section class="wide">
+      <h2>"Reviewers"</h2>
+      if @reviewers.is_empty() { <p class="empty">"Nobody has been seated yet."</p> }
+      <ul class="list" aria-label="Reviewers">
+        for reviewer in @reviewers { <ReviewerRow round={@round} reviewer={reviewer}/> }
+      </ul>
+    </section>
+    if @round.duty is :curator { <SeatingForm round_id={id} seated={@reviewers}/> }
+  </div>
+}
+
+view ReviewerRow(round: Overview, reviewer: Reviewer) {
+  action unseat() {
+    skip if running
+
+    question = "Take {reviewer.name} off the panel?"
+    detail = "Any scores that they've given in this round are deleted."
+    if await dialog.confirm(question, detail, accept: "Take off", is_destructive: true) {
+      await Server.panel.unseat(round.id, reviewer.id)
+    }
+  }
+
+  <li>
+    <Avatar name={reviewer.name}/>
+    <div><span class="name">{reviewer.name}</span></div>
+    if round.duty is :curator {
+      <button class="ghost small" aria-label="Remove {reviewer.name}" on.click={unseat()}>
+        "Remove"
+      </button>
+    }
+  </li>
+}
+
+view SeatingForm(round_id: Text, seated: List<Reviewer>) {
+  var chosen: List<combobox.Option> = []
+  var search = ""
+  live everyone = Server.people.list()
+
+  // Anyone can choose any name, so the address is shown too.
+  live options = @everyone.map(people => {
+    people
+      .filter(person => not (person.is_you or person.is_disabled))
+      .filter(person => not seated.any(reviewer => reviewer.id == person.id))
+      .map(person => combobox.Option { value: person.id, label: "{person.name} ({person.email})" })
+      .filter(option => text_search.contains(option.label, @search))
+  })
+
+  <section>
+    <h2>"Seat reviewers"</h2>
+    <form
+      on.submit={
+        await Server.panel.seat(round_id, @chosen.map(option => option.value))
+        @chosen = []
+      }
+    >
+      <combobox.MultiSelect
+        aria-label="People to seat"
+        placeholder="Name or email"
+        chosen={@chosen}
+        options={@options}
+        on.search={@search = value}
+        on.change={@chosen = value}
+      />
+      <footer><button class="primary">"Seat on the panel"</button></footer>
+    </form>
+    <p class="muted">
+      "If someone has no account, "
+      <a href="/people">"invite them"</a>
+      " first. You can seat them before they accept."
+    </p>
+  </section>
+}

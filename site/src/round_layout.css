@@ -1,0 +1,13 @@
+.round-links { display: flex; gap: 1.5rem; border-bottom: 1px solid var(--border) }
+
+.round-links a {
+  margin-bottom: -1px;
+  padding: .5rem 0;
+  border-bottom: 2px solid transparent;
+  color: var(--muted-foreground);
+  font-weight: 500;
+  text-decoration: none;
+}
+
+.round-links a:hover { color: var(--foreground) }
+.round-links a[aria-current] { border-color: var(--primary); color: var(--foreground) }

@@ -1,0 +1,30 @@
+// Sets up the round that most scenes start from.
+import server/scenarios { TestClient }
+import ../share/cutoff { Grains }
+import ./account { signed_in }
+import ./panel
+import ./people { invited }
+import ./proposals { content }
+import ./rounds { started }
+import ./state { Title }
+
+// A round's id, its curator, and the two reviewers on its panel.
+pub data Cast {
+  id: Text,
+  curator: TestClient,
+  ann: TestClient,
+  ann_id: Text,
+  bo: TestClient,
+  bo_id: Text,
+}
+
+const titles: List<Title> = ["Salts", "Clays", "Gases", "Water", "Metal", "Sugar"]
+
+// The proposals are numbered from 1, and have the first of those titles.
+pub fn open_round(grains: Grains, proposals: Int) -> Cast {
+  (curator, (ann, ann_id), (bo, bo_id)) = (signed_in("admin"), invited("ann"), invited("bo"))
+  id = started(curator, grains)
+  for title in titles[..proposals] { _ = curator.send(Server.proposals.add(id, content(title))) }
+  curator.send(Server.panel.seat(id, [ann_id, bo_id]))
+  Cast { id, curator, ann, ann_id, bo, bo_id }
+}

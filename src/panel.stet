@@ -1,0 +1,34 @@
+// The reviewers whom a curator has seated on a round's panel.
+import calls
+import server/backend { Tx, User }
+import ./access
+import ./account
+import ./state { State }
+
+pub data Reviewer { key id: Text, name: Text }
+
+export query list(user: User, db: State, round_id: Text) -> List<Reviewer> {
+  access.round(db, user, round_id).panel.map(id => Reviewer { id, name: account.name_of(db, id) })
+}
+
+export mutation seat(user: User, edit db: State, edit tx: Tx, round_id: Text, people: List<Text>) {
+  var round = access.round_to_run(db, user, round_id)
+  if people.is_empty() { fail calls.invalid("Choose someone to seat.") }
+  for id in people {
+    access.check_may_seat(user, id)
+    if tx.members.get(id)?.disabled != false {
+      fail calls.invalid("One of those people no longer has an account.")
+    }
+
+    if not round.panel.has(id) { round.panel.push(id) }
+  }
+
+  db.rounds.put(round_id, round)
+}
+
+export mutation unseat(user: User, edit db: State, round_id: Text, reviewer_id: Text) {
+  var round = access.round_to_run(db, user, round_id)
+  if not round.panel.has(reviewer_id) { return }
+  round.panel.retain(id => id != reviewer_id)
+  db.rounds.put(round_id, round)
+}
