@@ -2,8 +2,9 @@
 // test the user themselves.
 import calls
 import server/backend { User }
+import server/private_rows
 import ./roles { Role }
-import ./state { Proposal, Round, State }
+import ./state { Assessment, Proposal, Round, State }
 
 // ## Rounds
 
@@ -70,4 +71,20 @@ pub fn proposal(db: State, user: User, round_id: Str, number: Int) -> Proposal {
 pub fn proposal_to_change(db: State, user: User, round_id: Str, number: Int) -> Proposal {
   _ = round_to_run(db, user, round_id)
   proposal(db, user, round_id, number)
+}
+
+pub fn proposal_to_review(db: State, user: User, round_id: Str, number: Int) -> Proposal {
+  if duty(user, round(db, user, round_id)) != :reviewer {
+    fail calls.forbidden("Only the reviewers on a round's panel give scores.")
+  }
+
+  proposal(db, user, round_id, number)
+}
+
+// ## Scores
+// main.stet lists the functions that may open an assessment.
+
+pub fn own_assessment(db: State, user: User, round_id: Str, number: Int) -> Assessment? {
+  review = try db.reviews.get((round_id, number, user.id))
+  review.assessment.read(private_rows.read_as(user.id))
 }

@@ -2,6 +2,7 @@ import server/access_test { Customer }
 import server/scenarios { TestClient, anonymous }
 import server/two_worlds
 import ./account { joined, signed_in }
+import ./helpers { first_score, open_round }
 import ./main { play }
 import ./people { id_of, invited }
 import ./proposals { Content }
@@ -29,6 +30,20 @@ test "only curators can tell what a member's email address is" with scenarios {
       outsiders: [bo, anonymous()],
       () => admin.post_call(Server.people.invite("Ann", "ann@example.com", :reviewer)),
       () => admin.post_call(Server.people.invite("Ann", "amy@example.com", :reviewer)),
+    )
+  })
+}
+
+test "before the lock, nobody else can tell what a reviewer gave, not even the curator"
+    with scenarios {
+  set_time_limit(5m)
+  two_worlds.run(play, worlds => {
+    cast = open_round(1, 2)
+    _ = worlds.secretly_either(
+      owner: cast.ann,
+      outsiders: [cast.bo, cast.curator],
+      () => cast.ann.post_call(first_score(cast.id, 1, 2, "Hopeless")),
+      () => cast.ann.post_call(first_score(cast.id, 1, 9, "Splendid")),
     )
   })
 }

@@ -1,12 +1,14 @@
 // Sets up the round that most scenes start from.
+import calls { Edit, ExportCall, Seen }
 import server/scenarios { TestClient }
-import ../share/cutoff { Grains }
+import ../share/cutoff { Grains, Score }
 import ./account { signed_in }
 import ./panel
 import ./people { invited }
 import ./proposals { content }
 import ./rounds { started }
-import ./state { Title }
+import ./scoring
+import ./state { Assessment, Title }
 
 // A round's id, its curator, and the two reviewers on its panel.
 pub data Cast {
@@ -27,4 +29,16 @@ pub fn open_round(grains: Grains, proposals: Int) -> Cast {
   for title in titles[..proposals] { _ = curator.send(Server.proposals.add(id, content(title))) }
   curator.send(Server.panel.seat(id, [ann_id, bo_id]))
   Cast { id, curator, ann, ann_id, bo, bo_id }
+}
+
+// The call that gives a proposal its reviewer's first score.
+pub fn first_score(id: Str, number: Int, score: Score, note: Str = "") -> ExportCall<Assessment?> {
+  Server.scoring.give(id, number, Seen.of(1), Edit.of(none, Assessment { score, note }))
+}
+
+// Scores the proposals in order, and skips those that have none.
+pub fn score_all(reviewer: TestClient, id: Str, scores: [Score?]) {
+  for i, wanted in scores {
+    if wanted is some(score) { _ = reviewer.send(first_score(id, i + 1, score)) }
+  }
 }

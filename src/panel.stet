@@ -31,4 +31,5 @@ export mutation unseat(user: User, edit db: State, round_id: Text, reviewer_id: 
   if not round.panel.has(reviewer_id) { return }
   round.panel.retain(id => id != reviewer_id)
   db.rounds.put(round_id, round)
+  state.remove_pairings(edit db.reviews, round_id, key => key.2 == reviewer_id)
 }

@@ -3,7 +3,7 @@ import calls { Edit, Seen }
 import fields
 import server/backend { User }
 import ./access
-import ./state { Laboratory, Paragraphs, Proposal, Round, State, Title }
+import ./state { Assessment, Laboratory, Paragraphs, Proposal, Round, State, Title }
 
 pub data Content { title: Title, laboratory: Laboratory, summary: Paragraphs = "" }
 
@@ -11,7 +11,7 @@ fn Content.new(proposal: Proposal) -> Content {
   Content { title: proposal.title, laboratory: proposal.laboratory, summary: proposal.summary }
 }
 
-pub data Listed { key number: Int, title: Text, laboratory: Text }
+pub data Listed { key number: Int, title: Text, laboratory: Text, own_score: Int? }
 
 pub Listed is fields.Fields
 
@@ -20,14 +20,20 @@ export query list(user: User, db: State, round_id: Text) -> List<Listed> {
     number,
     title: proposal.title,
     laboratory: proposal.laboratory,
+    own_score: access.own_assessment(db, user, round_id, number).map(own => Int(own.score)),
   })
 }
 
-pub data Opened { number: Int, revision: Int, content: Content }
+pub data Opened { number: Int, revision: Int, content: Content, own_assessment: Assessment? }
 
 export query one(user: User, db: State, round_id: Text, number: Int) -> Opened {
   proposal = access.proposal(db, user, round_id, number)
-  Opened { number, revision: proposal.revision, content: Content(proposal) }
+  Opened {
+    number,
+    revision: proposal.revision,
+    content: Content(proposal),
+    own_assessment: access.own_assessment(db, user, round_id, number),
+  }
 }
 
 // Returns the new proposal's number.
@@ -69,4 +75,5 @@ export mutation withdraw(
 ) {
   revision.check_unchanged(access.proposal_to_change(db, user, round_id, number).revision)
   db.proposals.remove((round_id, number))
+  state.remove_pairings(edit db.reviews, round_id, key => key.1 == number)
 }

@@ -23,3 +23,21 @@ fn only_curators_run(before: State, after: State, tx: saved_state.Tx) -> Bool {
       (key, _, _) => is_by_curator(before, tx, key.0),
     )
 }
+
+fn scores_are_own(before: State, after: State, tx: saved_state.Tx) -> Bool {
+  after.reviews.all_changes(before.reviews, (key, _, review) => {
+    review is none or (key.2 == tx.user_id and after.may_have_score(key))
+  })
+}
+
+// So nobody can drop a score that they don't like.
+fn scores_stand(before: State, after: State) -> Bool {
+  after.reviews.all_changes(before.reviews, (key, _, review) => {
+    review is not none or not after.may_have_score(key)
+  })
+}
+
+fn State.may_have_score(self, pairing: Pairing) -> Bool {
+  (round_id, number, reviewer_id) = pairing
+  @proposals.has((round_id, number)) and @is_on_panel(round_id, reviewer_id)
+}

@@ -3,9 +3,10 @@
 part rules
 
 import server/members
+import server/private_rows { Private }
 import server/saved_state
 import server/store
-import ../share/cutoff { Grains }
+import ../share/cutoff { Grains, Score }
 import ./lottery
 import ./roles { Role }
 
@@ -33,14 +34,51 @@ pub data Round {
 // `revision` goes up with each edit.
 pub data Proposal { title: Title, laboratory: Laboratory, summary: Paragraphs, revision: Int = 1 }
 
+pub data Assessment { score: Score, note: Paragraphs = "" }
+
+// The panel may know who has scored which revision, but only access.stet can open an assessment.
+pub data Review { revision: Int, assessment: Private<Assessment> }
+
+// A round's id, a proposal's number and a reviewer's id.
+pub type Pairing = (Text, Int, Text)
+
 pub type State {
   // By user id. Show these to others, and not email addresses.
   pub names: store.Table<Text, UserName> = store.Table(),
   pub rounds: store.Table<Text, Round> = store.Table(),               // by id
   pub proposals: store.Table<(Text, Int), Proposal> = store.Table(),  // by round and number
+  pub reviews: store.Table<Pairing, Review> = store.Table(),
 }
 
 pub State is store.Tables
+
+// Removes the round's rows whose keys match.
+pub fn remove_pairings<T: store.Row + Copy + Owned>(
+  edit table: store.Table<Pairing, T>,
+  round_id: Str,
+  matches: fn(Pairing) -> Bool,
+) {
+  claim every key: Pairing {
+    if key.0 == round_id and matches(key) {
+      table.row(key) is none
+    } else {
+      identical(table.row(key), (old table).row(key))
+    }
+  }
+
+  doomed = table.all().under(round_id).keys().filter(matches)
+  for done, key in doomed {
+    invariant every other: Pairing {
+      if doomed[..done].has(other) {
+        table.row(other) is none
+      } else {
+        identical(table.row(other), (old table).row(other))
+      }
+    }
+
+    table.remove(key)
+  }
+}
 
 pub const database = saved_state.Database<State>.new()
 
@@ -65,12 +103,24 @@ pub State is saved_state.Stored {
   // rule.
   fn rules(before: State, after: State, edit tx: saved_state.Tx) {
     // A new table won't compile until it's listed here. Give it a rule in rules.stet.
-    State { names: _, rounds: _, proposals: _ } = after
+    State { names: _, rounds: _, proposals: _, reviews: _ } = after
 
     tx.guard_rule("only a curator can set someone else's name", names_are_own(before, after, tx))
 
     kept_curators =
       tx.keeps_rule("only a curator runs a round", only_curators_run(before, after, tx))
     proved require kept_curators
+
+    kept_own_scores = tx.keeps_rule(
+      "only a reviewer on the panel scores, in their own name",
+      scores_are_own(before, after, tx),
+    )
+    proved require kept_own_scores
+
+    kept_scores_stand = tx.keeps_rule(
+      "a score stands while its proposal and its reviewer do",
+      scores_stand(before, after),
+    )
+    proved require kept_scores_stand
   }
 }

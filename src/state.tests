@@ -9,11 +9,19 @@ fn sample_proposal() -> Proposal {
   Proposal { title: "Salts", laboratory: "Kyushu", summary: "" }
 }
 
-// The round "r" has three proposals, and Ann and Bo are on its panel.
+fn set_score(edit db: State, number: Int, reviewer: Str, score: Score) {
+  review = Review { revision: 1, assessment: Private(reviewer, Assessment { score }) }
+  db.reviews.put(("r", number, reviewer), review)
+}
+
+// The round "r" has three proposals, and Ann and Bo are on its panel. Ann has scored them all, and
+// Bo has scored the first.
 fn open_state() -> State {
   var sample = State {}
   sample.rounds.insert("r", sample_round())
   for number in 1..=3 { sample.proposals.insert(("r", number), sample_proposal()) }
+  for i, score in [9, 7, 2] { set_score(edit sample, i + 1, "ann", score) }
+  set_score(edit sample, 1, "bo", 6)
   sample
 }
 
@@ -38,4 +46,20 @@ test "only a curator who isn't on its panel can change a round" {
   expect is_allowed(open_state(), user, db => db.rounds.remove("r")) == (user == "cora")
   expect is_allowed(open_state(), user, db => db.proposals.put(("r", 4), sample_proposal()))
     == (user == "cora")
+}
+
+test "only a reviewer on the panel scores, in their own name" {
+  user = each("ann", "bo", "cora", "mal")
+  is_on_panel = user is "ann" | "bo"
+  expect is_allowed(open_state(), user, db => set_score(edit db, 2, user, 5)) == is_on_panel
+  expect is_allowed(open_state(), user, db => set_score(edit db, 2, "ann", 5)) == (user == "ann")
+  expect not is_allowed(open_state(), user, db => set_score(edit db, 4, user, 5))
+}
+
+test "a score stands while its proposal and its reviewer do" {
+  expect not is_allowed(open_state(), "cora", db => db.reviews.remove(("r", 2, "ann")))
+  expect is_allowed(open_state(), "cora", db => {
+    db.proposals.remove(("r", 2))
+    db.reviews.remove(("r", 2, "ann"))
+  })
 }

@@ -6,6 +6,7 @@ import ../../src/proposals { Opened }
 import ../../src/rounds
 import ./proposal_forms { EditProposalDialog }
 import ./round_layout { RoundLayout }
+import ./score_form { ScoreForm }
 
 view ProposalScreen(id: Text, number: Int) at "/rounds/{id}/proposals/{number}" in RoundLayout {
   live round = await Server.rounds.one(id)
@@ -26,6 +27,9 @@ view ProposalScreen(id: Text, number: Int) at "/rounds/{id}/proposals/{number}" 
       }
       if @round.duty is :curator { <CuratorButtons round_id={id} proposal={@proposal}/> }
     </article>
+    if @round.duty is :reviewer {
+      <div class="card stack"><ScoreForm round_id={id} proposal={@proposal}/></div>
+    }
   </div>
 }
 

@@ -18,6 +18,7 @@ view ProposalTable(round: Overview, listed: List<Listed>) {
   live columns = [
     data_table.column("title", "Proposal", cell_class: "wrap", also_shows: ["number"]),
     data_table.column("laboratory", "Laboratory", cell_class: "wrap"),
+    data_table.column("own_score", "Your score", hidden: round.duty is :curator),
   ]
   live table = data_table.table(listed, row => "{row.number}", @columns, is_paged: false)
   var is_adding = false

@@ -1,0 +1,38 @@
+// Where a reviewer scores a proposal.
+import calls
+import editing { Draft }
+import widgets/toasts
+import ../../share/cutoff { highest_score, lowest_score }
+import ../../src/proposals { Opened }
+import ../../src/scoring
+import ./layout { LongField }
+
+pub view ScoreForm(round_id: Text, proposal: Opened) {
+  live decision = calls.deciding_on(proposal.revision)
+  var draft = Draft.of(proposal.own_assessment)
+
+  <form
+    edits={edit @draft}
+    key={proposal.number}
+    on.submit={
+      await Server.scoring.give(round_id, proposal.number, @decision.seen, form)
+      toasts.show("Your score for proposal {proposal.number} has been saved.", kind: :success)
+    }
+  >
+    <fieldset>
+      <legend>"Your score"</legend>
+      <div class="scale">
+        for score in lowest_score..=highest_score {
+          <label><input type="radio" value={score} checked={edit @draft.score}/>"{score}"</label>
+        }
+      </div>
+      <div class="anchors muted"><span>"Not worth a grain"</span><span>"Outstanding"</span></div>
+    </fieldset>
+    <LongField
+      label="Your note"
+      hint="Nobody sees your score or your note until the scores are locked."
+      value={edit @draft.note}
+    />
+    <footer><button class="primary">"Save score"</button></footer>
+  </form>
+}
