@@ -18,3 +18,4 @@ textarea { min-height: 5.5rem }
 .sign-in-again::backdrop { background: var(--background) }
 fieldset[name=code] { display: contents }
 .prose { max-width: 46rem; white-space: pre-line; overflow-wrap: anywhere }
+.aside { align-self: start }

@@ -4,12 +4,9 @@ import calls
 import server/backend { User }
 import server/private_rows
 import ./roles { Role }
-import ./state { Assessment, Proposal, Round, State }
+import ./state { Assessment, Duty, Proposal, Round, State, Tie }
 
 // ## Rounds
-
-// What someone does in one round.
-pub type Duty = curator | reviewer
 
 // Returns none for someone who has nothing to do with the round.
 pub fn duty(user: User, round: Round) -> Duty? {
@@ -75,10 +72,34 @@ pub fn proposal_to_change(db: State, user: User, round_id: Str, number: Int) -> 
 
 pub fn proposal_to_review(db: State, user: User, round_id: Str, number: Int) -> Proposal {
   if duty(user, round(db, user, round_id)) != :reviewer {
-    fail calls.forbidden("Only the reviewers on a round's panel give scores.")
+    fail calls.forbidden("Only the reviewers on a round's panel score or declare ties.")
   }
 
   proposal(db, user, round_id, number)
+}
+
+pub fn proposal_to_score(db: State, user: User, round_id: Str, number: Int) -> Proposal {
+  saved = proposal_to_review(db, user, round_id, number)
+  if db.ties.has((round_id, number, user.id)) {
+    fail calls.forbidden("You have a tie to this proposal, so you can't score it.")
+  }
+
+  saved
+}
+
+// ## Ties
+
+// The ties to a proposal, with their reviewers' ids.
+pub fn ties(db: State, user: User, round_id: Str, number: Int) -> List<(Text, Tie)> {
+  _ = proposal(db, user, round_id, number)
+  db.ties.all().under((round_id, number)).map(row => (row.key().2, row.value()))
+}
+
+pub fn may_remove_tie(user: User, round: Round, reviewer_id: Str, tie: Tie) -> Bool {
+  match tie.entered_by {
+    :reviewer => reviewer_id == user.id
+    :curator => reviewer_id != user.id and duty(user, round) == :curator
+  }
 }
 
 // ## Scores

@@ -26,6 +26,7 @@ export mutation seat(user: User, edit db: State, edit tx: Tx, round_id: Text, pe
   db.rounds.put(round_id, round)
 }
 
+// Their scores go. Their ties stay, in case they're seated again.
 export mutation unseat(user: User, edit db: State, round_id: Text, reviewer_id: Text) {
   var round = access.round_to_run(db, user, round_id)
   if not round.panel.has(reviewer_id) { return }

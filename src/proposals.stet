@@ -76,4 +76,5 @@ export mutation withdraw(
   revision.check_unchanged(access.proposal_to_change(db, user, round_id, number).revision)
   db.proposals.remove((round_id, number))
   state.remove_pairings(edit db.reviews, round_id, key => key.1 == number)
+  state.remove_pairings(edit db.ties, round_id, key => key.1 == number)
 }

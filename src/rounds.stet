@@ -2,8 +2,8 @@
 import calls { Edit, Seen }
 import server/backend { Tx, User }
 import ../share/cutoff { Grains }
-import ./access { Duty }
-import ./state { Paragraphs, Round, State, Title }
+import ./access
+import ./state { Duty, Paragraphs, Round, State, Title }
 
 pub data Details { title: Title, sample: Paragraphs = "", grains: Grains }
 

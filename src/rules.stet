@@ -39,5 +39,35 @@ fn scores_stand(before: State, after: State) -> Bool {
 
 fn State.may_have_score(self, pairing: Pairing) -> Bool {
   (round_id, number, reviewer_id) = pairing
-  @proposals.has((round_id, number)) and @is_on_panel(round_id, reviewer_id)
+  @proposals.has((round_id, number))
+    and @is_on_panel(round_id, reviewer_id)
+    and not @ties.has(pairing)
+}
+
+fn ties_are_own(before: State, after: State, tx: saved_state.Tx) -> Bool {
+  after.ties.all_changes(before.ties, (key, old_tie, new_tie) => {
+    is_withdrawn = new_tie is none and not after.proposals.has((key.0, key.1))
+    is_withdrawn or (is_own_tie(before, tx, key, old_tie) and is_own_tie(before, tx, key, new_tie))
+  })
+}
+
+fn is_own_tie(before: State, tx: saved_state.Tx, pairing: Pairing, tie: Tie?) -> Bool {
+  (round_id, _, reviewer_id) = pairing
+  match tie?.entered_by {
+    some(:reviewer) => reviewer_id == tx.user_id
+    some(:curator) => reviewer_id != tx.user_id and is_by_curator(before, tx, round_id)
+    none => true
+  }
+}
+
+// It takes two tests, since either the score or the tie can come second.
+fn no_tied_scores(before: State, after: State) -> Bool {
+  after.reviews.all_changes(
+    before.reviews,
+    (key, _, review) => review is none or not after.ties.has(key),
+  )
+    and after.ties.all_changes(
+      before.ties,
+      (key, _, tie) => tie is none or not after.reviews.has(key),
+    )
 }

@@ -15,7 +15,7 @@ export mutation give(
   revision: Seen<Int>,
   change: Edit<Assessment?>,
 ) -> Assessment? {
-  proposal = access.proposal_to_review(db, user, round_id, number)
+  proposal = access.proposal_to_score(db, user, round_id, number)
   revision.check_unchanged(proposal.revision)
   assessment = change.over(access.own_assessment(db, user, round_id, number))
     else fail calls.invalid("Choose a score from 1 to 10.")

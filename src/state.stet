@@ -20,6 +20,9 @@ pub type Title = Text
 pub type Laboratory = Text
   where not it.is_blank() and it.char_count() <= 160, "Name the laboratory in up to 160 characters."
 
+pub type Reason = Text
+  where not it.is_blank() and it.char_count() <= 160, "Give a reason, in up to 160 characters."
+
 pub type Paragraphs = Text where it.char_count() <= 5_000, "Keep this to 5,000 characters."
 
 // One call for proposals.
@@ -39,6 +42,11 @@ pub data Assessment { score: Score, note: Paragraphs = "" }
 // The panel may know who has scored which revision, but only access.stet can open an assessment.
 pub data Review { revision: Int, assessment: Private<Assessment> }
 
+// What someone does in one round.
+pub type Duty = curator | reviewer
+
+pub data Tie { reason: Reason, entered_by: Duty }
+
 // A round's id, a proposal's number and a reviewer's id.
 pub type Pairing = (Text, Int, Text)
 
@@ -48,6 +56,7 @@ pub type State {
   pub rounds: store.Table<Text, Round> = store.Table(),               // by id
   pub proposals: store.Table<(Text, Int), Proposal> = store.Table(),  // by round and number
   pub reviews: store.Table<Pairing, Review> = store.Table(),
+  pub ties: store.Table<Pairing, Tie> = store.Table(),
 }
 
 pub State is store.Tables
@@ -103,7 +112,7 @@ pub State is saved_state.Stored {
   // rule.
   fn rules(before: State, after: State, edit tx: saved_state.Tx) {
     // A new table won't compile until it's listed here. Give it a rule in rules.stet.
-    State { names: _, rounds: _, proposals: _, reviews: _ } = after
+    State { names: _, rounds: _, proposals: _, reviews: _, ties: _ } = after
 
     tx.guard_rule("only a curator can set someone else's name", names_are_own(before, after, tx))
 
@@ -118,9 +127,24 @@ pub State is saved_state.Stored {
     proved require kept_own_scores
 
     kept_scores_stand = tx.keeps_rule(
-      "a score stands while its proposal and its reviewer do",
+      "a score only goes with its proposal, with its reviewer, or for a tie",
       scores_stand(before, after),
     )
     proved require kept_scores_stand
+
+    kept_ties = tx.keeps_rule(
+      "a tie is only changed by the side that entered it",
+      ties_are_own(before, after, tx),
+    )
+    proved require kept_ties
+  }
+
+  // These are proved too, and a release tests them on the rows that it starts with.
+  fn invariants(before: State, after: State, edit checks: saved_state.Checks) {
+    kept_no_tied_scores = checks.keeps_rule(
+      "nobody has a score on a proposal that they have a tie to",
+      no_tied_scores(before, after),
+    )
+    proved require kept_no_tied_scores
   }
 }

@@ -56,10 +56,30 @@ test "only a reviewer on the panel scores, in their own name" {
   expect not is_allowed(open_state(), user, db => set_score(edit db, 4, user, 5))
 }
 
-test "a score stands while its proposal and its reviewer do" {
+test "a score only goes with its proposal, with its reviewer, or for a tie" {
   expect not is_allowed(open_state(), "cora", db => db.reviews.remove(("r", 2, "ann")))
   expect is_allowed(open_state(), "cora", db => {
     db.proposals.remove(("r", 2))
     db.reviews.remove(("r", 2, "ann"))
   })
+}
+
+fn set_tie(edit db: State, number: Int, reviewer: Str, entered_by: Duty) {
+  db.ties.put(("r", number, reviewer), Tie { reason: "Co-author", entered_by })
+}
+
+test "a tie is only changed by the side that entered it" {
+  (user, entered_by) = (each("ann", "bo", "cora"), each(Duty.curator, Duty.reviewer))
+  is_theirs = user == if entered_by is :curator { "cora" } else { "bo" }
+  var tied = open_state()
+  expect is_allowed(tied, user, db => set_tie(edit db, 2, "bo", entered_by)) == is_theirs
+  set_tie(edit tied, 2, "bo", entered_by)
+  expect is_allowed(tied, user, db => db.ties.remove(("r", 2, "bo"))) == is_theirs
+}
+
+test "nobody has a score on a proposal that they have a tie to" {
+  var tied = open_state()
+  expect not is_allowed(tied, "bo", db => set_tie(edit db, 1, "bo", :reviewer))
+  set_tie(edit tied, 2, "bo", :reviewer)
+  expect not is_allowed(tied, "bo", db => set_score(edit db, 2, "bo", 5))
 }

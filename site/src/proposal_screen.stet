@@ -7,10 +7,13 @@ import ../../src/rounds
 import ./proposal_forms { EditProposalDialog }
 import ./round_layout { RoundLayout }
 import ./score_form { ScoreForm }
+import ./tie_views { Ties }
+import ../../src/ties
 
 view ProposalScreen(id: Text, number: Int) at "/rounds/{id}/proposals/{number}" in RoundLayout {
   live round = await Server.rounds.one(id)
   live proposal = await Server.proposals.one(id, number)
+  live listed_ties = await Server.ties.list(id, number)
   live content = @proposal.content
 
   <title>"{@content.title} · Too Close to Call"</title>
@@ -26,9 +29,16 @@ view ProposalScreen(id: Text, number: Int) at "/rounds/{id}/proposals/{number}" 
         <p class="prose">{@content.summary}</p>
       }
       if @round.duty is :curator { <CuratorButtons round_id={id} proposal={@proposal}/> }
+      <Ties round={@round} number={number} listed={@listed_ties}/>
     </article>
     if @round.duty is :reviewer {
-      <div class="card stack"><ScoreForm round_id={id} proposal={@proposal}/></div>
+      <div class="card stack aside">
+        if @listed_ties.any(tie => tie.is_yours) {
+          <p>"You have a tie to this proposal, so the others will score it."</p>
+        } else {
+          <ScoreForm round_id={id} proposal={@proposal}/>
+        }
+      </div>
     }
   </div>
 }

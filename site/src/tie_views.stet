@@ -1,0 +1,100 @@
+// The ties to one proposal, and the dialog that adds one.
+import icons { Icon }
+import widgets/dialog
+import ../../src/panel
+import ../../src/rounds { Overview }
+import ../../src/ties { ListedTie }
+import ./layout { Field }
+
+pub view Ties(round: Overview, number: Int, listed: List<ListedTie>) {
+  var is_adding = false
+
+  <section class="stack">
+    <h3>"Ties"</h3>
+    if listed.is_empty() {
+      <p class="muted">"No reviewer has a tie to this proposal on record."</p>
+    } else {
+      <ul class="list" aria-label="Ties">
+        for tie in listed {
+          <TieRow round_id={round.id} number={number} tie={tie}/>
+        }
+      </ul>
+    }
+    if not listed.any(tie => tie.is_yours) {
+      <div>
+        <button on.click={@is_adding = true}>
+          <Icon name={icons.link_2}/>
+          if round.duty is :curator { "Record a tie" } else { "Declare a tie" }
+        </button>
+      </div>
+    }
+    if @is_adding {
+      <TieDialog round={round} number={number} on.close={@is_adding = false}/>
+    }
+  </section>
+}
+
+view TieRow(round_id: Text, number: Int, tie: ListedTie) {
+  <li>
+    <div>
+      <span class="tie">"{tie.name}: {tie.reason}"</span>
+      <small>
+        if tie.entered_by is :curator { "Recorded by a curator" } else { "Declared by them" }
+      </small>
+    </div>
+    if tie.may_remove {
+      <button
+        class="ghost small"
+        aria-label="Remove {tie.name}'s tie"
+        on.click={await Server.ties.remove(round_id, number, tie.reviewer_id)}
+      >
+        "Remove"
+      </button>
+    }
+  </li>
+}
+
+view TieDialog(round: Overview, number: Int, on.close) {
+  <dialog.Dialog aria-label="Add a tie" class="form-dialog" on.close={on.close()}>
+    <form
+      on.submit={
+        match round.duty {
+          :curator => await Server.ties.record(round.id, number, form)
+          :reviewer => await Server.ties.declare(round.id, number, form)
+        }
+
+        on.close()
+      }
+    >
+      <h2>"A tie to proposal {number}"</h2>
+      <p class="muted">
+        "A reviewer with a tie can't score the proposal, and any score that they gave it is deleted. The whole panel sees the reason."
+      </p>
+      if round.duty is :curator { <ReviewerField round_id={round.id}/> }
+      <Field
+        label="Reason"
+        name="reason"
+        placeholder="Co-author, former student, same institute"
+        required
+      />
+      <footer>
+        <button type="button" on.click={on.close()}>"Cancel"</button>
+        <button class="primary">"Save tie"</button>
+      </footer>
+    </form>
+  </dialog.Dialog>
+}
+
+view ReviewerField(round_id: Text) {
+  live reviewers = Server.panel.list(round_id)
+
+  <div>
+    <label>
+      "Reviewer"
+      <select name="reviewer_id" required>
+        <option value="">"Choose…"</option>
+        for reviewer in @reviewers else [] { <option value={reviewer.id}>{reviewer.name}</option> }
+      </select>
+    </label>
+  </div>
+}

@@ -1,0 +1,67 @@
+// A tie keeps a reviewer from scoring a proposal. They can declare it, or a curator can record it.
+import calls
+import server/backend { User }
+import ./access
+import ./account
+import ./state { Duty, Reason, State, Tie }
+
+pub data ListedTie {
+  key reviewer_id: Text,
+  name: Text,
+  reason: Text,
+  entered_by: Duty,
+  is_yours: Bool,
+  may_remove: Bool,
+}
+
+export query list(user: User, db: State, round_id: Text, number: Int) -> List<ListedTie> {
+  round = access.round(db, user, round_id)
+  access.ties(db, user, round_id, number).map(((reviewer_id, tie)) => ListedTie {
+    reviewer_id,
+    name: account.name_of(db, reviewer_id),
+    reason: tie.reason,
+    entered_by: tie.entered_by,
+    is_yours: reviewer_id == user.id,
+    may_remove: access.may_remove_tie(user, round, reviewer_id, tie),
+  })
+}
+
+export mutation declare(user: User, edit db: State, round_id: Text, number: Int, reason: Reason) {
+  _ = access.proposal_to_review(db, user, round_id, number)
+  add(edit db, (round_id, number, user.id), Tie { reason, entered_by: :reviewer })
+}
+
+export mutation record(
+  user: User,
+  edit db: State,
+  round_id: Text,
+  number: Int,
+  reviewer_id: Text,
+  reason: Reason,
+) {
+  _ = access.proposal_to_change(db, user, round_id, number)
+  if not access.round(db, user, round_id).panel.has(reviewer_id) {
+    fail calls.invalid("Choose someone who is on the panel.", field: "reviewer_id")
+  }
+
+  add(edit db, (round_id, number, reviewer_id), Tie { reason, entered_by: :curator })
+}
+
+// Any score goes for good, and doesn't come back if the tie is removed.
+fn add(edit db: State, pairing: state.Pairing, tie: Tie) {
+  if db.ties.has(pairing) { fail calls.invalid("That tie is already on record.") }
+  db.ties.insert(pairing, tie)
+  db.reviews.remove(pairing)
+}
+
+export mutation remove(user: User, edit db: State, round_id: Text, number: Int, reviewer_id: Text) {
+  round = access.round(db, user, round_id)
+  tie = db.ties.get((round_id, number, reviewer_id)) else return
+  if not access.may_remove_tie(user, round, reviewer_id, tie) {
+    fail calls.forbidden(
+      "A tie can only be removed by the reviewer or the curators who entered it."
+    )
+  }
+
+  db.ties.remove((round_id, number, reviewer_id))
+}

@@ -1,0 +1,90 @@
+import tasks
+import test_tabs { css }
+import server/scenarios
+import ./helpers { first_score, open_round, score_all }
+import ./main { play }
+import ./panel
+import ./people
+import ./proposals
+
+test "declaring a tie deletes the reviewer's score, and stops them from giving another"
+    with scenarios, test_tabs {
+  play(() => {
+    cast = open_round(1, 2)
+    score_all(cast.ann, cast.id, [9, 5])
+    tab = cast.ann.open_tab("/rounds/{cast.id}/proposals/1")
+    tab.click("Declare a tie")
+    tab.type("Reason", "My old student")
+    tab.click("Save tie")
+    expect tab.texts(css(".tie")) == ["ann: My old student"] and not tab.is_visible("Save score")
+    expect cast.ann.send(first_score(cast.id, 1, 9)) fails e and e.message.contains("have a tie")
+
+    tab.click("Remove ann's tie")
+    expect tab.is_visible("Save score") and not tab.is_checked("9")
+    expect cast.ann.send(Server.proposals.list(cast.id)).map(row => row.own_score) == [none, 5]
+  })
+}
+
+test "a curator records a tie, which the reviewer can't remove" with scenarios, test_tabs {
+  play(() => {
+    cast = open_round(1, 1)
+    address = "/rounds/{cast.id}/proposals/1"
+    office = cast.curator.open_tab(address)
+    office.click("Record a tie")
+    office.type("Reviewer", "bo")
+    office.type("Reason", "Same institute")
+    office.click("Save tie")
+
+    desk = cast.bo.open_tab(address)
+    expect desk.texts(css(".tie")) == ["bo: Same institute"]
+    expect not desk.is_visible("Remove bo's tie") and not desk.is_visible("Save score")
+    removing = Server.ties.remove(cast.id, 1, cast.bo_id)
+    expect cast.bo.send(removing) fails e and e.kind is :forbidden
+    expect cast.bo.send(Server.ties.declare(cast.id, 1, "Mine now")) fails e and e.kind is :invalid
+
+    // Nor can he once he has left the panel and become a curator.
+    cast.curator.send(Server.panel.unseat(cast.id, cast.bo_id))
+    cast.curator.send(Server.people.set_role(cast.bo_id, :curator))
+    expect cast.bo.send(removing) fails e and e.kind is :forbidden
+    office.click("Remove bo's tie")
+    expect office.count(css(".tie")) == 0
+  })
+}
+
+test "nobody else can remove a declared tie, even by seating the reviewer afresh" with scenarios {
+  play(() => {
+    cast = open_round(1, 1)
+    cast.ann.send(Server.ties.declare(cast.id, 1, "Co-author"))
+    for other in [cast.bo, cast.curator] {
+      expect other.send(Server.ties.remove(cast.id, 1, cast.ann_id)) fails e
+        and e.kind is :forbidden
+    }
+
+    cast.curator.send(Server.panel.unseat(cast.id, cast.ann_id))
+    cast.curator.send(Server.panel.seat(cast.id, [cast.ann_id]))
+    expect cast.ann.send(first_score(cast.id, 1, 9)) fails e and e.kind is :forbidden
+  })
+}
+
+test "a reviewer can't knock out another's score with a tie" with scenarios {
+  play(() => {
+    cast = open_round(1, 1)
+    recording = Server.ties.record(cast.id, 1, cast.bo_id, "Too harsh")
+    expect cast.ann.send(recording) fails e and e.kind is :forbidden
+  })
+}
+
+test "if a score and a tie arrive together, only the tie stays" with scenarios {
+  play(() => {
+    simulate(only: [], () => {
+      cast = open_round(1, 1)
+      replies = tasks.map_index(2, i => match i {
+        0 => cast.ann.post_call(first_score(cast.id, 1, 9))
+        else => cast.curator.post_call(Server.ties.record(cast.id, 1, cast.ann_id, "Co-author"))
+      })
+
+      expect replies[1].status() == 200
+      expect cast.ann.send(Server.proposals.one(cast.id, 1)).own_assessment is none
+    })
+  })
+}
