@@ -3,12 +3,17 @@ import calls
 import server/backend { Tx, User }
 import ./access
 import ./account
+import ./progress { Tally }
 import ./state { State }
 
-pub data Reviewer { key id: Text, name: Text }
+pub data Reviewer { key id: Text, name: Text, scores: Tally }
 
 export query list(user: User, db: State, round_id: Text) -> List<Reviewer> {
-  access.round(db, user, round_id).panel.map(id => Reviewer { id, name: account.name_of(db, id) })
+  access.round(db, user, round_id).panel.map(id => Reviewer {
+    id,
+    name: account.name_of(db, id),
+    scores: progress.tally(db, round_id, db.numbers(round_id), [id]),
+  })
 }
 
 export mutation seat(user: User, edit db: State, edit tx: Tx, round_id: Text, people: List<Text>) {

@@ -3,6 +3,7 @@ import calls { Edit, Seen }
 import fields
 import server/backend { User }
 import ./access
+import ./progress { Status, Tally }
 import ./state { Assessment, Laboratory, Paragraphs, Proposal, Round, State, Title }
 
 pub data Content { title: Title, laboratory: Laboratory, summary: Paragraphs = "" }
@@ -11,20 +12,37 @@ fn Content.new(proposal: Proposal) -> Content {
   Content { title: proposal.title, laboratory: proposal.laboratory, summary: proposal.summary }
 }
 
-pub data Listed { key number: Int, title: Text, laboratory: Text, own_score: Int? }
+pub data Listed {
+  key number: Int,
+  title: Text,
+  laboratory: Text,
+  scores: Tally,
+  own_status: Status,
+  own_score: Int?,
+}
 
 pub Listed is fields.Fields
 
 export query list(user: User, db: State, round_id: Text) -> List<Listed> {
+  round = access.round(db, user, round_id)
   access.proposals(db, user, round_id).map(((number, proposal)) => Listed {
     number,
     title: proposal.title,
     laboratory: proposal.laboratory,
+    scores: progress.tally(db, round_id, [number], round.panel),
+    own_status: progress.status(db, round_id, number, user.id),
     own_score: access.own_assessment(db, user, round_id, number).map(own => Int(own.score)),
   })
 }
 
-pub data Opened { number: Int, revision: Int, content: Content, own_assessment: Assessment? }
+pub data Opened {
+  number: Int,
+  revision: Int,
+  content: Content,
+  own_status: Status,
+  own_assessment: Assessment?,
+  next_to_score: Int?,
+}
 
 export query one(user: User, db: State, round_id: Text, number: Int) -> Opened {
   proposal = access.proposal(db, user, round_id, number)
@@ -32,7 +50,9 @@ export query one(user: User, db: State, round_id: Text, number: Int) -> Opened {
     number,
     revision: proposal.revision,
     content: Content(proposal),
+    own_status: progress.status(db, round_id, number, user.id),
     own_assessment: access.own_assessment(db, user, round_id, number),
+    next_to_score: progress.next_to_score(db, round_id, user.id, number),
   }
 }
 

@@ -3,6 +3,7 @@ import calls { Edit, Seen }
 import server/backend { Tx, User }
 import ../share/cutoff { Grains }
 import ./access
+import ./progress { Tally }
 import ./state { Duty, Paragraphs, Round, State, Title }
 
 pub data Details { title: Title, sample: Paragraphs = "", grains: Grains }
@@ -11,15 +12,27 @@ fn Details.new(round: Round) -> Details {
   Details { title: round.title, sample: round.sample, grains: round.grains }
 }
 
-pub data Overview { key id: Text, details: Details, duty: Duty, proposals: Int }
+pub data Overview {
+  key id: Text,
+  details: Details,
+  duty: Duty,
+  proposals: Int,
+  reviewers: Int,
+  scores: Tally,
+  left_for_you: Int,  // how many proposals need your score, or another look
+}
 
 fn overview(db: State, user: User, id: Str) -> Overview {
-  round = access.round(db, user, id)
+  (round, numbers) = (access.round(db, user, id), db.numbers(id))
+  yours = progress.tally(db, id, numbers, round.panel.filter(reviewer => reviewer == user.id))
   Overview {
     id,
     details: Details(round),
-    duty: access.duty(user, round) else never,
-    proposals: db.proposals.count_under(id),
+    duty: access.duty(user, round) else panic("access.round has let them in"),
+    proposals: numbers.size,
+    reviewers: round.panel.size,
+    scores: progress.tally(db, id, numbers, round.panel),
+    left_for_you: yours.wanted - yours.given + yours.outdated,
   }
 }
 

@@ -61,6 +61,11 @@ pub type State {
 
 pub State is store.Tables
 
+// The numbers of a round's proposals, in order.
+pub fn State.numbers(self, round_id: Str) -> List<Int> {
+  @proposals.all().under(round_id).keys().map(key => key.1)
+}
+
 // Removes the round's rows whose keys match.
 pub fn remove_pairings<T: store.Row + Copy + Owned>(
   edit table: store.Table<Pairing, T>,

@@ -6,6 +6,7 @@ import widgets/dialog
 import ../../src/panel { Reviewer }
 import ../../src/people
 import ../../src/rounds { Overview }
+import ./progress_views { TallyBar }
 import ./round_layout { RoundLayout }
 
 view PanelScreen(id: Text) at "/rounds/{id}/panel" in RoundLayout {
@@ -38,6 +39,7 @@ view ReviewerRow(round: Overview, reviewer: Reviewer) {
   <li>
     <Avatar name={reviewer.name}/>
     <div><span class="name">{reviewer.name}</span></div>
+    <TallyBar label="Scores from {reviewer.name}" tally={reviewer.scores}/>
     if round.duty is :curator {
       <button class="ghost small" aria-label="Remove {reviewer.name}" on.click={unseat()}>
         "Remove"

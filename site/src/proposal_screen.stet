@@ -33,7 +33,7 @@ view ProposalScreen(id: Text, number: Int) at "/rounds/{id}/proposals/{number}" 
     </article>
     if @round.duty is :reviewer {
       <div class="card stack aside">
-        if @listed_ties.any(tie => tie.is_yours) {
+        if @proposal.own_status is :tied {
           <p>"You have a tie to this proposal, so the others will score it."</p>
         } else {
           <ScoreForm round_id={id} proposal={@proposal}/>

@@ -3,6 +3,7 @@ import icons { Icon }
 import extra/data_table
 import ../../src/proposals { Listed }
 import ../../src/rounds { Overview }
+import ./progress_views { OwnStatus, TallyBar }
 import ./proposal_forms { NewProposalDialog }
 import ./round_layout { RoundLayout }
 
@@ -11,13 +12,31 @@ view ProposalsScreen(id: Text) at "/rounds/{id}" in RoundLayout {
   live listed = await Server.proposals.list(id)
 
   if not @round.details.sample.is_blank() { <p class="prose">{@round.details.sample}</p> }
+  <dl class="stats">
+    <div><dt>"Grains"</dt><dd>"{@round.details.grains}"</dd></div>
+    <div><dt>"Proposals"</dt><dd>"{@round.proposals}"</dd></div>
+    <div><dt>"Reviewers"</dt><dd>"{@round.reviewers}"</dd></div>
+    <div><dt>"Scores in"</dt><dd>"{@round.scores.given} of {@round.scores.wanted}"</dd></div>
+  </dl>
   <ProposalTable round={@round} listed={@listed}/>
+}
+
+// Leads a reviewer to the first proposal that needs them.
+view NextToScore(round_id: Text, listed: List<Listed>) {
+  if listed.first_where(row => row.own_status is :waiting | :outdated) is some(next) {
+    <a class="button primary end" href="/rounds/{round_id}/proposals/{next.number}">
+      "Score the next one"
+    </a>
+  } else if not listed.is_empty() {
+    <p class="status success end">"You're up to date."</p>
+  }
 }
 
 view ProposalTable(round: Overview, listed: List<Listed>) {
   live columns = [
     data_table.column("title", "Proposal", cell_class: "wrap", also_shows: ["number"]),
     data_table.column("laboratory", "Laboratory", cell_class: "wrap"),
+    data_table.column("scores.given", "Scores in", searchable: false),
     data_table.column("own_score", "Your score", hidden: round.duty is :curator),
   ]
   live table = data_table.table(listed, row => "{row.number}", @columns, is_paged: false)
@@ -30,6 +49,8 @@ view ProposalTable(round: Overview, listed: List<Listed>) {
         <Icon name={icons.plus}/>
         "Enter proposals"
       </button>
+    } else {
+      <NextToScore round_id={round.id} listed={listed}/>
     }
   </div>
   <data_table.Table table={@table} label="Proposals" empty="No proposals have been entered yet.">
@@ -38,6 +59,8 @@ view ProposalTable(round: Overview, listed: List<Listed>) {
         "title" => <a class="row-link" href="/rounds/{round.id}/proposals/{row.number}">
           "{row.number}. {row.title}"
         </a>
+        "scores.given" => <TallyBar label="Scores for proposal {row.number}" tally={row.scores}/>
+        "own_score" => <OwnStatus status={row.own_status} score={row.own_score}/>
         else => "{@table.cell_text(row, field)}"
       }
     }

@@ -3,6 +3,7 @@ import icons { Icon }
 import ../../src/account
 import ../../src/rounds { Overview }
 import ./layout { Shell }
+import ./progress_views { TallyBar }
 import ./round_forms { NewRoundDialog }
 
 view RoundsScreen() at "/" in Shell {
@@ -41,6 +42,15 @@ view RoundsScreen() at "/" in Shell {
 view RoundCard(round: Overview) {
   <li class="card stack">
     <h2><a href="/rounds/{round.id}">{round.details.title}</a></h2>
-    <p class="muted">{round.details.grains.with_noun("grain", "grains")}</p>
+    <p class="muted">
+      "{round.details.grains.with_noun("grain", "grains")} for "
+      {round.proposals.with_noun("proposal", "proposals")}
+    </p>
+    <div class="row">
+      <TallyBar label="Scores in" tally={round.scores}/>
+      if round.left_for_you > 0 {
+        <span class="badge primary end">"{round.left_for_you} for you to score"</span>
+      }
+    </div>
   </li>
 }

@@ -1,6 +1,7 @@
 // Where a reviewer scores a proposal.
 import calls
 import editing { Draft }
+import router
 import widgets/toasts
 import ../../share/cutoff { highest_score, lowest_score }
 import ../../src/proposals { Opened }
@@ -17,8 +18,17 @@ pub view ScoreForm(round_id: Text, proposal: Opened) {
     on.submit={
       await Server.scoring.give(round_id, proposal.number, @decision.seen, form)
       toasts.show("Your score for proposal {proposal.number} has been saved.", kind: :success)
+      match proposal.next_to_score {
+        some(next) => router.push("/rounds/{round_id}/proposals/{next}")
+        none => router.push("/rounds/{round_id}")
+      }
     }
   >
+    if proposal.own_status is :outdated {
+      <p class="alert warning">
+        "This has been edited since you scored it. Read it again, and save your score."
+      </p>
+    }
     <fieldset>
       <legend>"Your score"</legend>
       <div class="scale">

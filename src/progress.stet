@@ -1,0 +1,35 @@
+// How far the scoring has got. This knows who has scored what, but never what they gave.
+import ./state { State }
+
+// Where one reviewer stands with one proposal. An outdated score was given before the proposal was
+// last edited, and still counts.
+pub type Status = waiting | outdated | scored | tied
+
+pub fn status(db: State, round_id: Str, number: Int, reviewer_id: Str) -> Status {
+  if db.ties.has((round_id, number, reviewer_id)) { return :tied }
+  review = db.reviews.get((round_id, number, reviewer_id)) else return :waiting
+  revision = db.proposals.read((round_id, number), proposal => proposal.revision)
+  if revision == review.revision { :scored } else { :outdated }
+}
+
+// `given` scores are in, of the `wanted` that the panel could give. Some may be `outdated`.
+pub data Tally { given: Int, wanted: Int, outdated: Int }
+
+// Counts these reviewers' scores for these proposals.
+pub fn tally(db: State, round_id: Str, numbers: [Int], reviewer_ids: [Text]) -> Tally {
+  statuses = numbers.flat_map(number => reviewer_ids.map(id => status(db, round_id, number, id)))
+  Tally {
+    given: statuses.count(it => it is :scored | :outdated),
+    wanted: statuses.count(it => it is not :tied),
+    outdated: statuses.count(it => it is :outdated),
+  }
+}
+
+// The next proposal that needs this reviewer. After the last, it goes back to those they skipped.
+pub fn next_to_score(db: State, round_id: Str, reviewer_id: Str, after: Int) -> Int? {
+  due = db.numbers(round_id).filter(number => {
+    number != after and status(db, round_id, number, reviewer_id) is :waiting | :outdated
+  })
+
+  due.min_by(number => (number < after, number))
+}
