@@ -40,6 +40,19 @@ pub fn round_to_run(db: State, user: User, id: Str) -> Round {
   saved
 }
 
+// The same, if its scores haven't been locked.
+pub fn round_to_change(db: State, user: User, id: Str) -> Round {
+  saved = round_to_run(db, user, id)
+  check_not_locked(db, id)
+  saved
+}
+
+pub fn check_not_locked(db: State, round_id: Str) {
+  if db.locks.has(round_id) {
+    fail calls.forbidden("The scores have been locked, so nothing in this round can be changed.")
+  }
+}
+
 pub fn check_may_start(user: User) {
   if user.role < Role.curator.rank() { fail calls.forbidden("Only a curator can start a round.") }
 }
@@ -66,7 +79,7 @@ pub fn proposal(db: State, user: User, round_id: Str, number: Int) -> Proposal {
 }
 
 pub fn proposal_to_change(db: State, user: User, round_id: Str, number: Int) -> Proposal {
-  _ = round_to_run(db, user, round_id)
+  _ = round_to_change(db, user, round_id)
   proposal(db, user, round_id, number)
 }
 
@@ -75,6 +88,7 @@ pub fn proposal_to_review(db: State, user: User, round_id: Str, number: Int) -> 
     fail calls.forbidden("Only the reviewers on a round's panel score or declare ties.")
   }
 
+  check_not_locked(db, round_id)
   proposal(db, user, round_id, number)
 }
 

@@ -3,6 +3,7 @@ import calls { Edit, ExportCall, Seen }
 import server/scenarios { TestClient }
 import ../share/cutoff { Grains, Score }
 import ./account { signed_in }
+import ./locking
 import ./panel
 import ./people { invited }
 import ./proposals { content }
@@ -41,4 +42,9 @@ pub fn score_all(reviewer: TestClient, id: Str, scores: [Score?]) {
   for i, wanted in scores {
     if wanted is some(score) { _ = reviewer.send(first_score(id, i + 1, score)) }
   }
+}
+
+// The call that locks the round as it is now.
+pub fn locking_call(cast: Cast) -> ExportCall<()> {
+  Server.locking.lock(cast.id, Seen.of(cast.curator.send(Server.locking.readiness(cast.id))))
 }

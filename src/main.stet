@@ -13,12 +13,17 @@ import server/http
 import server/private_rows
 import server/saved_state
 import ./access
+import ./locking
 import ./people
 import ./routes
 import ./state { database }
 
 // No other code can look inside a saved score or note.
-claim never uses private_rows.read_as except [access.own_assessment]
+claim never uses private_rows.read_as except [
+  access.own_assessment,
+  locking.save_lock,
+  state.State.rules,
+]
 
 fn main() {
   system.private_file_modes()  // so that this machine's other users can't read what it saves

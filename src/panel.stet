@@ -17,7 +17,7 @@ export query list(user: User, db: State, round_id: Text) -> List<Reviewer> {
 }
 
 export mutation seat(user: User, edit db: State, edit tx: Tx, round_id: Text, people: List<Text>) {
-  var round = access.round_to_run(db, user, round_id)
+  var round = access.round_to_change(db, user, round_id)
   if people.is_empty() { fail calls.invalid("Choose someone to seat.") }
   for id in people {
     access.check_may_seat(user, id)
@@ -33,7 +33,7 @@ export mutation seat(user: User, edit db: State, edit tx: Tx, round_id: Text, pe
 
 // Their scores go. Their ties stay, in case they're seated again.
 export mutation unseat(user: User, edit db: State, round_id: Text, reviewer_id: Text) {
-  var round = access.round_to_run(db, user, round_id)
+  var round = access.round_to_change(db, user, round_id)
   if not round.panel.has(reviewer_id) { return }
   round.panel.retain(id => id != reviewer_id)
   db.rounds.put(round_id, round)

@@ -58,7 +58,7 @@ export query one(user: User, db: State, round_id: Text, number: Int) -> Opened {
 
 // Returns the new proposal's number.
 export mutation add(user: User, edit db: State, round_id: Text, content: Content) -> Int {
-  round = access.round_to_run(db, user, round_id)
+  round = access.round_to_change(db, user, round_id)
   Content { title, laboratory, summary } = content
   number = round.last_number + 1
   db.rounds.put(round_id, Round { ..round, last_number: number })

@@ -4,7 +4,7 @@ import server/backend { Tx, User }
 import ../share/cutoff { Grains }
 import ./access
 import ./progress { Tally }
-import ./state { Duty, Paragraphs, Round, State, Title }
+import ./state { Duty, Paragraphs, Round, Stage, State, Title }
 
 pub data Details { title: Title, sample: Paragraphs = "", grains: Grains }
 
@@ -16,6 +16,8 @@ pub data Overview {
   key id: Text,
   details: Details,
   duty: Duty,
+  stage: Stage,
+  may_change: Bool,
   proposals: Int,
   reviewers: Int,
   scores: Tally,
@@ -24,15 +26,19 @@ pub data Overview {
 
 fn overview(db: State, user: User, id: Str) -> Overview {
   (round, numbers) = (access.round(db, user, id), db.numbers(id))
+  duty = access.duty(user, round) else panic("access.round has let them in")
+  stage = db.stage(id)
   yours = progress.tally(db, id, numbers, round.panel.filter(reviewer => reviewer == user.id))
   Overview {
     id,
     details: Details(round),
-    duty: access.duty(user, round) else panic("access.round has let them in"),
+    duty,
+    stage,
+    may_change: duty is :curator and stage is :scoring,
     proposals: numbers.size,
     reviewers: round.panel.size,
     scores: progress.tally(db, id, numbers, round.panel),
-    left_for_you: yours.wanted - yours.given + yours.outdated,
+    left_for_you: if stage is :scoring { yours.wanted - yours.given + yours.outdated } else { 0 },
   }
 }
 
@@ -52,7 +58,7 @@ export mutation start(user: User, edit db: State, edit tx: Tx, details: Details)
 }
 
 export mutation update(user: User, edit db: State, id: Text, change: Edit<Details>) -> Details {
-  round = access.round_to_run(db, user, id)
+  round = access.round_to_change(db, user, id)
   details = change.over(Details(round))
   Details { title, sample, grains } = details
   db.rounds.put(id, Round { ..round, title, sample, grains })
@@ -61,7 +67,7 @@ export mutation update(user: User, edit db: State, id: Text, change: Edit<Detail
 
 // This is for a round that was started by mistake.
 export mutation delete(user: User, edit db: State, id: Text, seen: Seen<Details>) {
-  seen.check_unchanged(Details(access.round_to_run(db, user, id)))
+  seen.check_unchanged(Details(access.round_to_change(db, user, id)))
   if db.proposals.count_under(id) > 0 {
     fail calls.invalid("This round has proposals. Withdraw them before you delete it.")
   }

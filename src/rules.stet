@@ -18,6 +18,7 @@ fn State.is_on_panel(self, round_id: Str, user_id: Str) -> Bool {
 
 fn only_curators_run(before: State, after: State, tx: saved_state.Tx) -> Bool {
   after.rounds.all_changes(before.rounds, (id, _, _) => is_by_curator(before, tx, id))
+    and after.locks.all_changes(before.locks, (id, _, _) => is_by_curator(before, tx, id))
     and after.proposals.all_changes(
       before.proposals,
       (key, _, _) => is_by_curator(before, tx, key.0),
@@ -70,4 +71,39 @@ fn no_tied_scores(before: State, after: State) -> Bool {
       before.ties,
       (key, _, tie) => tie is none or not after.reviews.has(key),
     )
+}
+
+// This goes by the locks in `after`, so the change that locks a round can't edit it either.
+fn locks_hold(before: State, after: State) -> Bool {
+  State { rounds, proposals, reviews, ties, locks, .. } = after
+  locks.all_old_rows(before.locks, _ => false)
+    and rounds.all_changes(
+      before.rounds,
+      (id, old_round, _) => old_round is none or not locks.has(id),
+    )
+    and proposals.all_changes(before.proposals, (key, _, _) => not locks.has(key.0))
+    and reviews.all_changes(before.reviews, (key, _, _) => not locks.has(key.0))
+    and ties.all_changes(before.ties, (key, _, _) => not locks.has(key.0))
+}
+
+fn locks_are_true(before: State, after: State) -> Bool {
+  after.locks.all_changes(before.locks, (id, _, lock) => {
+    contest = lock?.contest else return true
+    after.rounds.get(id)?.grains == contest.grains
+      and contest.entries.map(entry => entry.number) == after.numbers(id)
+      and contest.entries.all(entry => is_true_range(after, id, entry))
+  })
+}
+
+fn is_true_range(db: State, round_id: Str, entry: cutoff.Entry) -> Bool {
+  var has_low = false, has_high = false
+  for row in db.reviews.all().under((round_id, entry.number)) {
+    reader = private_rows.read_as(row.key().2)
+    score = row.value().assessment.read(reader)?.score else return false
+    if score < entry.low or score > entry.high { return false }
+    if score == entry.low { has_low = true }
+    if score == entry.high { has_high = true }
+  }
+
+  has_low and has_high
 }

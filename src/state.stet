@@ -6,7 +6,7 @@ import server/members
 import server/private_rows { Private }
 import server/saved_state
 import server/store
-import ../share/cutoff { Grains, Score }
+import ../share/cutoff { Contest, Grains, Score }
 import ./lottery
 import ./roles { Role }
 
@@ -47,6 +47,9 @@ pub type Duty = curator | reviewer
 
 pub data Tie { reason: Reason, entered_by: Duty }
 
+// A round's ranges and grains, as they were when the curator `by` locked its scores.
+pub data Lock { by: Text, at: Moment, contest: Contest }
+
 // A round's id, a proposal's number and a reviewer's id.
 pub type Pairing = (Text, Int, Text)
 
@@ -57,9 +60,18 @@ pub type State {
   pub proposals: store.Table<(Text, Int), Proposal> = store.Table(),  // by round and number
   pub reviews: store.Table<Pairing, Review> = store.Table(),
   pub ties: store.Table<Pairing, Tie> = store.Table(),
+  pub locks: store.Table<Text, Lock> = store.Table(),  // by round
 }
 
 pub State is store.Tables
+
+// If the scores settle everything, a round is decided as soon as they're locked.
+pub type Stage = scoring | awaiting_draw | decided
+
+pub fn State.stage(self, round_id: Str) -> Stage {
+  lock = @locks.get(round_id) else return :scoring
+  if lock.contest.entries_with(:lottery).is_empty() { :decided } else { :awaiting_draw }
+}
 
 // The numbers of a round's proposals, in order.
 pub fn State.numbers(self, round_id: Str) -> List<Int> {
@@ -117,7 +129,7 @@ pub State is saved_state.Stored {
   // rule.
   fn rules(before: State, after: State, edit tx: saved_state.Tx) {
     // A new table won't compile until it's listed here. Give it a rule in rules.stet.
-    State { names: _, rounds: _, proposals: _, reviews: _, ties: _ } = after
+    State { names: _, rounds: _, proposals: _, reviews: _, ties: _, locks: _ } = after
 
     tx.guard_rule("only a curator can set someone else's name", names_are_own(before, after, tx))
 
@@ -142,6 +154,14 @@ pub State is saved_state.Stored {
       ties_are_own(before, after, tx),
     )
     proved require kept_ties
+
+    kept_locks = tx.keeps_rule(
+      "once a round is locked, nothing that it rests on changes",
+      locks_hold(before, after),
+    )
+    proved require kept_locks
+
+    tx.guard_rule("a lock has every proposal's true range", locks_are_true(before, after))
   }
 
   // These are proved too, and a release tests them on the rows that it starts with.

@@ -1,3 +1,5 @@
+import ../share/cutoff { contest_of }
+
 // These tests break each rule on purpose. The mutations never do, so nothing else would notice if a
 // rule were weakened or removed.
 
@@ -82,4 +84,48 @@ test "nobody has a score on a proposal that they have a tie to" {
   expect not is_allowed(tied, "bo", db => set_tie(edit db, 1, "bo", :reviewer))
   set_tie(edit tied, 2, "bo", :reviewer)
   expect not is_allowed(tied, "bo", db => set_score(edit db, 2, "bo", 5))
+}
+
+// Proposals 1 and 2 are in the lottery, and 3 is declined.
+fn true_contest() -> Contest { contest_of(1, [(6, 9), (7, 7), (2, 2)]) }
+
+fn set_lock(edit db: State, contest: Contest) {
+  db.locks.put("r", Lock { by: "cora", at: Moment.epoch(), contest })
+}
+
+fn locked_state() -> State {
+  var sample = open_state()
+  set_lock(edit sample, true_contest())
+  sample
+}
+
+test "only a curator locks" {
+  user = each("ann", "bo", "cora")
+  expect is_allowed(open_state(), user, db => set_lock(edit db, true_contest())) == (user == "cora")
+}
+
+test "a lock has every proposal's true range" {
+  wrong = each(
+    contest_of(2, [(6, 9), (7, 7), (2, 2)]),
+    contest_of(1, [(6, 9), (7, 7)]),
+    contest_of(1, [(9, 9), (7, 7), (2, 2)]),
+    contest_of(1, [(6, 6), (7, 7), (2, 2)]),
+    contest_of(1, [(5, 9), (7, 7), (2, 2)]),
+    contest_of(1, [(6, 9), (7, 7), (2, 3)]),
+  )
+
+  expect not is_allowed(open_state(), "cora", db => set_lock(edit db, wrong))
+}
+
+test "once a round is locked, nothing that it rests on changes" {
+  locked = locked_state()
+  expect not is_allowed(locked, "cora", db => db.locks.remove("r"))
+  expect not is_allowed(locked, "cora", db => db.rounds.put("r", Round {
+    ..sample_round(),
+    grains: 2,
+  }))
+
+  expect not is_allowed(locked, "cora", db => db.proposals.put(("r", 4), sample_proposal()))
+  expect not is_allowed(locked, "ann", db => set_score(edit db, 1, "ann", 10))
+  expect not is_allowed(locked, "bo", db => set_tie(edit db, 2, "bo", :reviewer))
 }

@@ -22,7 +22,7 @@ export query list(user: User, db: State, round_id: Text, number: Int) -> List<Li
     reason: tie.reason,
     entered_by: tie.entered_by,
     is_yours: reviewer_id == user.id,
-    may_remove: access.may_remove_tie(user, round, reviewer_id, tie),
+    may_remove: not db.locks.has(round_id) and access.may_remove_tie(user, round, reviewer_id, tie),
   })
 }
 
@@ -56,6 +56,7 @@ fn add(edit db: State, pairing: state.Pairing, tie: Tie) {
 
 export mutation remove(user: User, edit db: State, round_id: Text, number: Int, reviewer_id: Text) {
   round = access.round(db, user, round_id)
+  access.check_not_locked(db, round_id)
   tie = db.ties.get((round_id, number, reviewer_id)) else return
   if not access.may_remove_tie(user, round, reviewer_id, tie) {
     fail calls.forbidden(

@@ -4,6 +4,7 @@ import calls { CallError }
 import site
 import ./layout { Doorway }
 import ./account_screen
+import ./decision_screen
 import ./panel_screen
 import ./people_screen
 import ./proposal_screen

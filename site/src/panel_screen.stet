@@ -21,7 +21,7 @@ view PanelScreen(id: Text) at "/rounds/{id}/panel" in RoundLayout {
         for reviewer in @reviewers { <ReviewerRow round={@round} reviewer={reviewer}/> }
       </ul>
     </section>
-    if @round.duty is :curator { <SeatingForm round_id={id} seated={@reviewers}/> }
+    if @round.may_change { <SeatingForm round_id={id} seated={@reviewers}/> }
   </div>
 }
 
@@ -40,7 +40,7 @@ view ReviewerRow(round: Overview, reviewer: Reviewer) {
     <Avatar name={reviewer.name}/>
     <div><span class="name">{reviewer.name}</span></div>
     <TallyBar label="Scores from {reviewer.name}" tally={reviewer.scores}/>
-    if round.duty is :curator {
+    if round.may_change {
       <button class="ghost small" aria-label="Remove {reviewer.name}" on.click={unseat()}>
         "Remove"
       </button>

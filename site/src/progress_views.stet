@@ -8,10 +8,11 @@ pub view TallyBar(label: Str, tally: Tally) {
   </span>
 }
 
-pub view OwnStatus(status: Status, score: Int?) {
+pub view OwnStatus(status: Status, score: Int?, is_open: Bool) {
   <span class="own-status">
     if score is some(given) { <strong>"{given}"</strong> }
     match status {
+      :waiting if not is_open => <span class="muted">"Not scored"</span>
       :waiting => <span class="badge primary">"To score"</span>
       :outdated => <span class="badge warning">"Edited since"</span>
       :tied => <span class="badge">"You have a tie"</span>

@@ -28,10 +28,10 @@ view ProposalScreen(id: Text, number: Int) at "/rounds/{id}/proposals/{number}" 
       } else {
         <p class="prose">{@content.summary}</p>
       }
-      if @round.duty is :curator { <CuratorButtons round_id={id} proposal={@proposal}/> }
+      if @round.may_change { <CuratorButtons round_id={id} proposal={@proposal}/> }
       <Ties round={@round} number={number} listed={@listed_ties}/>
     </article>
-    if @round.duty is :reviewer {
+    if @round.duty is :reviewer and @round.stage is :scoring {
       <div class="card stack aside">
         if @proposal.own_status is :tied {
           <p>"You have a tie to this proposal, so the others will score it."</p>

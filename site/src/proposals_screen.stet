@@ -44,12 +44,12 @@ view ProposalTable(round: Overview, listed: List<Listed>) {
 
   <div class="row">
     <data_table.Search table={@table} label="Search proposals"/>
-    if round.duty is :curator {
+    if round.may_change {
       <button class="primary end" on.click={@is_adding = true}>
         <Icon name={icons.plus}/>
         "Enter proposals"
       </button>
-    } else {
+    } else if round.stage is :scoring {
       <NextToScore round_id={round.id} listed={listed}/>
     }
   </div>
@@ -60,7 +60,11 @@ view ProposalTable(round: Overview, listed: List<Listed>) {
           "{row.number}. {row.title}"
         </a>
         "scores.given" => <TallyBar label="Scores for proposal {row.number}" tally={row.scores}/>
-        "own_score" => <OwnStatus status={row.own_status} score={row.own_score}/>
+        "own_score" => <OwnStatus
+          status={row.own_status}
+          score={row.own_score}
+          is_open={round.stage is :scoring}
+        />
         else => "{@table.cell_text(row, field)}"
       }
     }

@@ -17,7 +17,7 @@ pub view RoundLayout(id: Text, children: view()) at "/rounds/{id}" in Shell {
       <h1>{@round.details.title}</h1>
       <p>"{@round.details.grains.with_noun("grain", "grains")} to lend"</p>
     </hgroup>
-    if @round.duty is :curator { <RoundMenu round={@round}/> }
+    if @round.may_change { <RoundMenu round={@round}/> }
   </header>
   <RoundLinks id={id}/>
   children()
@@ -32,6 +32,9 @@ view RoundLinks(id: Text) {
     </a>
     <a href="/rounds/{id}/panel" aria-current={if @area == "panel" { "page" }}>
       "Panel"
+    </a>
+    <a href="/rounds/{id}/decision" aria-current={if @area == "decision" { "page" }}>
+      "Decision"
     </a>
   </nav>
 }

@@ -20,7 +20,7 @@ pub view Ties(round: Overview, number: Int, listed: List<ListedTie>) {
         }
       </ul>
     }
-    if not listed.any(tie => tie.is_yours) {
+    if round.stage is :scoring and not listed.any(tie => tie.is_yours) {
       <div>
         <button on.click={@is_adding = true}>
           <Icon name={icons.link_2}/>
@@ -58,6 +58,7 @@ view TieDialog(round: Overview, number: Int, on.close) {
   <dialog.Dialog aria-label="Add a tie" class="form-dialog" on.close={on.close()}>
     <form
       on.submit={
+        // allow(unchecked-edit): This only adds a tie, and its fields start blank.
         match round.duty {
           :curator => await Server.ties.record(round.id, number, form)
           :reviewer => await Server.ties.declare(round.id, number, form)

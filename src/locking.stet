@@ -1,0 +1,68 @@
+// Locking a round's scores, which fixes each proposal's range and lets the panel see them.
+import calls { Seen }
+import server/backend { Tx, User }
+import server/private_rows
+import ../share/cutoff { Contest, Entry }
+import ./access
+import ./progress { Tally }
+import ./state { Lock, State }
+
+// What a curator knows when they decide to lock. The lists have proposals' numbers.
+pub data Readiness {
+  grains: Int,
+  proposals: List<Int>,
+  unscored: List<Int>,
+  scored_once: List<Int>,
+  scores: Tally,
+}
+
+export query readiness(user: User, db: State, round_id: Text) -> Readiness {
+  (round, numbers) = (access.round(db, user, round_id), db.numbers(round_id))
+  Readiness {
+    grains: round.grains,
+    proposals: numbers,
+    unscored: numbers.filter(number => db.reviews.count_under((round_id, number)) == 0),
+    scored_once: numbers.filter(number => db.reviews.count_under((round_id, number)) == 1),
+    scores: progress.tally(db, round_id, numbers, round.panel),
+  }
+}
+
+export mutation lock(
+  user: User,
+  edit db: State,
+  edit tx: Tx,
+  round_id: Text,
+  seen: Seen<Readiness>,
+) {
+  round = access.round_to_change(db, user, round_id)
+  seen.check_unchanged(
+    readiness(user, db, round_id),
+    message: "The round has just changed, so nothing was locked. Look it over, and try again.",
+  )
+
+  save_lock(edit db, tx, round_id, round.grains)
+}
+
+// This opens everyone's scores, but returns nothing, and by the time that it ends they're locked.
+pub fn save_lock(edit db: State, tx: Tx, round_id: Str, grains: cutoff.Grains) {
+  var entries = List<Entry>()
+  for number in db.numbers(round_id) {
+    scores = db.reviews.all().under((round_id, number)).values().filter_map(review => {
+      review.assessment.read(private_rows.read_as(review.assessment.owner))?.score
+    })
+
+    entry = cutoff.entry_for(number, scores)
+      else fail calls.invalid("Proposal {number} has no score yet, so the scores can't be locked.")
+    entries.push(entry)
+  }
+
+  if entries.is_empty() {
+    fail calls.invalid("There are no proposals, so there's nothing to lock.")
+  }
+
+  db.locks.insert(round_id, Lock {
+    by: tx.user_id,
+    at: tx.now,
+    contest: Contest { grains, entries },
+  })
+}
