@@ -4,7 +4,7 @@ import calls
 import server/backend { User }
 import server/private_rows
 import ./roles { Role }
-import ./state { Assessment, Duty, Proposal, Round, State, Tie }
+import ./state { Assessment, Duty, Lock, Proposal, Round, State, Tie }
 
 // ## Rounds
 
@@ -122,4 +122,9 @@ pub fn may_remove_tie(user: User, round: Round, reviewer_id: Str, tie: Tie) -> B
 pub fn own_assessment(db: State, user: User, round_id: Str, number: Int) -> Assessment? {
   review = try db.reviews.get((round_id, number, user.id))
   review.assessment.read(private_rows.read_as(user.id))
+}
+
+pub fn lock(db: State, user: User, round_id: Str) -> Lock? {
+  _ = round(db, user, round_id)
+  db.locks.get(round_id)
 }

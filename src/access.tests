@@ -51,7 +51,7 @@ test "before the lock, nobody else can tell what a reviewer gave, not even the c
 // List what a lower role may use after `except`, so that a route that's added later is refused too.
 const only_for_curators = """
   /_calls/people/* /_calls/rounds/* /_calls/proposals/* /_calls/panel/* /_calls/ties/record
-  /_calls/locking/lock
+  /_calls/locking/lock /_calls/decision/draw
   except /_calls/rounds/list /_calls/rounds/one /_calls/proposals/list /_calls/proposals/one
   /_calls/panel/list
   """

@@ -10,6 +10,7 @@ import ./proposals { content }
 import ./rounds { started }
 import ./scoring
 import ./state { Assessment, Title }
+import ./ties
 
 // A round's id, its curator, and the two reviewers on its panel.
 pub data Cast {
@@ -47,4 +48,22 @@ pub fn score_all(reviewer: TestClient, id: Str, scores: [Score?]) {
 // The call that locks the round as it is now.
 pub fn locking_call(cast: Cast) -> ExportCall<()> {
   Server.locking.lock(cast.id, Seen.of(cast.curator.send(Server.locking.readiness(cast.id))))
+}
+
+// A locked round with three grains. Worked out by hand, the scores 6 and 7 are too close to call.
+//
+//     proposal   range   best place   worst place
+//     1. Salts   1–3     6            6            declined
+//     2. Clays   6–7     2            5            lottery
+//     3. Gases   9–10    1            2            accepted
+//     4. Water   4–7     2            5            lottery
+//     5. Metal   6–9     1            5            lottery
+//     6. Sugar   6       2            5            lottery
+pub fn close_round() -> Cast {
+  cast = open_round(3, 6)
+  score_all(cast.ann, cast.id, [1, 7, 9, 7, 6, none])
+  score_all(cast.bo, cast.id, [3, 6, 10, 4, 9, 6])
+  cast.ann.send(Server.ties.declare(cast.id, 6, "Co-author"))
+  cast.curator.send(locking_call(cast))
+  cast
 }

@@ -19,6 +19,7 @@ fn State.is_on_panel(self, round_id: Str, user_id: Str) -> Bool {
 fn only_curators_run(before: State, after: State, tx: saved_state.Tx) -> Bool {
   after.rounds.all_changes(before.rounds, (id, _, _) => is_by_curator(before, tx, id))
     and after.locks.all_changes(before.locks, (id, _, _) => is_by_curator(before, tx, id))
+    and after.draws.all_changes(before.draws, (id, _, _) => is_by_curator(before, tx, id))
     and after.proposals.all_changes(
       before.proposals,
       (key, _, _) => is_by_curator(before, tx, key.0),
@@ -106,4 +107,29 @@ fn is_true_range(db: State, round_id: Str, entry: cutoff.Entry) -> Bool {
   }
 
   has_low and has_high
+}
+
+fn drawn_once(before: State, after: State) -> Bool {
+  after.draws.all_changes(
+    before.draws,
+    (id, earlier, _) => earlier is none and before.locks.has(id),
+  )
+}
+
+fn only_close_calls_drawn(before: State, after: State) -> Bool {
+  after.draws.all_changes(before.draws, (id, _, draw) => {
+    (some(lots), some(contest)) = (draw?.lots, after.locks.get(id)?.contest) else return false
+    (drawn, close_calls) = (lots.winners + lots.others, contest.entries_with(:lottery))
+    drawn.size == close_calls.size
+      and drawn.all(entry => close_calls.has(entry))
+      and close_calls.all(entry => drawn.has(entry))
+  })
+}
+
+fn awards_fit(before: State, after: State) -> Bool {
+  after.draws.all_changes(before.draws, (id, _, draw) => {
+    (some(lots), some(contest)) = (draw?.lots, after.locks.get(id)?.contest) else return false
+    contest.entries_with(:accepted).size + lots.winners.size
+      == min(contest.grains, contest.entries.size)
+  })
 }

@@ -7,7 +7,7 @@ import server/private_rows { Private }
 import server/saved_state
 import server/store
 import ../share/cutoff { Contest, Grains, Score }
-import ./lottery
+import ./lottery { Lots }
 import ./roles { Role }
 
 // A form shows the message that follows each `where`.
@@ -50,6 +50,8 @@ pub data Tie { reason: Reason, entered_by: Duty }
 // A round's ranges and grains, as they were when the curator `by` locked its scores.
 pub data Lock { by: Text, at: Moment, contest: Contest }
 
+pub data Draw { by: Text, at: Moment, seed: Text, lots: Lots }
+
 // A round's id, a proposal's number and a reviewer's id.
 pub type Pairing = (Text, Int, Text)
 
@@ -61,6 +63,7 @@ pub type State {
   pub reviews: store.Table<Pairing, Review> = store.Table(),
   pub ties: store.Table<Pairing, Tie> = store.Table(),
   pub locks: store.Table<Text, Lock> = store.Table(),  // by round
+  pub draws: store.Table<Text, Draw> = store.Table(),  // by round
 }
 
 pub State is store.Tables
@@ -70,7 +73,11 @@ pub type Stage = scoring | awaiting_draw | decided
 
 pub fn State.stage(self, round_id: Str) -> Stage {
   lock = @locks.get(round_id) else return :scoring
-  if lock.contest.entries_with(:lottery).is_empty() { :decided } else { :awaiting_draw }
+  if @draws.has(round_id) or lock.contest.entries_with(:lottery).is_empty() {
+    :decided
+  } else {
+    :awaiting_draw
+  }
 }
 
 // The numbers of a round's proposals, in order.
@@ -129,7 +136,7 @@ pub State is saved_state.Stored {
   // rule.
   fn rules(before: State, after: State, edit tx: saved_state.Tx) {
     // A new table won't compile until it's listed here. Give it a rule in rules.stet.
-    State { names: _, rounds: _, proposals: _, reviews: _, ties: _, locks: _ } = after
+    State { names: _, rounds: _, proposals: _, reviews: _, ties: _, locks: _, draws: _ } = after
 
     tx.guard_rule("only a curator can set someone else's name", names_are_own(before, after, tx))
 
@@ -162,6 +169,17 @@ pub State is saved_state.Stored {
     proved require kept_locks
 
     tx.guard_rule("a lock has every proposal's true range", locks_are_true(before, after))
+
+    kept_one_draw = tx.keeps_rule("lots are drawn once, after the lock", drawn_once(before, after))
+    proved require kept_one_draw
+
+    kept_close_calls =
+      tx.keeps_rule("just the close calls are drawn", only_close_calls_drawn(before, after))
+    proved require kept_close_calls
+
+    kept_awards =
+      tx.keeps_rule("awards use up the grains, and never outnumber them", awards_fit(before, after))
+    proved require kept_awards
   }
 
   // These are proved too, and a release tests them on the rows that it starts with.

@@ -129,3 +129,35 @@ test "once a round is locked, nothing that it rests on changes" {
   expect not is_allowed(locked, "ann", db => set_score(edit db, 1, "ann", 10))
   expect not is_allowed(locked, "bo", db => set_tie(edit db, 2, "bo", :reviewer))
 }
+
+// The proposals are given by their numbers.
+fn set_draw(edit db: State, winners: [Int], others: [Int]) {
+  entries = true_contest().entries
+  lots = Lots { winners: winners.map(n => entries[n - 1]), others: others.map(n => entries[n - 1]) }
+  db.draws.put("r", Draw { by: "cora", at: Moment.epoch(), seed: "", lots })
+}
+
+test "lots are drawn once, after the lock, and by a curator" {
+  var locked = locked_state()
+  user = each("ann", "bo", "cora")
+  expect is_allowed(locked, user, db => set_draw(edit db, [1], [2])) == (user == "cora")
+  expect not is_allowed(open_state(), user, db => {
+    set_lock(edit db, true_contest())
+    set_draw(edit db, [1], [2])
+  })
+
+  set_draw(edit locked, [1], [2])
+  expect not is_allowed(locked, user, db => set_draw(edit db, [2], [1]))
+  expect not is_allowed(locked, user, db => db.draws.remove("r"))
+}
+
+test "just the close calls are drawn" {
+  expect not is_allowed(locked_state(), "cora", db => set_draw(edit db, [3], [2]))
+  expect not is_allowed(locked_state(), "cora", db => set_draw(edit db, [1], [1]))
+  expect not is_allowed(locked_state(), "cora", db => set_draw(edit db, [1], [2, 2]))
+}
+
+test "awards use up the grains, and never outnumber them" {
+  expect not is_allowed(locked_state(), "cora", db => set_draw(edit db, [1, 2], []))
+  expect not is_allowed(locked_state(), "cora", db => set_draw(edit db, [], [1, 2]))
+}
