@@ -3,7 +3,27 @@
 /* The build works out the page's colors from this one, the blue of a night sky. */
 @palette { color: #3f4aa8; gray: cool }
 
-:root { --font-heading: Charter, "Iowan Old Style", "Bitstream Charter", Georgia, serif }
+:root {
+  --font-heading: Charter, "Iowan Old Style", "Bitstream Charter", Georgia, serif;
+
+  /* The three verdicts, and the band of scores that are too close to call. */
+  --clear: light-dark(#17795e, #5fd3ae);
+  --chance: light-dark(#a86200, #f5bd57);
+  --out: light-dark(#6b7185, #8b91a6);
+  --band: light-dark(#f5b84030, #f5bd5724);
+}
+
+/* A panel of night sky. It goes with the class `dark`. */
+.sky { padding: clamp(1.25rem, 3vw, 2rem); border-radius: calc(var(--radius) * 1.5); color: var(--foreground) }
+
+@media screen {
+  .sky {
+    background:
+      radial-gradient(circle at 22% 30%, #fff7 .5px, transparent 1.3px) 0 0 / 197px 131px,
+      radial-gradient(circle at 71% 64%, #fff5 .5px, transparent 1.1px) 0 0 / 113px 89px,
+      linear-gradient(120deg, #121632, #262d66);
+  }
+}
 
 .account { display: flex; align-items: center; gap: .5rem; color: inherit; text-decoration: none }
 .form-card { max-width: 26rem }

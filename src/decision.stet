@@ -19,7 +19,12 @@ pub data Signature { name: Text, at: Moment }
 pub data ShownDraw { signature: Signature, seed: Text }
 
 // The placings go from the clear winners, through the lottery, to the clear losers.
-pub data Decision { contest: Contest, locked: Signature, draw: ShownDraw?, placings: List<Placing> }
+pub data Decision {
+  contest: Contest,
+  locked: Signature,
+  drawn: ShownDraw?,
+  placings: List<Placing>,
+}
 
 // Returns none until the scores are locked.
 export query one(user: User, db: State, round_id: Text) -> Decision? {
@@ -34,7 +39,7 @@ export query one(user: User, db: State, round_id: Text) -> Decision? {
   Decision {
     contest: lock.contest,
     locked: Signature { name: account.name_of(db, lock.by), at: lock.at },
-    draw: drawn.map(done => ShownDraw {
+    drawn: drawn.map(done => ShownDraw {
       signature: Signature { name: account.name_of(db, done.by), at: done.at },
       seed: done.seed,
     }),

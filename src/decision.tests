@@ -19,11 +19,11 @@ test "the lock sorts the proposals, and the draw fills the grains that are left"
     cast = close_round()
     before = decision_of(cast.ann, cast.id)
     expect numbers_with(before, :accepted) == [3] and numbers_with(before, :declined) == [1]
-    expect numbers_with(before, :in_lottery) == [5, 2, 6, 4] and before.draw is none
+    expect numbers_with(before, :in_lottery) == [5, 2, 6, 4] and before.drawn is none
 
     cast.curator.send(Server.decision.draw(cast.id))
     after = decision_of(cast.ann, cast.id)
-    seed = after.draw?.seed else never
+    seed = after.drawn?.seed else never
     by_ticket = [2, 4, 5, 6].sorted_by(number => lottery.ticket(seed, number))
     expect numbers_with(after, :won) == by_ticket[..2]
       and numbers_with(after, :lost) == by_ticket[2..]
@@ -42,7 +42,7 @@ test "when curators press the button together, just one draws" with scenarios {
       expect replies.count(reply => reply.status() == 200) == 1
       first = names[replies.find_where(reply => reply.status() == 200) else never]
       expect replies.count(reply => reply.contains("{first} has already drawn the lots")) == 2
-      expect decision_of(cast.ann, cast.id).draw?.signature.name == first
+      expect decision_of(cast.ann, cast.id).drawn?.signature.name == first
     })
   })
 }
@@ -67,12 +67,12 @@ test "a draw that anyone has seen stands, even if the server crashes or its disk
     var seen: Text? = none
     simulate(() => {
       _ = same_call.post_call(Server.decision.draw(cast.id))
-      seen = (cast.ann.send(Server.decision.one(cast.id)) catch _ { none })?.draw?.seed
+      seen = (cast.ann.send(Server.decision.one(cast.id)) catch _ { none })?.drawn?.seed
     })
 
     same_call.send(Server.decision.draw(cast.id))
     decision = decision_of(cast.ann, cast.id)
-    expect seen is none or seen == decision.draw?.seed
+    expect seen is none or seen == decision.drawn?.seed
     expect decision.placings.count(it => it.outcome.gets_grain) == 3
   })
 }

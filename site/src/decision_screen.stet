@@ -1,16 +1,66 @@
-// Where each proposal has landed, once the scores are locked.
+// Where each proposal has landed, once the scores are locked, and the button that draws the lots.
+import icons { Icon }
+import locale
+import widgets/dialog
+import ../../share/cutoff { Contest }
+import ../../src/decision { Decision, Signature }
 import ../../src/locking
-import ../../src/rounds
+import ../../src/rounds { Overview }
+import ./grain_tray { GrainTray }
 import ./lock_views { BeforeLock }
+import ./range_chart { RangeChart }
 import ./round_layout { RoundLayout }
+import ./wording
 
 view DecisionScreen(id: Text) at "/rounds/{id}/decision" in RoundLayout {
   live round = await Server.rounds.one(id)
   live readiness = await Server.locking.readiness(id)
+  live decision = await Server.decision.one(id)
 
-  if @round.stage is :scoring {
-    <BeforeLock round={@round} readiness={@readiness}/>
+  if @decision is some(decision) {
+    <Summary round={@round} decision={decision}/>
+    <RangeChart contest={decision.contest} placings={decision.placings} round_id={id}/>
   } else {
-    <p>"The scores are locked."</p>
+    <BeforeLock round={@round} readiness={@readiness}/>
   }
+}
+
+view Summary(round: Overview, decision: Decision) {
+  <div class="sky summary dark">
+    <div class="stack">
+      <h2 aria-live="polite">{wording.headline(decision.contest, decision.drawn is not none)}</h2>
+      <GrainTray grains={decision.contest.grains} placings={decision.placings}/>
+      <p class="muted signatures">
+        <Signed act="Locked" signature={decision.locked}/>
+        if decision.drawn is some(draw) { <Signed act="Drawn" signature={draw.signature}/> }
+      </p>
+    </div>
+    if round.stage is :awaiting_draw {
+      match round.duty {
+        :curator => <DrawButton round_id={round.id} contest={decision.contest}/>
+        :reviewer => <p class="status warning">"Waiting for a curator to draw"</p>
+      }
+    }
+  </div>
+}
+
+view Signed(act: Str, signature: Signature) {
+  <span>"{act} by {signature.name}, {locale.date_time(signature.at)}"</span>
+}
+
+// The contest can't change after the lock, so the call needs no more than the round's id.
+view DrawButton(round_id: Text, contest: Contest) {
+  action draw() {
+    skip if running
+
+    entrants = contest.entries_with(:lottery).size
+    left = wording.grains(contest.grains_left())
+    detail =
+      "{entrants} proposals have an equal chance at {left}. There is only one draw, and it's final."
+    if await dialog.confirm("Draw the lots?", detail, accept: "Draw now") {
+      await Server.decision.draw(round_id)
+    }
+  }
+
+  <button class="primary" on.click={draw()}><Icon name={icons.dices}/>"Draw the lots"</button>
 }
