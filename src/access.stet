@@ -128,3 +128,29 @@ pub fn lock(db: State, user: User, round_id: Str) -> Lock? {
   _ = round(db, user, round_id)
   db.locks.get(round_id)
 }
+
+// Everyone's assessments of a proposal, by reviewer's id, if the user may see them.
+pub fn unsealed_assessments(
+  db: State,
+  user: User,
+  round_id: Str,
+  number: Int,
+) -> Map<Text, Assessment>? {
+  // They're only shown after the lock, to the panel and curators, and never to someone with a tie.
+  claim if succeeds and result is not none {
+    db.locks.has(round_id)
+      and not db.ties.has((round_id, number, user.id))
+      and db.rounds.row(round_id) is some(saved)
+      and (saved.panel.has(user.id) or user.role >= Role.curator.rank())
+  }
+
+  if lock(db, user, round_id) is none or db.ties.has((round_id, number, user.id)) { return none }
+  var assessments = Map<Text, Assessment>()
+  for row in db.reviews.all().under((round_id, number)) {
+    reviewer_id = row.key().2
+    assessments[reviewer_id] = row.value().assessment.read(private_rows.read_as(reviewer_id))
+      else panic("a review is saved under its owner's id")
+  }
+
+  assessments
+}

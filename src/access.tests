@@ -2,12 +2,13 @@ import server/access_test { Customer }
 import server/scenarios { TestClient, anonymous }
 import server/two_worlds
 import ./account { joined, signed_in }
-import ./helpers { first_score, open_round }
+import ./helpers { first_score, locking_call, open_round }
 import ./main { play }
 import ./people { id_of, invited }
 import ./proposals { Content }
 import ./rounds { Details }
 import ./panel
+import ./ties
 
 // This fails if a user can see or change what's another's, or use what's only for staff. It finds
 // each export by itself, so it covers those that are added later.
@@ -45,6 +46,30 @@ test "before the lock, nobody else can tell what a reviewer gave, not even the c
       () => cast.ann.post_call(first_score(cast.id, 1, 2, "Hopeless")),
       () => cast.ann.post_call(first_score(cast.id, 1, 9, "Splendid")),
     )
+  })
+}
+
+test "after the lock, someone with a tie can't tell who gave which score, or what they wrote"
+    with scenarios {
+  set_time_limit(5m)
+  two_worlds.run(play, worlds => {
+    (cast, (cy, cy_id)) = (open_round(1, 1), invited("cy"))
+    cast.curator.send(Server.panel.seat(cast.id, [cy_id]))
+    cy.send(Server.ties.declare(cast.id, 1, "My own lab"))
+    _ = worlds.secretly_either(
+      owner: cast.ann,
+      outsiders: [cy],
+      () => {
+        _ = cast.bo.send(first_score(cast.id, 1, 9))
+        cast.ann.post_call(first_score(cast.id, 1, 2, "Hopeless"))
+      },
+      () => {
+        _ = cast.bo.send(first_score(cast.id, 1, 2))
+        cast.ann.post_call(first_score(cast.id, 1, 9, "Splendid"))
+      },
+    )
+
+    cast.curator.send(locking_call(cast))
   })
 }
 

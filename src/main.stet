@@ -21,6 +21,7 @@ import ./state { database }
 // No other code can look inside a saved score or note.
 claim never uses private_rows.read_as except [
   access.own_assessment,
+  access.unsealed_assessments,
   locking.save_lock,
   state.State.rules,
 ]

@@ -1,8 +1,10 @@
-// A reviewer's own scores. Nothing here depends on anyone else's.
+// Giving scores, and reading everyone's once they're locked.
 import calls { Edit, Seen }
 import server/backend { User }
 import server/private_rows { Private }
 import ./access
+import ./account
+import ./progress
 import ./state { Assessment, Review, State }
 
 // `revision` is the one that the reviewer was shown, so they can't score an edited proposal unread.
@@ -23,4 +25,29 @@ export mutation give(
   review = Review { revision: proposal.revision, assessment: Private(user.id, assessment) }
   db.reviews.put((round_id, number, user.id), review)
   assessment
+}
+
+pub data SignedAssessment {
+  key reviewer_id: Text,
+  name: Text,
+  score: Int,
+  note: Text,
+  is_outdated: Bool,
+}
+
+// Returns none before the lock, and to anyone who has a tie to the proposal.
+export query unsealed(
+  user: User,
+  db: State,
+  round_id: Text,
+  number: Int,
+) -> List<SignedAssessment>? {
+  assessments = try access.unsealed_assessments(db, user, round_id, number)
+  assessments.map((reviewer_id, assessment) => SignedAssessment {
+    reviewer_id,
+    name: account.name_of(db, reviewer_id),
+    score: assessment.score,
+    note: assessment.note,
+    is_outdated: progress.status(db, round_id, number, reviewer_id) is :outdated,
+  })
 }

@@ -5,15 +5,20 @@ import widgets/dialog
 import ../../src/proposals { Opened }
 import ../../src/rounds
 import ./proposal_forms { EditProposalDialog }
+import ./reason_views { Assessments, Reasons }
 import ./round_layout { RoundLayout }
 import ./score_form { ScoreForm }
 import ./tie_views { Ties }
 import ../../src/ties
+import ../../src/decision
+import ../../src/scoring
 
 view ProposalScreen(id: Text, number: Int) at "/rounds/{id}/proposals/{number}" in RoundLayout {
   live round = await Server.rounds.one(id)
   live proposal = await Server.proposals.one(id, number)
   live listed_ties = await Server.ties.list(id, number)
+  live decision = await Server.decision.one(id)
+  live assessments = await Server.scoring.unsealed(id, number)
   live content = @proposal.content
 
   <title>"{@content.title} · Too Close to Call"</title>
@@ -29,9 +34,13 @@ view ProposalScreen(id: Text, number: Int) at "/rounds/{id}/proposals/{number}" 
         <p class="prose">{@content.summary}</p>
       }
       if @round.may_change { <CuratorButtons round_id={id} proposal={@proposal}/> }
+      if @decision is not none { <Assessments assessments={@assessments}/> }
       <Ties round={@round} number={number} listed={@listed_ties}/>
     </article>
-    if @round.duty is :reviewer and @round.stage is :scoring {
+    if @decision is some(decision) {
+      placing = decision.placings.first_where(it => it.entry.number == number) else return
+      <Reasons round_id={id} decision={decision} placing={placing}/>
+    } else if @round.duty is :reviewer {
       <div class="card stack aside">
         if @proposal.own_status is :tied {
           <p>"You have a tie to this proposal, so the others will score it."</p>

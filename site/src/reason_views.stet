@@ -1,0 +1,88 @@
+// Why one proposal landed where it did, and what its reviewers said.
+import avatar { Avatar }
+import ../../share/cutoff { Contest, Entry }
+import ../../src/decision { Decision, Placing }
+import ../../src/scoring { SignedAssessment }
+import ./range_chart { OutcomeBadge }
+import ./wording { ordinal }
+
+pub view Reasons(round_id: Text, decision: Decision, placing: Placing) {
+  live contest = decision.contest
+  live entry = placing.entry
+  live others = @contest.entries.filter(other => other.number != @entry.number)
+
+  <div class="card stack aside reasons">
+    <div class="row">
+      <h3>"Why it landed here"</h3>
+      <span class="end"><OutcomeBadge outcome={placing.outcome}/></span>
+    </div>
+    <p class="conclusion">{conclusion(@contest, @entry)}</p>
+    <dl>
+      <dt>
+        "At its best, it scores {@entry.high} and comes {ordinal(@contest.best_place(@entry))}."
+      </dt>
+      <Rivals round_id={round_id} rivals={@others.filter(other => other.low > @entry.high)}>
+        "Sure to beat it"
+      </Rivals>
+      <dt>
+        "At its worst, it scores {@entry.low} and comes {ordinal(@contest.worst_place(@entry))}."
+      </dt>
+      <Rivals round_id={round_id} rivals={@others.filter(other => other.high >= @entry.low)}>
+        "Could match or beat it"
+      </Rivals>
+    </dl>
+    if @contest.verdict(@entry) is :lottery { <p class="chances">{chances(@contest, placing)}</p> }
+  </div>
+}
+
+fn conclusion(contest: Contest, entry: Entry) -> Text {
+  grains = wording.grains(contest.grains)
+  match contest.verdict(entry) {
+    :accepted => "With {grains} to lend, it wins even at its worst."
+    :lottery => "With {grains} to lend, it wins at its best and loses at its worst, so the scores can't call it."
+    :declined => "With {grains} to lend, it loses even at its best."
+  }
+}
+
+fn chances(contest: Contest, placing: Placing) -> Text {
+  (entrants, left) = (contest.entries_with(:lottery).size, contest.grains_left())
+  lot = placing.lot else return "Its chance in the draw is {left} in {entrants}."
+  "It was drawn {ordinal(lot.place)} of {entrants}, with {wording.grains(left)} left to lend."
+}
+
+view Rivals(round_id: Text, rivals: List<Entry>, children: view()) {
+  <dd class="muted">
+    children()
+    if rivals.is_empty() { ": none" }
+    for i, rival in rivals {
+      if i == 0 { ": " } else { ", " }
+      <a href="/rounds/{round_id}/proposals/{rival.number}">"#{rival.number}"</a>
+    }
+  </dd>
+}
+
+// The assessments are none for someone who has a tie to the proposal.
+pub view Assessments(assessments: List<SignedAssessment>?) {
+  <section>
+    <h3>"Scores and notes"</h3>
+    if assessments is some(signed) {
+      <ul class="list" aria-label="Scores and notes">
+        for review in signed {
+          <li>
+            <Avatar name={review.name}/>
+            <div>
+              <span class="reviewer">{review.name}</span>
+              if review.is_outdated { <small>"Scored before the proposal was last edited"</small> }
+              if not review.note.is_blank() { <p class="prose muted">{review.note}</p> }
+            </div>
+            <strong class="score">"{review.score}"</strong>
+          </li>
+        }
+      </ul>
+    } else {
+      <p class="muted">
+        "You have a tie to this proposal, so you see its range, but not who said what."
+      </p>
+    }
+  </section>
+}
