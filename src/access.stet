@@ -4,7 +4,7 @@ import calls
 import server/backend { User }
 import server/private_rows
 import ./roles { Role }
-import ./state { Assessment, Duty, Lock, Proposal, Round, State, Tie }
+import ./state { Assessment, Duty, Event, Lock, Proposal, Round, State, Tie }
 
 // ## Rounds
 
@@ -62,6 +62,12 @@ pub fn check_may_seat(user: User, reviewer_id: Str) {
   if reviewer_id == user.id {
     fail calls.invalid("You can't review a round that you're running.")
   }
+}
+
+// A round's events, with their ids, oldest first.
+pub fn history(db: State, user: User, round_id: Str) -> List<(Text, Event)> {
+  _ = round(db, user, round_id)
+  db.history.all().under(round_id).map(row => (row.key().1, row.value()))
 }
 
 // ## Proposals

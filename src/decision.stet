@@ -5,6 +5,7 @@ import ../share/cutoff { Contest, Entry }
 import ../share/outcomes { Outcome }
 import ./access
 import ./account
+import ./history
 import ./lottery
 import ./state { Draw, State }
 
@@ -95,5 +96,6 @@ Drawing is backend.Change {
 
     lots = lottery.draw(lock.contest, @seed)
     db.draws.insert(@round_id, Draw { by: user.id, at: tx.now, seed: @seed, lots })
+    history.record(edit db, edit tx, @round_id, "drew the lots")
   }
 }

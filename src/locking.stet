@@ -4,6 +4,7 @@ import server/backend { Tx, User }
 import server/private_rows
 import ../share/cutoff { Contest, Entry }
 import ./access
+import ./history
 import ./progress { Tally }
 import ./state { Lock, State }
 
@@ -41,6 +42,7 @@ export mutation lock(
   )
 
   save_lock(edit db, tx, round_id, round.grains)
+  history.record(edit db, edit tx, round_id, "locked the scores")
 }
 
 // This opens everyone's scores, but returns nothing, and by the time that it ends they're locked.

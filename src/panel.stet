@@ -3,6 +3,7 @@ import calls
 import server/backend { Tx, User }
 import ./access
 import ./account
+import ./history
 import ./progress { Tally }
 import ./state { State }
 
@@ -25,16 +26,21 @@ export mutation seat(user: User, edit db: State, edit tx: Tx, round_id: Text, pe
       fail calls.invalid("One of those people no longer has an account.")
     }
 
-    if not round.panel.has(id) { round.panel.push(id) }
+    if round.panel.has(id) { continue }
+    round.panel.push(id)
+    history.record(edit db, edit tx, round_id, "seated {account.name_of(db, id)} on the panel")
   }
 
   db.rounds.put(round_id, round)
 }
 
 // Their scores go. Their ties stay, in case they're seated again.
-export mutation unseat(user: User, edit db: State, round_id: Text, reviewer_id: Text) {
+export mutation unseat(user: User, edit db: State, edit tx: Tx, round_id: Text, reviewer_id: Text) {
   var round = access.round_to_change(db, user, round_id)
   if not round.panel.has(reviewer_id) { return }
+  name = account.name_of(db, reviewer_id)
+  cost = history.deleting(progress.tally(db, round_id, db.numbers(round_id), [reviewer_id]).given)
+  history.record(edit db, edit tx, round_id, "took {name} off the panel{cost}")
   round.panel.retain(id => id != reviewer_id)
   db.rounds.put(round_id, round)
   state.remove_pairings(edit db.reviews, round_id, key => key.2 == reviewer_id)

@@ -1,8 +1,9 @@
 // The laboratories' proposals, which a curator enters.
 import calls { Edit, Seen }
 import fields
-import server/backend { User }
+import server/backend { Tx, User }
 import ./access
+import ./history
 import ./progress { Status, Tally }
 import ./state { Assessment, Laboratory, Paragraphs, Proposal, Round, State, Title }
 
@@ -57,18 +58,26 @@ export query one(user: User, db: State, round_id: Text, number: Int) -> Opened {
 }
 
 // Returns the new proposal's number.
-export mutation add(user: User, edit db: State, round_id: Text, content: Content) -> Int {
+export mutation add(
+  user: User,
+  edit db: State,
+  edit tx: Tx,
+  round_id: Text,
+  content: Content,
+) -> Int {
   round = access.round_to_change(db, user, round_id)
   Content { title, laboratory, summary } = content
   number = round.last_number + 1
   db.rounds.put(round_id, Round { ..round, last_number: number })
   db.proposals.insert((round_id, number), Proposal { title, laboratory, summary })
+  history.record(edit db, edit tx, round_id, "entered proposal {number}, “{title}”")
   number
 }
 
 export mutation update(
   user: User,
   edit db: State,
+  edit tx: Tx,
   round_id: Text,
   number: Int,
   change: Edit<Content>,
@@ -81,6 +90,7 @@ export mutation update(
     Content { title, laboratory, summary } = content
     revised = Proposal { title, laboratory, summary, revision: saved.revision + 1 }
     db.proposals.put((round_id, number), revised)
+    history.record(edit db, edit tx, round_id, "edited proposal {number}, “{title}”")
   }
 
   content
@@ -89,11 +99,15 @@ export mutation update(
 export mutation withdraw(
   user: User,
   edit db: State,
+  edit tx: Tx,
   round_id: Text,
   number: Int,
   revision: Seen<Int>,
 ) {
-  revision.check_unchanged(access.proposal_to_change(db, user, round_id, number).revision)
+  saved = access.proposal_to_change(db, user, round_id, number)
+  revision.check_unchanged(saved.revision)
+  cost = history.deleting(db.reviews.count_under((round_id, number)))
+  history.record(edit db, edit tx, round_id, "withdrew proposal {number}, “{saved.title}”{cost}")
   db.proposals.remove((round_id, number))
   state.remove_pairings(edit db.reviews, round_id, key => key.1 == number)
   state.remove_pairings(edit db.ties, round_id, key => key.1 == number)

@@ -3,6 +3,7 @@ import calls { Edit, Seen }
 import server/backend { Tx, User }
 import ../share/cutoff { Grains }
 import ./access
+import ./history
 import ./progress { Tally }
 import ./state { Duty, Paragraphs, Round, Stage, State, Title }
 
@@ -54,14 +55,35 @@ export mutation start(user: User, edit db: State, edit tx: Tx, details: Details)
   Details { title, sample, grains } = details
   id = tx.new_id()
   db.rounds.insert(id, Round { title, sample, grains })
+  history.record(
+    edit db,
+    edit tx,
+    id,
+    "started the round, with {grains.with_noun("grain", "grains")} to lend",
+  )
   id
 }
 
-export mutation update(user: User, edit db: State, id: Text, change: Edit<Details>) -> Details {
+export mutation update(
+  user: User,
+  edit db: State,
+  edit tx: Tx,
+  id: Text,
+  change: Edit<Details>,
+) -> Details {
   round = access.round_to_change(db, user, id)
   details = change.over(Details(round))
   Details { title, sample, grains } = details
   db.rounds.put(id, Round { ..round, title, sample, grains })
+  if (title, sample) != (round.title, round.sample) {
+    history.record(edit db, edit tx, id, "edited the round's title or description")
+  }
+
+  if grains != round.grains {
+    act = "changed the number of grains from {round.grains} to {grains}"
+    history.record(edit db, edit tx, id, act)
+  }
+
   details
 }
 
@@ -73,4 +95,5 @@ export mutation delete(user: User, edit db: State, id: Text, seen: Seen<Details>
   }
 
   db.rounds.remove(id)
+  _ = db.history.remove_range(:under(id))
 }

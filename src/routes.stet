@@ -4,6 +4,7 @@ import server/http
 import ./account
 import ./account_mail
 import ./decision
+import ./history
 import ./locking
 import ./panel
 import ./people
@@ -25,6 +26,7 @@ pub fn config() -> http.Config {
 pub fn add(edit router: backend.Router) {
   account.add_routes(edit router)
   decision.add_routes(edit router)
+  history.add_routes(edit router)
   locking.add_routes(edit router)
   panel.add_routes(edit router)
   people.add_routes(edit router)

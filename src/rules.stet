@@ -133,3 +133,10 @@ fn awards_fit(before: State, after: State) -> Bool {
       == min(contest.grains, contest.entries.size)
   })
 }
+
+fn history_stands(before: State, after: State) -> Bool {
+  after.history.all_changes(
+    before.history,
+    (key, earlier, _) => earlier is none or not after.rounds.has(key.0),
+  )
+}

@@ -52,6 +52,8 @@ pub data Lock { by: Text, at: Moment, contest: Contest }
 
 pub data Draw { by: Text, at: Moment, seed: Text, lots: Lots }
 
+pub data Event { by: Text, at: Moment, act: Text }
+
 // A round's id, a proposal's number and a reviewer's id.
 pub type Pairing = (Text, Int, Text)
 
@@ -62,8 +64,9 @@ pub type State {
   pub proposals: store.Table<(Text, Int), Proposal> = store.Table(),  // by round and number
   pub reviews: store.Table<Pairing, Review> = store.Table(),
   pub ties: store.Table<Pairing, Tie> = store.Table(),
-  pub locks: store.Table<Text, Lock> = store.Table(),  // by round
-  pub draws: store.Table<Text, Draw> = store.Table(),  // by round
+  pub locks: store.Table<Text, Lock> = store.Table(),             // by round
+  pub draws: store.Table<Text, Draw> = store.Table(),             // by round
+  pub history: store.Table<(Text, Text), Event> = store.Table(),  // by round, oldest first
 }
 
 pub State is store.Tables
@@ -136,7 +139,16 @@ pub State is saved_state.Stored {
   // rule.
   fn rules(before: State, after: State, edit tx: saved_state.Tx) {
     // A new table won't compile until it's listed here. Give it a rule in rules.stet.
-    State { names: _, rounds: _, proposals: _, reviews: _, ties: _, locks: _, draws: _ } = after
+    State {
+      names: _,
+      rounds: _,
+      proposals: _,
+      reviews: _,
+      ties: _,
+      locks: _,
+      draws: _,
+      history: _,
+    } = after
 
     tx.guard_rule("only a curator can set someone else's name", names_are_own(before, after, tx))
 
@@ -180,6 +192,8 @@ pub State is saved_state.Stored {
     kept_awards =
       tx.keeps_rule("awards use up the grains, and never outnumber them", awards_fit(before, after))
     proved require kept_awards
+
+    tx.guard_rule("a round's history is only added to", history_stands(before, after))
   }
 
   // These are proved too, and a release tests them on the rows that it starts with.

@@ -161,3 +161,15 @@ test "awards use up the grains, and never outnumber them" {
   expect not is_allowed(locked_state(), "cora", db => set_draw(edit db, [1, 2], []))
   expect not is_allowed(locked_state(), "cora", db => set_draw(edit db, [], [1, 2]))
 }
+
+test "a round's history is only added to" {
+  event = Event { by: "cora", at: Moment.epoch(), act: "withdrew proposal 4" }
+  var recorded = open_state()
+  expect is_allowed(recorded, "cora", db => db.history.put(("r", "1"), event))
+  recorded.history.put(("r", "1"), event)
+  expect not is_allowed(recorded, "cora", db => db.history.remove(("r", "1")))
+  expect not is_allowed(recorded, "cora", db => db.history.put(("r", "1"), Event {
+    ..event,
+    by: "bo",
+  }))
+}

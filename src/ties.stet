@@ -1,9 +1,10 @@
 // A tie keeps a reviewer from scoring a proposal. They can declare it, or a curator can record it.
 import calls
-import server/backend { User }
+import server/backend { Tx, User }
 import ./access
 import ./account
-import ./state { Duty, Reason, State, Tie }
+import ./history
+import ./state { Duty, Pairing, Reason, State, Tie }
 
 pub data ListedTie {
   key reviewer_id: Text,
@@ -26,14 +27,22 @@ export query list(user: User, db: State, round_id: Text, number: Int) -> List<Li
   })
 }
 
-export mutation declare(user: User, edit db: State, round_id: Text, number: Int, reason: Reason) {
+export mutation declare(
+  user: User,
+  edit db: State,
+  edit tx: Tx,
+  round_id: Text,
+  number: Int,
+  reason: Reason,
+) {
   _ = access.proposal_to_review(db, user, round_id, number)
-  add(edit db, (round_id, number, user.id), Tie { reason, entered_by: :reviewer })
+  add(edit db, edit tx, (round_id, number, user.id), Tie { reason, entered_by: :reviewer })
 }
 
 export mutation record(
   user: User,
   edit db: State,
+  edit tx: Tx,
   round_id: Text,
   number: Int,
   reviewer_id: Text,
@@ -44,25 +53,45 @@ export mutation record(
     fail calls.invalid("Choose someone who is on the panel.", field: "reviewer_id")
   }
 
-  add(edit db, (round_id, number, reviewer_id), Tie { reason, entered_by: :curator })
+  add(edit db, edit tx, (round_id, number, reviewer_id), Tie { reason, entered_by: :curator })
 }
 
 // Any score goes for good, and doesn't come back if the tie is removed.
-fn add(edit db: State, pairing: state.Pairing, tie: Tie) {
+fn add(edit db: State, edit tx: Tx, pairing: Pairing, tie: Tie) {
   if db.ties.has(pairing) { fail calls.invalid("That tie is already on record.") }
+  cost = history.deleting(Int(db.reviews.has(pairing)))
+  act = "entered {describe(db, pairing, tie)} ({tie.reason}){cost}"
+  history.record(edit db, edit tx, pairing.0, act)
   db.ties.insert(pairing, tie)
   db.reviews.remove(pairing)
 }
 
-export mutation remove(user: User, edit db: State, round_id: Text, number: Int, reviewer_id: Text) {
+export mutation remove(
+  user: User,
+  edit db: State,
+  edit tx: Tx,
+  round_id: Text,
+  number: Int,
+  reviewer_id: Text,
+) {
   round = access.round(db, user, round_id)
   access.check_not_locked(db, round_id)
-  tie = db.ties.get((round_id, number, reviewer_id)) else return
+  pairing: Pairing = (round_id, number, reviewer_id)
+  tie = db.ties.get(pairing) else return
   if not access.may_remove_tie(user, round, reviewer_id, tie) {
     fail calls.forbidden(
       "A tie can only be removed by the reviewer or the curators who entered it."
     )
   }
 
-  db.ties.remove((round_id, number, reviewer_id))
+  db.ties.remove(pairing)
+  history.record(edit db, edit tx, round_id, "removed {describe(db, pairing, tie)}")
+}
+
+fn describe(db: State, pairing: Pairing, tie: Tie) -> Text {
+  (_, number, reviewer_id) = pairing
+  match tie.entered_by {
+    :reviewer => "their own tie to proposal {number}"
+    :curator => "{account.name_of(db, reviewer_id)}'s tie to proposal {number}"
+  }
 }

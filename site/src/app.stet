@@ -5,6 +5,7 @@ import site
 import ./layout { Doorway }
 import ./account_screen
 import ./decision_screen
+import ./history_screen
 import ./panel_screen
 import ./people_screen
 import ./proposal_screen

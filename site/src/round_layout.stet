@@ -24,19 +24,16 @@ pub view RoundLayout(id: Text, children: view()) at "/rounds/{id}" in Shell {
 }
 
 view RoundLinks(id: Text) {
-  live area = router.segments().get(2) else "proposals"
-
   <nav class="round-links" aria-label="This round">
-    <a href="/rounds/{id}" aria-current={if @area == "proposals" { "page" }}>
-      "Proposals"
-    </a>
-    <a href="/rounds/{id}/panel" aria-current={if @area == "panel" { "page" }}>
-      "Panel"
-    </a>
-    <a href="/rounds/{id}/decision" aria-current={if @area == "decision" { "page" }}>
-      "Decision"
-    </a>
+    <a href="/rounds/{id}" aria-current={current("proposals")}>"Proposals"</a>
+    <a href="/rounds/{id}/panel" aria-current={current("panel")}>"Panel"</a>
+    <a href="/rounds/{id}/decision" aria-current={current("decision")}>"Decision"</a>
+    <a href="/rounds/{id}/history" aria-current={current("history")}>"History"</a>
   </nav>
+}
+
+fn current(area: Str) -> Literal? {
+  if (router.segments().get(2) else "proposals") == area { "page" } else { none }
 }
 
 view RoundMenu(round: Overview) {

@@ -1,0 +1,31 @@
+// What has been done in a round, for the whole panel to see. A curator can't see the scores, but
+// can still sway a round, as by removing a reviewer, so each such act is on record. Scores are left
+// out.
+import fields
+import server/backend { Tx, User }
+import ./access
+import ./account
+import ./state { Event, State }
+
+// `act` follows the name of whoever made this change, as in "locked the scores".
+pub fn record(edit db: State, edit tx: Tx, round_id: Str, act: Str) {
+  db.history.insert((round_id, tx.new_id()), Event { by: tx.user_id, at: tx.now, act })
+}
+
+// The end of an act that may have deleted some scores.
+pub fn deleting(scores: Int) -> Text {
+  if scores == 0 { "" } else { ", which deleted {scores.with_noun("score", "scores")}" }
+}
+
+pub data ListedEvent { key id: Text, at: Moment, sentence: Text }
+
+pub ListedEvent is fields.Fields
+
+// The newest come first.
+export query list(user: User, db: State, round_id: Text) -> List<ListedEvent> {
+  access.history(db, user, round_id).reversed().map(((id, event)) => ListedEvent {
+    id,
+    at: event.at,
+    sentence: "{account.name_of(db, event.by)} {event.act}.",
+  })
+}
