@@ -39,3 +39,4 @@ textarea { min-height: 5.5rem }
 fieldset[name=code] { display: contents }
 .prose { max-width: 46rem; white-space: pre-line; overflow-wrap: anywhere }
 .aside { align-self: start }
+.ticket { font-family: ui-monospace, monospace }

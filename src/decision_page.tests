@@ -1,4 +1,6 @@
 // The Decision screen. helpers.tests works out by hand what `close_round` should show.
+import codec
+import sha256
 import test_tabs { BrowserTab, css }
 import server/scenarios
 import ./decision { decision_of }
@@ -94,5 +96,36 @@ test "a round with no close call, or no clear winner, says so" with scenarios, t
     tab = cast.curator.open_tab("/rounds/{cast.id}/decision")
     expect tab.is_visible(headline) and tab.texts(css(".tray li")).join(" ") == tray
     expect tab.is_visible("Draw the lots") == (tray == "?")
+  })
+}
+
+test "the command on the screen gives each ticket, and the lowest won" with scenarios, test_tabs {
+  play(() => {
+    cast = close_round()
+    cast.curator.send(Server.decision.draw(cast.id))
+    tab = cast.ann.open_tab("/rounds/{cast.id}/decision")
+    hashed = tab.texts(css(".command"))[0].split(' ').list()[1].replace("N", "")
+    lots =
+      [2, 4, 5, 6].map(number => (codec.hex(sha256.sha256("{hashed}{number}")), number)).sorted()
+    expect tab.texts(css("td.ticket")) == lots.map(lot => "{lot.0[..12]}…")
+    expect tab.texts(css(".tray .drawn")) == ["#{lots[0].1}", "#{lots[1].1}"]
+  })
+}
+
+test "the spreadsheet has a row for each proposal" with scenarios, test_tabs {
+  play(() => {
+    cast = close_round()
+    tab = cast.ann.open_tab("/rounds/{cast.id}/decision")
+    tab.click("Download as a spreadsheet")
+    sheet = tab.downloads()[0].text()
+    expect sheet.lines()[1..].join("; ")
+      == [
+        "3,Gases,Gases Lab,9,10,1st to 2nd,Accepted,",
+        "5,Metal,Metal Lab,6,9,1st to 5th,In the lottery,",
+        "2,Clays,Clays Lab,6,7,2nd to 5th,In the lottery,",
+        "6,Sugar,Sugar Lab,6,6,2nd to 5th,In the lottery,",
+        "4,Water,Water Lab,4,7,2nd to 5th,In the lottery,",
+        "1,Salts,Salts Lab,1,3,6th,Declined,",
+      ].join("; ")
   })
 }

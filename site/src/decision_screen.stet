@@ -6,6 +6,7 @@ import ../../share/cutoff { Contest }
 import ../../src/decision { Decision, Signature }
 import ../../src/locking
 import ../../src/rounds { Overview }
+import ./decision_record { DownloadButton, DrawRecord }
 import ./grain_tray { GrainTray }
 import ./lock_views { BeforeLock }
 import ./range_chart { RangeChart }
@@ -20,6 +21,8 @@ view DecisionScreen(id: Text) at "/rounds/{id}/decision" in RoundLayout {
   if @decision is some(decision) {
     <Summary round={@round} decision={decision}/>
     <RangeChart contest={decision.contest} placings={decision.placings} round_id={id}/>
+    <div><DownloadButton decision={decision}/></div>
+    if decision.drawn is some(draw) { <DrawRecord decision={decision} seed={draw.seed}/> }
   } else {
     <BeforeLock round={@round} readiness={@readiness}/>
   }
