@@ -4,6 +4,7 @@
 @palette { color: #3f4aa8; gray: cool }
 
 :root {
+  --font-size: 15px;
   --font-heading: Charter, "Iowan Old Style", "Bitstream Charter", Georgia, serif;
 
   /* The three verdicts, and the band of scores that are too close to call. */
@@ -19,8 +20,7 @@
 @media screen {
   .sky {
     background:
-      radial-gradient(circle at 22% 30%, #fff7 .5px, transparent 1.3px) 0 0 / 197px 131px,
-      radial-gradient(circle at 71% 64%, #fff5 .5px, transparent 1.1px) 0 0 / 113px 89px,
+      url(./stars.svg) top right / 22rem auto no-repeat,
       linear-gradient(120deg, #121632, #262d66);
   }
 }
@@ -38,5 +38,16 @@ textarea { min-height: 5.5rem }
 .sign-in-again::backdrop { background: var(--background) }
 fieldset[name=code] { display: contents }
 .prose { max-width: 46rem; white-space: pre-line; overflow-wrap: anywhere }
-.aside { align-self: start }
+.proposal-title { font: 700 1.45rem/1.25 var(--font-heading); overflow-wrap: anywhere }
+.two-lines { display: grid; padding-block: .3rem }
+.two-lines a { font-weight: 500 }
+.two-lines small { font-weight: 400 }
+.stats, .table-tools { margin-top: 1.75rem }
+section { border-top: 1px solid var(--border) }
+
+.with-aside { display: grid; grid-template-columns: minmax(0, 1fr); gap: 2rem 3rem; align-items: start }
+
+@media (width >= 60rem) {
+  .with-aside { grid-template-columns: minmax(0, 1fr) 26rem }
+}
 .ticket { font-family: ui-monospace, monospace }

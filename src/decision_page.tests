@@ -129,3 +129,19 @@ test "the spreadsheet has a row for each proposal" with scenarios, test_tabs {
       ].join("; ")
   })
 }
+
+test "the list of rounds and the round's heading follow its stage" with scenarios, test_tabs {
+  play(() => {
+    cast = close_round()
+    tab = cast.ann.open_tab("/")
+    expect tab.is_visible("3 grains for 6 proposals") and tab.is_visible("Awaiting the draw")
+    tab.click("Ryugu")
+    expect tab.has_text(css("[aria-current=step]"), "Locked") and tab.count(css(".chart")) == 1
+
+    cast.curator.send(Server.decision.draw(cast.id))
+    tab.reload()
+    expect tab.has_text(css("[aria-current=step]"), "Decided")
+    tab.click("Rounds")
+    expect tab.texts(css(".badge")) == ["Decided"]
+  })
+}

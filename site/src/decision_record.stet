@@ -1,9 +1,9 @@
 // What lets the panel check a decision and pass it on: the draw's tickets, and a spreadsheet.
 import browser
 import csv
-import extra/data_table
 import fields
 import icons { Icon }
+import extra/data_table
 import ../../src/decision { Decision }
 import ./wording
 
@@ -16,7 +16,9 @@ pub view DownloadButton(decision: Decision) {
 
 fn spreadsheet(decision: Decision) -> Text {
   var sheet = csv.Writer.for_people(',', [:general, :words, :words])
-  sheet.write_row(["Number", "Proposal", "Laboratory", "Lowest", "Highest", "Could finish", "Outcome", "Lot"])
+  sheet.write_row([
+    "Number", "Proposal", "Laboratory", "Lowest", "Highest", "Could finish", "Outcome", "Lot",
+  ])
   for placing in decision.placings {
     entry = placing.entry
     sheet.write_row([

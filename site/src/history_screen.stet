@@ -12,7 +12,7 @@ view HistoryScreen(id: Text) at "/rounds/{id}/history" in RoundLayout {
   ]
   live table = data_table.table(@events, event => event.id, @columns)
 
-  <div class="row">
+  <div class="row table-tools">
     <p class="muted">"Every change to this round but its scores. Nobody can edit this record."</p>
     <data_table.Search table={@table} label="Search the history" class="end"/>
   </div>

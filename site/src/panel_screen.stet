@@ -13,14 +13,14 @@ view PanelScreen(id: Text) at "/rounds/{id}/panel" in RoundLayout {
   live round = await Server.rounds.one(id)
   live reviewers = await Server.panel.list(id)
 
-  <div class="columns">
-    <section class="wide">
+  <div class="with-aside">
+    <div class="stack">
       <h2>"Reviewers"</h2>
       if @reviewers.is_empty() { <p class="empty">"Nobody has been seated yet."</p> }
       <ul class="list" aria-label="Reviewers">
         for reviewer in @reviewers { <ReviewerRow round={@round} reviewer={reviewer}/> }
       </ul>
-    </section>
+    </div>
     if @round.may_change { <SeatingForm round_id={id} seated={@reviewers}/> }
   </div>
 }
@@ -62,7 +62,7 @@ view SeatingForm(round_id: Text, seated: List<Reviewer>) {
       .filter(option => text_search.contains(option.label, @search))
   })
 
-  <section>
+  <div class="card stack">
     <h2>"Seat reviewers"</h2>
     <form
       on.submit={
@@ -85,5 +85,5 @@ view SeatingForm(round_id: Text, seated: List<Reviewer>) {
       <a href="/people">"invite them"</a>
       " first. You can seat them before they accept."
     </p>
-  </section>
+  </div>
 }

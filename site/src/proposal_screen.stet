@@ -22,10 +22,10 @@ view ProposalScreen(id: Text, number: Int) at "/rounds/{id}/proposals/{number}" 
   live content = @proposal.content
 
   <title>"{@content.title} · Too Close to Call"</title>
-  <div class="columns">
-    <article class="wide stack">
+  <div class="with-aside">
+    <article class="stack">
       <hgroup>
-        <h2>"{number}. {@content.title}"</h2>
+        <h2 class="proposal-title">"{number}. {@content.title}"</h2>
         <p>{@content.laboratory}</p>
       </hgroup>
       if @content.summary.is_blank() {
@@ -41,7 +41,7 @@ view ProposalScreen(id: Text, number: Int) at "/rounds/{id}/proposals/{number}" 
       placing = decision.placings.first_where(it => it.entry.number == number) else return
       <Reasons round_id={id} decision={decision} placing={placing}/>
     } else if @round.duty is :reviewer {
-      <div class="card stack aside">
+      <div class="card stack">
         if @proposal.own_status is :tied {
           <p>"You have a tie to this proposal, so the others will score it."</p>
         } else {

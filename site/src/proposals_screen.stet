@@ -18,6 +18,13 @@ view ProposalsScreen(id: Text) at "/rounds/{id}" in RoundLayout {
     <div><dt>"Reviewers"</dt><dd>"{@round.reviewers}"</dd></div>
     <div><dt>"Scores in"</dt><dd>"{@round.scores.given} of {@round.scores.wanted}"</dd></div>
   </dl>
+  if @round.may_change and @round.reviewers == 0 {
+    <p class="alert">
+      <span>
+        "Nobody can score these until you " <a href="/rounds/{id}/panel">"seat a panel"</a> "."
+      </span>
+    </p>
+  }
   <ProposalTable round={@round} listed={@listed}/>
 }
 
@@ -34,15 +41,16 @@ view NextToScore(round_id: Text, listed: List<Listed>) {
 
 view ProposalTable(round: Overview, listed: List<Listed>) {
   live columns = [
-    data_table.column("title", "Proposal", cell_class: "wrap", also_shows: ["number"]),
-    data_table.column("laboratory", "Laboratory", cell_class: "wrap"),
-    data_table.column("scores.given", "Scores in", searchable: false),
-    data_table.column("own_score", "Your score", hidden: round.duty is :curator),
+    data_table.column("title", "Proposal", cell_class: "wrap", also_shows: [
+      "number", "laboratory",
+    ]),
+    data_table.column("scores.given", "Scores in", width: 200, searchable: false),
+    data_table.column("own_score", "Your score", hidden: round.duty is :curator, width: 170),
   ]
   live table = data_table.table(listed, row => "{row.number}", @columns, is_paged: false)
   var is_adding = false
 
-  <div class="row">
+  <div class="row table-tools">
     <data_table.Search table={@table} label="Search proposals"/>
     if round.may_change {
       <button class="primary end" on.click={@is_adding = true}>
@@ -56,9 +64,12 @@ view ProposalTable(round: Overview, listed: List<Listed>) {
   <data_table.Table table={@table} label="Proposals" empty="No proposals have been entered yet.">
     view cell(row, field) {
       match field {
-        "title" => <a class="row-link" href="/rounds/{round.id}/proposals/{row.number}">
-          "{row.number}. {row.title}"
-        </a>
+        "title" => <div class="two-lines">
+          <a class="row-link" href="/rounds/{round.id}/proposals/{row.number}">
+            "{row.number}. {row.title}"
+          </a>
+          <small class="muted">{row.laboratory}</small>
+        </div>
         "scores.given" => <TallyBar label="Scores for proposal {row.number}" tally={row.scores}/>
         "own_score" => <OwnStatus
           status={row.own_status}

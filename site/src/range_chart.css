@@ -54,7 +54,7 @@ a.title::after { content: ""; position: absolute; inset: 0; z-index: 1 }
 .bar:has(b + b) { justify-content: space-between; padding-inline: .7rem }
 .out .bar { background-color: var(--out) }
 
-.key { display: flex; align-items: baseline; gap: .6rem }
+.key { max-width: none; display: flex; align-items: baseline; gap: .6rem }
 .swatch { flex: none; width: .9rem; height: .9rem; border: 1px solid var(--chance); border-radius: 3px; translate: 0 .12rem }
 
 @container (width < 44rem) {

@@ -11,7 +11,7 @@ pub view Reasons(round_id: Text, decision: Decision, placing: Placing) {
   live entry = placing.entry
   live others = @contest.entries.filter(other => other.number != @entry.number)
 
-  <div class="card stack aside reasons">
+  <div class="card stack reasons">
     <div class="row">
       <h3>"Why it landed here"</h3>
       <span class="end"><OutcomeBadge outcome={placing.outcome}/></span>

@@ -1,7 +1,6 @@
-.round-links { display: flex; gap: 1.5rem; border-bottom: 1px solid var(--border) }
+.round-links { display: flex; gap: 1.5rem; margin-block: 0 1.75rem; overflow-x: auto; overflow-y: hidden; border-bottom: 1px solid var(--border) }
 
 .round-links a {
-  margin-bottom: -1px;
   padding: .5rem 0;
   border-bottom: 2px solid transparent;
   color: var(--muted-foreground);
@@ -11,3 +10,6 @@
 
 .round-links a:hover { color: var(--foreground) }
 .round-links a[aria-current] { border-color: var(--primary); color: var(--foreground) }
+
+h1 { overflow-wrap: anywhere }
+header { column-gap: 1.5rem }

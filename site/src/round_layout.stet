@@ -7,6 +7,7 @@ import widgets/menus
 import ../../src/rounds { Overview }
 import ./layout { Shell }
 import ./round_forms { EditRoundDialog }
+import ./stage_views { StageSteps }
 
 pub view RoundLayout(id: Text, children: view()) at "/rounds/{id}" in Shell {
   live round = await Server.rounds.one(id)
@@ -15,8 +16,12 @@ pub view RoundLayout(id: Text, children: view()) at "/rounds/{id}" in Shell {
   <header>
     <hgroup>
       <h1>{@round.details.title}</h1>
-      <p>"{@round.details.grains.with_noun("grain", "grains")} to lend"</p>
+      <p>
+        "{@round.details.grains.with_noun("grain", "grains")} to lend. "
+        if @round.duty is :curator { "You're a curator." } else { "You're on the panel." }
+      </p>
     </hgroup>
+    <StageSteps stage={@round.stage}/>
     if @round.may_change { <RoundMenu round={@round}/> }
   </header>
   <RoundLinks id={id}/>

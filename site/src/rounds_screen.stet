@@ -5,6 +5,8 @@ import ../../src/rounds { Overview }
 import ./layout { Shell }
 import ./progress_views { TallyBar }
 import ./round_forms { NewRoundDialog }
+import ./stage_views { StageBadge }
+import ./wording
 
 view RoundsScreen() at "/" in Shell {
   live overviews = await Server.rounds.list()
@@ -40,16 +42,28 @@ view RoundsScreen() at "/" in Shell {
 }
 
 view RoundCard(round: Overview) {
-  <li class="card stack">
-    <h2><a href="/rounds/{round.id}">{round.details.title}</a></h2>
-    <p class="muted">
-      "{round.details.grains.with_noun("grain", "grains")} for "
-      {round.proposals.with_noun("proposal", "proposals")}
-    </p>
+  <li class="card">
+    <div class="sky dark">
+      <h2>
+        // Once the scores are locked, the decision is what people come for.
+        if round.stage is :scoring {
+          <a href="/rounds/{round.id}">{round.details.title}</a>
+        } else {
+          <a href="/rounds/{round.id}/decision">{round.details.title}</a>
+        }
+      </h2>
+      <p class="muted">
+        "{wording.grains(round.details.grains)} for {round.proposals.with_noun("proposal", "proposals")}"
+      </p>
+    </div>
     <div class="row">
-      <TallyBar label="Scores in" tally={round.scores}/>
       if round.left_for_you > 0 {
-        <span class="badge primary end">"{round.left_for_you} for you to score"</span>
+        <span class="badge primary">"{round.left_for_you} for you to score"</span>
+      } else {
+        <StageBadge stage={round.stage}/>
+      }
+      if round.stage is :scoring and round.scores.wanted > 0 {
+        <span class="end muted"><TallyBar label="Scores in" tally={round.scores}/></span>
       }
     </div>
   </li>

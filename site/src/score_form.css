@@ -7,8 +7,10 @@ legend { margin-bottom: .5rem; padding: 0 }
 
 .scale label {
   position: relative;
-  display: grid;
-  place-items: center;
+  display: flex;
+  align-items: center;
+  justify-content: center;
+  gap: 0;
   height: 2.75rem;
   border: 1px solid var(--input);
   border-radius: calc(var(--radius) * .7);

@@ -9,7 +9,7 @@ import ./layout { Field }
 pub view Ties(round: Overview, number: Int, listed: List<ListedTie>) {
   var is_adding = false
 
-  <section class="stack">
+  <section>
     <h3>"Ties"</h3>
     if listed.is_empty() {
       <p class="muted">"No reviewer has a tie to this proposal on record."</p>
