@@ -26,6 +26,7 @@
 }
 
 .account { display: flex; align-items: center; gap: .5rem; color: inherit; text-decoration: none }
+.problem { justify-items: center; padding: 3rem 1rem; text-align: center }
 .form-card { max-width: 26rem }
 .form-dialog { width: 36rem }
 textarea { min-height: 5.5rem }

@@ -6,13 +6,14 @@ import ./layout { Doorway }
 import ./account_screen
 import ./decision_screen
 import ./history_screen
+import ./how_screen
 import ./panel_screen
 import ./people_screen
 import ./proposal_screen
 import ./proposals_screen
 import ./reset_screens
 import ./rounds_screen
-import ./sign_in { SignInForm }
+import ./welcome { Welcome }
 
 // The page's settings, which an ordinary app leaves as they are.
 const config = site.Config {}
@@ -22,9 +23,11 @@ const config = site.Config {}
 view ErrorPage(error: CallError) at else in Doorway {
   // If a session has just ended, the layout is already offering a sign-in.
   if error.kind is :signed_out and not Server.session_ended {
-    <SignInForm/>
+    <Welcome/>
   } else {
-    <h1>{error.message}</h1>
-    <a href="/">"Go to your rounds"</a>
+    <div class="stack problem">
+      <h1>{error.message}</h1>
+      <p><a class="button" href="/">"Go to your rounds"</a></p>
+    </div>
   }
 }

@@ -45,6 +45,10 @@ pub view Shell(children: view()) in Layout {
             "People"
           </a>
         }
+        <a href="/how-it-works" aria-current={if @area == "how-it-works" { "page" }}>
+          <Icon name={icons.scale}/>
+          "How it works"
+        </a>
       </nav>
       <div class="row">
         <a class="account" href="/account" aria-label="Your account">

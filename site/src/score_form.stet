@@ -40,7 +40,7 @@ pub view ScoreForm(round_id: Text, proposal: Opened) {
     </fieldset>
     <LongField
       label="Your note"
-      hint="Nobody sees your score or your note until the scores are locked."
+      hint="Your score and note are private until the lock. The panel then sees them, with your name."
       value={edit @draft.note}
     />
     <footer><button class="primary">"Save score"</button></footer>
