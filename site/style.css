@@ -48,6 +48,10 @@ section { border-top: 1px solid var(--border) }
 
 .with-aside { display: grid; grid-template-columns: minmax(0, 1fr); gap: 2rem 3rem; align-items: start }
 
+@media (width < 40rem) {
+  .table-tools > * { flex: 1 1 100%; width: 100%; max-width: none }
+}
+
 @media (width >= 60rem) {
   .with-aside { grid-template-columns: minmax(0, 1fr) 26rem }
 }
