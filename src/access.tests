@@ -1,13 +1,18 @@
+import calls { Edit, Seen }
 import server/access_test { Customer }
 import server/scenarios { TestClient, anonymous }
 import server/two_worlds
 import ./account { joined, signed_in }
-import ./helpers { first_score, locking_call, open_round }
+import ./decision
+import ./helpers { close_round, first_score, locking_call, open_round }
+import ./history
+import ./locking
 import ./main { play }
-import ./people { id_of, invited }
-import ./proposals { Content }
-import ./rounds { Details }
 import ./panel
+import ./people { id_of, invited }
+import ./proposals { Content, content }
+import ./rounds { Details }
+import ./scoring
 import ./ties
 
 // This fails if a user can see or change what's another's, or use what's only for staff. It finds
@@ -46,6 +51,10 @@ test "before the lock, nobody else can tell what a reviewer gave, not even the c
       () => cast.ann.post_call(first_score(cast.id, 1, 2, "Hopeless")),
       () => cast.ann.post_call(first_score(cast.id, 1, 9, "Splendid")),
     )
+
+    expect cast.curator.send(Server.decision.draw(cast.id)) fails _
+    expect cast.bo.send(Server.ties.record(cast.id, 1, cast.ann_id, "A guess")) fails _
+    cast.curator.send(Server.ties.record(cast.id, 2, cast.ann_id, "Co-author"))
   })
 }
 
@@ -73,6 +82,42 @@ test "after the lock, someone with a tie can't tell who gave which score, or wha
   })
 }
 
+test "a stranger is answered as if the round didn't exist" with scenarios {
+  play(() => {
+    (cast, stranger) = (close_round(), joined("mal"))
+    id = each(cast.id, "no-such-round")
+    (details, salts) = (cast.ann.send(Server.rounds.one(cast.id)).details, content("Salts"))
+    readiness = cast.ann.send(Server.locking.readiness(cast.id))
+    replies = [
+      stranger.post_call(Server.rounds.one(id)),
+      stranger.post_call(Server.rounds.update(id, Edit.of(details, details))),
+      stranger.post_call(Server.rounds.delete(id, Seen.of(details))),
+      stranger.post_call(Server.proposals.list(id)),
+      stranger.post_call(Server.proposals.one(id, 1)),
+      stranger.post_call(Server.proposals.add(id, salts)),
+      stranger.post_call(Server.proposals.update(id, 1, Edit.of(salts, salts))),
+      stranger.post_call(Server.proposals.withdraw(id, 1, Seen.of(1))),
+      stranger.post_call(Server.panel.list(id)),
+      stranger.post_call(Server.panel.seat(id, [cast.bo_id])),
+      stranger.post_call(Server.panel.unseat(id, cast.bo_id)),
+      stranger.post_call(first_score(id, 1, 5)),
+      stranger.post_call(Server.scoring.unsealed(id, 1)),
+      stranger.post_call(Server.ties.list(id, 6)),
+      stranger.post_call(Server.ties.declare(id, 1, "None")),
+      stranger.post_call(Server.ties.record(id, 1, cast.bo_id, "None")),
+      stranger.post_call(Server.ties.remove(id, 6, cast.ann_id)),
+      stranger.post_call(Server.locking.readiness(id)),
+      stranger.post_call(Server.locking.lock(id, Seen.of(readiness))),
+      stranger.post_call(Server.decision.one(id)),
+      stranger.post_call(Server.decision.draw(id)),
+      stranger.post_call(Server.history.list(id)),
+    ]
+
+    expect replies.all(reply => reply.status() == 404 and reply.contains("There's no such round"))
+    expect stranger.send(Server.rounds.list()).is_empty()
+  })
+}
+
 // List what a lower role may use after `except`, so that a route that's added later is refused too.
 const only_for_curators = """
   /_calls/people/* /_calls/rounds/* /_calls/proposals/* /_calls/panel/* /_calls/ties/record
@@ -93,7 +138,7 @@ fn set_up_users(name: Str) -> Customer {
   expect signed_out.post("/_calls/sign_out", "").status() == 204
   ((clerk, _), (leaver, leaver_id)) =
     (invited("clerk-{name}", :curator), invited("left-{name}", :curator))
-  _ = set_up_round(admin, name, [id_of(admin, name), leaver_id])
+  set_up_rounds(admin, user, name, [id_of(admin, name), leaver_id])
   Customer {
     people: [user],
     staff: [copy admin, copy clerk],  // They may see every user's data.
@@ -103,14 +148,34 @@ fn set_up_users(name: Str) -> Customer {
   }
 }
 
-// Its texts have `name` in them, which is how the test knows a leak.
-fn set_up_round(curator: TestClient, name: Str, reviewers: List<Text>) -> Text {
-  id = curator.send(Server.rounds.start(Details { title: "{name}'s round", grains: 1 }))
-  curator.send(Server.panel.seat(id, reviewers))
-  for _ in 0..2 {
-    content = Content { title: "{name}'s proposal", laboratory: "{name}'s laboratory" }
-    _ = curator.send(Server.proposals.add(id, content))
-  }
+// One round is drawn, and another is left open. Their texts have `name` in them, which is how the
+// test knows a leak. The reviewer's id comes first in `panel_ids`.
+fn set_up_rounds(curator: TestClient, reviewer: TestClient, name: Str, panel_ids: List<Text>) {
+  mistake = Details { title: "{name}'s mistake", grains: 1 }
+  curator.send(Server.rounds.delete(curator.send(Server.rounds.start(mistake)), Seen.of(mistake)))
 
-  id
+  first = Content { title: "{name}'s proposal", laboratory: "{name}'s laboratory" }
+  for is_drawn in [true, false] {
+    id = curator.send(Server.rounds.start(Details { title: "{name}'s round", grains: 1 }))
+    curator.send(Server.panel.seat(id, panel_ids))
+    for number in 1..=2 {
+      _ = curator.send(Server.proposals.add(id, first))
+      _ = reviewer.send(first_score(id, number, 5, "{name}'s note"))
+    }
+
+    revised = Content { ..first, summary: "{name}'s summary" }
+    _ = curator.send(Server.proposals.update(id, 2, Edit.of(first, revised)))
+    if is_drawn {
+      curator.send(Server.locking.lock(id, Seen.of(curator.send(Server.locking.readiness(id)))))
+      curator.send(Server.decision.draw(id))
+    } else {
+      details = curator.send(Server.rounds.one(id)).details
+      _ = curator.send(Server.rounds.update(id, Edit.of(details, Details { ..details, grains: 2 })))
+      for number in 1..=2 {
+        reviewer.send(Server.ties.declare(id, number, "{name}'s tie"))
+      }
+
+      reviewer.send(Server.ties.remove(id, 2, panel_ids[0]))
+    }
+  }
 }

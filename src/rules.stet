@@ -28,7 +28,8 @@ fn only_curators_run(before: State, after: State, tx: saved_state.Tx) -> Bool {
 
 fn scores_are_own(before: State, after: State, tx: saved_state.Tx) -> Bool {
   after.reviews.all_changes(before.reviews, (key, _, review) => {
-    review is none or (key.2 == tx.user_id and after.may_have_score(key))
+    owner = review?.assessment.owner else return true
+    key.2 == tx.user_id and owner == tx.user_id and after.may_have_score(key)
   })
 }
 

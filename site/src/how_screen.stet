@@ -47,7 +47,10 @@ view Example() {
 
   <section class="stack">
     <div class="sky dark example">
-      <hgroup><p>"Try it, with a made-up round"</p><h2 aria-live="polite">{wording.headline(@contest, false)}</h2></hgroup>
+      <hgroup>
+        <p>"Try it, with a made-up round"</p>
+        <h2 aria-live="polite">{wording.headline(@contest, false)}</h2>
+      </hgroup>
       <label>
         "Grains to lend: {@grains}"
         <input type="range" aria-label="Grains to lend" min="1" max="5" value={edit @grains}/>
