@@ -1,0 +1,131 @@
+#!/usr/bin/env python3
+"""Runs a round far larger than a real one through the built server, with real threads.
+
+It checks the decision against a rule that's written another way, by two cutoff scores, and checks
+the draw with Python's own SHA-256.
+"""
+import hashlib
+import http.cookiejar
+import json
+import os
+import random
+import re
+import subprocess
+import tempfile
+import time
+import urllib.error
+import urllib.request
+from concurrent.futures import ThreadPoolExecutor
+
+PROPOSALS, REVIEWERS, GRAINS, PRESSES = 300, 5, 40, 8
+PASSWORD = "a-long-password"
+
+
+class Client:
+    def __init__(self):
+        cookies = urllib.request.HTTPCookieProcessor(http.cookiejar.CookieJar())
+        self.opener = urllib.request.build_opener(urllib.request.ProxyHandler({}), cookies)
+
+    def call(self, export, **arguments):
+        url, body = f"{os.environ['URL']}/_calls/{export}", json.dumps(arguments).encode()
+        request = urllib.request.Request(url, body, {"content-type": "application/json"})
+        with self.opener.open(request, timeout=60) as reply:
+            return json.load(reply)
+
+
+def signed_in(email):
+    client = Client()
+    client.call("account/sign_in", email=email, password=PASSWORD)
+    return client
+
+
+def wait_for(log, pattern):
+    for _ in range(600):
+        with open(log) as lines:
+            if found := re.search(pattern, lines.read(), re.DOTALL):
+                return found
+        time.sleep(0.05)
+    raise TimeoutError(f"the server never logged {pattern}")
+
+
+def invited(curator, log, name):
+    email = f"{name}@example.com"
+    curator.call("people/invite", name=name, email=email, role="reviewer")
+    code = wait_for(log, re.escape(f'to "{email}"') + r'.*?/reset#(\w+)"')[1]
+    Client().call("reset/set_password", code=code, password=PASSWORD)
+    return signed_in(email)
+
+
+def scored_round(curator, reviewers):
+    """Returns the round's id, and each proposal's scores by its number."""
+    round_id = curator.call("rounds/start", details={"title": "Bennu", "grains": GRAINS})
+    people = [person["id"] for person in curator.call("people/list") if not person["is_you"]]
+    curator.call("panel/seat", round_id=round_id, people=people)
+
+    chance, scores = random.Random(1), {}
+    content = {"title": "t" * 160, "laboratory": "l" * 160, "summary": "s" * 5000}
+    for _ in range(PROPOSALS):
+        number = curator.call("proposals/add", round_id=round_id, content=content)
+        merit = chance.randint(1, 9) if number > 10 else 10
+        scores[number] = [max(1, merit - chance.randint(0, merit % 2)) for _ in reviewers]
+
+    def score_all(seat):
+        for number, given in scores.items():
+            change = {"was": None, "now": {"score": given[seat], "note": "n" * 5000}}
+            reviewers[seat].call(
+                "scoring/give", round_id=round_id, number=number, revision=1, change=change
+            )
+
+    with ThreadPoolExecutor(REVIEWERS) as threads:
+        list(threads.map(score_all, range(REVIEWERS)))
+    return round_id, scores
+
+
+def press_draw(curator, round_id):
+    try:
+        curator.call("decision/draw", round_id=round_id)
+        return True
+    except urllib.error.HTTPError as refusal:
+        assert b"already drawn" in refusal.read(), refusal
+        return False
+
+
+def expected_outcomes(scores, seed):
+    last_low_in = sorted(map(min, scores.values()), reverse=True)[GRAINS - 1]
+    first_high_out = sorted(map(max, scores.values()), reverse=True)[GRAINS]
+    accepted = [number for number in scores if min(scores[number]) > first_high_out]
+    declined = [number for number in scores if max(scores[number]) < last_low_in]
+    close = [number for number in scores if number not in accepted + declined]
+    close.sort(key=lambda number: hashlib.sha256(f"{seed}:{number}".encode()).digest())
+    left = GRAINS - len(accepted)
+    groups = {"accepted": accepted, "won": close[:left], "lost": close[left:], "declined": declined}
+    assert all(groups.values()), "the scores should lead to every outcome"
+    return {number: outcome for outcome, numbers in groups.items() for number in numbers}
+
+
+def play(log):
+    wait_for(log, r"ready \d+")
+    curator = signed_in("admin@example.com")
+    reviewers = [invited(curator, log, f"reviewer{seat}") for seat in range(REVIEWERS)]
+    round_id, scores = scored_round(curator, reviewers)
+
+    readiness = curator.call("locking/readiness", round_id=round_id)
+    curator.call("locking/lock", round_id=round_id, seen=readiness)
+    with ThreadPoolExecutor(PRESSES) as threads:
+        assert sum(threads.map(lambda _: press_draw(curator, round_id), range(PRESSES))) == 1
+
+    decision = reviewers[0].call("decision/one", round_id=round_id)
+    outcomes = {row["entry"]["number"]: row["outcome"] for row in decision["placings"]}
+    assert outcomes == expected_outcomes(scores, decision["drawn"]["seed"])
+
+
+with tempfile.TemporaryDirectory() as folder, open(f"{folder}/log", "w") as output:
+    settings = {"SMTP": "log", "ADMIN_EMAIL": "admin@example.com", "ADMIN_PASSWORD": PASSWORD}
+    server = subprocess.Popen(
+        [os.environ["PROGRAM"]], cwd=folder, env=os.environ | settings, stdout=output, stderr=output
+    )
+    try:
+        play(output.name)
+    finally:
+        server.terminate()
+        server.wait()
