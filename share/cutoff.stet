@@ -46,6 +46,10 @@ pub fn Contest.verdict(self, entry: Entry) -> Verdict {
 }
 
 pub fn Contest.entries_with(self, verdict: Verdict) -> List<Entry> {
+  claim every entry: Entry {
+    result.has(entry) == (@entries.has(entry) and @verdict(entry) == verdict)
+  }
+
   @entries.filter(entry => @verdict(entry) == verdict)
 }
 

@@ -15,7 +15,12 @@
 }
 
 /* A panel of night sky. It goes with the class `dark`. */
-.sky { padding: clamp(1.25rem, 3vw, 2rem); border-radius: calc(var(--radius) * 1.5); color: var(--foreground) }
+
+.sky {
+  padding: clamp(1.25rem, 3vw, 2rem);
+  border-radius: calc(var(--radius) * 1.5);
+  color: var(--foreground);
+}
 
 @media screen {
   .sky {
@@ -46,7 +51,12 @@ fieldset[name=code] { display: contents }
 .stats, .table-tools { margin-top: 1.75rem }
 section { border-top: 1px solid var(--border) }
 
-.with-aside { display: grid; grid-template-columns: minmax(0, 1fr); gap: 2rem 3rem; align-items: start }
+.with-aside {
+  display: grid;
+  grid-template-columns: minmax(0, 1fr);
+  gap: 2rem 3rem;
+  align-items: start;
+}
 
 @media (width < 40rem) {
   .table-tools > * { flex: 1 1 100%; width: 100%; max-width: none }

@@ -10,7 +10,7 @@ import ./state { Assessment, Duty, Event, Lock, Proposal, Round, State, Tie }
 
 // Returns none for someone who has nothing to do with the round.
 pub fn duty(user: User, round: Round) -> Duty? {
-  // Nobody runs a round that they score in, and nobody else gets in but a curator.
+  // Whoever is on the panel is only a reviewer, and nobody else gets in but a curator.
   claim (result == :reviewer) == round.panel.has(user.id)
   claim if user.role < Role.curator.rank() { result != :curator }
 

@@ -39,7 +39,7 @@ pub data Proposal { title: Title, laboratory: Laboratory, summary: Paragraphs, r
 
 pub data Assessment { score: Score, note: Paragraphs = "" }
 
-// The panel may know who has scored which revision, but only access.stet can open an assessment.
+// The panel may know who has scored which revision, but not what they gave.
 pub data Review { revision: Int, assessment: Private<Assessment> }
 
 // What someone does in one round.
@@ -50,8 +50,10 @@ pub data Tie { reason: Reason, entered_by: Duty }
 // A round's ranges and grains, as they were when the curator `by` locked its scores.
 pub data Lock { by: Text, at: Moment, contest: Contest }
 
+// `lottery.draw` made the lots from the seed.
 pub data Draw { by: Text, at: Moment, seed: Text, lots: Lots }
 
+// A line of a round's history.
 pub data Event { by: Text, at: Moment, act: Text }
 
 // A round's id, a proposal's number and a reviewer's id.
@@ -102,10 +104,10 @@ pub fn remove_pairings<T: store.Row + Copy + Owned>(
     }
   }
 
-  doomed = table.all().under(round_id).keys().filter(matches)
-  for done, key in doomed {
+  matching = table.all().under(round_id).keys().filter(matches)
+  for done, key in matching {
     invariant every other: Pairing {
-      if doomed[..done].has(other) {
+      if matching[..done].has(other) {
         table.row(other) is none
       } else {
         identical(table.row(other), (old table).row(other))
@@ -124,7 +126,7 @@ pub const store_options: saved_state.Options = saved_state.Options {
     token_transport: :cookie,
     names: :confirmed_emails,
     // So that an admin who leaves can be removed by another. Any admin can then demote or disable
-    // the rest, so say that in your README.
+    // the rest.
     top_role: Role.admin.rank(),
   },
 }

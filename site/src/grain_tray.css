@@ -7,7 +7,13 @@ polygon { fill: none; stroke: currentColor; stroke-dasharray: 3 3; stroke-linejo
 .clear { --grain: var(--clear) }
 .drawn { --grain: var(--chance) }
 .clear, .drawn { color: #11131c }
-:is(.clear, .drawn) polygon { fill: var(--grain); stroke: var(--grain); stroke-dasharray: none; stroke-width: 3 }
+
+:is(.clear, .drawn) polygon {
+  fill: var(--grain);
+  stroke: var(--grain);
+  stroke-dasharray: none;
+  stroke-width: 3;
+}
 
 @media (prefers-reduced-motion: no-preference) {
   .drawn { animation: land .5s ease-out backwards }

@@ -2,16 +2,16 @@
 import calls
 import router
 import widgets/dialog
+import ../../src/decision
 import ../../src/proposals { Opened }
 import ../../src/rounds
+import ../../src/scoring
+import ../../src/ties
 import ./proposal_forms { EditProposalDialog }
 import ./reason_views { Assessments, Reasons }
 import ./round_layout { RoundLayout }
 import ./score_form { ScoreForm }
 import ./tie_views { Ties }
-import ../../src/ties
-import ../../src/decision
-import ../../src/scoring
 
 view ProposalScreen(id: Text, number: Int) at "/rounds/{id}/proposals/{number}" in RoundLayout {
   live round = await Server.rounds.one(id)

@@ -31,7 +31,11 @@ a.title::after { content: ""; position: absolute; inset: 0; z-index: 1 }
 .track { position: relative; display: flex; align-self: stretch; min-height: 2.25rem }
 .axis { align-self: end; min-height: 0 }
 .cell { flex: 1; border-inline-start: 1px solid color-mix(in srgb, var(--border) 55%, transparent) }
-.cell:last-of-type, .cell:has(+ .bar) { border-inline-end: 1px solid color-mix(in srgb, var(--border) 55%, transparent) }
+
+.cell:last-of-type, .cell:has(+ .bar) {
+  border-inline-end: 1px solid color-mix(in srgb, var(--border) 55%, transparent);
+}
+
 .axis .cell { padding-block: .4rem; border: 0; text-align: center }
 .close, .swatch { background: var(--band) }
 .axis .close { border-radius: 0; color: var(--foreground); font-weight: 600 }
@@ -55,7 +59,15 @@ a.title::after { content: ""; position: absolute; inset: 0; z-index: 1 }
 .out .bar { background-color: var(--out) }
 
 .key { max-width: none; display: flex; align-items: baseline; gap: .6rem }
-.swatch { flex: none; width: .9rem; height: .9rem; border: 1px solid var(--chance); border-radius: 3px; translate: 0 .12rem }
+
+.swatch {
+  flex: none;
+  width: .9rem;
+  height: .9rem;
+  border: 1px solid var(--chance);
+  border-radius: 3px;
+  translate: 0 .12rem;
+}
 
 @container (width < 44rem) {
   .line { grid-template-columns: minmax(0, 1fr) auto; column-gap: .75rem }

@@ -1,4 +1,11 @@
-.round-links { display: flex; gap: 1.5rem; margin-block: 0 1.75rem; overflow-x: auto; overflow-y: hidden; border-bottom: 1px solid var(--border) }
+.round-links {
+  display: flex;
+  gap: 1.5rem;
+  margin-block: 0 1.75rem;
+  overflow-x: auto;
+  overflow-y: hidden;
+  border-bottom: 1px solid var(--border);
+}
 
 .round-links a {
   padding: .5rem 0;
