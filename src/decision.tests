@@ -1,10 +1,12 @@
 import tasks
 import server/scenarios { TestClient, anonymous, kill, start }
 import ./account { joined }
-import ./helpers { close_round, locking_call, open_round, score_all }
+import ./helpers { Cast, close_round, locking_call, open_round, score_all }
 import ./main { play }
+import ./panel
 import ./people { invited }
-import ./rounds
+import ./proposals { content }
+import ./rounds { started }
 
 pub fn decision_of(viewer: TestClient, id: Str) -> Decision {
   viewer.send(Server.decision.one(id)) else panic("the round is locked")
@@ -74,6 +76,26 @@ test "a draw that anyone has seen stands, even if the server crashes or its disk
     decision = decision_of(cast.ann, cast.id)
     expect seen is none or seen == decision.drawn?.seed
     expect decision.placings.count(it => it.outcome.gets_grain) == 3
+  })
+}
+
+test "two rounds with the same scores are drawn from different seeds" with scenarios {
+  play(() => {
+    cast = open_round(1, 2)
+    twin = Cast { ..cast, id: started(cast.curator, 1) }
+    cast.curator.send(Server.panel.seat(twin.id, [cast.ann_id]))
+    for _ in 0..2 {
+      _ = cast.curator.send(Server.proposals.add(twin.id, content("Salts")))
+    }
+
+    seeds = [cast, twin].map(round => {
+      score_all(round.ann, round.id, [5, 5])
+      round.curator.send(locking_call(round))
+      round.curator.send(Server.decision.draw(round.id))
+      decision_of(round.ann, round.id).drawn?.seed else never
+    })
+
+    expect seeds[0] != seeds[1] and seeds[0].size == 32
   })
 }
 

@@ -52,12 +52,32 @@ test "a reviewer is asked to look again at a proposal that has been edited"
     (salts, gases) = (content("Salts"), content("Gases"))
     _ = cast.curator.send(Server.proposals.update(cast.id, 1, Edit.of(salts, content("Brines"))))
     _ = cast.curator.send(Server.proposals.update(cast.id, 3, Edit.of(gases, gases)))
-    tab = cast.ann.open_tab("/rounds/{cast.id}")
+    tab = cast.ann.open_tab("/")
+    expect tab.is_visible("2 for you to score")
+    tab.click("Ryugu")
     expect tab.texts(css(".own-status .badge")) == ["Edited since", "To score", "You have a tie"]
 
     tab.click("Score the next one")
     expect tab.has_text(css("main"), "This has been edited since you scored it.")
     tab.click("Save score")
     expect cast.ann.send(Server.proposals.one(cast.id, 1)).own_status is :scored
+  })
+}
+
+test "a score from before an edit is pointed out at the lock, and still counts"
+    with scenarios, test_tabs {
+  play(() => {
+    cast = open_round(1, 1)
+    score_all(cast.ann, cast.id, [8])
+    _ = cast.curator.send(
+      Server.proposals.update(cast.id, 1, Edit.of(content("Salts"), content("Ice")))
+    )
+    tab = cast.curator.open_tab("/rounds/{cast.id}/decision")
+    expect tab.is_visible("1 score dates from before an edit to the proposal.")
+    tab.click("Lock the scores")
+    tab.click("Lock for good")
+    tab.click("1. Ice")
+    expect tab.is_visible("Scored before the proposal was last edited")
+    expect tab.texts(css(".score")) == ["8"]
   })
 }

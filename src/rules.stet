@@ -141,3 +141,9 @@ fn history_stands(before: State, after: State) -> Bool {
     (key, earlier, _) => earlier is none or not after.rounds.has(key.0),
   )
 }
+
+fn no_orphans(before: State, after: State) -> Bool {
+  after.proposals.all_changes(before.proposals, (key, _, proposal) => {
+    proposal is not none or after.reviews.count_under(key) + after.ties.count_under(key) == 0
+  })
+}

@@ -198,12 +198,14 @@ pub State is saved_state.Stored {
     tx.guard_rule("a round's history is only added to", history_stands(before, after))
   }
 
-  // These are proved too, and a release tests them on the rows that it starts with.
+  // A release also tests these on the rows that it starts with.
   fn invariants(before: State, after: State, edit checks: saved_state.Checks) {
     kept_no_tied_scores = checks.keeps_rule(
       "nobody has a score on a proposal that they have a tie to",
       no_tied_scores(before, after),
     )
     proved require kept_no_tied_scores
+
+    checks.guard_rule("a proposal's scores and ties go with it", no_orphans(before, after))
   }
 }

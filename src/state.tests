@@ -173,3 +173,13 @@ test "a round's history is only added to" {
     by: "bo",
   }))
 }
+
+test "a proposal's scores and ties go with it" {
+  var tied = open_state()
+  expect not is_allowed(tied, "cora", db => db.proposals.remove(("r", 2)))
+  set_tie(edit tied, 2, "bo", :reviewer)
+  expect not is_allowed(tied, "cora", db => {
+    db.proposals.remove(("r", 2))
+    db.reviews.remove(("r", 2, "ann"))
+  })
+}

@@ -1,3 +1,4 @@
+import calls { Seen }
 import tasks
 import test_tabs { css }
 import server/scenarios
@@ -86,5 +87,17 @@ test "if a score and a tie arrive together, only the tie stays" with scenarios {
       expect replies[1].status() == 200
       expect cast.ann.send(Server.proposals.one(cast.id, 1)).own_assessment is none
     })
+  })
+}
+
+test "a withdrawn proposal takes its ties with it, and leaves the others" with scenarios {
+  play(() => {
+    cast = open_round(1, 2)
+    for number in 1..=2 {
+      cast.ann.send(Server.ties.declare(cast.id, number, "Co-author"))
+    }
+
+    cast.curator.send(Server.proposals.withdraw(cast.id, 1, Seen.of(1)))
+    expect cast.bo.send(Server.ties.list(cast.id, 2)).map(tie => tie.name) == ["ann"]
   })
 }
