@@ -9,6 +9,8 @@ The brief leaves these open. Each says what the app does until the owner decides
 4. **Is there a least score to be lent a grain?** No. If there are as many grains as proposals, all are accepted, however they scored. The curator can withdraw a proposal or lend fewer grains before the lock.
 5. **Can a lock be undone, as for a tie that comes to light late?** No, because whoever had seen the results could then steer them. The cure is a new round, and the old one stays on record.
 6. **May a laboratory win twice in a round?** Yes. Each proposal stands by itself.
+7. **Is a tie to a proposal, or to a laboratory?** To a proposal, since a tie may be to one of its people. A reviewer with a tie to a laboratory declares it on each of that laboratory's proposals.
+8. **Are reviewers anonymous to each other?** Only until the lock. After it, someone with a tie isn't shown who gave which score, but may be able to tell from the range if few scored it.
 
 ## Rules that must always hold
 
@@ -34,9 +36,20 @@ The brief leaves these open. Each says what the app does until the owner decides
 
 ### Who may see what
 - A round is seen by its panel and by curators. Nobody else can tell that it exists.
-- Until the lock, nobody sees a score or a note but its author. That includes curators and admins, who see only who has scored what.
+- Until the lock, nobody sees a score or a note but its author. That includes curators and admins. The others see only how many scores each proposal has, and how many each reviewer has given.
 - After the lock, the panel and curators see every range, and why each proposal landed where it did. They see who gave which score and note too, except on a proposal that they have a tie to.
 
 ## Other rules
 - Anyone can join, as a reviewer. They see nothing until a curator seats them on a panel.
 - Every curator can run every round. An admin is a curator who also gives out roles.
+- A curator can't seat themselves. They can seat someone who hasn't yet accepted an invitation, but not someone who is disabled.
+- A reviewer can change their score until the lock. A curator can lock before everyone has finished.
+- A tie deletes that reviewer's score, which doesn't come back if the tie is removed. The whole panel sees a tie's reason.
+- Taking a reviewer off the panel deletes their scores and keeps their ties. Disabling their account keeps both.
+- If a proposal is edited, the scores that it has still count, and are marked until their reviewers save them again.
+- A withdrawn proposal's number is never used again.
+- A round can be deleted only while it has no proposals, so a locked one never can.
+- If no proposal is too close to call, the round is decided at the lock, with no draw.
+- The draw's seed is made when the button is pressed. A proposal's ticket is the SHA-256 of `SEED:NUMBER`, and the lowest tickets win.
+- Every change to a round but a score is in its history, which the whole panel can read.
+- The app sends mail only about accounts. The curator tells the laboratories, and can download the decision as a spreadsheet.

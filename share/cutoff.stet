@@ -1,6 +1,6 @@
 // Sorts proposals into the clear winners, the clear losers and those that are too close to call.
 // The server decides by this, and the page explains the decision by it. cutoff_proofs.stet says
-// what follows from it.
+// what follows from it. Past rounds are shown by it too, from their saved ranges.
 
 pub const lowest_score = 1
 pub const highest_score = 10
