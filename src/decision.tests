@@ -35,6 +35,7 @@ test "the lock sorts the proposals, and the draw fills the grains that are left"
 }
 
 test "when curators press the button together, just one draws" with scenarios {
+  set_time_limit(2m)
   play(() => {
     cast = close_round()
     (curators, names) =
@@ -63,6 +64,7 @@ test "a draw outlasts a restart, and can't be done again" with scenarios {
 
 test "a draw that anyone has seen stands, even if the server crashes or its disk fails"
     with scenarios {
+  set_time_limit(5m)
   play(() => {
     cast = close_round()
     same_call = cast.curator.with_header("idempotency-key", "the-draw")

@@ -21,7 +21,12 @@ view DecisionScreen(id: Text) at "/rounds/{id}/decision" in RoundLayout {
   if @decision is some(decision) {
     <Summary round={@round} decision={decision}/>
     <RangeChart contest={decision.contest} placings={decision.placings} round_id={id}/>
-    <div><DownloadButton decision={decision}/></div>
+    <div class="row">
+      <p class="muted">
+        "Open a proposal to see why it landed there, and what its reviewers said."
+      </p>
+      <span class="end"><DownloadButton decision={decision}/></span>
+    </div>
     if decision.drawn is some(draw) { <DrawRecord decision={decision} seed={draw.seed}/> }
   } else {
     <BeforeLock round={@round} readiness={@readiness}/>
