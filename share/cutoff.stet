@@ -56,9 +56,16 @@ pub fn Contest.entries_with(self, verdict: Verdict) -> List<Entry> {
 // How many grains the clear winners leave for the lottery.
 pub fn Contest.grains_left(self) -> Int { @grains - @entries_with(:accepted).size }
 
-// The scores at which the last grain could come down to a tie. A proposal is in the lottery just if
-// its range has one of these, which is how the page draws the cutoff.
+// The scores at which the last grain could come down to a tie. The page draws them as a band.
 pub fn Contest.close_scores(self) -> List<Int> {
+  claim every score: Int {
+    result.has(score)
+      == (lowest_score <= score <= highest_score
+        and @sure_to_beat(score) < @grains < @could_reach(score))
+  }
+
+  claim every i in 1..result.size { result[i - 1] < result[i] }
+
   var scores = List<Int>()
   for score in lowest_score..=highest_score {
     if @sure_to_beat(score) < @grains < @could_reach(score) { scores.push(score) }

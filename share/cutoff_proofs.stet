@@ -45,6 +45,38 @@ pub proof fn the_lottery_is_only_for_close_calls(contest: Contest, at: Int) {
   claim could_be(contest, at_best) and not loses(contest, at_best, at)
 }
 
+// The chart says that every range that meets its band is in the lottery. No other range is.
+pub proof fn the_band_meets_just_the_lottery(contest: Contest, entry: Entry) {
+  require contest.entries.has(entry)
+
+  claim (contest.verdict(entry) is :lottery)
+    == any score in contest.close_scores() { entry.low <= score <= entry.high }
+
+  if contest.verdict(entry) is :lottery { has_close_score_from(contest, entry, entry.low) }
+}
+
+// Going up the range, the last score that too many could reach is a close one.
+proof fn has_close_score_from(contest: Contest, entry: Entry, from: Int) {
+  require contest.entries.has(entry), contest.verdict(entry) is :lottery
+  require entry.low <= from <= entry.high, contest.could_reach(from) > contest.grains
+  decreases entry.high - from
+
+  claim any score in contest.close_scores() { entry.low <= score <= entry.high }
+
+  if from < entry.high and contest.could_reach(from + 1) > contest.grains {
+    has_close_score_from(contest, entry, from + 1)
+  } else {
+    prove contest.sure_to_beat(from) < contest.grains
+    prove contest.close_scores().has(from)
+  }
+}
+
+// The chart names the band by its two ends, so it mustn't have a gap.
+pub proof fn the_band_has_no_gap(contest: Contest, score: Int) {
+  spec band = contest.close_scores()
+  claim band.has(score) == (not band.is_empty() and band[0] <= score <= band[band.size - 1])
+}
+
 pub proof fn clear_winners_fit(contest: Contest) {
   claim contest.entries_with(:accepted).size <= contest.grains
 
