@@ -27,40 +27,47 @@ fn open_state() -> State {
   sample
 }
 
-// Cora is a curator. So is Bo, but he's on the panel.
-fn is_allowed(before: State, user_id: Str, make_edit: fn(edit State)) -> Bool {
+// Whether a change passes the rules. It's the test's fault if any but `rule` refuses it, since the
+// test would then pass without that one. Cora is a curator. So is Bo, but he's on the panel.
+fn passes(rule: Str, before: State, user_id: Str, make_edit: fn(edit State)) -> Bool {
   role: Role = if user_id is "cora" | "bo" { :curator } else { :reviewer }
   var after = copy before, tx = saved_state.fake_tx(user_id, Moment.epoch(), role.rank())
   make_edit(edit after)
   saved_state.run_rules(before, after, edit tx)
-  tx.broken_rule is none
+  broken = tx.broken_rule else return true
+  if broken.text() != rule { panic("another rule refused it: {broken.text()}") }
+  false
 }
 
 test "only a curator can set someone else's name" {
+  rule = "only a curator can set someone else's name"
   user = each("ann", "cora", "mal")
-  expect is_allowed(open_state(), user, db => db.names.put("ann", "Ann")) == (user != "mal")
+  expect passes(rule, open_state(), user, db => db.names.put("ann", "Ann")) == (user != "mal")
 }
 
 test "only a curator who isn't on its panel can change a round" {
+  rule = "only a curator runs a round"
   user = each("ann", "bo", "cora", "mal")
   more_grains = Round { ..sample_round(), grains: 2 }
-  expect is_allowed(open_state(), user, db => db.rounds.put("r", more_grains)) == (user == "cora")
-  expect is_allowed(open_state(), user, db => db.rounds.remove("r")) == (user == "cora")
-  expect is_allowed(open_state(), user, db => db.proposals.put(("r", 4), sample_proposal()))
+  expect passes(rule, open_state(), user, db => db.rounds.put("r", more_grains)) == (user == "cora")
+  expect passes(rule, open_state(), user, db => db.rounds.remove("r")) == (user == "cora")
+  expect passes(rule, open_state(), user, db => db.proposals.put(("r", 4), sample_proposal()))
     == (user == "cora")
 }
 
 test "only a reviewer on the panel scores, in their own name" {
+  rule = "only a reviewer on the panel scores, in their own name"
   user = each("ann", "bo", "cora", "mal")
   is_on_panel = user is "ann" | "bo"
-  expect is_allowed(open_state(), user, db => set_score(edit db, 2, user, 5)) == is_on_panel
-  expect is_allowed(open_state(), user, db => set_score(edit db, 2, "ann", 5)) == (user == "ann")
-  expect not is_allowed(open_state(), user, db => set_score(edit db, 4, user, 5))
+  expect passes(rule, open_state(), user, db => set_score(edit db, 2, user, 5)) == is_on_panel
+  expect passes(rule, open_state(), user, db => set_score(edit db, 2, "ann", 5)) == (user == "ann")
+  expect not passes(rule, open_state(), user, db => set_score(edit db, 4, user, 5))
 }
 
 test "a score only goes with its proposal, with its reviewer, or for a tie" {
-  expect not is_allowed(open_state(), "cora", db => db.reviews.remove(("r", 2, "ann")))
-  expect is_allowed(open_state(), "cora", db => {
+  rule = "a score only goes with its proposal, with its reviewer, or for a tie"
+  expect not passes(rule, open_state(), "cora", db => db.reviews.remove(("r", 2, "ann")))
+  expect passes(rule, open_state(), "cora", db => {
     db.proposals.remove(("r", 2))
     db.reviews.remove(("r", 2, "ann"))
   })
@@ -71,19 +78,24 @@ fn set_tie(edit db: State, number: Int, reviewer: Str, entered_by: Duty) {
 }
 
 test "a tie is only changed by the side that entered it" {
+  rule = "a tie is only changed by the side that entered it"
   (user, entered_by) = (each("ann", "bo", "cora"), each(Duty.curator, Duty.reviewer))
   is_theirs = user == if entered_by is :curator { "cora" } else { "bo" }
   var tied = open_state()
-  expect is_allowed(tied, user, db => set_tie(edit db, 2, "bo", entered_by)) == is_theirs
+  expect passes(rule, tied, user, db => set_tie(edit db, 2, "bo", entered_by)) == is_theirs
   set_tie(edit tied, 2, "bo", entered_by)
-  expect is_allowed(tied, user, db => db.ties.remove(("r", 2, "bo"))) == is_theirs
+  expect passes(rule, tied, user, db => db.ties.remove(("r", 2, "bo"))) == is_theirs
 }
 
 test "nobody has a score on a proposal that they have a tie to" {
+  rule = "nobody has a score on a proposal that they have a tie to"
   var tied = open_state()
-  expect not is_allowed(tied, "bo", db => set_tie(edit db, 1, "bo", :reviewer))
+  expect not passes(rule, tied, "bo", db => set_tie(edit db, 1, "bo", :reviewer))
+
+  // An earlier rule already refuses a score that comes second.
   set_tie(edit tied, 2, "bo", :reviewer)
-  expect not is_allowed(tied, "bo", db => set_score(edit db, 2, "bo", 5))
+  earlier_rule = "only a reviewer on the panel scores, in their own name"
+  expect not passes(earlier_rule, tied, "bo", db => set_score(edit db, 2, "bo", 5))
 }
 
 // Proposals 1 and 2 are in the lottery, and 3 is declined.
@@ -100,11 +112,14 @@ fn locked_state() -> State {
 }
 
 test "only a curator locks" {
+  rule = "only a curator runs a round"
   user = each("ann", "bo", "cora")
-  expect is_allowed(open_state(), user, db => set_lock(edit db, true_contest())) == (user == "cora")
+  expect passes(rule, open_state(), user, db => set_lock(edit db, true_contest()))
+    == (user == "cora")
 }
 
 test "a lock has every proposal's true range" {
+  rule = "a lock has every proposal's true range"
   wrong = each(
     contest_of(2, [(6, 9), (7, 7), (2, 2)]),
     contest_of(1, [(6, 9), (7, 7)]),
@@ -114,20 +129,21 @@ test "a lock has every proposal's true range" {
     contest_of(1, [(6, 9), (7, 7), (2, 3)]),
   )
 
-  expect not is_allowed(open_state(), "cora", db => set_lock(edit db, wrong))
+  expect not passes(rule, open_state(), "cora", db => set_lock(edit db, wrong))
 }
 
 test "once a round is locked, nothing that it rests on changes" {
+  rule = "once a round is locked, nothing that it rests on changes"
   locked = locked_state()
-  expect not is_allowed(locked, "cora", db => db.locks.remove("r"))
-  expect not is_allowed(locked, "cora", db => db.rounds.put("r", Round {
+  expect not passes(rule, locked, "cora", db => db.locks.remove("r"))
+  expect not passes(rule, locked, "cora", db => db.rounds.put("r", Round {
     ..sample_round(),
     grains: 2,
   }))
 
-  expect not is_allowed(locked, "cora", db => db.proposals.put(("r", 4), sample_proposal()))
-  expect not is_allowed(locked, "ann", db => set_score(edit db, 1, "ann", 10))
-  expect not is_allowed(locked, "bo", db => set_tie(edit db, 2, "bo", :reviewer))
+  expect not passes(rule, locked, "cora", db => db.proposals.put(("r", 4), sample_proposal()))
+  expect not passes(rule, locked, "ann", db => set_score(edit db, 1, "ann", 10))
+  expect not passes(rule, locked, "bo", db => set_tie(edit db, 2, "bo", :reviewer))
 }
 
 // The proposals are given by their numbers.
@@ -137,48 +153,57 @@ fn set_draw(edit db: State, winners: [Int], others: [Int]) {
   db.draws.put("r", Draw { by: "cora", at: Moment.epoch(), seed: "", lots })
 }
 
-test "lots are drawn once, after the lock, and by a curator" {
-  var locked = locked_state()
+test "only a curator draws" {
+  rule = "only a curator runs a round"
   user = each("ann", "bo", "cora")
-  expect is_allowed(locked, user, db => set_draw(edit db, [1], [2])) == (user == "cora")
-  expect not is_allowed(open_state(), user, db => {
+  expect passes(rule, locked_state(), user, db => set_draw(edit db, [1], [2])) == (user == "cora")
+}
+
+test "lots are drawn once, after the lock" {
+  rule = "lots are drawn once, after the lock"
+  expect not passes(rule, open_state(), "cora", db => {
     set_lock(edit db, true_contest())
     set_draw(edit db, [1], [2])
   })
 
-  set_draw(edit locked, [1], [2])
-  expect not is_allowed(locked, user, db => set_draw(edit db, [2], [1]))
-  expect not is_allowed(locked, user, db => db.draws.remove("r"))
+  var drawn = locked_state()
+  set_draw(edit drawn, [1], [2])
+  expect not passes(rule, drawn, "cora", db => set_draw(edit db, [2], [1]))
+  expect not passes(rule, drawn, "cora", db => db.draws.remove("r"))
 }
 
 test "just the close calls are drawn" {
-  expect not is_allowed(locked_state(), "cora", db => set_draw(edit db, [3], [2]))
-  expect not is_allowed(locked_state(), "cora", db => set_draw(edit db, [1], [1]))
-  expect not is_allowed(locked_state(), "cora", db => set_draw(edit db, [1], [2, 2]))
+  rule = "just the close calls are drawn"
+  expect not passes(rule, locked_state(), "cora", db => set_draw(edit db, [3], [2]))
+  expect not passes(rule, locked_state(), "cora", db => set_draw(edit db, [1], [1]))
+  expect not passes(rule, locked_state(), "cora", db => set_draw(edit db, [1], [2, 2]))
 }
 
 test "awards use up the grains, and never outnumber them" {
-  expect not is_allowed(locked_state(), "cora", db => set_draw(edit db, [1, 2], []))
-  expect not is_allowed(locked_state(), "cora", db => set_draw(edit db, [], [1, 2]))
+  rule = "awards use up the grains, and never outnumber them"
+  expect not passes(rule, locked_state(), "cora", db => set_draw(edit db, [1, 2], []))
+  expect not passes(rule, locked_state(), "cora", db => set_draw(edit db, [], [1, 2]))
 }
 
 test "a round's history is only added to" {
+  rule = "a round's history is only added to"
   event = Event { by: "cora", at: Moment.epoch(), act: "withdrew proposal 4" }
   var recorded = open_state()
-  expect is_allowed(recorded, "cora", db => db.history.put(("r", "1"), event))
+  expect passes(rule, recorded, "cora", db => db.history.put(("r", "1"), event))
   recorded.history.put(("r", "1"), event)
-  expect not is_allowed(recorded, "cora", db => db.history.remove(("r", "1")))
-  expect not is_allowed(recorded, "cora", db => db.history.put(("r", "1"), Event {
+  expect not passes(rule, recorded, "cora", db => db.history.remove(("r", "1")))
+  expect not passes(rule, recorded, "cora", db => db.history.put(("r", "1"), Event {
     ..event,
     by: "bo",
   }))
 }
 
 test "a proposal's scores and ties go with it" {
+  rule = "a proposal's scores and ties go with it"
   var tied = open_state()
-  expect not is_allowed(tied, "cora", db => db.proposals.remove(("r", 2)))
+  expect not passes(rule, tied, "cora", db => db.proposals.remove(("r", 2)))
   set_tie(edit tied, 2, "bo", :reviewer)
-  expect not is_allowed(tied, "cora", db => {
+  expect not passes(rule, tied, "cora", db => {
     db.proposals.remove(("r", 2))
     db.reviews.remove(("r", 2, "ann"))
   })
