@@ -1,5 +1,6 @@
 // Where each proposal has landed, and the draw that settles the close calls.
 import calls
+import codec
 import server/backend { After, Tx, User }
 import ../share/cutoff { Contest, Entry }
 import ../share/outcomes { Outcome }
@@ -76,6 +77,12 @@ fn lot_of(drawn: Draw, entry: Entry) -> Lot? {
 // A transaction can't ask for random bytes, so the seed is made first. Transactions run one at a
 // time, and the seed of any but the first is thrown away unseen.
 export mutation draw(_user: User, round_id: Text) -> After<Drawing, ()> {
+  // The seed is 16 new random bytes, so nobody chooses it.
+  claim succeeds
+    and any Random.bytes(size) returned bytes {
+      size == 16 and result.value.seed == codec.hex(bytes)
+    }
+
   After(Drawing { round_id, seed: lottery.new_seed() })
 }
 
@@ -83,6 +90,8 @@ data Drawing { round_id: Text, seed: Text }
 
 Drawing is backend.Change {
   fn save(self, user: User, edit db: State, edit tx: Tx) {
+    claim if succeeds { db.draws.row(@round_id)?.seed == @seed }
+
     _ = access.round_to_run(db, user, @round_id)
     lock = db.locks.get(@round_id) else fail calls.invalid("Lock the scores before you draw.")
     if db.draws.get(@round_id) is some(earlier) {

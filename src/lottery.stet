@@ -21,6 +21,12 @@ pub fn draw(contest: Contest, seed: Str) -> Lots {
   claim contest.entries_with(:accepted).size + result.winners.size
     == min(contest.grains, contest.entries.size)
 
+  // They're drawn in the order of their tickets, so the lowest win.
+  spec in_order = result.winners + result.others
+  claim every i in 1..in_order.size {
+    ticket(seed, in_order[i - 1].number) <= ticket(seed, in_order[i].number)
+  }
+
   proof cutoff_proofs.clear_winners_fit(contest)
   proof cutoff_proofs.enough_are_left(contest)
   drawn = contest.entries_with(:lottery).sorted_by(entry => ticket(seed, entry.number))

@@ -135,6 +135,18 @@ fn awards_fit(before: State, after: State) -> Bool {
   })
 }
 
+// This has its own copy of a ticket's formula, which is the one that the panel is told to check.
+fn lowest_tickets_win(before: State, after: State) -> Bool {
+  after.draws.all_changes(before.draws, (_, _, draw) => {
+    Draw { seed, lots, .. } = draw else return false
+    tickets = (lots.winners + lots.others).map(entry => {
+      codec.hex(sha256.sha256("{seed}:{entry.number}"))
+    })
+
+    every i in 1..tickets.size { tickets[i - 1] <= tickets[i] }
+  })
+}
+
 fn history_stands(before: State, after: State) -> Bool {
   after.history.all_changes(
     before.history,

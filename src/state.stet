@@ -2,6 +2,8 @@
 // synced to a log on disk before the reply is sent.
 part rules
 
+import codec
+import sha256
 import server/members
 import server/private_rows { Private }
 import server/saved_state
@@ -194,6 +196,9 @@ pub State is saved_state.Stored {
     kept_awards =
       tx.keeps_rule("awards use up the grains, and never outnumber them", awards_fit(before, after))
     proved require kept_awards
+
+    kept_tickets = tx.keeps_rule("the seed's lowest tickets win", lowest_tickets_win(before, after))
+    proved require kept_tickets
 
     tx.guard_rule("a round's history is only added to", history_stands(before, after))
   }

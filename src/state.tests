@@ -146,11 +146,12 @@ test "once a round is locked, nothing that it rests on changes" {
   expect not passes(rule, locked, "bo", db => set_tie(edit db, 2, "bo", :reviewer))
 }
 
-// The proposals are given by their numbers.
+// The proposals are given by their numbers. With this seed, the tickets of 1 and 2 begin with 9ead
+// and c5dc.
 fn set_draw(edit db: State, winners: [Int], others: [Int]) {
   entries = true_contest().entries
   lots = Lots { winners: winners.map(n => entries[n - 1]), others: others.map(n => entries[n - 1]) }
-  db.draws.put("r", Draw { by: "cora", at: Moment.epoch(), seed: "", lots })
+  db.draws.put("r", Draw { by: "cora", at: Moment.epoch(), seed: "bennu", lots })
 }
 
 test "only a curator draws" {
@@ -183,6 +184,12 @@ test "awards use up the grains, and never outnumber them" {
   rule = "awards use up the grains, and never outnumber them"
   expect not passes(rule, locked_state(), "cora", db => set_draw(edit db, [1, 2], []))
   expect not passes(rule, locked_state(), "cora", db => set_draw(edit db, [], [1, 2]))
+}
+
+test "the seed's lowest tickets win" {
+  rule = "the seed's lowest tickets win"
+  expect passes(rule, locked_state(), "cora", db => set_draw(edit db, [1], [2]))
+  expect not passes(rule, locked_state(), "cora", db => set_draw(edit db, [2], [1]))
 }
 
 test "a round's history is only added to" {
