@@ -147,6 +147,19 @@ fn lowest_tickets_win(before: State, after: State) -> Bool {
   })
 }
 
+// Each lock, draw and line of history has the id of whoever made it, and the time that they did.
+fn signatures_are_true(before: State, after: State, tx: saved_state.Tx) -> Bool {
+  after.locks.all_changes(before.locks, (_, _, row) => {
+    row is not some(lock) or (lock.by == tx.user_id and lock.at == tx.now)
+  })
+    and after.draws.all_changes(before.draws, (_, _, row) => {
+      row is not some(draw) or (draw.by == tx.user_id and draw.at == tx.now)
+    })
+    and after.history.all_changes(before.history, (_, _, row) => {
+      row is not some(event) or (event.by == tx.user_id and event.at == tx.now)
+    })
+}
+
 fn history_stands(before: State, after: State) -> Bool {
   after.history.all_changes(
     before.history,

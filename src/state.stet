@@ -154,7 +154,9 @@ pub State is saved_state.Stored {
       history: _,
     } = after
 
-    tx.guard_rule("only a curator can set someone else's name", names_are_own(before, after, tx))
+    kept_names =
+      tx.keeps_rule("only a curator can set someone else's name", names_are_own(before, after, tx))
+    proved require kept_names
 
     kept_curators =
       tx.keeps_rule("only a curator runs a round", only_curators_run(before, after, tx))
@@ -200,7 +202,15 @@ pub State is saved_state.Stored {
     kept_tickets = tx.keeps_rule("the seed's lowest tickets win", lowest_tickets_win(before, after))
     proved require kept_tickets
 
-    tx.guard_rule("a round's history is only added to", history_stands(before, after))
+    kept_history =
+      tx.keeps_rule("a round's history is only added to", history_stands(before, after))
+    proved require kept_history
+
+    kept_signatures = tx.keeps_rule(
+      "a lock, a draw or a line of history names who made it, and when",
+      signatures_are_true(before, after, tx),
+    )
+    proved require kept_signatures
   }
 
   // A release also tests these on the rows that it starts with.
@@ -211,6 +221,8 @@ pub State is saved_state.Stored {
     )
     proved require kept_no_tied_scores
 
-    checks.guard_rule("a proposal's scores and ties go with it", no_orphans(before, after))
+    kept_no_orphans =
+      checks.keeps_rule("a proposal's scores and ties go with it", no_orphans(before, after))
+    proved require kept_no_orphans
   }
 }

@@ -148,10 +148,14 @@ test "once a round is locked, nothing that it rests on changes" {
 
 // The proposals are given by their numbers. With this seed, the tickets of 1 and 2 begin with 9ead
 // and c5dc.
-fn set_draw(edit db: State, winners: [Int], others: [Int]) {
+fn sample_draw(winners: [Int], others: [Int]) -> Draw {
   entries = true_contest().entries
   lots = Lots { winners: winners.map(n => entries[n - 1]), others: others.map(n => entries[n - 1]) }
-  db.draws.put("r", Draw { by: "cora", at: Moment.epoch(), seed: "bennu", lots })
+  Draw { by: "cora", at: Moment.epoch(), seed: "bennu", lots }
+}
+
+fn set_draw(edit db: State, winners: [Int], others: [Int]) {
+  db.draws.put("r", sample_draw(winners, others))
 }
 
 test "only a curator draws" {
@@ -203,6 +207,20 @@ test "a round's history is only added to" {
     ..event,
     by: "bo",
   }))
+}
+
+test "a lock, a draw or a line of history names who made it, and when" {
+  rule = "a lock, a draw or a line of history names who made it, and when"
+  (by, at) = (each("cora", "bo"), Moment.epoch() + each(0s, 1s))
+  is_true = by == "cora" and at == Moment.epoch()
+  lock = Lock { by, at, contest: true_contest() }
+  expect passes(rule, open_state(), "cora", db => db.locks.put("r", lock)) == is_true
+
+  draw = Draw { ..sample_draw([1], [2]), by, at }
+  expect passes(rule, locked_state(), "cora", db => db.draws.put("r", draw)) == is_true
+
+  event = Event { by, at, act: "seated Ann on the panel" }
+  expect passes(rule, open_state(), "cora", db => db.history.put(("r", "1"), event)) == is_true
 }
 
 test "a proposal's scores and ties go with it" {
