@@ -21,6 +21,11 @@ export mutation seat(user: User, edit db: State, edit tx: Tx, round_id: Text, pe
   var round = access.round_to_change(db, user, round_id)
   if people.is_empty() { fail calls.invalid("Choose someone to seat.") }
   for id in people {
+    // The round only differs from the saved one once its history has grown.
+    invariant db.history.count_in(:under(round_id)) >= (old db).history.count_in(:under(round_id))
+    invariant identical(db.rounds.row(round_id), some(round))
+      or db.history.count_in(:under(round_id)) > (old db).history.count_in(:under(round_id))
+
     access.check_may_seat(user, id)
     if tx.members.get(id)?.disabled != false {
       fail calls.invalid("One of those people no longer has an account.")

@@ -167,6 +167,45 @@ fn history_stands(before: State, after: State) -> Bool {
   )
 }
 
+// Every change to a round but a score adds a line to its history. So does deleting a score, which
+// `scores_stand` only allows along with one of these. A deleted round has no history to add to.
+fn changes_are_recorded(before: State, after: State) -> Bool {
+  State { names: _, reviews: _, history: _, rounds, proposals, ties, locks, draws } = after
+  rounds.all_changes(
+    before.rounds,
+    (id, _, round) => round is none or has_new_event(before, after, id),
+  )
+    and proposals.all_changes(before.proposals, (key, _, _) => has_new_event(before, after, key.0))
+    and ties.all_changes(before.ties, (key, _, _) => has_new_event(before, after, key.0))
+    and locks.all_changes(before.locks, (id, _, _) => has_new_event(before, after, id))
+    and draws.all_changes(before.draws, (id, _, _) => has_new_event(before, after, id))
+}
+
+fn has_new_event(before: State, after: State, round_id: Str) -> Bool {
+  after.history.count_under(round_id) > before.history.count_under(round_id)
+}
+
+// A round's `last_number` never falls, and a new proposal's number is above what it was and within
+// what it becomes.
+fn numbers_are_new(before: State, after: State) -> Bool {
+  after.rounds.all_changes(before.rounds, (_, old_round, new_round) => {
+    (some(was), some(now)) = (old_round?.last_number, new_round?.last_number) else return true
+    was <= now
+  })
+    and after.proposals.all_changes(before.proposals, ((round_id, number), earlier, _) => {
+      if earlier is not none { return true }
+      round = after.rounds.get(round_id) else return false
+      (before.rounds.get(round_id)?.last_number else 0) < number <= round.last_number
+    })
+}
+
+// Otherwise its history would go, and leave its proposals with nothing on record.
+fn only_empty_rounds_go(before: State, after: State) -> Bool {
+  after.rounds.all_changes(before.rounds, (id, _, round) => {
+    round is not none or before.proposals.count_under(id) == 0
+  })
+}
+
 fn no_orphans(before: State, after: State) -> Bool {
   after.proposals.all_changes(before.proposals, (key, _, proposal) => {
     proposal is not none or after.reviews.count_under(key) + after.ties.count_under(key) == 0

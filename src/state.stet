@@ -211,6 +211,22 @@ pub State is saved_state.Stored {
       signatures_are_true(before, after, tx),
     )
     proved require kept_signatures
+
+    kept_on_record = tx.keeps_rule(
+      "every change to a round but a score is in its history",
+      changes_are_recorded(before, after),
+    )
+    proved require kept_on_record
+
+    kept_numbers =
+      tx.keeps_rule("a proposal's number is never used again", numbers_are_new(before, after))
+    proved require kept_numbers
+
+    kept_rounds = tx.keeps_rule(
+      "a round is only deleted while it has no proposals",
+      only_empty_rounds_go(before, after),
+    )
+    proved require kept_rounds
   }
 
   // A release also tests these on the rows that it starts with.

@@ -4,7 +4,7 @@ import ../share/cutoff { contest_of }
 // rule were weakened or removed.
 
 fn sample_round() -> Round {
-  Round { title: "Ryugu", sample: "", grains: 1, panel: ["ann", "bo"] }
+  Round { title: "Ryugu", sample: "", grains: 1, panel: ["ann", "bo"], last_number: 3 }
 }
 
 fn sample_proposal() -> Proposal {
@@ -29,7 +29,7 @@ fn open_state() -> State {
 
 // Whether a change passes the rules. It's the test's fault if any but `rule` refuses it, since the
 // test would then pass without that one. Cora is a curator. So is Bo, but he's on the panel.
-fn passes(rule: Str, before: State, user_id: Str, make_edit: fn(edit State)) -> Bool {
+fn passes_as_is(rule: Str, before: State, user_id: Str, make_edit: fn(edit State)) -> Bool {
   role: Role = if user_id is "cora" | "bo" { :curator } else { :reviewer }
   var after = copy before, tx = saved_state.fake_tx(user_id, Moment.epoch(), role.rank())
   make_edit(edit after)
@@ -37,6 +37,25 @@ fn passes(rule: Str, before: State, user_id: Str, make_edit: fn(edit State)) -> 
   broken = tx.broken_rule else return true
   if broken.text() != rule { panic("another rule refused it: {broken.text()}") }
   false
+}
+
+// The same, with a line of history added to the change.
+fn passes(rule: Str, before: State, user_id: Str, make_edit: fn(edit State)) -> Bool {
+  passes_as_is(rule, before, user_id, db => {
+    make_edit(edit db)
+    db.history.insert(("r", "new"), Event { by: user_id, at: Moment.epoch(), act: "did that" })
+  })
+}
+
+fn add_proposal(edit db: State, number: Int, last_number: Int) {
+  db.proposals.insert(("r", number), sample_proposal())
+  db.rounds.put("r", Round { ..sample_round(), last_number })
+}
+
+fn empty_state() -> State {
+  var sample = State {}
+  sample.rounds.insert("r", sample_round())
+  sample
 }
 
 test "only a curator can set someone else's name" {
@@ -50,8 +69,11 @@ test "only a curator who isn't on its panel can change a round" {
   user = each("ann", "bo", "cora", "mal")
   more_grains = Round { ..sample_round(), grains: 2 }
   expect passes(rule, open_state(), user, db => db.rounds.put("r", more_grains)) == (user == "cora")
-  expect passes(rule, open_state(), user, db => db.rounds.remove("r")) == (user == "cora")
-  expect passes(rule, open_state(), user, db => db.proposals.put(("r", 4), sample_proposal()))
+  expect passes_as_is(rule, empty_state(), user, db => db.rounds.remove("r")) == (user == "cora")
+  expect passes(rule, open_state(), user, db => add_proposal(edit db, 4, last_number: 4))
+    == (user == "cora")
+  revised = Proposal { ..sample_proposal(), revision: 2 }
+  expect passes(rule, open_state(), user, db => db.proposals.put(("r", 3), revised))
     == (user == "cora")
 }
 
@@ -221,6 +243,44 @@ test "a lock, a draw or a line of history names who made it, and when" {
 
   event = Event { by, at, act: "seated Ann on the panel" }
   expect passes(rule, open_state(), "cora", db => db.history.put(("r", "1"), event)) == is_true
+}
+
+test "every change to a round but a score is in its history" {
+  rule = "every change to a round but a score is in its history"
+  var open = open_state()
+  set_tie(edit open, 2, "bo", :curator)
+  (more_grains, revised) =
+    (Round { ..sample_round(), grains: 2 }, Proposal { ..sample_proposal(), revision: 2 })
+  expect not passes_as_is(rule, State {}, "cora", db => db.rounds.put("r", sample_round()))
+  expect not passes_as_is(rule, open, "cora", db => db.rounds.put("r", more_grains))
+  expect not passes_as_is(rule, open, "cora", db => db.proposals.put(("r", 1), revised))
+  expect not passes_as_is(rule, open, "cora", db => set_tie(edit db, 3, "bo", :curator))
+  expect not passes_as_is(rule, open, "cora", db => db.ties.remove(("r", 2, "bo")))
+  expect not passes_as_is(rule, open, "cora", db => set_lock(edit db, true_contest()))
+  expect not passes_as_is(rule, locked_state(), "cora", db => set_draw(edit db, [1], [2]))
+  expect passes_as_is(rule, open, "ann", db => set_score(edit db, 1, "ann", 5))
+
+  // A line in another round's history won't do.
+  expect not passes_as_is(rule, open, "cora", db => {
+    db.rounds.put("r", more_grains)
+    db.history.put(("r2", "1"), Event { by: "cora", at: Moment.epoch(), act: "added a grain" })
+  })
+}
+
+test "a proposal's number is never used again" {
+  rule = "a proposal's number is never used again"
+  withdrawn = empty_state()  // Its last number is 3.
+  expect passes(rule, withdrawn, "cora", db => add_proposal(edit db, 4, last_number: 4))
+  expect not passes(rule, withdrawn, "cora", db => add_proposal(edit db, 3, last_number: 4))
+  expect not passes(rule, withdrawn, "cora", db => add_proposal(edit db, 4, last_number: 3))
+  wound_back = Round { ..sample_round(), last_number: 2 }
+  expect not passes(rule, withdrawn, "cora", db => db.rounds.put("r", wound_back))
+}
+
+test "a round is only deleted while it has no proposals" {
+  rule = "a round is only deleted while it has no proposals"
+  expect passes_as_is(rule, empty_state(), "cora", db => db.rounds.remove("r"))
+  expect not passes_as_is(rule, open_state(), "cora", db => db.rounds.remove("r"))
 }
 
 test "a proposal's scores and ties go with it" {
