@@ -47,16 +47,16 @@ export mutation lock(
 
 // This opens everyone's scores, but returns nothing, and by the time that it ends they're locked.
 pub fn save_lock(edit db: State, tx: Tx, round_id: Str, grains: cutoff.Grains) {
-  var entries = List<Entry>()
-  for number in db.numbers(round_id) {
-    scores = db.reviews.all().under((round_id, number)).values().filter_map(review => {
-      review.assessment.read(private_rows.read_as(review.assessment.owner))?.score
-    })
+  // It's refused just if there's no proposal, or one that has no score.
+  spec numbers = (old db).numbers(round_id)
+  claim fails
+    == (numbers.is_empty()
+      or any number in numbers { (old db).reviews.count_in(:under((round_id, number))) == 0 })
 
-    entry = cutoff.entry_for(number, scores)
+  entries = db.numbers(round_id).map(number => {
+    range_of(db, round_id, number)
       else fail calls.invalid("Proposal {number} has no score yet, so the scores can't be locked.")
-    entries.push(entry)
-  }
+  })
 
   if entries.is_empty() {
     fail calls.invalid("There are no proposals, so there's nothing to lock.")
@@ -67,4 +67,17 @@ pub fn save_lock(edit db: State, tx: Tx, round_id: Str, grains: cutoff.Grains) {
     at: tx.now,
     contest: Contest { grains, entries },
   })
+}
+
+// Returns none for a proposal that nobody has scored.
+fn range_of(db: State, round_id: Str, number: Int) -> Entry? {
+  claim (result is none) == (db.reviews.count_in(:under((round_id, number))) == 0)
+  claim if result is some(entry) { entry.number == number and db.is_true_range(round_id, entry) }
+
+  scores = db.reviews.keys_in(:under((round_id, number))).map(key => {
+    db.reviews.get(key)?.assessment.read(private_rows.read_as(key.2))?.score
+      else panic("a review is saved under its owner's id")
+  })
+
+  cutoff.entry_for(number, scores)
 }

@@ -93,21 +93,22 @@ fn locks_are_true(before: State, after: State) -> Bool {
     contest = lock?.contest else return true
     after.rounds.get(id)?.grains == contest.grains
       and contest.entries.map(entry => entry.number) == after.numbers(id)
-      and contest.entries.all(entry => is_true_range(after, id, entry))
+      and contest.entries.all(entry => after.is_true_range(id, entry))
   })
 }
 
-fn is_true_range(db: State, round_id: Str, entry: cutoff.Entry) -> Bool {
-  var has_low = false, has_high = false
-  for row in db.reviews.all().under((round_id, entry.number)) {
-    reader = private_rows.read_as(row.key().2)
-    score = row.value().assessment.read(reader)?.score else return false
-    if score < entry.low or score > entry.high { return false }
-    if score == entry.low { has_low = true }
-    if score == entry.high { has_high = true }
-  }
+// Every saved score for the proposal is within the range, and someone gave each of its ends. This
+// is public for the sake of a claim. It opens scores, so main.stet keeps other code from calling
+// it.
+pub fn State.is_true_range(self, round_id: Str, entry: cutoff.Entry) -> Bool {
+  keys = @reviews.keys_in(:under((round_id, entry.number)))
+  keys.all(key => @score_at(key) is some(score) and entry.low <= score <= entry.high)
+    and keys.any(key => @score_at(key) == entry.low)
+    and keys.any(key => @score_at(key) == entry.high)
+}
 
-  has_low and has_high
+fn State.score_at(self, key: Pairing) -> Score? {
+  @reviews.get(key)?.assessment.read(private_rows.read_as(key.2))?.score
 }
 
 fn drawn_once(before: State, after: State) -> Bool {

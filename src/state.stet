@@ -89,6 +89,12 @@ pub fn State.stage(self, round_id: Str) -> Stage {
 
 // The numbers of a round's proposals, in order.
 pub fn State.numbers(self, round_id: Str) -> List<Int> {
+  claim every number: Int {
+    result.has(number) == (@proposals.row((round_id, number)) is not none)
+  }
+
+  claim every i in 1..result.size { result[i - 1] < result[i] }
+
   @proposals.all().under(round_id).keys().map(key => key.1)
 }
 
@@ -186,7 +192,9 @@ pub State is saved_state.Stored {
     )
     proved require kept_locks
 
-    tx.guard_rule("a lock has every proposal's true range", locks_are_true(before, after))
+    kept_true_ranges =
+      tx.keeps_rule("a lock has every proposal's true range", locks_are_true(before, after))
+    proved require kept_true_ranges
 
     kept_one_draw = tx.keeps_rule("lots are drawn once, after the lock", drawn_once(before, after))
     proved require kept_one_draw
