@@ -1,6 +1,7 @@
 // What the server saves, and the rules that it follows. Rows are held in memory, and each change is
 // synced to a log on disk before the reply is sent.
 part rules
+part valid
 
 import codec
 import sha256
@@ -235,6 +236,11 @@ pub State is saved_state.Stored {
       only_empty_rounds_go(before, after),
     )
     proved require kept_rounds
+
+    // Only the tests skip a proof, to break the rules on purpose.
+    if not tx.skips_proof {
+      proved require if before.is_valid() { after.is_valid() }
+    }
   }
 
   // A release also tests these on the rows that it starts with.
@@ -248,5 +254,11 @@ pub State is saved_state.Stored {
     kept_no_orphans =
       checks.keeps_rule("a proposal's scores and ties go with it", no_orphans(before, after))
     proved require kept_no_orphans
+
+    // A start has no locks before it, so it tests them all.
+    checks.guard_rule(
+      "each lock lists its round's proposals, and each draw settles its lock",
+      before.locks.size() > 0 or after.has_valid_decisions(),
+    )
   }
 }
