@@ -109,6 +109,15 @@ pub proof fn enough_are_left(contest: Contest) {
   counts_add_up(contest.entries, entry => contest.verdict(entry))
 }
 
+pub proof fn each_has_one_verdict(contest: Contest) {
+  claim is_permutation(
+    contest.entries_with(:accepted)
+      + contest.entries_with(:lottery)
+      + contest.entries_with(:declined),
+    contest.entries,
+  )
+}
+
 proof fn count_at_most(entries: [Entry], few: fn(Entry) -> Bool, many: fn(Entry) -> Bool) {
   require every entry in entries {
     if few(entry) { many(entry) }

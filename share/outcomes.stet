@@ -7,3 +7,5 @@ pub table Outcome | label: Str       | gets_grain: Bool {
   lost            | "Lost by lot"    | false
   declined        | "Declined"       | false
 }
+
+claim every outcome: Outcome { outcome.gets_grain == (outcome is :accepted | :won) }

@@ -1,13 +1,17 @@
 // Where each proposal has landed, and the draw that settles the close calls.
+part decision_proofs
+
 import calls
 import codec
 import server/backend { After, Tx, User }
 import ../share/cutoff { Contest, Entry }
+import ../share/cutoff_proofs
 import ../share/outcomes { Outcome }
 import ./access
 import ./account
 import ./history
 import ./lottery
+import ./roles { Role }
 import ./state { Draw, State }
 
 // A lot's `place` counts from 1, in the order that they were drawn.
@@ -30,13 +34,40 @@ pub data Decision {
 
 // Returns none until the scores are locked.
 export query one(user: User, db: State, round_id: Text) -> Decision? {
+  // The panel and the curators are always answered, and nobody else is.
+  claim if db.is_valid() {
+    succeeds
+      == (db.rounds.row(round_id) is some(round)
+        and (round.panel.has(user.id) or user.role >= Role.curator.rank()))
+  }
+
+  claim if succeeds { (result is none) == (db.locks.row(round_id) is none) }
+
+  // decision_proofs.stet says what these mean.
+  claim if db.is_valid() and succeeds and result is some(decision) {
+    is_true_decision(decision, db, round_id)
+  }
+
+  claim if succeeds and result is some(decision) { has_true_details(decision, db, round_id) }
+
   lock = try access.lock(db, user, round_id)
   drawn = db.draws.get(round_id)
-  placings = outcomes_in_order(lock.contest, drawn).map(((entry, outcome)) => {
+  outcomes = outcomes_in_order(lock.contest, drawn)
+  var placings = List<Placing>()
+  for at, (entry, outcome) in outcomes {
+    invariant placings.map(placing => (placing.entry, placing.outcome)) == outcomes[..at]
+    invariant every placing in placings { is_true_placing(placing, db, round_id) }
+
     proposal = access.proposal(db, user, round_id, entry.number)
     lot = if drawn is some(done) { lot_of(done, entry) } else { none }
-    Placing { entry, title: proposal.title, laboratory: proposal.laboratory, outcome, lot }
-  })
+    placings.push(Placing {
+      entry,
+      title: proposal.title,
+      laboratory: proposal.laboratory,
+      outcome,
+      lot,
+    })
+  }
 
   Decision {
     contest: lock.contest,
@@ -50,17 +81,34 @@ export query one(user: User, db: State, round_id: Text) -> Decision? {
 }
 
 fn outcomes_in_order(contest: Contest, drawn: Draw?) -> List<(Entry, Outcome)> {
-  close_calls = match drawn?.lots {
+  claim if is_sound(contest, drawn) { are_true_outcomes(result, contest, drawn) }
+
+  accepted = marked(best_first(contest.entries_with(:accepted)), :accepted)
+  close_calls = close_call_outcomes(contest, drawn)
+  declined = marked(best_first(contest.entries_with(:declined)), :declined)
+  proof if is_sound(contest, drawn) { groups_join(contest, drawn, accepted, close_calls, declined) }
+  accepted + close_calls + declined
+}
+
+fn close_call_outcomes(contest: Contest, drawn: Draw?) -> List<(Entry, Outcome)> {
+  claim if is_sound(contest, drawn) { is_group(result, contest, drawn, :lottery) }
+  claim awards_in(result) == (drawn?.lots.winners.size else 0)
+
+  proof if is_sound(contest, drawn) and drawn is some(done) {
+    each_is_drawn_once(contest, done.lots)
+  }
+
+  match drawn?.lots {
     some(lots) => marked(lots.winners, :won) + marked(lots.others, :lost)
     none => marked(best_first(contest.entries_with(:lottery)), :in_lottery)
   }
-
-  marked(best_first(contest.entries_with(:accepted)), :accepted)
-    + close_calls
-    + marked(best_first(contest.entries_with(:declined)), :declined)
 }
 
 fn marked(entries: [Entry], outcome: Outcome) -> List<(Entry, Outcome)> {
+  claim entries_in(result) == entries
+  claim every row in result { row.1 == outcome and entries.has(row.0) }
+  claim awards_in(result) == if outcome.gets_grain { entries.size } else { 0 }
+
   entries.map(entry => (entry, outcome))
 }
 
@@ -70,6 +118,8 @@ fn best_first(entries: [Entry]) -> List<Entry> {
 }
 
 fn lot_of(drawn: Draw, entry: Entry) -> Lot? {
+  claim is_true_lot(result, drawn, entry)
+
   position = try (drawn.lots.winners + drawn.lots.others).find(entry)
   Lot { place: position + 1, ticket: lottery.ticket(drawn.seed, entry.number) }
 }

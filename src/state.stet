@@ -257,7 +257,7 @@ pub State is saved_state.Stored {
 
     // A start has no locks before it, so it tests them all.
     checks.guard_rule(
-      "each lock lists its round's proposals, and each draw settles its lock",
+      "each lock matches its round, and each draw settles its lock",
       before.locks.size() > 0 or after.has_valid_decisions(),
     )
   }

@@ -288,20 +288,21 @@ test "a release doesn't start on a lock or a draw that doesn't add up" {
   set_draw(edit saved, [1], [2])
   expect saved.has_valid_decisions()
 
-  match each(0..6) {
+  match each(0..7) {
     0 => saved.locks.remove("r")
     1 => saved.proposals.remove(("r", 3))
     2 => saved.proposals.put(("r", 4), sample_proposal())
     3 => set_draw(edit saved, [3], [2])
     4 => set_draw(edit saved, [1], [1])
-    else => set_draw(edit saved, [1, 2], [])
+    5 => set_draw(edit saved, [1, 2], [])
+    else => saved.rounds.put("r", Round { ..sample_round(), grains: 2 })
   }
 
   expect not saved.has_valid_decisions()
 }
 
 test "the saved locks and draws are all tested when there was no lock before" {
-  rule = "each lock lists its round's proposals, and each draw settles its lock"
+  rule = "each lock matches its round, and each draw settles its lock"
   var unlocked = open_state()
   set_draw(edit unlocked, [1], [2])
   expect not passes(rule, unlocked, "cora", _ => {})

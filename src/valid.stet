@@ -5,7 +5,10 @@ part of state
 
 pub spec fn State.is_valid(self) -> Bool {
   every round_id: Text {
-    if @locks.row(round_id) is some(lock) { @lists_proposals(round_id, lock.contest.entries) }
+    if @locks.row(round_id) is some(lock) {
+      @rounds.row(round_id)?.grains == lock.contest.grains
+        and @lists_proposals(round_id, lock.contest.entries)
+    }
   }
     and every round_id: Text {
       if @draws.row(round_id) is some(draw) {
@@ -35,7 +38,9 @@ pub spec fn settles(lots: Lots, contest: Contest) -> Bool {
 fn State.has_valid_decisions(self) -> Bool {
   claim if result { @is_valid() }
 
-  @locks.all().to_list().all(((id, lock)) => @has_numbers(id, lock.contest.entries))
+  @locks.all().to_list().all(((id, lock)) => {
+    @rounds.get(id)?.grains == lock.contest.grains and @has_numbers(id, lock.contest.entries)
+  })
     and @draws.all().to_list().all(((id, draw)) => {
       @locks.get(id) is some(lock) and is_settled(draw.lots, lock.contest)
     })
