@@ -1,18 +1,20 @@
 import calls { Edit, Seen }
+import json
 import server/access_test { Customer }
 import server/scenarios { TestClient, anonymous }
 import server/two_worlds
 import ./account { joined, signed_in }
 import ./decision
-import ./helpers { close_round, first_score, locking_call, open_round }
+import ./helpers { Cast, another_round, close_round, first_score, locking_call, open_round }
 import ./history
-import ./locking
+import ./locking { Readiness }
 import ./main { play }
 import ./panel
 import ./people { id_of, invited }
 import ./proposals { Content, content }
 import ./rounds { Details }
 import ./scoring
+import ./state { Assessment }
 import ./ties
 
 // This fails if a user can see or change what's another's, or use what's only for staff. It finds
@@ -30,13 +32,20 @@ test "each route keeps users apart" with scenarios {
 test "only curators can tell what a member's email address is" with scenarios {
   set_time_limit(5m)
   two_worlds.run(play, worlds => {
-    (admin, (bo, _)) = (signed_in("admin"), invited("bo"))
+    cast = open_round(1, 2)
+    admin = cast.curator
     _ = worlds.secretly_either(
       owner: admin,
-      outsiders: [bo, anonymous()],
-      () => admin.post_call(Server.people.invite("Ann", "ann@example.com", :reviewer)),
-      () => admin.post_call(Server.people.invite("Ann", "amy@example.com", :reviewer)),
+      outsiders: [cast.bo, anonymous()],
+      () => admin.post_call(Server.people.invite("Cy", "cy@example.com", :reviewer)),
+      () => admin.post_call(Server.people.invite("Cy", "cyd@example.com", :reviewer)),
     )
+
+    cy_id =
+      admin.send(Server.people.list()).first_where(person => person.name == "Cy")?.id else never
+    admin.send(Server.panel.seat(cast.id, [cy_id]))
+    expect probe(cast, cast.bo, cy_id) == [400, 200, 403, 403, 403, 403]
+    expect probe(cast, anonymous(), cy_id).all(status => status == 401)
   })
 }
 
@@ -44,7 +53,8 @@ test "before the lock, nobody else can tell what a reviewer gave, not even the c
     with scenarios {
   set_time_limit(5m)
   two_worlds.run(play, worlds => {
-    cast = open_round(1, 2)
+    (locked, (_, cy_id)) = (close_round(), invited("cy"))
+    cast = another_round(locked, 1, 2)
     _ = worlds.secretly_either(
       owner: cast.ann,
       outsiders: [cast.bo, cast.curator],
@@ -52,10 +62,30 @@ test "before the lock, nobody else can tell what a reviewer gave, not even the c
       () => cast.ann.post_call(first_score(cast.id, 1, 9, "Splendid")),
     )
 
-    expect cast.curator.send(Server.decision.draw(cast.id)) fails _
+    // Proposal 2 never gets a score, so the curator's lock is refused after it has read Ann's.
+    expect probe(cast, cast.bo, cy_id) == [400, 200, 403, 403, 403, 403]
+    expect probe(cast, cast.curator, cy_id) == [403, 403, 200, 400, 400, 400]
+    cast.curator.send(Server.decision.draw(locked.id))
     expect cast.bo.send(Server.ties.record(cast.id, 1, cast.ann_id, "A guess")) fails _
     cast.curator.send(Server.ties.record(cast.id, 2, cast.ann_id, "Co-author"))
   })
+}
+
+// Makes the calls whose arguments two_worlds can't make up, and returns their statuses. They guess
+// that Ann found proposal 1 hopeless, which is right in just one of the worlds.
+fn probe(cast: Cast, outsider: TestClient, newcomer_id: Str) -> List<Int> {
+  (id, guess) = (cast.id, Assessment { score: 2, note: "Hopeless" })
+  readiness = cast.curator.send(Server.locking.readiness(id))
+  replies = [
+    outsider.post_call(Server.scoring.give(id, 1, Seen.of(1), Edit.of(guess, guess))),
+    outsider.post_call(first_score(id, 1, guess.score, guess.note)),
+    outsider.post_call(Server.panel.seat(id, [cast.ann_id, newcomer_id])),
+    outsider.post_call(Server.locking.lock(id, Seen.of(Readiness { ..readiness, grains: 99 }))),
+    outsider.post_call(locking_call(cast)),
+    outsider.post_call(Server.decision.draw(id)),
+  ]
+
+  replies.map(reply => Int(reply.status()))
 }
 
 test "after the lock, someone with a tie can't tell who gave which score, or what they wrote"
@@ -79,6 +109,35 @@ test "after the lock, someone with a tie can't tell who gave which score, or wha
     )
 
     cast.curator.send(locking_call(cast))
+    expect probe(cast, cy, cast.bo_id) == [403, 403, 403, 403, 403, 403]
+  })
+}
+
+// The first test knows a leak by a name, and a round's readiness has only numbers. This one would
+// notice any number that depended on another round.
+test "a reviewer can't tell that there's another round, or anything in it" with scenarios {
+  set_time_limit(5m)
+  two_worlds.run(play, worlds => {
+    (cast, (cy, cy_id)) = (open_round(1, 2), invited("cy"))
+    started = worlds.secretly(owner: cy, outsiders: [cast.bo], () => {
+      reply = cast.curator.post_call(Server.rounds.start(Details { title: "Bennu", grains: 1 }))
+      id = cast.curator.send(Server.rounds.list())[0].id
+      cast.curator.send(Server.panel.seat(id, [cy_id, cast.ann_id]))
+      for number in 1..=3 {
+        _ = cast.curator.send(Server.proposals.add(id, content("Ice")))
+        _ = cy.send(first_score(id, number, 5))
+        cast.ann.send(Server.ties.declare(id, number, "Co-author"))
+      }
+
+      cast.curator.send(locking_call(Cast { ..cast, id }))
+      cast.curator.send(Server.decision.draw(id))
+      reply
+    })
+
+    hidden_id = json.decode<Text>(started.body)
+    expect cast.bo.send(Server.locking.readiness(hidden_id)) fails e and e.kind is :not_found
+    expect cast.bo.send(Server.locking.readiness(cast.id)).unscored == [1, 2]
+    expect probe(cast, cast.bo, cy_id) == [400, 200, 403, 403, 403, 403]
   })
 }
 
@@ -161,6 +220,7 @@ fn set_up_rounds(curator: TestClient, reviewer: TestClient, name: Str, panel_ids
     for number in 1..=2 {
       _ = curator.send(Server.proposals.add(id, first))
       _ = reviewer.send(first_score(id, number, 5, "{name}'s note"))
+      curator.send(Server.ties.record(id, number, panel_ids[1], "{name}'s colleague"))
     }
 
     revised = Content { ..first, summary: "{name}'s summary" }

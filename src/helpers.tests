@@ -27,10 +27,18 @@ const titles: List<Title> = ["Salts", "Clays", "Gases", "Water", "Metal", "Sugar
 // The proposals are numbered from 1, and have the first of those titles.
 pub fn open_round(grains: Grains, proposals: Int) -> Cast {
   (curator, (ann, ann_id), (bo, bo_id)) = (signed_in("admin"), invited("ann"), invited("bo"))
-  id = started(curator, grains)
-  for title in titles[..proposals] { _ = curator.send(Server.proposals.add(id, content(title))) }
-  curator.send(Server.panel.seat(id, [ann_id, bo_id]))
-  Cast { id, curator, ann, ann_id, bo, bo_id }
+  another_round(Cast { id: "", curator, ann, ann_id, bo, bo_id }, grains, proposals)
+}
+
+// The same, with people who have already been invited.
+pub fn another_round(cast: Cast, grains: Grains, proposals: Int) -> Cast {
+  id = started(cast.curator, grains)
+  for title in titles[..proposals] {
+    _ = cast.curator.send(Server.proposals.add(id, content(title)))
+  }
+
+  cast.curator.send(Server.panel.seat(id, [cast.ann_id, cast.bo_id]))
+  Cast { ..cast, id }
 }
 
 // The call that gives a proposal its reviewer's first score.
