@@ -135,13 +135,13 @@ pub fn lock(db: State, user: User, round_id: Str) -> Lock? {
   db.locks.get(round_id)
 }
 
-// Everyone's assessments of a proposal, by reviewer's id, if the user may see them.
+// Everyone's assessments of a proposal, with their reviewers' ids, if the user may see them.
 pub fn unsealed_assessments(
   db: State,
   user: User,
   round_id: Str,
   number: Int,
-) -> Map<Text, Assessment>? {
+) -> List<(Text, Assessment)>? {
   // They're only shown after the lock, to the panel and curators, and never to someone with a tie.
   claim if succeeds and result is not none {
     db.locks.has(round_id)
@@ -150,13 +150,19 @@ pub fn unsealed_assessments(
       and (saved.panel.has(user.id) or user.role >= Role.curator.rank())
   }
 
-  if lock(db, user, round_id) is none or db.ties.has((round_id, number, user.id)) { return none }
-  var assessments = Map<Text, Assessment>()
-  for row in db.reviews.all().under((round_id, number)) {
-    reviewer_id = row.key().2
-    assessments[reviewer_id] = row.value().assessment.read(private_rows.read_as(reviewer_id))
-      else panic("a review is saved under its owner's id")
+  // They're that proposal's, so a locked round can't open the scores of another.
+  claim if succeeds and result is some(shown) {
+    every (reviewer_id, assessment) in shown {
+      db.reviews.row((round_id, number, reviewer_id))?.assessment
+          .read(private_rows.read_as(reviewer_id))
+        == assessment
+    }
   }
 
-  assessments
+  if lock(db, user, round_id) is none or db.ties.has((round_id, number, user.id)) { return none }
+  db.reviews.keys_in(:under((round_id, number))).map(key => {
+    assessment = db.reviews.get(key)?.assessment.read(private_rows.read_as(key.2))
+      else panic("a review is saved under its owner's id")
+    (key.2, copy assessment)
+  })
 }

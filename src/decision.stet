@@ -136,9 +136,9 @@ export mutation draw(_user: User, round_id: Text) -> After<Drawing, ()> {
   After(Drawing { round_id, seed: lottery.new_seed() })
 }
 
-data Drawing { round_id: Text, seed: Text }
+pub data Drawing { round_id: Text, seed: Text }
 
-Drawing is backend.Change {
+pub Drawing is backend.Change {
   fn save(self, user: User, edit db: State, edit tx: Tx) {
     claim if succeeds { db.draws.row(@round_id)?.seed == @seed }
 

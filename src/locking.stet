@@ -22,8 +22,8 @@ export query readiness(user: User, db: State, round_id: Text) -> Readiness {
   Readiness {
     grains: round.grains,
     proposals: numbers,
-    unscored: numbers.filter(number => db.reviews.count_under((round_id, number)) == 0),
-    scored_once: numbers.filter(number => db.reviews.count_under((round_id, number)) == 1),
+    unscored: progress.numbers_with(db, round_id, scores: 0),
+    scored_once: progress.numbers_with(db, round_id, scores: 1),
     scores: progress.tally(db, round_id, numbers, round.panel),
   }
 }
@@ -53,15 +53,17 @@ pub fn save_lock(edit db: State, tx: Tx, round_id: Str, grains: cutoff.Grains) {
     == (numbers.is_empty()
       or any number in numbers { (old db).reviews.count_in(:under((round_id, number))) == 0 })
 
-  entries = db.numbers(round_id).map(number => {
-    range_of(db, round_id, number)
-      else fail calls.invalid("Proposal {number} has no score yet, so the scores can't be locked.")
-  })
-
-  if entries.is_empty() {
+  if db.numbers(round_id).is_empty() {
     fail calls.invalid("There are no proposals, so there's nothing to lock.")
   }
 
+  if progress.numbers_with(db, round_id, scores: 0).first() is some(number) {
+    fail calls.invalid("Proposal {number} has no score yet, so the scores can't be locked.")
+  }
+
+  // Nothing is refused from here on, so no refusal can depend on a score.
+  entries = db.numbers(round_id)
+    .map(number => range_of(db, round_id, number) else panic("each has a score"))
   db.locks.insert(round_id, Lock {
     by: tx.user_id,
     at: tx.now,

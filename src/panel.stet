@@ -1,11 +1,12 @@
 // The reviewers whom a curator has seated on a round's panel.
 import calls
 import server/backend { Tx, User }
+import server/members
 import ./access
 import ./account
 import ./history
 import ./progress { Tally }
-import ./state { State }
+import ./state { Round, State }
 
 pub data Reviewer { key id: Text, name: Text, scores: Tally }
 
@@ -18,18 +19,19 @@ export query list(user: User, db: State, round_id: Text) -> List<Reviewer> {
 }
 
 export mutation seat(user: User, edit db: State, edit tx: Tx, round_id: Text, people: List<Text>) {
-  var round = access.round_to_change(db, user, round_id)
-  if people.is_empty() { fail calls.invalid("Choose someone to seat.") }
+  round = access.round_to_change(db, user, round_id)
+  check_can_sit(user, tx.members, people)
+  add_to_panel(edit db, edit tx, round_id, round, people)
+}
+
+fn add_to_panel(edit db: State, edit tx: Tx, round_id: Str, saved: Round, people: [Text])
+    fails nothing {
+  var round = copy saved
   for id in people {
     // The round only differs from the saved one once its history has grown.
     invariant db.history.count_in(:under(round_id)) >= (old db).history.count_in(:under(round_id))
-    invariant identical(db.rounds.row(round_id), some(round))
+    invariant identical(round, saved)
       or db.history.count_in(:under(round_id)) > (old db).history.count_in(:under(round_id))
-
-    access.check_may_seat(user, id)
-    if tx.members.get(id)?.disabled != false {
-      fail calls.invalid("One of those people no longer has an account.")
-    }
 
     if round.panel.has(id) { continue }
     round.panel.push(id)
@@ -37,6 +39,16 @@ export mutation seat(user: User, edit db: State, edit tx: Tx, round_id: Text, pe
   }
 
   db.rounds.put(round_id, round)
+}
+
+fn check_can_sit(user: User, accounts: members.Members, people: [Text]) {
+  if people.is_empty() { fail calls.invalid("Choose someone to seat.") }
+  for id in people {
+    access.check_may_seat(user, id)
+    if accounts.get(id)?.disabled != false {
+      fail calls.invalid("One of those people no longer has an account.")
+    }
+  }
 }
 
 // Their scores go. Their ties stay, in case they're seated again.

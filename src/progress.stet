@@ -1,4 +1,5 @@
-// How far the scoring has got. This knows who has scored what, but never what they gave.
+// How far the scoring has got. This knows who has scored what, but never what they gave. It reads
+// reviews with `map`, and filters afterward, since privacy.stet's proofs can follow that.
 import ./state { State }
 
 // Where one reviewer stands with one proposal. An outdated score was given before the proposal was
@@ -17,7 +18,8 @@ pub data Tally { given: Int, wanted: Int, outdated: Int }
 
 // Counts these reviewers' scores for these proposals.
 pub fn tally(db: State, round_id: Str, numbers: [Int], reviewer_ids: [Text]) -> Tally {
-  statuses = numbers.flat_map(number => reviewer_ids.map(id => status(db, round_id, number, id)))
+  rows = numbers.map(number => reviewer_ids.map(id => status(db, round_id, number, id)))
+  statuses = rows.flat_map(row => row)
   Tally {
     given: statuses.count(it => it is :scored | :outdated),
     wanted: statuses.count(it => it is not :tied),
@@ -27,9 +29,13 @@ pub fn tally(db: State, round_id: Str, numbers: [Int], reviewer_ids: [Text]) -> 
 
 // The next proposal that needs this reviewer. After the last, it goes back to those they skipped.
 pub fn next_to_score(db: State, round_id: Str, reviewer_id: Str, after: Int) -> Int? {
-  due = db.numbers(round_id).filter(number => {
-    number != after and status(db, round_id, number, reviewer_id) is :waiting | :outdated
-  })
+  statuses = db.numbers(round_id).map(number => (number, status(db, round_id, number, reviewer_id)))
+  due = statuses.filter(((number, own)) => number != after and own is :waiting | :outdated)
+  due.min_by(((number, _)) => (number < after, number))?.0
+}
 
-  due.min_by(number => (number < after, number))
+// The numbers of the proposals that have just this many scores.
+pub fn numbers_with(db: State, round_id: Str, scores: Int) -> List<Int> {
+  counts = db.numbers(round_id).map(number => (number, db.reviews.count_under((round_id, number))))
+  counts.filter(((_, count)) => count == scores).map(((number, _)) => number)
 }

@@ -43,7 +43,7 @@ export query unsealed(
   number: Int,
 ) -> List<SignedAssessment>? {
   assessments = try access.unsealed_assessments(db, user, round_id, number)
-  assessments.map((reviewer_id, assessment) => SignedAssessment {
+  assessments.map(((reviewer_id, assessment)) => SignedAssessment {
     reviewer_id,
     name: account.name_of(db, reviewer_id),
     score: assessment.score,

@@ -89,14 +89,17 @@ pub fn State.stage(self, round_id: Str) -> Stage {
 }
 
 // The numbers of a round's proposals, in order.
-pub fn State.numbers(self, round_id: Str) -> List<Int> {
+pub fn State.numbers(self, round_id: Str) -> List<Int> { numbers_in(@proposals, round_id) }
+
+// This is given just the one table, so a proof knows that no other can change its result.
+fn numbers_in(proposals: store.Table<(Text, Int), Proposal>, round_id: Str) -> List<Int> {
   claim every number: Int {
-    result.has(number) == (@proposals.row((round_id, number)) is not none)
+    result.has(number) == (proposals.row((round_id, number)) is not none)
   }
 
   claim every i in 1..result.size { result[i - 1] < result[i] }
 
-  @proposals.all().under(round_id).keys().map(key => key.1)
+  proposals.all().under(round_id).keys().map(key => key.1)
 }
 
 // Removes the round's rows whose keys match.

@@ -1,0 +1,182 @@
+// Proves that replies don't depend on a score or a note that's sealed from the user. Each function
+// makes a call twice, with that assessment as it is and as any other, and compares the two answers
+// or refusals. Nothing runs them. Add each new query here, and any mutation that reads a review.
+import calls { Edit, Seen }
+import server/backend { Tx, User }
+import server/private_rows { Private }
+import ./decision { Drawing }
+import ./history
+import ./locking { Readiness }
+import ./panel
+import ./progress
+import ./proposals
+import ./rounds
+import ./scoring
+import ./state { Assessment, Pairing, Review, State }
+import ./ties
+
+// An assessment to put in place of a saved one.
+pub data Swap { pairing: Pairing, assessment: Assessment }
+
+// Returns none unless it's someone else's, in a round that hasn't been locked.
+fn swapped(db: State, user: User, swap: Swap) -> State? {
+  (round_id, _, reviewer_id) = swap.pairing
+  if reviewer_id == user.id or db.locks.has(round_id) { return none }
+  review = try db.reviews.get(swap.pairing)
+  assessment = Private(review.assessment.owner, swap.assessment)
+  var other = copy db
+  other.reviews.put(swap.pairing, Review { ..review, assessment })
+  other
+}
+
+// ## Queries
+
+// This leaves out `rounds.list`, which is `rounds.one` for each round, and `scoring.unsealed`,
+// which rests on the claims of `access.unsealed_assessments`.
+pub type Query = round | proposals | proposal | panel | ties | readiness | decision | history
+
+pub fn queries_tell_nothing(
+  db: State,
+  user: User,
+  swap: Swap,
+  query: Query,
+  id: Text,
+  number: Int,
+) -> ProofOnly<Bool> fails nothing {
+  claim result
+
+  other = swapped(db, user, swap) else return proof_only(true)
+  proof tallies_agree(db, other)
+  match query {
+    :round => reads_alike(db, other, saved => rounds.one(user, saved, id))
+    :proposals => reads_alike(db, other, saved => proposals.list(user, saved, id))
+    :proposal => reads_alike(db, other, saved => proposals.one(user, saved, id, number))
+    :panel => reads_alike(db, other, saved => panel.list(user, saved, id))
+    :ties => reads_alike(db, other, saved => ties.list(user, saved, id, number))
+    :readiness => reads_alike(db, other, saved => locking.readiness(user, saved, id))
+    :decision => reads_alike(db, other, saved => decision.one(user, saved, id))
+    :history => reads_alike(db, other, saved => history.list(user, saved, id))
+  }
+}
+
+// ## Mutations
+
+pub fn giving_tells_nothing(
+  db: State,
+  tx: Tx,
+  user: User,
+  swap: Swap,
+  id: Text,
+  number: Int,
+  revision: Seen<Int>,
+  change: Edit<Assessment?>,
+) -> ProofOnly<Bool> fails nothing {
+  claim result
+
+  other = swapped(db, user, swap) else return proof_only(true)
+  writes_alike(
+    db,
+    other,
+    tx,
+    (saved, _) => scoring.give(user, edit saved, id, number, revision, change),
+  )
+}
+
+pub fn seating_tells_nothing(
+  db: State,
+  tx: Tx,
+  user: User,
+  swap: Swap,
+  id: Text,
+  people: List<Text>,
+) -> ProofOnly<Bool> fails nothing {
+  claim result
+
+  other = swapped(db, user, swap) else return proof_only(true)
+  writes_alike(
+    db,
+    other,
+    tx,
+    (saved, own_tx) => panel.seat(user, edit saved, edit own_tx, id, people),
+  )
+}
+
+pub fn locking_tells_nothing(
+  db: State,
+  tx: Tx,
+  user: User,
+  swap: Swap,
+  id: Text,
+  seen: Seen<Readiness>,
+) -> ProofOnly<Bool> fails nothing {
+  claim result
+
+  other = swapped(db, user, swap) else return proof_only(true)
+  proof tallies_agree(db, other)
+  writes_alike(
+    db,
+    other,
+    tx,
+    (saved, own_tx) => locking.lock(user, edit saved, edit own_tx, id, seen),
+  )
+}
+
+pub fn drawing_tells_nothing(
+  db: State,
+  tx: Tx,
+  user: User,
+  swap: Swap,
+  drawing: Drawing,
+) -> ProofOnly<Bool> fails nothing {
+  claim result
+
+  other = swapped(db, user, swap) else return proof_only(true)
+  writes_alike(db, other, tx, (saved, own_tx) => drawing.save(user, edit saved, edit own_tx))
+}
+
+// ## Comparing replies
+
+type Reply<T, E> = answered(T) | refused(E)
+
+fn reply<T, E>(call: fn() -> T fails E) -> Reply<T, E> {
+  :answered(call() catch refusal { return :refused(refusal) })
+}
+
+fn reads_alike<T, E>(a: State, b: State, query: fn(State) -> T fails E) -> ProofOnly<Bool> {
+  (first, second) = (reply(() => query(a)), reply(() => query(b)))
+  proof_only(identical(first, second))
+}
+
+fn writes_alike<T, E>(
+  a: State,
+  b: State,
+  tx: Tx,
+  mutation: fn(edit State, edit Tx) -> T fails E,
+) -> ProofOnly<Bool> {
+  (first, second) = (dry_run(a, tx, mutation), dry_run(b, tx, mutation))
+  proof_only(identical(first, second))
+}
+
+fn dry_run<T, E>(db: State, tx: Tx, mutation: fn(edit State, edit Tx) -> T fails E) -> Reply<T, E> {
+  var own_db = copy db, own_tx = copy tx
+
+  // allow(lost-edit): only the reply is compared
+  reply(() => mutation(edit own_db, edit own_tx))
+}
+
+proof fn tallies_agree(a: State, b: State) {
+  require identical(a.proposals, b.proposals), identical(a.ties, b.ties)
+  require every key: Pairing { a.reviews.row(key)?.revision == b.reviews.row(key)?.revision }
+
+  claim every round_id: Text {
+    every numbers: List<Int> {
+      every ids: List<Text> {
+        progress.tally(a, round_id, numbers, ids) == progress.tally(b, round_id, numbers, ids)
+      }
+    }
+  }
+
+  prove every key: Pairing {
+    progress.status(a, key.0, key.1, key.2) == progress.status(b, key.0, key.1, key.2)
+  }
+}
