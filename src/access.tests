@@ -62,9 +62,10 @@ test "before the lock, nobody else can tell what a reviewer gave, not even the c
       () => cast.ann.post_call(first_score(cast.id, 1, 9, "Splendid")),
     )
 
-    // Proposal 2 never gets a score, so the curator's lock is refused after it has read Ann's.
-    expect probe(cast, cast.bo, cy_id) == [400, 200, 403, 403, 403, 403]
+    // The curator goes first, since Bo's score would hide Ann's. Proposal 2 never gets one, so the
+    // lock is refused.
     expect probe(cast, cast.curator, cy_id) == [403, 403, 200, 400, 400, 400]
+    expect probe(cast, cast.bo, cy_id) == [400, 200, 403, 403, 403, 403]
     cast.curator.send(Server.decision.draw(locked.id))
     expect cast.bo.send(Server.ties.record(cast.id, 1, cast.ann_id, "A guess")) fails _
     cast.curator.send(Server.ties.record(cast.id, 2, cast.ann_id, "Co-author"))
