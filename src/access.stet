@@ -26,6 +26,11 @@ pub fn round_ids(db: State, user: User) -> List<Text> {
 
 // Returns the round if the user may see it. A stranger can't tell it from one that doesn't exist.
 pub fn round(db: State, user: User, id: Str) -> Round {
+  claim succeeds
+    == (db.rounds.row(id) is some(saved)
+      and (saved.panel.has(user.id) or user.role >= Role.curator.rank()))
+  claim if succeeds { identical(db.rounds.row(id), some(result)) }
+
   if db.rounds.get(id) is some(saved) and duty(user, saved) is not none { return saved }
   fail calls.not_found("There's no such round, or you aren't on its panel.")
 }
@@ -126,6 +131,10 @@ pub fn may_remove_tie(user: User, round: Round, reviewer_id: Str, tie: Tie) -> B
 // main.stet lists the functions that may open an assessment.
 
 pub fn own_assessment(db: State, user: User, round_id: Str, number: Int) -> Assessment? {
+  claim if result is not none {
+    db.reviews.row((round_id, number, user.id))?.assessment.owner == user.id
+  }
+
   review = try db.reviews.get((round_id, number, user.id))
   review.assessment.read(private_rows.read_as(user.id))
 }
