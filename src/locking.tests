@@ -1,11 +1,15 @@
 import calls { Edit }
+import tasks
 import test_tabs { css }
 import server/scenarios
+import ./decision
 import ./helpers { first_score, locking_call, open_round, score_all }
 import ./main { play }
 import ./panel
 import ./proposals { content }
 import ./rounds { Details }
+import ./scoring
+import ./state { Assessment }
 import ./ties
 
 test "the curator sees what's missing, and can lock once every proposal has a score"
@@ -93,6 +97,28 @@ test "after the lock, every change is refused" with scenarios {
     ]
 
     expect replies.all(reply => reply.status() == 403 and reply.contains("have been locked"))
+  })
+}
+
+test "if a changed score and the lock arrive together, the range has it just if it was saved"
+    with scenarios {
+  set_time_limit(2m)
+  play(() => {
+    cast = open_round(1, 1)
+    score_all(cast.ann, cast.id, [8])
+    change = Edit<Assessment?>.of(Assessment { score: 8 }, Assessment { score: 3 })
+    locking = locking_call(cast)
+    simulate(only: [], () => {
+      replies = tasks.map_index(2, i => match i {
+        0 => cast.ann.post_call(Server.scoring.give(cast.id, 1, Seen.of(1), change))
+        else => cast.curator.post_call(locking)
+      })
+
+      expect replies[0].status() is 200 | 403 and replies[1].status() == 200
+      score = if replies[0].status() == 200 { 3 } else { 8 }
+      entries = cast.bo.send(Server.decision.one(cast.id))?.contest.entries else never
+      expect entries.map(entry => (Int(entry.low), Int(entry.high))) == [(score, score)]
+    })
   })
 }
 

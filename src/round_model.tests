@@ -1,0 +1,170 @@
+// Plays generated steps on the server and on a plain model of one round, written from NOTES.md. The
+// proofs would pass a server that refused too much, or saved another score than it was sent.
+import calls { Edit, Seen }
+import server/scenarios { TestClient, kill, start }
+import ../share/cutoff { Score }
+import ./decision
+import ./helpers { Cast, locking_call, open_round, score_all }
+import ./history
+import ./main { play }
+import ./panel
+import ./proposals { content }
+import ./scoring
+import ./state { Assessment, Duty }
+import ./ties
+
+type Who = ann | bo
+type Number = Int where 1 <= it <= 3
+
+type Step =
+  | enter
+  | withdraw(Number)
+  | seat(Who)
+  | unseat(Who)
+  | score(Who, Number, Score)
+  | add_tie(Duty, Who, Number)
+  | remove_tie(Duty, Who, Number)
+  | lock
+  | draw
+  | restart
+
+type Steps = List<Step> where it.size <= 16
+
+// It starts with one grain, two proposals, and Ann's score for each.
+type Model {
+  numbers: List<Int> = [1, 2],
+  entered: Int = 2,
+  panel: List<Who> = [:ann, :bo],
+  scores: Map<(Who, Int), Score> = Map.of([1, 2], number => ((Who.ann, number), Score(5))),
+  ties: Map<(Who, Int), Duty> = Map(),
+  is_locked: Bool = false,
+  is_drawn: Bool = false,
+}
+
+fn Model.scores_for(self, number: Int) -> List<Score> {
+  Who.all.filter_map(who => @scores.get((who, number)))
+}
+
+// With one grain, there's no draw if some proposal's lowest score beats all the others' scores.
+fn Model.has_clear_winner(self) -> Bool {
+  @numbers.any(best => @numbers.all(other => {
+    other == best or @scores_for(best).all(own => @scores_for(other).all(rival => own > rival))
+  }))
+}
+
+fn Model.may_review(self, who: Who, number: Int) -> Bool {
+  @panel.has(who) and @numbers.has(number) and not @ties.has((who, number))
+}
+
+fn Model.allows(self, step: Step) -> Bool {
+  if @is_locked {
+    return step is :restart or (step is :draw and not @is_drawn and not @has_clear_winner())
+  }
+
+  match step {
+    :enter | :seat(_) | :unseat(_) | :restart => true
+    :withdraw(number) => @numbers.has(number)
+    :score(who, number, _) | :add_tie(_, who, number) => @may_review(who, number)
+    :remove_tie(by, who, number) =>
+      (by is :curator or @panel.has(who)) and (@ties.get((who, number)) else by) == by
+    :lock => not @numbers.is_empty() and @numbers.all(number => not @scores_for(number).is_empty())
+    :draw => false
+  }
+}
+
+fn Model.apply(edit self, step: Step) {
+  match step {
+    :enter => {
+      @entered += 1
+      @numbers.push(@entered)
+    }
+    :withdraw(number) => {
+      @numbers.retain(other => other != number)
+      @ties.retain((key, _) => key.1 != number)
+    }
+    :seat(who) => if not @panel.has(who) { @panel.push(who) }
+    :unseat(who) => @panel.retain(other => other != who)
+    :score(who, number, score) => @scores[(who, number)] = score
+    :add_tie(by, who, number) => @ties[(who, number)] = by
+    :remove_tie(_, who, number) => _ = @ties.swap_remove((who, number))
+    :lock => @is_locked = true
+    :draw => @is_drawn = true
+    :restart => {}
+  }
+
+  was = copy self
+  @scores.retain(((who, number), _) => was.may_review(who, number))
+}
+
+fn client_of(cast: Cast, who: Who) -> TestClient {
+  if who is :ann { cast.ann } else { cast.bo }
+}
+
+fn id_of(cast: Cast, who: Who) -> Text {
+  if who is :ann { cast.ann_id } else { cast.bo_id }
+}
+
+// Returns the reply's status.
+fn send(cast: Cast, model: Model, step: Step) -> Int {
+  (id, curator) = (cast.id, cast.curator)
+  reply = match step {
+    :enter => curator.post_call(Server.proposals.add(id, content("Ice")))
+    :withdraw(number) => curator.post_call(Server.proposals.withdraw(id, number, Seen.of(1)))
+    :seat(who) => curator.post_call(Server.panel.seat(id, [id_of(cast, who)]))
+    :unseat(who) => curator.post_call(Server.panel.unseat(id, id_of(cast, who)))
+    :score(who, number, score) => {
+      was = model.scores.get((who, number)).map(earlier => Assessment { score: earlier })
+      change = Edit.of(was, Assessment { score })
+      client_of(cast, who).post_call(Server.scoring.give(id, number, Seen.of(1), change))
+    }
+    :add_tie(:reviewer, who, number) =>
+      client_of(cast, who).post_call(Server.ties.declare(id, number, "Co-author"))
+    :add_tie(:curator, who, number) =>
+      curator.post_call(Server.ties.record(id, number, id_of(cast, who), "Co-author"))
+    :remove_tie(by, who, number) => {
+      sender = if by is :curator { curator } else { client_of(cast, who) }
+      sender.post_call(Server.ties.remove(id, number, id_of(cast, who)))
+    }
+    :lock => curator.post_call(locking_call(cast))
+    :draw => curator.post_call(Server.decision.draw(id))
+    :restart => {
+      kill()
+      start([])
+      return 200
+    }
+  }
+
+  reply.status()
+}
+
+test "a round agrees with a plain model" (steps: Steps) with scenarios {
+  set_time_limit(5m)
+  play(() => {
+    cast = open_round(1, 2)
+    score_all(cast.ann, cast.id, [5, 5])
+    var model = Model {}
+    for step in steps + [:lock, :draw] {
+      status = send(cast, model, step)
+      expect (status == 200) == model.allows(step) and status < 500
+      if model.allows(step) { model.apply(step) }
+
+      for who in model.panel {
+        listed = client_of(cast, who).send(Server.proposals.list(cast.id))
+        expect listed.map(row => (row.number, row.own_score, row.own_status is :tied))
+          == model.numbers.map(
+            n => (n, model.scores.get((who, n)).map(it => Int(it)), model.ties.has((who, n)))
+          )
+      }
+    }
+
+    decision = cast.curator.send(Server.decision.one(cast.id))
+    expect (decision is not none) == model.is_locked
+    placings = decision?.placings else return
+    expect placings.count(placing => placing.outcome.gets_grain) == 1
+    expect placings.map(placing => placing.entry.number).sorted() == model.numbers
+    for placing in placings {
+      scores = model.scores_for(placing.entry.number)
+      expect scores.min() == placing.entry.low and scores.max() == placing.entry.high
+    }
+  })
+}
