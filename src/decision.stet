@@ -49,6 +49,7 @@ export query one(user: User, db: State, round_id: Text) -> Decision? {
   }
 
   claim if succeeds and result is some(decision) { has_true_details(decision, db, round_id) }
+  claim if succeeds and result is some(decision) { has_true_signatures(decision, db, round_id) }
 
   lock = try access.lock(db, user, round_id)
   drawn = db.draws.get(round_id)

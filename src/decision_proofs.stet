@@ -1,4 +1,4 @@
-// What the claim on `decision.one` means, and the lemmas that prove it.
+// What the claims on `decision.one` mean, and the lemmas that prove them.
 part of decision
 
 // It has the locked ranges and the round's grains, and lists each of the round's proposals once.
@@ -14,6 +14,18 @@ spec fn is_true_decision(decision: Decision, db: State, round_id: Str) -> Bool {
 spec fn has_true_details(decision: Decision, db: State, round_id: Str) -> Bool {
   decision.drawn?.seed == db.draws.row(round_id)?.seed
     and every placing in decision.placings { is_true_placing(placing, db, round_id) }
+}
+
+spec fn has_true_signatures(decision: Decision, db: State, round_id: Str) -> Bool {
+  db.locks.row(round_id) is some(lock)
+    and is_signed(decision.locked, db, lock.by, lock.at)
+    and if db.draws.row(round_id) is some(done) {
+      decision.drawn is some(shown) and is_signed(shown.signature, db, done.by, done.at)
+    }
+}
+
+spec fn is_signed(signature: Signature, db: State, user_id: Str, at: Moment) -> Bool {
+  signature.name == (db.names.row(user_id) else "") and signature.at == at
 }
 
 spec fn is_true_placing(placing: Placing, db: State, round_id: Str) -> Bool {

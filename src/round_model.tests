@@ -5,7 +5,6 @@ import server/scenarios { TestClient, kill, start }
 import ../share/cutoff { Score }
 import ./decision
 import ./helpers { Cast, locking_call, open_round, score_all }
-import ./history
 import ./main { play }
 import ./panel
 import ./proposals { content }
