@@ -20,12 +20,19 @@ The brief leaves these open. Each says what the app does until the owner decides
 - Every other proposal is in the lottery. So a clear winner never enters it, and a possible tie at the cutoff always does.
 - Awards never outnumber the grains, and no grain is left over while a proposal goes without.
 - Everyone in the lottery has the same chance.
+- The draw's seed is made when the button is pressed. A proposal's ticket is the SHA-256 of `SEED:NUMBER`, and the lowest tickets win.
 
 ### The order of things
 - Scores can't be locked until every proposal has one.
 - Once the scores are locked, nothing that the decision rests on changes: the scores, ties, proposals, panel and number of grains.
 - Lots are drawn only after the lock, and only once, even if two people press the button together.
 - A lock and a draw are never changed or removed.
+
+### The record
+- Every change to a round but a score is in its history, which the whole panel can read.
+- A lock, a draw and a line of history name the person who made them, and the time.
+- A withdrawn proposal's number is never used again.
+- A round can be deleted only while it has no proposals, so a locked one never can.
 
 ### Who may do what
 - Only a curator starts a round, changes it, enters its proposals, chooses its panel, locks it and draws.
@@ -47,9 +54,5 @@ The brief leaves these open. Each says what the app does until the owner decides
 - A tie deletes that reviewer's score, which doesn't come back if the tie is removed. The whole panel sees a tie's reason.
 - Taking a reviewer off the panel deletes their scores and keeps their ties. Disabling their account keeps both.
 - If a proposal is edited, the scores that it has still count, and are marked until their reviewers save them again.
-- A withdrawn proposal's number is never used again.
-- A round can be deleted only while it has no proposals, so a locked one never can.
 - If no proposal is too close to call, the round is decided at the lock, with no draw.
-- The draw's seed is made when the button is pressed. A proposal's ticket is the SHA-256 of `SEED:NUMBER`, and the lowest tickets win.
-- Every change to a round but a score is in its history, which the whole panel can read.
 - The app sends mail only about accounts. The curator tells the laboratories, and can download the decision as a spreadsheet.

@@ -13,31 +13,46 @@ For any ranges and any number of grains:
 - An accepted proposal wins however the scores fall within their ranges, and a declined one loses however they fall.
 - A possible tie at the cutoff is always in the lottery. A clear winner or a clear loser never is.
 - Awards never outnumber the grains, and no grain is left over while a proposal goes without.
+- The band of scores that the chart is given has no gap, and a range meets it just if that proposal is in the lottery. Drawing it is only tested.
 
-For every change that the server can save:
-- Lots are drawn only after the lock, only once, and among just the proposals in the lottery.
+For every change that the server can save, including those of a mutation that's added later:
+- A lock has the round's grains and every proposal, each with the lowest and the highest of its saved scores.
 - After the lock, the round's scores, ties, proposals, panel and grains don't change, and nor does the lock.
-- Only a curator who isn't on a round's panel changes the round or its proposals, locks it or draws.
-- Only a reviewer on the panel gives a score, in their own name, and nobody has a score on a proposal that they have a tie to.
+- Lots are drawn only after the lock, only once, and among just the proposals in the lottery. They come in the order of the saved seed's tickets, and the lowest win.
+- A lock, a draw and a line of history name the person who made them, and the time.
+- Every change to a round but a score adds a line to its history, and no line is edited or removed. The exception is deleting the round, which needs it to have no proposals. What a line says is only tested.
+- A withdrawn proposal leaves no scores or ties, and its number isn't used again in that round.
+- Only a curator who isn't on a round's panel changes the round or its proposals, locks it or draws. Only a curator or an admin sets someone else's name.
+- Only a reviewer on the panel gives a score, in their own name, and nobody has a score on a proposal that they have a tie to. That the saved score is the one that they sent is only tested.
 - A score is only deleted along with its proposal or its reviewer's seat, or for a tie.
 - While a proposal is in the round, a curator can't remove a tie that a reviewer declared, and nor can a reviewer remove one that a curator recorded.
 
-The function that shows other people's scores and notes answers only after the lock, only for the panel and curators, and never for someone with a tie.
+For the decision that the panel is sent, with a draw or without one:
+- The panel and the curators get it once the scores are locked, and nobody else does.
+- It lists each of the round's proposals once, with its locked range, its true outcome, and its own title, laboratory and lot. It has the saved seed, and the names of those who locked and drew. The list's order is only tested.
+- Its awards never outnumber the round's grains. Once nobody is waiting for the draw, no grain is left over while a proposal goes without.
 
-## What's only checked or tested
-The server checks on every change that a lock's ranges are those of the saved scores, that a withdrawn proposal leaves no scores or ties, and that a round's history is only added to. Those aren't proved.
+The draw's button makes its seed from 16 new random bytes, and that's the seed that's saved. That's proved of this mutation, and wouldn't cover another that saved a draw.
 
-These are only tested:
-- That each proposal in the lottery has the same chance. The panel can work a draw out again from its seed, but has to trust the server to have picked that at random.
-- That no other reply gives away a score, and that a stranger can't see a round. The compiler does limit the functions that can open a saved score to the four in src/main.stet. Whoever can read the server's data folder can read every score.
-- That the server accepts what it should, and explains what it refuses.
-- All that the page shows, including the list of outcomes that the server sends it, the chart and the spreadsheet.
+For a sealed score or note, which is someone else's in a round that isn't locked:
+- Changing it makes no difference to the answer or the refusal that you get when you score, seat, lock or draw. Nor does it to the queries for one round: its overview, proposals, panel, ties, readiness, decision and history. This is about each call's own reply, and not how long that takes or what the call saves.
+- The function that shows other people's scores and notes answers only after the lock, only for the panel and curators, never for someone with a tie, and only with that proposal's.
 
-`stet prove --thorough` and `stet test --thorough --scripts` run all of that. The tests include curators who draw at the same moment, lost replies, crashes, and a round of 300 proposals on the built server.
+### Where the proofs stop
+They trust Stet's store, sign-in, random bytes and SHA-256. They don't rule out a panic, which refuses the request. They cover what this release saves. When it starts on rows that another release saved, it checks that each lock has its round's grains and proposals, that each draw has just the close calls and the right number of winners, and that no score has a tie. It doesn't check older ranges against their scores, or older draws against their seeds.
+
+## What's only tested
+- That each proposal in the lottery has the same chance. The panel can work a draw out again from its seed, but has to trust whoever runs the server.
+- That no other reply gives away a score, such as the list of rounds or the other mutations', and that a stranger can't tell that a round exists. The compiler does limit the functions that can open a saved score to the four in src/main.stet. Whoever can read the server's data folder can read every score.
+- That the server accepts the changes that it should, and explains what it refuses. Generated rounds are compared with a plain model.
+- A round's stage, and its counts of scores.
+- All that the page shows, including the chart and the spreadsheet.
+
+`stet prove --thorough` and `stet test --thorough --scripts` run all of that. The tests include curators who draw at the same moment, a score that races the lock, lost replies, crashes, and a round of 300 proposals on the built server. The access test notes that it recognizes nothing in `locking/readiness`, whose reply is only numbers. It does check that a stranger is refused there, and another test checks that those numbers don't depend on someone else's round.
 
 ## Where things are
 - share/cutoff.stet is the rule, and share/cutoff_proofs.stet is what follows from it. src/lottery.stet is the draw.
-- src/state.stet is the saved data, src/rules.stet is what every change has to follow, and src/access.stet says who may see and do what. The other files in src/ export what the page calls.
+- src/state.stet is the saved data, src/rules.stet is what every change has to follow, and src/access.stet says who may see and do what. src/valid.stet, src/decision_proofs.stet and src/privacy.stet are for the proofs about replies. The other files in src/ export what the page calls.
 - site/src/ is the page, which starts in app.stet.
 
 The page uses Stet's look, data tables, dialogs, menus, toasts, MultiSelect and range slider. It leaves two parts that might have fitted. A round's tabs are links and not widgets/tabs, so that each has an address. The range chart isn't an extra/data_table, since it's one drawing on a shared scale, and its order is part of what it says.
