@@ -5,7 +5,7 @@ import server/scenarios
 import ./helpers { first_score, open_round, score_all }
 import ./main { play }
 import ./panel
-import ./people
+import ./people { id_of, invited }
 import ./proposals
 
 test "declaring a tie deletes the reviewer's score, and stops them from giving another"
@@ -64,6 +64,23 @@ test "nobody else can remove a declared tie, even by seating the reviewer afresh
     cast.curator.send(Server.panel.unseat(cast.id, cast.ann_id))
     cast.curator.send(Server.panel.seat(cast.id, [cast.ann_id]))
     expect cast.ann.send(first_score(cast.id, 1, 9)) fails e and e.kind is :forbidden
+  })
+}
+
+test "a tie outlasts an attempt to withdraw its reviewer's invitation" with scenarios {
+  play(() => {
+    cast = open_round(1, 1)
+    (id, curator) = (cast.id, cast.curator)
+    curator.send(Server.people.invite("cy", "cy@example.com", :reviewer))
+    invitee_id = id_of(curator, "cy")
+    curator.send(Server.panel.seat(id, [invitee_id]))
+    curator.send(Server.ties.record(id, 1, invitee_id, "Their own lab"))
+    if each(false, true) { curator.send(Server.panel.unseat(id, invitee_id)) }
+    _ = curator.post_call(Server.people.withdraw(invitee_id))
+
+    (cy, cy_id) = invited("cy")
+    curator.send(Server.panel.seat(id, [cy_id]))
+    expect cy.send(first_score(id, 1, 10)) fails e and e.message.contains("have a tie")
   })
 }
 
