@@ -13,7 +13,7 @@ import ./account { UserName }
 import ./account_mail
 import ./roles
 import ./roles { Role }
-import ./state { database, State }
+import ./state { database, Pairing, State }
 
 // If the role went to whoever joined first, a stranger could take over a new server. If no admin
 // can sign in, a new ADMIN_EMAIL adds another, who can then disable the old ones.
@@ -75,7 +75,15 @@ Invitation is backend.Change {
 
 // Removes someone who hasn't accepted, which ends their link and frees their address. Their name
 // stays, since a panel may list them.
-export mutation withdraw(staff: Staff, edit _db: State, edit tx: Tx, id: Text) {
+export mutation withdraw(staff: Staff, edit db: State, edit tx: Tx, id: Text) {
+  // No seat or tie is left without its account. The same person would come back under a new id.
+  claim if succeeds {
+    every round_id: Text { db.rounds.row(round_id)?.panel.has(id) != true }
+      and every pairing: Pairing {
+        if pairing.2 == id { db.ties.row(pairing) is none }
+      }
+  }
+
   members.withdraw_invitation(edit tx, id, members.as_staff(staff), database)
 }
 
