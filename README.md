@@ -34,6 +34,8 @@ For the decision that the panel is sent, with a draw or without one:
 
 The draw's button makes its seed from 16 new random bytes, and that's the seed that's saved. That's proved of this mutation, and wouldn't cover another that saved a draw.
 
+An account is never removed while it has a seat or a tie, so nobody sheds a tie by being invited afresh at the same address.
+
 For a sealed score or note, which is someone else's in a round that isn't locked:
 - Changing it makes no difference to the answer or the refusal that you get when you score, seat, lock or draw. Nor does it to the queries for one round: its overview, proposals, panel, ties, readiness, decision and history. This is about each call's own reply, and not how long that takes or what the call saves.
 - The function that shows other people's scores and notes answers only after the lock, only for the panel and curators, never for someone with a tie, and only with that proposal's.

@@ -4,6 +4,7 @@
 //
 // Nothing here sets a password or an address, since whoever can do that can sign in as anyone, and
 // read what's private to them. People choose their own passwords, by a link that's mailed to them.
+import calls
 import fields
 import server/backend { After, Staff, Tx }
 import server/members
@@ -73,8 +74,7 @@ Invitation is backend.Change {
   }
 }
 
-// Removes someone who hasn't accepted, which ends their link and frees their address. Their name
-// stays, since a panel may list them.
+// Removes someone who hasn't accepted, which ends their link and frees their address.
 export mutation withdraw(staff: Staff, edit db: State, edit tx: Tx, id: Text) {
   // No seat or tie is left without its account. The same person would come back under a new id.
   claim if succeeds {
@@ -84,7 +84,21 @@ export mutation withdraw(staff: Staff, edit db: State, edit tx: Tx, id: Text) {
       }
   }
 
+  if db.rounds.all().to_list().first_where(row => row.1.panel.has(id)) is some((_, round)) {
+    fail calls.invalid(
+      "They're on the panel of “{round.title}”. Take them off it first, or disable them instead."
+    )
+  }
+
+  if db.ties.all().keys().first_where(key => key.2 == id) is some((round_id, number, _)) {
+    title = db.rounds.get(round_id)?.title else panic("a tie goes with its proposal")
+    fail calls.invalid(
+      "They have a tie to proposal {number} in “{title}”, which would be lost. Disable them instead."
+    )
+  }
+
   members.withdraw_invitation(edit tx, id, members.as_staff(staff), database)
+  db.names.remove(id)
 }
 
 export mutation set_role(staff: Staff, edit _db: State, edit tx: Tx, id: Text, role: Role) {

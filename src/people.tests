@@ -1,10 +1,13 @@
-import test_tabs { open_tab }
+import test_tabs { css, open_tab }
 import server/scenarios { TestClient, anonymous, checkpoint }
 import ./account { mailed_code, signed_in }
+import ./helpers { open_round }
 import ./main { play }
+import ./panel
 import ./people
 import ./reset
 import ./roles { Role }
+import ./ties
 
 // Returns someone whom the admin has invited, and their account's id.
 pub fn invited(name: Str, role: Role = :reviewer) -> (TestClient, Text) {
@@ -58,5 +61,31 @@ test "an admin can disable another, even the first, but not themselves" with sce
     ann.send(Server.people.set_disabled(id_of(ann, "admin"), true))
     expect first.send(Server.people.list()) fails e and e.kind is :signed_out
     expect ann.send(Server.people.set_disabled(ann_id, true)) fails e and e.kind is :forbidden
+  })
+}
+
+test "an invitation is only withdrawn once its person has no seat and no tie"
+    with scenarios, test_tabs {
+  play(() => {
+    cast = open_round(1, 1)
+    (id, curator) = (cast.id, cast.curator)
+    cast.ann.send(Server.ties.declare(id, 1, "Someone else's tie"))
+    curator.send(Server.people.invite("cy", "cy@example.com", :reviewer))
+    cy_id = id_of(curator, "cy")
+    curator.send(Server.panel.seat(id, [cy_id]))
+    curator.send(Server.ties.record(id, 1, cy_id, "Their own lab"))
+
+    office = curator.open_tab("/people")
+    office.click("Change cy@example.com")
+    office.click("Withdraw invitation")
+    expect office.has_text(css("body"), "They're on the panel of “Ryugu”.")
+
+    curator.send(Server.panel.unseat(id, cy_id))
+    expect curator.send(Server.people.withdraw(cy_id)) fails e
+      and e.message.contains("a tie to proposal 1 in “Ryugu”")
+
+    curator.send(Server.ties.remove(id, 1, cy_id))
+    curator.send(Server.people.withdraw(cy_id))
+    expect curator.send(Server.people.list()).map(person => person.name) == ["Admin", "ann", "bo"]
   })
 }
