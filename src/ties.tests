@@ -107,6 +107,20 @@ test "if a score and a tie arrive together, only the tie stays" with scenarios {
   })
 }
 
+test "a late press of Remove doesn't take a tie that was recorded since" with scenarios, test_tabs {
+  play(() => {
+    (cast, (di, _)) = (open_round(1, 1), invited("di", :curator))
+    address = "/rounds/{cast.id}/proposals/1"
+    cast.curator.send(Server.ties.record(cast.id, 1, cast.bo_id, "Same city"))
+    (first, second) = (cast.curator.open_tab(address), di.open_tab(address))
+    first.set_network(:late_request(5s))
+    for tab in [first, second] { tab.click(css(".list button")) }
+    di.send(Server.ties.record(cast.id, 1, cast.bo_id, "Married to its author"))
+    test_tabs.wait(30s)
+    expect first.texts(css(".tie")) == ["bo: Married to its author"]
+  })
+}
+
 test "a withdrawn proposal takes its ties with it, and leaves the others" with scenarios {
   play(() => {
     cast = open_round(1, 2)
