@@ -54,6 +54,7 @@ The brief leaves these open. Each says what the app does until the owner decides
 - A reviewer can change their score until the lock. A curator can lock before everyone has finished.
 - A tie deletes that reviewer's score, which doesn't come back if the tie is removed. The whole panel sees a tie's reason.
 - Taking a reviewer off the panel deletes their scores and keeps their ties. Disabling their account keeps both.
+- Removing a tie is stopped if its reason has changed since it was shown, and taking a reviewer off is stopped if their number of scores has. The person can then press again.
 - If a proposal is edited, the scores that it has still count, and are marked until their reviewers save them again.
 - If no proposal is too close to call, the round is decided at the lock, with no draw.
 - The app sends mail only about accounts. The curator tells the laboratories, and can download the decision as a spreadsheet.

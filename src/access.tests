@@ -159,13 +159,13 @@ test "a stranger is answered as if the round didn't exist" with scenarios {
       stranger.post_call(Server.proposals.withdraw(id, 1, Seen.of(1))),
       stranger.post_call(Server.panel.list(id)),
       stranger.post_call(Server.panel.seat(id, [cast.bo_id])),
-      stranger.post_call(Server.panel.unseat(id, cast.bo_id)),
+      stranger.post_call(Server.panel.unseat(id, cast.bo_id, Seen.of(6))),
       stranger.post_call(first_score(id, 1, 5)),
       stranger.post_call(Server.scoring.unsealed(id, 1)),
       stranger.post_call(Server.ties.list(id, 6)),
       stranger.post_call(Server.ties.declare(id, 1, "None")),
       stranger.post_call(Server.ties.record(id, 1, cast.bo_id, "None")),
-      stranger.post_call(Server.ties.remove(id, 6, cast.ann_id)),
+      stranger.post_call(Server.ties.remove(id, 6, cast.ann_id, Seen.of("Co-author"))),
       stranger.post_call(Server.locking.readiness(id)),
       stranger.post_call(Server.locking.lock(id, Seen.of(readiness))),
       stranger.post_call(Server.decision.one(id)),
@@ -236,7 +236,7 @@ fn set_up_rounds(curator: TestClient, reviewer: TestClient, name: Str, panel_ids
         reviewer.send(Server.ties.declare(id, number, "{name}'s tie"))
       }
 
-      reviewer.send(Server.ties.remove(id, 2, panel_ids[0]))
+      reviewer.send(Server.ties.remove(id, 2, panel_ids[0], Seen.of("{name}'s tie")))
     }
   }
 }

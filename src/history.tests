@@ -21,9 +21,9 @@ test "the panel sees all that was done in a round, and how many scores it cost"
     _ = curator.send(Server.proposals.update(id, 1, Edit.of(content("Salts"), content("Ice"))))
     curator.send(Server.proposals.withdraw(id, 3, Seen.of(1)))
     curator.send(Server.ties.record(id, 1, cast.bo_id, "Same institute"))
-    curator.send(Server.ties.remove(id, 1, cast.bo_id))
+    curator.send(Server.ties.remove(id, 1, cast.bo_id, Seen.of("Same institute")))
     cast.bo.send(Server.ties.declare(id, 1, "Co-author"))
-    curator.send(Server.panel.unseat(id, cast.bo_id))
+    curator.send(Server.panel.unseat(id, cast.bo_id, Seen.of(1)))
     curator.send(locking_call(cast))
     curator.send(Server.decision.draw(id))
 

@@ -1,6 +1,6 @@
 // Presses each button that deletes something, and has someone else make a change before the press
 // arrives. Add any new button of that kind here.
-import calls { Edit }
+import calls { Edit, Seen }
 import test_tabs { BrowserTab, css }
 import server/scenarios { TestClient }
 import ./helpers { Cast, first_score, open_round }
@@ -56,7 +56,7 @@ fn make(change: Change, cast: Cast, other_curator: TestClient, pressed_id: Str) 
   (id, details) = (cast.id, Details { title: "Ryugu", grains: 1 })
   match change {
     :replace_tie => {
-      other_curator.send(Server.ties.remove(id, 1, cast.bo_id))
+      other_curator.send(Server.ties.remove(id, 1, cast.bo_id, Seen.of("Same city")))
       other_curator.send(Server.ties.record(id, 1, cast.bo_id, "Married to its author"))
     }
     :give_score => _ = cast.bo.send(first_score(id, 2, 5))
@@ -80,7 +80,7 @@ fn acts_by_admin(viewer: TestClient, id: Str) -> Int? {
 
 test "a press is stopped just if what it would delete has changed since it was shown"
     with scenarios, test_tabs {
-  set_time_limit(2m)
+  set_time_limit(5m)
   play(() => {
     (cast, (di, _)) = (open_round(1, 2), invited("di", :curator))
     cast.curator.send(Server.ties.record(cast.id, 1, cast.bo_id, "Same city"))

@@ -81,7 +81,7 @@ test "after the lock, every change is refused" with scenarios {
     replies = [
       bo.post_call(first_score(id, 1, 10)),
       bo.post_call(Server.ties.declare(id, 1, "Co-author")),
-      bo.post_call(Server.ties.remove(id, 2, cast.bo_id)),
+      bo.post_call(Server.ties.remove(id, 2, cast.bo_id, Seen.of("Co-author"))),
       curator.post_call(Server.ties.record(id, 1, cast.ann_id, "Co-author")),
       curator.post_call(Server.rounds.update(id, Edit.of(details, Details {
         ..details,
@@ -92,7 +92,7 @@ test "after the lock, every change is refused" with scenarios {
       curator.post_call(Server.proposals.update(id, 1, Edit.of(content("Salts"), content("Ice")))),
       curator.post_call(Server.proposals.withdraw(id, 1, Seen.of(1))),
       curator.post_call(Server.panel.seat(id, [cast.ann_id])),
-      curator.post_call(Server.panel.unseat(id, cast.ann_id)),
+      curator.post_call(Server.panel.unseat(id, cast.ann_id, Seen.of(2))),
       curator.post_call(locking_call(cast)),
     ]
 

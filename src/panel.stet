@@ -1,5 +1,5 @@
 // The reviewers whom a curator has seated on a round's panel.
-import calls
+import calls { Seen }
 import server/backend { Tx, User }
 import server/members
 import ./access
@@ -52,11 +52,19 @@ fn check_can_sit(user: User, accounts: members.Members, people: [Text]) {
 }
 
 // Their scores go. Their ties stay, in case they're seated again.
-export mutation unseat(user: User, edit db: State, edit tx: Tx, round_id: Text, reviewer_id: Text) {
+export mutation unseat(
+  user: User,
+  edit db: State,
+  edit tx: Tx,
+  round_id: Text,
+  reviewer_id: Text,
+  scores_given: Seen<Int>,
+) {
   var round = access.round_to_change(db, user, round_id)
   if not round.panel.has(reviewer_id) { return }
-  name = account.name_of(db, reviewer_id)
-  cost = history.deleting(progress.tally(db, round_id, db.numbers(round_id), [reviewer_id]).given)
+  given = progress.tally(db, round_id, db.numbers(round_id), [reviewer_id]).given
+  scores_given.check_unchanged(given)
+  (name, cost) = (account.name_of(db, reviewer_id), history.deleting(given))
   history.record(edit db, edit tx, round_id, "took {name} off the panel{cost}")
   round.panel.retain(id => id != reviewer_id)
   db.rounds.put(round_id, round)

@@ -55,7 +55,7 @@ test "a reviewer can't run a round that they sit on, even if they're a curator" 
       ann.post_call(Server.proposals.update(id, 1, Edit.of(salts, clays))),
       ann.post_call(Server.proposals.withdraw(id, 1, Seen.of(1))),
       ann.post_call(Server.panel.seat(id, [cast.bo_id])),
-      ann.post_call(Server.panel.unseat(id, cast.ann_id)),
+      ann.post_call(Server.panel.unseat(id, cast.ann_id, Seen.of(0))),
     ]
 
     expect replies.all(reply => reply.status() == 403 and reply.contains("only a curator can"))

@@ -1,3 +1,4 @@
+import calls { Seen }
 import test_tabs { css, open_tab }
 import server/scenarios { TestClient, anonymous, checkpoint }
 import ./account { mailed_code, signed_in }
@@ -80,11 +81,11 @@ test "an invitation is only withdrawn once its person has no seat and no tie"
     office.click("Withdraw invitation")
     expect office.has_text(css("body"), "They're on the panel of “Ryugu”.")
 
-    curator.send(Server.panel.unseat(id, cy_id))
+    curator.send(Server.panel.unseat(id, cy_id, Seen.of(0)))
     expect curator.send(Server.people.withdraw(cy_id)) fails e
       and e.message.contains("a tie to proposal 1 in “Ryugu”")
 
-    curator.send(Server.ties.remove(id, 1, cy_id))
+    curator.send(Server.ties.remove(id, 1, cy_id, Seen.of("Their own lab")))
     curator.send(Server.people.withdraw(cy_id))
     expect curator.send(Server.people.list()).map(person => person.name) == ["Admin", "ann", "bo"]
   })

@@ -110,7 +110,10 @@ fn send(cast: Cast, model: Model, step: Step) -> Int {
     :enter => curator.post_call(Server.proposals.add(id, content("Ice")))
     :withdraw(number) => curator.post_call(Server.proposals.withdraw(id, number, Seen.of(1)))
     :seat(who) => curator.post_call(Server.panel.seat(id, [id_of(cast, who)]))
-    :unseat(who) => curator.post_call(Server.panel.unseat(id, id_of(cast, who)))
+    :unseat(who) => {
+      given: Int = model.scores.count((key, _) => key.0 == who)
+      curator.post_call(Server.panel.unseat(id, id_of(cast, who), Seen.of(given)))
+    }
     :score(who, number, score) => {
       was = model.scores.get((who, number)).map(earlier => Assessment { score: earlier })
       change = Edit.of(was, Assessment { score })
@@ -122,7 +125,7 @@ fn send(cast: Cast, model: Model, step: Step) -> Int {
       curator.post_call(Server.ties.record(id, number, id_of(cast, who), "Co-author"))
     :remove_tie(by, who, number) => {
       sender = if by is :curator { curator } else { client_of(cast, who) }
-      sender.post_call(Server.ties.remove(id, number, id_of(cast, who)))
+      sender.post_call(Server.ties.remove(id, number, id_of(cast, who), Seen.of("Co-author")))
     }
     :lock => curator.post_call(locking_call(cast))
     :draw => curator.post_call(Server.decision.draw(id))

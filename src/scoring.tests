@@ -61,7 +61,7 @@ test "a reviewer's scores go when they leave the panel, and the others' stay" wi
     cast = open_round(1, 2)
     score_all(cast.ann, cast.id, [5, 6])
     score_all(cast.bo, cast.id, [7, 8])
-    cast.curator.send(Server.panel.unseat(cast.id, cast.ann_id))
+    cast.curator.send(Server.panel.unseat(cast.id, cast.ann_id, Seen.of(2)))
     cast.curator.send(Server.panel.seat(cast.id, [cast.ann_id]))
     expect cast.ann.send(Server.proposals.list(cast.id)).map(row => row.own_score) == [none, none]
     expect cast.bo.send(Server.proposals.list(cast.id)).map(row => row.own_score) == [7, 8]

@@ -1,5 +1,5 @@
 // A tie keeps a reviewer from scoring a proposal. They can declare it, or a curator can record it.
-import calls
+import calls { Seen }
 import server/backend { Tx, User }
 import ./access
 import ./account
@@ -73,6 +73,7 @@ export mutation remove(
   round_id: Text,
   number: Int,
   reviewer_id: Text,
+  reason: Seen<Text>,
 ) {
   round = access.round(db, user, round_id)
   access.check_not_locked(db, round_id)
@@ -84,6 +85,7 @@ export mutation remove(
     )
   }
 
+  reason.check_unchanged(tie.reason)
   db.ties.remove(pairing)
   history.record(edit db, edit tx, round_id, "removed {describe(db, pairing, tie)}")
 }

@@ -39,12 +39,12 @@ test "a curator records a tie, which the reviewer can't remove" with scenarios, 
     desk = cast.bo.open_tab(address)
     expect desk.texts(css(".tie")) == ["bo: Same institute"]
     expect not desk.is_visible("Remove bo's tie") and not desk.is_visible("Save score")
-    removing = Server.ties.remove(cast.id, 1, cast.bo_id)
+    removing = Server.ties.remove(cast.id, 1, cast.bo_id, Seen.of("Same institute"))
     expect cast.bo.send(removing) fails e and e.kind is :forbidden
     expect cast.bo.send(Server.ties.declare(cast.id, 1, "Mine now")) fails e and e.kind is :invalid
 
     // Nor can he once he has left the panel and become a curator.
-    cast.curator.send(Server.panel.unseat(cast.id, cast.bo_id))
+    cast.curator.send(Server.panel.unseat(cast.id, cast.bo_id, Seen.of(0)))
     cast.curator.send(Server.people.set_role(cast.bo_id, :curator))
     expect cast.bo.send(removing) fails e and e.kind is :forbidden
     office.click("Remove bo's tie")
@@ -57,11 +57,11 @@ test "nobody else can remove a declared tie, even by seating the reviewer afresh
     cast = open_round(1, 1)
     cast.ann.send(Server.ties.declare(cast.id, 1, "Co-author"))
     for other in [cast.bo, cast.curator] {
-      expect other.send(Server.ties.remove(cast.id, 1, cast.ann_id)) fails e
+      expect other.send(Server.ties.remove(cast.id, 1, cast.ann_id, Seen.of("Co-author"))) fails e
         and e.kind is :forbidden
     }
 
-    cast.curator.send(Server.panel.unseat(cast.id, cast.ann_id))
+    cast.curator.send(Server.panel.unseat(cast.id, cast.ann_id, Seen.of(0)))
     cast.curator.send(Server.panel.seat(cast.id, [cast.ann_id]))
     expect cast.ann.send(first_score(cast.id, 1, 9)) fails e and e.kind is :forbidden
   })
@@ -75,7 +75,10 @@ test "a tie outlasts an attempt to withdraw its reviewer's invitation" with scen
     invitee_id = id_of(curator, "cy")
     curator.send(Server.panel.seat(id, [invitee_id]))
     curator.send(Server.ties.record(id, 1, invitee_id, "Their own lab"))
-    if each(false, true) { curator.send(Server.panel.unseat(id, invitee_id)) }
+    if each(false, true) {
+      curator.send(Server.panel.unseat(id, invitee_id, Seen.of(0)))
+    }
+
     _ = curator.post_call(Server.people.withdraw(invitee_id))
 
     (cy, cy_id) = invited("cy")
@@ -118,6 +121,10 @@ test "a late press of Remove doesn't take a tie that was recorded since" with sc
     di.send(Server.ties.record(cast.id, 1, cast.bo_id, "Married to its author"))
     test_tabs.wait(30s)
     expect first.texts(css(".tie")) == ["bo: Married to its author"]
+
+    first.set_network(:ok)
+    first.click(css(".list button"))
+    expect first.count(css(".tie")) == 0
   })
 }
 

@@ -1,5 +1,6 @@
 // Who is on a round's panel.
 import avatar { Avatar }
+import calls
 import text_search
 import widgets/combobox
 import widgets/dialog
@@ -26,13 +27,15 @@ view PanelScreen(id: Text) at "/rounds/{id}/panel" in RoundLayout {
 }
 
 view ReviewerRow(round: Overview, reviewer: Reviewer) {
+  live decision = calls.deciding_on(reviewer.scores.given)
+
   action unseat() {
     skip if running
 
     question = "Take {reviewer.name} off the panel?"
     detail = "Any scores that they've given in this round are deleted."
     if await dialog.confirm(question, detail, accept: "Take off", is_destructive: true) {
-      await Server.panel.unseat(round.id, reviewer.id)
+      await Server.panel.unseat(round.id, reviewer.id, @decision.seen)
     }
   }
 

@@ -1,4 +1,5 @@
 // The ties to one proposal, and the dialog that adds one.
+import calls
 import icons { Icon }
 import widgets/dialog
 import ../../src/panel
@@ -35,6 +36,8 @@ pub view Ties(round: Overview, number: Int, listed: List<ListedTie>) {
 }
 
 view TieRow(round_id: Text, number: Int, tie: ListedTie) {
+  live decision = calls.deciding_on(tie.reason)
+
   <li>
     <div>
       <span class="tie">"{tie.name}: {tie.reason}"</span>
@@ -46,7 +49,7 @@ view TieRow(round_id: Text, number: Int, tie: ListedTie) {
       <button
         class="ghost small"
         aria-label="Remove {tie.name}'s tie"
-        on.click={await Server.ties.remove(round_id, number, tie.reviewer_id)}
+        on.click={await Server.ties.remove(round_id, number, tie.reviewer_id, @decision.seen)}
       >
         "Remove"
       </button>
