@@ -32,3 +32,33 @@ test "a curator can record a tie for the right one of two namesakes" with scenar
     expect cast.ann.send(Server.proposals.one(cast.id, 1)).own_assessment?.score == 8
   })
 }
+
+test "whatever a curator can do to one of two namesakes says which it is"
+    with scenarios, test_tabs {
+  play(() => {
+    cast = open_round(1, 1)
+    for id in [copy cast.ann_id, seat_namesake(cast)] {
+      cast.curator.send(Server.ties.record(cast.id, 1, id, "Co-author"))
+    }
+
+    // Each case has a screen, and what shows its rows or choices.
+    (address, rows) = each(
+      ("/people", "tbody tr"),
+      ("/rounds/{cast.id}/panel", ".list li"),
+      ("/rounds/{cast.id}/proposals/1", ".list li"),
+      ("/rounds/{cast.id}/proposals/1", "option"),
+    )
+
+    tab = cast.curator.open_tab(address)
+    if rows == "option" { tab.click("Record a tie") }
+    for email in ["ann@example.com", "ann2@example.com"] {
+      expect tab.texts(css(rows)).count(row => row.contains(email)) == 1
+    }
+
+    // The screen has each control's spoken label in brackets.
+    labels = tab.screen().split('[').list().map(piece => Text(piece.cut(']').0))
+    expect labels
+      .filter(label => label.contains("ann"))
+      .all(label => label.contains("@example.com"))
+  })
+}
