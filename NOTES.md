@@ -49,6 +49,7 @@ The brief leaves these open. Each says what the app does until the owner decides
 ## Other rules
 - Anyone can join, as a reviewer. They see nothing until a curator seats them on a panel.
 - Every curator can run every round. An admin is a curator who also gives out roles.
+- Two people can have the same name, so a curator sees each reviewer's address beside it. The panel and the history have just the name.
 - A curator can't seat themselves. They can seat someone who hasn't yet accepted an invitation, but not someone who is disabled.
 - An invitation can't be withdrawn while that person has a seat or a tie in any round, since a new invitation would start without them. It can be sent again, or they can be disabled, which stops its link.
 - A reviewer can change their score until the lock. A curator can lock before everyone has finished.

@@ -17,12 +17,15 @@ test "a curator seats a reviewer, who sees the round until they're removed"
     expect office.texts(css("[role=option]")) == ["cy (cy@example.com)"]
     office.click("cy (cy@example.com)")
     office.click("Seat on the panel")
-    expect office.texts(css(".name")) == ["ann", "bo", "cy"]
+    expect office.texts(css(".name"))
+      == ["ann (ann@example.com)", "bo (bo@example.com)", "cy (cy@example.com)"]
     expect test_tabs.becomes_true(15s, () => desk.is_visible("Ryugu"))
+    desk.visit("/rounds/{cast.id}/panel")
+    expect desk.texts(css(".name")) == ["ann", "bo", "cy"]
 
-    office.click("Remove cy")
+    office.click("Remove cy (cy@example.com)")
     office.click("Take off")
-    expect office.texts(css(".name")) == ["ann", "bo"]
+    expect office.texts(css(".name")) == ["ann (ann@example.com)", "bo (bo@example.com)"]
     expect cy.send(Server.rounds.one(cast.id)) fails e and e.kind is :not_found
   })
 }

@@ -32,7 +32,7 @@ test "a curator records a tie, which the reviewer can't remove" with scenarios, 
     address = "/rounds/{cast.id}/proposals/1"
     office = cast.curator.open_tab(address)
     office.click("Record a tie")
-    office.type("Reviewer", "bo")
+    office.type("Reviewer", "bo (bo@example.com)")
     office.type("Reason", "Same institute")
     office.click("Save tie")
 
@@ -47,7 +47,7 @@ test "a curator records a tie, which the reviewer can't remove" with scenarios, 
     cast.curator.send(Server.panel.unseat(cast.id, cast.bo_id, Seen.of(0)))
     cast.curator.send(Server.people.set_role(cast.bo_id, :curator))
     expect cast.bo.send(removing) fails e and e.kind is :forbidden
-    office.click("Remove bo's tie")
+    office.click("Remove bo (bo@example.com)'s tie")
     expect office.count(css(".tie")) == 0
   })
 }
@@ -120,7 +120,7 @@ test "a late press of Remove doesn't take a tie that was recorded since" with sc
     for tab in [first, second] { tab.click(css(".list button")) }
     di.send(Server.ties.record(cast.id, 1, cast.bo_id, "Married to its author"))
     test_tabs.wait(30s)
-    expect first.texts(css(".tie")) == ["bo: Married to its author"]
+    expect first.texts(css(".tie")) == ["bo (bo@example.com): Married to its author"]
 
     first.set_network(:ok)
     first.click(css(".list button"))

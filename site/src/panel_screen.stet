@@ -7,6 +7,7 @@ import widgets/dialog
 import ../../src/panel { Reviewer }
 import ../../src/people
 import ../../src/rounds { Overview }
+import ./naming { KnownPeople }
 import ./progress_views { TallyBar }
 import ./round_layout { RoundLayout }
 
@@ -19,20 +20,27 @@ view PanelScreen(id: Text) at "/rounds/{id}/panel" in RoundLayout {
       <h2>"Reviewers"</h2>
       if @reviewers.is_empty() { <p class="empty">"Nobody has been seated yet."</p> }
       <ul class="list" aria-label="Reviewers">
-        for reviewer in @reviewers { <ReviewerRow round={@round} reviewer={reviewer}/> }
+        <KnownPeople duty={@round.duty}>
+          view content(known) {
+            for reviewer in @reviewers {
+              label = naming.label(known, reviewer.id, reviewer.name)
+              <ReviewerRow round={@round} reviewer={reviewer} label={label}/>
+            }
+          }
+        </KnownPeople>
       </ul>
     </div>
     if @round.may_change { <SeatingForm round_id={id} seated={@reviewers}/> }
   </div>
 }
 
-view ReviewerRow(round: Overview, reviewer: Reviewer) {
+view ReviewerRow(round: Overview, reviewer: Reviewer, label: Text) {
   live decision = calls.deciding_on(reviewer.scores.given)
 
   action unseat() {
     skip if running
 
-    question = "Take {reviewer.name} off the panel?"
+    question = "Take {label} off the panel?"
     detail = "Any scores that they've given in this round are deleted."
     if await dialog.confirm(question, detail, accept: "Take off", is_destructive: true) {
       await Server.panel.unseat(round.id, reviewer.id, @decision.seen)
@@ -41,10 +49,10 @@ view ReviewerRow(round: Overview, reviewer: Reviewer) {
 
   <li>
     <Avatar name={reviewer.name}/>
-    <div><span class="name">{reviewer.name}</span></div>
-    <TallyBar label="Scores from {reviewer.name}" tally={reviewer.scores}/>
+    <div><span class="name">{label}</span></div>
+    <TallyBar label="Scores from {label}" tally={reviewer.scores}/>
     if round.may_change {
-      <button class="ghost small" aria-label="Remove {reviewer.name}" on.click={unseat()}>
+      <button class="ghost small" aria-label="Remove {label}" on.click={unseat()}>
         "Remove"
       </button>
     }
@@ -55,13 +63,11 @@ view SeatingForm(round_id: Text, seated: List<Reviewer>) {
   var chosen: List<combobox.Option> = []
   var search = ""
   live everyone = Server.people.list()
-
-  // Anyone can choose any name, so the address is shown too.
   live options = @everyone.map(people => {
     people
       .filter(person => not (person.is_you or person.is_disabled))
       .filter(person => not seated.any(reviewer => reviewer.id == person.id))
-      .map(person => combobox.Option { value: person.id, label: "{person.name} ({person.email})" })
+      .map(person => combobox.Option { value: person.id, label: naming.with_address(person) })
       .filter(option => text_search.contains(option.label, @search))
   })
 

@@ -3,9 +3,11 @@ import calls
 import icons { Icon }
 import widgets/dialog
 import ../../src/panel
+import ../../src/people
 import ../../src/rounds { Overview }
 import ../../src/ties { ListedTie }
 import ./layout { Field }
+import ./naming { KnownPeople }
 
 pub view Ties(round: Overview, number: Int, listed: List<ListedTie>) {
   var is_adding = false
@@ -16,9 +18,14 @@ pub view Ties(round: Overview, number: Int, listed: List<ListedTie>) {
       <p class="muted">"No reviewer has a tie to this proposal on record."</p>
     } else {
       <ul class="list" aria-label="Ties">
-        for tie in listed {
-          <TieRow round_id={round.id} number={number} tie={tie}/>
-        }
+        <KnownPeople duty={round.duty}>
+          view content(known) {
+            for tie in listed {
+              label = naming.label(known, tie.reviewer_id, tie.name)
+              <TieRow round_id={round.id} number={number} tie={tie} label={label}/>
+            }
+          }
+        </KnownPeople>
       </ul>
     }
     if round.stage is :scoring and not listed.any(tie => tie.is_yours) {
@@ -35,12 +42,12 @@ pub view Ties(round: Overview, number: Int, listed: List<ListedTie>) {
   </section>
 }
 
-view TieRow(round_id: Text, number: Int, tie: ListedTie) {
+view TieRow(round_id: Text, number: Int, tie: ListedTie, label: Text) {
   live decision = calls.deciding_on(tie.reason)
 
   <li>
     <div>
-      <span class="tie">"{tie.name}: {tie.reason}"</span>
+      <span class="tie">"{label}: {tie.reason}"</span>
       <small>
         if tie.entered_by is :curator { "Recorded by a curator" } else { "Declared by them" }
       </small>
@@ -48,7 +55,7 @@ view TieRow(round_id: Text, number: Int, tie: ListedTie) {
     if tie.may_remove {
       <button
         class="ghost small"
-        aria-label="Remove {tie.name}'s tie"
+        aria-label="Remove {label}'s tie"
         on.click={await Server.ties.remove(round_id, number, tie.reviewer_id, @decision.seen)}
       >
         "Remove"
@@ -91,13 +98,16 @@ view TieDialog(round: Overview, number: Int, on.close) {
 
 view ReviewerField(round_id: Text) {
   live reviewers = Server.panel.list(round_id)
+  live everyone = Server.people.list()
 
   <div>
     <label>
       "Reviewer"
       <select name="reviewer_id" required>
         <option value="">"Choose…"</option>
-        for reviewer in @reviewers else [] { <option value={reviewer.id}>{reviewer.name}</option> }
+        for reviewer in @reviewers else [] {
+          <option value={reviewer.id}>{naming.label(@everyone else [], reviewer.id, reviewer.name)}</option>
+        }
       </select>
     </label>
   </div>
