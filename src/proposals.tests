@@ -1,8 +1,12 @@
 import test_tabs { css }
 import server/scenarios
 import ./account { joined, signed_in }
+import ./helpers { first_score, locking_call, open_round, score_all }
 import ./main { play }
+import ./panel
+import ./people
 import ./rounds { started }
+import ./ties
 
 pub fn content(title: Title) -> Content { Content { title, laboratory: "{title} Lab" } }
 
@@ -67,5 +71,36 @@ test "a round that has proposals can't be deleted, and a stranger can't read the
     expect admin.send(Server.rounds.delete(id, seen)) fails e and e.message.contains("Withdraw")
     expect stranger.send(Server.proposals.list(id)) fails e and e.kind is :not_found
     expect stranger.send(Server.proposals.one(id, 1)) fails e and e.kind is :not_found
+  })
+}
+
+test "a proposal's screen offers just what the server would allow, on the panel or off it"
+    with scenarios, test_tabs {
+  set_time_limit(2m)
+  play(() => {
+    cast = open_round(1, 1)
+    (id, ann, curator) = (cast.id, cast.ann, cast.curator)
+    curator.send(Server.people.set_role(cast.ann_id, :curator))
+    score_all(cast.bo, id, [5])
+    (has_tie, is_seated, is_locked) = (each(false, true), each(false, true), each(false, true))
+    if has_tie { ann.send(Server.ties.declare(id, 1, "Co-author")) }
+    if not is_seated {
+      curator.send(Server.panel.unseat(id, cast.ann_id, Seen.of(0)))
+    }
+
+    if is_locked { curator.send(locking_call(cast)) }
+
+    tab = ann.open_tab("/rounds/{id}/proposals/1")
+    buttons = ["Save score", "Declare a tie", "Record a tie", "Edit proposal", "Withdraw proposal"]
+    offered = buttons.map(label => tab.is_visible(label))
+    replies = [
+      ann.post_call(first_score(id, 1, 5)),
+      ann.post_call(Server.ties.declare(id, 1, "Co-author")),
+      ann.post_call(Server.ties.record(id, 1, cast.bo_id, "Co-author")),
+      ann.post_call(Server.proposals.update(id, 1, Edit.of(content("Salts"), content("Ice")))),
+      ann.post_call(Server.proposals.withdraw(id, 1, Seen.of(2))),
+    ]
+
+    expect offered == replies.map(reply => reply.status() == 200)
   })
 }
