@@ -10,6 +10,7 @@ import ./layout { Field }
 import ./naming { KnownPeople }
 
 pub view Ties(round: Overview, number: Int, listed: List<ListedTie>) {
+  live may_add = round.duty is :curator or not listed.any(tie => tie.is_yours)
   var is_adding = false
 
   <section>
@@ -28,7 +29,7 @@ pub view Ties(round: Overview, number: Int, listed: List<ListedTie>) {
         </KnownPeople>
       </ul>
     }
-    if round.stage is :scoring and not listed.any(tie => tie.is_yours) {
+    if round.stage is :scoring and @may_add {
       <div>
         <button on.click={@is_adding = true}>
           <Icon name={icons.link_2}/>
