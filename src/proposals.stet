@@ -16,6 +16,7 @@ fn Content.new(proposal: Proposal) -> Content {
 pub data Listed {
   key number: Int,
   title: Text,
+  label: Text,  // as in "3. Gases", so that the search has what the table shows
   laboratory: Text,
   scores: Tally,
   own_status: Status,
@@ -29,6 +30,7 @@ export query list(user: User, db: State, round_id: Text) -> List<Listed> {
   access.proposals(db, user, round_id).map(((number, proposal)) => Listed {
     number,
     title: proposal.title,
+    label: "{number}. {proposal.title}",
     laboratory: proposal.laboratory,
     scores: progress.tally(db, round_id, [number], round.panel),
     own_status: progress.status(db, round_id, number, user.id),

@@ -42,7 +42,7 @@ view NextToScore(round_id: Text, listed: List<Listed>) {
 view ProposalTable(round: Overview, listed: List<Listed>) {
   live columns = [
     data_table.column("title", "Proposal", cell_class: "wrap", also_shows: [
-      "number", "laboratory",
+      "label", "laboratory",
     ]),
     data_table.column("scores.given", "Scores in", width: 200, searchable: false),
     data_table.column("own_score", "Your score", hidden: round.duty is :curator, width: 170),
@@ -66,7 +66,7 @@ view ProposalTable(round: Overview, listed: List<Listed>) {
       match field {
         "title" => <div class="two-lines">
           <a class="row-link" href="/rounds/{round.id}/proposals/{row.number}">
-            "{row.number}. {row.title}"
+            {row.label}
           </a>
           <small class="muted">{row.laboratory}</small>
         </div>
