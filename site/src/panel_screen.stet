@@ -52,9 +52,7 @@ view ReviewerRow(round: Overview, reviewer: Reviewer, label: Text) {
     <div><span class="name">{label}</span></div>
     <TallyBar label="Scores from {label}" tally={reviewer.scores}/>
     if round.may_change {
-      <button class="ghost small" aria-label="Remove {label}" on.click={unseat()}>
-        "Remove"
-      </button>
+      <button class="ghost small" aria-label="Remove {label}" on.click={unseat()}>"Remove"</button>
     }
   </li>
 }

@@ -41,9 +41,7 @@ view NextToScore(round_id: Text, listed: List<Listed>) {
 
 view ProposalTable(round: Overview, listed: List<Listed>) {
   live columns = [
-    data_table.column("title", "Proposal", cell_class: "wrap", also_shows: [
-      "label", "laboratory",
-    ]),
+    data_table.column("title", "Proposal", cell_class: "wrap", also_shows: ["label", "laboratory"]),
     data_table.column("scores.given", "Scores in", width: 200, searchable: false),
     data_table.column("own_score", "Your score", hidden: round.duty is :curator, width: 170),
   ]
@@ -65,9 +63,7 @@ view ProposalTable(round: Overview, listed: List<Listed>) {
     view cell(row, field) {
       match field {
         "title" => <div class="two-lines">
-          <a class="row-link" href="/rounds/{round.id}/proposals/{row.number}">
-            {row.label}
-          </a>
+          <a class="row-link" href="/rounds/{round.id}/proposals/{row.number}">{row.label}</a>
           <small class="muted">{row.laboratory}</small>
         </div>
         "scores.given" => <TallyBar label="Scores for proposal {row.number}" tally={row.scores}/>

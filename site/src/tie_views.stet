@@ -107,7 +107,9 @@ view ReviewerField(round_id: Text) {
       <select name="reviewer_id" required>
         <option value="">"Choose…"</option>
         for reviewer in @reviewers else [] {
-          <option value={reviewer.id}>{naming.label(@everyone else [], reviewer.id, reviewer.name)}</option>
+          <option value={reviewer.id}>
+            {naming.label(@everyone else [], reviewer.id, reviewer.name)}
+          </option>
         }
       </select>
     </label>
