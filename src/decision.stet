@@ -128,7 +128,8 @@ fn lot_of(drawn: Draw, entry: Entry) -> Lot? {
 // A transaction can't ask for random bytes, so the seed is made first. Transactions run one at a
 // time, and the seed of any but the first is thrown away unseen.
 export mutation draw(_user: User, round_id: Text) -> After<Drawing, ()> {
-  // The seed is 16 new random bytes, so nobody chooses it.
+  // The seed is 16 new random bytes, and there are no others to choose from.
+  claim Random.bytes.calls.size == 1
   claim succeeds
     and any Random.bytes(size) returned bytes {
       size == 16 and result.value.seed == codec.hex(bytes)
