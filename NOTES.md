@@ -7,10 +7,16 @@ The brief leaves these open. Each says what the app does until the owner decides
 2. **Can a proposal ask for several grains?** No. An award is one grain.
 3. **Is one score enough?** Yes, since ties can leave just one reviewer. But such a range is a single point, which looks surer than it is, so the curator is warned before locking.
 4. **Is there a least score to be lent a grain?** No. If there are as many grains as proposals, all are accepted, however they scored. The curator can withdraw a proposal or lend fewer grains before the lock.
-5. **Can a lock be undone, as for a tie that comes to light late?** No, because whoever had seen the results could then steer them. The cure is a new round, and the old one stays on record.
-6. **May a laboratory win twice in a round?** Yes. Each proposal stands by itself.
+5. **Can a lock be undone, as for a tie that comes to light late?** No, because whoever had seen the results could then steer them. The cure is a new round, and the old one stays on record. Nothing marks it as replaced, so both show awards, and a curator who dislikes a draw can run the round again.
+6. **May a laboratory win twice in a round?** Yes. Each proposal stands by itself, even one that's entered twice.
 7. **Is a tie to a proposal, or to a laboratory?** To a proposal, since a tie may be to one of its people. A reviewer with a tie to a laboratory declares it on each of that laboratory's proposals.
-8. **Are reviewers anonymous to each other?** Only until the lock. After it, someone with a tie isn't shown who gave which score, but may be able to tell from the range if few scored it.
+8. **Are reviewers anonymous to each other?** Only until the lock. After it, someone with a tie isn't shown who gave which score, but may be able to tell from the range if few scored it. If just one did, the range is that reviewer's score, and the Panel screen can show who that was.
+9. **May someone with a tie score that proposal's rivals?** Yes, as the brief has it. But by giving every rival a 1, they can lift their own from declined into the lottery, and pull a clear winner into it too. The panel only sees that after the lock. The alternative is that a tie bars them from the whole round.
+10. **May a curator who has a tie run the round?** Yes. A curator can't declare one, and one that's left from their time on the panel only hides who said what. They can still withdraw a rival or remove a reviewer, which the history shows.
+11. **Is a change to a reviewer's account a change to their rounds?** No, so it's in no history and the lock doesn't stop it. Any curator, even one on the same panel, can disable a reviewer before they score, or rename one who hasn't yet accepted by inviting them again.
+12. **Should ties follow a proposal that's withdrawn and entered again?** They don't, so the reviewer can score it until the tie is entered again. An edit keeps the ties and the scores, even if it names another laboratory, and the history doesn't say what was edited.
+13. **May a round be deleted once it has been scored?** Yes, before the lock, by withdrawing each proposal first. Its history goes with it, so nothing shows that it existed.
+14. **Is there a limit on what one person can add?** No. A reviewer who keeps declaring and removing a tie can add thousands of lines to a round's history in seconds.
 
 ## Rules that must always hold
 

@@ -24,7 +24,7 @@ For every change that the server can save, including those of a mutation that's 
 - A withdrawn proposal leaves no scores or ties, and its number isn't used again in that round.
 - Only a curator who isn't on a round's panel changes the round or its proposals, locks it or draws. Only a curator or an admin sets someone else's name.
 - Only a reviewer on the panel gives a score, in their own name, and nobody has a score on a proposal that they have a tie to. That the saved score is the one that they sent is only tested.
-- A score is only deleted along with its proposal or its reviewer's seat, or for a tie.
+- A score is only deleted along with its proposal or its reviewer's seat, or for a tie. That a reviewer's scores do go with their seat is only tested.
 - While a proposal is in the round, a curator can't remove a tie that a reviewer declared, and nor can a reviewer remove one that a curator recorded.
 
 For the decision that the panel is sent, with a draw or without one:
@@ -32,21 +32,22 @@ For the decision that the panel is sent, with a draw or without one:
 - It lists each of the round's proposals once, with its locked range, its true outcome, and its own title, laboratory and lot. It has the saved seed, and the names of those who locked and drew. The list's order is only tested.
 - Its awards never outnumber the round's grains. Once nobody is waiting for the draw, no grain is left over while a proposal goes without.
 
-The draw's button makes its seed from 16 new random bytes, and that's the seed that's saved. That's proved of this mutation, and wouldn't cover another that saved a draw.
+The draw's button makes just one seed, from 16 new random bytes, and that's the seed that's saved. That's proved of this mutation, and wouldn't cover another that saved a draw.
 
 An account is never removed while it has a seat or a tie, so nobody sheds a tie by being invited afresh at the same address.
 
 For a sealed score or note, which is someone else's in a round that isn't locked:
 - Changing it makes no difference to the answer or the refusal that you get when you score, seat, lock or draw. Nor does it to the queries for one round: its overview, proposals, panel, ties, readiness, decision and history. This is about each call's own reply, and not how long that takes or what the call saves.
-- The function that shows other people's scores and notes answers only after the lock, only for the panel and curators, never for someone with a tie, and only with that proposal's.
+- The function that shows other people's scores and notes answers only after the lock, only for the panel and curators, never for someone with a tie, and only with that proposal's. That the panel is then sent them all, unchanged, is only tested.
 
 ### Where the proofs stop
-They trust Stet's store, sign-in, random bytes and SHA-256. They don't rule out a panic, which refuses the request. They cover what this release saves. When it starts on rows that another release saved, it checks that each lock has its round's grains and proposals, that each draw has just the close calls and the right number of winners, and that no score has a tie. It doesn't check older ranges against their scores, or older draws against their seeds.
+They trust Stet's store, sign-in, random bytes and SHA-256. They don't rule out a panic, which refuses the request. They take each account for one person, so they can't see someone who has two, and the name that's shown is the one that the account has now. They cover what this release saves. When it starts on rows that another release saved, it checks that each lock has its round's grains and proposals, that each draw has just the close calls and the right number of winners, and that no score has a tie. It doesn't check older ranges against their scores, or older draws against their seeds.
 
 ## What's only tested
 - That each proposal in the lottery has the same chance. The panel can work a draw out again from its seed, but has to trust whoever runs the server.
 - That no other reply gives away a score, such as the list of rounds or the other mutations', and that a stranger can't tell that a round exists. The compiler does limit the functions that can open a saved score to the four in src/main.stet. Whoever can read the server's data folder can read every score.
 - That the server accepts the changes that it should, and explains what it refuses. Generated rounds are compared with a plain model.
+- That a late press doesn't delete something that has changed since it was shown.
 - A round's stage, and its counts of scores.
 - All that the page shows, including the chart and the spreadsheet.
 
