@@ -45,6 +45,7 @@ textarea { min-height: 5.5rem }
 fieldset[name=code] { display: contents }
 .prose { max-width: 46rem; white-space: pre-line; overflow-wrap: anywhere }
 .proposal-title { font: 700 1.45rem/1.25 var(--font-heading); overflow-wrap: anywhere }
+.proposal-title + p { overflow-wrap: anywhere }
 .two-lines { display: grid; padding-block: .3rem }
 .two-lines a { font-weight: 500 }
 .two-lines small { font-weight: 400 }

@@ -1,3 +1,3 @@
 .tally, .own-status { display: inline-flex; align-items: center; gap: .6rem }
-.tally progress { width: 6rem }
+.tally progress { display: var(--bar-display, block); width: 6rem }
 .tally-count { min-width: 4em; font-variant-numeric: tabular-nums; white-space: nowrap }

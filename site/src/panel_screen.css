@@ -1,0 +1,4 @@
+/* A curator's rows have an address, which needs the room more than the bar does. */
+@media (width < 40rem) {
+  .list { --bar-display: none }
+}
