@@ -7,9 +7,11 @@ fn names_are_own(before: State, after: State, tx: saved_state.Tx) -> Bool {
     or after.names.all_changes(before.names, (user_id, _, _) => user_id == tx.user_id)
 }
 
-// Whether this change is made by a curator who isn't on the round's panel.
+// Whether this change is made by a curator who isn't on the round's panel, and has no tie in it.
 fn is_by_curator(before: State, tx: saved_state.Tx, round_id: Str) -> Bool {
-  tx.role >= Role.curator.rank() and not before.is_on_panel(round_id, tx.user_id)
+  if tx.role < Role.curator.rank() { return false }
+  round = before.rounds.get(round_id) else return true  // They're starting it.
+  not round.panel.has(tx.user_id) and not before.has_tie_in(round_id, tx.user_id)
 }
 
 fn State.is_on_panel(self, round_id: Str, user_id: Str) -> Bool {
@@ -57,7 +59,7 @@ fn ties_are_own(before: State, after: State, tx: saved_state.Tx) -> Bool {
 fn is_own_tie(before: State, tx: saved_state.Tx, pairing: Pairing, tie: Tie?) -> Bool {
   (round_id, _, reviewer_id) = pairing
   match tie?.entered_by {
-    some(:reviewer) => reviewer_id == tx.user_id
+    some(:reviewer) => reviewer_id == tx.user_id and before.is_on_panel(round_id, reviewer_id)
     some(:curator) => reviewer_id != tx.user_id and is_by_curator(before, tx, round_id)
     none => true
   }

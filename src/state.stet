@@ -102,6 +102,13 @@ fn numbers_in(proposals: store.Table<(Text, Int), Proposal>, round_id: Str) -> L
   proposals.all().under(round_id).keys().map(key => key.1)
 }
 
+// Whether they have a tie to any of the round's proposals, whoever entered it.
+pub fn State.has_tie_in(self, round_id: Str, user_id: Str) -> Bool {
+  claim result == any number: Int { @ties.row((round_id, number, user_id)) is not none }
+
+  @ties.keys_in(:under(round_id)).any(key => key.2 == user_id)
+}
+
 // Removes the round's rows whose keys match.
 pub fn remove_pairings<T: store.Row + Copy + Owned>(
   edit table: store.Table<Pairing, T>,
@@ -168,8 +175,10 @@ pub State is saved_state.Stored {
       tx.keeps_rule("only a curator can set someone else's name", names_are_own(before, after, tx))
     proved require kept_names
 
-    kept_curators =
-      tx.keeps_rule("only a curator runs a round", only_curators_run(before, after, tx))
+    kept_curators = tx.keeps_rule(
+      "only a curator with no seat and no tie runs a round",
+      only_curators_run(before, after, tx),
+    )
     proved require kept_curators
 
     kept_own_scores = tx.keeps_rule(

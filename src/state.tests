@@ -65,7 +65,7 @@ test "only a curator can set someone else's name" {
 }
 
 test "only a curator who isn't on its panel can change a round" {
-  rule = "only a curator runs a round"
+  rule = "only a curator with no seat and no tie runs a round"
   user = each("ann", "bo", "cora", "mal")
   more_grains = Round { ..sample_round(), grains: 2 }
   expect passes(rule, open_state(), user, db => db.rounds.put("r", more_grains)) == (user == "cora")
@@ -134,7 +134,7 @@ fn locked_state() -> State {
 }
 
 test "only a curator locks" {
-  rule = "only a curator runs a round"
+  rule = "only a curator with no seat and no tie runs a round"
   user = each("ann", "bo", "cora")
   expect passes(rule, open_state(), user, db => set_lock(edit db, true_contest()))
     == (user == "cora")
@@ -181,9 +181,42 @@ fn set_draw(edit db: State, winners: [Int], others: [Int]) {
 }
 
 test "only a curator draws" {
-  rule = "only a curator runs a round"
+  rule = "only a curator with no seat and no tie runs a round"
   user = each("ann", "bo", "cora")
   expect passes(rule, locked_state(), user, db => set_draw(edit db, [1], [2])) == (user == "cora")
+}
+
+test "a curator runs every round but one in which they have a tie" {
+  (tied_in, number, entered_by) = (each("r", "r2"), each(1, 3), each(Duty.curator, Duty.reviewer))
+  var open = open_state(), locked = locked_state()
+  tie = Tie { reason: "Their own lab", entered_by }
+  open.ties.put((tied_in, number, "cora"), tie)
+  locked.ties.put((tied_in, number, "cora"), tie)
+
+  rule = "only a curator with no seat and no tie runs a round"
+  (more_grains, revised) =
+    (Round { ..sample_round(), grains: 2 }, Proposal { ..sample_proposal(), revision: 2 })
+  allowed = [
+    passes(rule, open, "cora", db => db.rounds.put("r", more_grains)),
+    passes(rule, open, "cora", db => db.proposals.put(("r", 2), revised)),
+    passes(rule, open, "cora", db => set_lock(edit db, true_contest())),
+    passes(rule, locked, "cora", db => set_draw(edit db, [1], [2])),
+    passes(
+      "a tie is only changed by the side that entered it",
+      open,
+      "cora",
+      db => set_tie(edit db, 2, "bo", :curator),
+    ),
+  ]
+
+  expect allowed.all(it => it == (tied_in != "r"))
+}
+
+test "nobody removes their own tie from off the panel" {
+  rule = "a tie is only changed by the side that entered it"
+  var tied = open_state()
+  set_tie(edit tied, 2, "cora", each(Duty.curator, Duty.reviewer))
+  expect not passes(rule, tied, "cora", db => db.ties.remove(("r", 2, "cora")))
 }
 
 test "lots are drawn once, after the lock" {
