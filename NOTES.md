@@ -3,8 +3,7 @@
 ## Open questions
 The brief leaves these open. Each says what the app does until the owner decides.
 
-1. **May a curator who has a tie run the round?** Yes. A curator can't declare one, and one that's left from their time on the panel only hides who said what. They can still withdraw a rival or remove a reviewer, which the history shows.
-2. **Is a change to a reviewer's account a change to their rounds?** No, so it's in no history and the lock doesn't stop it. Any curator, even one on the same panel, can disable a reviewer before they score, or rename one who hasn't yet accepted by inviting them again.
+1. **Is a change to a reviewer's account a change to their rounds?** No, so it's in no history and the lock doesn't stop it. Any curator, even one on the same panel, can disable a reviewer before they score, or rename one who hasn't yet accepted by inviting them again.
 
 ## Rules that must always hold
 
@@ -32,9 +31,10 @@ The brief leaves these open. Each says what the app does until the owner decides
 ### Who may do what
 - Only a curator starts a round, changes it, enters its proposals, chooses its panel, locks it, draws and sets it aside.
 - Whoever sits on a round's panel is only a reviewer in that round, whatever their role.
+- Nobody runs a round in which they have a tie, whoever entered it, even as an admin. Off the panel they change nothing in it, not even their own tie. They run it again once no tie of theirs is left in it.
 - Only a reviewer on the panel gives a score, and only in their own name.
 - Nobody has a score on a proposal that they have a tie to.
-- A reviewer declares their own ties, and a curator can record anyone's. Neither can remove one that the other entered.
+- A reviewer on the panel declares their own ties, and a curator who runs the round can record anyone's. Neither can remove one that the other entered.
 
 ### Who may see what
 - A round is seen by its panel and by curators. Nobody else can tell that it exists.
@@ -49,7 +49,9 @@ The brief leaves these open. Each says what the app does until the owner decides
 - A tie is to a proposal, and not to its laboratory. It stays through any edit, and goes when the proposal is withdrawn, even if that's then entered again.
 - A reviewer with a tie still scores that proposal's rivals.
 - Anyone can join, as a reviewer. They see nothing until a curator seats them on a panel.
-- Every curator can run every round. An admin is a curator who also gives out roles.
+- Every curator can run every round in which they have no seat and no tie. An admin is a curator who also gives out roles.
+- A curator with a tie still reads the round, and each of its screens says why they can't run it. A lock or a draw that such a curator saved under an earlier release stands.
+- A tie can only be entered for someone on the panel, so a curator who has one is seated by another first.
 - Two people can have the same name, so a curator sees each reviewer's address beside it. The panel and the history have just the name.
 - A curator can't seat themselves. They can seat someone who hasn't yet accepted an invitation, but not someone who is disabled.
 - An invitation can't be withdrawn while that person has a seat or a tie in any round, since a new invitation would start without them. It can be sent again, or they can be disabled, which stops its link.

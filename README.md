@@ -22,10 +22,10 @@ For every change that the server can save, including those of a mutation that's 
 - A lock, a draw and a line of history name the person who made them, and the time.
 - Every change to a round but a score adds a line to its history, and no line is edited or removed. The exception is deleting the round, which needs it to have no proposals. What a line says is only tested.
 - A withdrawn proposal leaves no scores or ties, and its number isn't used again in that round.
-- Only a curator who isn't on a round's panel changes the round or its proposals, locks it or draws. Only a curator or an admin sets someone else's name.
+- Only a curator who has no seat and no tie in a round changes the round or its proposals, records a tie, locks it or draws. Only a curator or an admin sets someone else's name.
 - Only a reviewer on the panel gives a score, in their own name, and nobody has a score on a proposal that they have a tie to. That the saved score is the one that they sent is only tested.
 - A score is only deleted along with its proposal or its reviewer's seat, or for a tie. That a reviewer's scores do go with their seat is only tested.
-- While a proposal is in the round, a curator can't remove a tie that a reviewer declared, and nor can a reviewer remove one that a curator recorded.
+- While a proposal is in the round, a curator can't remove a tie that a reviewer declared, and nor can a reviewer remove one that a curator recorded. Nobody removes their own from off the panel.
 
 For the decision that the panel is sent, with a draw or without one:
 - The panel and the curators get it once the scores are locked, and nobody else does.

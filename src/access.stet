@@ -4,7 +4,7 @@ import calls
 import server/backend { User }
 import server/private_rows
 import ./roles { Role }
-import ./state { Assessment, Duty, Event, Lock, Proposal, Round, State, Tie }
+import ./state { Assessment, Duty, Event, Lock, Pairing, Proposal, Round, State, Tie }
 
 // ## Rounds
 
@@ -16,6 +16,11 @@ pub fn duty(user: User, round: Round) -> Duty? {
 
   if round.panel.has(user.id) { return :reviewer }
   if user.role >= Role.curator.rank() { :curator } else { none }
+}
+
+// A curator who has a tie in a round can still read it, but doesn't run it.
+pub fn may_run(db: State, user: User, round_id: Str, round: Round) -> Bool {
+  duty(user, round) == :curator and not db.has_tie_in(round_id, user.id)
 }
 
 // The rounds that the user may see, newest first.
@@ -35,11 +40,22 @@ pub fn round(db: State, user: User, id: Str) -> Round {
   fail calls.not_found("There's no such round, or you aren't on its panel.")
 }
 
-// Returns the round if the user is one of its curators.
+// Returns the round if the user is one of the curators who run it.
 pub fn round_to_run(db: State, user: User, id: Str) -> Round {
+  // Nobody else is kept out, so a tie that's gone or is in another round makes no difference.
+  claim succeeds
+    == (db.rounds.row(id) is some(saved)
+      and user.role >= Role.curator.rank()
+      and not saved.panel.has(user.id)
+      and every number: Int { db.ties.row((id, number, user.id)) is none })
+
   saved = round(db, user, id)
   if duty(user, saved) != :curator {
     fail calls.forbidden("You're a reviewer in this round, and only a curator can do that.")
+  }
+
+  if not may_run(db, user, id, saved) {
+    fail calls.forbidden("You have a tie in this round, so another curator has to run it.")
   }
 
   saved
@@ -52,7 +68,7 @@ pub fn round_to_change(db: State, user: User, id: Str) -> Round {
   saved
 }
 
-pub fn check_not_locked(db: State, round_id: Str) {
+fn check_not_locked(db: State, round_id: Str) {
   if db.locks.has(round_id) {
     fail calls.forbidden("The scores have been locked, so nothing in this round can be changed.")
   }
@@ -120,10 +136,19 @@ pub fn ties(db: State, user: User, round_id: Str, number: Int) -> List<(Text, Ti
   db.ties.all().under((round_id, number)).map(row => (row.key().2, row.value()))
 }
 
-pub fn may_remove_tie(user: User, round: Round, reviewer_id: Str, tie: Tie) -> Bool {
+// Returns the round if the user is on its panel or runs it, and its scores haven't been locked.
+pub fn round_to_take_part_in(db: State, user: User, id: Str) -> Round {
+  saved = round(db, user, id)
+  if duty(user, saved) == :curator { return round_to_change(db, user, id) }
+  check_not_locked(db, id)
+  saved
+}
+
+pub fn may_remove_tie(db: State, user: User, round: Round, pairing: Pairing, tie: Tie) -> Bool {
+  (round_id, _, reviewer_id) = pairing
   match tie.entered_by {
-    :reviewer => reviewer_id == user.id
-    :curator => reviewer_id != user.id and duty(user, round) == :curator
+    :reviewer => reviewer_id == user.id and duty(user, round) == :reviewer
+    :curator => reviewer_id != user.id and may_run(db, user, round_id, round)
   }
 }
 

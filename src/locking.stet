@@ -64,6 +64,8 @@ pub fn save_lock(edit db: State, tx: Tx, round_id: Str, grains: cutoff.Grains) {
   // Nothing is refused from here on, so no refusal can depend on a score.
   entries = db.numbers(round_id)
     .map(number => range_of(db, round_id, number) else panic("each has a score"))
+  prove entries.map(entry => entry.number) == numbers
+  prove db.lists_proposals(round_id, entries)
   db.locks.insert(round_id, Lock {
     by: tx.user_id,
     at: tx.now,

@@ -18,6 +18,7 @@ pub data Overview {
   details: Details,
   duty: Duty,
   stage: Stage,
+  may_run: Bool,  // false for a curator who has a tie in the round
   may_change: Bool,
   proposals: Int,
   reviewers: Int,
@@ -28,14 +29,15 @@ pub data Overview {
 fn overview(db: State, user: User, id: Str) -> Overview {
   (round, numbers) = (access.round(db, user, id), db.numbers(id))
   duty = access.duty(user, round) else panic("access.round has let them in")
-  stage = db.stage(id)
+  (stage, may_run) = (db.stage(id), access.may_run(db, user, id, round))
   yours = progress.tally(db, id, numbers, round.panel.filter(reviewer => reviewer == user.id))
   Overview {
     id,
     details: Details(round),
     duty,
     stage,
-    may_change: duty is :curator and stage is :scoring,
+    may_run,
+    may_change: may_run and stage is :scoring,
     proposals: numbers.size,
     reviewers: round.panel.size,
     scores: progress.tally(db, id, numbers, round.panel),

@@ -23,7 +23,8 @@ export query list(user: User, db: State, round_id: Text, number: Int) -> List<Li
     reason: tie.reason,
     entered_by: tie.entered_by,
     is_yours: reviewer_id == user.id,
-    may_remove: not db.locks.has(round_id) and access.may_remove_tie(user, round, reviewer_id, tie),
+    may_remove: not db.locks.has(round_id)
+      and access.may_remove_tie(db, user, round, (round_id, number, reviewer_id), tie),
   })
 }
 
@@ -75,11 +76,10 @@ export mutation remove(
   reviewer_id: Text,
   reason: Seen<Text>,
 ) {
-  round = access.round(db, user, round_id)
-  access.check_not_locked(db, round_id)
+  round = access.round_to_take_part_in(db, user, round_id)
   pairing: Pairing = (round_id, number, reviewer_id)
   tie = db.ties.get(pairing) else return
-  if not access.may_remove_tie(user, round, reviewer_id, tie) {
+  if not access.may_remove_tie(db, user, round, pairing, tie) {
     fail calls.forbidden(
       "A tie can only be removed by the reviewer or the curators who entered it."
     )

@@ -52,14 +52,16 @@ test "a curator records a tie, which the reviewer can't remove" with scenarios, 
   })
 }
 
-test "a curator who has a tie from their time on the panel can still record another's"
+test "a curator who has a tie from their time on the panel can't record another's"
     with scenarios, test_tabs {
   play(() => {
     cast = open_round(1, 1)
     cast.ann.send(Server.ties.declare(cast.id, 1, "Co-author"))
     cast.curator.send(Server.panel.unseat(cast.id, cast.ann_id, Seen.of(0)))
     cast.curator.send(Server.people.set_role(cast.ann_id, :curator))
-    expect cast.ann.open_tab("/rounds/{cast.id}/proposals/1").is_visible("Record a tie")
+    expect not cast.ann.open_tab("/rounds/{cast.id}/proposals/1").is_visible("Record a tie")
+    expect cast.ann.send(Server.ties.record(cast.id, 1, cast.bo_id, "Co-author")) fails e
+      and e.kind is :forbidden
   })
 }
 

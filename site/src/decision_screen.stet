@@ -44,9 +44,10 @@ view Summary(round: Overview, decision: Decision) {
       </p>
     </div>
     if round.stage is :awaiting_draw {
-      match round.duty {
-        :curator => <DrawButton round_id={round.id} contest={decision.contest}/>
-        :reviewer => <p class="status warning">"Waiting for a curator to draw"</p>
+      if round.may_run {
+        <DrawButton round_id={round.id} contest={decision.contest}/>
+      } else {
+        <p class="status warning">"Waiting for a curator to draw"</p>
       }
     }
   </div>

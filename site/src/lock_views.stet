@@ -14,7 +14,7 @@ pub view BeforeLock(round: Overview, readiness: Readiness) {
       </p>
     </hgroup>
     <Checklist round_id={round.id} readiness={readiness}/>
-    if round.duty is :curator { <LockButton round_id={round.id} readiness={readiness}/> }
+    if round.may_run { <LockButton round_id={round.id} readiness={readiness}/> }
   </div>
 }
 

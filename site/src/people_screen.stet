@@ -23,7 +23,7 @@ view PeopleScreen() at "/people" in Shell {
   <header>
     <hgroup>
       <h1>"People"</h1>
-      <p>"Reviewers see only the rounds that they're seated in. Curators run every round."</p>
+      <p>"Reviewers see only the rounds that they're seated in. Curators run any in which they have no seat or tie."</p>
     </hgroup>
   </header>
   <div class="with-aside">

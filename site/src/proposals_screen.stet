@@ -55,7 +55,7 @@ view ProposalTable(round: Overview, listed: List<Listed>) {
         <Icon name={icons.plus}/>
         "Enter proposals"
       </button>
-    } else if round.stage is :scoring {
+    } else if round.duty is :reviewer and round.stage is :scoring {
       <NextToScore round_id={round.id} listed={listed}/>
     }
   </div>

@@ -24,6 +24,11 @@ pub view RoundLayout(id: Text, children: view()) at "/rounds/{id}" in Shell {
     <StageSteps stage={@round.stage}/>
     if @round.may_change { <RoundMenu round={@round}/> }
   </header>
+  if @round.duty is :curator and not @round.may_run {
+    <p class="alert">
+      "You have a tie to one of this round's proposals, so you can read the round, but another curator has to run it."
+    </p>
+  }
   <RoundLinks id={id}/>
   children()
 }

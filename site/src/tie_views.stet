@@ -10,7 +10,7 @@ import ./layout { Field }
 import ./naming { KnownPeople }
 
 pub view Ties(round: Overview, number: Int, listed: List<ListedTie>) {
-  live may_add = round.duty is :curator or not listed.any(tie => tie.is_yours)
+  live may_add = round.may_run or (round.duty is :reviewer and not listed.any(tie => tie.is_yours))
   var is_adding = false
 
   <section>
