@@ -7,6 +7,7 @@ import ./decision
 import ./helpers { Cast, locking_call, open_round, score_all }
 import ./main { play }
 import ./panel
+import ./people
 import ./proposals { content }
 import ./scoring
 import ./state { Assessment, Duty }
@@ -27,7 +28,10 @@ type Step =
   | draw
   | restart
 
-type Steps = List<Step> where it.size <= 16
+// Who sends a step, if it's a curator's. Bo has that role too.
+type Runner = admin | bo
+
+type Steps = List<(Runner, Step)> where it.size <= 16
 
 // It starts with one grain, two proposals, and Ann's score for each.
 type Model {
@@ -55,18 +59,41 @@ fn Model.may_review(self, who: Who, number: Int) -> Bool {
   @panel.has(who) and @numbers.has(number) and not @ties.has((who, number))
 }
 
-fn Model.allows(self, step: Step) -> Bool {
+fn Model.is_run_by(self, runner: Runner) -> Bool {
+  runner is :admin or not (@panel.has(:bo) or @ties.any((key, _) => key.0 is :bo))
+}
+
+// `sender` is none for the admin.
+fn Model.may_remove_tie(self, sender: Who?, who: Who, number: Int) -> Bool {
+  is_seated = sender is some(member) and @panel.has(member)
+  is_running = sender is none or (sender == :bo and @is_run_by(:bo))
+  match @ties.get((who, number)) {
+    some(:reviewer) => is_seated and sender == who
+    some(:curator) => is_running
+    none => is_seated or is_running
+  }
+}
+
+fn Model.allows(self, runner: Runner, step: Step) -> Bool {
+  runs = @is_run_by(runner)
   if @is_locked {
-    return step is :restart or (step is :draw and not @is_drawn and not @has_clear_winner())
+    return step is :restart
+      or (step is :draw and runs and not @is_drawn and not @has_clear_winner())
   }
 
   match step {
-    :enter | :seat(_) | :unseat(_) | :restart => true
-    :withdraw(number) => @numbers.has(number)
-    :score(who, number, _) | :add_tie(_, who, number) => @may_review(who, number)
-    :remove_tie(by, who, number) =>
-      (by is :curator or @panel.has(who)) and (@ties.get((who, number)) else by) == by
-    :lock => not @numbers.is_empty() and @numbers.all(number => not @scores_for(number).is_empty())
+    :restart => true
+    :enter | :unseat(_) => runs
+    :seat(who) => runs and not (runner is :bo and who is :bo)
+    :withdraw(number) => runs and @numbers.has(number)
+    :score(who, number, _) | :add_tie(:reviewer, who, number) => @may_review(who, number)
+    :add_tie(:curator, who, number) => runs and @may_review(who, number)
+    :remove_tie(:reviewer, who, number) => @may_remove_tie(who, who, number)
+    :remove_tie(:curator, who, number) =>
+      @may_remove_tie(if runner is :bo { some(:bo) } else { none }, who, number)
+    :lock => runs
+      and not @numbers.is_empty()
+      and @numbers.all(number => not @scores_for(number).is_empty())
     :draw => false
   }
 }
@@ -104,8 +131,8 @@ fn id_of(cast: Cast, who: Who) -> Text {
 }
 
 // Returns the reply's status.
-fn send(cast: Cast, model: Model, step: Step) -> Int {
-  (id, curator) = (cast.id, cast.curator)
+fn send(cast: Cast, model: Model, runner: Runner, step: Step) -> Int {
+  (id, curator) = (cast.id, if runner is :admin { cast.curator } else { cast.bo })
   reply = match step {
     :enter => curator.post_call(Server.proposals.add(id, content("Ice")))
     :withdraw(number) => curator.post_call(Server.proposals.withdraw(id, number, Seen.of(1)))
@@ -139,16 +166,25 @@ fn send(cast: Cast, model: Model, step: Step) -> Int {
   reply.status()
 }
 
-test "a round agrees with a plain model" (steps: Steps) with scenarios {
+test "a round agrees with a plain model" (bo_tie: Duty?, steps: Steps) with scenarios {
   set_time_limit(5m)
   play(() => {
     cast = open_round(1, 2)
     score_all(cast.ann, cast.id, [5, 5])
+    cast.curator.send(Server.people.set_role(cast.bo_id, :curator))
+
+    // Generated steps alone would seldom leave Bo off the panel with a tie.
+    opening: Steps = if bo_tie is some(by) {
+      [(:admin, :add_tie(by, :bo, 2)), (:admin, :unseat(:bo))]
+    } else {
+      []
+    }
+
     var model = Model {}
-    for step in steps + [:lock, :draw] {
-      status = send(cast, model, step)
-      expect (status == 200) == model.allows(step) and status < 500
-      if model.allows(step) { model.apply(step) }
+    for (runner, step) in opening + steps + [(:admin, :lock), (:admin, :draw)] {
+      status = send(cast, model, runner, step)
+      expect (status == 200) == model.allows(runner, step) and status < 500
+      if model.allows(runner, step) { model.apply(step) }
 
       for who in model.panel {
         listed = client_of(cast, who).send(Server.proposals.list(cast.id))
