@@ -109,11 +109,20 @@ export mutation set_role(staff: Staff, edit _db: State, edit tx: Tx, id: Text, r
 // For someone who has left. They're signed out and can't sign in, and their rows stay.
 export mutation set_disabled(
   staff: Staff,
-  edit _db: State,
+  edit db: State,
   edit tx: Tx,
   id: Text,
   is_disabled: Bool,
 ) {
+  // A change adds one line to each unlocked round on whose panel they sit, and none to any other.
+  spec is_change = (old tx).members.get(id)?.disabled != is_disabled
+  claim if succeeds {
+    every round_id: Text {
+      db.history.count_in(:under(round_id)) - (old db).history.count_in(:under(round_id))
+        == Int(is_change and db.rounds.row(round_id)?.panel.has(id) == true and db.locks.row(round_id) is none)
+    }
+  }
+
   if is_disabled {
     members.disable(edit tx, id, members.as_staff(staff), database)
   } else {

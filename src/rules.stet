@@ -184,6 +184,15 @@ fn changes_are_recorded(before: State, after: State) -> Bool {
     and draws.all_changes(before.draws, (id, _, _) => has_new_event(before, after, id))
 }
 
+// The rules can't see accounts, so `people.set_disabled` has a claim that says as much of those.
+fn renamings_are_recorded(before: State, after: State) -> Bool {
+  after.names.all_changes(before.names, (user_id, earlier, _) => {
+    earlier is none or before.rounds.all().to_list().all(((id, round)) => {
+      not round.panel.has(user_id) or before.locks.has(id) or has_new_event(before, after, id)
+    })
+  })
+}
+
 fn has_new_event(before: State, after: State, round_id: Str) -> Bool {
   after.history.count_under(round_id) > before.history.count_under(round_id)
 }

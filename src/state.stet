@@ -239,6 +239,12 @@ pub State is saved_state.Stored {
     )
     proved require kept_on_record
 
+    kept_renamings = tx.keeps_rule(
+      "renaming a reviewer is in the history of each of their unlocked rounds",
+      renamings_are_recorded(before, after),
+    )
+    proved require kept_renamings
+
     kept_numbers =
       tx.keeps_rule("a proposal's number is never used again", numbers_are_new(before, after))
     proved require kept_numbers

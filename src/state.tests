@@ -300,6 +300,21 @@ test "every change to a round but a score is in its history" {
   })
 }
 
+test "renaming a reviewer is in the history of each of their unlocked rounds" {
+  rule = "renaming a reviewer is in the history of each of their unlocked rounds"
+  (user, is_locked) = (each("ann", "mal"), each(false, true))
+  var named = if is_locked { locked_state() } else { open_state() }
+  named.names.put(user, "Di")
+  expect passes(rule, named, "cora", db => db.names.put(user, "Ed"))
+  expect passes_as_is(rule, named, "cora", db => db.names.put(user, "Di"))
+  expect passes_as_is(rule, named, "cora", db => db.names.put(user, "Ed"))
+    == (is_locked or user == "mal")
+
+  // A line in just one of their rounds won't do.
+  named.rounds.put("r2", Round { ..sample_round(), panel: [user] })
+  expect not passes(rule, named, "cora", db => db.names.put(user, "Ed"))
+}
+
 test "a proposal's number is never used again" {
   rule = "a proposal's number is never used again"
   withdrawn = empty_state()  // Its last number is 3.
