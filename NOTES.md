@@ -1,9 +1,9 @@
 # Notes
 
 ## Open questions
-The brief leaves these open. Each says what the app does until the owner decides.
+Each says what the app does until the owner decides.
 
-1. **Is a change to a reviewer's account a change to their rounds?** No, so it's in no history and the lock doesn't stop it. Any curator, even one on the same panel, can disable a reviewer before they score, or rename one who hasn't yet accepted by inviting them again.
+1. **May someone with a tie in a round change the accounts of the people in it?** Yes, since an account isn't part of the round. If they disable or rename one of its reviewers, its history says so. But an admin with a tie can also disable or demote the curator who runs it, or invite another, and no history shows that.
 
 ## Rules that must always hold
 
@@ -24,6 +24,7 @@ The brief leaves these open. Each says what the app does until the owner decides
 
 ### The record
 - Every change to a round but a score is in its history, which the whole panel can read.
+- Disabling, enabling or renaming someone adds a line to the history of every unlocked round on whose panel they sit, saying who did what to whom. A renaming gives both names. A press that changes nothing adds no line, and a locked round gets none.
 - A lock, a draw, a setting aside and a line of history name the person who made them, and the time.
 - A withdrawn proposal's number is never used again.
 - A round can be deleted only while it has no proposals, so a locked one never can.
@@ -55,6 +56,7 @@ The brief leaves these open. Each says what the app does until the owner decides
 - Two people can have the same name, so a curator sees each reviewer's address beside it. The panel and the history have just the name.
 - A curator can't seat themselves. They can seat someone who hasn't yet accepted an invitation, but not someone who is disabled.
 - An invitation can't be withdrawn while that person has a seat or a tie in any round, since a new invitation would start without them. It can be sent again, or they can be disabled, which stops its link.
+- Inviting someone again before they've accepted gives them the name that's typed. Nothing else renames anyone.
 - A reviewer can change their score until the lock. A curator can lock before everyone has finished.
 - A tie deletes that reviewer's score, which doesn't come back if the tie is removed. The whole panel sees a tie's reason.
 - Taking a reviewer off the panel deletes their scores and keeps their ties. Disabling their account keeps both.

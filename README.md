@@ -21,6 +21,7 @@ For every change that the server can save, including those of a mutation that's 
 - Lots are drawn only after the lock, only once, and among just the proposals in the lottery. They come in the order of the saved seed's tickets, and the lowest win.
 - A lock, a draw and a line of history name the person who made them, and the time.
 - Every change to a round but a score adds a line to its history, and no line is edited or removed. The exception is deleting the round, which needs it to have no proposals. What a line says is only tested.
+- Changing someone's name adds a line to the history of every unlocked round on whose panel they sit. That other rounds get none is only tested.
 - A withdrawn proposal leaves no scores or ties, and its number isn't used again in that round.
 - Only a curator who has no seat and no tie in a round changes the round or its proposals, records a tie, locks it or draws. Only a curator or an admin sets someone else's name.
 - Only a reviewer on the panel gives a score, in their own name, and nobody has a score on a proposal that they have a tie to. That the saved score is the one that they sent is only tested.
@@ -33,6 +34,8 @@ For the decision that the panel is sent, with a draw or without one:
 - Its awards never outnumber the round's grains. Once nobody is waiting for the draw, no grain is left over while a proposal goes without.
 
 The draw's button makes just one seed, from 16 new random bytes, and that's the seed that's saved. That's proved of this mutation, and wouldn't cover another that saved a draw.
+
+Disabling or enabling an account adds one line to the history of each unlocked round on whose panel it sits, and none to any other, nor if the press changes nothing. That's proved of the one mutation that the compiler lets disable or enable anyone.
 
 An account is never removed while it has a seat or a tie, so nobody sheds a tie by being invited afresh at the same address.
 

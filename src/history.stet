@@ -12,6 +12,27 @@ pub fn record(edit db: State, edit tx: Tx, round_id: Str, act: Str) {
   db.history.insert((round_id, tx.new_id()), Event { by: tx.user_id, at: tx.now, act })
 }
 
+// Records a change to someone's account in each unlocked round on whose panel they sit.
+pub fn record_for_reviewer(edit db: State, edit tx: Tx, reviewer_id: Str, act: Str) {
+  claim every id: Text {
+    db.history.count_in(:under(id)) - (old db).history.count_in(:under(id))
+      == Int(db.rounds.row(id)?.panel.has(reviewer_id) == true and db.locks.row(id) is none)
+  }
+
+  round_ids = db.rounds.all().keys().filter(id => {
+    db.rounds.get(id)?.panel.has(reviewer_id) == true and not db.locks.has(id)
+  })
+
+  for done, round_id in round_ids {
+    invariant every id: Text {
+      db.history.count_in(:under(id)) - (old db).history.count_in(:under(id))
+        == Int(round_ids[..done].has(id))
+    }
+
+    record(edit db, edit tx, round_id, act)
+  }
+}
+
 // The end of an act that may have deleted some scores.
 pub fn deleting(scores: Int) -> Text {
   if scores == 0 { "" } else { ", which deleted {scores.with_noun("score", "scores")}" }

@@ -12,6 +12,7 @@ import server/password_reset
 import ./account
 import ./account { UserName }
 import ./account_mail
+import ./history
 import ./roles
 import ./roles { Role }
 import ./state { database, Pairing, State }
@@ -70,6 +71,10 @@ Invitation is backend.Change {
     if @role is not :reviewer { roles.check_at_least(staff.role, :admin) }
     member = password_reset.invite(edit tx, @email, members.as_staff(staff), database)
     members.set_role(edit tx, member.id, @role.rank(), members.as_staff(staff), database)
+    if db.names.get(member.id) is some(earlier) and earlier != @name {
+      history.record_for_reviewer(edit db, edit tx, member.id, "renamed {earlier} to {@name}")
+    }
+
     db.names.put(member.id, @name)
   }
 }
@@ -118,14 +123,23 @@ export mutation set_disabled(
   spec is_change = (old tx).members.get(id)?.disabled != is_disabled
   claim if succeeds {
     every round_id: Text {
-      db.history.count_in(:under(round_id)) - (old db).history.count_in(:under(round_id))
-        == Int(is_change and db.rounds.row(round_id)?.panel.has(id) == true and db.locks.row(round_id) is none)
+      db.history.count_in(:under(round_id)) - (old db).history.count_in(:under(round_id)) == Int(
+        is_change
+          and db.rounds.row(round_id)?.panel.has(id) == true
+          and db.locks.row(round_id) is none
+      )
     }
   }
 
+  was_disabled = tx.members.get(id)?.disabled
   if is_disabled {
     members.disable(edit tx, id, members.as_staff(staff), database)
   } else {
     members.enable(edit tx, id, members.as_staff(staff), database)
+  }
+
+  if was_disabled != is_disabled {
+    act = "{if is_disabled { "disabled" } else { "enabled" }} {account.name_of(db, id)}'s account"
+    history.record_for_reviewer(edit db, edit tx, id, act)
   }
 }
