@@ -92,10 +92,23 @@ export mutation update(
     Content { title, laboratory, summary } = content
     revised = Proposal { title, laboratory, summary, revision: saved.revision + 1 }
     db.proposals.put((round_id, number), revised)
-    history.record(edit db, edit tx, round_id, "edited proposal {number}, “{title}”")
+    act = "edited proposal {number}, “{title}”, changing {changes(Content(saved), content)}"
+    history.record(edit db, edit tx, round_id, act)
   }
 
   content
+}
+
+// A summary is too long to quote.
+fn changes(was: Content, now: Content) -> Text {
+  var parts = List<Text>()
+  if was.title != now.title { parts.push("its title from “{was.title}” to “{now.title}”") }
+  if was.laboratory != now.laboratory {
+    parts.push("its laboratory from “{was.laboratory}” to “{now.laboratory}”")
+  }
+
+  if was.summary != now.summary { parts.push("its summary") }
+  parts.join(" and ")
 }
 
 export mutation withdraw(
