@@ -152,6 +152,7 @@ test "a stranger is answered as if the round didn't exist" with scenarios {
       stranger.post_call(Server.rounds.one(id)),
       stranger.post_call(Server.rounds.update(id, Edit.of(details, details))),
       stranger.post_call(Server.rounds.delete(id, Seen.of(details))),
+      stranger.post_call(Server.rounds.set_aside(id, "None")),
       stranger.post_call(Server.proposals.list(id)),
       stranger.post_call(Server.proposals.one(id, 1)),
       stranger.post_call(Server.proposals.add(id, salts)),
@@ -208,8 +209,8 @@ fn set_up_users(name: Str) -> Customer {
   }
 }
 
-// One round is drawn, and another is left open. Their texts have `name` in them, which is how the
-// test knows a leak. The reviewer's id comes first in `panel_ids`.
+// One round is drawn and set aside, and another is left open. Their texts have `name` in them, which
+// is how the test knows a leak. The reviewer's id comes first in `panel_ids`.
 fn set_up_rounds(curator: TestClient, reviewer: TestClient, name: Str, panel_ids: List<Text>) {
   mistake = Details { title: "{name}'s mistake", grains: 1 }
   curator.send(Server.rounds.delete(curator.send(Server.rounds.start(mistake)), Seen.of(mistake)))
@@ -229,6 +230,7 @@ fn set_up_rounds(curator: TestClient, reviewer: TestClient, name: Str, panel_ids
     if is_drawn {
       curator.send(Server.locking.lock(id, Seen.of(curator.send(Server.locking.readiness(id)))))
       curator.send(Server.decision.draw(id))
+      curator.send(Server.rounds.set_aside(id, "{name}'s late tie"))
     } else {
       details = curator.send(Server.rounds.one(id)).details
       _ = curator.send(Server.rounds.update(id, Edit.of(details, Details { ..details, grains: 2 })))

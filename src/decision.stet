@@ -29,6 +29,7 @@ pub data Decision {
   contest: Contest,
   locked: Signature,
   drawn: ShownDraw?,
+  is_set_aside: Bool,
   placings: List<Placing>,
 }
 
@@ -42,6 +43,11 @@ export query one(user: User, db: State, round_id: Text) -> Decision? {
   }
 
   claim if succeeds { (result is none) == (db.locks.row(round_id) is none) }
+
+  // Nobody is sent outcomes that no longer stand without being told so.
+  claim if succeeds and result is some(decision) {
+    decision.is_set_aside == (db.set_asides.row(round_id) is not none)
+  }
 
   // decision_proofs.stet says what these mean.
   claim if db.is_valid() and succeeds and result is some(decision) {
@@ -77,6 +83,7 @@ export query one(user: User, db: State, round_id: Text) -> Decision? {
       signature: Signature { name: account.name_of(db, done.by), at: done.at },
       seed: done.seed,
     }),
+    is_set_aside: db.set_asides.has(round_id),
     placings,
   }
 }
@@ -146,6 +153,10 @@ pub Drawing is backend.Change {
 
     _ = access.round_to_run(db, user, @round_id)
     lock = db.locks.get(@round_id) else fail calls.invalid("Lock the scores before you draw.")
+    if db.set_asides.has(@round_id) {
+      fail calls.invalid("This round has been set aside, so no lots can be drawn in it.")
+    }
+
     if db.draws.get(@round_id) is some(earlier) {
       name = account.name_of(db, earlier.by)
       fail calls.invalid("{name} has already drawn the lots, and that draw stands.")

@@ -58,6 +58,15 @@ pub fn locking_call(cast: Cast) -> ExportCall<()> {
   Server.locking.lock(cast.id, Seen.of(cast.curator.send(Server.locking.readiness(cast.id))))
 }
 
+// A locked round with two grains. Proposal 1 is accepted, 2 and 3 draw for one, and 4 is declined.
+pub fn round_of_four() -> Cast {
+  cast = open_round(2, 4)
+  score_all(cast.ann, cast.id, [9, 5, 5, 1])
+  score_all(cast.bo, cast.id, [10, 7, 6, 2])
+  cast.curator.send(locking_call(cast))
+  cast
+}
+
 // A locked round with three grains. Worked out by hand, the scores 6 and 7 are too close to call.
 //
 //     proposal   range   best place   worst place

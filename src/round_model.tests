@@ -9,6 +9,7 @@ import ./main { play }
 import ./panel
 import ./people
 import ./proposals { content }
+import ./rounds
 import ./scoring
 import ./state { Assessment, Duty }
 import ./ties
@@ -26,6 +27,7 @@ type Step =
   | remove_tie(Duty, Who, Number)
   | lock
   | draw
+  | set_aside
   | restart
 
 // Who sends a step, if it's a curator's. Bo has that role too.
@@ -42,6 +44,7 @@ type Model {
   ties: Map<(Who, Int), Duty> = Map(),
   is_locked: Bool = false,
   is_drawn: Bool = false,
+  is_set_aside: Bool = false,
 }
 
 fn Model.scores_for(self, number: Int) -> List<Score> {
@@ -77,8 +80,12 @@ fn Model.may_remove_tie(self, sender: Who?, who: Who, number: Int) -> Bool {
 fn Model.allows(self, runner: Runner, step: Step) -> Bool {
   runs = @is_run_by(runner)
   if @is_locked {
-    return step is :restart
-      or (step is :draw and runs and not @is_drawn and not @has_clear_winner())
+    return match step {
+      :restart => true
+      :draw => runs and not (@is_drawn or @is_set_aside or @has_clear_winner())
+      :set_aside => runs and not @is_set_aside
+      else => false
+    }
   }
 
   match step {
@@ -94,7 +101,7 @@ fn Model.allows(self, runner: Runner, step: Step) -> Bool {
     :lock => runs
       and not @numbers.is_empty()
       and @numbers.all(number => not @scores_for(number).is_empty())
-    :draw => false
+    :draw | :set_aside => false
   }
 }
 
@@ -115,6 +122,7 @@ fn Model.apply(edit self, step: Step) {
     :remove_tie(_, who, number) => _ = @ties.swap_remove((who, number))
     :lock => @is_locked = true
     :draw => @is_drawn = true
+    :set_aside => @is_set_aside = true
     :restart => {}
   }
 
@@ -156,6 +164,7 @@ fn send(cast: Cast, model: Model, runner: Runner, step: Step) -> Int {
     }
     :lock => curator.post_call(locking_call(cast))
     :draw => curator.post_call(Server.decision.draw(id))
+    :set_aside => curator.post_call(Server.rounds.set_aside(id, "A late tie"))
     :restart => {
       kill()
       start([])
@@ -198,7 +207,9 @@ test "a round agrees with a plain model" (bo_tie: Duty?, steps: Steps) with scen
     decision = cast.curator.send(Server.decision.one(cast.id))
     expect (decision is not none) == model.is_locked
     placings = decision?.placings else return
-    expect placings.count(placing => placing.outcome.gets_grain) == 1
+    expect decision?.is_set_aside == model.is_set_aside
+    is_never_drawn = model.is_set_aside and not model.is_drawn and not model.has_clear_winner()
+    expect placings.count(placing => placing.outcome.gets_grain) == Int(not is_never_drawn)
     expect placings.map(placing => placing.entry.number).sorted() == model.numbers
     for placing in placings {
       scores = model.scores_for(placing.entry.number)

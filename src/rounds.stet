@@ -1,11 +1,13 @@
-// Starting, editing and deleting a round, and the overview of those that someone takes part in.
+// Starting, editing, deleting and setting aside a round, and the overview of those that someone
+// takes part in.
 import calls { Edit, Seen }
 import server/backend { Tx, User }
 import ../share/cutoff { Grains }
 import ./access
+import ./account
 import ./history
 import ./progress { Tally }
-import ./state { Duty, Paragraphs, Round, Stage, State, Title }
+import ./state { Duty, Paragraphs, Reason, Round, SetAside, Stage, State, Title }
 
 pub data Details { title: Title, sample: Paragraphs = "", grains: Grains }
 
@@ -13,11 +15,14 @@ fn Details.new(round: Round) -> Details {
   Details { title: round.title, sample: round.sample, grains: round.grains }
 }
 
+pub data ShownSetAside { name: Text, at: Moment, reason: Text }
+
 pub data Overview {
   key id: Text,
   details: Details,
   duty: Duty,
   stage: Stage,
+  set_aside: ShownSetAside?,
   may_run: Bool,  // false for a curator who has a tie in the round
   may_change: Bool,
   proposals: Int,
@@ -36,6 +41,11 @@ fn overview(db: State, user: User, id: Str) -> Overview {
     details: Details(round),
     duty,
     stage,
+    set_aside: db.set_asides.get(id).map(saved => ShownSetAside {
+      name: account.name_of(db, saved.by),
+      at: saved.at,
+      reason: saved.reason,
+    }),
     may_run,
     may_change: may_run and stage is :scoring,
     proposals: numbers.size,
@@ -98,4 +108,24 @@ export mutation delete(user: User, edit db: State, id: Text, seen: Seen<Details>
 
   db.rounds.remove(id)
   _ = db.history.remove_range(:under(id))
+}
+
+// A lock is never undone, so this is how a locked round gives way to a new one. It's allowed with a
+// draw or without one, so it needs no `Seen`.
+export mutation set_aside(user: User, edit db: State, edit tx: Tx, id: Text, reason: Reason) {
+  claim if succeeds { db.set_asides.row(id)?.reason == reason }
+  claim identical(db.locks, (old db).locks) and identical(db.draws, (old db).draws)
+
+  _ = access.round_to_run(db, user, id)
+  if not db.locks.has(id) {
+    fail calls.invalid("A round can only be set aside once its scores are locked.")
+  }
+
+  if db.set_asides.get(id) is some(earlier) {
+    name = account.name_of(db, earlier.by)
+    fail calls.invalid("{name} has already set this round aside, and their reason stands.")
+  }
+
+  db.set_asides.insert(id, SetAside { by: user.id, at: tx.now, reason })
+  history.record(edit db, edit tx, id, "set the round aside ({reason})")
 }

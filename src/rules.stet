@@ -22,6 +22,7 @@ fn only_curators_run(before: State, after: State, tx: saved_state.Tx) -> Bool {
   after.rounds.all_changes(before.rounds, (id, _, _) => is_by_curator(before, tx, id))
     and after.locks.all_changes(before.locks, (id, _, _) => is_by_curator(before, tx, id))
     and after.draws.all_changes(before.draws, (id, _, _) => is_by_curator(before, tx, id))
+    and after.set_asides.all_changes(before.set_asides, (id, _, _) => is_by_curator(before, tx, id))
     and after.proposals.all_changes(
       before.proposals,
       (key, _, _) => is_by_curator(before, tx, key.0),
@@ -150,13 +151,24 @@ fn lowest_tickets_win(before: State, after: State) -> Bool {
   })
 }
 
-// Each lock, draw and line of history has the id of whoever made it, and the time that they did.
+// `locks_hold` and `drawn_once` keep its lock and any draw as they were.
+fn set_aside_is_final(before: State, after: State) -> Bool {
+  after.set_asides.all_changes(
+    before.set_asides,
+    (id, earlier, _) => earlier is none and before.locks.has(id),
+  ) and after.draws.all_changes(before.draws, (id, _, _) => not after.set_asides.has(id))
+}
+
+// Each of these rows has the id of whoever made it, and the time that they did.
 fn signatures_are_true(before: State, after: State, tx: saved_state.Tx) -> Bool {
   after.locks.all_changes(before.locks, (_, _, row) => {
     row is not some(lock) or (lock.by == tx.user_id and lock.at == tx.now)
   })
     and after.draws.all_changes(before.draws, (_, _, row) => {
       row is not some(draw) or (draw.by == tx.user_id and draw.at == tx.now)
+    })
+    and after.set_asides.all_changes(before.set_asides, (_, _, row) => {
+      row is not some(set_aside) or (set_aside.by == tx.user_id and set_aside.at == tx.now)
     })
     and after.history.all_changes(before.history, (_, _, row) => {
       row is not some(event) or (event.by == tx.user_id and event.at == tx.now)
@@ -173,7 +185,8 @@ fn history_stands(before: State, after: State) -> Bool {
 // Every change to a round but a score adds a line to its history. So does deleting a score, which
 // `scores_stand` only allows along with one of these. A deleted round has no history to add to.
 fn changes_are_recorded(before: State, after: State) -> Bool {
-  State { names: _, reviews: _, history: _, rounds, proposals, ties, locks, draws } = after
+  State { names: _, reviews: _, history: _, rounds, proposals, ties, locks, draws, set_asides } =
+    after
   rounds.all_changes(
     before.rounds,
     (id, _, round) => round is none or has_new_event(before, after, id),
@@ -182,6 +195,7 @@ fn changes_are_recorded(before: State, after: State) -> Bool {
     and ties.all_changes(before.ties, (key, _, _) => has_new_event(before, after, key.0))
     and locks.all_changes(before.locks, (id, _, _) => has_new_event(before, after, id))
     and draws.all_changes(before.draws, (id, _, _) => has_new_event(before, after, id))
+    and set_asides.all_changes(before.set_asides, (id, _, _) => has_new_event(before, after, id))
 }
 
 // The rules can't see accounts, so `people.set_disabled` has a claim that says as much of those.

@@ -56,6 +56,9 @@ pub data Lock { by: Text, at: Moment, contest: Contest }
 // `lottery.draw` made the lots from the seed.
 pub data Draw { by: Text, at: Moment, seed: Text, lots: Lots }
 
+// The curator `by` has said that a locked round's outcomes no longer stand.
+pub data SetAside { by: Text, at: Moment, reason: Reason }
+
 // A line of a round's history.
 pub data Event { by: Text, at: Moment, act: Text }
 
@@ -71,16 +74,18 @@ pub type State {
   pub ties: store.Table<Pairing, Tie> = store.Table(),
   pub locks: store.Table<Text, Lock> = store.Table(),             // by round
   pub draws: store.Table<Text, Draw> = store.Table(),             // by round
+  pub set_asides: store.Table<Text, SetAside> = store.Table(),    // by round
   pub history: store.Table<(Text, Text), Event> = store.Table(),  // by round, oldest first
 }
 
 pub State is store.Tables
 
 // If the scores settle everything, a round is decided as soon as they're locked.
-pub type Stage = scoring | awaiting_draw | decided
+pub type Stage = scoring | awaiting_draw | decided | set_aside
 
 pub fn State.stage(self, round_id: Str) -> Stage {
   lock = @locks.get(round_id) else return :scoring
+  if @set_asides.has(round_id) { return :set_aside }
   if @draws.has(round_id) or lock.contest.entries_with(:lottery).is_empty() {
     :decided
   } else {
@@ -168,6 +173,7 @@ pub State is saved_state.Stored {
       ties: _,
       locks: _,
       draws: _,
+      set_asides: _,
       history: _,
     } = after
 
@@ -223,12 +229,18 @@ pub State is saved_state.Stored {
     kept_tickets = tx.keeps_rule("the seed's lowest tickets win", lowest_tickets_win(before, after))
     proved require kept_tickets
 
+    kept_set_aside = tx.keeps_rule(
+      "a round is set aside once, after the lock, and no lots are drawn from then on",
+      set_aside_is_final(before, after),
+    )
+    proved require kept_set_aside
+
     kept_history =
       tx.keeps_rule("a round's history is only added to", history_stands(before, after))
     proved require kept_history
 
     kept_signatures = tx.keeps_rule(
-      "a lock, a draw or a line of history names who made it, and when",
+      "a lock, a draw, a setting aside or a line of history names who made it, and when",
       signatures_are_true(before, after, tx),
     )
     proved require kept_signatures

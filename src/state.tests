@@ -186,6 +186,35 @@ test "only a curator draws" {
   expect passes(rule, locked_state(), user, db => set_draw(edit db, [1], [2])) == (user == "cora")
 }
 
+fn set_aside(edit db: State, reason: Reason) {
+  db.set_asides.put("r", SetAside { by: "cora", at: Moment.epoch(), reason })
+}
+
+test "only a curator sets a round aside" {
+  rule = "only a curator with no seat and no tie runs a round"
+  user = each("ann", "bo", "cora")
+  expect passes(rule, locked_state(), user, db => set_aside(edit db, "A late tie"))
+    == (user == "cora")
+}
+
+test "a round is set aside once, after the lock, and no lots are drawn from then on" {
+  rule = "a round is set aside once, after the lock, and no lots are drawn from then on"
+  expect not passes(rule, open_state(), "cora", db => set_aside(edit db, "A late tie"))
+  expect not passes(rule, locked_state(), "cora", db => {
+    set_aside(edit db, "A late tie")
+    set_draw(edit db, [1], [2])
+  })
+
+  var drawn = locked_state(), aside = locked_state()
+  set_draw(edit drawn, [1], [2])
+  expect passes(rule, drawn, "cora", db => set_aside(edit db, "A late tie"))
+
+  set_aside(edit aside, "A late tie")
+  expect not passes(rule, aside, "cora", db => set_aside(edit db, "Another reason"))
+  expect not passes(rule, aside, "cora", db => db.set_asides.remove("r"))
+  expect not passes(rule, aside, "cora", db => set_draw(edit db, [1], [2]))
+}
+
 test "a curator runs every round but one in which they have a tie" {
   (tied_in, number, entered_by) = (each("r", "r2"), each(1, 3), each(Duty.curator, Duty.reviewer))
   var open = open_state(), locked = locked_state()
@@ -201,6 +230,7 @@ test "a curator runs every round but one in which they have a tie" {
     passes(rule, open, "cora", db => db.proposals.put(("r", 2), revised)),
     passes(rule, open, "cora", db => set_lock(edit db, true_contest())),
     passes(rule, locked, "cora", db => set_draw(edit db, [1], [2])),
+    passes(rule, locked, "cora", db => set_aside(edit db, "A late tie")),
     passes(
       "a tie is only changed by the side that entered it",
       open,
@@ -264,8 +294,8 @@ test "a round's history is only added to" {
   }))
 }
 
-test "a lock, a draw or a line of history names who made it, and when" {
-  rule = "a lock, a draw or a line of history names who made it, and when"
+test "a lock, a draw, a setting aside or a line of history names who made it, and when" {
+  rule = "a lock, a draw, a setting aside or a line of history names who made it, and when"
   (by, at) = (each("cora", "bo"), Moment.epoch() + each(0s, 1s))
   is_true = by == "cora" and at == Moment.epoch()
   lock = Lock { by, at, contest: true_contest() }
@@ -273,6 +303,9 @@ test "a lock, a draw or a line of history names who made it, and when" {
 
   draw = Draw { ..sample_draw([1], [2]), by, at }
   expect passes(rule, locked_state(), "cora", db => db.draws.put("r", draw)) == is_true
+
+  aside = SetAside { by, at, reason: "A late tie" }
+  expect passes(rule, locked_state(), "cora", db => db.set_asides.put("r", aside)) == is_true
 
   event = Event { by, at, act: "seated Ann on the panel" }
   expect passes(rule, open_state(), "cora", db => db.history.put(("r", "1"), event)) == is_true
@@ -291,6 +324,7 @@ test "every change to a round but a score is in its history" {
   expect not passes_as_is(rule, open, "cora", db => db.ties.remove(("r", 2, "bo")))
   expect not passes_as_is(rule, open, "cora", db => set_lock(edit db, true_contest()))
   expect not passes_as_is(rule, locked_state(), "cora", db => set_draw(edit db, [1], [2]))
+  expect not passes_as_is(rule, locked_state(), "cora", db => set_aside(edit db, "A late tie"))
   expect passes_as_is(rule, open, "ann", db => set_score(edit db, 1, "ann", 5))
 
   // A line in another round's history won't do.

@@ -50,14 +50,18 @@ test "a curator with a tie can't hand their own laboratory the grain" with scena
   })
 }
 
-test "a curator or an admin with a tie doesn't draw, but runs another round" with scenarios {
+test "a curator or an admin with a tie doesn't draw or set aside, but runs another round"
+    with scenarios {
   play(() => {
     (cast, cy, cy_id) = tied_round(:curator)
     cast.curator.send(Server.people.set_role(cy_id, each(:curator, :admin)))
     score_all(cast.ann, cast.id, [5, 5])
     cast.curator.send(locking_call(cast))
     expect outcomes(cy, cast.id) == [(1, :in_lottery), (2, :in_lottery)]
-    expect cy.send(Server.decision.draw(cast.id)) fails e and e.message.contains("You have a tie")
+    for call in [Server.decision.draw(cast.id), Server.rounds.set_aside(cast.id, "I might lose")] {
+      expect cy.send(call) fails e and e.message.contains("You have a tie")
+    }
+
     cast.curator.send(Server.decision.draw(cast.id))
     expect outcomes(cy, cast.id).map(row => row.1) == [:won, :lost]
 
