@@ -101,7 +101,7 @@ test "a curator with a tie reads each screen, and is told why it has no buttons"
       ("/panel", false, "bo (bo@example.com)", "Seat on the panel;Remove bo (bo@example.com)"),
       ("/history", false, "Admin took cy off the panel.", "Round settings"),
       ("/decision", false, "Every proposal has a score.", "Lock the scores"),
-      ("/decision", true, "Waiting for a curator to draw", "Draw the lots"),
+      ("/decision", true, "Waiting for a curator to draw", "Draw the lots;Set the round aside"),
     )
 
     if is_locked { cast.curator.send(locking_call(cast)) }

@@ -7,6 +7,7 @@ import widgets/menus
 import ../../src/rounds { Overview }
 import ./layout { Shell }
 import ./round_forms { EditRoundDialog }
+import ./set_aside_views { SetAsideButton, SetAsideNotice }
 import ./stage_views { StageSteps }
 
 pub view RoundLayout(id: Text, children: view()) at "/rounds/{id}" in Shell {
@@ -23,7 +24,9 @@ pub view RoundLayout(id: Text, children: view()) at "/rounds/{id}" in Shell {
     </hgroup>
     <StageSteps stage={@round.stage}/>
     if @round.may_change { <RoundMenu round={@round}/> }
+    <SetAsideButton round={@round}/>
   </header>
+  if @round.set_aside is some(set_aside) { <SetAsideNotice set_aside={set_aside}/> }
   if @round.duty is :curator and not @round.may_run {
     <p class="alert">
       "You have a tie to one of this round's proposals, so you can read the round, but another curator has to run it."

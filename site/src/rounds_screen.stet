@@ -5,6 +5,7 @@ import ../../src/rounds { Overview }
 import ./layout { Shell }
 import ./progress_views { TallyBar }
 import ./round_forms { NewRoundDialog }
+import ./set_aside_views { SetAsideNotice }
 import ./stage_views { StageBadge }
 import ./wording
 
@@ -65,6 +66,7 @@ view RoundCard(round: Overview) {
       if round.stage is :scoring and round.scores.wanted > 0 {
         <span class="end muted"><TallyBar label="Scores in" tally={round.scores}/></span>
       }
+      if round.set_aside is some(set_aside) { <SetAsideNotice set_aside={set_aside}/> }
     </div>
   </li>
 }

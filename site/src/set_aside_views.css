@@ -1,0 +1,1 @@
+.set-aside-notice { overflow-wrap: anywhere }
