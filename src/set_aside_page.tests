@@ -77,3 +77,51 @@ test "a page that was opened earlier can't draw the lots, or set the round aside
       and not tab.is_visible("Waiting for a curator to draw")
   })
 }
+
+// All that a decision's screen says of the ranges and the draw.
+fn figures(tab: BrowserTab) -> List<List<Text>> {
+  [".title", ".bar b", ".places", ".tray li", ".command", ".tickets td"].map(
+    part => tab.texts(css(part))
+  )
+}
+
+test "each outcome is marked as set aside, and the ranges and the draw read as before"
+    with scenarios, test_tabs {
+  set_time_limit(2m)
+  play(() => {
+    (cast, is_drawn) = (round_of_four(), each(true, false))
+    if is_drawn { cast.curator.send(Server.decision.draw(cast.id)) }
+    tab = cast.ann.open_tab("/rounds/{cast.id}/decision")
+    (before, headline) = (figures(tab), tab.texts(css(".summary h2"))[0])
+    expect not tab.has_text(css("body"), "Set aside") and tab.count(css(".tray.set-aside")) == 0
+
+    cast.curator.send(Server.rounds.set_aside(cast.id, "Bo co-wrote proposal 2"))
+    tab.reload()
+    expect figures(tab) == before and tab.count(css(".tray.set-aside")) == 1
+    expect tab.texts(css(".summary h2")) == ["Set aside. This decision no longer stands."]
+    expect tab.is_visible("It was: {headline}")
+    expect tab.is_visible("Set aside. This draw no longer stands.") == is_drawn
+    (second, third) = if is_drawn {
+      ("Won by lot", "Lost by lot")
+    } else {
+      ("In the lottery", "In the lottery")
+    }
+
+    were = ["Accepted", second, third, "Declined"].map(label => "was: {label}")
+    expect tab.texts(css(".result .badge")) == List.filled(4, Text("Set aside"))
+    expect tab.texts(css(".result small")) == were
+
+    tab.click("Download as a spreadsheet")
+    sheet = tab.downloads()[0].text()
+    rows = sheet.lines()[1..]
+    expect rows.map(row => Text(row.split(',').list()[6])) == were.map(was => "Set aside ({was})")
+    expect rows[0] == "1,Salts,Salts Lab,9,10,1st,Set aside (was: Accepted),"
+
+    tab.click("1. Salts")
+    expect tab.texts(css(".reasons .badge")) == ["Set aside"] and tab.is_visible("was: Accepted")
+    expect tab.is_visible("With 2 grains to lend, it wins even at its worst.")
+    tab.visit("/rounds/{cast.id}/proposals/2")
+    expect tab.is_visible("Its chance in the draw was 1 in 2, but the lots will never be drawn.")
+      == not is_drawn
+  })
+}

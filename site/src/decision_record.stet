@@ -20,7 +20,7 @@ fn spreadsheet(decision: Decision) -> Text {
     "Number", "Proposal", "Laboratory", "Lowest", "Highest", "Could finish", "Outcome", "Lot",
   ])
   for placing in decision.placings {
-    entry = placing.entry
+    (entry, outcome) = (placing.entry, placing.outcome.label)
     sheet.write_row([
       "{entry.number}",
       placing.title,
@@ -28,7 +28,7 @@ fn spreadsheet(decision: Decision) -> Text {
       "{entry.low}",
       "{entry.high}",
       wording.places(decision.contest, entry),
-      placing.outcome.label,
+      if decision.is_set_aside { "Set aside (was: {outcome})" } else { outcome },
       placing.lot.map(lot => "{lot.place}") else "",
     ])
   }
@@ -62,6 +62,9 @@ pub view DrawRecord(decision: Decision, seed: Text) {
 
   <section>
     <h2>"Check the draw"</h2>
+    if decision.is_set_aside {
+      <p class="status danger">"Set aside. This draw no longer stands."</p>
+    }
     <p class="muted prose">
       "The server made a random seed when the button was pressed. Each proposal's ticket comes from that seed and its number, and the lowest tickets won. To work one out yourself, run this with the number in place of N."
     </p>

@@ -20,7 +20,7 @@ view DecisionScreen(id: Text) at "/rounds/{id}/decision" in RoundLayout {
 
   if @decision is some(decision) {
     <Summary round={@round} decision={decision}/>
-    <RangeChart contest={decision.contest} placings={decision.placings} round_id={id}/>
+    <RangeChart contest={decision.contest} placings={decision.placings} is_set_aside={decision.is_set_aside} round_id={id}/>
     <div class="row">
       <p class="muted">
         "Open a proposal to see why it landed there, and what its reviewers said."
@@ -34,10 +34,15 @@ view DecisionScreen(id: Text) at "/rounds/{id}/decision" in RoundLayout {
 }
 
 view Summary(round: Overview, decision: Decision) {
+  live headline = wording.headline(decision.contest, decision.drawn is not none)
+
   <div class="sky summary dark">
     <div class="stack">
-      <h2 aria-live="polite">{wording.headline(decision.contest, decision.drawn is not none)}</h2>
-      <GrainTray grains={decision.contest.grains} placings={decision.placings}/>
+      <h2 aria-live="polite">
+        if decision.is_set_aside { "Set aside. This decision no longer stands." } else { {@headline} }
+      </h2>
+      if decision.is_set_aside { <p>"It was: {@headline}"</p> }
+      <GrainTray grains={decision.contest.grains} placings={decision.placings} is_set_aside={decision.is_set_aside}/>
       <p class="muted signatures">
         <Signed act="Locked" signature={decision.locked}/>
         if decision.drawn is some(draw) { <Signed act="Drawn" signature={draw.signature}/> }

@@ -15,6 +15,9 @@ polygon { fill: none; stroke: currentColor; stroke-dasharray: 3 3; stroke-linejo
   stroke-width: 3;
 }
 
+.set-aside li { --grain: var(--out) }
+.set-aside span { text-decoration: line-through }
+
 @media (prefers-reduced-motion: no-preference) {
   .drawn { animation: land .5s ease-out backwards }
 }

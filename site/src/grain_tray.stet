@@ -11,12 +11,12 @@ const outlines: [Literal] = [
   "19,3 38,7 46,23 39,41 20,46 5,35 4,15",
 ]
 
-pub view GrainTray(grains: Int, placings: List<Placing>) {
+pub view GrainTray(grains: Int, placings: List<Placing>, is_set_aside: Bool) {
   live winners = placings.filter(placing => placing.outcome.gets_grain)
   live is_pending = placings.any(placing => placing.outcome is :in_lottery)
 
   if grains <= most_grains_drawn {
-    <ol class="tray" aria-label="Grains">
+    <ol class="tray" class.set-aside={is_set_aside} aria-label={if is_set_aside { "Grains, set aside" } else { "Grains" }}>
       for i in 0..grains {
         winner = @winners.get(i)
         <li

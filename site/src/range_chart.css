@@ -27,6 +27,7 @@ li.line:has(a):hover { background: color-mix(in srgb, var(--muted) 60%, transpar
 a.title::after { content: ""; position: absolute; inset: 0; z-index: 1 }
 .places { font-variant-numeric: tabular-nums; white-space: nowrap }
 .result { justify-self: end }
+.former-outcome { display: grid; justify-items: end; padding-block: .25rem; white-space: nowrap }
 
 .track { position: relative; display: flex; align-self: stretch; min-height: 2.25rem }
 .axis { align-self: end; min-height: 0 }

@@ -5,7 +5,7 @@ import ../../src/decision { Placing }
 import ./wording
 
 // With a `round_id`, each row links to its proposal.
-pub view RangeChart(contest: Contest, placings: List<Placing>, round_id: Text? = none) {
+pub view RangeChart(contest: Contest, placings: List<Placing>, is_set_aside: Bool = false, round_id: Text? = none) {
   live close_scores = contest.close_scores()
 
   <div class="chart">
@@ -24,7 +24,7 @@ pub view RangeChart(contest: Contest, placings: List<Placing>, round_id: Text? =
               <Name placing={placing} round_id={round_id}/>
               <Track placing={placing} close_scores={@close_scores}/>
               <span class="places">{wording.places(contest, placing.entry)}</span>
-              <span class="result"><OutcomeBadge outcome={placing.outcome}/></span>
+              <span class="result"><OutcomeBadge outcome={placing.outcome} is_set_aside={is_set_aside}/></span>
             </li>
           }
         </ol>
@@ -97,8 +97,15 @@ view Track(placing: Placing, close_scores: List<Int>) {
 // How much of a track this many scores take up.
 fn percent(scores: Int) -> Int { scores * 100 / (highest_score - lowest_score + 1) }
 
-pub view OutcomeBadge(outcome: Outcome) {
-  <span class="badge" class.success={outcome.gets_grain} class.warning={outcome is :in_lottery}>
-    {outcome.label}
-  </span>
+pub view OutcomeBadge(outcome: Outcome, is_set_aside: Bool) {
+  if is_set_aside {
+    <span class="former-outcome">
+      <span class="badge danger">"Set aside"</span>
+      <small class="muted">"was: {outcome.label}"</small>
+    </span>
+  } else {
+    <span class="badge" class.success={outcome.gets_grain} class.warning={outcome is :in_lottery}>
+      {outcome.label}
+    </span>
+  }
 }

@@ -14,7 +14,7 @@ pub view Reasons(round_id: Text, decision: Decision, placing: Placing) {
   <div class="card stack reasons">
     <div class="row">
       <h3>"Why it landed here"</h3>
-      <span class="end"><OutcomeBadge outcome={placing.outcome}/></span>
+      <span class="end"><OutcomeBadge outcome={placing.outcome} is_set_aside={decision.is_set_aside}/></span>
     </div>
     <p class="conclusion">{conclusion(@contest, @entry)}</p>
     <dl>
@@ -31,7 +31,7 @@ pub view Reasons(round_id: Text, decision: Decision, placing: Placing) {
         "Could match or beat it"
       </Rivals>
     </dl>
-    if @contest.verdict(@entry) is :lottery { <p class="chances">{chances(@contest, placing)}</p> }
+    if @contest.verdict(@entry) is :lottery { <p class="chances">{chances(decision, placing)}</p> }
   </div>
 }
 
@@ -44,8 +44,13 @@ fn conclusion(contest: Contest, entry: Entry) -> Text {
   }
 }
 
-fn chances(contest: Contest, placing: Placing) -> Text {
+fn chances(decision: Decision, placing: Placing) -> Text {
+  contest = decision.contest
   (entrants, left) = (contest.entries_with(:lottery).size, contest.grains_left())
+  if decision.is_set_aside and decision.drawn is none {
+    return "Its chance in the draw was {left} in {entrants}, but the lots will never be drawn."
+  }
+
   lot = placing.lot else return "Its chance in the draw is {left} in {entrants}."
   "It was drawn {ordinal(lot.place)} of {entrants}, with {wording.grains(left)} left to lend."
 }

@@ -28,6 +28,7 @@
 }
 
 .card .row { min-height: 3.5rem; padding: .5rem 1.25rem }
+.card .with-notice { padding-block: 1rem 1.25rem }
 .card h2 { font: 700 1.3rem/1.25 var(--font-heading); overflow-wrap: anywhere }
 .card a { color: inherit; text-decoration: none }
 .card a::after { content: ""; position: absolute; inset: 0 }

@@ -57,7 +57,7 @@ view RoundCard(round: Overview) {
         "{wording.grains(round.details.grains)} for {round.proposals.with_noun("proposal", "proposals")}"
       </p>
     </div>
-    <div class="row">
+    <div class="row" class.with-notice={round.set_aside is not none}>
       if round.left_for_you > 0 {
         <span class="badge primary">"{round.left_for_you} for you to score"</span>
       } else {

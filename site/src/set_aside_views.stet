@@ -19,7 +19,7 @@ pub view SetAsideButton(round: Overview) {
   var is_asking = false
 
   if round.may_run and round.stage is :awaiting_draw | :decided {
-    <button class="ghost" on.click={@is_asking = true}>
+    <button on.click={@is_asking = true}>
       <Icon name={icons.ban}/>
       "Set the round aside"
     </button>
