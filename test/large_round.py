@@ -81,13 +81,19 @@ def scored_round(curator, reviewers):
     return round_id, scores
 
 
-def press_draw(curator, round_id):
-    try:
-        curator.call("decision/draw", round_id=round_id)
-        return True
-    except urllib.error.HTTPError as refusal:
-        assert b"already drawn" in refusal.read(), refusal
-        return False
+def press_together(curator, export, **arguments):
+    """Checks that just one press works, and that the others are told that it has."""
+
+    def press(_):
+        try:
+            curator.call(export, **arguments)
+            return True
+        except urllib.error.HTTPError as refusal:
+            assert re.search(b"already (drawn|set this round aside)", refusal.read()), refusal
+            return False
+
+    with ThreadPoolExecutor(PRESSES) as threads:
+        assert sum(threads.map(press, range(PRESSES))) == 1
 
 
 def expected_outcomes(scores, seed):
@@ -111,12 +117,14 @@ def play(log):
 
     readiness = curator.call("locking/readiness", round_id=round_id)
     curator.call("locking/lock", round_id=round_id, seen=readiness)
-    with ThreadPoolExecutor(PRESSES) as threads:
-        assert sum(threads.map(lambda _: press_draw(curator, round_id), range(PRESSES))) == 1
+    press_together(curator, "decision/draw", round_id=round_id)
 
     decision = reviewers[0].call("decision/one", round_id=round_id)
     outcomes = {row["entry"]["number"]: row["outcome"] for row in decision["placings"]}
     assert outcomes == expected_outcomes(scores, decision["drawn"]["seed"])
+
+    press_together(curator, "rounds/set_aside", id=round_id, reason="r" * 160)
+    assert reviewers[0].call("decision/one", round_id=round_id) == decision | {"is_set_aside": True}
 
 
 with tempfile.TemporaryDirectory() as folder, open(f"{folder}/log", "w") as output:
