@@ -11,7 +11,7 @@ Each says what the app does until the owner decides.
 - A proposal is accepted if it would win even at its worst: it gets its lowest score, every other gets its highest, and it loses every tie.
 - A proposal is declined if it would lose even at its best: it gets its highest score, every other gets its lowest, and it wins every tie.
 - Every other proposal is in the lottery. So a clear winner never enters it, and a possible tie at the cutoff always does.
-- Awards never outnumber the grains, and no grain is left over while a proposal goes without.
+- Awards never outnumber the grains, and no grain is left over while a proposal goes without, unless the round is set aside.
 - Everyone in the lottery has the same chance.
 - The draw's seed is made when the button is pressed. A proposal's ticket is the SHA-256 of `SEED:NUMBER`, and the lowest tickets win.
 

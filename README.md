@@ -1,12 +1,17 @@
 # Too Close to Call
 
-A review panel for scarce asteroid samples. A curator starts a round with a few grains to lend, enters the laboratories' proposals and seats a panel. Reviewers score, in private, the proposals that they have no ties to. When the curator locks the scores, the app accepts those that win even at their worst and declines those that lose even at their best. The curator draws lots for the grains that are left, and the panel sees why each proposal landed where it did.
+A review panel for scarce asteroid samples. A curator starts a round with a few grains to lend, enters the laboratories' proposals and seats a panel. Reviewers score, in private, the proposals that they have no ties to. When the curator locks the scores, the app accepts those that win even at their worst and declines those that lose even at their best. The curator draws lots for the grains that are left, and the panel sees why each proposal landed where it did. If a tie comes to light after the lock, a curator sets the round aside and starts another.
 
     ADMIN_EMAIL=you@example.com ADMIN_PASSWORD=a-long-password stet run --watch
 
 Open http://127.0.0.1:8081 and sign in with those. The admin is a curator too, and invites reviewers and other curators at People. Until you set up mail, each invitation's link is printed in the terminal. Admins can demote or disable each other. `stet run --watch` and `stet test` need Node 22.15 or later.
 
-NOTES.md has the rules, and the questions that the brief leaves open.
+NOTES.md has the rules.
+
+## Three limits
+- **A reviewer with a tie can mark the rivals down.** They still score the other proposals. By giving each a 1, they can lift their own from declined into the lottery, and pull a clear winner into it too. The panel only sees that after the lock.
+- **A lone scorer can be identified after the lock.** Someone with a tie isn't shown who gave which score. But if just one reviewer scored that proposal, its range is their score, and the Panel screen can show who that was.
+- **The app can't tell that two rounds lend the same grains.** Both show their awards until a curator sets one aside. Nothing stops a curator who dislikes a draw from running the round again, though the first stays on record.
 
 ## What's proved
 For any ranges and any number of grains:
@@ -19,11 +24,12 @@ For every change that the server can save, including those of a mutation that's 
 - A lock has the round's grains and every proposal, each with the lowest and the highest of its saved scores.
 - After the lock, the round's scores, ties, proposals, panel and grains don't change, and nor does the lock.
 - Lots are drawn only after the lock, only once, and among just the proposals in the lottery. They come in the order of the saved seed's tickets, and the lowest win.
-- A lock, a draw and a line of history name the person who made them, and the time.
+- A round is set aside only after its lock, and only once. Its lock and any draw stay as they were, no lots are drawn from then on, and it's never undone or reworded.
+- A lock, a draw, a setting aside and a line of history name the person who made them, and the time.
 - Every change to a round but a score adds a line to its history, and no line is edited or removed. The exception is deleting the round, which needs it to have no proposals. What a line says is only tested.
 - Changing someone's name adds a line to the history of every unlocked round on whose panel they sit. That other rounds get none is only tested.
 - A withdrawn proposal leaves no scores or ties, and its number isn't used again in that round.
-- Only a curator who has no seat and no tie in a round changes the round or its proposals, records a tie, locks it or draws. Only a curator or an admin sets someone else's name.
+- Only a curator who has no seat and no tie in a round changes the round or its proposals, records a tie, locks it, draws or sets it aside. Only a curator or an admin sets someone else's name.
 - Only a reviewer on the panel gives a score, in their own name, and nobody has a score on a proposal that they have a tie to. That the saved score is the one that they sent is only tested.
 - A score is only deleted along with its proposal or its reviewer's seat, or for a tie. That a reviewer's scores do go with their seat is only tested.
 - While a proposal is in the round, a curator can't remove a tie that a reviewer declared, and nor can a reviewer remove one that a curator recorded. Nobody removes their own from off the panel.
@@ -31,11 +37,12 @@ For every change that the server can save, including those of a mutation that's 
 For the decision that the panel is sent, with a draw or without one:
 - The panel and the curators get it once the scores are locked, and nobody else does.
 - It lists each of the round's proposals once, with its locked range, its true outcome, and its own title, laboratory and lot. It has the saved seed, and the names of those who locked and drew. The list's order is only tested.
-- Its awards never outnumber the round's grains. Once nobody is waiting for the draw, no grain is left over while a proposal goes without.
+- It says that it's set aside just if it is. Showing that, and who did it, when and why, is only tested.
+- Its awards never outnumber the round's grains. Once no proposal is still in the lottery, no grain is left over while a proposal goes without.
 
 The draw's button makes just one seed, from 16 new random bytes, and that's the seed that's saved. That's proved of this mutation, and wouldn't cover another that saved a draw.
 
-Disabling or enabling an account adds one line to the history of each unlocked round on whose panel it sits, and none to any other, nor if the press changes nothing. That's proved of the one mutation that the compiler lets disable or enable anyone.
+Disabling or enabling an account adds one line to the history of each unlocked round on whose panel that person sits. Other rounds get none, and a press that changes nothing adds none. That's proved of the one mutation that the compiler lets disable or enable anyone.
 
 An account is never removed while it has a seat or a tie, so nobody sheds a tie by being invited afresh at the same address.
 
@@ -44,7 +51,7 @@ For a sealed score or note, which is someone else's in a round that isn't locked
 - The function that shows other people's scores and notes answers only after the lock, only for the panel and curators, never for someone with a tie, and only with that proposal's. That the panel is then sent them all, unchanged, is only tested.
 
 ### Where the proofs stop
-They trust Stet's store, sign-in, random bytes and SHA-256. They don't rule out a panic, which refuses the request. They take each account for one person, so they can't see someone who has two, and the name that's shown is the one that the account has now. They cover what this release saves. When it starts on rows that another release saved, it checks that each lock has its round's grains and proposals, that each draw has just the close calls and the right number of winners, and that no score has a tie. It doesn't check older ranges against their scores, or older draws against their seeds.
+They trust Stet's store, sign-in, random bytes and SHA-256. They don't rule out a panic, which refuses the request. They take each account for one person, so they can't see someone who has two, and the name that's shown is the one that the account has now. They cover what this release saves, so an earlier lock or draw may be by a curator who had a tie. When it starts on rows that another release saved, it checks that each lock has its round's grains and proposals, that each draw has just the close calls and the right number of winners, and that no score has a tie. It doesn't check older ranges against their scores, or older draws against their seeds.
 
 ## What's only tested
 - That each proposal in the lottery has the same chance. The panel can work a draw out again from its seed, but has to trust whoever runs the server.
@@ -54,7 +61,7 @@ They trust Stet's store, sign-in, random bytes and SHA-256. They don't rule out 
 - A round's stage, and its counts of scores.
 - All that the page shows, including the chart and the spreadsheet.
 
-`stet prove --thorough` and `stet test --thorough --scripts` run all of that. The tests include curators who draw at the same moment, a score that races the lock, lost replies, crashes, and a round of 300 proposals on the built server. The access test notes that it recognizes nothing in `locking/readiness`, whose reply is only numbers. It does check that a stranger is refused there, and another test checks that those numbers don't depend on someone else's round.
+`stet prove --thorough` and `stet test --thorough --scripts` run all of that. The tests include curators who draw or set a round aside at the same moment, a score that races the lock, lost replies, crashes, and a round of 300 proposals on the built server. The access test notes that it recognizes nothing in `locking/readiness`, whose reply is only numbers. It does check that a stranger is refused there, and another test checks that those numbers don't depend on someone else's round.
 
 ## Where things are
 - share/cutoff.stet is the rule, and share/cutoff_proofs.stet is what follows from it. src/lottery.stet is the draw.
@@ -64,7 +71,7 @@ They trust Stet's store, sign-in, random bytes and SHA-256. They don't rule out 
 The page uses Stet's look, data tables, dialogs, menus, toasts, MultiSelect and range slider. It leaves two parts that might have fitted. A round's tabs are links and not widgets/tabs, so that each has an address. The range chart isn't an extra/data_table, since it's one drawing on a shared scale, and its order is part of what it says.
 
 ## Putting it online
-Stet's pages are experimental, and `stet doc KNOWN.pages` lists their known bugs.
+Stet's pages are experimental, and `stet doc KNOWN.pages` lists their known bugs. A release from before rounds could be set aside may refuse this one's data, so take a backup before you upgrade from one.
 
 For a hosting service, run `stet release --verify --target x86_64-linux-gnu` and then `stet deploy docker`, which adds a Dockerfile and out/backup. Ship everything in out/, and give it these settings. `stet doc DEPLOY BACKUPS` has the rest.
 - HOST=0.0.0.0 serves other machines, and PORT is 8080 by default. HOSTS lists the names that people call it by, separated by commas, such as notes.example.com or a router's nas.lan or nas.fritz.box. The server refuses any other, apart from an address or a local name such as localhost.
