@@ -209,8 +209,8 @@ fn set_up_users(name: Str) -> Customer {
   }
 }
 
-// One round is drawn and set aside, and another is left open. Their texts have `name` in them, which
-// is how the test knows a leak. The reviewer's id comes first in `panel_ids`.
+// One round is drawn and set aside, and another is left open. Their texts have `name` in them,
+// which is how the test knows a leak. The reviewer's id comes first in `panel_ids`.
 fn set_up_rounds(curator: TestClient, reviewer: TestClient, name: Str, panel_ids: List<Text>) {
   mistake = Details { title: "{name}'s mistake", grains: 1 }
   curator.send(Server.rounds.delete(curator.send(Server.rounds.start(mistake)), Seen.of(mistake)))

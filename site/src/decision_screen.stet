@@ -20,7 +20,12 @@ view DecisionScreen(id: Text) at "/rounds/{id}/decision" in RoundLayout {
 
   if @decision is some(decision) {
     <Summary round={@round} decision={decision}/>
-    <RangeChart contest={decision.contest} placings={decision.placings} is_set_aside={decision.is_set_aside} round_id={id}/>
+    <RangeChart
+      contest={decision.contest}
+      placings={decision.placings}
+      is_set_aside={decision.is_set_aside}
+      round_id={id}
+    />
     <div class="row">
       <p class="muted">
         "Open a proposal to see why it landed there, and what its reviewers said."
@@ -39,10 +44,18 @@ view Summary(round: Overview, decision: Decision) {
   <div class="sky summary dark">
     <div class="stack">
       <h2 aria-live="polite">
-        if decision.is_set_aside { "Set aside. This decision no longer stands." } else { {@headline} }
+        if decision.is_set_aside {
+          "Set aside. This decision no longer stands."
+        } else {
+          {@headline}
+        }
       </h2>
       if decision.is_set_aside { <p>"It was: {@headline}"</p> }
-      <GrainTray grains={decision.contest.grains} placings={decision.placings} is_set_aside={decision.is_set_aside}/>
+      <GrainTray
+        grains={decision.contest.grains}
+        placings={decision.placings}
+        is_set_aside={decision.is_set_aside}
+      />
       <p class="muted signatures">
         <Signed act="Locked" signature={decision.locked}/>
         if decision.drawn is some(draw) { <Signed act="Drawn" signature={draw.signature}/> }

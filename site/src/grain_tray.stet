@@ -16,7 +16,11 @@ pub view GrainTray(grains: Int, placings: List<Placing>, is_set_aside: Bool) {
   live is_pending = placings.any(placing => placing.outcome is :in_lottery)
 
   if grains <= most_grains_drawn {
-    <ol class="tray" class.set-aside={is_set_aside} aria-label={if is_set_aside { "Grains, set aside" } else { "Grains" }}>
+    <ol
+      class="tray"
+      class.set-aside={is_set_aside}
+      aria-label={if is_set_aside { "Grains, set aside" } else { "Grains" }}
+    >
       for i in 0..grains {
         winner = @winners.get(i)
         <li

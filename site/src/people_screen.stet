@@ -23,7 +23,9 @@ view PeopleScreen() at "/people" in Shell {
   <header>
     <hgroup>
       <h1>"People"</h1>
-      <p>"Reviewers see only the rounds that they're seated in. Curators run any in which they have no seat or tie."</p>
+      <p>
+        "Reviewers see only the rounds that they're seated in. Curators run any in which they have no seat or tie."
+      </p>
     </hgroup>
   </header>
   <div class="with-aside">

@@ -5,7 +5,12 @@ import ../../src/decision { Placing }
 import ./wording
 
 // With a `round_id`, each row links to its proposal.
-pub view RangeChart(contest: Contest, placings: List<Placing>, is_set_aside: Bool = false, round_id: Text? = none) {
+pub view RangeChart(
+  contest: Contest,
+  placings: List<Placing>,
+  is_set_aside: Bool = false,
+  round_id: Text? = none,
+) {
   live close_scores = contest.close_scores()
 
   <div class="chart">
@@ -24,7 +29,9 @@ pub view RangeChart(contest: Contest, placings: List<Placing>, is_set_aside: Boo
               <Name placing={placing} round_id={round_id}/>
               <Track placing={placing} close_scores={@close_scores}/>
               <span class="places">{wording.places(contest, placing.entry)}</span>
-              <span class="result"><OutcomeBadge outcome={placing.outcome} is_set_aside={is_set_aside}/></span>
+              <span class="result">
+                <OutcomeBadge outcome={placing.outcome} is_set_aside={is_set_aside}/>
+              </span>
             </li>
           }
         </ol>

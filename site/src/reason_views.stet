@@ -14,7 +14,9 @@ pub view Reasons(round_id: Text, decision: Decision, placing: Placing) {
   <div class="card stack reasons">
     <div class="row">
       <h3>"Why it landed here"</h3>
-      <span class="end"><OutcomeBadge outcome={placing.outcome} is_set_aside={decision.is_set_aside}/></span>
+      <span class="end">
+        <OutcomeBadge outcome={placing.outcome} is_set_aside={decision.is_set_aside}/>
+      </span>
     </div>
     <p class="conclusion">{conclusion(@contest, @entry)}</p>
     <dl>

@@ -11,7 +11,9 @@ pub view StageBadge(stage: Stage) {
   }
 }
 
-const steps: [(Stage, Str)] = [(:scoring, "Scoring"), (:awaiting_draw, "Locked"), (:decided, "Decided")]
+const steps: [(Stage, Str)] = [
+  (:scoring, "Scoring"), (:awaiting_draw, "Locked"), (:decided, "Decided"),
+]
 
 pub view StageSteps(stage: Stage) {
   if stage is :set_aside {
