@@ -44,7 +44,7 @@ test "only curators can tell what a member's email address is" with scenarios {
     cy_id =
       admin.send(Server.people.list()).first_where(person => person.name == "Cy")?.id else never
     admin.send(Server.panel.seat(cast.id, [cy_id]))
-    expect probe(cast, cast.bo, cy_id) == [400, 200, 403, 403, 403, 403]
+    expect probe(cast, cast.bo, cy_id) == [400, 200, 403, 403, 403, 403, 403]
     expect probe(cast, anonymous(), cy_id).all(status => status == 401)
   })
 }
@@ -64,8 +64,8 @@ test "before the lock, nobody else can tell what a reviewer gave, not even the c
 
     // The curator goes first, since Bo's score would hide Ann's. Proposal 2 never gets one, so the
     // lock is refused.
-    expect probe(cast, cast.curator, cy_id) == [403, 403, 200, 400, 400, 400]
-    expect probe(cast, cast.bo, cy_id) == [400, 200, 403, 403, 403, 403]
+    expect probe(cast, cast.curator, cy_id) == [403, 403, 200, 400, 400, 400, 400]
+    expect probe(cast, cast.bo, cy_id) == [400, 200, 403, 403, 403, 403, 403]
     cast.curator.send(Server.decision.draw(locked.id))
     expect cast.bo.send(Server.ties.record(cast.id, 1, cast.ann_id, "A guess")) fails _
     cast.curator.send(Server.ties.record(cast.id, 2, cast.ann_id, "Co-author"))
@@ -84,6 +84,7 @@ fn probe(cast: Cast, outsider: TestClient, newcomer_id: Str) -> List<Int> {
     outsider.post_call(Server.locking.lock(id, Seen.of(Readiness { ..readiness, grains: 99 }))),
     outsider.post_call(locking_call(cast)),
     outsider.post_call(Server.decision.draw(id)),
+    outsider.post_call(Server.rounds.set_aside(id, "A guess")),
   ]
 
   replies.map(reply => Int(reply.status()))
@@ -110,7 +111,7 @@ test "after the lock, someone with a tie can't tell who gave which score, or wha
     )
 
     cast.curator.send(locking_call(cast))
-    expect probe(cast, cy, cast.bo_id) == [403, 403, 403, 403, 403, 403]
+    expect probe(cast, cy, cast.bo_id) == [403, 403, 403, 403, 403, 403, 403]
   })
 }
 
@@ -138,7 +139,7 @@ test "a reviewer can't tell that there's another round, or anything in it" with 
     hidden_id = json.decode<Text>(started.body)
     expect cast.bo.send(Server.locking.readiness(hidden_id)) fails e and e.kind is :not_found
     expect cast.bo.send(Server.locking.readiness(cast.id)).unscored == [1, 2]
-    expect probe(cast, cast.bo, cy_id) == [400, 200, 403, 403, 403, 403]
+    expect probe(cast, cast.bo, cy_id) == [400, 200, 403, 403, 403, 403, 403]
   })
 }
 
