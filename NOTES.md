@@ -3,7 +3,7 @@
 ## Open questions
 Each says what the app does until the owner decides.
 
-1. **May someone with a tie in a round change the accounts of the people in it?** Yes, since an account isn't part of the round. If they disable or rename one of its reviewers, its history says so. But an admin with a tie can also disable or demote the curator who runs it, or invite another, and no history shows that.
+1. **May the reviewer whose score was deleted give the new first score?** Yes, once their tie is removed or they're seated again, since any reviewer without a tie may. So in a second look, a proposal's only scorer can replace their score by declaring a tie and removing it. The history shows the tie, and that it deleted a score.
 
 ## Rules that must always hold
 
@@ -22,15 +22,24 @@ Each says what the app does until the owner decides.
 - A lock and a draw are never changed or removed.
 - A locked round can be set aside, before or after its draw, but only once, even if two people press together. That's final, it changes nothing of the lock or the draw, and no lots are drawn after it.
 
+### The second look
+- It's opened at most once, before the lock, and only when every proposal has a score, even if two people press together. It can't be undone.
+- It only narrows. Every second score lies from its proposal's lowest first score to its highest, and no first score or its note is altered once it's open.
+- Once it's open, no proposal is entered or edited, and no first score is given. The exception is a proposal that has none left, which takes one.
+- A proposal is disputed if the second look is open, and its highest and lowest first scores are 2 or more apart. That, and its limits, follow from the first scores that are left.
+- Only a reviewer with a first score on a disputed proposal gives it a second score. They can change or clear that until the lock.
+- When a first score is deleted, so is every second score on that proposal. Otherwise only its author deletes a second score.
+- At the lock, a reviewer's second score counts in place of their first. If they gave none, their first counts.
+
 ### The record
 - Every change to a round but a score is in its history, which the whole panel can read.
 - Disabling, enabling or renaming someone adds a line to the history of every unlocked round on whose panel they sit, saying who did what to whom. A renaming gives both names. A press that changes nothing adds no line, and a locked round gets none.
-- A lock, a draw, a setting aside and a line of history name the person who made them, and the time.
+- A second look, a lock, a draw, a setting aside and a line of history name the person who made them, and the time.
 - A withdrawn proposal's number is never used again.
 - A round can be deleted only while it has no proposals, so a locked one never can.
 
 ### Who may do what
-- Only a curator starts a round, changes it, enters its proposals, chooses its panel, locks it, draws and sets it aside.
+- Only a curator starts a round, changes it, enters its proposals, chooses its panel, opens its second look, locks it, draws and sets it aside.
 - Whoever sits on a round's panel is only a reviewer in that round, whatever their role.
 - Nobody runs a round in which they have a tie, whoever entered it, even as an admin. Off the panel they change nothing in it, not even their own tie. They run it again once no tie of theirs is left in it.
 - Only a reviewer on the panel gives a score, and only in their own name.
@@ -39,11 +48,13 @@ Each says what the app does until the owner decides.
 
 ### Who may see what
 - A round is seen by its panel and by curators. Nobody else can tell that it exists.
-- Until the lock, nobody sees a score or a note but its author. That includes curators and admins. The others see only how many scores each proposal has, and how many each reviewer has given.
-- After the lock, the panel and curators see every range, and why each proposal landed where it did. They see who gave which score and note too, except on a proposal that they have a tie to.
+- Until the lock, nobody sees a second score or its note but its author. That includes curators and admins.
+- The same goes for a first score and its note, except that those who have a first score on a disputed proposal see all of that proposal's. They come lowest first, with no sign of whose they are.
+- Everyone who sees the round sees which proposals are disputed, and how many first and second scores each proposal has and each reviewer has given.
+- After the lock, the panel and curators see every range, any first range, and why each proposal landed where it did. They see who gave which score and note too, except on a proposal that they have a tie to.
 
 ## Other rules
-- A reviewer gives a proposal one whole score, from 1 to 10. Its range runs from the lowest score that any reviewer gave it to the highest.
+- A reviewer gives a proposal one whole score, from 1 to 10. Its range runs from the lowest of its scores that count to the highest.
 - One score is enough, since ties can leave just one reviewer. Such a range looks surer than it is, so the curator is warned before locking.
 - An award is one grain, and there's no least score for it. If there are as many grains as proposals, all are accepted.
 - A laboratory can win twice in a round. Each proposal stands by itself, even one that's entered twice.
@@ -52,16 +63,22 @@ Each says what the app does until the owner decides.
 - Anyone can join, as a reviewer. They see nothing until a curator seats them on a panel.
 - Every curator can run every round in which they have no seat and no tie. An admin is a curator who also gives out roles.
 - A curator with a tie still reads the round, and each of its screens says why they can't run it. A lock or a draw that such a curator saved under an earlier release stands.
+- Someone with a tie in a round may still change the accounts of the people in it, since an account isn't part of the round. If they disable or rename one of its reviewers, its history says so. No history shows an admin disabling or demoting the curator who runs it, or inviting another.
 - A tie can only be entered for someone on the panel, so a curator who has one is seated by another first.
 - Two people can have the same name, so a curator sees each reviewer's address beside it. The panel and the history have just the name.
 - A curator can't seat themselves. They can seat someone who hasn't yet accepted an invitation, but not someone who is disabled.
 - An invitation can't be withdrawn while that person has a seat or a tie in any round, since a new invitation would start without them. It can be sent again, or they can be disabled, which stops its link.
 - Inviting someone again before they've accepted gives them the name that's typed. Nothing else renames anyone.
-- A reviewer can change their score until the lock. A curator can lock before everyone has finished.
+- A reviewer can change their first score until the second look or the lock. A curator can go on to either before everyone has finished.
+- A round with no proposals can't have a second look, since none could then be entered.
+- Opening a second look is stopped if more scores are missing than the confirmation said. A score that arrives meanwhile doesn't stop it.
+- Equal first scores are shown in the order of their notes' text.
+- A second score is stopped if one of the first scores that were shown has since been deleted. The reviewer can then save it again.
+- A tie or a removal from the panel deletes no second scores on a proposal that that reviewer hadn't scored. The history says how many it did delete, as it does for a withdrawal.
 - A tie deletes that reviewer's score, which doesn't come back if the tie is removed. The whole panel sees a tie's reason.
 - Taking a reviewer off the panel deletes their scores and keeps their ties. Disabling their account keeps both.
-- Removing a tie is stopped if its reason has changed since it was shown, and taking a reviewer off is stopped if their number of scores has. The person can then press again.
-- If a proposal is edited, the scores that it has still count, and are marked until their reviewers save them again. The history gives the old and the new title or laboratory, whichever changed, and says if the summary did.
+- Removing a tie is stopped if its reason has changed since it was shown, clearing a second score if that or its note has, and taking a reviewer off if their number of first and second scores has. The person can then press again.
+- If a proposal is edited, the scores that it has still count, and are marked until their reviewers save them again, which they can't once a second look is open. The history gives the old and the new title or laboratory, whichever changed, and says if the summary did.
 - If no proposal is too close to call, the round is decided at the lock, with no draw.
 - The cure for a tie that comes to light after the lock is to set the round aside, and start another. That takes a reason of up to 160 characters, and a confirmation.
 - A round that's set aside says so in the list of rounds and on each of its screens, with who did it, when and why. Its ranges, outcomes, explanations and draw stay readable, but each outcome is marked as no longer standing, in the spreadsheet too.
