@@ -26,7 +26,10 @@ test "the panel sees each proposal's range, possible places and verdict" with sc
     expect tab.texts(css(".places"))
       == ["1st to 2nd", "1st to 5th", "2nd to 5th", "2nd to 5th", "2nd to 5th", "6th"]
     expect tab.texts(css(".accepted .axis .close")) == ["6", "7"]
-    expect tab.has_text(css(".key"), "At a score of 6 to 7,")
+    expect tab.has_text(
+      css(".key"),
+      "At a score of 6 to 7, the last grain could come down to equal scores.",
+    )
     expect tab.is_visible("Waiting for a curator to draw") and not tab.is_visible("Draw the lots")
   })
 }

@@ -41,7 +41,7 @@ pub view RangeChart(
   if (@close_scores.first(), @close_scores.last()) is (some(low), some(high)) {
     <p class="key muted">
       <span class="swatch"></span>
-      "At a score of {wording.span(low, high)}, the last grain could come down to a tie. Every range that meets this band is in the lottery."
+      "At a score of {wording.span(low, high)}, the last grain could come down to equal scores. Every range that meets this band is in the lottery."
     </p>
   }
 }
