@@ -68,6 +68,16 @@ pub fn round_to_change(db: State, user: User, id: Str) -> Round {
   saved
 }
 
+// The same, if its proposals can still be entered and edited.
+pub fn round_to_write_proposals_in(db: State, user: User, id: Str) -> Round {
+  saved = round_to_change(db, user, id)
+  if db.second_looks.has(id) {
+    fail calls.forbidden("The second look is open, so no proposal can be entered or edited.")
+  }
+
+  saved
+}
+
 fn check_not_locked(db: State, round_id: Str) {
   if db.locks.has(round_id) {
     fail calls.forbidden("The scores have been locked, so nothing in this round can be changed.")
@@ -123,6 +133,10 @@ pub fn proposal_to_score(db: State, user: User, round_id: Str, number: Int) -> P
   saved = proposal_to_review(db, user, round_id, number)
   if db.ties.has((round_id, number, user.id)) {
     fail calls.forbidden("You have a tie to this proposal, so you can't score it.")
+  }
+
+  if not db.takes_first_score(round_id, number) {
+    fail calls.forbidden("The second look is open, so no first score can be given or changed.")
   }
 
   saved

@@ -14,6 +14,7 @@ import ./people { id_of, invited }
 import ./proposals { Content, content }
 import ./rounds { Details }
 import ./scoring
+import ./second_look
 import ./state { Assessment }
 import ./ties
 
@@ -168,6 +169,7 @@ test "a stranger is answered as if the round didn't exist" with scenarios {
       stranger.post_call(Server.ties.declare(id, 1, "None")),
       stranger.post_call(Server.ties.record(id, 1, cast.bo_id, "None")),
       stranger.post_call(Server.ties.remove(id, 6, cast.ann_id, Seen.of("Co-author"))),
+      stranger.post_call(Server.second_look.open(id, Seen.of(0))),
       stranger.post_call(Server.locking.readiness(id)),
       stranger.post_call(Server.locking.lock(id, Seen.of(readiness))),
       stranger.post_call(Server.decision.one(id)),
@@ -183,7 +185,7 @@ test "a stranger is answered as if the round didn't exist" with scenarios {
 // List what a lower role may use after `except`, so that a route that's added later is refused too.
 const only_for_curators = """
   /_calls/people/* /_calls/rounds/* /_calls/proposals/* /_calls/panel/* /_calls/ties/record
-  /_calls/locking/lock /_calls/decision/draw
+  /_calls/second_look/open /_calls/locking/lock /_calls/decision/draw
   except /_calls/rounds/list /_calls/rounds/one /_calls/proposals/list /_calls/proposals/one
   /_calls/panel/list
   """
@@ -229,6 +231,7 @@ fn set_up_rounds(curator: TestClient, reviewer: TestClient, name: Str, panel_ids
     revised = Content { ..first, summary: "{name}'s summary" }
     _ = curator.send(Server.proposals.update(id, 2, Edit.of(first, revised)))
     if is_drawn {
+      curator.send(Server.second_look.open(id, Seen.of(0)))
       curator.send(Server.locking.lock(id, Seen.of(curator.send(Server.locking.readiness(id)))))
       curator.send(Server.decision.draw(id))
       curator.send(Server.rounds.set_aside(id, "{name}'s late tie"))

@@ -9,6 +9,7 @@ import ./people { invited }
 import ./proposals { content }
 import ./rounds { started }
 import ./scoring
+import ./second_look
 import ./state { Assessment, Title }
 import ./ties
 
@@ -58,6 +59,12 @@ pub fn locking_call(cast: Cast) -> ExportCall<()> {
   Server.locking.lock(cast.id, Seen.of(cast.curator.send(Server.locking.readiness(cast.id))))
 }
 
+// The call that opens the round's second look as it is now.
+pub fn opening_call(cast: Cast) -> ExportCall<()> {
+  scores = cast.curator.send(Server.locking.readiness(cast.id)).scores
+  Server.second_look.open(cast.id, Seen.of(scores.wanted - scores.given))
+}
+
 // A locked round with two grains. Proposal 1 is accepted, 2 and 3 draw for one, and 4 is declined.
 pub fn round_of_four() -> Cast {
   cast = open_round(2, 4)
@@ -83,4 +90,23 @@ pub fn close_round() -> Cast {
   cast.ann.send(Server.ties.declare(cast.id, 6, "Co-author"))
   cast.curator.send(locking_call(cast))
   cast
+}
+
+// An unlocked round with two grains, on which the panel is split. Returns Di and Di's id too.
+//
+//     proposal   Ann   Bo   Di
+//     1. Salts   9     9    4
+//     2. Clays   7     8    7
+//     3. Gases   5     7    6
+//     4. Water   2     5
+pub fn split_round() -> (Cast, TestClient, Text) {
+  (cast, (di, di_id)) = (open_round(2, 4), invited("di"))
+  cast.curator.send(Server.panel.seat(cast.id, [di_id]))
+  _ = cast.ann.send(first_score(cast.id, 1, 9, "Sound"))
+  _ = cast.bo.send(first_score(cast.id, 1, 9, "Bold"))
+  _ = di.send(first_score(cast.id, 1, 4, "Wasteful"))
+  score_all(cast.ann, cast.id, [none, 7, 5, 2])
+  score_all(cast.bo, cast.id, [none, 8, 7, 5])
+  score_all(di, cast.id, [none, 7, 6])
+  (cast, di, di_id)
 }

@@ -67,7 +67,7 @@ export mutation add(
   round_id: Text,
   content: Content,
 ) -> Int {
-  round = access.round_to_change(db, user, round_id)
+  round = access.round_to_write_proposals_in(db, user, round_id)
   Content { title, laboratory, summary } = content
   number = round.last_number + 1
   db.rounds.put(round_id, Round { ..round, last_number: number })
@@ -84,7 +84,8 @@ export mutation update(
   number: Int,
   change: Edit<Content>,
 ) -> Content {
-  saved = access.proposal_to_change(db, user, round_id, number)
+  _ = access.round_to_write_proposals_in(db, user, round_id)
+  saved = access.proposal(db, user, round_id, number)
   content = change.over(Content(saved))
 
   // Reviewers are told of each new revision, so saving the form as it was mustn't make one.

@@ -47,7 +47,7 @@ fn overview(db: State, user: User, id: Str) -> Overview {
       reason: saved.reason,
     }),
     may_run,
-    may_change: may_run and stage is :scoring,
+    may_change: may_run and stage is :scoring | :second_look,
     proposals: numbers.size,
     reviewers: round.panel.size,
     scores: progress.tally(db, id, numbers, round.panel),
@@ -107,6 +107,7 @@ export mutation delete(user: User, edit db: State, id: Text, seen: Seen<Details>
   }
 
   db.rounds.remove(id)
+  db.second_looks.remove(id)
   _ = db.history.remove_range(:under(id))
 }
 

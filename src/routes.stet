@@ -12,6 +12,7 @@ import ./proposals
 import ./reset
 import ./rounds
 import ./scoring
+import ./second_look
 import ./state { database }
 import ./ties
 
@@ -34,6 +35,7 @@ pub fn add(edit router: backend.Router) {
   reset.add_routes(edit router)
   rounds.add_routes(edit router)
   scoring.add_routes(edit router)
+  second_look.add_routes(edit router)
   ties.add_routes(edit router)
   backend.add_sign_out(edit router, database)
   router.background(() => account_mail.send_codes(database))

@@ -20,6 +20,10 @@ fn State.is_on_panel(self, round_id: Str, user_id: Str) -> Bool {
 
 fn only_curators_run(before: State, after: State, tx: saved_state.Tx) -> Bool {
   after.rounds.all_changes(before.rounds, (id, _, _) => is_by_curator(before, tx, id))
+    and after.second_looks.all_changes(
+      before.second_looks,
+      (id, _, _) => is_by_curator(before, tx, id),
+    )
     and after.locks.all_changes(before.locks, (id, _, _) => is_by_curator(before, tx, id))
     and after.draws.all_changes(before.draws, (id, _, _) => is_by_curator(before, tx, id))
     and after.set_asides.all_changes(before.set_asides, (id, _, _) => is_by_curator(before, tx, id))
@@ -78,9 +82,29 @@ fn no_tied_scores(before: State, after: State) -> Bool {
     )
 }
 
+// It only goes when its round is deleted.
+fn second_look_is_final(before: State, after: State) -> Bool {
+  after.second_looks.all_changes(before.second_looks, (id, earlier, _) => {
+    if earlier is not none { return not after.rounds.has(id) }
+    after.numbers(id).all(number => after.reviews.count_under((id, number)) > 0)
+  })
+}
+
+// Either can still be deleted, and a proposal that has no score left can be given one.
+fn first_scores_hold(before: State, after: State) -> Bool {
+  after.reviews.all_changes(before.reviews, (key, _, review) => {
+    review is none
+      or not after.second_looks.has(key.0)
+      or before.reviews.count_under((key.0, key.1)) == 0
+  })
+    and after.proposals.all_changes(before.proposals, (key, _, proposal) => {
+      proposal is none or not after.second_looks.has(key.0)
+    })
+}
+
 // This goes by the locks in `after`, so the change that locks a round can't edit it either.
 fn locks_hold(before: State, after: State) -> Bool {
-  State { rounds, proposals, reviews, ties, locks, .. } = after
+  State { rounds, proposals, reviews, ties, second_looks, locks, .. } = after
   locks.all_old_rows(before.locks, _ => false)
     and rounds.all_changes(
       before.rounds,
@@ -89,6 +113,7 @@ fn locks_hold(before: State, after: State) -> Bool {
     and proposals.all_changes(before.proposals, (key, _, _) => not locks.has(key.0))
     and reviews.all_changes(before.reviews, (key, _, _) => not locks.has(key.0))
     and ties.all_changes(before.ties, (key, _, _) => not locks.has(key.0))
+    and second_looks.all_changes(before.second_looks, (id, _, _) => not locks.has(id))
 }
 
 fn locks_are_true(before: State, after: State) -> Bool {
@@ -164,6 +189,9 @@ fn signatures_are_true(before: State, after: State, tx: saved_state.Tx) -> Bool 
   after.locks.all_changes(before.locks, (_, _, row) => {
     row is not some(lock) or (lock.by == tx.user_id and lock.at == tx.now)
   })
+    and after.second_looks.all_changes(before.second_looks, (_, _, row) => {
+      row is not some(look) or (look.by == tx.user_id and look.at == tx.now)
+    })
     and after.draws.all_changes(before.draws, (_, _, row) => {
       row is not some(draw) or (draw.by == tx.user_id and draw.at == tx.now)
     })
@@ -185,14 +213,29 @@ fn history_stands(before: State, after: State) -> Bool {
 // Every change to a round but a score adds a line to its history. So does deleting a score, which
 // `scores_stand` only allows along with one of these. A deleted round has no history to add to.
 fn changes_are_recorded(before: State, after: State) -> Bool {
-  State { names: _, reviews: _, history: _, rounds, proposals, ties, locks, draws, set_asides } =
-    after
+  State {
+    names: _,
+    reviews: _,
+    history: _,
+    rounds,
+    proposals,
+    ties,
+    second_looks,
+    locks,
+    draws,
+    set_asides,
+  } = after
+
   rounds.all_changes(
     before.rounds,
     (id, _, round) => round is none or has_new_event(before, after, id),
   )
     and proposals.all_changes(before.proposals, (key, _, _) => has_new_event(before, after, key.0))
     and ties.all_changes(before.ties, (key, _, _) => has_new_event(before, after, key.0))
+    and second_looks.all_changes(
+      before.second_looks,
+      (id, _, look) => look is none or has_new_event(before, after, id),
+    )
     and locks.all_changes(before.locks, (id, _, _) => has_new_event(before, after, id))
     and draws.all_changes(before.draws, (id, _, _) => has_new_event(before, after, id))
     and set_asides.all_changes(before.set_asides, (id, _, _) => has_new_event(before, after, id))

@@ -50,6 +50,9 @@ pub type Duty = curator | reviewer
 
 pub data Tie { reason: Reason, entered_by: Duty }
 
+// The curator `by` has fixed the round's first scores, so that the panel can compare them.
+pub data SecondLook { by: Text, at: Moment }
+
 // A round's ranges and grains, as they were when the curator `by` locked its scores.
 pub data Lock { by: Text, at: Moment, contest: Contest }
 
@@ -72,19 +75,21 @@ pub type State {
   pub proposals: store.Table<(Text, Int), Proposal> = store.Table(),  // by round and number
   pub reviews: store.Table<Pairing, Review> = store.Table(),
   pub ties: store.Table<Pairing, Tie> = store.Table(),
-  pub locks: store.Table<Text, Lock> = store.Table(),             // by round
-  pub draws: store.Table<Text, Draw> = store.Table(),             // by round
-  pub set_asides: store.Table<Text, SetAside> = store.Table(),    // by round
-  pub history: store.Table<(Text, Text), Event> = store.Table(),  // by round, oldest first
+  pub second_looks: store.Table<Text, SecondLook> = store.Table(),  // by round
+  pub locks: store.Table<Text, Lock> = store.Table(),               // by round
+  pub draws: store.Table<Text, Draw> = store.Table(),               // by round
+  pub set_asides: store.Table<Text, SetAside> = store.Table(),      // by round
+  pub history: store.Table<(Text, Text), Event> = store.Table(),    // by round, oldest first
 }
 
 pub State is store.Tables
 
 // If the scores settle everything, a round is decided as soon as they're locked.
-pub type Stage = scoring | awaiting_draw | decided | set_aside
+pub type Stage = scoring | second_look | awaiting_draw | decided | set_aside
 
 pub fn State.stage(self, round_id: Str) -> Stage {
-  lock = @locks.get(round_id) else return :scoring
+  lock = @locks.get(round_id)
+    else return if @second_looks.has(round_id) { :second_look } else { :scoring }
   if @set_asides.has(round_id) { return :set_aside }
   if @draws.has(round_id) or lock.contest.entries_with(:lottery).is_empty() {
     :decided
@@ -105,6 +110,11 @@ fn numbers_in(proposals: store.Table<(Text, Int), Proposal>, round_id: Str) -> L
   claim every i in 1..result.size { result[i - 1] < result[i] }
 
   proposals.all().under(round_id).keys().map(key => key.1)
+}
+
+// In a second look, only a proposal that has no score left does, so that the round can be locked.
+pub fn State.takes_first_score(self, round_id: Str, number: Int) -> Bool {
+  not @second_looks.has(round_id) or @reviews.count_under((round_id, number)) == 0
 }
 
 // Whether they have a tie to any of the round's proposals, whoever entered it.
@@ -171,6 +181,7 @@ pub State is saved_state.Stored {
       proposals: _,
       reviews: _,
       ties: _,
+      second_looks: _,
       locks: _,
       draws: _,
       set_asides: _,
@@ -204,6 +215,18 @@ pub State is saved_state.Stored {
       ties_are_own(before, after, tx),
     )
     proved require kept_ties
+
+    kept_one_second_look = tx.keeps_rule(
+      "a second look is opened once, when every proposal has a score",
+      second_look_is_final(before, after),
+    )
+    proved require kept_one_second_look
+
+    kept_first_scores = tx.keeps_rule(
+      "a second look fixes the first scores and the proposals",
+      first_scores_hold(before, after),
+    )
+    proved require kept_first_scores
 
     kept_locks = tx.keeps_rule(
       "once a round is locked, nothing that it rests on changes",
@@ -240,7 +263,7 @@ pub State is saved_state.Stored {
     proved require kept_history
 
     kept_signatures = tx.keeps_rule(
-      "a lock, a draw, a setting aside or a line of history names who made it, and when",
+      "each step of a round, and each line of its history, names who made it, and when",
       signatures_are_true(before, after, tx),
     )
     proved require kept_signatures

@@ -120,6 +120,46 @@ test "nobody has a score on a proposal that they have a tie to" {
   expect not passes(earlier_rule, tied, "bo", db => set_score(edit db, 2, "bo", 5))
 }
 
+fn open_second_look(edit db: State) {
+  db.second_looks.put("r", SecondLook { by: "cora", at: Moment.epoch() })
+}
+
+fn second_look_state() -> State {
+  var sample = open_state()
+  open_second_look(edit sample)
+  sample
+}
+
+test "only a curator opens a second look" {
+  rule = "only a curator with no seat and no tie runs a round"
+  user = each("ann", "bo", "cora")
+  expect passes(rule, open_state(), user, db => open_second_look(edit db)) == (user == "cora")
+}
+
+test "a second look is opened once, when every proposal has a score" {
+  rule = "a second look is opened once, when every proposal has a score"
+  var unscored = open_state(), opened = open_state()
+  unscored.reviews.remove(("r", 3, "ann"))
+  expect not passes(rule, unscored, "cora", db => open_second_look(edit db))
+
+  opened.second_looks.put("r", SecondLook { by: "cy", at: Moment.epoch() })
+  expect not passes(rule, opened, "cora", db => open_second_look(edit db))
+  expect not passes(rule, opened, "cora", db => db.second_looks.remove("r"))
+}
+
+test "a second look fixes the first scores and the proposals" {
+  rule = "a second look fixes the first scores and the proposals"
+  var opened = second_look_state()
+  revised = Proposal { ..sample_proposal(), revision: 2 }
+  expect not passes(rule, opened, "ann", db => set_score(edit db, 2, "ann", 8))
+  expect not passes(rule, opened, "bo", db => set_score(edit db, 2, "bo", 8))
+  expect not passes(rule, opened, "cora", db => add_proposal(edit db, 4, last_number: 4))
+  expect not passes(rule, opened, "cora", db => db.proposals.put(("r", 3), revised))
+
+  opened.reviews.remove(("r", 2, "ann"))
+  expect passes(rule, opened, "bo", db => set_score(edit db, 2, "bo", 8))
+}
+
 // Proposals 1 and 2 are in the lottery, and 3 is declined.
 fn true_contest() -> Contest { contest_of(1, [(6, 9), (7, 7), (2, 2)]) }
 
@@ -166,6 +206,7 @@ test "once a round is locked, nothing that it rests on changes" {
   expect not passes(rule, locked, "cora", db => db.proposals.put(("r", 4), sample_proposal()))
   expect not passes(rule, locked, "ann", db => set_score(edit db, 1, "ann", 10))
   expect not passes(rule, locked, "bo", db => set_tie(edit db, 2, "bo", :reviewer))
+  expect not passes(rule, locked, "cora", db => open_second_look(edit db))
 }
 
 // The proposals are given by their numbers. With this seed, the tickets of 1 and 2 begin with 9ead
@@ -294,10 +335,13 @@ test "a round's history is only added to" {
   }))
 }
 
-test "a lock, a draw, a setting aside or a line of history names who made it, and when" {
-  rule = "a lock, a draw, a setting aside or a line of history names who made it, and when"
+test "each step of a round, and each line of its history, names who made it, and when" {
+  rule = "each step of a round, and each line of its history, names who made it, and when"
   (by, at) = (each("cora", "bo"), Moment.epoch() + each(0s, 1s))
   is_true = by == "cora" and at == Moment.epoch()
+  look = SecondLook { by, at }
+  expect passes(rule, open_state(), "cora", db => db.second_looks.put("r", look)) == is_true
+
   lock = Lock { by, at, contest: true_contest() }
   expect passes(rule, open_state(), "cora", db => db.locks.put("r", lock)) == is_true
 
@@ -322,6 +366,7 @@ test "every change to a round but a score is in its history" {
   expect not passes_as_is(rule, open, "cora", db => db.proposals.put(("r", 1), revised))
   expect not passes_as_is(rule, open, "cora", db => set_tie(edit db, 3, "bo", :curator))
   expect not passes_as_is(rule, open, "cora", db => db.ties.remove(("r", 2, "bo")))
+  expect not passes_as_is(rule, open, "cora", db => open_second_look(edit db))
   expect not passes_as_is(rule, open, "cora", db => set_lock(edit db, true_contest()))
   expect not passes_as_is(rule, locked_state(), "cora", db => set_draw(edit db, [1], [2]))
   expect not passes_as_is(rule, locked_state(), "cora", db => set_aside(edit db, "A late tie"))

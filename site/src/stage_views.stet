@@ -5,6 +5,7 @@ import ../../src/state { Stage }
 pub view StageBadge(stage: Stage) {
   match stage {
     :scoring => <span class="badge primary">"Scoring"</span>
+    :second_look => <span class="badge primary">"Second look"</span>
     :awaiting_draw => <span class="badge warning">"Awaiting the draw"</span>
     :decided => <span class="badge success">"Decided"</span>
     :set_aside => <span class="badge danger">"Set aside"</span>
