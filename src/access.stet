@@ -3,6 +3,7 @@
 import calls
 import server/backend { User }
 import server/private_rows
+import ../share/cutoff
 import ./roles { Role }
 import ./state { Assessment, Duty, Event, Lock, Pairing, Proposal, Round, State, Tie }
 
@@ -176,6 +177,37 @@ pub fn own_assessment(db: State, user: User, round_id: Str, number: Int) -> Asse
 
   review = try db.reviews.get((round_id, number, user.id))
   review.assessment.read(private_rows.read_as(user.id))
+}
+
+// Whether the second look is open, and two of the proposal's first scores are 2 or more apart.
+// Anyone who sees the round may know that much of them.
+pub fn is_disputed(db: State, round_id: Str, number: Int) -> Bool {
+  if not db.second_looks.has(round_id) { return false }
+  scores = db.reviews.keys_in(:under((round_id, number))).map(key => {
+    db.reviews.get(key)?.assessment.read(private_rows.read_as(key.2))?.score
+      else panic("a review is saved under its owner's id")
+  })
+
+  cutoff.entry_for(number, scores) is some(range) and range.high - range.low >= 2
+}
+
+// A disputed proposal's first assessments, for a reviewer who gave one of them, until the lock.
+pub fn unsigned_assessments(
+  db: State,
+  user: User,
+  round_id: Str,
+  number: Int,
+) -> List<Assessment>? {
+  is_scorer = db.reviews.has((round_id, number, user.id))
+  if db.locks.has(round_id) or not (is_scorer and is_disputed(db, round_id, number)) { return none }
+  assessments = db.reviews.keys_in(:under((round_id, number))).map(key => {
+    assessment = db.reviews.get(key)?.assessment.read(private_rows.read_as(key.2))
+      else panic("a review is saved under its owner's id")
+    copy assessment
+  })
+
+  // Equal scores go by their notes, since the table's order would tell whose they are.
+  assessments.sorted_by(assessment => (assessment.score, assessment.note[..]))
 }
 
 pub fn lock(db: State, user: User, round_id: Str) -> Lock? {

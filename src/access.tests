@@ -5,7 +5,9 @@ import server/scenarios { TestClient, anonymous }
 import server/two_worlds
 import ./account { joined, signed_in }
 import ./decision
-import ./helpers { Cast, another_round, close_round, first_score, locking_call, open_round }
+import ./helpers {
+  Cast, another_round, close_round, first_score, locking_call, open_round, opening_call,
+}
 import ./history
 import ./locking { Readiness }
 import ./main { play }
@@ -70,6 +72,39 @@ test "before the lock, nobody else can tell what a reviewer gave, not even the c
     cast.curator.send(Server.decision.draw(locked.id))
     expect cast.bo.send(Server.ties.record(cast.id, 1, cast.ann_id, "A guess")) fails _
     cast.curator.send(Server.ties.record(cast.id, 2, cast.ann_id, "Co-author"))
+  })
+}
+
+test "a second look shows a first score only to those who scored that disputed proposal"
+    with scenarios {
+  set_time_limit(5m)
+  two_worlds.run(play, worlds => {
+    (locked, (cy, cy_id)) = (close_round(), invited("cy"))
+    cast = another_round(locked, 1, 3)
+    cast.curator.send(Server.panel.seat(cast.id, [cy_id]))
+    for number in [1, 3] { _ = cy.send(first_score(cast.id, number, 5)) }
+    _ = cast.bo.send(first_score(cast.id, 2, 5))
+
+    // Proposal 1 is disputed in both worlds, and Bo hasn't scored it. Proposal 2 is in neither.
+    _ = worlds.secretly_either(
+      owner: cast.ann,
+      outsiders: [cast.bo, cast.curator],
+      () => {
+        _ = cast.ann.send(first_score(cast.id, 2, 4, "Thin"))
+        cast.ann.post_call(first_score(cast.id, 1, 2, "Hopeless"))
+      },
+      () => {
+        _ = cast.ann.send(first_score(cast.id, 2, 6, "Fair"))
+        cast.ann.post_call(first_score(cast.id, 1, 9, "Splendid"))
+      },
+    )
+
+    // Proposal 3 loses its only score, so the lock is refused.
+    cast.curator.send(opening_call(cast))
+    for id in [cy_id, cast.bo_id] { cast.curator.send(Server.ties.record(cast.id, 3, id, "Kin")) }
+    expect probe(cast, cast.curator, cy_id) == [403, 403, 200, 400, 400, 400, 400]
+    expect probe(cast, cast.bo, cy_id).all(status => status == 403)
+    cast.curator.send(Server.decision.draw(locked.id))
   })
 }
 
@@ -170,6 +205,7 @@ test "a stranger is answered as if the round didn't exist" with scenarios {
       stranger.post_call(Server.ties.record(id, 1, cast.bo_id, "None")),
       stranger.post_call(Server.ties.remove(id, 6, cast.ann_id, Seen.of("Co-author"))),
       stranger.post_call(Server.second_look.open(id, Seen.of(0))),
+      stranger.post_call(Server.second_look.dispute(id, 1)),
       stranger.post_call(Server.locking.readiness(id)),
       stranger.post_call(Server.locking.lock(id, Seen.of(readiness))),
       stranger.post_call(Server.decision.one(id)),

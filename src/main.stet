@@ -23,6 +23,8 @@ import ./state { database }
 // No other code can look inside a saved score or note.
 claim never uses private_rows.read_as except [
   access.own_assessment,
+  access.is_disputed,
+  access.unsigned_assessments,
   access.unsealed_assessments,
   locking.save_lock,
   state.State.rules,

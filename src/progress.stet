@@ -1,5 +1,7 @@
-// How far the scoring has got. This knows who has scored what, but never what they gave. It reads
-// reviews with `map`, and filters afterward, since privacy.stet's proofs can follow that.
+// How far the scoring has got. This knows who has scored what, and what's disputed, but never what
+// they gave. It reads reviews with `map`, and filters afterward, since privacy.stet's proofs can
+// follow that.
+import ./access
 import ./state { State }
 
 // Where one reviewer stands with one proposal. An outdated score was given before the proposal was
@@ -38,4 +40,20 @@ pub fn next_to_score(db: State, round_id: Str, reviewer_id: Str, after: Int) -> 
 pub fn numbers_with(db: State, round_id: Str, scores: Int) -> List<Int> {
   counts = db.numbers(round_id).map(number => (number, db.reviews.count_under((round_id, number))))
   counts.filter(((_, count)) => count == scores).map(((number, _)) => number)
+}
+
+// ## The second look
+
+// The numbers of the disputed proposals.
+pub fn disputed(db: State, round_id: Str) -> List<Int> {
+  marked = db.numbers(round_id).map(number => (number, access.is_disputed(db, round_id, number)))
+  marked.filter(((_, is_disputed)) => is_disputed).map(((number, _)) => number)
+}
+
+pub data SecondLookProgress { disputed: List<Int> }
+
+// Returns none for a round whose second look hasn't been opened.
+pub fn second_look(db: State, round_id: Str) -> SecondLookProgress? {
+  if not db.second_looks.has(round_id) { return none }
+  SecondLookProgress { disputed: disputed(db, round_id) }
 }

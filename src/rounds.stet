@@ -6,7 +6,7 @@ import ../share/cutoff { Grains }
 import ./access
 import ./account
 import ./history
-import ./progress { Tally }
+import ./progress { SecondLookProgress, Tally }
 import ./state { Duty, Paragraphs, Reason, Round, SetAside, Stage, State, Title }
 
 pub data Details { title: Title, sample: Paragraphs = "", grains: Grains }
@@ -28,6 +28,7 @@ pub data Overview {
   proposals: Int,
   reviewers: Int,
   scores: Tally,
+  second_look: SecondLookProgress?,
   left_for_you: Int,  // how many proposals need your score, or another look
 }
 
@@ -51,6 +52,7 @@ fn overview(db: State, user: User, id: Str) -> Overview {
     proposals: numbers.size,
     reviewers: round.panel.size,
     scores: progress.tally(db, id, numbers, round.panel),
+    second_look: progress.second_look(db, id),
     left_for_you: if stage is :scoring { yours.wanted - yours.given + yours.outdated } else { 0 },
   }
 }

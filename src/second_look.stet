@@ -5,7 +5,7 @@ import ./access
 import ./account
 import ./history
 import ./progress
-import ./state { SecondLook, State }
+import ./state { Assessment, SecondLook, State }
 
 // `missing` is how many scores the curator was told that they'd go without. Scores keep arriving,
 // so they're only stopped if it has grown.
@@ -31,4 +31,14 @@ export mutation open(user: User, edit db: State, edit tx: Tx, round_id: Text, mi
 
   db.second_looks.insert(round_id, SecondLook { by: user.id, at: tx.now })
   history.record(edit db, edit tx, round_id, "opened the second look")
+}
+
+// `first_assessments` is none for someone who didn't give one, and for everyone after the lock.
+pub data Dispute { first_assessments: List<Assessment>? }
+
+// Returns none for a proposal that isn't disputed.
+export query dispute(user: User, db: State, round_id: Text, number: Int) -> Dispute? {
+  _ = access.proposal(db, user, round_id, number)
+  if not access.is_disputed(db, round_id, number) { return none }
+  Dispute { first_assessments: access.unsigned_assessments(db, user, round_id, number) }
 }
