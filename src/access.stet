@@ -143,6 +143,13 @@ pub fn proposal_to_score(db: State, user: User, round_id: Str, number: Int) -> P
   saved
 }
 
+pub fn check_may_score_again(db: State, user: User, round_id: Str, number: Int) {
+  _ = proposal_to_review(db, user, round_id, number)
+  if not (db.reviews.has((round_id, number, user.id)) and is_disputed(db, round_id, number)) {
+    fail calls.forbidden("You can only give a second score to a disputed proposal that you scored.")
+  }
+}
+
 // ## Ties
 
 // The ties to a proposal, with their reviewers' ids.
@@ -177,6 +184,15 @@ pub fn own_assessment(db: State, user: User, round_id: Str, number: Int) -> Asse
 
   review = try db.reviews.get((round_id, number, user.id))
   review.assessment.read(private_rows.read_as(user.id))
+}
+
+pub fn own_second(db: State, user: User, round_id: Str, number: Int) -> Assessment? {
+  claim if result is not none {
+    db.second_scores.row((round_id, number, user.id))?.assessment.owner == user.id
+  }
+
+  second = try db.second_scores.get((round_id, number, user.id))
+  second.assessment.read(private_rows.read_as(user.id))
 }
 
 // Whether the second look is open, and two of the proposal's first scores are 2 or more apart.

@@ -7,6 +7,7 @@ import ./account { joined, signed_in }
 import ./decision
 import ./helpers {
   Cast, another_round, close_round, first_score, locking_call, open_round, opening_call,
+  second_score, split_round,
 }
 import ./history
 import ./locking { Readiness }
@@ -104,8 +105,53 @@ test "a second look shows a first score only to those who scored that disputed p
     for id in [cy_id, cast.bo_id] { cast.curator.send(Server.ties.record(cast.id, 3, id, "Kin")) }
     expect probe(cast, cast.curator, cy_id) == [403, 403, 200, 400, 400, 400, 400]
     expect probe(cast, cast.bo, cy_id).all(status => status == 403)
+    for outsider in [cast.bo, cast.curator] {
+      expect outsider.post_call(second_score(outsider, cast.id, 1, 3)).status() == 403
+    }
+
     cast.curator.send(Server.decision.draw(locked.id))
   })
+}
+
+test "another scorer can't tell who gave which first score, or anyone's second score"
+    with scenarios {
+  set_time_limit(5m)
+  two_worlds.run(play, worlds => {
+    (locked, (cy, cy_id)) = (close_round(), invited("cy"))
+    cast = another_round(locked, 1, 2)
+    cast.curator.send(Server.panel.seat(cast.id, [cy_id]))
+    for number in 1..=2 { _ = cy.send(first_score(cast.id, number, 5)) }
+    _ = worlds.secretly_either(
+      owner: cast.ann,
+      outsiders: [cy, cast.curator],
+      () => disagree(cast, low: cast.ann, high: cast.bo, second: Assessment {
+        score: 3,
+        note: "No",
+      }),
+      () => disagree(cast, low: cast.bo, high: cast.ann, second: Assessment {
+        score: 8,
+        note: "Yes",
+      }),
+    )
+
+    guess = Assessment { score: 3, note: "No" }
+    _ = cy.send(second_score(cy, cast.id, 1, guess.score, guess.note))
+    cy.send(Server.second_look.clear(cast.id, 1, Seen.of(guess)))
+
+    // Proposal 2 loses its only score, so the lock is refused.
+    cy.send(Server.ties.declare(cast.id, 2, "Kin"))
+    expect probe(cast, cast.curator, cy_id) == [403, 403, 200, 400, 400, 400, 400]
+    expect probe(cast, cy, cy_id).all(status => status == 403)
+    cast.curator.send(Server.decision.draw(locked.id))
+  })
+}
+
+// Two reviewers disagree on proposal 1, and Ann then gives it a second score.
+fn disagree(cast: Cast, low: TestClient, high: TestClient, second: Assessment) -> scenarios.Reply {
+  _ = low.send(first_score(cast.id, 1, 2, "Hopeless"))
+  _ = high.send(first_score(cast.id, 1, 9, "Splendid"))
+  cast.curator.send(opening_call(cast))
+  cast.ann.post_call(second_score(cast.ann, cast.id, 1, second.score, second.note))
 }
 
 // Makes the calls whose arguments two_worlds can't make up, and returns their statuses. They guess
@@ -206,6 +252,8 @@ test "a stranger is answered as if the round didn't exist" with scenarios {
       stranger.post_call(Server.ties.remove(id, 6, cast.ann_id, Seen.of("Co-author"))),
       stranger.post_call(Server.second_look.open(id, Seen.of(0))),
       stranger.post_call(Server.second_look.dispute(id, 1)),
+      stranger.post_call(Server.second_look.give(id, 1, Seen.of(2), Edit.of(none, none))),
+      stranger.post_call(Server.second_look.clear(id, 1, Seen.of(Assessment { score: 2 }))),
       stranger.post_call(Server.locking.readiness(id)),
       stranger.post_call(Server.locking.lock(id, Seen.of(readiness))),
       stranger.post_call(Server.decision.one(id)),
@@ -239,6 +287,7 @@ fn set_up_users(name: Str) -> Customer {
   ((clerk, _), (leaver, leaver_id)) =
     (invited("clerk-{name}", :curator), invited("left-{name}", :curator))
   set_up_rounds(admin, user, name, [id_of(admin, name), leaver_id])
+  set_up_second_look(admin, user, name)
   Customer {
     people: [user],
     staff: [copy admin, copy clerk],  // They may see every user's data.
@@ -279,6 +328,26 @@ fn set_up_rounds(curator: TestClient, reviewer: TestClient, name: Str, panel_ids
       }
 
       reviewer.send(Server.ties.remove(id, 2, panel_ids[0], Seen.of("{name}'s tie")))
+    }
+  }
+}
+
+// The reviewer disagrees with another on two proposals, and has a second score on the first.
+fn set_up_second_look(curator: TestClient, reviewer: TestClient, name: Str) {
+  (other, other_id) = invited("peer-{name}")
+  id = curator.send(Server.rounds.start(Details { title: "{name}'s dispute", grains: 1 }))
+  curator.send(Server.panel.seat(id, [id_of(curator, name), other_id]))
+  for number in 1..=2 {
+    _ = curator.send(Server.proposals.add(id, content("{name}'s proposal")))
+    _ = reviewer.send(first_score(id, number, 2, "{name}'s note"))
+    _ = other.send(first_score(id, number, 9, "{name}'s peer's note"))
+  }
+
+  curator.send(Server.second_look.open(id, Seen.of(0)))
+  for number in 1..=2 {
+    saved = reviewer.send(second_score(reviewer, id, number, 5, "{name}'s second note")) else never
+    if number == 2 {
+      reviewer.send(Server.second_look.clear(id, number, Seen.of(saved)))
     }
   }
 }

@@ -47,6 +47,12 @@ pub fn first_score(id: Str, number: Int, score: Score, note: Str = "") -> Export
   Server.scoring.give(id, number, Seen.of(1), Edit.of(none, Assessment { score, note }))
 }
 
+// The call that gives a second score where this reviewer has none, from a screen that's up to date.
+pub fn second_score(reviewer: TestClient, id: Str, number: Int, score: Score, note: Str = "") -> ExportCall<Assessment?> {
+  shown: Int = reviewer.send(Server.second_look.dispute(id, number))?.first_assessments?.size else 0
+  Server.second_look.give(id, number, Seen.of(shown), Edit.of(none, Assessment { score, note }))
+}
+
 // Scores the proposals in order, and skips those that have none.
 pub fn score_all(reviewer: TestClient, id: Str, scores: [Score?]) {
   for i, wanted in scores {

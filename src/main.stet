@@ -23,6 +23,7 @@ import ./state { database }
 // No other code can look inside a saved score or note.
 claim never uses private_rows.read_as except [
   access.own_assessment,
+  access.own_second,
   access.is_disputed,
   access.unsigned_assessments,
   access.unsealed_assessments,

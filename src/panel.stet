@@ -8,13 +8,17 @@ import ./history
 import ./progress { Tally }
 import ./state { Round, State }
 
-pub data Reviewer { key id: Text, name: Text, scores: Tally }
+// `second_scores` is none in a round that has no second look.
+pub data Reviewer { key id: Text, name: Text, scores: Tally, second_scores: Tally? }
 
 export query list(user: User, db: State, round_id: Text) -> List<Reviewer> {
-  access.round(db, user, round_id).panel.map(id => Reviewer {
+  round = access.round(db, user, round_id)
+  disputed = db.second_looks.get(round_id).map(_ => progress.disputed(db, round_id))
+  round.panel.map(id => Reviewer {
     id,
     name: account.name_of(db, id),
     scores: progress.tally(db, round_id, db.numbers(round_id), [id]),
+    second_scores: disputed.map(numbers => progress.second_tally(db, round_id, numbers, [id])),
   })
 }
 

@@ -50,10 +50,22 @@ pub fn disputed(db: State, round_id: Str) -> List<Int> {
   marked.filter(((_, is_disputed)) => is_disputed).map(((number, _)) => number)
 }
 
-pub data SecondLookProgress { disputed: List<Int> }
+// Counts these reviewers' second scores for these proposals, which are disputed. One is wanted for
+// each first score.
+pub fn second_tally(db: State, round_id: Str, numbers: [Int], reviewer_ids: [Text]) -> Tally {
+  rows = numbers.map(number => reviewer_ids.map(id => db.second_scores.has((round_id, number, id))))
+  Tally {
+    given: rows.flat_map(row => row).count(is_given => is_given),
+    wanted: tally(db, round_id, numbers, reviewer_ids).given,
+    outdated: 0,
+  }
+}
+
+pub data SecondLookProgress { disputed: List<Int>, scores: Tally }
 
 // Returns none for a round whose second look hasn't been opened.
-pub fn second_look(db: State, round_id: Str) -> SecondLookProgress? {
+pub fn second_look(db: State, round_id: Str, panel: [Text]) -> SecondLookProgress? {
   if not db.second_looks.has(round_id) { return none }
-  SecondLookProgress { disputed: disputed(db, round_id) }
+  numbers = disputed(db, round_id)
+  SecondLookProgress { disputed: numbers, scores: second_tally(db, round_id, numbers, panel) }
 }

@@ -19,8 +19,10 @@ pub data Listed {
   label: Text,  // as in "3. Gases", so that the search has what the table shows
   laboratory: Text,
   scores: Tally,
+  second_scores: Tally?,  // none unless it's disputed
   own_status: Status,
   own_score: Int?,
+  own_second_score: Int?,
 }
 
 pub Listed is fields.Fields
@@ -33,8 +35,10 @@ export query list(user: User, db: State, round_id: Text) -> List<Listed> {
     label: "{number}. {proposal.title}",
     laboratory: proposal.laboratory,
     scores: progress.tally(db, round_id, [number], round.panel),
+    second_scores: if access.is_disputed(db, round_id, number) { progress.second_tally(db, round_id, [number], round.panel) } else { none },
     own_status: progress.status(db, round_id, number, user.id),
     own_score: access.own_assessment(db, user, round_id, number).map(own => Int(own.score)),
+    own_second_score: access.own_second(db, user, round_id, number).map(own => Int(own.score)),
   })
 }
 

@@ -52,7 +52,7 @@ fn overview(db: State, user: User, id: Str) -> Overview {
     proposals: numbers.size,
     reviewers: round.panel.size,
     scores: progress.tally(db, id, numbers, round.panel),
-    second_look: progress.second_look(db, id),
+    second_look: progress.second_look(db, id, round.panel),
     left_for_you: if stage is :scoring { yours.wanted - yours.given + yours.outdated } else { 0 },
   }
 }

@@ -102,9 +102,26 @@ fn first_scores_hold(before: State, after: State) -> Bool {
     })
 }
 
+fn second_scores_fit(before: State, after: State, tx: saved_state.Tx) -> Bool {
+  after.second_scores.all_changes(before.second_scores, (key, _, second) => {
+    owner = second?.assessment.owner else return true
+    key.2 == tx.user_id and owner == tx.user_id and after.is_fitting_second(key)
+  })
+}
+
+// Its author has a first score on the proposal, which is disputed, and it's between two of those.
+fn State.is_fitting_second(self, key: Pairing) -> Bool {
+  second = @second_at(key) else return false
+  keys = @reviews.keys_in(:under((key.0, key.1)))
+  @second_looks.has(key.0) and @reviews.has(key) and keys.any(low_key => keys.any(high_key => {
+    (some(low), some(high)) = (@first_at(low_key), @first_at(high_key)) else return false
+    low <= second <= high and high - low >= 2
+  }))
+}
+
 // This goes by the locks in `after`, so the change that locks a round can't edit it either.
 fn locks_hold(before: State, after: State) -> Bool {
-  State { rounds, proposals, reviews, ties, second_looks, locks, .. } = after
+  State { rounds, proposals, reviews, ties, second_looks, second_scores, locks, .. } = after
   locks.all_old_rows(before.locks, _ => false)
     and rounds.all_changes(
       before.rounds,
@@ -114,6 +131,7 @@ fn locks_hold(before: State, after: State) -> Bool {
     and reviews.all_changes(before.reviews, (key, _, _) => not locks.has(key.0))
     and ties.all_changes(before.ties, (key, _, _) => not locks.has(key.0))
     and second_looks.all_changes(before.second_looks, (id, _, _) => not locks.has(id))
+    and second_scores.all_changes(before.second_scores, (key, _, _) => not locks.has(key.0))
 }
 
 fn locks_are_true(before: State, after: State) -> Bool {
@@ -130,13 +148,17 @@ fn locks_are_true(before: State, after: State) -> Bool {
 // it.
 pub fn State.is_true_range(self, round_id: Str, entry: cutoff.Entry) -> Bool {
   keys = @reviews.keys_in(:under((round_id, entry.number)))
-  keys.all(key => @score_at(key) is some(score) and entry.low <= score <= entry.high)
-    and keys.any(key => @score_at(key) == entry.low)
-    and keys.any(key => @score_at(key) == entry.high)
+  keys.all(key => @first_at(key) is some(score) and entry.low <= score <= entry.high)
+    and keys.any(key => @first_at(key) == entry.low)
+    and keys.any(key => @first_at(key) == entry.high)
 }
 
-fn State.score_at(self, key: Pairing) -> Score? {
+fn State.first_at(self, key: Pairing) -> Score? {
   @reviews.get(key)?.assessment.read(private_rows.read_as(key.2))?.score
+}
+
+fn State.second_at(self, key: Pairing) -> Score? {
+  @second_scores.get(key)?.assessment.read(private_rows.read_as(key.2))?.score
 }
 
 fn drawn_once(before: State, after: State) -> Bool {
@@ -216,6 +238,7 @@ fn changes_are_recorded(before: State, after: State) -> Bool {
   State {
     names: _,
     reviews: _,
+    second_scores: _,
     history: _,
     rounds,
     proposals,

@@ -1,11 +1,12 @@
 // A second look lets those who scored a disputed proposal compare notes, and narrow its range.
-import calls { Seen }
+import calls { Edit, Seen }
 import server/backend { Tx, User }
+import server/private_rows { Private }
 import ./access
 import ./account
 import ./history
-import ./progress
-import ./state { Assessment, SecondLook, State }
+import ./progress { Tally }
+import ./state { Assessment, SecondLook, SecondScore, State }
 
 // `missing` is how many scores the curator was told that they'd go without. Scores keep arriving,
 // so they're only stopped if it has grown.
@@ -34,11 +35,50 @@ export mutation open(user: User, edit db: State, edit tx: Tx, round_id: Text, mi
 }
 
 // `first_assessments` is none for someone who didn't give one, and for everyone after the lock.
-pub data Dispute { first_assessments: List<Assessment>? }
+pub data Dispute { first_assessments: List<Assessment>?, second_scores: Tally, own_second: Assessment? }
 
 // Returns none for a proposal that isn't disputed.
 export query dispute(user: User, db: State, round_id: Text, number: Int) -> Dispute? {
   _ = access.proposal(db, user, round_id, number)
   if not access.is_disputed(db, round_id, number) { return none }
-  Dispute { first_assessments: access.unsigned_assessments(db, user, round_id, number) }
+  panel = access.round(db, user, round_id).panel
+  Dispute {
+    first_assessments: access.unsigned_assessments(db, user, round_id, number),
+    second_scores: progress.second_tally(db, round_id, [number], panel),
+    own_second: access.own_second(db, user, round_id, number),
+  }
+}
+
+// `first_scores` is how many the reviewer was shown, so that one that has since been deleted can't
+// sway them.
+export mutation give(
+  user: User,
+  edit db: State,
+  round_id: Text,
+  number: Int,
+  first_scores: Seen<Int>,
+  change: Edit<Assessment?>,
+) -> Assessment? {
+  access.check_may_score_again(db, user, round_id, number)
+  firsts = access.unsigned_assessments(db, user, round_id, number) else panic("they gave one")
+  first_scores.check_unchanged(
+    firsts.size,
+    message: "One of the first scores has been deleted. Look at those that are left, and try again.",
+  )
+
+  (low, high) = (firsts[0].score, firsts[firsts.size - 1].score)
+  second = change.over(access.own_second(db, user, round_id, number))
+  if second is some(assessment) and low <= assessment.score <= high {
+    sealed = SecondScore { assessment: Private(user.id, assessment) }
+    db.second_scores.put((round_id, number, user.id), sealed)
+    return assessment
+  }
+
+  fail calls.invalid("Choose a second score from {low} to {high}.")
+}
+
+export mutation clear(user: User, edit db: State, round_id: Text, number: Int, seen: Seen<Assessment>) {
+  _ = access.proposal_to_review(db, user, round_id, number)
+  seen.check_unchanged(access.own_second(db, user, round_id, number) else return)
+  db.second_scores.remove((round_id, number, user.id))
 }

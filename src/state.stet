@@ -42,8 +42,11 @@ pub data Proposal { title: Title, laboratory: Laboratory, summary: Paragraphs, r
 
 pub data Assessment { score: Score, note: Paragraphs = "" }
 
-// The panel may know who has scored which revision, but not what they gave.
+// A first score. The panel may know who has scored which revision, but not what they gave.
 pub data Review { revision: Int, assessment: Private<Assessment> }
+
+// At the lock, this counts in place of its reviewer's first score.
+pub data SecondScore { assessment: Private<Assessment> }
 
 // What someone does in one round.
 pub type Duty = curator | reviewer
@@ -76,10 +79,11 @@ pub type State {
   pub reviews: store.Table<Pairing, Review> = store.Table(),
   pub ties: store.Table<Pairing, Tie> = store.Table(),
   pub second_looks: store.Table<Text, SecondLook> = store.Table(),  // by round
-  pub locks: store.Table<Text, Lock> = store.Table(),               // by round
-  pub draws: store.Table<Text, Draw> = store.Table(),               // by round
-  pub set_asides: store.Table<Text, SetAside> = store.Table(),      // by round
-  pub history: store.Table<(Text, Text), Event> = store.Table(),    // by round, oldest first
+  pub second_scores: store.Table<Pairing, SecondScore> = store.Table(),
+  pub locks: store.Table<Text, Lock> = store.Table(),             // by round
+  pub draws: store.Table<Text, Draw> = store.Table(),             // by round
+  pub set_asides: store.Table<Text, SetAside> = store.Table(),    // by round
+  pub history: store.Table<(Text, Text), Event> = store.Table(),  // by round, oldest first
 }
 
 pub State is store.Tables
@@ -182,6 +186,7 @@ pub State is saved_state.Stored {
       reviews: _,
       ties: _,
       second_looks: _,
+      second_scores: _,
       locks: _,
       draws: _,
       set_asides: _,
@@ -227,6 +232,12 @@ pub State is saved_state.Stored {
       first_scores_hold(before, after),
     )
     proved require kept_first_scores
+
+    kept_second_scores = tx.keeps_rule(
+      "a reviewer who scored a disputed proposal gives their own second score, within its first",
+      second_scores_fit(before, after, tx),
+    )
+    proved require kept_second_scores
 
     kept_locks = tx.keeps_rule(
       "once a round is locked, nothing that it rests on changes",

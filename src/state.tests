@@ -160,6 +160,27 @@ test "a second look fixes the first scores and the proposals" {
   expect passes(rule, opened, "bo", db => set_score(edit db, 2, "bo", 8))
 }
 
+fn set_second(edit db: State, number: Int, reviewer: Str, score: Score) {
+  second = SecondScore { assessment: Private(reviewer, Assessment { score }) }
+  db.second_scores.put(("r", number, reviewer), second)
+}
+
+test "a reviewer who scored a disputed proposal gives their own second score, within its first" {
+  rule = "a reviewer who scored a disputed proposal gives their own second score, within its first"
+  var opened = second_look_state()
+  expect [5, 6, 9, 10].map(
+    it => passes(rule, opened, "ann", db => set_second(edit db, 1, "ann", it))
+  ) == [false, true, true, false]
+  expect not passes(rule, opened, "bo", db => set_second(edit db, 1, "ann", 7))
+  expect not passes(rule, opened, "cora", db => set_second(edit db, 1, "cora", 7))
+  expect not passes(rule, open_state(), "ann", db => set_second(edit db, 1, "ann", 7))
+
+  // Ann gave proposal 2 a 7.
+  by_bo = each(8, 9)
+  set_score(edit opened, 2, "bo", by_bo)
+  expect passes(rule, opened, "ann", db => set_second(edit db, 2, "ann", 8)) == (by_bo == 9)
+}
+
 // Proposals 1 and 2 are in the lottery, and 3 is declined.
 fn true_contest() -> Contest { contest_of(1, [(6, 9), (7, 7), (2, 2)]) }
 
@@ -207,6 +228,12 @@ test "once a round is locked, nothing that it rests on changes" {
   expect not passes(rule, locked, "ann", db => set_score(edit db, 1, "ann", 10))
   expect not passes(rule, locked, "bo", db => set_tie(edit db, 2, "bo", :reviewer))
   expect not passes(rule, locked, "cora", db => open_second_look(edit db))
+
+  var looked_at = locked_state()
+  open_second_look(edit looked_at)
+  set_second(edit looked_at, 1, "ann", 9)
+  expect not passes(rule, looked_at, "ann", db => set_second(edit db, 1, "ann", 7))
+  expect not passes(rule, looked_at, "ann", db => db.second_scores.remove(("r", 1, "ann")))
 }
 
 // The proposals are given by their numbers. With this seed, the tickets of 1 and 2 begin with 9ead
