@@ -7,7 +7,7 @@ import ./account { joined, signed_in }
 import ./decision
 import ./helpers {
   Cast, another_round, close_round, first_score, locking_call, open_round, opening_call,
-  second_score, split_round,
+  second_score,
 }
 import ./history
 import ./locking { Readiness }
@@ -48,7 +48,7 @@ test "only curators can tell what a member's email address is" with scenarios {
     cy_id =
       admin.send(Server.people.list()).first_where(person => person.name == "Cy")?.id else never
     admin.send(Server.panel.seat(cast.id, [cy_id]))
-    expect probe(cast, cast.bo, cy_id) == [400, 200, 403, 403, 403, 403, 403]
+    expect probe(cast, cast.bo, cy_id) == [400, 200, 403, 403, 403, 403, 403, 403]
     expect probe(cast, anonymous(), cy_id).all(status => status == 401)
   })
 }
@@ -68,8 +68,8 @@ test "before the lock, nobody else can tell what a reviewer gave, not even the c
 
     // The curator goes first, since Bo's score would hide Ann's. Proposal 2 never gets one, so the
     // lock is refused.
-    expect probe(cast, cast.curator, cy_id) == [403, 403, 200, 400, 400, 400, 400]
-    expect probe(cast, cast.bo, cy_id) == [400, 200, 403, 403, 403, 403, 403]
+    expect probe(cast, cast.curator, cy_id) == [403, 403, 200, 400, 400, 400, 400, 403]
+    expect probe(cast, cast.bo, cy_id) == [400, 200, 403, 403, 403, 403, 403, 403]
     cast.curator.send(Server.decision.draw(locked.id))
     expect cast.bo.send(Server.ties.record(cast.id, 1, cast.ann_id, "A guess")) fails _
     cast.curator.send(Server.ties.record(cast.id, 2, cast.ann_id, "Co-author"))
@@ -103,12 +103,8 @@ test "a second look shows a first score only to those who scored that disputed p
     // Proposal 3 loses its only score, so the lock is refused.
     cast.curator.send(opening_call(cast))
     for id in [cy_id, cast.bo_id] { cast.curator.send(Server.ties.record(cast.id, 3, id, "Kin")) }
-    expect probe(cast, cast.curator, cy_id) == [403, 403, 200, 400, 400, 400, 400]
+    expect probe(cast, cast.curator, cy_id) == [403, 403, 200, 400, 400, 400, 400, 403]
     expect probe(cast, cast.bo, cy_id).all(status => status == 403)
-    for outsider in [cast.bo, cast.curator] {
-      expect outsider.post_call(second_score(outsider, cast.id, 1, 3)).status() == 403
-    }
-
     cast.curator.send(Server.decision.draw(locked.id))
   })
 }
@@ -139,9 +135,9 @@ test "another scorer can't tell who gave which first score, or anyone's second s
     cy.send(Server.second_look.clear(cast.id, 1, Seen.of(guess)))
 
     // Proposal 2 loses its only score, so the lock is refused.
-    cy.send(Server.ties.declare(cast.id, 2, "Kin"))
-    expect probe(cast, cast.curator, cy_id) == [403, 403, 200, 400, 400, 400, 400]
-    expect probe(cast, cy, cy_id).all(status => status == 403)
+    cast.curator.send(Server.ties.record(cast.id, 2, cy_id, "Kin"))
+    expect probe(cast, cast.curator, cy_id) == [403, 403, 200, 400, 400, 400, 400, 403]
+    expect probe(cast, cy, cy_id) == [403, 403, 403, 403, 403, 403, 403, 400]
     cast.curator.send(Server.decision.draw(locked.id))
   })
 }
@@ -167,6 +163,7 @@ fn probe(cast: Cast, outsider: TestClient, newcomer_id: Str) -> List<Int> {
     outsider.post_call(locking_call(cast)),
     outsider.post_call(Server.decision.draw(id)),
     outsider.post_call(Server.rounds.set_aside(id, "A guess")),
+    outsider.post_call(Server.second_look.give(id, 1, Seen.of(3), Edit.of(guess, guess))),
   ]
 
   replies.map(reply => Int(reply.status()))
@@ -193,7 +190,7 @@ test "after the lock, someone with a tie can't tell who gave which score, or wha
     )
 
     cast.curator.send(locking_call(cast))
-    expect probe(cast, cy, cast.bo_id) == [403, 403, 403, 403, 403, 403, 403]
+    expect probe(cast, cy, cast.bo_id) == [403, 403, 403, 403, 403, 403, 403, 403]
   })
 }
 
@@ -221,7 +218,7 @@ test "a reviewer can't tell that there's another round, or anything in it" with 
     hidden_id = json.decode<Text>(started.body)
     expect cast.bo.send(Server.locking.readiness(hidden_id)) fails e and e.kind is :not_found
     expect cast.bo.send(Server.locking.readiness(cast.id)).unscored == [1, 2]
-    expect probe(cast, cast.bo, cy_id) == [400, 200, 403, 403, 403, 403, 403]
+    expect probe(cast, cast.bo, cy_id) == [400, 200, 403, 403, 403, 403, 403, 403]
   })
 }
 
@@ -286,8 +283,8 @@ fn set_up_users(name: Str) -> Customer {
   expect signed_out.post("/_calls/sign_out", "").status() == 204
   ((clerk, _), (leaver, leaver_id)) =
     (invited("clerk-{name}", :curator), invited("left-{name}", :curator))
-  set_up_rounds(admin, user, name, [id_of(admin, name), leaver_id])
   set_up_second_look(admin, user, name)
+  set_up_rounds(admin, user, name, [id_of(admin, name), leaver_id])
   Customer {
     people: [user],
     staff: [copy admin, copy clerk],  // They may see every user's data.
