@@ -231,13 +231,13 @@ pub fn lock(db: State, user: User, round_id: Str) -> Lock? {
   db.locks.get(round_id)
 }
 
-// Everyone's assessments of a proposal, with their reviewers' ids, if the user may see them.
+// Each reviewer's id, first assessment of a proposal and any second, if the user may see them.
 pub fn unsealed_assessments(
   db: State,
   user: User,
   round_id: Str,
   number: Int,
-) -> List<(Text, Assessment)>? {
+) -> List<(Text, Assessment, Assessment?)>? {
   // They're only shown after the lock, to the panel and curators, and never to someone with a tie.
   claim if succeeds and result is not none {
     db.locks.has(round_id)
@@ -248,10 +248,11 @@ pub fn unsealed_assessments(
 
   // They're that proposal's, so a locked round can't open the scores of another.
   claim if succeeds and result is some(shown) {
-    every (reviewer_id, assessment) in shown {
+    every (reviewer_id, assessment, second) in shown {
       db.reviews.row((round_id, number, reviewer_id))?.assessment
           .read(private_rows.read_as(reviewer_id))
         == assessment
+        and db.second_scores.row((round_id, number, reviewer_id))?.assessment.read(private_rows.read_as(reviewer_id)) == second
     }
   }
 
@@ -259,6 +260,7 @@ pub fn unsealed_assessments(
   db.reviews.keys_in(:under((round_id, number))).map(key => {
     assessment = db.reviews.get(key)?.assessment.read(private_rows.read_as(key.2))
       else panic("a review is saved under its owner's id")
-    (key.2, copy assessment)
+    second = db.second_scores.get(key)?.assessment.read(private_rows.read_as(key.2))
+    (key.2, copy assessment, second.map(it => copy it))
   })
 }

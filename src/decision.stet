@@ -17,7 +17,8 @@ import ./state { Draw, State }
 // A lot's `place` counts from 1, in the order that they were drawn.
 pub data Lot { place: Int, ticket: Text }
 
-pub data Placing { entry: Entry, title: Text, laboratory: Text, outcome: Outcome, lot: Lot? }
+// `first_range` is none in a round that had no second look.
+pub data Placing { entry: Entry, first_range: Entry? = none, title: Text, laboratory: Text, outcome: Outcome, lot: Lot? }
 
 // Who did something, and when.
 pub data Signature { name: Text, at: Moment }
@@ -69,6 +70,7 @@ export query one(user: User, db: State, round_id: Text) -> Decision? {
     lot = if drawn is some(done) { lot_of(done, entry) } else { none }
     placings.push(Placing {
       entry,
+      first_range: lock.first_ranges.first_where(first => first.number == entry.number),
       title: proposal.title,
       laboratory: proposal.laboratory,
       outcome,

@@ -116,3 +116,13 @@ pub fn split_round() -> (Cast, TestClient, Text) {
   score_all(di, cast.id, [none, 7, 6])
   (cast, di, di_id)
 }
+
+// The same round in its second look, with one second score on each of proposals 1, 3 and 4.
+pub fn narrowed_round() -> (Cast, TestClient, Text) {
+  (cast, di, di_id) = split_round()
+  cast.curator.send(opening_call(cast))
+  _ = di.send(second_score(di, cast.id, 1, 8, "I misread it"))
+  _ = cast.bo.send(second_score(cast.bo, cast.id, 3, 6))
+  _ = cast.bo.send(second_score(cast.bo, cast.id, 4, 3))
+  (cast, di, di_id)
+}

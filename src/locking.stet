@@ -5,8 +5,8 @@ import server/private_rows
 import ../share/cutoff { Contest, Entry }
 import ./access
 import ./history
-import ./progress { Tally }
-import ./state { Lock, State }
+import ./progress { SecondLookProgress, Tally }
+import ./state { Basis, Lock, State }
 
 // What a curator knows when they decide to lock. The lists have proposals' numbers.
 pub data Readiness {
@@ -15,6 +15,7 @@ pub data Readiness {
   unscored: List<Int>,
   scored_once: List<Int>,
   scores: Tally,
+  second_look: SecondLookProgress?,
 }
 
 export query readiness(user: User, db: State, round_id: Text) -> Readiness {
@@ -25,6 +26,7 @@ export query readiness(user: User, db: State, round_id: Text) -> Readiness {
     unscored: progress.numbers_with(db, round_id, scores: 0),
     scored_once: progress.numbers_with(db, round_id, scores: 1),
     scores: progress.tally(db, round_id, numbers, round.panel),
+    second_look: progress.second_look(db, round_id, round.panel),
   }
 }
 
@@ -62,24 +64,40 @@ pub fn save_lock(edit db: State, tx: Tx, round_id: Str, grains: cutoff.Grains) {
   }
 
   // Nothing is refused from here on, so no refusal can depend on a score.
-  entries = db.numbers(round_id)
-    .map(number => range_of(db, round_id, number) else panic("each has a score"))
-  prove entries.map(entry => entry.number) == numbers
+  entries = ranges(db, round_id, :counted)
+  first_ranges = if db.second_looks.has(round_id) { ranges(db, round_id, :first) } else { [] }
   prove db.lists_proposals(round_id, entries)
   db.locks.insert(round_id, Lock {
     by: tx.user_id,
     at: tx.now,
     contest: Contest { grains, entries },
+    first_ranges,
   })
 }
 
+fn ranges(db: State, round_id: Str, basis: Basis) -> List<Entry> {
+  claim result.map(entry => entry.number) == db.numbers(round_id)
+  claim every entry in result { db.is_true_range(round_id, entry, basis) }
+
+  db.numbers(round_id)
+    .map(number => range_of(db, round_id, number, basis) else panic("each has a score"))
+}
+
 // Returns none for a proposal that nobody has scored.
-fn range_of(db: State, round_id: Str, number: Int) -> Entry? {
+fn range_of(db: State, round_id: Str, number: Int, basis: Basis) -> Entry? {
   claim (result is none) == (db.reviews.count_in(:under((round_id, number))) == 0)
-  claim if result is some(entry) { entry.number == number and db.is_true_range(round_id, entry) }
+  claim if result is some(entry) {
+    entry.number == number and db.is_true_range(round_id, entry, basis)
+  }
 
   scores = db.reviews.keys_in(:under((round_id, number))).map(key => {
-    db.reviews.get(key)?.assessment.read(private_rows.read_as(key.2))?.score
+    sealed = if basis is :counted and db.second_scores.has(key) {
+      db.second_scores.get(key)?.assessment
+    } else {
+      db.reviews.get(key)?.assessment
+    }
+
+    sealed?.read(private_rows.read_as(key.2))?.score
       else panic("a review is saved under its owner's id")
   })
 

@@ -136,21 +136,33 @@ fn locks_hold(before: State, after: State) -> Bool {
 
 fn locks_are_true(before: State, after: State) -> Bool {
   after.locks.all_changes(before.locks, (id, _, lock) => {
-    contest = lock?.contest else return true
+    Lock { contest, first_ranges, .. } = lock else return true
+    has_first_ranges = if after.second_looks.has(id) {
+      first_ranges.map(entry => entry.number) == after.numbers(id)
+    } else {
+      first_ranges.is_empty()
+    }
+
     after.rounds.get(id)?.grains == contest.grains
       and contest.entries.map(entry => entry.number) == after.numbers(id)
-      and contest.entries.all(entry => after.is_true_range(id, entry))
+      and contest.entries.all(entry => after.is_true_range(id, entry, :counted))
+      and has_first_ranges
+      and first_ranges.all(entry => after.is_true_range(id, entry, :first))
   })
 }
 
-// Every saved score for the proposal is within the range, and someone gave each of its ends. This
+// Every such score for the proposal is within the range, and someone gave each of its ends. This
 // is public for the sake of a claim. It opens scores, so main.stet keeps other code from calling
 // it.
-pub fn State.is_true_range(self, round_id: Str, entry: cutoff.Entry) -> Bool {
+pub fn State.is_true_range(self, round_id: Str, entry: cutoff.Entry, basis: Basis) -> Bool {
   keys = @reviews.keys_in(:under((round_id, entry.number)))
-  keys.all(key => @first_at(key) is some(score) and entry.low <= score <= entry.high)
-    and keys.any(key => @first_at(key) == entry.low)
-    and keys.any(key => @first_at(key) == entry.high)
+  keys.all(key => @score_at(key, basis) is some(score) and entry.low <= score <= entry.high)
+    and keys.any(key => @score_at(key, basis) == entry.low)
+    and keys.any(key => @score_at(key, basis) == entry.high)
+}
+
+fn State.score_at(self, key: Pairing, basis: Basis) -> Score? {
+  if basis is :counted and @second_scores.has(key) { @second_at(key) } else { @first_at(key) }
 }
 
 fn State.first_at(self, key: Pairing) -> Score? {

@@ -1,4 +1,4 @@
-// Giving scores, and reading everyone's once they're locked.
+// Giving first scores, and reading everyone's scores once they're locked.
 import calls { Edit, Seen }
 import server/backend { User }
 import server/private_rows { Private }
@@ -27,12 +27,14 @@ export mutation give(
   assessment
 }
 
+// A reviewer's first score and note, and any second.
 pub data SignedAssessment {
   key reviewer_id: Text,
   name: Text,
   score: Int,
   note: Text,
   is_outdated: Bool,
+  second: Assessment?,
 }
 
 // Returns none before the lock, and to anyone who has a tie to the proposal.
@@ -43,11 +45,12 @@ export query unsealed(
   number: Int,
 ) -> List<SignedAssessment>? {
   assessments = try access.unsealed_assessments(db, user, round_id, number)
-  assessments.map(((reviewer_id, assessment)) => SignedAssessment {
+  assessments.map(((reviewer_id, assessment, second)) => SignedAssessment {
     reviewer_id,
     name: account.name_of(db, reviewer_id),
     score: assessment.score,
     note: assessment.note,
     is_outdated: progress.status(db, round_id, number, reviewer_id) is :outdated,
+    second,
   })
 }

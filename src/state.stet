@@ -48,6 +48,9 @@ pub data Review { revision: Int, assessment: Private<Assessment> }
 // At the lock, this counts in place of its reviewer's first score.
 pub data SecondScore { assessment: Private<Assessment> }
 
+// Which scores a range is made from: the first ones, or those that count at the lock.
+pub type Basis = first | counted
+
 // What someone does in one round.
 pub type Duty = curator | reviewer
 
@@ -56,8 +59,9 @@ pub data Tie { reason: Reason, entered_by: Duty }
 // The curator `by` has fixed the round's first scores, so that the panel can compare them.
 pub data SecondLook { by: Text, at: Moment }
 
-// A round's ranges and grains, as they were when the curator `by` locked its scores.
-pub data Lock { by: Text, at: Moment, contest: Contest }
+// A round's ranges and grains, as they were when the curator `by` locked its scores. If it had a
+// second look, `first_ranges` has each proposal's range of first scores.
+pub data Lock { by: Text, at: Moment, contest: Contest, first_ranges: List<cutoff.Entry> = [] }
 
 // `lottery.draw` made the lots from the seed.
 pub data Draw { by: Text, at: Moment, seed: Text, lots: Lots }

@@ -215,6 +215,19 @@ test "a lock has every proposal's true range" {
   expect not passes(rule, open_state(), "cora", db => set_lock(edit db, wrong))
 }
 
+test "after a second look, a lock has the ranges that count, and the first ranges too" {
+  rule = "a lock has every proposal's true range"
+  var narrowed = second_look_state()
+  set_second(edit narrowed, 1, "bo", 8)
+  (first, counted) = (true_contest(), contest_of(1, [(8, 9), (7, 7), (2, 2)]))
+  (contest, first_ranges) = (each(first, counted), each(first.entries, counted.entries, []))
+  lock = Lock { by: "cora", at: Moment.epoch(), contest, first_ranges }
+  expect passes(rule, narrowed, "cora", db => db.locks.put("r", lock))
+    == (contest == counted and first_ranges == first.entries)
+  expect passes(rule, open_state(), "cora", db => db.locks.put("r", lock))
+    == (contest == first and first_ranges.is_empty())
+}
+
 test "once a round is locked, nothing that it rests on changes" {
   rule = "once a round is locked, nothing that it rests on changes"
   locked = locked_state()

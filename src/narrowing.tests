@@ -1,0 +1,55 @@
+// Which scores count at the lock. helpers.tests has the first scores of `split_round`.
+import calls { Seen }
+import server/scenarios
+import ./decision { decision_of }
+import ./helpers { Cast, locking_call, narrowed_round, opening_call, second_score, split_round }
+import ./main { play }
+import ./scoring
+import ./second_look
+import ./state { Assessment }
+
+// Locks the round, and gives each proposal's range, any first range and its outcome, by number.
+pub fn lock_and_read(cast: Cast) -> List<Text> {
+  cast.curator.send(locking_call(cast))
+  decision_of(cast.curator, cast.id).placings.sorted_by(it => it.entry.number).map(it => {
+    first = it.first_range.map(range => " (was {range.low}-{range.high})") else ""
+    "{it.entry.low}-{it.entry.high}{first} {it.outcome.name}"
+  })
+}
+
+test "a second score counts in place of its reviewer's first" with scenarios {
+  play(() => {
+    (cast, _, _) = narrowed_round()
+    expect lock_and_read(cast) == [
+      "8-9 (was 4-9) accepted",
+      "7-8 (was 7-8) accepted",
+      "5-6 (was 5-7) declined",
+      "2-3 (was 2-5) declined",
+    ]
+
+    signed = cast.curator.send(Server.scoring.unsealed(cast.id, 1)) else never
+    expect signed.map(it => (it.name, it.score, it.second)) == [
+      ("ann", 9, none),
+      ("bo", 9, none),
+      ("di", 4, Assessment { score: 8, note: "I misread it" }),
+    ]
+  })
+}
+
+test "the first score counts again once the second is cleared" with scenarios {
+  play(() => {
+    (cast, di, _) = split_round()
+    cast.curator.send(opening_call(cast))
+    saved = di.send(second_score(di, cast.id, 1, 9)) else never
+    di.send(Server.second_look.clear(cast.id, 1, Seen.of(saved)))
+    expect lock_and_read(cast)
+      == ["4-9", "7-8", "5-7", "2-5"].map(it => "{it} (was {it}) in_lottery")
+  })
+}
+
+test "a round that had no second look has no first ranges" with scenarios {
+  play(() => {
+    expect lock_and_read(split_round().0)
+      == ["4-9", "7-8", "5-7", "2-5"].map(it => "{it} in_lottery")
+  })
+}
