@@ -250,9 +250,11 @@ pub fn unsealed_assessments(
   claim if succeeds and result is some(shown) {
     every (reviewer_id, assessment, second) in shown {
       db.reviews.row((round_id, number, reviewer_id))?.assessment
-          .read(private_rows.read_as(reviewer_id))
-        == assessment
-        and db.second_scores.row((round_id, number, reviewer_id))?.assessment.read(private_rows.read_as(reviewer_id)) == second
+            .read(private_rows.read_as(reviewer_id))
+          == assessment
+        and db.second_scores.row((round_id, number, reviewer_id))?.assessment
+            .read(private_rows.read_as(reviewer_id))
+          == second
     }
   }
 

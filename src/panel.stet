@@ -55,7 +55,8 @@ fn check_can_sit(user: User, accounts: members.Members, people: [Text]) {
   }
 }
 
-// Their scores go. Their ties stay, in case they're seated again.
+// Their scores go, and so does every second score that those may have swayed. Their ties stay, in
+// case they're seated again. `scores_given` counts both their first and their second scores.
 export mutation unseat(
   user: User,
   edit db: State,
@@ -67,8 +68,13 @@ export mutation unseat(
   var round = access.round_to_change(db, user, round_id)
   if not round.panel.has(reviewer_id) { return }
   given = progress.tally(db, round_id, db.numbers(round_id), [reviewer_id]).given
-  scores_given.check_unchanged(given)
-  (name, cost) = (account.name_of(db, reviewer_id), history.deleting(given))
+  given_again = progress.second_look(db, round_id, [reviewer_id])?.scores.given else 0
+  scores_given.check_unchanged(given + given_again)
+
+  second_scores = db.second_scores.count_under(round_id)
+  state.remove_pairings(edit db.second_scores, round_id, key => db.reviews.has((round_id, key.1, reviewer_id)))
+  swayed = second_scores - db.second_scores.count_under(round_id)
+  (name, cost) = (account.name_of(db, reviewer_id), history.deleting(given, swayed))
   history.record(edit db, edit tx, round_id, "took {name} off the panel{cost}")
   round.panel.retain(id => id != reviewer_id)
   db.rounds.put(round_id, round)

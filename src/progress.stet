@@ -64,8 +64,8 @@ pub fn second_tally(db: State, round_id: Str, numbers: [Int], reviewer_ids: [Tex
 pub data SecondLookProgress { disputed: List<Int>, scores: Tally }
 
 // Returns none for a round whose second look hasn't been opened.
-pub fn second_look(db: State, round_id: Str, panel: [Text]) -> SecondLookProgress? {
+pub fn second_look(db: State, round_id: Str, reviewer_ids: [Text]) -> SecondLookProgress? {
   if not db.second_looks.has(round_id) { return none }
   numbers = disputed(db, round_id)
-  SecondLookProgress { disputed: numbers, scores: second_tally(db, round_id, numbers, panel) }
+  SecondLookProgress { disputed: numbers, scores: second_tally(db, round_id, numbers, reviewer_ids) }
 }

@@ -126,7 +126,8 @@ export mutation withdraw(
 ) {
   saved = access.proposal_to_change(db, user, round_id, number)
   revision.check_unchanged(saved.revision)
-  cost = history.deleting(db.reviews.count_under((round_id, number)))
+  second_scores = db.second_scores.remove_range(:under((round_id, number))).size
+  cost = history.deleting(db.reviews.count_under((round_id, number)), second_scores)
   history.record(edit db, edit tx, round_id, "withdrew proposal {number}, “{saved.title}”{cost}")
   db.proposals.remove((round_id, number))
   state.remove_pairings(edit db.reviews, round_id, key => key.1 == number)

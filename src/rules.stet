@@ -119,6 +119,16 @@ fn State.is_fitting_second(self, key: Pairing) -> Bool {
   }))
 }
 
+fn second_scores_follow(before: State, after: State, tx: saved_state.Tx) -> Bool {
+  after.reviews.all_changes(before.reviews, (key, _, review) => {
+    review is not none or after.second_scores.count_under((key.0, key.1)) == 0
+  })
+    and after.second_scores.all_changes(before.second_scores, (key, _, _) => {
+      key.2 == tx.user_id
+        or before.reviews.keys_in(:under((key.0, key.1))).any(first => not after.reviews.has(first))
+    })
+}
+
 // This goes by the locks in `after`, so the change that locks a round can't edit it either.
 fn locks_hold(before: State, after: State) -> Bool {
   State { rounds, proposals, reviews, ties, second_looks, second_scores, locks, .. } = after

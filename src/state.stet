@@ -243,6 +243,12 @@ pub State is saved_state.Stored {
     )
     proved require kept_second_scores
 
+    kept_unswayed = tx.keeps_rule(
+      "second scores all go with a first score, and otherwise only when their author clears them",
+      second_scores_follow(before, after, tx),
+    )
+    proved require kept_unswayed
+
     kept_locks = tx.keeps_rule(
       "once a round is locked, nothing that it rests on changes",
       locks_hold(before, after),

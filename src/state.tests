@@ -181,6 +181,22 @@ test "a reviewer who scored a disputed proposal gives their own second score, wi
   expect passes(rule, opened, "ann", db => set_second(edit db, 2, "ann", 8)) == (by_bo == 9)
 }
 
+test "second scores all go with a first score, and otherwise only when their author clears them" {
+  rule = "second scores all go with a first score, and otherwise only when their author clears them"
+  var narrowed = second_look_state()
+  set_second(edit narrowed, 1, "ann", 7)
+  user = each("ann", "bo", "cora")
+  expect passes(rule, narrowed, user, db => db.second_scores.remove(("r", 1, "ann")))
+    == (user == "ann")
+
+  is_deleted = each(false, true)
+  expect is_deleted == passes(rule, narrowed, "bo", db => {
+    set_tie(edit db, 1, "bo", :reviewer)
+    db.reviews.remove(("r", 1, "bo"))
+    if is_deleted { db.second_scores.remove(("r", 1, "ann")) }
+  })
+}
+
 // Proposals 1 and 2 are in the lottery, and 3 is declined.
 fn true_contest() -> Contest { contest_of(1, [(6, 9), (7, 7), (2, 2)]) }
 

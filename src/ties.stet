@@ -57,14 +57,17 @@ export mutation record(
   add(edit db, edit tx, (round_id, number, reviewer_id), Tie { reason, entered_by: :curator })
 }
 
-// Any score goes for good, and doesn't come back if the tie is removed.
+// Any score goes for good, and doesn't come back if the tie is removed. It may have swayed the
+// proposal's second scores, so they all go with it.
 fn add(edit db: State, edit tx: Tx, pairing: Pairing, tie: Tie) {
   if db.ties.has(pairing) { fail calls.invalid("That tie is already on record.") }
-  cost = history.deleting(Int(db.reviews.has(pairing)))
+  had_score = db.reviews.has(pairing)
+  cost = history.deleting(Int(had_score), db.second_scores.count_under((pairing.0, pairing.1)))
   act = "entered {describe(db, pairing, tie)} ({tie.reason}){cost}"
   history.record(edit db, edit tx, pairing.0, act)
   db.ties.insert(pairing, tie)
   db.reviews.remove(pairing)
+  if had_score { _ = db.second_scores.remove_range(:under((pairing.0, pairing.1))) }
 }
 
 export mutation remove(
