@@ -283,7 +283,6 @@ fn set_up_users(name: Str) -> Customer {
   expect signed_out.post("/_calls/sign_out", "").status() == 204
   ((clerk, _), (leaver, leaver_id)) =
     (invited("clerk-{name}", :curator), invited("left-{name}", :curator))
-  set_up_second_look(admin, user, name)
   set_up_rounds(admin, user, name, [id_of(admin, name), leaver_id])
   Customer {
     people: [user],
@@ -313,7 +312,7 @@ fn set_up_rounds(curator: TestClient, reviewer: TestClient, name: Str, panel_ids
     revised = Content { ..first, summary: "{name}'s summary" }
     _ = curator.send(Server.proposals.update(id, 2, Edit.of(first, revised)))
     if is_drawn {
-      curator.send(Server.second_look.open(id, Seen.of(0)))
+      take_second_look(curator, reviewer, name, id)
       curator.send(Server.locking.lock(id, Seen.of(curator.send(Server.locking.readiness(id)))))
       curator.send(Server.decision.draw(id))
       curator.send(Server.rounds.set_aside(id, "{name}'s late tie"))
@@ -329,20 +328,18 @@ fn set_up_rounds(curator: TestClient, reviewer: TestClient, name: Str, panel_ids
   }
 }
 
-// The reviewer disagrees with another on two proposals, and has a second score on the first.
-fn set_up_second_look(curator: TestClient, reviewer: TestClient, name: Str) {
-  (other, other_id) = invited("peer-{name}")
-  id = curator.send(Server.rounds.start(Details { title: "{name}'s dispute", grains: 1 }))
-  curator.send(Server.panel.seat(id, [id_of(curator, name), other_id]))
+// Another reviewer disputes both proposals, and the first is left with a second score.
+fn take_second_look(curator: TestClient, reviewer: TestClient, name: Str, id: Str) {
+  (peer, peer_id) = invited("peer-{name}")
+  curator.send(Server.panel.seat(id, [peer_id]))
   for number in 1..=2 {
-    _ = curator.send(Server.proposals.add(id, content("{name}'s proposal")))
-    _ = reviewer.send(first_score(id, number, 2, "{name}'s note"))
-    _ = other.send(first_score(id, number, 9, "{name}'s peer's note"))
+    revision = Seen.of(peer.send(Server.proposals.one(id, number)).revision)
+    _ = peer.send(Server.scoring.give(id, number, revision, Edit.of(none, Assessment { score: 9 })))
   }
 
   curator.send(Server.second_look.open(id, Seen.of(0)))
   for number in 1..=2 {
-    saved = reviewer.send(second_score(reviewer, id, number, 5, "{name}'s second note")) else never
+    saved = reviewer.send(second_score(reviewer, id, number, 6, "{name}'s second note")) else never
     if number == 2 {
       reviewer.send(Server.second_look.clear(id, number, Seen.of(saved)))
     }
