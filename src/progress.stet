@@ -67,5 +67,8 @@ pub data SecondLookProgress { disputed: List<Int>, scores: Tally }
 pub fn second_look(db: State, round_id: Str, reviewer_ids: [Text]) -> SecondLookProgress? {
   if not db.second_looks.has(round_id) { return none }
   numbers = disputed(db, round_id)
-  SecondLookProgress { disputed: numbers, scores: second_tally(db, round_id, numbers, reviewer_ids) }
+  SecondLookProgress {
+    disputed: numbers,
+    scores: second_tally(db, round_id, numbers, reviewer_ids),
+  }
 }

@@ -4,17 +4,23 @@ import icons { Icon }
 import widgets/dialog
 import ../../src/locking { Readiness }
 import ../../src/rounds { Overview }
+import ./second_look_views { SecondLookButton }
 
 pub view BeforeLock(round: Overview, readiness: Readiness) {
   <div class="card stack sealed">
     <hgroup>
       <h2><Icon name={icons.eye_off}/>"The scores are sealed"</h2>
       <p>
-        "Nobody sees anyone else's score, not even the curator, until the scores are locked. The whole panel then sees where each proposal has landed, and why."
+        if readiness.second_look is none {
+          "Nobody sees anyone else's score, not even the curator, until the scores are locked."
+        } else {
+          "Those who scored a disputed proposal see its first scores, without names. Nobody sees any more of anyone else's, not even the curator, until the scores are locked."
+        }
+        " The whole panel then sees where each proposal has landed, and why."
       </p>
     </hgroup>
     <Checklist round_id={round.id} readiness={readiness}/>
-    if round.may_run { <LockButton round_id={round.id} readiness={readiness}/> }
+    if round.may_run { <CuratorButtons round_id={round.id} readiness={readiness}/> }
   </div>
 }
 
@@ -33,7 +39,15 @@ view Checklist(round_id: Text, readiness: Readiness) {
     <Concern tone="warning" round_id={round_id} numbers={readiness.scored_once}>
       "These have just one score, so their ranges will look surer than they are"
     </Concern>
-    if @scores.given < @scores.wanted {
+    if readiness.second_look?.scores is some(second) {
+      if second.wanted > 0 {
+        <li>
+          <p class="status" class.warning={second.given < second.wanted} class.success={second.given == second.wanted}>
+            "The panel has given {second.given} of its {second.wanted} second scores."
+          </p>
+        </li>
+      }
+    } else if @scores.given < @scores.wanted {
       <li>
         <p class="status warning">
           "The panel has given {@scores.given} of its {@scores.wanted} scores."
@@ -71,7 +85,7 @@ view Concern(tone: Literal, round_id: Text, numbers: List<Int>, children: view()
   }
 }
 
-view LockButton(round_id: Text, readiness: Readiness) {
+view CuratorButtons(round_id: Text, readiness: Readiness) {
   live is_ready = not readiness.proposals.is_empty() and readiness.unscored.is_empty()
 
   action lock() {
@@ -84,16 +98,19 @@ view LockButton(round_id: Text, readiness: Readiness) {
     }
   }
 
-  <div>
+  <div class="row">
     <button class="primary" disabled={not @is_ready} on.click={lock()}>
       <Icon name={icons.lock}/>
       "Lock the scores"
     </button>
+    if readiness.second_look is none { <SecondLookButton round_id={round_id} readiness={readiness} disabled={not @is_ready}/> }
   </div>
 }
 
 fn warning(readiness: Readiness) -> Text {
   proposals = readiness.proposals.size.with_noun("proposal", "proposals")
   grains = readiness.grains.with_noun("grain", "grains")
-  "{proposals} will compete for {grains}, with {readiness.scores.given} of {readiness.scores.wanted} scores in. After this, nobody can change a score, a tie, a proposal or the number of grains."
+  missing = readiness.second_look.map(look => look.scores.wanted - look.scores.given)
+  second = missing.map(count => " {count.with_noun("second score is", "second scores are")} missing.") else ""
+  "{proposals} will compete for {grains}, with {readiness.scores.given} of {readiness.scores.wanted} scores in.{second} After this, nobody can change a score, a tie, a proposal or the number of grains."
 }

@@ -35,13 +35,17 @@ view PanelScreen(id: Text) at "/rounds/{id}/panel" in RoundLayout {
 }
 
 view ReviewerRow(round: Overview, reviewer: Reviewer, label: Text) {
-  live decision = calls.deciding_on(reviewer.scores.given)
+  live decision = calls.deciding_on(reviewer.scores.given + (reviewer.second_scores?.given else 0))
 
   action unseat() {
     skip if running
 
     question = "Take {label} off the panel?"
-    detail = "Any scores that they've given in this round are deleted."
+    var detail = "Any scores that they've given in this round are deleted."
+    if round.stage is :second_look {
+      detail.add(" So are everyone's second scores on the proposals that they scored.")
+    }
+
     if await dialog.confirm(question, detail, accept: "Take off", is_destructive: true) {
       await Server.panel.unseat(round.id, reviewer.id, @decision.seen)
     }
@@ -49,7 +53,10 @@ view ReviewerRow(round: Overview, reviewer: Reviewer, label: Text) {
 
   <li>
     <Avatar name={reviewer.name}/>
-    <div><span class="name">{label}</span></div>
+    <div>
+      <span class="name">{label}</span>
+      if reviewer.second_scores is some(second) { <small>"Second scores: {second.given} of {second.wanted}"</small> }
+    </div>
     <TallyBar label="Scores from {label}" tally={reviewer.scores}/>
     if round.may_change {
       <button class="ghost small" aria-label="Remove {label}" on.click={unseat()}>"Remove"</button>

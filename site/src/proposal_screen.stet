@@ -33,7 +33,7 @@ view ProposalScreen(id: Text, number: Int) at "/rounds/{id}/proposals/{number}" 
       } else {
         <p class="prose">{@content.summary}</p>
       }
-      if @round.may_change { <CuratorButtons round_id={id} proposal={@proposal}/> }
+      if @round.may_change { <CuratorButtons round_id={id} proposal={@proposal} may_edit={@round.stage is :scoring}/> }
       if @decision is not none { <Assessments assessments={@assessments}/> }
       <Ties round={@round} number={number} listed={@listed_ties}/>
     </article>
@@ -52,7 +52,7 @@ view ProposalScreen(id: Text, number: Int) at "/rounds/{id}/proposals/{number}" 
   </div>
 }
 
-view CuratorButtons(round_id: Text, proposal: Opened) {
+view CuratorButtons(round_id: Text, proposal: Opened, may_edit: Bool) {
   live decision = calls.deciding_on(proposal.revision)
   var is_editing = false
 
@@ -68,7 +68,7 @@ view CuratorButtons(round_id: Text, proposal: Opened) {
   }
 
   <div class="row">
-    <button on.click={@is_editing = true}>"Edit proposal"</button>
+    if may_edit { <button on.click={@is_editing = true}>"Edit proposal"</button> }
     <button class="ghost" on.click={withdraw()}>"Withdraw proposal"</button>
   </div>
   if @is_editing {

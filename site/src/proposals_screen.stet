@@ -17,6 +17,9 @@ view ProposalsScreen(id: Text) at "/rounds/{id}" in RoundLayout {
     <div><dt>"Proposals"</dt><dd>"{@round.proposals}"</dd></div>
     <div><dt>"Reviewers"</dt><dd>"{@round.reviewers}"</dd></div>
     <div><dt>"Scores in"</dt><dd>"{@round.scores.given} of {@round.scores.wanted}"</dd></div>
+    if @round.second_look?.scores is some(second) {
+      <div><dt>"Second scores in"</dt><dd>"{second.given} of {second.wanted}"</dd></div>
+    }
   </dl>
   if @round.may_change and @round.reviewers == 0 {
     <p class="alert">
@@ -43,6 +46,7 @@ view ProposalTable(round: Overview, listed: List<Listed>) {
   live columns = [
     data_table.column("title", "Proposal", cell_class: "wrap", also_shows: ["label", "laboratory"]),
     data_table.column("scores.given", "Scores in", width: 200, searchable: false),
+    data_table.column("second_scores.given", "Second scores in", hidden: round.second_look is none, width: 200, searchable: false),
     data_table.column("own_score", "Your score", hidden: round.duty is :curator, width: 170),
   ]
   live table = data_table.table(listed, row => "{row.number}", @columns, is_paged: false)
@@ -50,7 +54,7 @@ view ProposalTable(round: Overview, listed: List<Listed>) {
 
   <div class="row table-tools">
     <data_table.Search table={@table} label="Search proposals"/>
-    if round.may_change {
+    if round.may_change and round.stage is :scoring {
       <button class="primary end" on.click={@is_adding = true}>
         <Icon name={icons.plus}/>
         "Enter proposals"
@@ -65,8 +69,12 @@ view ProposalTable(round: Overview, listed: List<Listed>) {
         "title" => <div class="two-lines">
           <a class="row-link" href="/rounds/{round.id}/proposals/{row.number}">{row.label}</a>
           <small class="muted">{row.laboratory}</small>
+          if row.second_scores is not none { <span><span class="badge warning">"Disputed"</span></span> }
         </div>
         "scores.given" => <TallyBar label="Scores for proposal {row.number}" tally={row.scores}/>
+        "second_scores.given" => if row.second_scores is some(second) {
+          <span class="second-scores"><TallyBar label="Second scores for proposal {row.number}" tally={second}/></span>
+        }
         "own_score" => <OwnStatus
           status={row.own_status}
           score={row.own_score}

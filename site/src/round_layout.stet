@@ -7,6 +7,7 @@ import widgets/menus
 import ../../src/rounds { Overview }
 import ./layout { Shell }
 import ./round_forms { EditRoundDialog }
+import ./second_look_views { SecondLookNotice }
 import ./set_aside_views { SetAsideButton, SetAsideNotice }
 import ./stage_views { StageSteps }
 
@@ -22,11 +23,12 @@ pub view RoundLayout(id: Text, children: view()) at "/rounds/{id}" in Shell {
         if @round.duty is :curator { "You're a curator." } else { "You're on the panel." }
       </p>
     </hgroup>
-    <StageSteps stage={@round.stage}/>
+    <StageSteps stage={@round.stage} has_second_look={@round.second_look is not none}/>
     if @round.may_change { <RoundMenu round={@round}/> }
     <SetAsideButton round={@round}/>
   </header>
   if @round.set_aside is some(set_aside) { <SetAsideNotice set_aside={set_aside}/> }
+  if @round.stage is :second_look and @round.second_look is some(look) { <SecondLookNotice disputed={look.disputed.size}/> }
   if @round.duty is :curator and not @round.may_run {
     <p class="alert">
       "You have a tie to one of this round's proposals, so you can read the round, but another curator has to run it."

@@ -47,7 +47,7 @@ view RoundCard(round: Overview) {
     <div class="sky dark">
       <h2>
         // Once the scores are locked, the decision is what people come for.
-        if round.stage is :scoring {
+        if round.stage is :scoring | :second_look {
           <a href="/rounds/{round.id}">{round.details.title}</a>
         } else {
           <a href="/rounds/{round.id}/decision">{round.details.title}</a>
@@ -65,6 +65,9 @@ view RoundCard(round: Overview) {
       }
       if round.stage is :scoring and round.scores.wanted > 0 {
         <span class="end muted"><TallyBar label="Scores in" tally={round.scores}/></span>
+      }
+      if round.stage is :second_look and round.second_look is some(look) and look.scores.wanted > 0 {
+        <span class="end muted"><TallyBar label="Second scores in" tally={look.scores}/></span>
       }
       if round.set_aside is some(set_aside) { <SetAsideNotice set_aside={set_aside}/> }
     </div>

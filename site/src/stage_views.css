@@ -1,4 +1,13 @@
-.steps { display: flex; align-items: center; gap: .6rem; margin: 0; padding: 0; list-style: none }
+.steps {
+  display: flex;
+  flex-wrap: wrap;
+  align-items: center;
+  gap: .6rem;
+  margin: 0;
+  padding: 0;
+  list-style: none;
+}
+
 li { display: flex; align-items: center; gap: .4rem; margin: 0; color: var(--muted-foreground) }
 
 li + li::before {

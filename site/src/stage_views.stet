@@ -13,17 +13,18 @@ pub view StageBadge(stage: Stage) {
 }
 
 const steps: [(Stage, Str)] = [
-  (:scoring, "Scoring"), (:awaiting_draw, "Locked"), (:decided, "Decided"),
+  (:scoring, "Scoring"), (:second_look, "Second look"), (:awaiting_draw, "Locked"), (:decided, "Decided"),
 ]
 
-pub view StageSteps(stage: Stage) {
+pub view StageSteps(stage: Stage, has_second_look: Bool) {
   if stage is :set_aside {
     <StageBadge stage={stage}/>
     return
   }
   <ol class="steps" aria-label="Stage">
-    for i, (step, name) in steps key step {
-      is_done = i < Int(stage) or stage is :decided
+    taken = steps.filter(((step, _)) => has_second_look or step is not :second_look)
+    for i, (step, name) in taken key step {
+      is_done = Int(step) < Int(stage) or stage is :decided
       <li class.done={is_done} aria-current={if step == stage { "step" }}>
         <span class="mark" aria-hidden="true">
           if is_done { <Icon name={icons.check}/> } else { "{i + 1}" }

@@ -29,7 +29,7 @@ pub view Ties(round: Overview, number: Int, listed: List<ListedTie>) {
         </KnownPeople>
       </ul>
     }
-    if round.stage is :scoring and @may_add {
+    if round.stage is :scoring | :second_look and @may_add {
       <div>
         <button on.click={@is_adding = true}>
           <Icon name={icons.link_2}/>
@@ -82,6 +82,11 @@ view TieDialog(round: Overview, number: Int, on.close) {
       <p class="muted">
         "A reviewer with a tie can't score the proposal, and any score that they gave it is deleted. The whole panel sees the reason."
       </p>
+      if round.stage is :second_look {
+        <p class="alert warning">
+          "If they've scored it, everyone's second scores on it are deleted too, since that score may have swayed them."
+        </p>
+      }
       if round.duty is :curator { <ReviewerField round_id={round.id}/> }
       <Field
         label="Reason"
