@@ -46,6 +46,8 @@ fieldset[name=code] { display: contents }
 .prose { max-width: 46rem; white-space: pre-line; overflow-wrap: anywhere }
 .proposal-title { font: 700 1.45rem/1.25 var(--font-heading); overflow-wrap: anywhere }
 .proposal-title + p { overflow-wrap: anywhere }
+.score { min-width: 2rem; font: 700 1.5rem/1.2 var(--font-heading); text-align: end }
+li:has(> .score) { flex-wrap: nowrap; align-items: flex-start }
 .two-lines { display: grid; padding-block: .3rem }
 .two-lines a { font-weight: 500 }
 .two-lines small { font-weight: 400 }

@@ -3,12 +3,14 @@
 import calls { Edit, Seen }
 import test_tabs { BrowserTab, css }
 import server/scenarios { TestClient }
-import ./helpers { Cast, first_score, open_round }
+import ./helpers { Cast, first_score, narrowed_round, open_round }
 import ./history
 import ./main { play }
 import ./people { invited }
 import ./proposals { content }
 import ./rounds { Details, started }
+import ./second_look
+import ./state { Assessment }
 import ./ties
 
 type Press = remove_tie | unseat | withdraw | delete_round
@@ -93,5 +95,25 @@ test "a press is stopped just if what it would delete has changed since it was s
     test_tabs.wait(30s)
     expect (acts_by_admin(di, id) == acts_before) == is_stopped(press, change)
     expect tab.has_text(css("body"), "has changed") == is_stopped(press, change)
+  })
+}
+
+// Only its author can change a second score, which they might from another device.
+test "clearing a second score is stopped just if it has changed since it was shown"
+    with scenarios, test_tabs {
+  play(() => {
+    ((cast, di, _), is_changed) = (narrowed_round(), each(false, true))
+    reading = Server.second_look.dispute(cast.id, 1)
+    change = Edit.of(di.send(reading)?.own_second, Assessment { score: 5 })
+    tab = di.open_tab("/rounds/{cast.id}/proposals/1")
+    tab.set_network(:late_request(5s))
+    tab.click("Clear second score")
+    if is_changed {
+      _ = di.send(Server.second_look.give(cast.id, 1, Seen.of(3), change))
+    }
+
+    test_tabs.wait(30s)
+    expect (di.send(reading)?.own_second is not none) == is_changed
+    expect tab.has_text(css("body"), "has changed") == is_changed
   })
 }

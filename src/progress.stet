@@ -29,11 +29,23 @@ pub fn tally(db: State, round_id: Str, numbers: [Int], reviewer_ids: [Text]) -> 
   }
 }
 
+pub type Due = first_score | second_score
+
+// What a proposal still needs from this reviewer, if anything.
+pub fn due(db: State, round_id: Str, number: Int, reviewer_id: Str) -> Due? {
+  if db.locks.has(round_id) { return none }
+  own = status(db, round_id, number, reviewer_id)
+  if own is :waiting | :outdated and db.takes_first_score(round_id, number) { return :first_score }
+  has_just_first =
+    own is :scored | :outdated and not db.second_scores.has((round_id, number, reviewer_id))
+  if has_just_first and access.is_disputed(db, round_id, number) { :second_score } else { none }
+}
+
 // The next proposal that needs this reviewer. After the last, it goes back to those they skipped.
 pub fn next_to_score(db: State, round_id: Str, reviewer_id: Str, after: Int) -> Int? {
-  statuses = db.numbers(round_id).map(number => (number, status(db, round_id, number, reviewer_id)))
-  due = statuses.filter(((number, own)) => number != after and own is :waiting | :outdated)
-  due.min_by(((number, _)) => (number < after, number))?.0
+  needs = db.numbers(round_id).map(number => (number, due(db, round_id, number, reviewer_id)))
+  left = needs.filter(((number, need)) => number != after and need is not none)
+  left.min_by(((number, _)) => (number < after, number))?.0
 }
 
 // The numbers of the proposals that have just this many scores.

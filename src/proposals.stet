@@ -4,7 +4,7 @@ import fields
 import server/backend { Tx, User }
 import ./access
 import ./history
-import ./progress { Status, Tally }
+import ./progress { Due, Status, Tally }
 import ./state { Assessment, Laboratory, Paragraphs, Proposal, Round, State, Title }
 
 pub data Content { title: Title, laboratory: Laboratory, summary: Paragraphs = "" }
@@ -23,6 +23,7 @@ pub data Listed {
   own_status: Status,
   own_score: Int?,
   own_second_score: Int?,
+  due: Due?,
 }
 
 pub Listed is fields.Fields
@@ -39,6 +40,7 @@ export query list(user: User, db: State, round_id: Text) -> List<Listed> {
     own_status: progress.status(db, round_id, number, user.id),
     own_score: access.own_assessment(db, user, round_id, number).map(own => Int(own.score)),
     own_second_score: access.own_second(db, user, round_id, number).map(own => Int(own.score)),
+    due: progress.due(db, round_id, number, user.id),
   })
 }
 
@@ -48,6 +50,7 @@ pub data Opened {
   content: Content,
   own_status: Status,
   own_assessment: Assessment?,
+  due: Due?,
   next_to_score: Int?,
 }
 
@@ -59,6 +62,7 @@ export query one(user: User, db: State, round_id: Text, number: Int) -> Opened {
     content: Content(proposal),
     own_status: progress.status(db, round_id, number, user.id),
     own_assessment: access.own_assessment(db, user, round_id, number),
+    due: progress.due(db, round_id, number, user.id),
     next_to_score: progress.next_to_score(db, round_id, user.id, number),
   }
 }

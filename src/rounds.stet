@@ -29,14 +29,14 @@ pub data Overview {
   reviewers: Int,
   scores: Tally,
   second_look: SecondLookProgress?,
-  left_for_you: Int,  // how many proposals need your score, or another look
+  left_for_you: Int,  // how many proposals need a first or a second score from you
 }
 
 fn overview(db: State, user: User, id: Str) -> Overview {
   (round, numbers) = (access.round(db, user, id), db.numbers(id))
   duty = access.duty(user, round) else panic("access.round has let them in")
   (stage, may_run) = (db.stage(id), access.may_run(db, user, id, round))
-  yours = progress.tally(db, id, numbers, round.panel.filter(reviewer => reviewer == user.id))
+  needs = if duty is :reviewer { numbers.map(number => progress.due(db, id, number, user.id)) } else { [] }
   Overview {
     id,
     details: Details(round),
@@ -53,7 +53,7 @@ fn overview(db: State, user: User, id: Str) -> Overview {
     reviewers: round.panel.size,
     scores: progress.tally(db, id, numbers, round.panel),
     second_look: progress.second_look(db, id, round.panel),
-    left_for_you: if stage is :scoring { yours.wanted - yours.given + yours.outdated } else { 0 },
+    left_for_you: needs.count(need => need is not none),
   }
 }
 

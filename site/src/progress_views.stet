@@ -1,5 +1,6 @@
 // Shows how far the scoring has got.
-import ../../src/progress { Status, Tally }
+import ../../src/progress { Tally }
+import ../../src/proposals { Listed }
 
 pub view TallyBar(label: Str, tally: Tally) {
   <span class="tally">
@@ -8,11 +9,17 @@ pub view TallyBar(label: Str, tally: Tally) {
   </span>
 }
 
-pub view OwnStatus(status: Status, score: Int?, is_open: Bool) {
+pub view OwnStatus(row: Listed) {
   <span class="own-status">
-    if score is some(given) { <strong>"{given}"</strong> }
-    match status {
-      :waiting if not is_open => <span class="muted">"Not scored"</span>
+    if row.own_score is some(first) {
+      <strong>
+        "{first}"
+        if row.own_second_score is some(second) { ", then {second}" }
+      </strong>
+    }
+    match row.own_status {
+      _ if row.due == :second_score => <span class="badge primary">"To score again"</span>
+      :waiting if row.due is none => <span class="muted">"Not scored"</span>
       :waiting => <span class="badge primary">"To score"</span>
       :outdated => <span class="badge warning">"Edited since"</span>
       :tied => <span class="badge">"You have a tie"</span>

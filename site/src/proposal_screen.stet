@@ -4,13 +4,15 @@ import router
 import widgets/dialog
 import ../../src/decision
 import ../../src/proposals { Opened }
-import ../../src/rounds
+import ../../src/rounds { Overview }
 import ../../src/scoring
+import ../../src/second_look { Dispute }
 import ../../src/ties
 import ./proposal_forms { EditProposalDialog }
 import ./reason_views { Assessments, Reasons }
 import ./round_layout { RoundLayout }
-import ./score_form { ScoreForm }
+import ./score_form { ScoreForm, SecondScoreForm }
+import ./second_look_views { FirstScores }
 import ./tie_views { Ties }
 
 view ProposalScreen(id: Text, number: Int) at "/rounds/{id}/proposals/{number}" in RoundLayout {
@@ -19,6 +21,7 @@ view ProposalScreen(id: Text, number: Int) at "/rounds/{id}/proposals/{number}" 
   live listed_ties = await Server.ties.list(id, number)
   live decision = await Server.decision.one(id)
   live assessments = await Server.scoring.unsealed(id, number)
+  live dispute = await Server.second_look.dispute(id, number)
   live content = @proposal.content
 
   <title>"{@content.title} · Too Close to Call"</title>
@@ -34,20 +37,31 @@ view ProposalScreen(id: Text, number: Int) at "/rounds/{id}/proposals/{number}" 
         <p class="prose">{@content.summary}</p>
       }
       if @round.may_change { <CuratorButtons round_id={id} proposal={@proposal} may_edit={@round.stage is :scoring}/> }
-      if @decision is not none { <Assessments assessments={@assessments}/> }
+      if @decision is not none { <Assessments assessments={@assessments}/> } else if @dispute is some(dispute) { <FirstScores dispute={dispute}/> }
       <Ties round={@round} number={number} listed={@listed_ties}/>
     </article>
     if @decision is some(decision) {
       placing = decision.placings.first_where(it => it.entry.number == number) else return
       <Reasons round_id={id} decision={decision} placing={placing}/>
     } else if @round.duty is :reviewer {
-      <div class="card stack">
-        if @proposal.own_status is :tied {
-          <p>"You have a tie to this proposal, so the others will score it."</p>
-        } else {
-          <ScoreForm round_id={id} proposal={@proposal}/>
-        }
-      </div>
+      <ReviewerCard round={@round} proposal={@proposal} dispute={@dispute}/>
+    }
+  </div>
+}
+
+view ReviewerCard(round: Overview, proposal: Opened, dispute: Dispute?) {
+  <div class="card stack">
+    if proposal.own_status is :tied {
+      <p>"You have a tie to this proposal, so the others will score it."</p>
+    } else if round.stage is :scoring or proposal.due == :first_score {
+      <ScoreForm round_id={round.id} proposal={proposal} is_final={round.stage is :second_look}/>
+    } else if dispute?.first_assessments is some(firsts) {
+      <SecondScoreForm round_id={round.id} proposal={proposal} firsts={firsts} saved={dispute?.own_second}/>
+    } else if proposal.own_assessment is some(own) {
+      <p>"This proposal isn't disputed, so your score of {own.score} stands."</p>
+      if not own.note.is_blank() { <p class="prose muted">{own.note}</p> }
+    } else {
+      <p>"You have no first score on this proposal, and can't give one now that the second look is open."</p>
     }
   </div>
 }

@@ -33,7 +33,7 @@ view ProposalsScreen(id: Text) at "/rounds/{id}" in RoundLayout {
 
 // Leads a reviewer to the first proposal that needs them.
 view NextToScore(round_id: Text, listed: List<Listed>) {
-  if listed.first_where(row => row.own_status is :waiting | :outdated) is some(next) {
+  if listed.first_where(row => row.due is not none) is some(next) {
     <a class="button primary end" href="/rounds/{round_id}/proposals/{next.number}">
       "Score the next one"
     </a>
@@ -59,7 +59,7 @@ view ProposalTable(round: Overview, listed: List<Listed>) {
         <Icon name={icons.plus}/>
         "Enter proposals"
       </button>
-    } else if round.duty is :reviewer and round.stage is :scoring {
+    } else if round.duty is :reviewer and round.stage is :scoring | :second_look {
       <NextToScore round_id={round.id} listed={listed}/>
     }
   </div>
@@ -75,11 +75,7 @@ view ProposalTable(round: Overview, listed: List<Listed>) {
         "second_scores.given" => if row.second_scores is some(second) {
           <span class="second-scores"><TallyBar label="Second scores for proposal {row.number}" tally={second}/></span>
         }
-        "own_score" => <OwnStatus
-          status={row.own_status}
-          score={row.own_score}
-          is_open={round.stage is :scoring}
-        />
+        "own_score" => <OwnStatus row={row}/>
         else => "{@table.cell_text(row, field)}"
       }
     }

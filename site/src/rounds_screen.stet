@@ -58,7 +58,9 @@ view RoundCard(round: Overview) {
       </p>
     </div>
     <div class="row" class.with-notice={round.set_aside is not none}>
-      if round.left_for_you > 0 {
+      if round.left_for_you > 0 and round.stage is :second_look {
+        <span class="badge primary">"Second look: {round.left_for_you} for you"</span>
+      } else if round.left_for_you > 0 {
         <span class="badge primary">"{round.left_for_you} for you to score"</span>
       } else {
         <StageBadge stage={round.stage}/>

@@ -18,6 +18,7 @@ legend { margin-bottom: .5rem; padding: 0 }
 }
 
 .scale label:hover { background: var(--muted) }
+.scale label:has(:disabled) { background: none; opacity: .35 }
 .scale label:has(:focus-visible) { outline: 2px solid var(--ring); outline-offset: 1px }
 
 .scale label:has(:checked) {

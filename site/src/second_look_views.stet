@@ -1,9 +1,9 @@
-// Opening a second look, and saying what it's about.
+// Opening a second look, and showing what's disputed.
 import calls { Seen }
 import icons { Icon }
 import widgets/dialog
 import ../../src/locking { Readiness }
-import ../../src/second_look
+import ../../src/second_look { Dispute }
 
 pub view SecondLookButton(round_id: Text, readiness: Readiness, disabled: Bool) {
   action open() {
@@ -35,4 +35,26 @@ pub view SecondLookNotice(disputed: Int) {
       }
     </span>
   </p>
+}
+
+pub view FirstScores(dispute: Dispute) {
+  <section class="first-scores">
+    <h3>"Disputed"</h3>
+    <p class="muted">
+      "Its first scores are 2 or more apart, and only those who gave one see them. "
+      "{dispute.second_scores.given} of {dispute.second_scores.wanted} second scores are in."
+    </p>
+    if dispute.first_assessments is some(firsts) {
+      <ul class="list" aria-label="First scores and notes">
+        for i, first in firsts key i {
+          <li>
+            <div>
+              if first.note.is_blank() { <p class="muted">"No note"</p> } else { <p class="prose">{first.note}</p> }
+            </div>
+            <strong class="score">"{first.score}"</strong>
+          </li>
+        }
+      </ul>
+    }
+  </section>
 }
