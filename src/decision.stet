@@ -18,7 +18,14 @@ import ./state { Draw, State }
 pub data Lot { place: Int, ticket: Text }
 
 // `first_range` is none in a round that had no second look.
-pub data Placing { entry: Entry, first_range: Entry? = none, title: Text, laboratory: Text, outcome: Outcome, lot: Lot? }
+pub data Placing {
+  entry: Entry,
+  first_range: Entry? = none,
+  title: Text,
+  laboratory: Text,
+  outcome: Outcome,
+  lot: Lot?,
+}
 
 // Who did something, and when.
 pub data Signature { name: Text, at: Moment }

@@ -48,7 +48,13 @@ pub fn first_score(id: Str, number: Int, score: Score, note: Str = "") -> Export
 }
 
 // The call that gives a second score where this reviewer has none, from a screen that's up to date.
-pub fn second_score(reviewer: TestClient, id: Str, number: Int, score: Score, note: Str = "") -> ExportCall<Assessment?> {
+pub fn second_score(
+  reviewer: TestClient,
+  id: Str,
+  number: Int,
+  score: Score,
+  note: Str = "",
+) -> ExportCall<Assessment?> {
   shown: Int = reviewer.send(Server.second_look.dispute(id, number))?.first_assessments?.size else 0
   Server.second_look.give(id, number, Seen.of(shown), Edit.of(none, Assessment { score, note }))
 }

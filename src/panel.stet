@@ -72,7 +72,11 @@ export mutation unseat(
   scores_given.check_unchanged(given + given_again)
 
   second_scores = db.second_scores.count_under(round_id)
-  state.remove_pairings(edit db.second_scores, round_id, key => db.reviews.has((round_id, key.1, reviewer_id)))
+  state.remove_pairings(
+    edit db.second_scores,
+    round_id,
+    key => db.reviews.has((round_id, key.1, reviewer_id)),
+  )
   swayed = second_scores - db.second_scores.count_under(round_id)
   (name, cost) = (account.name_of(db, reviewer_id), history.deleting(given, swayed))
   history.record(edit db, edit tx, round_id, "took {name} off the panel{cost}")

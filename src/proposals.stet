@@ -36,7 +36,11 @@ export query list(user: User, db: State, round_id: Text) -> List<Listed> {
     label: "{number}. {proposal.title}",
     laboratory: proposal.laboratory,
     scores: progress.tally(db, round_id, [number], round.panel),
-    second_scores: if access.is_disputed(db, round_id, number) { progress.second_tally(db, round_id, [number], round.panel) } else { none },
+    second_scores: if access.is_disputed(db, round_id, number) {
+      progress.second_tally(db, round_id, [number], round.panel)
+    } else {
+      none
+    },
     own_status: progress.status(db, round_id, number, user.id),
     own_score: access.own_assessment(db, user, round_id, number).map(own => Int(own.score)),
     own_second_score: access.own_second(db, user, round_id, number).map(own => Int(own.score)),

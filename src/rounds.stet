@@ -36,7 +36,12 @@ fn overview(db: State, user: User, id: Str) -> Overview {
   (round, numbers) = (access.round(db, user, id), db.numbers(id))
   duty = access.duty(user, round) else panic("access.round has let them in")
   (stage, may_run) = (db.stage(id), access.may_run(db, user, id, round))
-  needs = if duty is :reviewer { numbers.map(number => progress.due(db, id, number, user.id)) } else { [] }
+  needs = if duty is :reviewer {
+    numbers.map(number => progress.due(db, id, number, user.id))
+  } else {
+    []
+  }
+
   Overview {
     id,
     details: Details(round),

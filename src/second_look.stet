@@ -35,7 +35,11 @@ export mutation open(user: User, edit db: State, edit tx: Tx, round_id: Text, mi
 }
 
 // `first_assessments` is none for someone who didn't give one, and for everyone after the lock.
-pub data Dispute { first_assessments: List<Assessment>?, second_scores: Tally, own_second: Assessment? }
+pub data Dispute {
+  first_assessments: List<Assessment>?,
+  second_scores: Tally,
+  own_second: Assessment?,
+}
 
 // Returns none for a proposal that isn't disputed.
 export query dispute(user: User, db: State, round_id: Text, number: Int) -> Dispute? {
@@ -77,7 +81,13 @@ export mutation give(
   fail calls.invalid("Choose a second score from {low} to {high}.")
 }
 
-export mutation clear(user: User, edit db: State, round_id: Text, number: Int, seen: Seen<Assessment>) {
+export mutation clear(
+  user: User,
+  edit db: State,
+  round_id: Text,
+  number: Int,
+  seen: Seen<Assessment>,
+) {
   _ = access.proposal_to_review(db, user, round_id, number)
   seen.check_unchanged(access.own_second(db, user, round_id, number) else return)
   db.second_scores.remove((round_id, number, user.id))

@@ -67,7 +67,9 @@ fn add(edit db: State, edit tx: Tx, pairing: Pairing, tie: Tie) {
   history.record(edit db, edit tx, pairing.0, act)
   db.ties.insert(pairing, tie)
   db.reviews.remove(pairing)
-  if had_score { _ = db.second_scores.remove_range(:under((pairing.0, pairing.1))) }
+  if had_score {
+    _ = db.second_scores.remove_range(:under((pairing.0, pairing.1)))
+  }
 }
 
 export mutation remove(

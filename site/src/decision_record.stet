@@ -16,12 +16,17 @@ pub view DownloadButton(decision: Decision) {
 
 fn spreadsheet(decision: Decision) -> Text {
   var sheet = csv.Writer.for_people(',', [:general, :words, :words])
-  sheet.write_row([
+  var header: List<Text> = [
     "Number", "Proposal", "Laboratory", "Lowest", "Highest", "Could finish", "Outcome", "Lot",
-  ])
+  ]
+  if decision.placings.any(placing => placing.first_range is not none) {
+    header += ["First lowest", "First highest"]
+  }
+
+  sheet.write_row(header)
   for placing in decision.placings {
     (entry, outcome) = (placing.entry, placing.outcome.label)
-    sheet.write_row([
+    var row: List<Text> = [
       "{entry.number}",
       placing.title,
       placing.laboratory,
@@ -30,7 +35,9 @@ fn spreadsheet(decision: Decision) -> Text {
       wording.places(decision.contest, entry),
       if decision.is_set_aside { "Set aside (was: {outcome})" } else { outcome },
       placing.lot.map(lot => "{lot.place}") else "",
-    ])
+    ]
+    if placing.first_range is some(first) { row += ["{first.low}", "{first.high}"] }
+    sheet.write_row(row)
   }
 
   // Excel needs this mark to read letters beyond ASCII.

@@ -20,7 +20,9 @@ pub view BeforeLock(round: Overview, readiness: Readiness) {
       </p>
     </hgroup>
     <Checklist round_id={round.id} readiness={readiness}/>
-    if round.may_run { <CuratorButtons round_id={round.id} readiness={readiness}/> }
+    if round.may_run {
+      <CuratorButtons round_id={round.id} readiness={readiness}/>
+    }
   </div>
 }
 
@@ -42,7 +44,11 @@ view Checklist(round_id: Text, readiness: Readiness) {
     if readiness.second_look?.scores is some(second) {
       if second.wanted > 0 {
         <li>
-          <p class="status" class.warning={second.given < second.wanted} class.success={second.given == second.wanted}>
+          <p
+            class="status"
+            class.warning={second.given < second.wanted}
+            class.success={second.given == second.wanted}
+          >
             "The panel has given {second.given} of its {second.wanted} second scores."
           </p>
         </li>
@@ -103,7 +109,9 @@ view CuratorButtons(round_id: Text, readiness: Readiness) {
       <Icon name={icons.lock}/>
       "Lock the scores"
     </button>
-    if readiness.second_look is none { <SecondLookButton round_id={round_id} readiness={readiness} disabled={not @is_ready}/> }
+    if readiness.second_look is none {
+      <SecondLookButton round_id={round_id} readiness={readiness} disabled={not @is_ready}/>
+    }
   </div>
 }
 
@@ -111,6 +119,8 @@ fn warning(readiness: Readiness) -> Text {
   proposals = readiness.proposals.size.with_noun("proposal", "proposals")
   grains = readiness.grains.with_noun("grain", "grains")
   missing = readiness.second_look.map(look => look.scores.wanted - look.scores.given)
-  second = missing.map(count => " {count.with_noun("second score is", "second scores are")} missing.") else ""
+  second = missing.map(
+    count => " {count.with_noun("second score is", "second scores are")} missing."
+  ) else ""
   "{proposals} will compete for {grains}, with {readiness.scores.given} of {readiness.scores.wanted} scores in.{second} After this, nobody can change a score, a tie, a proposal or the number of grains."
 }

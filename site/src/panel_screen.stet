@@ -55,7 +55,9 @@ view ReviewerRow(round: Overview, reviewer: Reviewer, label: Text) {
     <Avatar name={reviewer.name}/>
     <div>
       <span class="name">{label}</span>
-      if reviewer.second_scores is some(second) { <small>"Second scores: {second.given} of {second.wanted}"</small> }
+      if reviewer.second_scores is some(second) {
+        <small>"Second scores: {second.given} of {second.wanted}"</small>
+      }
     </div>
     <TallyBar label="Scores from {label}" tally={reviewer.scores}/>
     if round.may_change {

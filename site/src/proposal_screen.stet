@@ -36,8 +36,14 @@ view ProposalScreen(id: Text, number: Int) at "/rounds/{id}/proposals/{number}" 
       } else {
         <p class="prose">{@content.summary}</p>
       }
-      if @round.may_change { <CuratorButtons round_id={id} proposal={@proposal} may_edit={@round.stage is :scoring}/> }
-      if @decision is not none { <Assessments assessments={@assessments}/> } else if @dispute is some(dispute) { <FirstScores dispute={dispute}/> }
+      if @round.may_change {
+        <CuratorButtons round_id={id} proposal={@proposal} may_edit={@round.stage is :scoring}/>
+      }
+      if @decision is not none {
+        <Assessments assessments={@assessments}/>
+      } else if @dispute is some(dispute) {
+        <FirstScores dispute={dispute}/>
+      }
       <Ties round={@round} number={number} listed={@listed_ties}/>
     </article>
     if @decision is some(decision) {
@@ -56,12 +62,19 @@ view ReviewerCard(round: Overview, proposal: Opened, dispute: Dispute?) {
     } else if round.stage is :scoring or proposal.due == :first_score {
       <ScoreForm round_id={round.id} proposal={proposal} is_final={round.stage is :second_look}/>
     } else if dispute?.first_assessments is some(firsts) {
-      <SecondScoreForm round_id={round.id} proposal={proposal} firsts={firsts} saved={dispute?.own_second}/>
+      <SecondScoreForm
+        round_id={round.id}
+        proposal={proposal}
+        firsts={firsts}
+        saved={dispute?.own_second}
+      />
     } else if proposal.own_assessment is some(own) {
       <p>"This proposal isn't disputed, so your score of {own.score} stands."</p>
       if not own.note.is_blank() { <p class="prose muted">{own.note}</p> }
     } else {
-      <p>"You have no first score on this proposal, and can't give one now that the second look is open."</p>
+      <p>
+        "You have no first score on this proposal, and can't give one now that the second look is open."
+      </p>
     }
   </div>
 }
@@ -82,7 +95,9 @@ view CuratorButtons(round_id: Text, proposal: Opened, may_edit: Bool) {
   }
 
   <div class="row">
-    if may_edit { <button on.click={@is_editing = true}>"Edit proposal"</button> }
+    if may_edit {
+      <button on.click={@is_editing = true}>"Edit proposal"</button>
+    }
     <button class="ghost" on.click={withdraw()}>"Withdraw proposal"</button>
   </div>
   if @is_editing {

@@ -46,7 +46,13 @@ view ProposalTable(round: Overview, listed: List<Listed>) {
   live columns = [
     data_table.column("title", "Proposal", cell_class: "wrap", also_shows: ["label", "laboratory"]),
     data_table.column("scores.given", "Scores in", width: 200, searchable: false),
-    data_table.column("second_scores.given", "Second scores in", hidden: round.second_look is none, width: 200, searchable: false),
+    data_table.column(
+      "second_scores.given",
+      "Second scores in",
+      hidden: round.second_look is none,
+      width: 200,
+      searchable: false,
+    ),
     data_table.column("own_score", "Your score", hidden: round.duty is :curator, width: 170),
   ]
   live table = data_table.table(listed, row => "{row.number}", @columns, is_paged: false)
@@ -69,11 +75,15 @@ view ProposalTable(round: Overview, listed: List<Listed>) {
         "title" => <div class="two-lines">
           <a class="row-link" href="/rounds/{round.id}/proposals/{row.number}">{row.label}</a>
           <small class="muted">{row.laboratory}</small>
-          if row.second_scores is not none { <span><span class="badge warning">"Disputed"</span></span> }
+          if row.second_scores is not none {
+            <span><span class="badge warning">"Disputed"</span></span>
+          }
         </div>
         "scores.given" => <TallyBar label="Scores for proposal {row.number}" tally={row.scores}/>
         "second_scores.given" => if row.second_scores is some(second) {
-          <span class="second-scores"><TallyBar label="Second scores for proposal {row.number}" tally={second}/></span>
+          <span class="second-scores">
+            <TallyBar label="Second scores for proposal {row.number}" tally={second}/>
+          </span>
         }
         "own_score" => <OwnStatus row={row}/>
         else => "{@table.cell_text(row, field)}"

@@ -33,7 +33,7 @@ a.title::after { content: ""; position: absolute; inset: 0; z-index: 1 }
 .axis { align-self: end; min-height: 0 }
 .cell { flex: 1; border-inline-start: 1px solid color-mix(in srgb, var(--border) 55%, transparent) }
 
-.cell:last-of-type, .cell:has(+ .bar) {
+.cell:last-of-type, .cell:has(+ .bar, + .outline) {
   border-inline-end: 1px solid color-mix(in srgb, var(--border) 55%, transparent);
 }
 
@@ -69,6 +69,9 @@ a.title::after { content: ""; position: absolute; inset: 0; z-index: 1 }
   border-radius: 3px;
   translate: 0 .12rem;
 }
+
+.outline { border: 1px dashed var(--muted-foreground); background: none }
+.track .outline { position: absolute; top: calc(50% - .95rem); height: 1.9rem; border-radius: 1rem }
 
 @container (width < 44rem) {
   .line { grid-template-columns: minmax(0, 1fr) auto; column-gap: .75rem }

@@ -1,5 +1,5 @@
 // Draws each proposal's range on one scale, across the band of scores that are too close to call.
-import ../../share/cutoff { Contest, Verdict, highest_score, lowest_score }
+import ../../share/cutoff { Contest, Entry, Verdict, highest_score, lowest_score }
 import ../../share/outcomes { Outcome }
 import ../../src/decision { Placing }
 import ./wording
@@ -44,6 +44,17 @@ pub view RangeChart(
       "At a score of {wording.span(low, high)}, the last grain could come down to equal scores. Every range that meets this band is in the lottery."
     </p>
   }
+  if placings.any(placing => narrowed_from(placing) is not none) {
+    <p class="key muted">
+      <span class="swatch outline"></span>
+      "An outline is a first range that the second look narrowed. It decides nothing."
+    </p>
+  }
+}
+
+// Its first range, if a second look narrowed that.
+pub fn narrowed_from(placing: Placing) -> Entry? {
+  if placing.first_range == placing.entry { none } else { placing.first_range }
 }
 
 table heading(verdict: Verdict) -> Str {
@@ -71,6 +82,9 @@ view Name(placing: Placing, round_id: Text?) {
       <span class="title">{@label}</span>
     }
     <small>{placing.laboratory}</small>
+    if narrowed_from(placing) is some(first) {
+      <small class="first-range">"First range: {wording.span(first.low, first.high)}"</small>
+    }
   </div>
 }
 
@@ -89,6 +103,13 @@ view Track(placing: Placing, close_scores: List<Int>) {
   <div class="track" role="img" aria-label="Scored {wording.span(@low, @high)}">
     for score in lowest_score..=highest_score {
       <span class="cell" class.close={close_scores.has(score)}></span>
+    }
+    if narrowed_from(placing) is some(first) {
+      <span
+        class="outline"
+        style.left="{percent(first.low - lowest_score)}%"
+        style.width="{percent(first.high - first.low + 1)}%"
+      ></span>
     }
     <span
       class="bar"

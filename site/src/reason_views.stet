@@ -3,7 +3,7 @@ import avatar { Avatar }
 import ../../share/cutoff { Contest, Entry }
 import ../../src/decision { Decision, Placing }
 import ../../src/scoring { SignedAssessment }
-import ./range_chart { OutcomeBadge }
+import ./range_chart { OutcomeBadge, narrowed_from }
 import ./wording { ordinal }
 
 pub view Reasons(round_id: Text, decision: Decision, placing: Placing) {
@@ -19,6 +19,11 @@ pub view Reasons(round_id: Text, decision: Decision, placing: Placing) {
       </span>
     </div>
     <p class="conclusion">{conclusion(@contest, @entry)}</p>
+    if narrowed_from(placing) is some(first) {
+      <p>
+        "Its first range was {wording.span(first.low, first.high)}. After the second look, it's {wording.span(@entry.low, @entry.high)}."
+      </p>
+    }
     <dl>
       <dt>
         "At its best, it scores {@entry.high} and comes {ordinal(@contest.best_place(@entry))}."
@@ -81,8 +86,18 @@ pub view Assessments(assessments: List<SignedAssessment>?) {
               <span class="reviewer">{review.name}</span>
               if review.is_outdated { <small>"Scored before the proposal was last edited"</small> }
               if not review.note.is_blank() { <p class="prose muted">{review.note}</p> }
+              if review.second is some(second) and not second.note.is_blank() {
+                <p class="prose muted"><b>"Second look: "</b>{second.note}</p>
+              }
             </div>
-            <strong class="score">"{review.score}"</strong>
+            <strong class="score">
+              if review.second is some(second) {
+                <span class="replaced">"{review.score}, then "</span>
+                "{second.score}"
+              } else {
+                "{review.score}"
+              }
+            </strong>
           </li>
         }
       </ul>

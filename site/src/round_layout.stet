@@ -28,7 +28,9 @@ pub view RoundLayout(id: Text, children: view()) at "/rounds/{id}" in Shell {
     <SetAsideButton round={@round}/>
   </header>
   if @round.set_aside is some(set_aside) { <SetAsideNotice set_aside={set_aside}/> }
-  if @round.stage is :second_look and @round.second_look is some(look) { <SecondLookNotice disputed={look.disputed.size}/> }
+  if @round.stage is :second_look and @round.second_look is some(look) {
+    <SecondLookNotice disputed={look.disputed.size}/>
+  }
   if @round.duty is :curator and not @round.may_run {
     <p class="alert">
       "You have a tie to one of this round's proposals, so you can read the round, but another curator has to run it."

@@ -68,7 +68,9 @@ view RoundCard(round: Overview) {
       if round.stage is :scoring and round.scores.wanted > 0 {
         <span class="end muted"><TallyBar label="Scores in" tally={round.scores}/></span>
       }
-      if round.stage is :second_look and round.second_look is some(look) and look.scores.wanted > 0 {
+      if round.stage is :second_look
+          and round.second_look is some(look)
+          and look.scores.wanted > 0 {
         <span class="end muted"><TallyBar label="Second scores in" tally={look.scores}/></span>
       }
       if round.set_aside is some(set_aside) { <SetAsideNotice set_aside={set_aside}/> }

@@ -29,7 +29,9 @@ pub view ScoreForm(round_id: Text, proposal: Opened, is_final: Bool) {
       </p>
     }
     if is_final {
-      <p class="alert warning">"This has no score left. It takes just one, which can't then be changed."</p>
+      <p class="alert warning">
+        "This has no score left. It takes just one, which can't then be changed."
+      </p>
     }
     <fieldset>
       <legend>"Your score"</legend>
@@ -46,7 +48,12 @@ pub view ScoreForm(round_id: Text, proposal: Opened, is_final: Bool) {
 }
 
 // `firsts` come lowest first.
-pub view SecondScoreForm(round_id: Text, proposal: Opened, firsts: List<Assessment>, saved: Assessment?) {
+pub view SecondScoreForm(
+  round_id: Text,
+  proposal: Opened,
+  firsts: List<Assessment>,
+  saved: Assessment?,
+) {
   live decision = calls.deciding_on(Int(firsts.size))
   live low = firsts[0].score
   live high = firsts[firsts.size - 1].score
@@ -57,7 +64,10 @@ pub view SecondScoreForm(round_id: Text, proposal: Opened, firsts: List<Assessme
     key={proposal.number}
     on.submit={
       await Server.second_look.give(round_id, proposal.number, @decision.seen, form)
-      toasts.show("Your second score for proposal {proposal.number} has been saved.", kind: :success)
+      toasts.show(
+        "Your second score for proposal {proposal.number} has been saved.",
+        kind: :success,
+      )
       move_on(round_id, proposal)
     }
   >
@@ -74,7 +84,9 @@ pub view SecondScoreForm(round_id: Text, proposal: Opened, firsts: List<Assessme
       value={edit @draft.note}
     />
     <footer>
-      if saved is some(second) { <ClearButton round_id={round_id} number={proposal.number} saved={second}/> }
+      if saved is some(second) {
+        <ClearButton round_id={round_id} number={proposal.number} saved={second}/>
+      }
       <button class="primary">"Save second score"</button>
     </footer>
   </form>
@@ -83,7 +95,11 @@ pub view SecondScoreForm(round_id: Text, proposal: Opened, firsts: List<Assessme
 view ClearButton(round_id: Text, number: Int, saved: Assessment) {
   live decision = calls.deciding_on(saved)
 
-  <button type="button" class="ghost" on.click={await Server.second_look.clear(round_id, number, @decision.seen)}>
+  <button
+    type="button"
+    class="ghost"
+    on.click={await Server.second_look.clear(round_id, number, @decision.seen)}
+  >
     "Clear second score"
   </button>
 }
@@ -92,7 +108,12 @@ view Scale(edit draft: Draft<Assessment?>, low: Int, high: Int) {
   <div class="scale">
     for score in lowest_score..=highest_score {
       <label>
-        <input type="radio" value={score} checked={edit @draft.score} disabled={score < low or score > high}/>
+        <input
+          type="radio"
+          value={score}
+          checked={edit @draft.score}
+          disabled={score < low or score > high}
+        />
         "{score}"
       </label>
     }

@@ -10,8 +10,7 @@ pub view SecondLookButton(round_id: Text, readiness: Readiness, disabled: Bool) 
     skip if running
 
     missing = readiness.scores.wanted - readiness.scores.given
-    detail =
-      "{missing.with_noun("score is", "scores are")} missing. After this, nobody can give or change a first score, or enter or edit a proposal. Those who scored a disputed proposal will see its scores and notes, without names. This can't be undone."
+    detail = "{missing.with_noun("score is", "scores are")} missing. After this, nobody can give or change a first score, or enter or edit a proposal. Those who scored a disputed proposal will see its scores and notes, without names. This can't be undone."
     if await dialog.confirm("Open the second look?", detail, accept: "Open for good") {
       // allow(unchecked-edit): Scores keep arriving, so they decide on what the question says.
       await Server.second_look.open(round_id, Seen.of(missing))
@@ -49,7 +48,11 @@ pub view FirstScores(dispute: Dispute) {
         for i, first in firsts key i {
           <li>
             <div>
-              if first.note.is_blank() { <p class="muted">"No note"</p> } else { <p class="prose">{first.note}</p> }
+              if first.note.is_blank() {
+                <p class="muted">"No note"</p>
+              } else {
+                <p class="prose">{first.note}</p>
+              }
             </div>
             <strong class="score">"{first.score}"</strong>
           </li>

@@ -13,7 +13,8 @@ pub view StageBadge(stage: Stage) {
 }
 
 const steps: [(Stage, Str)] = [
-  (:scoring, "Scoring"), (:second_look, "Second look"), (:awaiting_draw, "Locked"), (:decided, "Decided"),
+  (:scoring, "Scoring"), (:second_look, "Second look"), (:awaiting_draw, "Locked"),
+  (:decided, "Decided"),
 ]
 
 pub view StageSteps(stage: Stage, has_second_look: Bool) {
