@@ -19,3 +19,12 @@ test "the example follows its sliders" with scenarios, test_tabs {
     expect tab.texts(css(".lottery .title")) == ["3. Noble gases", "4. Trapped water"]
   })
 }
+
+test "it explains the second look" with scenarios, test_tabs {
+  play(() => {
+    tab = joined("ann").open_tab("/how-it-works")
+    for words in ["2 or more apart", "without names", "counts in place of their first"] {
+      expect tab.has_text(css(".second-look"), words)
+    }
+  })
+}

@@ -34,6 +34,23 @@ view HowScreen() at "/how-it-works" in Shell {
     </Step>
   </div>
   <Example/>
+  <section class="stack second-look">
+    <hgroup>
+      <h2>"A second look"</h2>
+      <p>"One misreading can stretch a range, so the panel may compare notes before the lock."</p>
+    </hgroup>
+    <div class="columns">
+      <Step title="Find the disputes">
+        "Once every proposal has a score, the curator may open a second look, for good. The scores so far are the first scores, and can't be changed. A proposal is disputed if its highest and lowest are 2 or more apart."
+      </Step>
+      <Step title="Compare notes">
+        "Those who scored a disputed proposal see its first scores and notes, without names. Each may give it a private second score, from its lowest first score to its highest. If a first score is deleted, as by a tie, that proposal's second scores go too."
+      </Step>
+      <Step title="Ranges only narrow">
+        "At the lock, a reviewer's second score counts in place of their first. If they gave none, their first counts. The same rule decides the round, and the panel then sees both scores."
+      </Step>
+    </div>
+  </section>
 }
 
 view Step(title: Str, children: view()) {
