@@ -34,3 +34,9 @@ li[aria-current] { color: var(--foreground); font-weight: 600 }
   background: var(--primary);
   color: var(--primary-foreground);
 }
+
+/* A phone has no room for the lines between four steps. */
+@media (width < 32rem) {
+  .steps:has(li:nth-child(4)) { font-size: .85em }
+  .steps:has(li:nth-child(4)) li::before { display: none }
+}
