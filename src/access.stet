@@ -195,15 +195,53 @@ pub fn own_second(db: State, user: User, round_id: Str, number: Int) -> Assessme
   second.assessment.read(private_rows.read_as(user.id))
 }
 
-// Whether the second look is open, and two of the proposal's first scores are 2 or more apart.
-// Anyone who sees the round may know that much of them.
-pub fn is_disputed(db: State, round_id: Str, number: Int) -> Bool {
-  if not db.second_looks.has(round_id) { return false }
-  scores = db.reviews.keys_in(:under((round_id, number))).map(key => {
-    db.reviews.get(key)?.assessment.read(private_rows.read_as(key.2))?.score
-      else panic("a review is saved under its owner's id")
-  })
+pub spec fn saved_first(db: State, pairing: Pairing) -> Assessment? {
+  db.reviews.row(pairing)?.assessment.read(private_rows.read_as(pairing.2))
+}
 
+// Every key has one. This uses `filter_map` since privacy.stet's proofs can't follow a panic here.
+fn first_assessments(db: State, round_id: Str, number: Int) -> List<Assessment> {
+  claim result
+    == db.reviews.keys_in(:under((round_id, number)))
+      .map(key => saved_first(db, key))
+      .filter_map(first => first)
+  claim every first in result {
+    any id: Text { saved_first(db, (round_id, number, id)) == first }
+  }
+
+  claim every id: Text {
+    if saved_first(db, (round_id, number, id)) is some(first) { result.has(first) }
+  }
+
+  db.reviews.keys_in(:under((round_id, number)))
+    .map(key => first_assessment(db, key))
+    .filter_map(first => copy first)
+}
+
+fn first_assessment(db: State, pairing: Pairing) -> Assessment? {
+  claim result == saved_first(db, pairing)
+
+  review = try db.reviews.get(pairing)
+  review.assessment.read(private_rows.read_as(pairing.2))
+}
+
+// Whether the second look is open, and two of the proposal's first scores are 2 or more apart.
+pub spec fn has_dispute(db: State, round_id: Str, number: Int) -> Bool {
+  db.second_looks.row(round_id) is not none and any low_id: Text {
+    any high_id: Text {
+      saved_first(db, (round_id, number, low_id)) is some(low)
+        and saved_first(db, (round_id, number, high_id)) is some(high)
+        and high.score - low.score >= 2
+    }
+  }
+}
+
+// Anyone who sees the round may know this much of its scores.
+pub fn is_disputed(db: State, round_id: Str, number: Int) -> Bool {
+  claim result == has_dispute(db, round_id, number)
+
+  if not db.second_looks.has(round_id) { return false }
+  scores = first_assessments(db, round_id, number).map(first => first.score)
   cutoff.entry_for(number, scores) is some(range) and range.high - range.low >= 2
 }
 
@@ -214,16 +252,61 @@ pub fn unsigned_assessments(
   round_id: Str,
   number: Int,
 ) -> List<Assessment>? {
+  claim (result is not none)
+    == (db.reviews.has((round_id, number, user.id))
+      and is_disputed(db, round_id, number)
+      and not db.locks.has(round_id))
+
+  // They're just that proposal's, lowest first.
+  claim if result is some(shown) {
+    every assessment in shown {
+      any id: Text { saved_first(db, (round_id, number, id)) == assessment }
+    }
+  }
+
+  claim if result is some(shown) {
+    every id: Text {
+      if saved_first(db, (round_id, number, id)) is some(assessment) { shown.has(assessment) }
+    }
+  }
+
+  claim if result is some(shown) {
+    every i in 0..shown.size {
+      every j in i..shown.size { shown[i].score <= shown[j].score }
+    }
+  }
+
   is_scorer = db.reviews.has((round_id, number, user.id))
   if db.locks.has(round_id) or not (is_scorer and is_disputed(db, round_id, number)) { return none }
-  assessments = db.reviews.keys_in(:under((round_id, number))).map(key => {
-    assessment = db.reviews.get(key)?.assessment.read(private_rows.read_as(key.2))
-      else panic("a review is saved under its owner's id")
-    copy assessment
-  })
+  assessments = first_assessments(db, round_id, number)
 
   // Equal scores go by their notes, since the table's order would tell whose they are.
   assessments.sorted_by(assessment => (assessment.score, assessment.note[..]))
+}
+
+// They depend on no other proposal's scores.
+pub proof fn unsigned_agree(a: State, b: State, user: User, round_id: Str, number: Int) {
+  require every key: Pairing { a.reviews.has(key) == b.reviews.has(key) }
+  require every id: Text {
+    saved_first(a, (round_id, number, id)) == saved_first(b, (round_id, number, id))
+  }
+
+  claim if unsigned_assessments(a, user, round_id, number) is some(in_a)
+      and unsigned_assessments(b, user, round_id, number) is some(in_b) {
+    in_a == in_b
+  }
+
+  if a.reviews.keys_in(:under((round_id, number))) returns keys {
+    if b.reviews.keys_in(:under((round_id, number))) returns others {
+      prove every key in keys { others.has(key) }
+      prove every key in others { keys.has(key) }
+      same_members_sorted(keys, others, (one, next) => one < next)
+      prove every key in keys { key.0 == round_id and key.1 == number }
+      prove every key in keys { saved_first(a, key) == saved_first(b, key) }
+      prove keys.map(key => saved_first(a, key)) == others.map(key => saved_first(b, key))
+      prove first_assessments(a, round_id, number) == first_assessments(b, round_id, number)
+    }
+  }
 }
 
 pub fn lock(db: State, user: User, round_id: Str) -> Lock? {

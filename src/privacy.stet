@@ -4,6 +4,7 @@
 import calls { Edit, Seen }
 import server/backend { Tx, User }
 import server/private_rows { Private }
+import ./access
 import ./decision { Drawing }
 import ./history
 import ./locking { Readiness }
@@ -12,20 +13,36 @@ import ./progress
 import ./proposals
 import ./rounds
 import ./scoring
-import ./state { Assessment, Pairing, Review, State }
+import ./second_look
+import ./state { Assessment, Pairing, Review, SecondScore, State }
 import ./ties
 
-// An assessment to put in place of a saved one.
-pub data Swap { pairing: Pairing, assessment: Assessment }
+// An assessment to put in place of a saved one, which is a reviewer's first or their second.
+pub data Swap { pairing: Pairing, is_second: Bool, assessment: Assessment }
 
-// Returns none unless it's someone else's, in a round that hasn't been locked.
+// Returns none unless it's someone else's, in a round that hasn't been locked. A second look shows
+// a first score to the others who scored a disputed proposal, and tells everyone what's disputed.
 fn swapped(db: State, user: User, swap: Swap) -> State? {
-  (round_id, _, reviewer_id) = swap.pairing
+  claim if result is some(other) { disputes_agree(db, other) }
+
+  (round_id, number, reviewer_id) = swap.pairing
   if reviewer_id == user.id or db.locks.has(round_id) { return none }
+  var other = copy db
+  if swap.is_second {
+    second = try db.second_scores.get(swap.pairing)
+    other.second_scores.put(swap.pairing, SecondScore {
+      assessment: Private(second.assessment.owner, swap.assessment),
+    })
+
+    return other
+  }
+
   review = try db.reviews.get(swap.pairing)
   assessment = Private(review.assessment.owner, swap.assessment)
-  var other = copy db
   other.reviews.put(swap.pairing, Review { ..review, assessment })
+  is_disputed = access.is_disputed(db, round_id, number)
+  if is_disputed and db.reviews.has((round_id, number, user.id)) { return none }
+  if is_disputed != access.is_disputed(other, round_id, number) { return none }
   other
 }
 
@@ -47,6 +64,7 @@ pub fn queries_tell_nothing(
 
   other = swapped(db, user, swap) else return proof_only(true)
   proof tallies_agree(db, other)
+  proof second_tallies_agree(db, other)
   match query {
     :round => reads_alike(db, other, saved => rounds.one(user, saved, id))
     :proposals => reads_alike(db, other, saved => proposals.list(user, saved, id))
@@ -57,6 +75,24 @@ pub fn queries_tell_nothing(
     :decision => reads_alike(db, other, saved => decision.one(user, saved, id))
     :history => reads_alike(db, other, saved => history.list(user, saved, id))
   }
+}
+
+pub fn disputes_tell_nothing(
+  db: State,
+  user: User,
+  swap: Swap,
+  id: Text,
+  number: Int,
+) -> ProofOnly<Bool> fails nothing {
+  claim result
+
+  other = swapped(db, user, swap) else return proof_only(true)
+  proof second_tallies_agree(db, other)
+  proof if db.reviews.has((id, number, user.id)) and access.has_dispute(db, id, number) {
+    access.unsigned_agree(db, other, user, id, number)
+  }
+
+  reads_alike(db, other, saved => second_look.dispute(user, saved, id, number))
 }
 
 // ## Mutations
@@ -101,6 +137,66 @@ pub fn seating_tells_nothing(
   )
 }
 
+pub fn opening_tells_nothing(
+  db: State,
+  tx: Tx,
+  user: User,
+  swap: Swap,
+  id: Text,
+  missing: Seen<Int>,
+) -> ProofOnly<Bool> fails nothing {
+  claim result
+
+  other = swapped(db, user, swap) else return proof_only(true)
+  proof tallies_agree(db, other)
+  writes_alike(
+    db,
+    other,
+    tx,
+    (saved, own_tx) => second_look.open(user, edit saved, edit own_tx, id, missing),
+  )
+}
+
+pub fn giving_again_tells_nothing(
+  db: State,
+  tx: Tx,
+  user: User,
+  swap: Swap,
+  id: Text,
+  number: Int,
+  first_scores: Seen<Int>,
+  change: Edit<Assessment?>,
+) -> ProofOnly<Bool> fails nothing {
+  claim result
+
+  other = swapped(db, user, swap) else return proof_only(true)
+  proof if db.reviews.has((id, number, user.id)) and access.has_dispute(db, id, number) {
+    access.unsigned_agree(db, other, user, id, number)
+  }
+
+  writes_alike(
+    db,
+    other,
+    tx,
+    (saved, _) => second_look.give(user, edit saved, id, number, first_scores, change),
+  )
+}
+
+pub fn clearing_tells_nothing(
+  db: State,
+  tx: Tx,
+  user: User,
+  swap: Swap,
+  id: Text,
+  number: Int,
+  seen: Seen<Assessment>,
+) -> ProofOnly<Bool> fails nothing {
+  claim result
+
+  other = swapped(db, user, swap) else return proof_only(true)
+  writes_alike(db, other, tx, (saved, _) => second_look.clear(user, edit saved, id, number, seen))
+}
+
 pub fn locking_tells_nothing(
   db: State,
   tx: Tx,
@@ -113,6 +209,7 @@ pub fn locking_tells_nothing(
 
   other = swapped(db, user, swap) else return proof_only(true)
   proof tallies_agree(db, other)
+  proof second_tallies_agree(db, other)
   writes_alike(
     db,
     other,
@@ -162,6 +259,42 @@ fn dry_run<T, E>(db: State, tx: Tx, mutation: fn(edit State, edit Tx) -> T fails
 
   // allow(lost-edit): only the reply is compared
   reply(() => mutation(edit own_db, edit own_tx))
+}
+
+spec fn disputes_agree(a: State, b: State) -> Bool {
+  every round_id: Text {
+    every number: Int {
+      access.has_dispute(a, round_id, number) == access.has_dispute(b, round_id, number)
+    }
+  }
+}
+
+proof fn second_tallies_agree(a: State, b: State) {
+  require identical(a.proposals, b.proposals), identical(a.ties, b.ties), disputes_agree(a, b)
+  require every key: Pairing { a.reviews.row(key)?.revision == b.reviews.row(key)?.revision }
+  require every key: Pairing { a.second_scores.has(key) == b.second_scores.has(key) }
+
+  claim every round_id: Text {
+    progress.disputed(a, round_id) == progress.disputed(b, round_id)
+  }
+
+  claim every round_id: Text {
+    every numbers: List<Int> {
+      every ids: List<Text> {
+        progress.second_tally(a, round_id, numbers, ids)
+          == progress.second_tally(b, round_id, numbers, ids)
+      }
+    }
+  }
+
+  tallies_agree(a, b)
+  prove every round_id: Text {
+    progress.disputed(a, round_id) == progress.disputed(b, round_id)
+  } by {
+    prove a.numbers(round_id) == b.numbers(round_id)
+    prove a.numbers(round_id).map(number => (number, access.is_disputed(a, round_id, number)))
+      == b.numbers(round_id).map(number => (number, access.is_disputed(b, round_id, number)))
+  }
 }
 
 proof fn tallies_agree(a: State, b: State) {

@@ -105,18 +105,43 @@ fn first_scores_hold(before: State, after: State) -> Bool {
 fn second_scores_fit(before: State, after: State, tx: saved_state.Tx) -> Bool {
   after.second_scores.all_changes(before.second_scores, (key, _, second) => {
     owner = second?.assessment.owner else return true
-    key.2 == tx.user_id and owner == tx.user_id and after.is_fitting_second(key)
+    key.2 == tx.user_id
+      and owner == tx.user_id
+      and after.second_looks.has(key.0)
+      and after.reviews.has(key)
+      and after.has_firsts_apart(key.0, key.1)
+      and after.is_within_firsts(key)
   })
 }
 
-// Its author has a first score on the proposal, which is disputed, and it's between two of those.
-fn State.is_fitting_second(self, key: Pairing) -> Bool {
+pub fn State.has_firsts_apart(self, round_id: Str, number: Int) -> Bool {
+  claim result == any low_id: Text {
+    any high_id: Text {
+      @are_apart((round_id, number, low_id), (round_id, number, high_id))
+    }
+  }
+
+  keys = @reviews.keys_in(:under((round_id, number)))
+  keys.any(low_key => keys.any(high_key => @are_apart(low_key, high_key)))
+}
+
+fn State.are_apart(self, low_key: Pairing, high_key: Pairing) -> Bool {
+  @first_at(low_key) is some(low) and @first_at(high_key) is some(high) and high - low >= 2
+}
+
+// One of the proposal's first scores is no higher than this second score, and one is no lower.
+pub fn State.is_within_firsts(self, key: Pairing) -> Bool {
+  claim result
+    == (@second_at(key) is some(given)
+      and any id: Text { @first_at((key.0, key.1, id)) is some(low) and low <= given }
+      and any id: Text {
+        @first_at((key.0, key.1, id)) is some(high) and high >= given
+      })
+
   second = @second_at(key) else return false
   keys = @reviews.keys_in(:under((key.0, key.1)))
-  @second_looks.has(key.0) and @reviews.has(key) and keys.any(low_key => keys.any(high_key => {
-    (some(low), some(high)) = (@first_at(low_key), @first_at(high_key)) else return false
-    low <= second <= high and high - low >= 2
-  }))
+  keys.any(other => @first_at(other) is some(low) and low <= second)
+    and keys.any(other => @first_at(other) is some(high) and high >= second)
 }
 
 fn second_scores_follow(before: State, after: State, tx: saved_state.Tx) -> Bool {
@@ -125,8 +150,18 @@ fn second_scores_follow(before: State, after: State, tx: saved_state.Tx) -> Bool
   })
     and after.second_scores.all_changes(before.second_scores, (key, _, _) => {
       key.2 == tx.user_id
-        or before.reviews.keys_in(:under((key.0, key.1))).any(first => not after.reviews.has(first))
+        or not after.proposals.has((key.0, key.1))
+        or has_lost_first(before, after, key.0, key.1)
     })
+}
+
+fn has_lost_first(before: State, after: State, round_id: Str, number: Int) -> Bool {
+  claim result == any id: Text {
+    before.reviews.row((round_id, number, id)) is not none
+      and after.reviews.row((round_id, number, id)) is none
+  }
+
+  before.reviews.keys_in(:under((round_id, number))).any(key => not after.reviews.has(key))
 }
 
 // This goes by the locks in `after`, so the change that locks a round can't edit it either.
@@ -175,11 +210,11 @@ fn State.score_at(self, key: Pairing, basis: Basis) -> Score? {
   if basis is :counted and @second_scores.has(key) { @second_at(key) } else { @first_at(key) }
 }
 
-fn State.first_at(self, key: Pairing) -> Score? {
+pub fn State.first_at(self, key: Pairing) -> Score? {
   @reviews.get(key)?.assessment.read(private_rows.read_as(key.2))?.score
 }
 
-fn State.second_at(self, key: Pairing) -> Score? {
+pub fn State.second_at(self, key: Pairing) -> Score? {
   @second_scores.get(key)?.assessment.read(private_rows.read_as(key.2))?.score
 }
 

@@ -71,10 +71,22 @@ export mutation give(
   )
 
   (low, high) = (firsts[0].score, firsts[firsts.size - 1].score)
+  prove high - low >= 2
+  prove any id: Text { access.saved_first(db, (round_id, number, id))?.score == low }
+  prove any id: Text {
+    access.saved_first(db, (round_id, number, id))?.score == high
+  }
+
+  prove any id: Text { db.first_at((round_id, number, id)) == low }
+  prove any id: Text { db.first_at((round_id, number, id)) == high }
+  prove db.has_firsts_apart(round_id, number)
   second = change.over(access.own_second(db, user, round_id, number))
   if second is some(assessment) and low <= assessment.score <= high {
     sealed = SecondScore { assessment: Private(user.id, assessment) }
     db.second_scores.put((round_id, number, user.id), sealed)
+    prove db.second_at((round_id, number, user.id)) == assessment.score
+    prove db.has_firsts_apart(round_id, number)
+    prove db.is_within_firsts((round_id, number, user.id))
     return assessment
   }
 
