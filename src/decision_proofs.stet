@@ -32,6 +32,14 @@ spec fn is_true_placing(placing: Placing, db: State, round_id: Str) -> Bool {
   db.proposals.row((round_id, placing.entry.number)) is some(proposal)
     and (placing.title, placing.laboratory) == (proposal.title, proposal.laboratory)
     and is_true_lot(placing.lot, db.draws.row(round_id), placing.entry)
+    and db.locks.row(round_id) is some(lock)
+    and is_true_first_range(placing, lock.first_ranges)
+}
+
+spec fn is_true_first_range(placing: Placing, saved: [Entry]) -> Bool {
+  shown = placing.first_range
+    else return every first in saved { first.number != placing.entry.number }
+  saved.has(shown) and shown.number == placing.entry.number
 }
 
 spec fn is_true_lot(shown: Lot?, drawn: Draw?, entry: Entry) -> Bool {

@@ -1,5 +1,6 @@
 // The rules that every change has to follow. Each compares the State before a change with the State
-// after it. They don't call access.stet, so that one slip can't weaken both.
+// after it. They don't call access.stet, so that one slip can't weaken both. A few helpers are
+// public for the sake of claims. They open scores, so main.stet keeps other code from calling them.
 part of state
 
 fn names_are_own(before: State, after: State, tx: saved_state.Tx) -> Bool {
@@ -196,9 +197,7 @@ fn locks_are_true(before: State, after: State) -> Bool {
   })
 }
 
-// Every such score for the proposal is within the range, and someone gave each of its ends. This
-// is public for the sake of a claim. It opens scores, so main.stet keeps other code from calling
-// it.
+// Every such score for the proposal is within the range, and someone gave each of its ends.
 pub fn State.is_true_range(self, round_id: Str, entry: cutoff.Entry, basis: Basis) -> Bool {
   keys = @reviews.keys_in(:under((round_id, entry.number)))
   keys.all(key => @score_at(key, basis) is some(score) and entry.low <= score <= entry.high)

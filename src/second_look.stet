@@ -63,6 +63,8 @@ export mutation give(
   first_scores: Seen<Int>,
   change: Edit<Assessment?>,
 ) -> Assessment? {
+  claim if succeeds { db.is_within_firsts((round_id, number, user.id)) }
+
   access.check_may_score_again(db, user, round_id, number)
   firsts = access.unsigned_assessments(db, user, round_id, number) else panic("they gave one")
   first_scores.check_unchanged(
@@ -72,11 +74,6 @@ export mutation give(
 
   (low, high) = (firsts[0].score, firsts[firsts.size - 1].score)
   prove high - low >= 2
-  prove any id: Text { access.saved_first(db, (round_id, number, id))?.score == low }
-  prove any id: Text {
-    access.saved_first(db, (round_id, number, id))?.score == high
-  }
-
   prove any id: Text { db.first_at((round_id, number, id)) == low }
   prove any id: Text { db.first_at((round_id, number, id)) == high }
   prove db.has_firsts_apart(round_id, number)
@@ -84,8 +81,16 @@ export mutation give(
   if second is some(assessment) and low <= assessment.score <= high {
     sealed = SecondScore { assessment: Private(user.id, assessment) }
     db.second_scores.put((round_id, number, user.id), sealed)
-    prove db.second_at((round_id, number, user.id)) == assessment.score
     prove db.has_firsts_apart(round_id, number)
+    prove db.second_at((round_id, number, user.id)) == assessment.score
+    prove any id: Text {
+      db.first_at((round_id, number, id)) is some(first) and first <= assessment.score
+    }
+
+    prove any id: Text {
+      db.first_at((round_id, number, id)) is some(first) and first >= assessment.score
+    }
+
     prove db.is_within_firsts((round_id, number, user.id))
     return assessment
   }

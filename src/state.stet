@@ -2,6 +2,7 @@
 // synced to a log on disk before the reply is sent.
 part rules
 part valid
+part narrowing_proofs
 
 import codec
 import sha256
@@ -314,6 +315,7 @@ pub State is saved_state.Stored {
     // Only the tests skip a proof, to break the rules on purpose.
     if not tx.skips_proof {
       proved require if before.is_valid() { after.is_valid() }
+      proved require if before.only_narrows() { after.only_narrows() }
     }
   }
 
