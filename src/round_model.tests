@@ -4,13 +4,14 @@ import calls { Edit, Seen }
 import server/scenarios { TestClient, kill, start }
 import ../share/cutoff { Score }
 import ./decision
-import ./helpers { Cast, locking_call, open_round, score_all }
+import ./helpers { Cast, locking_call, open_round, opening_call, score_all }
 import ./main { play }
 import ./panel
 import ./people
 import ./proposals { content }
 import ./rounds
 import ./scoring
+import ./second_look
 import ./state { Assessment, Duty }
 import ./ties
 
@@ -25,6 +26,9 @@ type Step =
   | score(Who, Number, Score)
   | add_tie(Duty, Who, Number)
   | remove_tie(Duty, Who, Number)
+  | open
+  | score_again(Who, Number, Score)
+  | clear(Who, Number)
   | lock
   | draw
   | set_aside
@@ -42,13 +46,37 @@ type Model {
   panel: List<Who> = [:ann, :bo],
   scores: Map<(Who, Int), Score> = Map.of([1, 2], number => ((Who.ann, number), Score(5))),
   ties: Map<(Who, Int), Duty> = Map(),
+  has_second_look: Bool = false,
+  seconds: Map<(Who, Int), Score> = Map(),
   is_locked: Bool = false,
   is_drawn: Bool = false,
   is_set_aside: Bool = false,
 }
 
+fn Model.firsts_for(self, number: Int) -> List<Score> {
+  Who.all.filter_map(who => @scores.get((who, number))).sorted()
+}
+
+// The scores that count.
 fn Model.scores_for(self, number: Int) -> List<Score> {
-  Who.all.filter_map(who => @scores.get((who, number)))
+  Who.all.filter_map(who => if @seconds.has((who, number)) {
+    @seconds.get((who, number))
+  } else {
+    @scores.get((who, number))
+  })
+}
+
+fn Model.is_disputed(self, number: Int) -> Bool {
+  firsts = @firsts_for(number)
+  @has_second_look and firsts.size == 2 and firsts[1] - firsts[0] >= 2
+}
+
+fn Model.sees_firsts(self, who: Who, number: Int) -> Bool {
+  @is_disputed(number) and @scores.has((who, number)) and not @is_locked
+}
+
+fn Model.is_scored(self) -> Bool {
+  not @numbers.is_empty() and @numbers.all(number => not @firsts_for(number).is_empty())
 }
 
 // With one grain, there's no draw if some proposal's lowest score beats all the others' scores.
@@ -90,17 +118,22 @@ fn Model.allows(self, runner: Runner, step: Step) -> Bool {
 
   match step {
     :restart => true
-    :enter | :unseat(_) => runs
+    :enter => runs and not @has_second_look
+    :unseat(_) => runs
     :seat(who) => runs and not (runner is :bo and who is :bo)
     :withdraw(number) => runs and @numbers.has(number)
-    :score(who, number, _) | :add_tie(:reviewer, who, number) => @may_review(who, number)
+    :score(who, number, _) =>
+      @may_review(who, number) and (not @has_second_look or @firsts_for(number).is_empty())
+    :open => runs and @is_scored() and not @has_second_look
+    :score_again(who, number, score) =>
+      @sees_firsts(who, number) and @firsts_for(number)[0] <= score <= @firsts_for(number)[1]
+    :clear(who, number) => @panel.has(who) and @numbers.has(number)
+    :add_tie(:reviewer, who, number) => @may_review(who, number)
     :add_tie(:curator, who, number) => runs and @may_review(who, number)
     :remove_tie(:reviewer, who, number) => @may_remove_tie(who, who, number)
     :remove_tie(:curator, who, number) =>
       @may_remove_tie(if runner is :bo { some(:bo) } else { none }, who, number)
-    :lock => runs
-      and not @numbers.is_empty()
-      and @numbers.all(number => not @scores_for(number).is_empty())
+    :lock => runs and @is_scored()
     :draw | :set_aside => false
   }
 }
@@ -120,6 +153,9 @@ fn Model.apply(edit self, step: Step) {
     :score(who, number, score) => @scores[(who, number)] = score
     :add_tie(by, who, number) => @ties[(who, number)] = by
     :remove_tie(_, who, number) => _ = @ties.swap_remove((who, number))
+    :open => @has_second_look = true
+    :score_again(who, number, score) => @seconds[(who, number)] = score
+    :clear(who, number) => _ = @seconds.swap_remove((who, number))
     :lock => @is_locked = true
     :draw => @is_drawn = true
     :set_aside => @is_set_aside = true
@@ -128,6 +164,8 @@ fn Model.apply(edit self, step: Step) {
 
   was = copy self
   @scores.retain(((who, number), _) => was.may_review(who, number))
+  swayed = was.scores.keys().filter(key => not @scores.has(key)).map(key => key.1)
+  @seconds.retain((key, _) => not swayed.has(key.1))
 }
 
 fn client_of(cast: Cast, who: Who) -> TestClient {
@@ -146,7 +184,7 @@ fn send(cast: Cast, model: Model, runner: Runner, step: Step) -> Int {
     :withdraw(number) => curator.post_call(Server.proposals.withdraw(id, number, Seen.of(1)))
     :seat(who) => curator.post_call(Server.panel.seat(id, [id_of(cast, who)]))
     :unseat(who) => {
-      given: Int = model.scores.count((key, _) => key.0 == who)
+      given: Int = (model.scores.keys() + model.seconds.keys()).count(key => key.0 == who)
       curator.post_call(Server.panel.unseat(id, id_of(cast, who), Seen.of(given)))
     }
     :score(who, number, score) => {
@@ -161,6 +199,16 @@ fn send(cast: Cast, model: Model, runner: Runner, step: Step) -> Int {
     :remove_tie(by, who, number) => {
       sender = if by is :curator { curator } else { client_of(cast, who) }
       sender.post_call(Server.ties.remove(id, number, id_of(cast, who), Seen.of("Co-author")))
+    }
+    :open => curator.post_call(opening_call(cast))
+    :score_again(who, number, score) => {
+      was = model.seconds.get((who, number)).map(earlier => Assessment { score: earlier })
+      change = Edit.of(was, Assessment { score })
+      client_of(cast, who).post_call(Server.second_look.give(id, number, Seen.of(2), change))
+    }
+    :clear(who, number) => {
+      seen = Assessment { score: model.seconds.get((who, number)) else 1 }
+      client_of(cast, who).post_call(Server.second_look.clear(id, number, Seen.of(seen)))
     }
     :lock => curator.post_call(locking_call(cast))
     :draw => curator.post_call(Server.decision.draw(id))
@@ -177,17 +225,37 @@ fn send(cast: Cast, model: Model, runner: Runner, step: Step) -> Int {
 
 test "a round agrees with a plain model" (bo_tie: Duty?, steps: Steps) with scenarios {
   set_time_limit(5m)
+
+  // Generated steps alone would seldom leave Bo off the panel with a tie.
+  opening: Steps = if bo_tie is some(by) {
+    [(:admin, :add_tie(by, :bo, 2)), (:admin, :unseat(:bo))]
+  } else {
+    []
+  }
+
+  compare(opening, steps)
+}
+
+// Nor would they often reach a dispute.
+test "a second look agrees with a plain model" (first: Score, second: Score, steps: Steps)
+    with scenarios {
+  set_time_limit(5m)
+  opening: Steps = [
+    (:admin, :score(:bo, 1, 9)),
+    (:admin, :score(:bo, 2, first)),
+    (:admin, :open),
+    (:admin, :score_again(:ann, 1, 7)),
+    (:admin, :score_again(:bo, 2, second)),
+  ]
+
+  compare(opening, steps)
+}
+
+fn compare(opening: Steps, steps: Steps) {
   play(() => {
     cast = open_round(1, 2)
     score_all(cast.ann, cast.id, [5, 5])
     cast.curator.send(Server.people.set_role(cast.bo_id, :curator))
-
-    // Generated steps alone would seldom leave Bo off the panel with a tie.
-    opening: Steps = if bo_tie is some(by) {
-      [(:admin, :add_tie(by, :bo, 2)), (:admin, :unseat(:bo))]
-    } else {
-      []
-    }
 
     var model = Model {}
     for (runner, step) in opening + steps + [(:admin, :lock), (:admin, :draw)] {
@@ -201,6 +269,14 @@ test "a round agrees with a plain model" (bo_tie: Duty?, steps: Steps) with scen
           == model.numbers.map(
             n => (n, model.scores.get((who, n)).map(it => Int(it)), model.ties.has((who, n)))
           )
+        for number in model.numbers {
+          dispute = client_of(cast, who).send(Server.second_look.dispute(cast.id, number))
+          shown = dispute?.first_assessments.map(all => all.map(it => it.score))
+          expect (dispute is not none) == model.is_disputed(number)
+          expect shown
+            == if model.sees_firsts(who, number) { some(model.firsts_for(number)) } else { none }
+          expect dispute?.own_second?.score == model.seconds.get((who, number))
+        }
       }
     }
 
@@ -214,6 +290,8 @@ test "a round agrees with a plain model" (bo_tie: Duty?, steps: Steps) with scen
     for placing in placings {
       scores = model.scores_for(placing.entry.number)
       expect scores.min() == placing.entry.low and scores.max() == placing.entry.high
+      firsts = if model.has_second_look { model.firsts_for(placing.entry.number) } else { [] }
+      expect firsts.min() == placing.first_range?.low and firsts.max() == placing.first_range?.high
     }
   })
 }
