@@ -1,8 +1,8 @@
 #!/usr/bin/env python3
-"""Runs a round far larger than a real one through the built server, with real threads.
+"""Runs two rounds far larger than a real one through the built server, with real threads.
 
-It checks the decision against a rule that's written another way, by two cutoff scores, and checks
-the draw with Python's own SHA-256.
+One has a second look. It checks each decision against a rule that's written another way, by two
+cutoff scores, and checks the draw with Python's own SHA-256.
 """
 import hashlib
 import http.cookiejar
@@ -56,7 +56,7 @@ def invited(curator, log, name):
     return signed_in(email)
 
 
-def scored_round(curator, reviewers):
+def scored_round(curator, reviewers, is_split):
     """Returns the round's id, and each proposal's scores by its number."""
     round_id = curator.call("rounds/start", details={"title": "Bennu", "grains": GRAINS})
     people = [person["id"] for person in curator.call("people/list") if not person["is_you"]]
@@ -68,6 +68,8 @@ def scored_round(curator, reviewers):
         number = curator.call("proposals/add", round_id=round_id, content=content)
         merit = chance.randint(1, 9) if number > 10 else 10
         scores[number] = [max(1, merit - chance.randint(0, merit % 2)) for _ in reviewers]
+        if is_split:
+            scores[number][number % REVIEWERS] = 1
 
     def score_all(seat):
         for number, given in scores.items():
@@ -89,11 +91,36 @@ def press_together(curator, export, **arguments):
             curator.call(export, **arguments)
             return True
         except urllib.error.HTTPError as refusal:
-            assert re.search(b"already (drawn|set this round aside)", refusal.read()), refusal
+            assert re.search(b"already (opened|drawn|set this round aside)", refusal.read()), refusal
             return False
 
     with ThreadPoolExecutor(PRESSES) as threads:
         assert sum(threads.map(press, range(PRESSES))) == 1
+
+
+def take_second_look(curator, reviewers, round_id, scores):
+    """Has everyone score each disputed proposal again, and returns the scores that count."""
+    press_together(curator, "second_look/open", round_id=round_id, missing=0)
+    disputed = [number for number, given in scores.items() if max(given) - min(given) >= 2]
+    assert len(disputed) > PROPOSALS / 2
+    counted = scores | {
+        number: [max(score, max(scores[number]) - number % 2) for score in scores[number]]
+        for number in disputed
+    }
+
+    def score_again(seat):
+        for number in disputed:
+            proposal = {"round_id": round_id, "number": number}
+            shown = reviewers[seat].call("second_look/dispute", **proposal)["first_assessments"]
+            assert [first["score"] for first in shown] == sorted(scores[number])
+            change = {"was": None, "now": {"score": counted[number][seat], "note": "n" * 5000}}
+            reviewers[seat].call(
+                "second_look/give", **proposal, first_scores=len(shown), change=change
+            )
+
+    with ThreadPoolExecutor(REVIEWERS) as threads:
+        list(threads.map(score_again, range(REVIEWERS)))
+    return counted
 
 
 def expected_outcomes(scores, seed):
@@ -113,7 +140,14 @@ def play(log):
     wait_for(log, r"ready \d+")
     curator = signed_in("admin@example.com")
     reviewers = [invited(curator, log, f"reviewer{seat}") for seat in range(REVIEWERS)]
-    round_id, scores = scored_round(curator, reviewers)
+    for is_split in False, True:
+        play_round(curator, reviewers, is_split)
+
+
+def play_round(curator, reviewers, is_split):
+    round_id, scores = scored_round(curator, reviewers, is_split)
+    if is_split:
+        scores = take_second_look(curator, reviewers, round_id, scores)
 
     readiness = curator.call("locking/readiness", round_id=round_id)
     curator.call("locking/lock", round_id=round_id, seen=readiness)
