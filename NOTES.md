@@ -72,7 +72,7 @@ Each says what the app does until the owner decides.
 - A reviewer can change their first score until the second look or the lock. A curator can go on to either before everyone has finished.
 - A round with no proposals can't have a second look, since none could then be entered.
 - Opening a second look is stopped if more scores are missing than the confirmation said. A score that arrives meanwhile doesn't stop it.
-- Equal first scores are shown in the order of their notes' text.
+- Equal first scores are shown in the order of their notes' text. If just two reviewers scored a disputed proposal, each can still tell which is the other's, and the counts on the Panel screen can show who that is.
 - A second score is stopped if one of the first scores that were shown has since been deleted. The reviewer can then save it again.
 - A tie or a removal from the panel deletes no second scores on a proposal that that reviewer hadn't scored. The history says how many it did delete, as it does for a withdrawal.
 - A tie deletes that reviewer's score, which doesn't come back if the tie is removed. The whole panel sees a tie's reason.

@@ -1,6 +1,6 @@
 # Too Close to Call
 
-A review panel for scarce asteroid samples. A curator starts a round with a few grains to lend, enters the laboratories' proposals and seats a panel. Reviewers score, in private, the proposals that they have no ties to. When the curator locks the scores, the app accepts those that win even at their worst and declines those that lose even at their best. The curator draws lots for the grains that are left, and the panel sees why each proposal landed where it did. If a tie comes to light after the lock, a curator sets the round aside and starts another.
+A review panel for scarce asteroid samples. A curator starts a round with a few grains to lend, enters the laboratories' proposals and seats a panel. Reviewers score, in private, the proposals that they have no ties to. The curator may then open a second look, in which those who scored a disputed proposal read each other's scores and notes, without names, and can narrow its range with a second score. When the curator locks the scores, the app accepts those that win even at their worst and declines those that lose even at their best. The curator draws lots for the grains that are left, and the panel sees why each proposal landed where it did. If a tie comes to light after the lock, a curator sets the round aside and starts another.
 
     ADMIN_EMAIL=you@example.com ADMIN_PASSWORD=a-long-password stet run --watch
 
@@ -22,22 +22,27 @@ For any ranges and any number of grains:
 - The band of scores that the chart is given has no gap, and a range meets it just if that proposal is in the lottery. Drawing it is only tested.
 
 For every change that the server can save, including those of a mutation that's added later:
-- A lock has the round's grains and every proposal, each with the lowest and the highest of its saved scores.
-- After the lock, the round's scores, ties, proposals, panel and grains don't change, and nor does the lock.
+- A second look is opened only once, before the lock, when every proposal has a score. It only goes if its round is deleted.
+- From then on no proposal is entered or edited, no first score or its note is altered, and a first score is only given to a proposal that has none left.
+- Only a reviewer with a first score on a disputed proposal gives it a second score, in their own name. That the saved score is the one that they sent is only tested.
+- A second look only narrows. Every second score lies within its proposal's first scores, whatever is deleted later, so no range ends up wider at either end.
+- When a first score is deleted, so is every second score on that proposal. Otherwise only its author deletes one, unless the proposal is withdrawn.
+- A lock has the round's grains and every proposal, each with the lowest and the highest of the scores that count: each reviewer's second, or else their first. It has the true first ranges too, just if there was a second look.
+- After the lock, the round's first and second scores, ties, proposals, panel and grains don't change, and nor does the lock.
 - Lots are drawn only after the lock, only once, and among just the proposals in the lottery. They come in the order of the saved seed's tickets, and the lowest win.
 - A round is set aside only after its lock, and only once. Its lock and any draw stay as they were, no lots are drawn from then on, and it's never undone or reworded.
-- A lock, a draw, a setting aside and a line of history name the person who made them, and the time.
+- A second look, a lock, a draw, a setting aside and a line of history name the person who made them, and the time.
 - Every change to a round but a score adds a line to its history, and no line is edited or removed. The exception is deleting the round, which needs it to have no proposals. What a line says is only tested.
 - Changing someone's name adds a line to the history of every unlocked round on whose panel they sit. That other rounds get none is only tested.
 - A withdrawn proposal leaves no scores or ties, and its number isn't used again in that round.
-- Only a curator who has no seat and no tie in a round changes the round or its proposals, records a tie, locks it, draws or sets it aside. Only a curator or an admin sets someone else's name.
-- Only a reviewer on the panel gives a score, in their own name, and nobody has a score on a proposal that they have a tie to. That the saved score is the one that they sent is only tested.
-- A score is only deleted along with its proposal or its reviewer's seat, or for a tie. That a reviewer's scores do go with their seat is only tested.
+- Only a curator who has no seat and no tie in a round changes the round or its proposals, records a tie, opens its second look, locks it, draws or sets it aside. Only a curator or an admin sets someone else's name.
+- Only a reviewer on the panel gives a first score, in their own name, and nobody has one on a proposal that they have a tie to. That the saved score is the one that they sent is only tested.
+- A first score is only deleted along with its proposal or its reviewer's seat, or for a tie. That a reviewer's scores do go with their seat is only tested.
 - While a proposal is in the round, a curator can't remove a tie that a reviewer declared, and nor can a reviewer remove one that a curator recorded. Nobody removes their own from off the panel.
 
 For the decision that the panel is sent, with a draw or without one:
 - The panel and the curators get it once the scores are locked, and nobody else does.
-- It lists each of the round's proposals once, with its locked range, its true outcome, and its own title, laboratory and lot. It has the saved seed, and the names of those who locked and drew. The list's order is only tested.
+- It lists each of the round's proposals once, with its locked range and any first range, its true outcome, and its own title, laboratory and lot. It has the saved seed, and the names of those who locked and drew. The list's order is only tested.
 - It says that it's set aside just if it is. Showing that, and who did it, when and why, is only tested.
 - Its awards never outnumber the round's grains. Once no proposal is still in the lottery, no grain is left over while a proposal goes without.
 
@@ -47,32 +52,34 @@ Disabling or enabling an account adds one line to the history of each unlocked r
 
 An account is never removed while it has a seat or a tie, so nobody sheds a tie by being invited afresh at the same address.
 
-For a sealed score or note, which is someone else's in a round that isn't locked:
-- Changing it makes no difference to the answer or the refusal that you get when you score, seat, lock or draw. Nor does it to the queries for one round: its overview, proposals, panel, ties, readiness, decision and history. This is about each call's own reply, and not how long that takes or what the call saves.
-- The function that shows other people's scores and notes answers only after the lock, only for the panel and curators, never for someone with a tie, and only with that proposal's. That the panel is then sent them all, unchanged, is only tested.
+For a sealed score or note, which is someone else's in a round that isn't locked, other than a first score on a disputed proposal that you scored:
+- Unless it changes whether that proposal is disputed, changing it makes no difference to the answer or the refusal that you get when you give or clear a score, seat, open a second look, lock or draw. Nor does it to the queries for one round: its overview, proposals, panel, ties, disputes, readiness, decision and history. This is about each call's own reply, and not how long that takes or what the call saves.
+- A proposal is disputed just if the second look has been opened, and two of its first scores are 2 or more apart.
+- The function that shows first scores without names answers just those who scored that disputed proposal, until the lock, and only with that proposal's, lowest first. That their order gives no sign of whose they are is only tested.
+- The function that shows scores and notes by name answers only after the lock, only for the panel and curators, never for someone with a tie, and only with that proposal's. That the panel is then sent them all, unchanged, is only tested.
 
 ### Where the proofs stop
 They trust Stet's store, sign-in, random bytes and SHA-256. They don't rule out a panic, which refuses the request. They take each account for one person, so they can't see someone who has two, and the name that's shown is the one that the account has now. They cover what this release saves, so an earlier lock or draw may be by a curator who had a tie. When it starts on rows that another release saved, it checks that each lock has its round's grains and proposals, that each draw has just the close calls and the right number of winners, and that no score has a tie. It doesn't check older ranges against their scores, or older draws against their seeds.
 
 ## What's only tested
 - That each proposal in the lottery has the same chance. The panel can work a draw out again from its seed, but has to trust whoever runs the server.
-- That no other reply gives away a score, such as the list of rounds or the other mutations', and that a stranger can't tell that a round exists. The compiler does limit the functions that can open a saved score to the four in src/main.stet. Whoever can read the server's data folder can read every score.
+- That no other reply gives away a score, such as the list of rounds or the other mutations', and that a stranger can't tell that a round exists. The compiler does limit the functions that can open a saved score to the seven in src/main.stet. Whoever can read the server's data folder can read every score.
 - That the server accepts the changes that it should, and explains what it refuses. Generated rounds are compared with a plain model.
 - That a late press doesn't delete something that has changed since it was shown.
-- A round's stage, and its counts of scores.
+- A round's stage, its counts of scores, and which proposals still want one from a reviewer.
 - All that the page shows, including the chart and the spreadsheet.
 
-`stet prove --thorough` and `stet test --thorough --scripts` run all of that. The tests include curators who draw or set a round aside at the same moment, a score that races the lock, lost replies, crashes, and a round of 300 proposals on the built server. The access test notes that it recognizes nothing in `locking/readiness`, whose reply is only numbers. It does check that a stranger is refused there, and another test checks that those numbers don't depend on someone else's round.
+`stet prove --thorough` and `stet test --thorough --scripts` run all of that. The tests include curators who open a second look, draw or set a round aside at the same moment, a score that races the second look or the lock, a second score that races a tie, lost replies, crashes, and rounds of 300 proposals on the built server. The access test notes that it recognizes nothing in `locking/readiness`, whose reply is only numbers. It does check that a stranger is refused there, and another test checks that those numbers don't depend on someone else's round.
 
 ## Where things are
 - share/cutoff.stet is the rule, and share/cutoff_proofs.stet is what follows from it. src/lottery.stet is the draw.
-- src/state.stet is the saved data, src/rules.stet is what every change has to follow, and src/access.stet says who may see and do what. src/valid.stet, src/decision_proofs.stet and src/privacy.stet are for the proofs about replies. The other files in src/ export what the page calls.
+- src/state.stet is the saved data, src/rules.stet is what every change has to follow, and src/access.stet says who may see and do what. src/valid.stet, src/decision_proofs.stet and src/privacy.stet are for the proofs about replies, and src/narrowing_proofs.stet for the proof that a second look only narrows. The other files in src/ export what the page calls.
 - site/src/ is the page, which starts in app.stet.
 
 The page uses Stet's look, data tables, dialogs, menus, toasts, MultiSelect and range slider. It leaves two parts that might have fitted. A round's tabs are links and not widgets/tabs, so that each has an address. The range chart isn't an extra/data_table, since it's one drawing on a shared scale, and its order is part of what it says.
 
 ## Putting it online
-Stet's pages are experimental, and `stet doc KNOWN.pages` lists their known bugs. A release from before rounds could be set aside may refuse this one's data, so take a backup before you upgrade from one.
+Stet's pages are experimental, and `stet doc KNOWN.pages` lists their known bugs. A release from before second looks may refuse this one's data, so take a backup before you upgrade from one.
 
 For a hosting service, run `stet release --verify --target x86_64-linux-gnu` and then `stet deploy docker`, which adds a Dockerfile and out/backup. Ship everything in out/, and give it these settings. `stet doc DEPLOY BACKUPS` has the rest.
 - HOST=0.0.0.0 serves other machines, and PORT is 8080 by default. HOSTS lists the names that people call it by, separated by commas, such as notes.example.com or a router's nas.lan or nas.fritz.box. The server refuses any other, apart from an address or a local name such as localhost.
