@@ -3,7 +3,7 @@
 ## Open questions
 Each says what the app does until the owner decides.
 
-1. **May the reviewer whose score was deleted give the new first score?** Yes, once their tie is removed or they're seated again, since any reviewer without a tie may. So in a second look, a proposal's only scorer can replace their score by declaring a tie and removing it. The history shows the tie, and that it deleted a score.
+1. **Which figures should someone with a tie see?** Theirs leave out the proposals that they have a tie to, and the Panel screen says so. They can read every other score by name, so from the full figures they could work out who marked their own proposal down. So their figures can differ from everyone else's.
 
 ## Rules that must always hold
 
@@ -26,10 +26,16 @@ Each says what the app does until the owner decides.
 - It's opened at most once, before the lock, and only when every proposal has a score, even if two people press together. It can't be undone.
 - It only narrows. Every second score lies from its proposal's lowest first score to its highest, and no first score or its note is altered once it's open.
 - Once it's open, no proposal is entered or edited, and no first score is given. The exception is a proposal that has none left, which takes one.
+- Any reviewer on the panel without a tie to that proposal may give it. That includes the one whose score was deleted, once their tie is removed or they're seated again.
 - A proposal is disputed if the second look is open, and its highest and lowest first scores are 2 or more apart. That, and its limits, follow from the first scores that are left.
 - Only a reviewer with a first score on a disputed proposal gives it a second score. They can change or clear that until the lock.
 - When a first score is deleted, so is every second score on that proposal. Otherwise only its author deletes a second score.
 - At the lock, a reviewer's second score counts in place of their first. If they gave none, their first counts.
+
+### The reviewers' figures
+- They come only from the scores that counted in that round, so a second score stands in place of its first. They change nothing in its decision.
+- A reviewer's mean is that of their scores, to one decimal place, with a half rounded up.
+- They're lowest on a proposal if their score is below every other, and highest if it's above every other. A shared lowest or highest counts for nobody, and a proposal's only score counts toward the mean alone.
 
 ### The record
 - Every change to a round but a score is in its history, which the whole panel can read.
@@ -52,6 +58,7 @@ Each says what the app does until the owner decides.
 - The same goes for a first score and its note, except that those who have a first score on a disputed proposal see all of that proposal's. They come lowest first, with no sign of whose they are.
 - Everyone who sees the round sees which proposals are disputed, and how many first and second scores each proposal has and each reviewer has given.
 - After the lock, the panel and curators see every range, any first range, and why each proposal landed where it did. They see who gave which score and note too, except on a proposal that they have a tie to.
+- Nobody is shown or sent the reviewers' figures before the lock. The panel and curators see them from then on, without the scores of any proposal that the viewer has a tie to.
 
 ## Other rules
 - A reviewer gives a proposal one whole score, from 1 to 10. Its range runs from the lowest of its scores that count to the highest.
@@ -79,6 +86,7 @@ Each says what the app does until the owner decides.
 - Taking a reviewer off the panel deletes their scores and keeps their ties. Disabling their account keeps both.
 - Removing a tie is stopped if its reason has changed since it was shown, clearing a second score if that or its note has, and taking a reviewer off if their number of first and second scores has. The person can then press again.
 - If a proposal is edited, the scores that it has still count, and are marked until their reviewers save them again, which they can't once a second look is open. The history gives the old and the new title or laboratory, whichever changed, and says if the summary did.
+- The Panel screen has the figures in every locked round, even one that's drawn, set aside or from an earlier release. A reviewer who gave no score shows "No scores". One who only scored proposals that the viewer has a tie to shows "No scores that you can see".
 - If no proposal is too close to call, the round is decided at the lock, with no draw.
 - The cure for a tie that comes to light after the lock is to set the round aside, and start another. That takes a reason of up to 160 characters, and a confirmation.
 - A round that's set aside says so in the list of rounds and on each of its screens, with who did it, when and why. Its ranges, outcomes, explanations and draw stay readable, but each outcome is marked as no longer standing, in the spreadsheet too.
