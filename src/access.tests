@@ -5,6 +5,7 @@ import server/scenarios { TestClient, anonymous }
 import server/two_worlds
 import ./account { joined, signed_in }
 import ./decision
+import ./figures
 import ./helpers {
   Cast, another_round, close_round, first_score, locking_call, open_round, opening_call,
   second_score,
@@ -255,6 +256,7 @@ test "a stranger is answered as if the round didn't exist" with scenarios {
       stranger.post_call(Server.locking.lock(id, Seen.of(readiness))),
       stranger.post_call(Server.decision.one(id)),
       stranger.post_call(Server.decision.draw(id)),
+      stranger.post_call(Server.figures.of_panel(id)),
       stranger.post_call(Server.history.list(id)),
     ]
 

@@ -4,6 +4,7 @@ import server/http
 import ./account
 import ./account_mail
 import ./decision
+import ./figures
 import ./history
 import ./locking
 import ./panel
@@ -27,6 +28,7 @@ pub fn config() -> http.Config {
 pub fn add(edit router: backend.Router) {
   account.add_routes(edit router)
   decision.add_routes(edit router)
+  figures.add_routes(edit router)
   history.add_routes(edit router)
   locking.add_routes(edit router)
   panel.add_routes(edit router)

@@ -1,0 +1,75 @@
+// How each reviewer scored in a locked round, so that a curator can spot one who marks high or low.
+import server/backend { User }
+import ../share/cutoff { Score }
+import ./access
+import ./state { State }
+
+pub type Mean = Decimal(1)
+
+// The counts are of proposals on which their score was below, or above, every other.
+pub data Figures { mean: Mean, lowest_on: Int, highest_on: Int }
+
+// `figures` is none for a reviewer who has no score to make them from.
+pub data ReviewerFigures { reviewer_id: Text, figures: Figures? }
+
+// `left_out` has the numbers of the proposals that the user has a tie to. From figures that had
+// those in them, they could work out who gave which score.
+pub data PanelFigures { reviewers: List<ReviewerFigures>, left_out: List<Int> }
+
+// Returns none until the scores are locked.
+export query of_panel(user: User, db: State, round_id: Text) -> PanelFigures? {
+  (round, numbers) = (access.round(db, user, round_id), db.numbers(round_id))
+  if not db.locks.has(round_id) { return none }
+  proposals = numbers.map(number => counted_scores(db, user, round_id, number))
+  PanelFigures {
+    reviewers: round.panel.map(id => ReviewerFigures {
+      reviewer_id: id,
+      figures: figures_of(id, proposals),
+    }),
+    left_out: numbers.filter(number => db.ties.has((round_id, number, user.id))),
+  }
+}
+
+// A reviewer's second score for a proposal, or else their first.
+data Counted { reviewer_id: Text, score: Score }
+
+// The list is empty if the user may not see who gave the proposal's scores.
+fn counted_scores(db: State, user: User, round_id: Str, number: Int) -> List<Counted> {
+  assessments = access.unsealed_assessments(db, user, round_id, number) else return []
+  assessments.map(((reviewer_id, first, second)) => Counted {
+    reviewer_id,
+    score: second?.score else first.score,
+  })
+}
+
+fn figures_of(reviewer_id: Str, proposals: [List<Counted>]) -> Figures? {
+  own = proposals.filter_map(scores => score_from(reviewer_id, scores))
+  if own.is_empty() { return none }
+  Figures {
+    mean: mean_of(own),
+    lowest_on: proposals.count(scores => end_held_by(reviewer_id, scores) == :lowest),
+    highest_on: proposals.count(scores => end_held_by(reviewer_id, scores) == :highest),
+  }
+}
+
+fn score_from(reviewer_id: Str, scores: [Counted]) -> Score? {
+  scores.first_where(counted => counted.reviewer_id == reviewer_id)?.score
+}
+
+// Adding half of the divisor rounds a half up.
+fn mean_of(scores: [Score]) -> Mean {
+  require not scores.is_empty()
+
+  total = scores.sum(score => Int(score))
+  Mean.units((20 * total + scores.size) / (2 * scores.size))
+}
+
+type End = lowest | highest
+
+// The end of a proposal's range that this reviewer has to themselves, if any.
+fn end_held_by(reviewer_id: Str, scores: [Counted]) -> End? {
+  own = try score_from(reviewer_id, scores)
+  others = scores.filter(other => other.reviewer_id != reviewer_id).map(other => other.score)
+  if own < try others.min() { return :lowest }
+  if own > try others.max() { :highest } else { none }
+}
