@@ -1,12 +1,14 @@
-// Who is on a round's panel.
+// Who is on a round's panel, and after the lock, how each of them scored.
 import avatar { Avatar }
 import calls
 import text_search
 import widgets/combobox
 import widgets/dialog
+import ../../src/figures { PanelFigures }
 import ../../src/panel { Reviewer }
 import ../../src/people
 import ../../src/rounds { Overview }
+import ./figure_views { FiguresKey, OwnFigures }
 import ./naming { KnownPeople }
 import ./progress_views { TallyBar }
 import ./round_layout { RoundLayout }
@@ -14,8 +16,9 @@ import ./round_layout { RoundLayout }
 view PanelScreen(id: Text) at "/rounds/{id}/panel" in RoundLayout {
   live round = await Server.rounds.one(id)
   live reviewers = await Server.panel.list(id)
+  live figures = await Server.figures.of_panel(id)
 
-  <div class="with-aside">
+  <div class={if @figures is none { "with-aside" } else { "with-figures" }}>
     <div class="stack">
       <h2>"Reviewers"</h2>
       if @reviewers.is_empty() { <p class="empty">"Nobody has been seated yet."</p> }
@@ -24,17 +27,18 @@ view PanelScreen(id: Text) at "/rounds/{id}/panel" in RoundLayout {
           view content(known) {
             for reviewer in @reviewers {
               label = naming.label(known, reviewer.id, reviewer.name)
-              <ReviewerRow round={@round} reviewer={reviewer} label={label}/>
+              <ReviewerRow round={@round} reviewer={reviewer} label={label} figures={@figures}/>
             }
           }
         </KnownPeople>
       </ul>
+      if @figures is some(shown) { <FiguresKey left_out={shown.left_out}/> }
     </div>
     if @round.may_change { <SeatingForm round_id={id} seated={@reviewers}/> }
   </div>
 }
 
-view ReviewerRow(round: Overview, reviewer: Reviewer, label: Text) {
+view ReviewerRow(round: Overview, reviewer: Reviewer, label: Text, figures: PanelFigures?) {
   live decision = calls.deciding_on(reviewer.scores.given + (reviewer.second_scores?.given else 0))
 
   action unseat() {
@@ -60,6 +64,7 @@ view ReviewerRow(round: Overview, reviewer: Reviewer, label: Text) {
       }
     </div>
     <TallyBar label="Scores from {label}" tally={reviewer.scores}/>
+    if figures is some(shown) { <OwnFigures panel={shown} reviewer={reviewer}/> }
     if round.may_change {
       <button class="ghost small" aria-label="Remove {label}" on.click={unseat()}>"Remove"</button>
     }

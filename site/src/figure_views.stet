@@ -1,0 +1,30 @@
+// Shows how each reviewer scored, once the round is locked.
+import ../../src/figures { PanelFigures }
+import ../../src/panel { Reviewer }
+
+pub view OwnFigures(panel: PanelFigures, reviewer: Reviewer) {
+  live own = panel.reviewers.first_where(row => row.reviewer_id == reviewer.id)?.figures
+
+  if @own is some(own) {
+    <dl class="figures">
+      <div><dt>"Mean"</dt><dd>"{own.mean}"</dd></div>
+      <div><dt>"Lowest on"</dt><dd>"{own.lowest_on}"</dd></div>
+      <div><dt>"Highest on"</dt><dd>"{own.highest_on}"</dd></div>
+    </dl>
+  } else {
+    <p class="figures muted">
+      if reviewer.scores.given == 0 { "No scores" } else { "No scores that you can see" }
+    </p>
+  }
+}
+
+pub view FiguresKey(left_out: List<Int>) {
+  <p class="muted figures-key">
+    "The mean is of the scores that counted. “Lowest on” and “Highest on” count the proposals on which a reviewer's score was below, or above, every other. A shared lowest or highest counts for nobody, and nor does a proposal's only score."
+  </p>
+  if not left_out.is_empty() {
+    <p class="alert figures-left-out">
+      "You have a tie to {if left_out.size == 1 { "proposal" } else { "proposals" }} {left_out.map(number => "{number}").join(", ")}. The figures that you see leave out those scores, so that they don't show who gave which."
+    </p>
+  }
+}
