@@ -28,6 +28,21 @@ test "a curator is told what's missing, and opens it, and the panel sees that"
   })
 }
 
+test "until it's opened, the Decision screen says what it would show, and what it's for"
+    with scenarios, test_tabs {
+  play(() => {
+    (cast, _, _) = split_round()
+    tab = each(cast.curator, cast.ann).open_tab("/rounds/{cast.id}/decision")
+    expect tab.has_text(css(".sealed"), "Nobody sees anyone else's score")
+    expect tab.texts(css(".second-look-offer")) == [
+      "In a second look, those who scored a disputed proposal would see its scores and notes, without names, and could narrow its range.",
+    ]
+
+    cast.curator.send(opening_call(cast))
+    expect test_tabs.becomes_true(15s, () => tab.count(css(".second-look-offer")) == 0)
+  })
+}
+
 test "it isn't offered until every proposal has a score" with scenarios, test_tabs {
   play(() => {
     cast = open_round(1, each(0, 1))

@@ -20,6 +20,11 @@ pub view BeforeLock(round: Overview, readiness: Readiness) {
       </p>
     </hgroup>
     <Checklist round_id={round.id} readiness={readiness}/>
+    if readiness.second_look is none {
+      <p class="muted second-look-offer">
+        "In a second look, those who scored a disputed proposal would see its scores and notes, without names, and could narrow its range."
+      </p>
+    }
     if round.may_run {
       <CuratorButtons round_id={round.id} readiness={readiness}/>
     }
