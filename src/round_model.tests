@@ -4,6 +4,7 @@ import calls { Edit, Seen }
 import server/scenarios { TestClient, kill, start }
 import ../share/cutoff { Score }
 import ./decision
+import ./figures { Figures, Mean }
 import ./helpers { Cast, locking_call, open_round, opening_call, score_all }
 import ./main { play }
 import ./panel
@@ -57,13 +58,31 @@ fn Model.firsts_for(self, number: Int) -> List<Score> {
   Who.all.filter_map(who => @scores.get((who, number))).sorted()
 }
 
+fn Model.counted(self, who: Who, number: Int) -> Score? {
+  if @seconds.has((who, number)) { @seconds.get((who, number)) } else { @scores.get((who, number)) }
+}
+
 // The scores that count.
 fn Model.scores_for(self, number: Int) -> List<Score> {
-  Who.all.filter_map(who => if @seconds.has((who, number)) {
-    @seconds.get((who, number))
-  } else {
-    @scores.get((who, number))
-  })
+  Who.all.filter_map(who => @counted(who, number))
+}
+
+// `viewer` is none for the admin.
+fn Model.figures(self, viewer: Who?, who: Who) -> Figures? {
+  var total = 0, given = 0, lowest_on = 0, highest_on = 0
+  for number in @numbers {
+    if viewer is some(tied) and @ties.has((tied, number)) { continue }
+    own = @counted(who, number) else continue
+    total += own
+    given += 1
+    other = @counted(if who is :ann { :bo } else { :ann }, number) else continue
+    if own < other { lowest_on += 1 }
+    if own > other { highest_on += 1 }
+  }
+
+  if given == 0 { return none }
+  hundredths = 100 * total / given
+  Figures { mean: Mean.units(hundredths / 10 + Int(hundredths % 10 >= 5)), lowest_on, highest_on }
 }
 
 fn Model.is_disputed(self, number: Int) -> Bool {
@@ -278,6 +297,17 @@ fn compare(opening: Steps, steps: Steps) {
           expect dispute?.own_second?.score == model.seconds.get((who, number))
         }
       }
+    }
+
+    // Bo is a curator, so he sees the round even from off its panel.
+    viewers: List<Who?> = [none, :bo]
+    for viewer in viewers {
+      client = if viewer is none { cast.curator } else { cast.bo }
+      sent = client.send(Server.figures.of_panel(cast.id))
+      expect (sent is not none) == model.is_locked
+      rows = sent?.reviewers else continue
+      expect rows.map(row => (row.reviewer_id, row.figures))
+        == model.panel.map(who => (id_of(cast, who), model.figures(viewer, who)))
     }
 
     decision = cast.curator.send(Server.decision.one(cast.id))
