@@ -2,7 +2,7 @@
 """Runs two rounds far larger than a real one through the built server, with real threads.
 
 One has a second look. It checks each decision against a rule that's written another way, by two
-cutoff scores, and checks the draw with Python's own SHA-256.
+cutoff scores, the draw with Python's own SHA-256, and the reviewers' means with its decimals.
 """
 import hashlib
 import http.cookiejar
@@ -16,6 +16,7 @@ import time
 import urllib.error
 import urllib.request
 from concurrent.futures import ThreadPoolExecutor
+from decimal import ROUND_HALF_UP, Decimal
 
 PROPOSALS, REVIEWERS, GRAINS, PRESSES = 300, 5, 40, 8
 PASSWORD = "a-long-password"
@@ -136,6 +137,24 @@ def expected_outcomes(scores, seed):
     return {number: outcome for outcome, numbers in groups.items() for number in numbers}
 
 
+def expected_figures(scores, seat):
+    mean = Decimal(sum(given[seat] for given in scores.values())) / len(scores)
+    alone = [given for given in scores.values() if given.count(given[seat]) == 1]
+    return {
+        "mean": float(mean.quantize(Decimal("0.1"), ROUND_HALF_UP)),
+        "lowest_on": sum(given[seat] == min(given) for given in alone),
+        "highest_on": sum(given[seat] == max(given) for given in alone),
+    }
+
+
+def check_figures(curator, round_id, scores):
+    names = {row["id"]: row["name"] for row in curator.call("panel/list", round_id=round_id)}
+    rows = curator.call("figures/of_panel", round_id=round_id)["reviewers"]
+    assert {names[row["reviewer_id"]]: row["figures"] for row in rows} == {
+        f"reviewer{seat}": expected_figures(scores, seat) for seat in range(REVIEWERS)
+    }
+
+
 def play(log):
     wait_for(log, r"ready \d+")
     curator = signed_in("admin@example.com")
@@ -159,6 +178,7 @@ def play_round(curator, reviewers, is_split):
 
     press_together(curator, "rounds/set_aside", id=round_id, reason="r" * 160)
     assert reviewers[0].call("decision/one", round_id=round_id) == decision | {"is_set_aside": True}
+    check_figures(curator, round_id, scores)
 
 
 with tempfile.TemporaryDirectory() as folder, open(f"{folder}/log", "w") as output:
