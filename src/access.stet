@@ -341,6 +341,16 @@ pub fn unsealed_assessments(
     }
   }
 
+  // Everyone else who sees the round gets them all.
+  claim succeeds
+    == (db.rounds.row(round_id) is some(saved)
+      and (saved.panel.has(user.id) or user.role >= Role.curator.rank()))
+  claim if succeeds and db.locks.has(round_id) and not db.ties.has((round_id, number, user.id)) {
+    result is some(shown)
+      and shown.map(row => row.0)
+        == db.reviews.keys_in(:under((round_id, number))).map(key => key.2)
+  }
+
   if lock(db, user, round_id) is none or db.ties.has((round_id, number, user.id)) { return none }
   db.reviews.keys_in(:under((round_id, number))).map(key => {
     assessment = db.reviews.get(key)?.assessment.read(private_rows.read_as(key.2))

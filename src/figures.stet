@@ -1,8 +1,11 @@
 // How each reviewer scored in a locked round, so that a curator can spot one who marks high or low.
+part figures_proofs
+
 import server/backend { User }
-import ../share/cutoff { Score }
+import ../share/cutoff { Score, highest_score, lowest_score }
 import ./access
-import ./state { State }
+import ./roles { Role }
+import ./state { Pairing, State }
 
 pub type Mean = Decimal(1)
 
@@ -18,9 +21,35 @@ pub data PanelFigures { reviewers: List<ReviewerFigures>, left_out: List<Int> }
 
 // Returns none until the scores are locked.
 export query of_panel(user: User, db: State, round_id: Text) -> PanelFigures? {
+  // The panel and the curators are always answered, and nobody else is.
+  claim succeeds
+    == (db.rounds.row(round_id) is some(round)
+      and (round.panel.has(user.id) or user.role >= Role.curator.rank()))
+  claim if succeeds { (result is none) == (db.locks.row(round_id) is none) }
+
+  claim if succeeds and result is some(sent) {
+    db.rounds.row(round_id)?.panel == sent.reviewers.map(row => row.reviewer_id)
+  }
+
+  claim if succeeds and result is some(sent) {
+    every row in sent.reviewers {
+      are_true_figures(row.figures, db, user, round_id, row.reviewer_id)
+    }
+  }
+
+  claim if succeeds and result is some(sent) {
+    sent.left_out == db.numbers(round_id).filter(number => db.ties.has((round_id, number, user.id)))
+  }
+
   (round, numbers) = (access.round(db, user, round_id), db.numbers(round_id))
   if not db.locks.has(round_id) { return none }
   proposals = numbers.map(number => counted_scores(db, user, round_id, number))
+  prove every id in round.panel {
+    are_true_figures(figures_of(id, proposals), db, user, round_id, id)
+  } by {
+    all_proposals_agree(proposals, db, user, round_id, id)
+  }
+
   PanelFigures {
     reviewers: round.panel.map(id => ReviewerFigures {
       reviewer_id: id,
@@ -35,6 +64,10 @@ data Counted { reviewer_id: Text, score: Score }
 
 // The list is empty if the user may not see who gave the proposal's scores.
 fn counted_scores(db: State, user: User, round_id: Str, number: Int) -> List<Counted> {
+  claim if succeeds and db.locks.has(round_id) {
+    are_open_scores(result, db, user, round_id, number)
+  }
+
   assessments = access.unsealed_assessments(db, user, round_id, number) else return []
   assessments.map(((reviewer_id, first, second)) => Counted {
     reviewer_id,
@@ -43,7 +76,7 @@ fn counted_scores(db: State, user: User, round_id: Str, number: Int) -> List<Cou
 }
 
 fn figures_of(reviewer_id: Str, proposals: [List<Counted>]) -> Figures? {
-  own = proposals.filter_map(scores => score_from(reviewer_id, scores))
+  own = proposals.map(scores => score_from(reviewer_id, scores)).filter_map(score => score)
   if own.is_empty() { return none }
   Figures {
     mean: mean_of(own),
@@ -59,6 +92,8 @@ fn score_from(reviewer_id: Str, scores: [Counted]) -> Score? {
 // Adding half of the divisor rounds a half up.
 fn mean_of(scores: [Score]) -> Mean {
   require not scores.is_empty()
+  claim is_rounded_mean(result, scores)
+  claim lowest_score * 10 <= result.units <= highest_score * 10
 
   total = scores.sum(score => Int(score))
   Mean.units((20 * total + scores.size) / (2 * scores.size))

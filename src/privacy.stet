@@ -6,6 +6,7 @@ import server/backend { Tx, User }
 import server/private_rows { Private }
 import ./access
 import ./decision { Drawing }
+import ./figures
 import ./history
 import ./locking { Readiness }
 import ./panel
@@ -27,6 +28,16 @@ fn swapped(db: State, user: User, swap: Swap) -> State? {
 
   (round_id, number, reviewer_id) = swap.pairing
   if reviewer_id == user.id or db.locks.has(round_id) { return none }
+  other = try with_swap(db, swap)
+  if swap.is_second { return other }
+  is_disputed = access.is_disputed(db, round_id, number)
+  if is_disputed and db.reviews.has((round_id, number, user.id)) { return none }
+  if is_disputed != access.is_disputed(other, round_id, number) { return none }
+  other
+}
+
+// Returns none if there's no saved assessment to replace.
+fn with_swap(db: State, swap: Swap) -> State? {
   var other = copy db
   if swap.is_second {
     second = try db.second_scores.get(swap.pairing)
@@ -40,9 +51,6 @@ fn swapped(db: State, user: User, swap: Swap) -> State? {
   review = try db.reviews.get(swap.pairing)
   assessment = Private(review.assessment.owner, swap.assessment)
   other.reviews.put(swap.pairing, Review { ..review, assessment })
-  is_disputed = access.is_disputed(db, round_id, number)
-  if is_disputed and db.reviews.has((round_id, number, user.id)) { return none }
-  if is_disputed != access.is_disputed(other, round_id, number) { return none }
   other
 }
 
@@ -93,6 +101,20 @@ pub fn disputes_tell_nothing(
   }
 
   reads_alike(db, other, saved => second_look.dispute(user, saved, id, number))
+}
+
+// More is kept out of a round's figures: every score before its lock, every score of another
+// round, and those of a proposal that the user has a tie to.
+pub fn figures_tell_nothing(db: State, user: User, swap: Swap, id: Text) -> ProofOnly<Bool>
+    fails nothing {
+  claim result
+
+  (round_id, number, _) = swap.pairing
+  is_shown = round_id == id and db.locks.has(id) and not db.ties.has((id, number, user.id))
+  if is_shown { return proof_only(true) }
+  other = with_swap(db, swap) else return proof_only(true)
+  proof figures.replies_agree(db, other, user, id)
+  reads_alike(db, other, saved => figures.of_panel(user, saved, id))
 }
 
 // ## Mutations
