@@ -8,9 +8,10 @@ Open http://127.0.0.1:8081 and sign in with those. The admin is a curator too, a
 
 NOTES.md has the rules.
 
-## Four limits
+## Five limits
 - **A reviewer with a tie can mark the rivals down.** They still score the other proposals. By giving each a 1, they can lift their own from declined into the lottery, and pull a clear winner into it too. The panel only sees that after the lock.
 - **A lone scorer can be identified after the lock.** Someone with a tie isn't shown who gave which score. But if just one reviewer scored that proposal, its range is their score, and the Panel screen can show who that was.
+- **A lone scorer can replace their first score.** In a second look, a proposal that has no score left takes a new one from any reviewer without a tie. So its only scorer can declare a tie, remove it and score again. The history shows the tie, and that it deleted a score.
 - **The app can't tell that two rounds lend the same grains.** Both show their awards until a curator sets one aside. Nothing stops a curator who dislikes a draw from running the round again, though the first stays on record.
 - **Someone with a tie can still change accounts.** If they disable or rename one of the round's reviewers, its history says so. But an admin with a tie can also disable or demote the curator who runs it, or invite another, and no history shows that.
 

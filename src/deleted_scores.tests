@@ -4,7 +4,8 @@ import tasks
 import server/scenarios
 import ./disputes { disputed, first_scores_shown }
 import ./helpers {
-  Cast, first_score, locking_call, narrowed_round, opening_call, second_score, split_round,
+  Cast, first_score, locking_call, narrowed_round, open_round, opening_call, second_score,
+  split_round,
 }
 import ./history
 import ./main { play }
@@ -74,6 +75,22 @@ test "so does leaving the panel, and a proposal with no score left takes a new o
       "5-6 (was 5-6) in_lottery",
       "3-3 (was 3-3) declined",
     ]
+  })
+}
+
+test "the reviewer whose score was deleted may give the new one, once their tie is removed"
+    with scenarios {
+  play(() => {
+    cast = open_round(1, 1)
+    (id, ann) = (cast.id, cast.ann)
+    _ = ann.send(first_score(id, 1, 3))
+    cast.curator.send(opening_call(cast))
+    ann.send(Server.ties.declare(id, 1, "Kin"))
+    expect last_line(cast).contains("which deleted 1 score")
+    expect ann.send(first_score(id, 1, 9)) fails e and e.kind is :forbidden
+    ann.send(Server.ties.remove(id, 1, cast.ann_id, Seen.of("Kin")))
+    _ = ann.send(first_score(id, 1, 9))
+    expect lock_and_read(cast) == ["9-9 (was 9-9) accepted"]
   })
 }
 
