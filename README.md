@@ -1,6 +1,6 @@
 # Too Close to Call
 
-A review panel for scarce asteroid samples. A curator starts a round with a few grains to lend, enters the laboratories' proposals and seats a panel. Reviewers score, in private, the proposals that they have no ties to. The curator may then open a second look, in which those who scored a disputed proposal read each other's scores and notes, without names, and can narrow its range with a second score. When the curator locks the scores, the app accepts those that win even at their worst and declines those that lose even at their best. The curator draws lots for the grains that are left, and the panel sees why each proposal landed where it did. If a tie comes to light after the lock, a curator sets the round aside and starts another.
+A review panel for scarce asteroid samples. A curator starts a round with a few grains to lend, enters the laboratories' proposals and seats a panel. Reviewers score, in private, the proposals that they have no ties to. The curator may then open a second look, in which those who scored a disputed proposal read each other's scores and notes, without names, and can narrow its range with a second score. When the curator locks the scores, the app accepts those that win even at their worst and declines those that lose even at their best. The curator draws lots for the grains that are left, and the panel sees why each proposal landed where it did. The Panel screen then shows each reviewer's mean, and how often they were lowest or highest, which helps in choosing the next panel. If a tie comes to light after the lock, a curator sets the round aside and starts another.
 
     ADMIN_EMAIL=you@example.com ADMIN_PASSWORD=a-long-password stet run --watch
 
@@ -47,6 +47,11 @@ For the decision that the panel is sent, with a draw or without one:
 - It says that it's set aside just if it is. Showing that, and who did it, when and why, is only tested.
 - Its awards never outnumber the round's grains. Once no proposal is still in the lottery, no grain is left over while a proposal goes without.
 
+For the reviewers' figures that the server sends:
+- The panel and the curators get them once the scores are locked. Nobody gets them sooner, and nobody else gets them.
+- Each reviewer on the panel has their true mean, with a half rounded up, and the true number of proposals on which they alone were lowest, or highest, of two or more. Those go by each reviewer's second score, or else their first, and leave out just the proposals that the viewer has a tie to. A reviewer has no figures just if that leaves them no score.
+- Changing a score or a note makes no difference to the reply if the round isn't locked, if it's another round's, or if the viewer has a tie to its proposal.
+
 The draw's button makes just one seed, from 16 new random bytes, and that's the seed that's saved. That's proved of this mutation, and wouldn't cover another that saved a draw.
 
 Disabling or enabling an account adds one line to the history of each unlocked round on whose panel that person sits. Other rounds get none, and a press that changes nothing adds none. That's proved of the one mutation that the compiler lets disable or enable anyone.
@@ -68,16 +73,16 @@ They trust Stet's store, sign-in, random bytes and SHA-256. They don't rule out 
 - That the server accepts the changes that it should, and explains what it refuses. Generated rounds are compared with a plain model.
 - That a late press doesn't delete something that has changed since it was shown.
 - A round's stage, its counts of scores, and which proposals still want one from a reviewer.
-- All that the page shows, including the chart and the spreadsheet.
+- All that the page shows, including the chart, the reviewers' figures and the spreadsheet.
 
 `stet prove --thorough` and `stet test --thorough --scripts` run all of that. The tests include curators who open a second look, draw or set a round aside at the same moment, a score that races the second look or the lock, a second score that races a tie, lost replies, crashes, and rounds of 300 proposals on the built server. The access test notes that it recognizes nothing in `locking/readiness`, whose reply is only numbers. It does check that a stranger is refused there, and another test checks that those numbers don't depend on someone else's round.
 
 ## Where things are
-- share/cutoff.stet is the rule, and share/cutoff_proofs.stet is what follows from it. src/lottery.stet is the draw.
-- src/state.stet is the saved data, src/rules.stet is what every change has to follow, and src/access.stet says who may see and do what. src/valid.stet, src/decision_proofs.stet and src/privacy.stet are for the proofs about replies, and src/narrowing_proofs.stet for the proof that a second look only narrows. The other files in src/ export what the page calls.
+- share/cutoff.stet is the rule, and share/cutoff_proofs.stet is what follows from it. src/lottery.stet is the draw, and src/figures.stet works out how each reviewer scored.
+- src/state.stet is the saved data, src/rules.stet is what every change has to follow, and src/access.stet says who may see and do what. src/valid.stet, src/decision_proofs.stet, src/figures_proofs.stet and src/privacy.stet are for the proofs about replies, and src/narrowing_proofs.stet for the proof that a second look only narrows. The other files in src/ export what the page calls.
 - site/src/ is the page, which starts in app.stet.
 
-The page uses Stet's look, data tables, dialogs, menus, toasts, MultiSelect and range slider. It leaves two parts that might have fitted. A round's tabs are links and not widgets/tabs, so that each has an address. The range chart isn't an extra/data_table, since it's one drawing on a shared scale, and its order is part of what it says.
+The page uses Stet's look, data tables, dialogs, menus, toasts, MultiSelect and range slider. It leaves two parts where they might have fitted. A round's tabs are links and not widgets/tabs, so that each has an address. The range chart isn't an extra/data_table, since it's one drawing on a shared scale, and its order is part of what it says. Nor are the reviewers' figures, which are added to the rows of the Panel screen's list, and keep its order.
 
 ## Putting it online
 Stet's pages are experimental, and `stet doc KNOWN.pages` lists their known bugs. A release from before second looks may refuse this one's data, so take a backup before you upgrade from one.
