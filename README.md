@@ -10,66 +10,86 @@ NOTES.md has the rules.
 
 ## Five limits
 - **A reviewer with a tie can mark the rivals down.** They still score the other proposals. By giving each a 1, they can lift their own from declined into the lottery, and pull a clear winner into it too. The panel only sees that after the lock.
-- **A lone scorer can be identified after the lock.** Someone with a tie isn't shown who gave which score. But if just one reviewer scored that proposal, its range is their score, and the Panel screen can show who that was.
+- **Someone with a tie can sometimes tell who gave a score, after the lock.** They aren't shown that, but the Panel screen counts each reviewer's scores. If just one reviewer scored their proposal, its range is that reviewer's score. If just one gave it a second score and its range narrowed, the end that moved was that reviewer's first score.
 - **A lone scorer can replace their first score.** In a second look, a proposal that has no score left takes a new one from any reviewer without a tie. So its only scorer can declare a tie, remove it and score again. The history shows the tie, and that it deleted a score.
 - **The app can't tell that two rounds lend the same grains.** Both show their awards until a curator sets one aside. Nothing stops a curator who dislikes a draw from running the round again, though the first stays on record.
 - **Someone with a tie can still change accounts.** If they disable or rename one of the round's reviewers, its history says so. But an admin with a tie can also disable or demote the curator who runs it, or invite another, and no history shows that.
 
 ## What's proved
+### The rule
 For any ranges and any number of grains:
 - An accepted proposal wins however the scores fall within their ranges, and a declined one loses however they fall.
-- A possible tie at the cutoff is always in the lottery. A clear winner or a clear loser never is.
+- A proposal that could be level with another at the cutoff is always in the lottery. A clear winner or a clear loser never is.
 - Awards never outnumber the grains, and no grain is left over while a proposal goes without.
 - The band of scores that the chart is given has no gap, and a range meets it just if that proposal is in the lottery. Drawing it is only tested.
 
-For every change that the server can save, including those of a mutation that's added later:
-- A second look is opened only once, before the lock, when every proposal has a score. It only goes if its round is deleted.
-- From then on no proposal is entered or edited, no first score or its note is altered, and a first score is only given to a proposal that has none left.
-- Only a reviewer with a first score on a disputed proposal gives it a second score, in their own name. That the saved score is the one that they sent is only tested.
-- A second look only narrows. Every second score lies within its proposal's first scores, whatever is deleted later, so no range ends up wider at either end.
-- When a first score is deleted, so is every second score on that proposal. Otherwise only its author deletes one, unless the proposal is withdrawn.
-- A lock has the round's grains and every proposal, each with the lowest and the highest of the scores that count: each reviewer's second, or else their first. It has the true first ranges too, just if there was a second look.
-- After the lock, the round's first and second scores, ties, proposals, panel and grains don't change, and nor does the lock.
-- Lots are drawn only after the lock, only once, and among just the proposals in the lottery. They come in the order of the saved seed's tickets, and the lowest win.
-- A round is set aside only after its lock, and only once. Its lock and any draw stay as they were, no lots are drawn from then on, and it's never undone or reworded.
-- A second look, a lock, a draw, a setting aside and a line of history name the person who made them, and the time.
-- Every change to a round but a score adds a line to its history, and no line is edited or removed. The exception is deleting the round, which needs it to have no proposals. What a line says is only tested.
-- Changing someone's name adds a line to the history of every unlocked round on whose panel they sit. That other rounds get none is only tested.
-- A withdrawn proposal leaves no scores or ties, and its number isn't used again in that round.
-- Only a curator who has no seat and no tie in a round changes the round or its proposals, records a tie, opens its second look, locks it, draws or sets it aside. Only a curator or an admin sets someone else's name.
-- Only a reviewer on the panel gives a first score, in their own name, and nobody has one on a proposal that they have a tie to. That the saved score is the one that they sent is only tested.
-- A first score is only deleted along with its proposal or its reviewer's seat, or for a tie. That a reviewer's scores do go with their seat is only tested.
-- While a proposal is in the round, a curator can't remove a tie that a reviewer declared, and nor can a reviewer remove one that a curator recorded. Nobody removes their own from off the panel.
+### What can be saved
+All but the last three hold for every change that the server can save, even by code that's added later.
 
-For the decision that the panel is sent, with a draw or without one:
+Who may do what:
+- Only a curator who has no seat and no tie in a round changes the round or its proposals, records a tie, opens its second look, locks it, draws or sets it aside.
+- Only a reviewer on the panel gives a first score, in their own name. Nobody has one on a proposal that they have a tie to.
+- A first score is only deleted along with its proposal or its reviewer's seat, or for a tie. That a reviewer's scores do go with their seat is only tested.
+- While a proposal is in the round, a curator can't remove a tie that a reviewer declared, and a reviewer can't remove one that a curator recorded. Nobody removes their own tie once they're off the panel.
+- A withdrawn proposal leaves no scores or ties, and its number isn't used again in that round.
+- Only a curator or an admin sets someone else's name.
+
+The second look:
+- It's opened only once, before the lock, when every proposal has a score. It's never undone, unless its round is deleted.
+- From then on no proposal is entered or edited, and no first score or its note is altered. A first score can still be deleted, and a proposal that has none left takes a new one.
+- Only a reviewer with a first score on a disputed proposal gives it a second score, in their own name.
+- Second scores only narrow a range: each lies within the first scores that its proposal still has. This doesn't limit a new first score, which can be outside the range that the proposal had when the second look opened.
+- When a first score is deleted, so is every second score on that proposal. Otherwise only its author deletes a second score, unless the proposal is withdrawn.
+
+The lock and the draw:
+- The lock saves the round's grains and every proposal's true range. That runs from the lowest to the highest of the scores that count: each reviewer's second, or else their first. If there was a second look, and only then, it also saves the range of the first scores that are left.
+- After the lock, the round's scores, ties, proposals, panel and grains don't change, and nor does the lock.
+- Lots are drawn only after the lock, only once, and among just the proposals in the lottery. The saved seed gives each a ticket, and the lowest tickets win.
+- A round is set aside only after its lock, and only once. Its lock and any draw stay as they were, no lots are drawn from then on, and it's never undone or reworded.
+
+The history, where what a line says is only tested:
+- Every change to a round but a score adds a line, and no line is edited or removed. The exception is deleting the round, which needs it to have no proposals.
+- A second look, a lock, a draw, a setting aside and a line of history name the person who made them, and the time.
+- Changing someone's name adds a line to every unlocked round on whose panel they sit. That other rounds get none is only tested.
+
+Proved only of the code that does each job today:
+- The draw's button makes just one seed, from 16 new random bytes, and saves that seed. Another way to draw would need its own proof.
+- Disabling or enabling an account adds one line to each unlocked round on whose panel that person sits. Other rounds get none, and a press that changes nothing adds none. The compiler lets no other code disable or enable anyone.
+- An account is never removed while it has a seat or a tie, so nobody sheds a tie by being invited afresh at the same address.
+
+### What the server sends
+The decision, with a draw or without one:
 - The panel and the curators get it once the scores are locked, and nobody else does.
 - It lists each of the round's proposals once, with its locked range and any first range, its true outcome, and its own title, laboratory and lot. It has the saved seed, and the names of those who locked and drew. The list's order is only tested.
-- It says that it's set aside just if it is. Showing that, and who did it, when and why, is only tested.
+- It says whether the round is set aside. Who did that, when and why is only tested.
 - Its awards never outnumber the round's grains. Once no proposal is still in the lottery, no grain is left over while a proposal goes without.
 
-For the reviewers' figures that the server sends:
+The reviewers' figures:
 - The panel and the curators get them once the scores are locked. Nobody gets them sooner, and nobody else gets them.
-- Each reviewer on the panel has their true mean, with a half rounded up, and the true number of proposals on which they alone were lowest, or highest, of two or more. Those go by each reviewer's second score, or else their first, and leave out just the proposals that the viewer has a tie to. A reviewer has no figures just if that leaves them no score.
-- Changing a score or a note makes no difference to the reply if the round isn't locked, if it's another round's, or if the viewer has a tie to its proposal.
+- They come from the scores that count, leaving out just the proposals that the viewer has a tie to. A reviewer has figures unless that leaves them no score.
+- Each mean is right, with a half rounded up. So is the number of proposals on which that reviewer's score was below every other, or above every other. A proposal with just one score adds to neither number.
+- They give away nothing of a score or a note that's in an unlocked round, in another round, or on a proposal that the viewer has a tie to.
 
-The draw's button makes just one seed, from 16 new random bytes, and that's the seed that's saved. That's proved of this mutation, and wouldn't cover another that saved a draw.
-
-Disabling or enabling an account adds one line to the history of each unlocked round on whose panel that person sits. Other rounds get none, and a press that changes nothing adds none. That's proved of the one mutation that the compiler lets disable or enable anyone.
-
-An account is never removed while it has a seat or a tie, so nobody sheds a tie by being invited afresh at the same address.
-
-For a sealed score or note, which is someone else's in a round that isn't locked, other than a first score on a disputed proposal that you scored:
-- Unless it changes whether that proposal is disputed, changing it makes no difference to the answer or the refusal that you get when you give or clear a score, seat, open a second look, lock or draw. Nor does it to the queries for one round: its overview, proposals, panel, ties, disputes, readiness, decision and history. This is about each call's own reply, and not how long that takes or what the call saves.
+Other people's scores and notes:
 - A proposal is disputed just if the second look has been opened, and two of its first scores are 2 or more apart.
-- The function that shows first scores without names answers just those who scored that disputed proposal, until the lock, and only with that proposal's, lowest first. That their order gives no sign of whose they are is only tested.
-- The function that shows scores and notes by name answers only after the lock, only for the panel and curators, never for someone with a tie, and only with that proposal's. That the panel is then sent them all, unchanged, is only tested.
+- The function that shows first scores without names answers only before the lock, and only those who scored that disputed proposal. It gives just that proposal's, lowest first. That the order of equal scores gives no sign of whose they are is only tested.
+- Apart from the first scores that you're shown that way, and from which proposals are disputed, these replies give away nothing of someone else's score or note before the lock:
+  - a round's overview, proposals, panel, ties, disputes, readiness to lock, decision and history
+  - the answer or the refusal when you give or clear a score, seat a reviewer, open a second look, lock or draw
+- The function that shows scores and notes by name answers only after the lock, only the panel and curators, and never someone with a tie to that proposal. It gives just that proposal's. That they're then sent on unchanged is only tested.
+
+"Gives away nothing" means that the reply would be the same if that score or note were different. It doesn't cover how long a call takes, or what it saves. After the lock, it's only proved of the figures, and someone with a tie can learn more from other screens, as the second of the five limits says.
 
 ### Where the proofs stop
-They trust Stet's store, sign-in, random bytes and SHA-256. They don't rule out a panic, which refuses the request. They take each account for one person, so they can't see someone who has two, and the name that's shown is the one that the account has now. They cover what this release saves, so an earlier lock or draw may be by a curator who had a tie. When it starts on rows that another release saved, it checks that each lock has its round's grains and proposals, that each draw has just the close calls and the right number of winners, and that no score has a tie. It doesn't check older ranges against their scores, or older draws against their seeds.
+- They trust Stet's store, sign-in, random bytes and SHA-256. They don't rule out a panic, which refuses the request.
+- They take each account for one person, so they can't see someone who has two. The name that's shown is the one that the account has now.
+- They only know the ties that are on record now. A reviewer who removes a tie that they declared is treated as having none.
+- They cover what this release saves, so an earlier lock or draw may be by a curator who had a tie. When it starts on rows that another release saved, it checks that each lock has its round's grains and proposals, that each draw has just the close calls and the right number of winners, and that no score has a tie. It doesn't check older ranges against their scores, or older draws against their seeds.
 
 ## What's only tested
 - That each proposal in the lottery has the same chance. The panel can work a draw out again from its seed, but has to trust whoever runs the server.
-- That no other reply gives away a score, such as the list of rounds or the other mutations', and that a stranger can't tell that a round exists. The compiler does limit the functions that can open a saved score to the seven in src/main.stet. Whoever can read the server's data folder can read every score.
+- That the first or second score that's saved is the one that the reviewer sent.
+- That no other reply gives away a score before the lock, such as the list of rounds or the answer to declaring a tie, and that a stranger can't tell that a round exists. The compiler does limit the functions that can open a saved score to the seven in src/main.stet. Whoever can read the server's data folder can read every score.
 - That the server accepts the changes that it should, and explains what it refuses. Generated rounds are compared with a plain model.
 - That a late press doesn't delete something that has changed since it was shown.
 - A round's stage, its counts of scores, and which proposals still want one from a reviewer.
