@@ -27,3 +27,28 @@ These gaps are already written down, and are as described:
 - The same round was run and drawn twice, and both showed an award.
 - A proposal was withdrawn and entered again, and the reviewer whose tie a curator had recorded then gave it a 10.
 - A scored proposal was given another title and laboratory, and won on its old score. The history showed the edit.
+
+## 2027-01-09, at a75b07d
+**One small bug,** in how the page looks. None was found in the scores, the decision or who sees what. This review looked where the one above didn't.
+
+### The bug
+**In a high-contrast theme, a reviewer can't see which score they've chosen.**
+- **Input:** turn on forced colors, as Windows' contrast themes do. Here that was Chromium's emulation of `forced-colors: active`, both light and dark. Ann opens a proposal that she has given a 7, and clicks 2.
+- **Right answer:** the 7 is marked, and then the 2, as they are in the usual colors. Nothing else on that screen says what she gave, or what she's about to save.
+- **What happened:** all ten boxes look alike. Pictures of the scale before and after the click are identical, though the form's value went from 7 to 2. So she can't notice a slip before she saves it. In the light theme, the name of the round's current tab is also almost black on dark blue.
+
+### What was tried
+- **Upgrades:** data from four earlier releases, back to the first, with an open, a locked and a drawn round. The draw and its history were unchanged, the locked round had its figures, and the rounds could be finished. The three releases from before second looks then refused the newer data, as README.md warns.
+- **Accounts:** joining at an invited address, inviting or withdrawing someone who is disabled, has accepted or outranks you, used and stopped links, a changed password, and 1,200 people. Two admins demoted each other at once 100 times, and one was always left.
+- **Mail,** through a relay on this machine: refused, slow and non-ASCII addresses among good ones, and an outage across a restart.
+- **Scoring in Chromium:** the keyboard, Back, a reload, a double click, a slow line, a save while the server was down, and a half-written note when the proposal was edited, the second look opened or the round was locked. The next person to sign in on the same browser saw nothing of the last one's unsaved score or note.
+- **The other screens in Chromium:** two curators editing one round, sorting, searching, the download, printing, dark colors, the longest text at 320 pixels wide, and scrolling through 150 rows. With 60 past rounds and 1,000 proposals, the Decision screen took under a second.
+- **Not tried:** out/backup, the Dockerfile and the verifying in `stet release --verify`, whose tools aren't on this machine. The release itself passed.
+
+### For the owner to decide
+Each of these was seen. The first matters most.
+
+1. **A round that replaces another starts with no ties.** Ann, and Cy who is a curator, have recorded ties to proposal 1. Admin sets the round aside for someone else's tie, and enters the same proposals in a new one. There Ann gives proposal 1 a 10. Cy locks the scores, draws the lots, and reads who gave it a 4. Nothing warns anyone. NOTES.md gives a new round as the cure for a late tie, and doesn't say that every earlier tie has to be entered again, for which Cy has to be seated first. Should a new round be able to take over the ties, or at least remind the curator?
+2. **Sending an invitation again can lower its role.** Admin invites Fay as a curator. The only way to send it again is the same form, whose role starts at Reviewer. Admin types her name and address, and she's now a reviewer. The page only says "The invitation is on its way." NOTES.md mentions the name changing, but not the role. Should there be a "Send again"?
+3. **Nobody is told when an invitation can't be delivered.** The relay refused one address, and the server gave up on it at once. Only the server's log says so, so a curator may wait for a reviewer who never heard. Should People show it?
+4. **The history can't always be searched by a proposal's number.** With 12 proposals entered on 9 January 2027, "proposal 3" finds one line, but "proposal 2", "proposal 7" and "proposal 9" each find all 12, since the search also matches the digits of the date. Should it leave the date out?
