@@ -117,6 +117,33 @@ pub fn figures_tell_nothing(db: State, user: User, swap: Swap, id: Text) -> Proo
   reads_alike(db, other, saved => figures.of_panel(user, saved, id))
 }
 
+// Each reviewer's counts are the same whoever has scored a proposal that the user has a tie to,
+// before the lock and after. So here any first or second score may be added, replaced or removed.
+pub fn counts_tell_nothing(
+  db: State,
+  user: User,
+  pairing: Pairing,
+  first: Review?,
+  second: SecondScore?,
+  id: Text,
+) -> ProofOnly<Bool> fails nothing {
+  claim result
+
+  if not db.ties.has((pairing.0, pairing.1, user.id)) { return proof_only(true) }
+  var other = copy db
+  match first {
+    some(review) => other.reviews.put(pairing, review)
+    none => other.reviews.remove(pairing)
+  }
+
+  match second {
+    some(score) => other.second_scores.put(pairing, score)
+    none => other.second_scores.remove(pairing)
+  }
+
+  reads_alike(db, other, saved => panel.list(user, saved, id))
+}
+
 // ## Mutations
 
 pub fn giving_tells_nothing(

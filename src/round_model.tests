@@ -9,6 +9,7 @@ import ./helpers { Cast, locking_call, open_round, opening_call, score_all }
 import ./main { play }
 import ./panel
 import ./people
+import ./progress { Tally }
 import ./proposals { content }
 import ./rounds
 import ./scoring
@@ -83,6 +84,18 @@ fn Model.figures(self, viewer: Who?, who: Who) -> Figures? {
   if given == 0 { return none }
   hundredths = 100 * total / given
   Figures { mean: Mean.units(hundredths / 10 + Int(hundredths % 10 >= 5)), lowest_on, highest_on }
+}
+
+// A reviewer's first scores and then their second, each as given and wanted.
+fn Model.counts(self, viewer: Who?, who: Who) -> List<Int> {
+  numbers = @numbers.filter(number => viewer is not some(tied) or not @ties.has((tied, number)))
+  scored = numbers.filter(number => @scores.has((who, number)))
+  [
+    scored.size,
+    numbers.count(number => not @ties.has((who, number))),
+    numbers.count(number => @seconds.has((who, number))),
+    scored.count(number => @is_disputed(number)),
+  ]
 }
 
 fn Model.is_disputed(self, number: Int) -> Bool {
@@ -270,6 +283,21 @@ test "a second look agrees with a plain model" (first: Score, second: Score, ste
   compare(opening, steps)
 }
 
+// The admin, and Bo, who is a curator and so sees the round even from off its panel.
+const viewers: List<Who?> = [none, :bo]
+
+fn expect_counts(cast: Cast, model: Model) {
+  for viewer in viewers {
+    client = if viewer is none { cast.curator } else { cast.bo }
+    sent = client.send(Server.panel.list(cast.id)).map(row => {
+      second = row.second_scores else Tally { given: 0, wanted: 0, outdated: 0 }
+      [row.scores.given, row.scores.wanted, second.given, second.wanted].list()
+    })
+
+    expect sent == model.panel.map(who => model.counts(viewer, who))
+  }
+}
+
 fn compare(opening: Steps, steps: Steps) {
   play(() => {
     cast = open_round(1, 2)
@@ -282,6 +310,7 @@ fn compare(opening: Steps, steps: Steps) {
       expect (status == 200) == model.allows(runner, step) and status < 500
       if model.allows(runner, step) { model.apply(step) }
 
+      expect_counts(cast, model)
       for who in model.panel {
         listed = client_of(cast, who).send(Server.proposals.list(cast.id))
         expect listed.map(row => (row.number, row.own_score, row.own_status is :tied))
@@ -299,8 +328,6 @@ fn compare(opening: Steps, steps: Steps) {
       }
     }
 
-    // Bo is a curator, so he sees the round even from off its panel.
-    viewers: List<Who?> = [none, :bo]
     for viewer in viewers {
       client = if viewer is none { cast.curator } else { cast.bo }
       sent = client.send(Server.figures.of_panel(cast.id))
