@@ -3,7 +3,7 @@
 ## Open questions
 Each says what the app does until the owner decides.
 
-1. **Which figures should someone with a tie see?** Theirs leave out the proposals that they have a tie to, and the Panel screen says so. They can read every other score by name, so from the full figures they could work out who marked their own proposal down. So their figures can differ from everyone else's.
+1. **Should the history tell someone with a tie how many scores a removal deleted?** It does, as it tells everyone: "took Bo off the panel, which deleted 4 scores" includes any that Bo gave their proposal. That's taken as a count for the round. It's only of scores that no longer count, and the proposal's own count shows the same fall.
 
 ## Rules that must always hold
 
@@ -56,7 +56,8 @@ Each says what the app does until the owner decides.
 - A round is seen by its panel and by curators. Nobody else can tell that it exists.
 - Until the lock, nobody sees a second score or its note but its author. That includes curators and admins.
 - The same goes for a first score and its note, except that those who have a first score on a disputed proposal see all of that proposal's. They come lowest first, with no sign of whose they are.
-- Everyone who sees the round sees which proposals are disputed, and how many first and second scores each proposal has and each reviewer has given.
+- Everyone who sees the round sees which proposals are disputed, and how many first and second scores each proposal and the whole round have.
+- They see each reviewer's counts of first and second scores too, both given and wanted. None of those depends on the scores of a proposal that the viewer has a tie to, before the lock or after.
 - After the lock, the panel and curators see every range, any first range, and why each proposal landed where it did. They see who gave which score and note too, except on a proposal that they have a tie to.
 - Nobody is shown or sent the reviewers' figures before the lock. The panel and curators see them from then on, without the scores of any proposal that the viewer has a tie to.
 
@@ -86,7 +87,8 @@ Each says what the app does until the owner decides.
 - Taking a reviewer off the panel deletes their scores and keeps their ties. Disabling their account keeps both.
 - Removing a tie is stopped if its reason has changed since it was shown, clearing a second score if that or its note has, and taking a reviewer off if their number of first and second scores has. The person can then press again.
 - If a proposal is edited, the scores that it has still count, and are marked until their reviewers save them again, which they can't once a second look is open. The history gives the old and the new title or laboratory, whichever changed, and says if the summary did.
-- The Panel screen has the figures in every locked round, even one that's drawn, set aside or from an earlier release. A reviewer who gave no score shows "No scores". One who only scored proposals that the viewer has a tie to shows "No scores that you can see".
+- The Panel screen has the figures in every locked round, even one that's drawn, set aside or from an earlier release. A reviewer who has none shows "No scores", or "No scores that you can see" to anyone with a tie in the round.
+- The Panel screen tells someone with a tie which proposals its counts and figures leave out.
 - If no proposal is too close to call, the round is decided at the lock, with no draw.
 - The cure for a tie that comes to light after the lock is to set the round aside, and start another. That takes a reason of up to 160 characters, and a confirmation.
 - A round that's set aside says so in the list of rounds and on each of its screens, with who did it, when and why. Its ranges, outcomes, explanations and draw stay readable, but each outcome is marked as no longer standing, in the spreadsheet too.

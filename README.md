@@ -10,7 +10,7 @@ NOTES.md has the rules.
 
 ## Five limits
 - **A reviewer with a tie can mark the rivals down.** They still score the other proposals. By giving each a 1, they can lift their own from declined into the lottery, and pull a clear winner into it too. The panel only sees that after the lock.
-- **Someone with a tie can sometimes tell who gave a score, after the lock.** They aren't shown that, but the Panel screen counts each reviewer's scores. If just one reviewer scored their proposal, its range is that reviewer's score. If just one gave it a second score and its range narrowed, the end that moved was that reviewer's first score.
+- **Someone with a tie can sometimes tell who gave a score, after the lock.** They aren't shown that, but they do see their proposal's range and how many scores it has. So they can tell if just one reviewer could score it, or if everyone gave it the same.
 - **A lone scorer can replace their first score.** In a second look, a proposal that has no score left takes a new one from any reviewer without a tie. So its only scorer can declare a tie, remove it and score again. The history shows the tie, and that it deleted a score.
 - **The app can't tell that two rounds lend the same grains.** Both show their awards until a curator sets one aside. Nothing stops a curator who dislikes a draw from running the round again, though the first stays on record.
 - **Someone with a tie can still change accounts.** If they disable or rename one of the round's reviewers, its history says so. But an admin with a tie can also disable or demote the curator who runs it, or invite another, and no history shows that.
@@ -70,6 +70,9 @@ The reviewers' figures:
 - Each mean is right, with a half rounded up. So is the number of proposals on which that reviewer's score was below every other, or above every other. A proposal with just one score adds to neither number.
 - They give away nothing of a score or a note that's in an unlocked round, in another round, or on a proposal that the viewer has a tie to.
 
+The Panel screen's counts:
+- No reviewer's counts depend on a proposal that the viewer has a tie to. They'd be the same if any first or second score there were added, changed or deleted, before the lock or after. That they're the right numbers is only tested.
+
 Other people's scores and notes:
 - A proposal is disputed just if the second look has been opened, and two of its first scores are 2 or more apart.
 - The function that shows first scores without names answers only before the lock, and only those who scored that disputed proposal. It gives just that proposal's, lowest first. That the order of equal scores gives no sign of whose they are is only tested.
@@ -78,7 +81,7 @@ Other people's scores and notes:
   - the answer or the refusal when you give or clear a score, seat a reviewer, open a second look, lock or draw
 - The function that shows scores and notes by name answers only after the lock, only the panel and curators, and never someone with a tie to that proposal. It gives just that proposal's. That they're then sent on unchanged is only tested.
 
-"Gives away nothing" means that the reply would be the same if that score or note were different. It doesn't cover how long a call takes, or what it saves. After the lock, it's only proved of the figures, and someone with a tie can learn more from other screens, as the second of the five limits says.
+"Gives away nothing" means that the reply would be the same if that score or note were different. It doesn't cover how long a call takes, or what it saves. After the lock, it's only proved of the figures and the Panel screen's counts, and someone with a tie can learn more from their proposal's range, as the second of the limits says.
 
 ### Where the proofs stop
 - They trust Stet's store, sign-in, random bytes and SHA-256. They don't rule out a panic, which refuses the request.

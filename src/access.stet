@@ -158,6 +158,12 @@ pub fn ties(db: State, user: User, round_id: Str, number: Int) -> List<(Text, Ti
   db.ties.all().under((round_id, number)).map(row => (row.key().2, row.value()))
 }
 
+// The numbers of the proposals that may be counted reviewer by reviewer for this user. A count that
+// took in one that they have a tie to could tell them who gave it which score.
+pub fn numbers_to_count(db: State, user: User, round_id: Str) -> List<Int> {
+  db.numbers(round_id).filter(number => not db.ties.has((round_id, number, user.id)))
+}
+
 // Returns the round if the user is on its panel or runs it, and its scores haven't been locked.
 pub fn round_to_take_part_in(db: State, user: User, id: Str) -> Round {
   saved = round(db, user, id)

@@ -27,7 +27,7 @@ test "the figures appear at the lock, for the curators and the panel" with scena
       expect numbers_in(tab) == "5.8 2 0 7.3 0 3 5.7 1 0"
       expect tab.texts(css("li:first-child .figures dt")) == ["Mean", "Lowest on", "Highest on"]
       expect tab.has_text(css(".figures-key"), "below, or above, every other")
-      expect tab.count(css(".figures-left-out")) == 0
+      expect tab.count(css(".left-out")) == 0
     }
   })
 }
@@ -54,10 +54,11 @@ test "it says who gave no scores, and tells someone with a tie what's left out"
     expect numbers_in(office) == "5.8 2 0 7.3 0 3 5.7 1 0 10.0 0 0"
     expect office.texts(css("li:nth-child(4) .figures")) == ["No scores"]
 
+    // Ed gave no score and Flo only scored Bo's proposal, and Bo mustn't tell them apart.
     tied = cast.bo.open_tab("/rounds/{cast.id}/panel")
     expect numbers_in(tied) == "5.8 2 0 7.3 0 3 5.7 1 0"
-    expect tied.texts(css("p.figures")) == ["No scores", "No scores that you can see"]
-    expect tied.has_text(css(".figures-left-out"), "You have a tie to proposal 5.")
+    expect tied.texts(css("p.figures")) == List.filled(2, Text("No scores that you can see"))
+    expect tied.has_text(css(".left-out"), "You have a tie to proposal 5. The counts and figures")
   })
 }
 

@@ -8,17 +8,18 @@ import ./history
 import ./progress { Tally }
 import ./state { Round, State }
 
-// `second_scores` is none in a round that has no second look.
+// The counts leave out the proposals that the viewer has a tie to. `second_scores` is none in a
+// round that has no second look.
 pub data Reviewer { key id: Text, name: Text, scores: Tally, second_scores: Tally? }
 
 export query list(user: User, db: State, round_id: Text) -> List<Reviewer> {
-  round = access.round(db, user, round_id)
-  disputed = db.second_looks.get(round_id).map(_ => progress.disputed(db, round_id))
+  (round, numbers) = (access.round(db, user, round_id), access.numbers_to_count(db, user, round_id))
+  disputed = db.second_looks.get(round_id).map(_ => progress.disputed(db, round_id, numbers))
   round.panel.map(id => Reviewer {
     id,
     name: account.name_of(db, id),
-    scores: progress.tally(db, round_id, db.numbers(round_id), [id]),
-    second_scores: disputed.map(numbers => progress.second_tally(db, round_id, numbers, [id])),
+    scores: progress.tally(db, round_id, numbers, [id]),
+    second_scores: disputed.map(these => progress.second_tally(db, round_id, these, [id])),
   })
 }
 

@@ -73,6 +73,7 @@ pub fn queries_tell_nothing(
   other = swapped(db, user, swap) else return proof_only(true)
   proof tallies_agree(db, other)
   proof second_tallies_agree(db, other)
+  prove access.numbers_to_count(db, user, id) == access.numbers_to_count(other, user, id)
   match query {
     :round => reads_alike(db, other, saved => rounds.one(user, saved, id))
     :proposals => reads_alike(db, other, saved => proposals.list(user, saved, id))
@@ -130,6 +131,17 @@ pub fn counts_tell_nothing(
   claim result
 
   if not db.ties.has((pairing.0, pairing.1, user.id)) { return proof_only(true) }
+  other = with_scores(db, pairing, first, second)
+  numbers = access.numbers_to_count(db, user, id)
+  prove identical(numbers, access.numbers_to_count(other, user, id))
+  proof same_are_disputed(db, other, id, numbers)
+  proof counts_agree(db, other, id, numbers)
+  prove every number in progress.disputed(db, id, numbers) { numbers.has(number) }
+  proof counts_agree(db, other, id, progress.disputed(db, id, numbers))
+  reads_alike(db, other, saved => panel.list(user, saved, id))
+}
+
+fn with_scores(db: State, pairing: Pairing, first: Review?, second: SecondScore?) -> State {
   var other = copy db
   match first {
     some(review) => other.reviews.put(pairing, review)
@@ -141,7 +153,7 @@ pub fn counts_tell_nothing(
     none => other.second_scores.remove(pairing)
   }
 
-  reads_alike(db, other, saved => panel.list(user, saved, id))
+  other
 }
 
 // ## Mutations
@@ -324,7 +336,9 @@ proof fn second_tallies_agree(a: State, b: State) {
   require every key: Pairing { a.second_scores.has(key) == b.second_scores.has(key) }
 
   claim every round_id: Text {
-    progress.disputed(a, round_id) == progress.disputed(b, round_id)
+    every numbers: List<Int> {
+      progress.disputed(a, round_id, numbers) == progress.disputed(b, round_id, numbers)
+    }
   }
 
   claim every round_id: Text {
@@ -338,11 +352,12 @@ proof fn second_tallies_agree(a: State, b: State) {
 
   tallies_agree(a, b)
   prove every round_id: Text {
-    progress.disputed(a, round_id) == progress.disputed(b, round_id)
+    every numbers: List<Int> {
+      progress.disputed(a, round_id, numbers) == progress.disputed(b, round_id, numbers)
+    }
   } by {
-    prove a.numbers(round_id) == b.numbers(round_id)
-    prove a.numbers(round_id).map(number => (number, access.is_disputed(a, round_id, number)))
-      == b.numbers(round_id).map(number => (number, access.is_disputed(b, round_id, number)))
+    prove numbers.map(number => (number, access.is_disputed(a, round_id, number)))
+      == numbers.map(number => (number, access.is_disputed(b, round_id, number)))
   }
 }
 
@@ -361,4 +376,61 @@ proof fn tallies_agree(a: State, b: State) {
   prove every key: Pairing {
     progress.status(a, key.0, key.1, key.2) == progress.status(b, key.0, key.1, key.2)
   }
+}
+
+// The counts for some proposals depend on the scores of no others.
+proof fn counts_agree(a: State, b: State, round_id: Str, numbers: [Int]) {
+  require have_same_scores(a, b, round_id, numbers)
+
+  claim every ids: List<Text> {
+    progress.tally(a, round_id, numbers, ids) == progress.tally(b, round_id, numbers, ids)
+  }
+
+  claim every ids: List<Text> {
+    progress.second_tally(a, round_id, numbers, ids)
+      == progress.second_tally(b, round_id, numbers, ids)
+  }
+
+  prove every number in numbers {
+    every id: Text {
+      progress.status(a, round_id, number, id) == progress.status(b, round_id, number, id)
+    }
+  }
+}
+
+// Nor does which of them are disputed.
+proof fn same_are_disputed(a: State, b: State, round_id: Str, numbers: [Int]) {
+  require have_same_scores(a, b, round_id, numbers)
+
+  claim progress.disputed(a, round_id, numbers) == progress.disputed(b, round_id, numbers)
+
+  prove every number in numbers {
+    every id: Text {
+      access.saved_first(a, (round_id, number, id)) == access.saved_first(b, (round_id, number, id))
+    }
+  }
+
+  prove every number in numbers {
+    access.has_dispute(a, round_id, number) == access.has_dispute(b, round_id, number)
+  }
+
+  prove every number in numbers {
+    access.is_disputed(a, round_id, number) == access.is_disputed(b, round_id, number)
+  }
+
+  prove numbers.map(number => (number, access.is_disputed(a, round_id, number)))
+    == numbers.map(number => (number, access.is_disputed(b, round_id, number)))
+}
+
+spec fn have_same_scores(a: State, b: State, round_id: Str, numbers: [Int]) -> Bool {
+  identical(a.proposals, b.proposals)
+    and identical(a.ties, b.ties)
+    and identical(a.second_looks, b.second_looks)
+    and every number in numbers {
+      every id: Text {
+        identical(a.reviews.row((round_id, number, id)), b.reviews.row((round_id, number, id)))
+          and a.second_scores.has((round_id, number, id))
+            == b.second_scores.has((round_id, number, id))
+      }
+    }
 }

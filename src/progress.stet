@@ -56,9 +56,9 @@ pub fn numbers_with(db: State, round_id: Str, scores: Int) -> List<Int> {
 
 // ## The second look
 
-// The numbers of the disputed proposals.
-pub fn disputed(db: State, round_id: Str) -> List<Int> {
-  marked = db.numbers(round_id).map(number => (number, access.is_disputed(db, round_id, number)))
+// Those of these proposals that are disputed.
+pub fn disputed(db: State, round_id: Str, numbers: [Int]) -> List<Int> {
+  marked = numbers.map(number => (number, access.is_disputed(db, round_id, number)))
   marked.filter(((_, is_disputed)) => is_disputed).map(((number, _)) => number)
 }
 
@@ -78,7 +78,7 @@ pub data SecondLookProgress { disputed: List<Int>, scores: Tally }
 // Returns none for a round whose second look hasn't been opened.
 pub fn second_look(db: State, round_id: Str, reviewer_ids: [Text]) -> SecondLookProgress? {
   if not db.second_looks.has(round_id) { return none }
-  numbers = disputed(db, round_id)
+  numbers = disputed(db, round_id, db.numbers(round_id))
   SecondLookProgress {
     disputed: numbers,
     scores: second_tally(db, round_id, numbers, reviewer_ids),

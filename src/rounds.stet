@@ -25,6 +25,7 @@ pub data Overview {
   set_aside: ShownSetAside?,
   may_run: Bool,  // false for a curator who has a tie in the round
   may_change: Bool,
+  tied_to: List<Int>,  // the numbers of the proposals that you have a tie to
   proposals: Int,
   reviewers: Int,
   scores: Tally,
@@ -54,6 +55,7 @@ fn overview(db: State, user: User, id: Str) -> Overview {
     }),
     may_run,
     may_change: may_run and stage is :scoring | :second_look,
+    tied_to: numbers.filter(number => db.ties.has((id, number, user.id))),
     proposals: numbers.size,
     reviewers: round.panel.size,
     scores: progress.tally(db, id, numbers, round.panel),

@@ -13,18 +13,13 @@ pub view OwnFigures(panel: PanelFigures, reviewer: Reviewer) {
     </dl>
   } else {
     <p class="figures muted">
-      if reviewer.scores.given == 0 { "No scores" } else { "No scores that you can see" }
+      if panel.left_out.is_empty() { "No scores" } else { "No scores that you can see" }
     </p>
   }
 }
 
-pub view FiguresKey(left_out: List<Int>) {
+pub view FiguresKey() {
   <p class="muted figures-key">
     "The mean is of the scores that counted. “Lowest on” and “Highest on” count the proposals on which a reviewer's score was below, or above, every other. A shared lowest or highest counts for nobody, and nor does a proposal's only score."
   </p>
-  if not left_out.is_empty() {
-    <p class="alert figures-left-out">
-      "You have a tie to {if left_out.size == 1 { "proposal" } else { "proposals" }} {left_out.map(number => "{number}").join(", ")}. The figures that you see leave out those scores, so that they don't show who gave which."
-    </p>
-  }
 }

@@ -32,10 +32,21 @@ view PanelScreen(id: Text) at "/rounds/{id}/panel" in RoundLayout {
           }
         </KnownPeople>
       </ul>
-      if @figures is some(shown) { <FiguresKey left_out={shown.left_out}/> }
+      if @figures is not none { <FiguresKey/> }
+      if not @round.tied_to.is_empty() {
+        <LeftOut numbers={@round.tied_to} has_figures={@figures is not none}/>
+      }
     </div>
     if @round.may_change { <SeatingForm round_id={id} seated={@reviewers}/> }
   </div>
+}
+
+view LeftOut(numbers: List<Int>, has_figures: Bool) {
+  <p class="alert left-out">
+    "You have a tie to {if numbers.size == 1 { "proposal" } else { "proposals" }} {numbers.map(number => "{number}").join(", ")}. "
+    if has_figures { "The counts and figures" } else { "The counts" }
+    " that you see here leave out those scores, so that they don't show who gave which."
+  </p>
 }
 
 view ReviewerRow(round: Overview, reviewer: Reviewer, label: Text, figures: PanelFigures?) {
