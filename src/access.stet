@@ -48,6 +48,7 @@ pub fn round_to_run(db: State, user: User, id: Str) -> Round {
     == (db.rounds.row(id) is some(saved)
       and user.role >= Role.curator.rank()
       and not saved.panel.has(user.id)
+      and not saved.barred.has(user.id)
       and every number: Int { db.ties.row((id, number, user.id)) is none })
 
   saved = round(db, user, id)

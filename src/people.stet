@@ -81,9 +81,10 @@ Invitation is backend.Change {
 
 // Removes someone who hasn't accepted, which ends their link and frees their address.
 export mutation withdraw(staff: Staff, edit db: State, edit tx: Tx, id: Text) {
-  // No seat or tie is left without its account. The same person would come back under a new id.
+  // No seat, tie or bar is left without its account. The same person would come back with a new id.
   claim if succeeds {
     every round_id: Text { db.rounds.row(round_id)?.panel.has(id) != true }
+      and every round_id: Text { db.rounds.row(round_id)?.barred.has(id) != true }
       and every pairing: Pairing {
         if pairing.2 == id { db.ties.row(pairing) is none }
       }

@@ -49,6 +49,7 @@ type Model {
   scores: Map<(Who, Int), Score> = Map.of([1, 2], number => ((Who.ann, number), Score(5))),
   ties: Map<(Who, Int), Duty> = Map(),
   has_second_look: Bool = false,
+  has_bo_sat_in_it: Bool = false,
   seconds: Map<(Who, Int), Score> = Map(),
   is_locked: Bool = false,
   is_drawn: Bool = false,
@@ -123,7 +124,8 @@ fn Model.may_review(self, who: Who, number: Int) -> Bool {
 }
 
 fn Model.is_run_by(self, runner: Runner) -> Bool {
-  runner is :admin or not (@panel.has(:bo) or @ties.any((key, _) => key.0 is :bo))
+  runner is :admin
+    or not (@panel.has(:bo) or @has_bo_sat_in_it or @ties.any((key, _) => key.0 is :bo))
 }
 
 // `sender` is none for the admin.
@@ -194,6 +196,7 @@ fn Model.apply(edit self, step: Step) {
     :restart => {}
   }
 
+  if @has_second_look and @panel.has(:bo) { @has_bo_sat_in_it = true }
   was = copy self
   @scores.retain(((who, number), _) => was.may_review(who, number))
   swayed = was.scores.keys().filter(key => not @scores.has(key)).map(key => key.1)
@@ -283,6 +286,14 @@ test "a second look agrees with a plain model" (first: Score, second: Score, ste
   compare(opening, steps)
 }
 
+// Or take Bo off the panel just before a second look, or during one.
+test "who runs a round agrees with a plain model" (leaves_first: Bool, steps: Steps)
+    with scenarios {
+  set_time_limit(5m)
+  opening: Steps = [(:admin, :open), (:admin, :unseat(:bo))]
+  compare(if leaves_first { opening.reversed() } else { opening }, steps)
+}
+
 // The admin, and Bo, who is a curator and so sees the round even from off its panel.
 const viewers: List<Who?> = [none, :bo]
 
@@ -311,6 +322,7 @@ fn compare(opening: Steps, steps: Steps) {
       if model.allows(runner, step) { model.apply(step) }
 
       expect_counts(cast, model)
+      expect cast.bo.send(Server.rounds.one(cast.id)).may_run == model.is_run_by(:bo)
       for who in model.panel {
         listed = client_of(cast, who).send(Server.proposals.list(cast.id))
         expect listed.map(row => (row.number, row.own_score, row.own_status is :tied))

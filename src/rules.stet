@@ -8,11 +8,13 @@ fn names_are_own(before: State, after: State, tx: saved_state.Tx) -> Bool {
     or after.names.all_changes(before.names, (user_id, _, _) => user_id == tx.user_id)
 }
 
-// Whether this change is made by a curator who isn't on the round's panel, and has no tie in it.
+// Whether this change is made by a curator who has no seat and no tie in the round, and no bar.
 fn is_by_curator(before: State, tx: saved_state.Tx, round_id: Str) -> Bool {
   if tx.role < Role.curator.rank() { return false }
   round = before.rounds.get(round_id) else return true  // They're starting it.
-  not round.panel.has(tx.user_id) and not before.has_tie_in(round_id, tx.user_id)
+  not round.panel.has(tx.user_id)
+    and not round.barred.has(tx.user_id)
+    and not before.has_tie_in(round_id, tx.user_id)
 }
 
 fn State.is_on_panel(self, round_id: Str, user_id: Str) -> Bool {
@@ -32,6 +34,19 @@ fn only_curators_run(before: State, after: State, tx: saved_state.Tx) -> Bool {
       before.proposals,
       (key, _, _) => is_by_curator(before, tx, key.0),
     )
+}
+
+// So whoever has sat in a round's second look is always either on its panel or barred.
+fn bars_hold(before: State, after: State) -> Bool {
+  after.rounds.all_changes(before.rounds, (id, old_round, new_round) => {
+    now = new_round else return true
+    was = old_round else return now.barred.is_empty()
+    is_open = before.second_looks.has(id)
+    leavers = was.panel.filter(user_id => is_open and not now.panel.has(user_id))
+    was.barred.all(user_id => now.barred.has(user_id))
+      and leavers.all(user_id => now.barred.has(user_id))
+      and now.barred.all(user_id => was.barred.has(user_id) or leavers.has(user_id))
+  })
 }
 
 fn scores_are_own(before: State, after: State, tx: saved_state.Tx) -> Bool {

@@ -36,6 +36,9 @@ pub data Round {
   grains: Grains,
   panel: List<Text> = [],  // its reviewers' ids
   last_number: Int = 0,    // the newest proposal's, even if that has been withdrawn
+
+  // The ids of those who left the panel during the second look, and so never run the round.
+  barred: List<Text> = [],
 }
 
 // `revision` goes up with each edit.
@@ -203,10 +206,16 @@ pub State is saved_state.Stored {
     proved require kept_names
 
     kept_curators = tx.keeps_rule(
-      "only a curator with no seat and no tie runs a round",
+      "only a curator with no seat, no tie and no bar runs a round",
       only_curators_run(before, after, tx),
     )
     proved require kept_curators
+
+    kept_bars = tx.keeps_rule(
+      "just those who leave the panel in its second look are barred, and for good",
+      bars_hold(before, after),
+    )
+    proved require kept_bars
 
     kept_own_scores = tx.keeps_rule(
       "only a reviewer on the panel scores, in their own name",

@@ -65,7 +65,7 @@ test "only a curator can set someone else's name" {
 }
 
 test "only a curator who isn't on its panel can change a round" {
-  rule = "only a curator with no seat and no tie runs a round"
+  rule = "only a curator with no seat, no tie and no bar runs a round"
   user = each("ann", "bo", "cora", "mal")
   more_grains = Round { ..sample_round(), grains: 2 }
   expect passes(rule, open_state(), user, db => db.rounds.put("r", more_grains)) == (user == "cora")
@@ -131,7 +131,7 @@ fn second_look_state() -> State {
 }
 
 test "only a curator opens a second look" {
-  rule = "only a curator with no seat and no tie runs a round"
+  rule = "only a curator with no seat, no tie and no bar runs a round"
   user = each("ann", "bo", "cora")
   expect passes(rule, open_state(), user, db => open_second_look(edit db)) == (user == "cora")
 }
@@ -211,7 +211,7 @@ fn locked_state() -> State {
 }
 
 test "only a curator locks" {
-  rule = "only a curator with no seat and no tie runs a round"
+  rule = "only a curator with no seat, no tie and no bar runs a round"
   user = each("ann", "bo", "cora")
   expect passes(rule, open_state(), user, db => set_lock(edit db, true_contest()))
     == (user == "cora")
@@ -278,7 +278,7 @@ fn set_draw(edit db: State, winners: [Int], others: [Int]) {
 }
 
 test "only a curator draws" {
-  rule = "only a curator with no seat and no tie runs a round"
+  rule = "only a curator with no seat, no tie and no bar runs a round"
   user = each("ann", "bo", "cora")
   expect passes(rule, locked_state(), user, db => set_draw(edit db, [1], [2])) == (user == "cora")
 }
@@ -288,7 +288,7 @@ fn set_aside(edit db: State, reason: Reason) {
 }
 
 test "only a curator sets a round aside" {
-  rule = "only a curator with no seat and no tie runs a round"
+  rule = "only a curator with no seat, no tie and no bar runs a round"
   user = each("ann", "bo", "cora")
   expect passes(rule, locked_state(), user, db => set_aside(edit db, "A late tie"))
     == (user == "cora")
@@ -319,7 +319,7 @@ test "a curator runs every round but one in which they have a tie" {
   open.ties.put((tied_in, number, "cora"), tie)
   locked.ties.put((tied_in, number, "cora"), tie)
 
-  rule = "only a curator with no seat and no tie runs a round"
+  rule = "only a curator with no seat, no tie and no bar runs a round"
   (more_grains, revised) =
     (Round { ..sample_round(), grains: 2 }, Proposal { ..sample_proposal(), revision: 2 })
   allowed = [
@@ -337,6 +337,39 @@ test "a curator runs every round but one in which they have a tie" {
   ]
 
   expect allowed.all(it => it == (tied_in != "r"))
+}
+
+test "a curator who is barred from a round changes nothing in it" {
+  round = Round { ..sample_round(), barred: [each("cora", "cy")] }
+  var open = second_look_state(), locked = locked_state()
+  open.rounds.put("r", round)
+  locked.rounds.put("r", round)
+
+  rule = "only a curator with no seat, no tie and no bar runs a round"
+  allowed = [
+    passes(rule, open, "cora", db => db.rounds.put("r", Round { ..round, grains: 2 })),
+    passes(rule, locked, "cora", db => set_draw(edit db, [1], [2])),
+    passes(rule, locked, "cora", db => set_aside(edit db, "A late tie")),
+    passes(
+      "a tie is only changed by the side that entered it",
+      open,
+      "cora",
+      db => set_tie(edit db, 2, "bo", :curator),
+    ),
+  ]
+
+  expect allowed.all(it => it == not round.barred.has("cora"))
+}
+
+test "just those who leave the panel in its second look are barred, and for good" {
+  rule = "just those who leave the panel in its second look are barred, and for good"
+  is_open = each(false, true)
+  var seated = if is_open { second_look_state() } else { open_state() }
+  seated.rounds.put("r", Round { ..sample_round(), panel: ["ann", "bo", "cy"], barred: ["di"] })
+
+  barred: List<Text> = each([], ["di"], ["cy"], ["di", "cy"], ["di", "cy", "ed"])
+  expect passes(rule, seated, "cora", db => db.rounds.put("r", Round { ..sample_round(), barred }))
+    == if is_open { barred == ["di", "cy"] } else { barred == ["di"] }
 }
 
 test "nobody removes their own tie from off the panel" {
