@@ -48,6 +48,7 @@ Each says what the app does until the owner decides.
 - Only a curator starts a round, changes it, enters its proposals, chooses its panel, opens its second look, locks it, draws and sets it aside.
 - Whoever sits on a round's panel is only a reviewer in that round, whatever their role.
 - Nobody runs a round in which they have a tie, whoever entered it, even as an admin. Off the panel they change nothing in it, not even their own tie. They run it again once no tie of theirs is left in it.
+- Nobody runs a round after sitting on its panel while its second look was open, even as an admin, and even if they gave no score. That's for good. A removal under an earlier release bars nobody.
 - Only a reviewer on the panel gives a score, and only in their own name.
 - Nobody has a score on a proposal that they have a tie to.
 - A reviewer on the panel declares their own ties, and a curator who runs the round can record anyone's. Neither can remove one that the other entered.
@@ -69,13 +70,13 @@ Each says what the app does until the owner decides.
 - A tie is to a proposal, and not to its laboratory. It stays through any edit, and goes when the proposal is withdrawn, even if that's then entered again.
 - A reviewer with a tie still scores that proposal's rivals.
 - Anyone can join, as a reviewer. They see nothing until a curator seats them on a panel.
-- Every curator can run every round in which they have no seat and no tie. An admin is a curator who also gives out roles.
-- A curator with a tie still reads the round, and each of its screens says why they can't run it. A lock or a draw that such a curator saved under an earlier release stands.
+- Every curator can run every round in which they have no seat and no tie, and in whose second look they didn't sit. An admin is a curator who also gives out roles.
+- A curator who has a tie, or sat in the second look, still reads the round, and each of its screens says why they can't run it. If both are true, it gives the second look. A lock or a draw that such a curator saved under an earlier release stands.
 - Someone with a tie in a round may still change the accounts of the people in it, since an account isn't part of the round. If they disable or rename one of its reviewers, its history says so. No history shows an admin disabling or demoting the curator who runs it, or inviting another.
 - A tie can only be entered for someone on the panel, so a curator who has one is seated by another first.
 - Two people can have the same name, so a curator sees each reviewer's address beside it. The panel and the history have just the name.
 - A curator can't seat themselves. They can seat someone who hasn't yet accepted an invitation, but not someone who is disabled.
-- An invitation can't be withdrawn while that person has a seat or a tie in any round, since a new invitation would start without them. It can be sent again, or they can be disabled, which stops its link.
+- An invitation can't be withdrawn while that person has a seat or a tie in any round, or once they've sat in a second look, since a new invitation would start afresh. It can be sent again, or they can be disabled, which stops its link.
 - Inviting someone again before they've accepted gives them the name that's typed. Nothing else renames anyone.
 - A reviewer can change their first score until the second look or the lock. A curator can go on to either before everyone has finished.
 - A round with no proposals can't have a second look, since none could then be entered.

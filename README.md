@@ -28,6 +28,7 @@ All but the last three hold for every change that the server can save, even by c
 
 Who may do what:
 - Only a curator who has no seat and no tie in a round changes the round or its proposals, records a tie, opens its second look, locks it, draws or sets it aside.
+- Whoever leaves the panel during the second look can never do any of that in that round, or remove a tie. Nobody else is barred.
 - Only a reviewer on the panel gives a first score, in their own name. Nobody has one on a proposal that they have a tie to.
 - A first score is only deleted along with its proposal or its reviewer's seat, or for a tie. That a reviewer's scores do go with their seat is only tested.
 - While a proposal is in the round, a curator can't remove a tie that a reviewer declared, and a reviewer can't remove one that a curator recorded. Nobody removes their own tie once they're off the panel.
@@ -55,7 +56,7 @@ The history, where what a line says is only tested:
 Proved only of the code that does each job today:
 - The draw's button makes just one seed, from 16 new random bytes, and saves that seed. Another way to draw would need its own proof.
 - Disabling or enabling an account adds one line to each unlocked round on whose panel that person sits. Other rounds get none, and a press that changes nothing adds none. The compiler lets no other code disable or enable anyone.
-- An account is never removed while it has a seat or a tie, so nobody sheds a tie by being invited afresh at the same address.
+- An account is never removed while it has a seat or a tie, or is barred from a round, so nobody sheds one of those by being invited afresh at the same address.
 
 ### What the server sends
 The decision, with a draw or without one:
@@ -87,7 +88,7 @@ Other people's scores and notes:
 - They trust Stet's store, sign-in, random bytes and SHA-256. They don't rule out a panic, which refuses the request.
 - They take each account for one person, so they can't see someone who has two. The name that's shown is the one that the account has now.
 - They only know the ties that are on record now. A reviewer who removes a tie that they declared is treated as having none.
-- They cover what this release saves, so an earlier lock or draw may be by a curator who had a tie. When it starts on rows that another release saved, it checks that each lock has its round's grains and proposals, that each draw has just the close calls and the right number of winners, and that no score has a tie. It doesn't check older ranges against their scores, or older draws against their seeds.
+- They cover what this release saves, so an earlier lock or draw may be by a curator who had a tie, and someone whom an earlier release took off a panel isn't barred. When it starts on rows that another release saved, it checks that each lock has its round's grains and proposals, that each draw has just the close calls and the right number of winners, and that no score has a tie. It doesn't check older ranges against their scores, or older draws against their seeds.
 
 ## What's only tested
 - That each proposal in the lottery has the same chance. The panel can work a draw out again from its seed, but has to trust whoever runs the server.

@@ -19,9 +19,12 @@ pub fn duty(user: User, round: Round) -> Duty? {
   if user.role >= Role.curator.rank() { :curator } else { none }
 }
 
-// A curator who has a tie in a round can still read it, but doesn't run it.
+// They left the panel during its second look, so they may have read the sealed scores.
+pub fn is_barred(user: User, round: Round) -> Bool { round.barred.has(user.id) }
+
+// A curator who is barred or has a tie in a round can still read it, but doesn't run it.
 pub fn may_run(db: State, user: User, round_id: Str, round: Round) -> Bool {
-  duty(user, round) == :curator and not db.has_tie_in(round_id, user.id)
+  duty(user, round) == :curator and not is_barred(user, round) and not db.has_tie_in(round_id, user.id)
 }
 
 // The rounds that the user may see, newest first.
@@ -54,6 +57,12 @@ pub fn round_to_run(db: State, user: User, id: Str) -> Round {
   saved = round(db, user, id)
   if duty(user, saved) != :curator {
     fail calls.forbidden("You're a reviewer in this round, and only a curator can do that.")
+  }
+
+  if is_barred(user, saved) {
+    fail calls.forbidden(
+      "You sat on this round's panel during its second look, so another curator has to run it."
+    )
   }
 
   if not may_run(db, user, id, saved) {

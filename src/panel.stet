@@ -82,6 +82,10 @@ export mutation unseat(
   (name, cost) = (account.name_of(db, reviewer_id), history.deleting(given, swayed))
   history.record(edit db, edit tx, round_id, "took {name} off the panel{cost}")
   round.panel.retain(id => id != reviewer_id)
+  if db.second_looks.has(round_id) and not round.barred.has(reviewer_id) {
+    round.barred.push(reviewer_id)
+  }
+
   db.rounds.put(round_id, round)
   state.remove_pairings(edit db.reviews, round_id, key => key.2 == reviewer_id)
 }

@@ -96,6 +96,12 @@ export mutation withdraw(staff: Staff, edit db: State, edit tx: Tx, id: Text) {
     )
   }
 
+  if db.rounds.all().to_list().first_where(row => row.1.barred.has(id)) is some((_, round)) {
+    fail calls.invalid(
+      "They sat in the second look of “{round.title}”, which has to stay on record. Disable them instead."
+    )
+  }
+
   if db.ties.all().keys().first_where(key => key.2 == id) is some((round_id, number, _)) {
     title = db.rounds.get(round_id)?.title else panic("a tie goes with its proposal")
     fail calls.invalid(

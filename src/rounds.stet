@@ -23,8 +23,9 @@ pub data Overview {
   duty: Duty,
   stage: Stage,
   set_aside: ShownSetAside?,
-  may_run: Bool,  // false for a curator who has a tie in the round
+  may_run: Bool,  // false for a curator who is barred, or has a tie in the round
   may_change: Bool,
+  is_barred: Bool,
   tied_to: List<Int>,  // the numbers of the proposals that you have a tie to
   proposals: Int,
   reviewers: Int,
@@ -55,6 +56,7 @@ fn overview(db: State, user: User, id: Str) -> Overview {
     }),
     may_run,
     may_change: may_run and stage is :scoring | :second_look,
+    is_barred: access.is_barred(user, round),
     tied_to: numbers.filter(number => db.ties.has((id, number, user.id))),
     proposals: numbers.size,
     reviewers: round.panel.size,

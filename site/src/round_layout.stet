@@ -32,8 +32,13 @@ pub view RoundLayout(id: Text, children: view()) at "/rounds/{id}" in Shell {
     <SecondLookNotice disputed={look.disputed.size}/>
   }
   if @round.duty is :curator and not @round.may_run {
-    <p class="alert">
-      "You have a tie to one of this round's proposals, so you can read the round, but another curator has to run it."
+    <p class="alert cannot-run">
+      if @round.is_barred {
+        "You sat on this round's panel during its second look"
+      } else {
+        "You have a tie to one of this round's proposals"
+      }
+      ", so you can read the round, but another curator has to run it."
     </p>
   }
   <RoundLinks id={id}/>
