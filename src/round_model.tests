@@ -14,7 +14,7 @@ import ./proposals { content }
 import ./rounds
 import ./scoring
 import ./second_look
-import ./state { Assessment, Duty }
+import ./state { Assessment, Duty, Reason }
 import ./ties
 
 type Who = ann | bo
@@ -47,13 +47,17 @@ type Model {
   entered: Int = 2,
   panel: List<Who> = [:ann, :bo],
   scores: Map<(Who, Int), Score> = Map.of([1, 2], number => ((Who.ann, number), Score(5))),
-  ties: Map<(Who, Int), Duty> = Map(),
+  ties: List<(Who, Int, Duty)> = [],  // with the side that entered each
   has_second_look: Bool = false,
   has_bo_sat_in_it: Bool = false,
   seconds: Map<(Who, Int), Score> = Map(),
   is_locked: Bool = false,
   is_drawn: Bool = false,
   is_set_aside: Bool = false,
+}
+
+fn Model.has_tie(self, who: Who, number: Int) -> Bool {
+  Duty.all.any(side => @ties.has((who, number, side)))
 }
 
 fn Model.firsts_for(self, number: Int) -> List<Score> {
@@ -73,7 +77,7 @@ fn Model.scores_for(self, number: Int) -> List<Score> {
 fn Model.figures(self, viewer: Who?, who: Who) -> Figures? {
   var total = 0, given = 0, lowest_on = 0, highest_on = 0
   for number in @numbers {
-    if viewer is some(tied) and @ties.has((tied, number)) { continue }
+    if viewer is some(tied) and @has_tie(tied, number) { continue }
     own = @counted(who, number) else continue
     total += own
     given += 1
@@ -89,11 +93,11 @@ fn Model.figures(self, viewer: Who?, who: Who) -> Figures? {
 
 // A reviewer's first scores and then their second, each as given and wanted.
 fn Model.counts(self, viewer: Who?, who: Who) -> List<Int> {
-  numbers = @numbers.filter(number => viewer is not some(tied) or not @ties.has((tied, number)))
+  numbers = @numbers.filter(number => viewer is not some(tied) or not @has_tie(tied, number))
   scored = numbers.filter(number => @scores.has((who, number)))
   [
     scored.size,
-    numbers.count(number => not @ties.has((who, number))),
+    numbers.count(number => not @has_tie(who, number)),
     numbers.count(number => @seconds.has((who, number))),
     scored.count(number => @is_disputed(number)),
   ]
@@ -120,23 +124,30 @@ fn Model.has_clear_winner(self) -> Bool {
 }
 
 fn Model.may_review(self, who: Who, number: Int) -> Bool {
-  @panel.has(who) and @numbers.has(number) and not @ties.has((who, number))
+  @panel.has(who) and @numbers.has(number) and not @has_tie(who, number)
 }
 
 fn Model.is_run_by(self, runner: Runner) -> Bool {
-  runner is :admin
-    or not (@panel.has(:bo) or @has_bo_sat_in_it or @ties.any((key, _) => key.0 is :bo))
+  runner is :admin or not (@panel.has(:bo) or @has_bo_sat_in_it or @ties.any(tie => tie.0 is :bo))
 }
 
 // `sender` is none for the admin.
 fn Model.may_remove_tie(self, sender: Who?, who: Who, number: Int) -> Bool {
   is_seated = sender is some(member) and @panel.has(member)
   is_running = sender is none or (sender == :bo and @is_run_by(:bo))
-  match @ties.get((who, number)) {
-    some(:reviewer) => is_seated and sender == who
-    some(:curator) => is_running
-    none => is_seated or is_running
-  }
+  if not @has_tie(who, number) { return is_seated or is_running }
+  (is_seated and sender == who and @ties.has((who, number, :reviewer)))
+    or (is_running and @ties.has((who, number, :curator)))
+}
+
+// Bo can only mean his declaration, even if he sends the step as a curator.
+fn side_removed(runner: Runner, by: Duty, who: Who) -> Duty {
+  if runner is :bo and who is :bo { :reviewer } else { by }
+}
+
+table reason_for(side: Duty) -> Reason {
+  :reviewer => "Co-author"
+  :curator  => "Same laboratory"
 }
 
 fn Model.allows(self, runner: Runner, step: Step) -> Bool {
@@ -162,8 +173,10 @@ fn Model.allows(self, runner: Runner, step: Step) -> Bool {
     :score_again(who, number, score) =>
       @sees_firsts(who, number) and @firsts_for(number)[0] <= score <= @firsts_for(number)[1]
     :clear(who, number) => @panel.has(who) and @numbers.has(number)
-    :add_tie(:reviewer, who, number) => @may_review(who, number)
-    :add_tie(:curator, who, number) => runs and @may_review(who, number)
+    :add_tie(by, who, number) => (runs or by is :reviewer)
+      and @panel.has(who)
+      and @numbers.has(number)
+      and not @ties.has((who, number, by))
     :remove_tie(:reviewer, who, number) => @may_remove_tie(who, who, number)
     :remove_tie(:curator, who, number) =>
       @may_remove_tie(if runner is :bo { some(:bo) } else { none }, who, number)
@@ -172,7 +185,7 @@ fn Model.allows(self, runner: Runner, step: Step) -> Bool {
   }
 }
 
-fn Model.apply(edit self, step: Step) {
+fn Model.apply(edit self, runner: Runner, step: Step) {
   match step {
     :enter => {
       @entered += 1
@@ -180,13 +193,14 @@ fn Model.apply(edit self, step: Step) {
     }
     :withdraw(number) => {
       @numbers.retain(other => other != number)
-      @ties.retain((key, _) => key.1 != number)
+      @ties.retain(tie => tie.1 != number)
     }
     :seat(who) => if not @panel.has(who) { @panel.push(who) }
     :unseat(who) => @panel.retain(other => other != who)
     :score(who, number, score) => @scores[(who, number)] = score
-    :add_tie(by, who, number) => @ties[(who, number)] = by
-    :remove_tie(_, who, number) => _ = @ties.swap_remove((who, number))
+    :add_tie(by, who, number) => @ties.push((who, number, by))
+    :remove_tie(by, who, number) =>
+      @ties.retain(tie => tie != (who, number, side_removed(runner, by, who)))
     :open => @has_second_look = true
     :score_again(who, number, score) => @seconds[(who, number)] = score
     :clear(who, number) => _ = @seconds.swap_remove((who, number))
@@ -228,12 +242,13 @@ fn send(cast: Cast, model: Model, runner: Runner, step: Step) -> Int {
       client_of(cast, who).post_call(Server.scoring.give(id, number, Seen.of(1), change))
     }
     :add_tie(:reviewer, who, number) =>
-      client_of(cast, who).post_call(Server.ties.declare(id, number, "Co-author"))
+      client_of(cast, who).post_call(Server.ties.declare(id, number, reason_for(:reviewer)))
     :add_tie(:curator, who, number) =>
-      curator.post_call(Server.ties.record(id, number, id_of(cast, who), "Co-author"))
+      curator.post_call(Server.ties.record(id, number, id_of(cast, who), reason_for(:curator)))
     :remove_tie(by, who, number) => {
       sender = if by is :curator { curator } else { client_of(cast, who) }
-      sender.post_call(Server.ties.remove(id, number, id_of(cast, who), Seen.of("Co-author")))
+      seen: Text = reason_for(side_removed(runner, by, who))
+      sender.post_call(Server.ties.remove(id, number, id_of(cast, who), Seen.of(seen)))
     }
     :open => curator.post_call(opening_call(cast))
     :score_again(who, number, score) => {
@@ -294,6 +309,19 @@ test "who runs a round agrees with a plain model" (leaves_first: Bool, steps: St
   compare(if leaves_first { opening.reversed() } else { opening }, steps)
 }
 
+// Or have both sides enter the same tie, and then one of them remove it.
+test "a tie from both sides agrees with a plain model" (first: Duty, remover: Duty, steps: Steps)
+    with scenarios {
+  set_time_limit(5m)
+  opening: Steps = [
+    (:admin, :add_tie(first, :bo, 1)),
+    (:admin, :add_tie(if first is :curator { :reviewer } else { :curator }, :bo, 1)),
+    (:admin, :remove_tie(remover, :bo, 1)),
+  ]
+
+  compare(opening, steps)
+}
+
 // The admin, and Bo, who is a curator and so sees the round even from off its panel.
 const viewers: List<Who?> = [none, :bo]
 
@@ -309,6 +337,15 @@ fn expect_counts(cast: Cast, model: Model) {
   }
 }
 
+fn expect_ties(cast: Cast, model: Model) {
+  for number in model.numbers {
+    sent = cast.curator.send(Server.ties.list(cast.id, number))
+    entered = model.ties.filter(tie => tie.1 == number)
+    expect sent.map(tie => "{tie.name}, {tie.entered_by.name}, {tie.reason}").sorted()
+      == entered.map(((who, _, by)) => "{who.name}, {by.name}, {reason_for(by)}").sorted()
+  }
+}
+
 fn compare(opening: Steps, steps: Steps) {
   play(() => {
     cast = open_round(1, 2)
@@ -319,15 +356,16 @@ fn compare(opening: Steps, steps: Steps) {
     for (runner, step) in opening + steps + [(:admin, :lock), (:admin, :draw)] {
       status = send(cast, model, runner, step)
       expect (status == 200) == model.allows(runner, step) and status < 500
-      if model.allows(runner, step) { model.apply(step) }
+      if model.allows(runner, step) { model.apply(runner, step) }
 
       expect_counts(cast, model)
+      expect_ties(cast, model)
       expect cast.bo.send(Server.rounds.one(cast.id)).may_run == model.is_run_by(:bo)
       for who in model.panel {
         listed = client_of(cast, who).send(Server.proposals.list(cast.id))
         expect listed.map(row => (row.number, row.own_score, row.own_status is :tied))
           == model.numbers.map(
-            n => (n, model.scores.get((who, n)).map(it => Int(it)), model.ties.has((who, n)))
+            n => (n, model.scores.get((who, n)).map(it => Int(it)), model.has_tie(who, n))
           )
         for number in model.numbers {
           dispute = client_of(cast, who).send(Server.second_look.dispute(cast.id, number))

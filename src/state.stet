@@ -60,6 +60,11 @@ pub type Duty = curator | reviewer
 
 pub data Tie { reason: Reason, entered_by: Duty }
 
+// Returns none unless that side has entered the tie.
+pub fn Tie.reason_from(self, side: Duty) -> Reason? {
+  if @entered_by == side { @reason } else { none }
+}
+
 // The curator `by` has fixed the round's first scores, so that the panel can compare them.
 pub data SecondLook { by: Text, at: Moment }
 

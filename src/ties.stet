@@ -36,6 +36,11 @@ export mutation declare(
   number: Int,
   reason: Reason,
 ) {
+  // No record by a curator gets in its way.
+  spec pairing = (round_id, number, user.id)
+  claim succeeds == may_be_entered(old db, pairing, :reviewer)
+  claim if succeeds { reason_from(db, pairing, :reviewer) == reason }
+
   _ = access.proposal_to_review(db, user, round_id, number)
   add(edit db, edit tx, (round_id, number, user.id), Tie { reason, entered_by: :reviewer })
 }
@@ -49,12 +54,31 @@ export mutation record(
   reviewer_id: Text,
   reason: Reason,
 ) {
+  // Nor does the reviewer's declaration get in the way of this.
+  spec pairing = (round_id, number, reviewer_id)
+  claim succeeds
+    == (access.round_to_run(old db, user, round_id) succeeds and may_be_entered(old db, pairing, :curator))
+  claim if succeeds { reason_from(db, pairing, :curator) == reason }
+
   _ = access.proposal_to_change(db, user, round_id, number)
   if not access.round(db, user, round_id).panel.has(reviewer_id) {
     fail calls.invalid("Choose someone who is on the panel.", field: "reviewer_id")
   }
 
   add(edit db, edit tx, (round_id, number, reviewer_id), Tie { reason, entered_by: :curator })
+}
+
+// The round isn't locked, and has that proposal and that reviewer. This side hasn't yet entered it.
+spec fn may_be_entered(db: State, pairing: Pairing, side: Duty) -> Bool {
+  (round_id, number, reviewer_id) = pairing
+  db.locks.row(round_id) is none
+    and db.proposals.row((round_id, number)) is not none
+    and db.rounds.row(round_id)?.panel.has(reviewer_id) == true
+    and reason_from(db, pairing, side) is none
+}
+
+spec fn reason_from(db: State, pairing: Pairing, side: Duty) -> Reason? {
+  (try db.ties.row(pairing)).reason_from(side)
 }
 
 // Any score goes for good, and doesn't come back if the tie is removed. It may have swayed the
