@@ -51,7 +51,8 @@ Each says what the app does until the owner decides.
 - Nobody runs a round after sitting on its panel while its second look was open, even as an admin, and even if they gave no score. That's for good. A removal under an earlier release bars nobody.
 - Only a reviewer on the panel gives a score, and only in their own name.
 - Nobody has a score on a proposal that they have a tie to.
-- A reviewer on the panel declares their own ties, and a curator who runs the round can record anyone's. Neither can remove one that the other entered.
+- A reviewer on the panel declares their own ties, and a curator who runs the round can record anyone's. A declaration and a record of the same tie stand side by side, in either order, each with its own reason and its own lines of history. The tie lasts until both are gone.
+- While its proposal stands, neither a reviewer nor a curator can end a tie that the other entered.
 
 ### Who may see what
 - A round is seen by its panel and by curators. Nobody else can tell that it exists.
@@ -73,6 +74,7 @@ Each says what the app does until the owner decides.
 - Every curator can run every round in which they have no seat and no tie, and in whose second look they didn't sit. An admin is a curator who also gives out roles.
 - A curator who has a tie, or sat in the second look, still reads the round, and each of its screens says why they can't run it. If both are true, it gives the second look. A lock or a draw that such a curator saved under an earlier release stands.
 - Someone with a tie in a round may still change the accounts of the people in it, since an account isn't part of the round. If they disable or rename one of its reviewers, its history says so. No history shows an admin disabling or demoting the curator who runs it, or inviting another.
+- A tie has at most one declaration and one record, which all the curators share. One that an earlier release saved keeps its side and its reason.
 - A tie can only be entered for someone on the panel, so a curator who has one is seated by another first.
 - Two people can have the same name, so a curator sees each reviewer's address beside it. The panel and the history have just the name.
 - A curator can't seat themselves. They can seat someone who hasn't yet accepted an invitation, but not someone who is disabled.

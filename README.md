@@ -24,14 +24,14 @@ For any ranges and any number of grains:
 - The band of scores that the chart is given has no gap, and a range meets it just if that proposal is in the lottery. Drawing it is only tested.
 
 ### What can be saved
-All but the last three hold for every change that the server can save, even by code that's added later.
+All but the last four hold for every change that the server can save, even by code that's added later.
 
 Who may do what:
 - Only a curator who has no seat and no tie in a round changes the round or its proposals, records a tie, opens its second look, locks it, draws or sets it aside.
 - Whoever leaves the panel during the second look can never do any of that in that round, or remove a tie. Nobody else is barred.
 - Only a reviewer on the panel gives a first score, in their own name. Nobody has one on a proposal that they have a tie to.
 - A first score is only deleted along with its proposal or its reviewer's seat, or for a tie. That a reviewer's scores do go with their seat is only tested.
-- While a proposal is in the round, a curator can't remove a tie that a reviewer declared, and a reviewer can't remove one that a curator recorded. Nobody removes their own tie once they're off the panel.
+- While a proposal is in the round, a curator can't remove or reword a reviewer's declaration of a tie, and a reviewer can't do that to a curator's record. The tie lasts while either does. Nobody removes their own tie once they're off the panel.
 - A withdrawn proposal leaves no scores or ties, and its number isn't used again in that round.
 - Only a curator or an admin sets someone else's name.
 
@@ -56,6 +56,7 @@ The history, where what a line says is only tested:
 Proved only of the code that does each job today:
 - The draw's button makes just one seed, from 16 new random bytes, and saves that seed. Another way to draw would need its own proof.
 - Disabling or enabling an account adds one line to each unlocked round on whose panel that person sits. Other rounds get none, and a press that changes nothing adds none. The compiler lets no other code disable or enable anyone.
+- Before the lock, a reviewer on the panel can declare a tie, and a curator who runs the round can record it, whatever the other has entered. Each is saved with its own reason, and only a second from the same side is refused.
 - An account is never removed while it has a seat or a tie, or is barred from a round, so nobody sheds one of those by being invited afresh at the same address.
 
 ### What the server sends
@@ -87,7 +88,7 @@ Other people's scores and notes:
 ### Where the proofs stop
 - They trust Stet's store, sign-in, random bytes and SHA-256. They don't rule out a panic, which refuses the request.
 - They take each account for one person, so they can't see someone who has two. The name that's shown is the one that the account has now.
-- They only know the ties that are on record now. A reviewer who removes a tie that they declared is treated as having none.
+- They only know the ties that are on record now. A reviewer who removes their declaration is treated as having no tie, unless a curator has recorded it too.
 - They cover what this release saves, so an earlier lock or draw may be by a curator who had a tie, and someone whom an earlier release took off a panel isn't barred. When it starts on rows that another release saved, it checks that each lock has its round's grains and proposals, that each draw has just the close calls and the right number of winners, and that no score has a tie. It doesn't check older ranges against their scores, or older draws against their seeds.
 
 ## What's only tested
@@ -109,7 +110,7 @@ Other people's scores and notes:
 The page uses Stet's look, data tables, dialogs, menus, toasts, MultiSelect and range slider. It leaves two parts where they might have fitted. A round's tabs are links and not widgets/tabs, so that each has an address. The range chart isn't an extra/data_table, since it's one drawing on a shared scale, and its order is part of what it says. Nor are the reviewers' figures, which are added to the rows of the Panel screen's list, and keep its order.
 
 ## Putting it online
-Stet's pages are experimental, and `stet doc KNOWN.pages` lists their known bugs. A release from before second looks may refuse this one's data, so take a backup before you upgrade from one.
+Stet's pages are experimental, and `stet doc KNOWN.pages` lists their known bugs. An earlier release may refuse this one's data, so take a backup before you upgrade.
 
 For a hosting service, run `stet release --verify --target x86_64-linux-gnu` and then `stet deploy docker`, which adds a Dockerfile and out/backup. Ship everything in out/, and give it these settings. `stet doc DEPLOY BACKUPS` has the rest.
 - HOST=0.0.0.0 serves other machines, and PORT is 8080 by default. HOSTS lists the names that people call it by, separated by commas, such as notes.example.com or a router's nas.lan or nas.fritz.box. The server refuses any other, apart from an address or a local name such as localhost.

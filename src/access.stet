@@ -182,9 +182,9 @@ pub fn round_to_take_part_in(db: State, user: User, id: Str) -> Round {
   saved
 }
 
-pub fn may_remove_tie(db: State, user: User, round: Round, pairing: Pairing, tie: Tie) -> Bool {
+pub fn may_remove_tie(db: State, user: User, round: Round, pairing: Pairing, entered_by: Duty) -> Bool {
   (round_id, _, reviewer_id) = pairing
-  match tie.entered_by {
+  match entered_by {
     :reviewer => reviewer_id == user.id and duty(user, round) == :reviewer
     :curator => reviewer_id != user.id and may_run(db, user, round_id, round)
   }

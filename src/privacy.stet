@@ -73,7 +73,8 @@ pub fn queries_tell_nothing(
   other = swapped(db, user, swap) else return proof_only(true)
   proof tallies_agree(db, other)
   proof second_tallies_agree(db, other)
-  prove access.numbers_to_count(db, user, id) == access.numbers_to_count(other, user, id)
+  prove identical(access.numbers_to_count(db, user, id), access.numbers_to_count(other, user, id))
+  prove identical(db.numbers(id), other.numbers(id))
   match query {
     :round => reads_alike(db, other, saved => rounds.one(user, saved, id))
     :proposals => reads_alike(db, other, saved => proposals.list(user, saved, id))

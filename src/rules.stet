@@ -71,19 +71,13 @@ fn State.may_have_score(self, pairing: Pairing) -> Bool {
 }
 
 fn ties_are_own(before: State, after: State, tx: saved_state.Tx) -> Bool {
-  after.ties.all_changes(before.ties, (key, old_tie, new_tie) => {
-    is_withdrawn = new_tie is none and not after.proposals.has((key.0, key.1))
-    is_withdrawn or (is_own_tie(before, tx, key, old_tie) and is_own_tie(before, tx, key, new_tie))
+  after.ties.all_changes(before.ties, ((round_id, number, reviewer_id), old_tie, new_tie) => {
+    if new_tie is none and not after.proposals.has((round_id, number)) { return true }
+    may_declare = reviewer_id == tx.user_id and before.is_on_panel(round_id, reviewer_id)
+    may_record = reviewer_id != tx.user_id and is_by_curator(before, tx, round_id)
+    (may_declare or new_tie?.declared == old_tie?.declared)
+      and (may_record or new_tie?.recorded == old_tie?.recorded)
   })
-}
-
-fn is_own_tie(before: State, tx: saved_state.Tx, pairing: Pairing, tie: Tie?) -> Bool {
-  (round_id, _, reviewer_id) = pairing
-  match tie?.entered_by {
-    some(:reviewer) => reviewer_id == tx.user_id and before.is_on_panel(round_id, reviewer_id)
-    some(:curator) => reviewer_id != tx.user_id and is_by_curator(before, tx, round_id)
-    none => true
-  }
 }
 
 // It takes two tests, since either the score or the tie can come second.
@@ -94,7 +88,7 @@ fn no_tied_scores(before: State, after: State) -> Bool {
   )
     and after.ties.all_changes(
       before.ties,
-      (key, _, tie) => tie is none or not after.reviews.has(key),
+      (key, earlier, _) => earlier is not none or not after.reviews.has(key),
     )
 }
 

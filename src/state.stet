@@ -58,11 +58,32 @@ pub type Basis = first | counted
 // What someone does in one round.
 pub type Duty = curator | reviewer
 
-pub data Tie { reason: Reason, entered_by: Duty }
+// The reviewer's own reason, and a curator's. The tie lasts until both are gone.
+pub data Tie { declared: Reason?, recorded: Reason? }
+  where declared is not none or recorded is not none
+
+pub Tie is store.Row {
+  version = 2
+
+  fn upgrade(take old: TieV1) -> Tie {
+    match old.entered_by {
+      :reviewer => Tie { declared: old.reason, recorded: none }
+      :curator => Tie { declared: none, recorded: old.reason }
+    }
+  }
+}
+
+// A tie as earlier releases saved it.
+data TieV1 { reason: Reason, entered_by: Duty }
+
+pub TieV1 is store.Row
 
 // Returns none unless that side has entered the tie.
 pub fn Tie.reason_from(self, side: Duty) -> Reason? {
-  if @entered_by == side { @reason } else { none }
+  match side {
+    :reviewer => @declared
+    :curator => @recorded
+  }
 }
 
 // The curator `by` has fixed the round's first scores, so that the panel can compare them.

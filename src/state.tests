@@ -95,8 +95,15 @@ test "a score only goes with its proposal, with its reviewer, or for a tie" {
   })
 }
 
+fn sample_tie(entered_by: Duty) -> Tie {
+  match entered_by {
+    :reviewer => Tie { declared: "Co-author", recorded: none }
+    :curator => Tie { declared: none, recorded: "Same laboratory" }
+  }
+}
+
 fn set_tie(edit db: State, number: Int, reviewer: Str, entered_by: Duty) {
-  db.ties.put(("r", number, reviewer), Tie { reason: "Co-author", entered_by })
+  db.ties.put(("r", number, reviewer), sample_tie(entered_by))
 }
 
 test "a tie is only changed by the side that entered it" {
@@ -107,6 +114,29 @@ test "a tie is only changed by the side that entered it" {
   expect passes(rule, tied, user, db => set_tie(edit db, 2, "bo", entered_by)) == is_theirs
   set_tie(edit tied, 2, "bo", entered_by)
   expect passes(rule, tied, user, db => db.ties.remove(("r", 2, "bo"))) == is_theirs
+}
+
+test "where both sides enter a tie, neither can end, reword or replace the other's entry" {
+  rule = "a tie is only changed by the side that entered it"
+  (user, side, other) = each(("bo", Duty.reviewer, Duty.curator), ("cora", :curator, :reviewer))
+  both = Tie { declared: "Co-author", recorded: "Same laboratory" }
+  var tied = open_state()
+  set_tie(edit tied, 2, "bo", other)
+  expect passes(rule, tied, user, db => db.ties.put(("r", 2, "bo"), both))
+  expect not passes(rule, tied, user, db => set_tie(edit db, 2, "bo", side))
+
+  tied.ties.put(("r", 2, "bo"), both)
+  reworded = Tie { declared: "Nothing much", recorded: "Nothing much" }
+  expect passes(rule, tied, user, db => set_tie(edit db, 2, "bo", other))
+  expect not passes(rule, tied, user, db => set_tie(edit db, 2, "bo", side))
+  expect not passes(rule, tied, user, db => db.ties.put(("r", 2, "bo"), reworded))
+  expect not passes(rule, tied, user, db => db.ties.remove(("r", 2, "bo")))
+}
+
+test "a tie that an earlier release saved keeps its reason and its side" (saved: TieV1) {
+  side = Duty.all[each(0, 1)]
+  expect Tie.upgrade(saved).reason_from(side)
+    == if side == saved.entered_by { some(saved.reason) } else { none }
 }
 
 test "nobody has a score on a proposal that they have a tie to" {
@@ -315,7 +345,7 @@ test "a round is set aside once, after the lock, and no lots are drawn from then
 test "a curator runs every round but one in which they have a tie" {
   (tied_in, number, entered_by) = (each("r", "r2"), each(1, 3), each(Duty.curator, Duty.reviewer))
   var open = open_state(), locked = locked_state()
-  tie = Tie { reason: "Their own lab", entered_by }
+  tie = sample_tie(entered_by)
   open.ties.put((tied_in, number, "cora"), tie)
   locked.ties.put((tied_in, number, "cora"), tie)
 

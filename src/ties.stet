@@ -1,4 +1,5 @@
-// A tie keeps a reviewer from scoring a proposal. They can declare it, or a curator can record it.
+// A tie keeps a reviewer from scoring a proposal. They can declare it, a curator can record it, or
+// both.
 import calls { Seen }
 import server/backend { Tx, User }
 import ./access
@@ -6,8 +7,9 @@ import ./account
 import ./history
 import ./state { Duty, Pairing, Reason, State, Tie }
 
+// A tie that both sides have entered is listed twice.
 pub data ListedTie {
-  key reviewer_id: Text,
+  reviewer_id: Text,
   name: Text,
   reason: Text,
   entered_by: Duty,
@@ -15,16 +17,20 @@ pub data ListedTie {
   may_remove: Bool,
 }
 
+const sides: [Duty] = [:reviewer, :curator]
+
 export query list(user: User, db: State, round_id: Text, number: Int) -> List<ListedTie> {
   round = access.round(db, user, round_id)
-  access.ties(db, user, round_id, number).map(((reviewer_id, tie)) => ListedTie {
-    reviewer_id,
-    name: account.name_of(db, reviewer_id),
-    reason: tie.reason,
-    entered_by: tie.entered_by,
-    is_yours: reviewer_id == user.id,
-    may_remove: not db.locks.has(round_id)
-      and access.may_remove_tie(db, user, round, (round_id, number, reviewer_id), tie),
+  access.ties(db, user, round_id, number).flat_map(((reviewer_id, tie)) => {
+    sides.filter_map(side => ListedTie {
+      reviewer_id,
+      name: account.name_of(db, reviewer_id),
+      reason: try tie.reason_from(side),
+      entered_by: side,
+      is_yours: reviewer_id == user.id,
+      may_remove: not db.locks.has(round_id)
+        and access.may_remove_tie(db, user, round, (round_id, number, reviewer_id), side),
+    })
   })
 }
 
@@ -42,7 +48,7 @@ export mutation declare(
   claim if succeeds { reason_from(db, pairing, :reviewer) == reason }
 
   _ = access.proposal_to_review(db, user, round_id, number)
-  add(edit db, edit tx, (round_id, number, user.id), Tie { reason, entered_by: :reviewer })
+  add(edit db, edit tx, (round_id, number, user.id), :reviewer, reason)
 }
 
 export mutation record(
@@ -57,7 +63,8 @@ export mutation record(
   // Nor does the reviewer's declaration get in the way of this.
   spec pairing = (round_id, number, reviewer_id)
   claim succeeds
-    == (access.round_to_run(old db, user, round_id) succeeds and may_be_entered(old db, pairing, :curator))
+    == (access.round_to_run(old db, user, round_id) succeeds
+      and may_be_entered(old db, pairing, :curator))
   claim if succeeds { reason_from(db, pairing, :curator) == reason }
 
   _ = access.proposal_to_change(db, user, round_id, number)
@@ -65,7 +72,7 @@ export mutation record(
     fail calls.invalid("Choose someone who is on the panel.", field: "reviewer_id")
   }
 
-  add(edit db, edit tx, (round_id, number, reviewer_id), Tie { reason, entered_by: :curator })
+  add(edit db, edit tx, (round_id, number, reviewer_id), :curator, reason)
 }
 
 // The round isn't locked, and has that proposal and that reviewer. This side hasn't yet entered it.
@@ -77,25 +84,44 @@ spec fn may_be_entered(db: State, pairing: Pairing, side: Duty) -> Bool {
     and reason_from(db, pairing, side) is none
 }
 
-spec fn reason_from(db: State, pairing: Pairing, side: Duty) -> Reason? {
-  (try db.ties.row(pairing)).reason_from(side)
+fn reason_from(db: State, pairing: Pairing, side: Duty) -> Reason? {
+  (try db.ties.get(pairing)).reason_from(side)
+}
+
+// Adds or removes one side's entry, and leaves the other's as it is.
+fn set_reason(edit db: State, pairing: Pairing, side: Duty, reason: Reason?) {
+  tie = db.ties.get(pairing)
+  (declared, recorded) = match side {
+    :reviewer => (reason, tie?.recorded)
+    :curator => (tie?.declared, reason)
+  }
+
+  if declared is none and recorded is none {
+    db.ties.remove(pairing)
+  } else {
+    db.ties.put(pairing, Tie { declared, recorded })
+  }
 }
 
 // Any score goes for good, and doesn't come back if the tie is removed. It may have swayed the
 // proposal's second scores, so they all go with it.
-fn add(edit db: State, edit tx: Tx, pairing: Pairing, tie: Tie) {
-  if db.ties.has(pairing) { fail calls.invalid("That tie is already on record.") }
+fn add(edit db: State, edit tx: Tx, pairing: Pairing, side: Duty, reason: Reason) {
+  if reason_from(db, pairing, side) is not none {
+    fail calls.invalid("That tie is already on record.")
+  }
+
   had_score = db.reviews.has(pairing)
   cost = history.deleting(Int(had_score), db.second_scores.count_under((pairing.0, pairing.1)))
-  act = "entered {describe(db, pairing, tie)} ({tie.reason}){cost}"
+  act = "entered {describe(db, pairing, side)} ({reason}){cost}"
   history.record(edit db, edit tx, pairing.0, act)
-  db.ties.insert(pairing, tie)
+  set_reason(edit db, pairing, side, reason)
   db.reviews.remove(pairing)
   if had_score {
     _ = db.second_scores.remove_range(:under((pairing.0, pairing.1)))
   }
 }
 
+// A reviewer removes their declaration, and a curator removes the record.
 export mutation remove(
   user: User,
   edit db: State,
@@ -108,20 +134,22 @@ export mutation remove(
   round = access.round_to_take_part_in(db, user, round_id)
   pairing: Pairing = (round_id, number, reviewer_id)
   tie = db.ties.get(pairing) else return
-  if not access.may_remove_tie(db, user, round, pairing, tie) {
-    fail calls.forbidden(
-      "A tie can only be removed by the reviewer or the curators who entered it."
-    )
+  for side in sides {
+    if tie.reason_from(side) is some(saved)
+        and access.may_remove_tie(db, user, round, pairing, side) {
+      reason.check_unchanged(saved)
+      set_reason(edit db, pairing, side, none)
+      history.record(edit db, edit tx, round_id, "removed {describe(db, pairing, side)}")
+      return
+    }
   }
 
-  reason.check_unchanged(tie.reason)
-  db.ties.remove(pairing)
-  history.record(edit db, edit tx, round_id, "removed {describe(db, pairing, tie)}")
+  fail calls.forbidden("A tie can only be removed by the reviewer or the curators who entered it.")
 }
 
-fn describe(db: State, pairing: Pairing, tie: Tie) -> Text {
+fn describe(db: State, pairing: Pairing, side: Duty) -> Text {
   (_, number, reviewer_id) = pairing
-  match tie.entered_by {
+  match side {
     :reviewer => "their own tie to proposal {number}"
     :curator => "{account.name_of(db, reviewer_id)}'s tie to proposal {number}"
   }

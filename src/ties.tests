@@ -41,7 +41,11 @@ test "a curator records a tie, which the reviewer can't remove" with scenarios, 
     expect not desk.is_visible("Remove bo's tie") and not desk.is_visible("Save score")
     removing = Server.ties.remove(cast.id, 1, cast.bo_id, Seen.of("Same institute"))
     expect cast.bo.send(removing) fails e and e.kind is :forbidden
-    expect cast.bo.send(Server.ties.declare(cast.id, 1, "Mine now")) fails e and e.kind is :invalid
+
+    // Declaring it doesn't make the record his to remove.
+    cast.bo.send(Server.ties.declare(cast.id, 1, "Mine now"))
+    cast.bo.send(Server.ties.remove(cast.id, 1, cast.bo_id, Seen.of("Mine now")))
+    expect cast.bo.send(removing) fails e and e.kind is :forbidden
 
     // Nor can he once he has left the panel and become a curator.
     cast.curator.send(Server.panel.unseat(cast.id, cast.bo_id, Seen.of(0)))

@@ -10,7 +10,8 @@ import ./layout { Field }
 import ./naming { KnownPeople }
 
 pub view Ties(round: Overview, number: Int, listed: List<ListedTie>) {
-  live may_add = round.may_run or (round.duty is :reviewer and not listed.any(tie => tie.is_yours))
+  live has_declared = listed.any(tie => tie.is_yours and tie.entered_by is :reviewer)
+  live may_add = round.may_run or (round.duty is :reviewer and not @has_declared)
   var is_adding = false
 
   <section>
@@ -21,7 +22,7 @@ pub view Ties(round: Overview, number: Int, listed: List<ListedTie>) {
       <ul class="list" aria-label="Ties">
         <KnownPeople duty={round.duty}>
           view content(known) {
-            for tie in listed {
+            for tie in listed key "{tie.reviewer_id} {tie.entered_by.name}" {
               label = naming.label(known, tie.reviewer_id, tie.name)
               <TieRow round_id={round.id} number={number} tie={tie} label={label}/>
             }
