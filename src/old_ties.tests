@@ -2,11 +2,12 @@
 import calls { Seen }
 import test_tabs { BrowserTab, css }
 import server/scenarios
-import ./helpers { locking_call, open_round, round_of_four, score_all }
+import ./helpers { Cast, another_round, locking_call, open_round, round_of_four, score_all }
 import ./main { play }
 import ./panel
 import ./people { invited }
 import ./rounds
+import ./state { Duty, Reason }
 import ./ties
 
 fn expect_warning(tab: BrowserTab, place: Str) {
@@ -50,6 +51,56 @@ test "setting a round aside warns that its ties stay behind, and its Decision sc
     expect rows_in(cy.open_tab("/rounds/{id}/decision")) == rows_in(office)
     expect not office.is_visible("This round had no ties on record.")
   })
+}
+
+type Who = ann | bo
+type Number = Int where 1 <= it <= 3
+type Entered = List<(Number, Who, Duty)> where it.size <= 8
+
+// Each tie is entered in an earlier round too, with another reason.
+test "whatever ties a round had, just those are listed" (entered: Entered, is_bo_taken_off: Bool)
+    with scenarios, test_tabs {
+  set_time_limit(5m)
+  play(() => {
+    (earlier, (di, di_id)) = (open_round(1, 3), invited("di"))
+    cast = another_round(earlier, 1, 3)
+    var rows = List<Text>()
+    for (number, who, side) in Set.of(entered) {
+      reason: Reason = "Reason {rows.size}"
+      enter(earlier, number, who, side, "An earlier one")
+      enter(cast, number, who, side, reason)
+      by = if side is :curator { "Recorded by a curator" } else { "Declared by them" }
+      rows.push(
+        "{number}. {["Salts", "Clays", "Gases"][number - 1]} | {who.name} | {reason} | {by}"
+      )
+    }
+
+    if is_bo_taken_off {
+      cast.curator.send(Server.panel.unseat(cast.id, cast.bo_id, Seen.of(0)))
+    }
+
+    cast.curator.send(Server.panel.seat(cast.id, [di_id]))
+    score_all(di, cast.id, [5, 5, 5])
+    cast.curator.send(locking_call(cast))
+    cast.curator.send(Server.rounds.set_aside(cast.id, "A late tie"))
+
+    tab = cast.ann.open_tab("/rounds/{cast.id}/decision")
+    expect rows_in(tab).sorted() == rows.sorted()
+    expect tab.is_visible("This round had no ties on record.") == rows.is_empty()
+  })
+}
+
+fn enter(cast: Cast, number: Int, who: Who, side: Duty, reason: Reason) {
+  (reviewer, reviewer_id) = if who is :ann {
+    (cast.ann, cast.ann_id)
+  } else {
+    (cast.bo, cast.bo_id)
+  }
+
+  match side {
+    :reviewer => reviewer.send(Server.ties.declare(cast.id, number, reason))
+    :curator => cast.curator.send(Server.ties.record(cast.id, number, reviewer_id, reason))
+  }
 }
 
 test "a round that had no ties says so" with scenarios, test_tabs {
