@@ -68,7 +68,7 @@ Each says what the app does until the owner decides.
 - One score is enough, since ties can leave just one reviewer. Such a range looks surer than it is, so the curator is warned before locking.
 - An award is one grain, and there's no least score for it. If there are as many grains as proposals, all are accepted.
 - A laboratory can win twice in a round. Each proposal stands by itself, even one that's entered twice.
-- A tie is to a proposal, and not to its laboratory. It stays through any edit, and goes when the proposal is withdrawn, even if that's then entered again.
+- A tie is to a proposal, and not to its laboratory. It stays through any edit, and goes when the proposal is withdrawn, even if that's then entered again. The confirmation for withdrawing says so.
 - A reviewer with a tie still scores that proposal's rivals.
 - Anyone can join, as a reviewer. They see nothing until a curator seats them on a panel.
 - Every curator can run every round in which they have no seat and no tie, and in whose second look they didn't sit. An admin is a curator who also gives out roles.
@@ -94,6 +94,7 @@ Each says what the app does until the owner decides.
 - The Panel screen tells someone with a tie which proposals its counts and figures leave out.
 - If no proposal is too close to call, the round is decided at the lock, with no draw.
 - The cure for a tie that comes to light after the lock is to set the round aside, and start another. That takes a reason of up to 160 characters, and a confirmation.
+- The confirmation says that every tie has to be entered again, and that a curator who has one has to be seated first. So does the Decision screen of a round that's set aside, which lists each declaration and record with its proposal, person and reason, or says that there were none. That includes the ties of those who have left the panel.
 - A round that's set aside says so in the list of rounds and on each of its screens, with who did it, when and why. Its ranges, outcomes, explanations and draw stay readable, but each outcome is marked as no longer standing, in the spreadsheet too.
 - Before the lock, a curator can withdraw every proposal, scored or not, and then delete the round. Its history goes with it.
 - There's no limit on the length of a history, or on how much of it one person adds.

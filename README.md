@@ -8,10 +8,14 @@ Open http://127.0.0.1:8081 and sign in with those. The admin is a curator too, a
 
 NOTES.md has the rules.
 
-## Five limits
+## Nine limits
+- **A new round starts with no ties.** The app can't tell which proposals are the same, so it carries nothing over from a round that's set aside. That round's Decision screen lists its ties, which all have to be entered again. A curator who has one has to be seated first, and can run the new round until then.
 - **A reviewer with a tie can mark the rivals down.** They still score the other proposals. By giving each a 1, they can lift their own from declined into the lottery, and pull a clear winner into it too. The panel only sees that after the lock.
 - **Someone with a tie can sometimes tell who gave a score, after the lock.** They aren't shown that, but they do see their proposal's range and how many scores it has. So they can tell if just one reviewer could score it, or if everyone gave it the same.
 - **A lone scorer can replace their first score.** In a second look, a proposal that has no score left takes a new one from any reviewer without a tie. So its only scorer can declare a tie, remove it and score again. The history shows the tie, and that it deleted a score.
+- **A curator's second account can read first scores.** They can invite another address of their own, seat it and give a score. In a second look, that account reads the first scores and notes of each disputed proposal that it scored, and the first account still runs the round.
+- **A deleted first score shows whose it was.** If a tie or a removal deletes one during a second look, those who were reading that proposal's first scores see which score and note went, and the history says whose they were.
+- **A passing tie deletes everyone's second scores on that proposal.** A reviewer who scored it can declare a tie and remove it. The second scores don't come back, so its range can widen again unless they're given afresh before the lock. The history says how many were deleted.
 - **The app can't tell that two rounds lend the same grains.** Both show their awards until a curator sets one aside. Nothing stops a curator who dislikes a draw from running the round again, though the first stays on record.
 - **Someone with a tie can still change accounts.** If they disable or rename one of the round's reviewers, its history says so. But an admin with a tie can also disable or demote the curator who runs it, or invite another, and no history shows that.
 
@@ -83,7 +87,7 @@ Other people's scores and notes:
   - the answer or the refusal when you give or clear a score, seat a reviewer, open a second look, lock or draw
 - The function that shows scores and notes by name answers only after the lock, only the panel and curators, and never someone with a tie to that proposal. It gives just that proposal's. That they're then sent on unchanged is only tested.
 
-"Gives away nothing" means that the reply would be the same if that score or note were different. It doesn't cover how long a call takes, or what it saves. After the lock, it's only proved of the figures and the Panel screen's counts, and someone with a tie can learn more from their proposal's range, as the second of the limits says.
+"Gives away nothing" means that the reply would be the same if that score or note were different. It doesn't cover how long a call takes, or what it saves. After the lock, it's only proved of the figures and the Panel screen's counts, and someone with a tie can learn more from their proposal's range, as the limits above say.
 
 ### Where the proofs stop
 - They trust Stet's store, sign-in, random bytes and SHA-256. They don't rule out a panic, which refuses the request.
@@ -98,7 +102,7 @@ Other people's scores and notes:
 - That the server accepts the changes that it should, and explains what it refuses. Generated rounds are compared with a plain model.
 - That a late press doesn't delete something that has changed since it was shown.
 - A round's stage, its counts of scores, and which proposals still want one from a reviewer.
-- All that the page shows, including the chart, the reviewers' figures and the spreadsheet.
+- All that the page shows, including the chart, the reviewers' figures, a set-aside round's ties and the spreadsheet.
 
 `stet prove --thorough` and `stet test --thorough --scripts` run all of that. The tests include curators who open a second look, draw or set a round aside at the same moment, a score that races the second look or the lock, a second score that races a tie, lost replies, crashes, and rounds of 300 proposals on the built server. The access test notes that it recognizes nothing in `locking/readiness`, whose reply is only numbers. It does check that a stranger is refused there, and another test checks that those numbers don't depend on someone else's round.
 

@@ -245,6 +245,7 @@ test "a stranger is answered as if the round didn't exist" with scenarios {
       stranger.post_call(first_score(id, 1, 5)),
       stranger.post_call(Server.scoring.unsealed(id, 1)),
       stranger.post_call(Server.ties.list(id, 6)),
+      stranger.post_call(Server.ties.of_round(id)),
       stranger.post_call(Server.ties.declare(id, 1, "None")),
       stranger.post_call(Server.ties.record(id, 1, cast.bo_id, "None")),
       stranger.post_call(Server.ties.remove(id, 6, cast.ann_id, Seen.of("Co-author"))),

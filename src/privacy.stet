@@ -58,7 +58,7 @@ fn with_swap(db: State, swap: Swap) -> State? {
 
 // This leaves out `rounds.list`, which is `rounds.one` for each round, and `scoring.unsealed`,
 // which rests on the claims of `access.unsealed_assessments`. Disputes and figures come below.
-pub type Query = round | proposals | proposal | panel | ties | readiness | decision | history
+pub type Query = round | proposals | proposal | panel | ties | round_ties | readiness | decision | history
 
 pub fn queries_tell_nothing(
   db: State,
@@ -81,6 +81,7 @@ pub fn queries_tell_nothing(
     :proposal => reads_alike(db, other, saved => proposals.one(user, saved, id, number))
     :panel => reads_alike(db, other, saved => panel.list(user, saved, id))
     :ties => reads_alike(db, other, saved => ties.list(user, saved, id, number))
+    :round_ties => reads_alike(db, other, saved => ties.of_round(user, saved, id))
     :readiness => reads_alike(db, other, saved => locking.readiness(user, saved, id))
     :decision => reads_alike(db, other, saved => decision.one(user, saved, id))
     :history => reads_alike(db, other, saved => history.list(user, saved, id))

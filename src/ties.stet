@@ -1,6 +1,7 @@
 // A tie keeps a reviewer from scoring a proposal. They can declare it, a curator can record it, or
 // both.
 import calls { Seen }
+import fields
 import server/backend { Tx, User }
 import ./access
 import ./account
@@ -31,6 +32,18 @@ export query list(user: User, db: State, round_id: Text, number: Int) -> List<Li
       may_remove: not db.locks.has(round_id)
         and access.may_remove_tie(db, user, round, (round_id, number, reviewer_id), side),
     })
+  })
+}
+
+// `proposal` is as in "3. Gases".
+pub data RoundTie { number: Int, proposal: Text, tie: ListedTie }
+
+pub RoundTie is fields.Fields
+
+// It has the ties of those who have left the panel too.
+export query of_round(user: User, db: State, round_id: Text) -> List<RoundTie> {
+  access.proposals(db, user, round_id).flat_map(((number, proposal)) => {
+    list(user, db, round_id, number).map(tie => RoundTie { number, proposal: "{number}. {proposal.title}", tie })
   })
 }
 

@@ -6,20 +6,24 @@ import ../../share/cutoff { Contest }
 import ../../src/decision { Decision, Signature }
 import ../../src/locking
 import ../../src/rounds { Overview }
+import ../../src/ties
 import ./decision_record { DownloadButton, DrawRecord }
 import ./grain_tray { GrainTray }
 import ./lock_views { BeforeLock }
 import ./range_chart { RangeChart }
 import ./round_layout { RoundLayout }
+import ./set_aside_views { OldTies }
 import ./wording
 
 view DecisionScreen(id: Text) at "/rounds/{id}/decision" in RoundLayout {
   live round = await Server.rounds.one(id)
   live readiness = await Server.locking.readiness(id)
   live decision = await Server.decision.one(id)
+  live round_ties = await Server.ties.of_round(id)
 
   if @decision is some(decision) {
     <Summary round={@round} decision={decision}/>
+    if decision.is_set_aside { <OldTies duty={@round.duty} listed={@round_ties}/> }
     <RangeChart
       contest={decision.contest}
       placings={decision.placings}

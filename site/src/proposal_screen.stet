@@ -87,7 +87,7 @@ view CuratorButtons(round_id: Text, proposal: Opened, may_edit: Bool) {
     skip if running
 
     question = "Withdraw “{proposal.content.title}”?"
-    detail = "It leaves the round for good, and any scores for it are deleted."
+    detail = "It leaves the round for good, and any scores for it are deleted. If it's entered again, it starts with no ties."
     if await dialog.confirm(question, detail, accept: "Withdraw", is_destructive: true) {
       await Server.proposals.withdraw(round_id, proposal.number, @decision.seen)
       router.replace("/rounds/{round_id}")

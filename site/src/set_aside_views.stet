@@ -1,9 +1,14 @@
 // Setting a locked round aside, and saying that it has been.
 import icons { Icon }
 import locale
+import extra/data_table
 import widgets/dialog
 import ../../src/rounds { Overview, ShownSetAside }
+import ../../src/state { Duty }
+import ../../src/ties { RoundTie }
 import ./layout { Field }
+import ./naming { KnownPeople }
+import ./tie_views
 
 pub view SetAsideNotice(set_aside: ShownSetAside) {
   <p class="alert danger set-aside-notice">
@@ -43,6 +48,7 @@ view SetAsideDialog(round: Overview, on.close) {
         if round.stage is :awaiting_draw { "Its lots will never be drawn. " }
         "The whole panel can still read the round, and sees your name and your reason."
       </p>
+      <NoTiesWarning/>
       <Field label="Reason" name="reason" required autofocus/>
       <footer>
         <button type="button" on.click={on.close()}>"Cancel"</button>
@@ -50,4 +56,52 @@ view SetAsideDialog(round: Overview, on.close) {
       </footer>
     </form>
   </dialog.Dialog>
+}
+
+view NoTiesWarning() {
+  <p class="alert warning">
+    "A new round starts with no ties, so every tie has to be entered again. A curator who has one has to be seated on its panel first, by another curator."
+  </p>
+}
+
+// What has to be entered again in the round that replaces this one.
+pub view OldTies(duty: Duty, listed: List<RoundTie>) {
+  <section class="old-ties stack">
+    <h2>"This round's ties"</h2>
+    <NoTiesWarning/>
+    if listed.is_empty() {
+      <p class="muted">"This round had no ties on record."</p>
+    } else {
+      <TieTable duty={duty} listed={listed}/>
+    }
+  </section>
+}
+
+view TieTable(duty: Duty, listed: List<RoundTie>) {
+  live columns = [
+    data_table.column("proposal", "Proposal", sortable: false, cell_class: "wrap"),
+    data_table.column("tie.name", "Person", cell_class: "wrap"),
+    data_table.column("tie.reason", "Reason", sortable: false, cell_class: "wrap"),
+    data_table.column("tie.entered_by", "Entered", sortable: false, width: 200),
+  ]
+  live table = data_table.table(
+    listed,
+    row => "{row.number} {row.tie.reviewer_id} {row.tie.entered_by.name}",
+    @columns,
+    is_paged: false,
+  )
+
+  <KnownPeople duty={duty}>
+    view content(known) {
+      <data_table.Table table={@table} label="Ties">
+        view cell(row, field) {
+          match field {
+            "tie.name" => "{naming.label(known, row.tie.reviewer_id, row.tie.name)}"
+            "tie.entered_by" => "{tie_views.how_entered(row.tie.entered_by)}"
+            else => "{@table.cell_text(row, field)}"
+          }
+        }
+      </data_table.Table>
+    }
+  </KnownPeople>
 }

@@ -5,6 +5,7 @@ import widgets/dialog
 import ../../src/panel
 import ../../src/people
 import ../../src/rounds { Overview }
+import ../../src/state { Duty }
 import ../../src/ties { ListedTie }
 import ./layout { Field }
 import ./naming { KnownPeople }
@@ -50,9 +51,7 @@ view TieRow(round_id: Text, number: Int, tie: ListedTie, label: Text) {
   <li>
     <div>
       <span class="tie">"{label}: {tie.reason}"</span>
-      <small>
-        if tie.entered_by is :curator { "Recorded by a curator" } else { "Declared by them" }
-      </small>
+      <small>{how_entered(tie.entered_by)}</small>
     </div>
     if tie.may_remove {
       <button
@@ -64,6 +63,11 @@ view TieRow(round_id: Text, number: Int, tie: ListedTie, label: Text) {
       </button>
     }
   </li>
+}
+
+pub table how_entered(side: Duty) -> Str {
+  :reviewer => "Declared by them"
+  :curator  => "Recorded by a curator"
 }
 
 view TieDialog(round: Overview, number: Int, on.close) {
