@@ -5,56 +5,15 @@ One has a second look. It checks each decision against a rule that's written ano
 cutoff scores, the draw with Python's own SHA-256, and the reviewers' means with its decimals.
 """
 import hashlib
-import http.cookiejar
-import json
-import os
 import random
 import re
-import subprocess
-import tempfile
-import time
 import urllib.error
-import urllib.request
 from concurrent.futures import ThreadPoolExecutor
 from decimal import ROUND_HALF_UP, Decimal
 
+from built_server import invited, running, signed_in
+
 PROPOSALS, REVIEWERS, GRAINS, PRESSES = 300, 5, 40, 8
-PASSWORD = "a-long-password"
-
-
-class Client:
-    def __init__(self):
-        cookies = urllib.request.HTTPCookieProcessor(http.cookiejar.CookieJar())
-        self.opener = urllib.request.build_opener(urllib.request.ProxyHandler({}), cookies)
-
-    def call(self, export, **arguments):
-        url, body = f"{os.environ['URL']}/_calls/{export}", json.dumps(arguments).encode()
-        request = urllib.request.Request(url, body, {"content-type": "application/json"})
-        with self.opener.open(request, timeout=60) as reply:
-            return json.load(reply)
-
-
-def signed_in(email):
-    client = Client()
-    client.call("account/sign_in", email=email, password=PASSWORD)
-    return client
-
-
-def wait_for(log, pattern):
-    for _ in range(600):
-        with open(log) as lines:
-            if found := re.search(pattern, lines.read(), re.DOTALL):
-                return found
-        time.sleep(0.05)
-    raise TimeoutError(f"the server never logged {pattern}")
-
-
-def invited(curator, log, name):
-    email = f"{name}@example.com"
-    curator.call("people/invite", name=name, email=email, role="reviewer")
-    code = wait_for(log, re.escape(f'to "{email}"') + r'.*?/reset#(\w+)"')[1]
-    Client().call("reset/set_password", code=code, password=PASSWORD)
-    return signed_in(email)
 
 
 def scored_round(curator, reviewers, is_split):
@@ -156,7 +115,6 @@ def check_figures(curator, round_id, scores):
 
 
 def play(log):
-    wait_for(log, r"ready \d+")
     curator = signed_in("admin@example.com")
     reviewers = [invited(curator, log, f"reviewer{seat}") for seat in range(REVIEWERS)]
     for is_split in False, True:
@@ -181,13 +139,5 @@ def play_round(curator, reviewers, is_split):
     check_figures(curator, round_id, scores)
 
 
-with tempfile.TemporaryDirectory() as folder, open(f"{folder}/log", "w") as output:
-    settings = {"SMTP": "log", "ADMIN_EMAIL": "admin@example.com", "ADMIN_PASSWORD": PASSWORD}
-    server = subprocess.Popen(
-        [os.environ["PROGRAM"]], cwd=folder, env=os.environ | settings, stdout=output, stderr=output
-    )
-    try:
-        play(output.name)
-    finally:
-        server.terminate()
-        server.wait()
+with running() as server_log:
+    play(server_log)
