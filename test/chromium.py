@@ -12,6 +12,9 @@ from built_server import PASSWORD
 
 PATH = os.environ.get("CHROME_PATH") or shutil.which("chromium") or shutil.which("google-chrome")
 
+BOXES = """selector =>
+  [...document.querySelectorAll(selector)].map(it => it.getBoundingClientRect().toJSON())"""
+
 # Takes a picture and some boxes in it. Gives each box's colors, with the commonest first.
 COLORS_IN = """async (picture, boxes) => {
   const bytes = Uint8Array.from(atob(picture), letter => letter.charCodeAt(0))
@@ -19,11 +22,19 @@ COLORS_IN = """async (picture, boxes) => {
   const canvas = new OffscreenCanvas(bitmap.width, bitmap.height).getContext("2d")
   canvas.drawImage(bitmap, 0, 0)
   return boxes.map(({ x, y, width, height }) => {
-    const counts = new Map(), { data } = canvas.getImageData(x + 1, y + 1, width - 2, height - 2)
-    for (const pixel of new Uint32Array(data.buffer)) counts.set(pixel, (counts.get(pixel) ?? 0) + 1)
-    return [...counts].sort((a, b) => b[1] - a[1]).map(([pixel]) => [0, 8, 16].map(by => pixel >> by & 255))
+    const { data } = canvas.getImageData(x + 1, y + 1, width - 2, height - 2)
+    return [...Map.groupBy(new Uint32Array(data.buffer), pixel => pixel)]
+      .sort((a, b) => b[1].length - a[1].length)
+      .map(([pixel]) => [0, 8, 16].map(by => pixel >> by & 255))
   })
 }"""
+
+# Waits until the page has stopped changing.
+SETTLED = """() => new Promise(done => {
+  let timer = setTimeout(done, 100)
+  new MutationObserver(() => { clearTimeout(timer); timer = setTimeout(done, 100) })
+    .observe(document, { subtree: true, childList: true, attributes: true })
+})"""
 
 
 class Tab:
@@ -31,7 +42,7 @@ class Tab:
         self.browser, self.ids, self.unread, self.session = browser, itertools.count(1), b"", {}
         target = self.send("Target.createTarget", url="about:blank")
         self.session = self.send("Target.attachToTarget", **target, flatten=True)
-        size = {"width": 1200, "height": 1400, "deviceScaleFactor": 1, "mobile": False}
+        size = {"width": 1200, "height": 2000, "deviceScaleFactor": 1, "mobile": False}
         self.send("Emulation.setDeviceMetricsOverride", **size)
 
     def send(self, method, **params):
@@ -50,8 +61,8 @@ class Tab:
                 return reply["result"]
 
     def run(self, function, *arguments):
-        call = f"({function})(...{json.dumps(arguments)})"
-        reply = self.send("Runtime.evaluate", expression=call, awaitPromise=True, returnByValue=True)
+        js = f"({function})(...{json.dumps(arguments)})"
+        reply = self.send("Runtime.evaluate", expression=js, awaitPromise=True, returnByValue=True)
         assert "exceptionDetails" not in reply, reply
         return reply["result"].get("value")
 
@@ -65,6 +76,7 @@ class Tab:
     def visit(self, address, selector):
         self.send("Page.navigate", url=os.environ["URL"] + address)
         self.wait_for(selector)
+        self.run(SETTLED)
 
     def sign_in(self, email):
         self.send("Network.clearBrowserCookies")
@@ -85,8 +97,7 @@ class Tab:
         self.send("Emulation.setEmulatedMedia", features=listed)
 
     def boxes(self, selector):
-        measure = "it => [...document.querySelectorAll(it)].map(it => it.getBoundingClientRect().toJSON())"
-        return self.run(measure, selector)
+        return self.run(BOXES, selector)
 
     def click(self, selector):
         [box] = self.boxes(selector)
