@@ -99,4 +99,5 @@ Each says what the app does until the owner decides.
 - Before the lock, a curator can withdraw every proposal, scored or not, and then delete the round. Its history goes with it.
 - There's no limit on the length of a history, or on how much of it one person adds.
 - A release doesn't start on a saved lock or draw that doesn't add up. It doesn't check older ranges against their scores, or older draws against their seeds.
+- In a high-contrast theme, light or dark, the chosen score, the current tab and the chart's band are filled with the theme's highlight color.
 - The app sends mail only about accounts. The curator tells the laboratories, and can download the decision as a spreadsheet.

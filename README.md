@@ -102,7 +102,7 @@ Other people's scores and notes:
 - That the server accepts the changes that it should, and explains what it refuses. Generated rounds are compared with a plain model.
 - That a late press doesn't delete something that has changed since it was shown.
 - A round's stage, its counts of scores, and which proposals still want one from a reviewer.
-- All that the page shows, including the chart, the reviewers' figures, a set-aside round's ties and the spreadsheet.
+- All that the page shows, including the chart, the reviewers' figures, a set-aside round's ties and the spreadsheet. High-contrast themes are tested by their pixels, in Chromium's emulation alone.
 
 `stet prove --thorough` and `stet test --thorough --scripts` run all of that. The tests include curators who open a second look, draw or set a round aside at the same moment, a score that races the second look or the lock, a second score that races a tie, lost replies, crashes, and rounds of 300 proposals on the built server. The access test notes that it recognizes nothing in `locking/readiness`, whose reply is only numbers. It does check that a stranger is refused there, and another test checks that those numbers don't depend on someone else's round.
 

@@ -30,6 +30,11 @@
   }
 }
 
+/* A high-contrast theme may draw in black, which wouldn't show on the sky. */
+@media (forced-colors: active) {
+  .sky { border: 1px solid; background: none }
+}
+
 .account { display: flex; align-items: center; gap: .5rem; color: inherit; text-decoration: none }
 .problem { justify-items: center; padding: 3rem 1rem; text-align: center }
 .form-card { max-width: 26rem }

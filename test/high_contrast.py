@@ -24,8 +24,8 @@ TEXTS_IN = """selector => [...document.querySelectorAll(selector)]
   })
   .filter(box => box.width > 2)"""
 
-# The browser draws the first two in its own way, and the others' fills mean nothing.
-MAY_BE_MARKS = "main :not(progress, button, th, td, code)"
+# The fills of these four only decorate their text.
+MAY_BE_MARKS = "main :not(button, th, td, code)"
 
 # How each match is filled and edged. A second call on one screen gives the same elements.
 LOOKS = r"""selector => {

@@ -18,6 +18,10 @@ polygon { fill: none; stroke: currentColor; stroke-dasharray: 3 3; stroke-linejo
 .set-aside li { --grain: var(--out) }
 .set-aside span { text-decoration: line-through }
 
+@media (forced-colors: active) {
+  :is(.clear, .drawn) polygon { fill: Canvas; stroke: currentColor }
+}
+
 @media (prefers-reduced-motion: no-preference) {
   .drawn { animation: land .5s ease-out backwards }
 }

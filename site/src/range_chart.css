@@ -80,3 +80,18 @@ a.title::after { content: ""; position: absolute; inset: 0; z-index: 1 }
   .places { padding-block: .5rem; color: var(--muted-foreground) }
   .places::before { content: "Could finish " }
 }
+
+/* A high-contrast theme drops every fill but its own. A halo keeps each range clear of the band. */
+@media (forced-colors: active) {
+  .close, .swatch:not(.outline) { background: Highlight }
+  .axis .close { forced-color-adjust: none; color: HighlightText }
+  .track .outline { outline: 1px solid Canvas }
+
+  .track .bar {
+    forced-color-adjust: none;
+    border-color: Canvas;
+    outline: 2px solid Canvas;
+    background: CanvasText padding-box;
+    color: Canvas;
+  }
+}

@@ -7,3 +7,7 @@ dl > :global(dt:not(:first-child)) { margin-top: .9rem }
 .reviewer { font-weight: 500 }
 .replaced { color: var(--muted-foreground); font: 1rem var(--font-sans) }
 .score { white-space: nowrap }
+
+@media (forced-colors: active) {
+  .chances { border: 1px solid }
+}

@@ -28,3 +28,14 @@ legend { margin-bottom: .5rem; padding: 0 }
 }
 
 .anchors { display: flex; justify-content: space-between; margin-top: .35rem; font-size: .85em }
+
+/* A high-contrast theme drops every fill but its own. */
+@media (forced-colors: active) {
+  .scale label:has(:checked) {
+    forced-color-adjust: none;
+    border-color: CanvasText;
+    outline-color: CanvasText;
+    background: Highlight;
+    color: HighlightText;
+  }
+}
