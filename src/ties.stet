@@ -36,14 +36,30 @@ export query list(user: User, db: State, round_id: Text, number: Int) -> List<Li
 }
 
 // `proposal` is as in "3. Gases".
-pub data RoundTie { number: Int, proposal: Text, tie: ListedTie }
+pub data RoundTie {
+  number: Int,
+  proposal: Text,
+  reviewer_id: Text,
+  name: Text,
+  reason: Text,
+  entered_by: Duty,
+}
 
 pub RoundTie is fields.Fields
 
 // It has the ties of those who have left the panel too.
 export query of_round(user: User, db: State, round_id: Text) -> List<RoundTie> {
   access.proposals(db, user, round_id).flat_map(((number, proposal)) => {
-    list(user, db, round_id, number).map(tie => RoundTie { number, proposal: "{number}. {proposal.title}", tie })
+    access.ties(db, user, round_id, number).flat_map(((reviewer_id, tie)) => {
+      sides.filter_map(side => RoundTie {
+        number,
+        proposal: "{number}. {proposal.title}",
+        reviewer_id,
+        name: account.name_of(db, reviewer_id),
+        reason: try tie.reason_from(side),
+        entered_by: side,
+      })
+    })
   })
 }
 

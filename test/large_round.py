@@ -3,6 +3,7 @@
 
 One has a second look. It checks each decision against a rule that's written another way, by two
 cutoff scores, the draw with Python's own SHA-256, and the reviewers' means with its decimals.
+Each has a tie to every proposal, from both sides.
 """
 import hashlib
 import random
@@ -60,7 +61,7 @@ def press_together(curator, export, **arguments):
 
 def take_second_look(curator, reviewers, round_id, scores):
     """Has everyone score each disputed proposal again, and returns the scores that count."""
-    press_together(curator, "second_look/open", round_id=round_id, missing=0)
+    press_together(curator, "second_look/open", round_id=round_id, missing=PROPOSALS)
     disputed = [number for number, given in scores.items() if max(given) - min(given) >= 2]
     assert len(disputed) > PROPOSALS / 2
     counted = scores | {
@@ -81,6 +82,22 @@ def take_second_look(curator, reviewers, round_id, scores):
     with ThreadPoolExecutor(REVIEWERS) as threads:
         list(threads.map(score_again, range(REVIEWERS)))
     return counted
+
+
+def enter_ties(curator, round_id, tied):
+    """Ties one person to every proposal from both sides, and takes them off the panel."""
+    [tied_id] = [row["id"] for row in curator.call("people/list") if row["name"] == "tied"]
+    ties, declared, recorded = [], "d" * 160, "r" * 160
+    for number in range(1, PROPOSALS + 1):
+        proposal = {"round_id": round_id, "number": number}
+        tied.call("ties/declare", **proposal, reason=declared)
+        curator.call("ties/record", **proposal, reviewer_id=tied_id, reason=recorded)
+        ties += [(number, declared), (number, recorded)]
+
+    counts = [row["scores"] for row in tied.call("panel/list", round_id=round_id)]
+    assert counts == [{"given": 0, "wanted": 0, "outdated": 0}] * (REVIEWERS + 1)
+    curator.call("panel/unseat", round_id=round_id, reviewer_id=tied_id, scores_given=0)
+    return ties
 
 
 def expected_outcomes(scores, seed):
@@ -117,15 +134,17 @@ def check_figures(curator, round_id, scores):
 def play(log):
     curator = signed_in("admin@example.com")
     reviewers = [invited(curator, log, f"reviewer{seat}") for seat in range(REVIEWERS)]
+    tied = invited(curator, log, "tied")
     for is_split in False, True:
-        play_round(curator, reviewers, is_split)
+        play_round(curator, reviewers, tied, is_split)
 
 
-def play_round(curator, reviewers, is_split):
+def play_round(curator, reviewers, tied, is_split):
     round_id, scores = scored_round(curator, reviewers, is_split)
     if is_split:
         scores = take_second_look(curator, reviewers, round_id, scores)
 
+    ties = enter_ties(curator, round_id, tied)
     readiness = curator.call("locking/readiness", round_id=round_id)
     curator.call("locking/lock", round_id=round_id, seen=readiness)
     press_together(curator, "decision/draw", round_id=round_id)
@@ -137,6 +156,8 @@ def play_round(curator, reviewers, is_split):
     press_together(curator, "rounds/set_aside", id=round_id, reason="r" * 160)
     assert reviewers[0].call("decision/one", round_id=round_id) == decision | {"is_set_aside": True}
     check_figures(curator, round_id, scores)
+    listed = reviewers[0].call("ties/of_round", round_id=round_id)
+    assert [(row["number"], row["reason"]) for row in listed] == ties
 
 
 with running() as server_log:

@@ -80,13 +80,13 @@ pub view OldTies(duty: Duty, listed: List<RoundTie>) {
 view TieTable(duty: Duty, listed: List<RoundTie>) {
   live columns = [
     data_table.column("proposal", "Proposal", sortable: false, cell_class: "wrap"),
-    data_table.column("tie.name", "Person", cell_class: "wrap"),
-    data_table.column("tie.reason", "Reason", sortable: false, cell_class: "wrap"),
-    data_table.column("tie.entered_by", "Entered", sortable: false, width: 200),
+    data_table.column("name", "Person", cell_class: "wrap"),
+    data_table.column("reason", "Reason", sortable: false, cell_class: "wrap"),
+    data_table.column("entered_by", "Entered", sortable: false, width: 200),
   ]
   live table = data_table.table(
     listed,
-    row => "{row.number} {row.tie.reviewer_id} {row.tie.entered_by.name}",
+    row => "{row.number} {row.reviewer_id} {row.entered_by.name}",
     @columns,
     is_paged: false,
   )
@@ -96,8 +96,8 @@ view TieTable(duty: Duty, listed: List<RoundTie>) {
       <data_table.Table table={@table} label="Ties">
         view cell(row, field) {
           match field {
-            "tie.name" => "{naming.label(known, row.tie.reviewer_id, row.tie.name)}"
-            "tie.entered_by" => "{tie_views.how_entered(row.tie.entered_by)}"
+            "name" => "{naming.label(known, row.reviewer_id, row.name)}"
+            "entered_by" => "{tie_views.how_entered(row.entered_by)}"
             else => "{@table.cell_text(row, field)}"
           }
         }
