@@ -3,7 +3,7 @@
 .tally-count { min-width: 4em; font-variant-numeric: tabular-nums; white-space: nowrap }
 
 @media (forced-colors: active) {
-  .tally progress { border: 1px solid }
+  .tally progress { height: .6rem; border: 1px solid }
   .tally progress::-webkit-progress-value { background: Highlight }
   .tally progress::-moz-progress-bar { background: Highlight }
 }
