@@ -32,7 +32,7 @@ All but the last four hold for every change that the server can save, even by co
 
 Who may do what:
 - Only a curator who has no seat and no tie in a round changes the round or its proposals, records a tie, opens its second look, locks it, draws or sets it aside.
-- Whoever leaves the panel during the second look can never do any of that in that round, or remove a tie. Nobody else is barred.
+- Whoever leaves the panel during the second look is barred for good from all of that in that round, and from removing a curator's record of a tie. Nobody else is barred.
 - Only a reviewer on the panel gives a first score, in their own name. Nobody has one on a proposal that they have a tie to.
 - A first score is only deleted along with its proposal or its reviewer's seat, or for a tie. That a reviewer's scores do go with their seat is only tested.
 - While a proposal is in the round, a curator can't remove or reword a reviewer's declaration of a tie, and a reviewer can't do that to a curator's record. The tie lasts while either does. Nobody removes their own tie once they're off the panel.
@@ -104,7 +104,7 @@ Other people's scores and notes:
 - A round's stage, its counts of scores, and which proposals still want one from a reviewer.
 - All that the page shows, including the chart, the reviewers' figures, a set-aside round's ties and the spreadsheet. High-contrast themes are tested by their pixels, in Chromium's emulation alone.
 
-`stet prove --thorough` and `stet test --thorough --scripts` run all of that. The tests include curators who open a second look, draw or set a round aside at the same moment, a score that races the second look or the lock, a second score that races a tie, lost replies, crashes, and rounds of 300 proposals on the built server. The access test notes that it recognizes nothing in `locking/readiness`, whose reply is only numbers. It does check that a stranger is refused there, and another test checks that those numbers don't depend on someone else's round.
+`stet prove --thorough` and `stet test --thorough --scripts` run all of that. The tests include curators who open a second look, draw or set a round aside at the same moment, a score that races the second look or the lock, a second score that races a tie, a tie's record that races the removal of its declaration, lost replies, crashes, and rounds of 300 proposals on the built server. The access test notes that it recognizes nothing in `locking/readiness`, whose reply is only numbers. It does check that a stranger is refused there, and another test checks that those numbers don't depend on someone else's round.
 
 ## Where things are
 - share/cutoff.stet is the rule, and share/cutoff_proofs.stet is what follows from it. src/lottery.stet is the draw, and src/figures.stet works out how each reviewer scored.

@@ -74,7 +74,7 @@ export mutation declare(
   // No record by a curator gets in its way.
   spec pairing = (round_id, number, user.id)
   claim succeeds == may_be_entered(old db, pairing, :reviewer)
-  claim if succeeds { reason_from(db, pairing, :reviewer) == reason }
+  claim if succeeds { db.ties.row(pairing)?.declared == reason }
 
   _ = access.proposal_to_review(db, user, round_id, number)
   add(edit db, edit tx, (round_id, number, user.id), :reviewer, reason)
@@ -94,7 +94,7 @@ export mutation record(
   claim succeeds
     == (access.round_to_run(old db, user, round_id) succeeds
       and may_be_entered(old db, pairing, :curator))
-  claim if succeeds { reason_from(db, pairing, :curator) == reason }
+  claim if succeeds { db.ties.row(pairing)?.recorded == reason }
 
   _ = access.proposal_to_change(db, user, round_id, number)
   if not access.round(db, user, round_id).panel.has(reviewer_id) {
@@ -106,15 +106,11 @@ export mutation record(
 
 // The round isn't locked, and has that proposal and that reviewer. This side hasn't yet entered it.
 spec fn may_be_entered(db: State, pairing: Pairing, side: Duty) -> Bool {
-  (round_id, number, reviewer_id) = pairing
+  ((round_id, number, reviewer_id), tie) = (pairing, db.ties.row(pairing))
   db.locks.row(round_id) is none
     and db.proposals.row((round_id, number)) is not none
     and db.rounds.row(round_id)?.panel.has(reviewer_id) == true
-    and reason_from(db, pairing, side) is none
-}
-
-fn reason_from(db: State, pairing: Pairing, side: Duty) -> Reason? {
-  (try db.ties.get(pairing)).reason_from(side)
+    and if side is :reviewer { tie?.declared is none } else { tie?.recorded is none }
 }
 
 // Adds or removes one side's entry, and leaves the other's as it is.
@@ -135,7 +131,7 @@ fn set_reason(edit db: State, pairing: Pairing, side: Duty, reason: Reason?) {
 // Any score goes for good, and doesn't come back if the tie is removed. It may have swayed the
 // proposal's second scores, so they all go with it.
 fn add(edit db: State, edit tx: Tx, pairing: Pairing, side: Duty, reason: Reason) {
-  if reason_from(db, pairing, side) is not none {
+  if db.ties.get(pairing) is some(tie) and tie.reason_from(side) is not none {
     fail calls.invalid("That tie is already on record.")
   }
 
