@@ -24,7 +24,9 @@ pub fn is_barred(user: User, round: Round) -> Bool { round.barred.has(user.id) }
 
 // A curator who is barred or has a tie in a round can still read it, but doesn't run it.
 pub fn may_run(db: State, user: User, round_id: Str, round: Round) -> Bool {
-  duty(user, round) == :curator and not is_barred(user, round) and not db.has_tie_in(round_id, user.id)
+  duty(user, round) == :curator
+    and not is_barred(user, round)
+    and not db.has_tie_in(round_id, user.id)
 }
 
 // The rounds that the user may see, newest first.
@@ -182,7 +184,13 @@ pub fn round_to_take_part_in(db: State, user: User, id: Str) -> Round {
   saved
 }
 
-pub fn may_remove_tie(db: State, user: User, round: Round, pairing: Pairing, entered_by: Duty) -> Bool {
+pub fn may_remove_tie(
+  db: State,
+  user: User,
+  round: Round,
+  pairing: Pairing,
+  entered_by: Duty,
+) -> Bool {
   (round_id, _, reviewer_id) = pairing
   match entered_by {
     :reviewer => reviewer_id == user.id and duty(user, round) == :reviewer

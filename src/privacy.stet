@@ -58,7 +58,16 @@ fn with_swap(db: State, swap: Swap) -> State? {
 
 // This leaves out `rounds.list`, which is `rounds.one` for each round, and `scoring.unsealed`,
 // which rests on the claims of `access.unsealed_assessments`. Disputes and figures come below.
-pub type Query = round | proposals | proposal | panel | ties | round_ties | readiness | decision | history
+pub type Query =
+  | round
+  | proposals
+  | proposal
+  | panel
+  | ties
+  | round_ties
+  | readiness
+  | decision
+  | history
 
 pub fn queries_tell_nothing(
   db: State,
