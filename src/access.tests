@@ -7,7 +7,7 @@ import ./account { joined, signed_in }
 import ./decision
 import ./figures
 import ./helpers {
-  Cast, another_round, close_round, first_score, locking_call, open_round, opening_call,
+  Cast, another_round, close_round, content, first_score, locking_call, open_round, opening_call,
   second_score,
 }
 import ./history
@@ -15,7 +15,7 @@ import ./locking { Readiness }
 import ./main { play }
 import ./panel
 import ./people { id_of, invited }
-import ./proposals { Content, content }
+import ./proposals { Content }
 import ./rounds { Details }
 import ./scoring
 import ./second_look

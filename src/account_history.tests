@@ -1,8 +1,7 @@
 // What a round's history says of changes to its reviewers' accounts.
 import calls { Seen }
 import server/scenarios { TestClient }
-import ./decision { decision_of }
-import ./helpers { another_round, close_round, locking_call, open_round, score_all }
+import ./helpers { another_round, close_round, decision_of, locking_call, open_round, score_all }
 import ./history
 import ./main { play }
 import ./panel

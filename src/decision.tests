@@ -1,16 +1,14 @@
 import tasks
-import server/scenarios { TestClient, anonymous, kill, start }
+import server/scenarios { anonymous, kill, start }
 import ./account { joined }
-import ./helpers { Cast, close_round, locking_call, open_round, score_all }
+import ./helpers {
+  Cast, close_round, content, decision_of, locking_call, open_round, score_all, started,
+}
 import ./main { play }
 import ./panel
 import ./people { invited }
-import ./proposals { content }
-import ./rounds { started }
-
-pub fn decision_of(viewer: TestClient, id: Str) -> Decision {
-  viewer.send(Server.decision.one(id)) else panic("the round is locked")
-}
+import ./proposals
+import ./rounds
 
 fn numbers_with(decision: Decision, outcome: Outcome) -> List<Int> {
   decision.placings.filter(it => it.outcome == outcome).map(it => it.entry.number)

@@ -3,8 +3,8 @@ import codec
 import sha256
 import test_tabs { BrowserTab, css }
 import server/scenarios
-import ./decision { decision_of }
-import ./helpers { close_round, locking_call, open_round, score_all }
+import ./decision
+import ./helpers { close_round, decision_of, locking_call, open_round, score_all }
 import ./main { play }
 import ./people { invited }
 

@@ -2,14 +2,11 @@
 import calls { Seen }
 import tasks
 import server/scenarios
-import ./disputes { disputed, first_scores_shown }
 import ./helpers {
-  Cast, first_score, locking_call, narrowed_round, open_round, opening_call, second_score,
-  split_round,
+  Cast, disputed, first_score, first_scores_shown, last_line, lock_and_read, locking_call,
+  narrowed_round, open_round, opening_call, second_score, split_round,
 }
-import ./history
 import ./main { play }
-import ./narrowing { lock_and_read }
 import ./panel
 import ./proposals
 import ./rounds
@@ -20,8 +17,6 @@ import ./ties
 fn second_scores_in(cast: Cast) -> Int? {
   cast.curator.send(Server.rounds.one(cast.id)).second_look?.scores.given
 }
-
-fn last_line(cast: Cast) -> Text { cast.curator.send(Server.history.list(cast.id))[0].sentence }
 
 test "a tie deletes a first score, and every second score on that proposal" with scenarios {
   play(() => {

@@ -1,29 +1,16 @@
 // What's disputed, and who sees its first scores. helpers.tests has the scores of `split_round`.
 import calls { Seen }
-import server/scenarios { TestClient, kill, start }
-import ./decision { decision_of }
-import ./helpers { first_score, locking_call, open_round, opening_call, split_round }
+import server/scenarios { kill, start }
+import ./helpers {
+  decision_of, disputed, first_score, first_scores_shown, locking_call, open_round, opening_call,
+  split_round,
+}
 import ./main { play }
 import ./panel
 import ./people { invited }
 import ./proposals
-import ./rounds
 import ./scoring
 import ./second_look
-
-pub fn disputed(viewer: TestClient, id: Str) -> List<Int>? {
-  viewer.send(Server.rounds.one(id)).second_look?.disputed
-}
-
-// The first scores that they're shown on each proposal, as in "499 - 567 -".
-pub fn first_scores_shown(viewer: TestClient, id: Str) -> Text {
-  viewer.send(Server.proposals.list(id))
-    .map(row => {
-      shown = viewer.send(Server.second_look.dispute(id, row.number))?.first_assessments
-      shown.map(all => all.map(it => "{it.score}").join("")) else "-"
-    })
-    .join(" ")
-}
 
 test "everyone sees what's disputed, and only its scorers see its first scores" with scenarios {
   play(() => {

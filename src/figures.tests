@@ -1,14 +1,15 @@
 // The figures that the server sends. helpers.tests has the scores of `split_round`.
 import calls { Seen }
 import server/scenarios { TestClient, kill, start }
-import ./decision { decision_of }
+import ./decision
 import ./helpers {
-  another_round, first_score, locking_call, narrowed_round, opening_call, score_all, split_round,
+  another_round, content, decision_of, first_score, locking_call, narrowed_round, opening_call,
+  score_all, split_round,
 }
 import ./main { play }
 import ./panel
 import ./people { invited }
-import ./proposals { content }
+import ./proposals
 import ./rounds
 import ./ties
 

@@ -1,11 +1,11 @@
 // The figures on the Panel screen. helpers.tests has the scores of `split_round`.
 import test_tabs { BrowserTab, css }
 import server/scenarios
-import ./helpers { first_score, locking_call, narrowed_round, opening_call, split_round }
+import ./helpers { content, first_score, locking_call, narrowed_round, opening_call, split_round }
 import ./main { play }
 import ./panel
 import ./people { invited }
-import ./proposals { content }
+import ./proposals
 import ./ties
 
 fn numbers_in(tab: BrowserTab) -> Text { tab.texts(css(".figures dd")).join(" ") }

@@ -3,9 +3,10 @@ import calls { Edit, Seen }
 import test_tabs { css }
 import server/scenarios { TestClient, kill, start }
 import ./decision
-import ./helpers { Cast, another_round, locking_call, open_round, opening_call, score_all }
+import ./helpers {
+  Cast, another_round, lock_and_read, locking_call, open_round, opening_call, score_all,
+}
 import ./main { play }
-import ./narrowing { lock_and_read }
 import ./panel
 import ./people { id_of, invited }
 import ./proposals

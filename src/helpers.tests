@@ -1,17 +1,22 @@
-// Sets up the round that most scenes start from.
+// What the scenes of more than one subject share. Their people come from `signed_in` and `joined`
+// in account.tests, and `invited` in people.tests, as in Stet's guide.
 import calls { Edit, ExportCall, Seen }
 import server/scenarios { TestClient }
 import ../share/cutoff { Grains, Score }
 import ./account { signed_in }
+import ./decision { Decision }
+import ./history
 import ./locking
 import ./panel
 import ./people { invited }
-import ./proposals { content }
-import ./rounds { started }
+import ./proposals { Content }
+import ./rounds { Details }
 import ./scoring
 import ./second_look
 import ./state { Assessment, Title }
 import ./ties
+
+// ## Starting a round
 
 // A round's id, its curator, and the two reviewers on its panel.
 pub data Cast {
@@ -22,6 +27,13 @@ pub data Cast {
   bo: TestClient,
   bo_id: Text,
 }
+
+// Starts a round, and returns its id.
+pub fn started(curator: TestClient, grains: Grains) -> Text {
+  curator.send(Server.rounds.start(Details { title: "Ryugu", grains }))
+}
+
+pub fn content(title: Title) -> Content { Content { title, laboratory: "{title} Lab" } }
 
 const titles: List<Title> = ["Salts", "Clays", "Gases", "Water", "Metal", "Sugar"]
 
@@ -41,6 +53,8 @@ pub fn another_round(cast: Cast, grains: Grains, proposals: Int) -> Cast {
   cast.curator.send(Server.panel.seat(id, [cast.ann_id, cast.bo_id]))
   Cast { ..cast, id }
 }
+
+// ## Taking its steps
 
 // The call that gives a proposal its reviewer's first score.
 pub fn first_score(id: Str, number: Int, score: Score, note: Str = "") -> ExportCall<Assessment?> {
@@ -76,6 +90,40 @@ pub fn opening_call(cast: Cast) -> ExportCall<()> {
   scores = cast.curator.send(Server.locking.readiness(cast.id)).scores
   Server.second_look.open(cast.id, Seen.of(scores.wanted - scores.given))
 }
+
+// ## Reading it back
+
+pub fn decision_of(viewer: TestClient, id: Str) -> Decision {
+  viewer.send(Server.decision.one(id)) else panic("the round is locked")
+}
+
+// Locks the round, and gives each proposal's range, any first range and its outcome, by number.
+pub fn lock_and_read(cast: Cast) -> List<Text> {
+  cast.curator.send(locking_call(cast))
+  decision_of(cast.curator, cast.id).placings.sorted_by(it => it.entry.number).map(it => {
+    first = it.first_range.map(range => " (was {range.low}-{range.high})") else ""
+    "{it.entry.low}-{it.entry.high}{first} {it.outcome.name}"
+  })
+}
+
+pub fn disputed(viewer: TestClient, id: Str) -> List<Int>? {
+  viewer.send(Server.rounds.one(id)).second_look?.disputed
+}
+
+// The first scores that they're shown on each proposal, as in "499 - 567 -".
+pub fn first_scores_shown(viewer: TestClient, id: Str) -> Text {
+  viewer.send(Server.proposals.list(id))
+    .map(row => {
+      shown = viewer.send(Server.second_look.dispute(id, row.number))?.first_assessments
+      shown.map(all => all.map(it => "{it.score}").join("")) else "-"
+    })
+    .join(" ")
+}
+
+// The newest line of the round's history.
+pub fn last_line(cast: Cast) -> Text { cast.curator.send(Server.history.list(cast.id))[0].sentence }
+
+// ## Rounds that are already scored
 
 // A locked round with two grains. Proposal 1 is accepted, 2 and 3 draw for one, and 4 is declined.
 pub fn round_of_four() -> Cast {

@@ -2,10 +2,10 @@ import calls { Edit, Seen }
 import test_tabs { css }
 import server/scenarios
 import ./decision
-import ./helpers { first_score, locking_call, open_round, score_all }
+import ./helpers { content, first_score, locking_call, open_round, score_all }
 import ./main { play }
 import ./panel
-import ./proposals { Content, content }
+import ./proposals { Content }
 import ./rounds { Details }
 import ./scoring
 import ./state { Assessment }

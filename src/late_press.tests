@@ -3,12 +3,12 @@
 import calls { Edit, Seen }
 import test_tabs { BrowserTab, css }
 import server/scenarios { TestClient }
-import ./helpers { Cast, first_score, narrowed_round, open_round }
+import ./helpers { Cast, content, first_score, narrowed_round, open_round, started }
 import ./history
 import ./main { play }
 import ./people { invited }
-import ./proposals { content }
-import ./rounds { Details, started }
+import ./proposals
+import ./rounds { Details }
 import ./second_look
 import ./state { Assessment }
 import ./ties

@@ -3,10 +3,10 @@ import tasks
 import test_tabs { css }
 import server/scenarios
 import ./decision
-import ./helpers { first_score, locking_call, open_round, score_all }
+import ./helpers { content, first_score, locking_call, open_round, score_all }
 import ./main { play }
 import ./panel
-import ./proposals { content }
+import ./proposals
 import ./rounds { Details }
 import ./scoring
 import ./state { Assessment }

@@ -1,21 +1,11 @@
 // Which scores count at the lock. helpers.tests has the first scores of `split_round`.
 import calls { Seen }
 import server/scenarios
-import ./decision { decision_of }
-import ./helpers { Cast, locking_call, narrowed_round, opening_call, second_score, split_round }
+import ./helpers { lock_and_read, narrowed_round, opening_call, second_score, split_round }
 import ./main { play }
 import ./scoring
 import ./second_look
 import ./state { Assessment }
-
-// Locks the round, and gives each proposal's range, any first range and its outcome, by number.
-pub fn lock_and_read(cast: Cast) -> List<Text> {
-  cast.curator.send(locking_call(cast))
-  decision_of(cast.curator, cast.id).placings.sorted_by(it => it.entry.number).map(it => {
-    first = it.first_range.map(range => " (was {range.low}-{range.high})") else ""
-    "{it.entry.low}-{it.entry.high}{first} {it.outcome.name}"
-  })
-}
 
 test "a second score counts in place of its reviewer's first" with scenarios {
   play(() => {

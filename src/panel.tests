@@ -1,10 +1,10 @@
 import calls { Edit, Seen }
 import test_tabs { css }
 import server/scenarios
-import ./helpers { open_round }
+import ./helpers { content, open_round }
 import ./main { play }
 import ./people { id_of, invited }
-import ./proposals { content }
+import ./proposals
 import ./rounds
 
 test "a curator seats a reviewer, who sees the round until they're removed"

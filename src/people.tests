@@ -1,5 +1,5 @@
 import calls { Seen }
-import test_tabs { css, open_tab }
+import test_tabs { css }
 import server/scenarios { TestClient, anonymous, checkpoint }
 import ./account { mailed_code, signed_in }
 import ./helpers { open_round }

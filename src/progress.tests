@@ -1,9 +1,9 @@
 import calls { Edit }
 import test_tabs { css }
 import server/scenarios
-import ./helpers { Cast, open_round, score_all }
+import ./helpers { Cast, content, open_round, score_all }
 import ./main { play }
-import ./proposals { content }
+import ./proposals
 import ./ties
 
 // Of four proposals, Ann has scored two and has a tie to the last. Bo has scored the first.

@@ -1,14 +1,12 @@
 import test_tabs { css }
 import server/scenarios
 import ./account { joined, signed_in }
-import ./helpers { first_score, locking_call, open_round, score_all }
+import ./helpers { content, first_score, locking_call, open_round, score_all, started }
 import ./main { play }
 import ./panel
 import ./people
-import ./rounds { started }
+import ./rounds
 import ./ties
-
-pub fn content(title: Title) -> Content { Content { title, laboratory: "{title} Lab" } }
 
 test "a curator enters proposals, edits one and withdraws one" with scenarios, test_tabs {
   play(() => {

@@ -2,8 +2,8 @@
 import test_tabs { css }
 import server/scenarios
 import ./account { joined }
-import ./decision { decision_of }
-import ./helpers { close_round, first_score, locking_call, open_round }
+import ./decision
+import ./helpers { close_round, decision_of, first_score, locking_call, open_round }
 import ./main { play }
 import ./scoring
 import ./ties

@@ -5,12 +5,12 @@ import server/scenarios { TestClient, kill, start }
 import ../share/cutoff { Score }
 import ./decision
 import ./figures { Figures, Mean }
-import ./helpers { Cast, locking_call, open_round, opening_call, score_all }
+import ./helpers { Cast, content, locking_call, open_round, opening_call, score_all }
 import ./main { play }
 import ./panel
 import ./people
 import ./progress { Tally }
-import ./proposals { content }
+import ./proposals
 import ./rounds
 import ./scoring
 import ./second_look

@@ -1,12 +1,8 @@
 import test_tabs { css, open_tab }
-import server/scenarios { TestClient, anonymous, kill, start }
+import server/scenarios { anonymous, kill, start }
 import ./account { join_by_form, joined, signed_in }
+import ./helpers { started }
 import ./main { play }
-
-// Starts a round, and returns its id.
-pub fn started(curator: TestClient, grains: Grains) -> Text {
-  curator.send(Server.rounds.start(Details { title: "Ryugu", grains }))
-}
 
 test "a curator starts a round, but not one with no grains" with scenarios, test_tabs {
   play(() => {

@@ -1,10 +1,10 @@
-import test_tabs { css }
+import test_tabs
 import server/scenarios
 import ./account { joined }
-import ./helpers { first_score, open_round, score_all }
+import ./helpers { content, first_score, open_round, score_all }
 import ./main { play }
 import ./panel
-import ./proposals { content }
+import ./proposals
 
 test "a reviewer scores a proposal, and changes their mind" with scenarios, test_tabs {
   play(() => {

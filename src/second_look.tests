@@ -2,11 +2,11 @@
 import calls { Edit }
 import tasks
 import server/scenarios
-import ./helpers { first_score, locking_call, open_round, opening_call, split_round }
+import ./helpers { content, first_score, locking_call, open_round, opening_call, split_round }
 import ./main { play }
 import ./panel
 import ./people { invited }
-import ./proposals { content }
+import ./proposals
 import ./rounds { Details }
 import ./scoring
 import ./state { Assessment }

@@ -2,9 +2,9 @@
 import calls { Edit, Seen }
 import test_tabs { css }
 import server/scenarios
-import ./helpers { narrowed_round, opening_call, split_round }
+import ./helpers { content, narrowed_round, opening_call, split_round }
 import ./main { play }
-import ./proposals { content }
+import ./proposals
 import ./second_look
 import ./state { Assessment }
 import ./ties

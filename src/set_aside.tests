@@ -1,8 +1,8 @@
 // Setting a locked round aside.
 import tasks
 import server/scenarios { kill, start }
-import ./decision { Decision, decision_of }
-import ./helpers { open_round, round_of_four }
+import ./decision { Decision }
+import ./helpers { decision_of, open_round, round_of_four }
 import ./history
 import ./main { play }
 import ./people { invited }

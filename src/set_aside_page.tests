@@ -1,8 +1,8 @@
 // What the page shows of a round that's set aside.
 import test_tabs { BrowserTab, css }
 import server/scenarios { kill, start }
-import ./decision { decision_of }
-import ./helpers { another_round, round_of_four }
+import ./decision
+import ./helpers { another_round, decision_of, round_of_four }
 import ./main { play }
 import ./people { invited }
 import ./rounds

@@ -3,8 +3,8 @@ import calls { Edit, Seen }
 import test_tabs { css }
 import server/scenarios { TestClient }
 import ../share/outcomes { Outcome }
-import ./decision { decision_of }
-import ./helpers { Cast, another_round, locking_call, open_round, score_all }
+import ./decision
+import ./helpers { Cast, another_round, decision_of, locking_call, open_round, score_all }
 import ./main { play }
 import ./panel
 import ./people { invited }
