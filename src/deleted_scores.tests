@@ -3,7 +3,7 @@ import calls { Seen }
 import tasks
 import server/scenarios
 import ./helpers {
-  Cast, disputed, first_score, first_scores_shown, last_line, lock_and_read, locking_call,
+  Cast, WithDi, disputed, first_score, first_scores_shown, last_line, lock_and_read, locking_call,
   narrowed_round, open_round, opening_call, second_score, split_round,
 }
 import ./main { play }
@@ -20,7 +20,7 @@ fn second_scores_in(cast: Cast) -> Int? {
 
 test "a tie deletes a first score, and every second score on that proposal" with scenarios {
   play(() => {
-    (cast, di, di_id) = split_round()
+    WithDi { cast, di, di_id } = split_round()
     id = cast.id
     cast.curator.send(opening_call(cast))
     _ = cast.ann.send(second_score(cast.ann, id, 1, 7))
@@ -48,7 +48,7 @@ test "a tie deletes a first score, and every second score on that proposal" with
 
 test "so does leaving the panel, and a proposal with no score left takes a new one" with scenarios {
   play(() => {
-    (cast, di, _) = split_round()
+    WithDi { cast, di, .. } = split_round()
     (id, admin) = (cast.id, cast.curator)
     admin.send(opening_call(cast))
     _ = di.send(second_score(di, id, 1, 8))
@@ -91,7 +91,7 @@ test "the reviewer whose score was deleted may give the new one, once their tie 
 
 test "second scores stay on a proposal that loses no first score" with scenarios {
   play(() => {
-    (cast, di, di_id) = narrowed_round()
+    WithDi { cast, di, di_id } = narrowed_round()
     di.send(Server.ties.declare(cast.id, 4, "Kin"))
     expect second_scores_in(cast) == 3 and last_line(cast).ends_with("(Kin).")
 
@@ -106,7 +106,7 @@ test "second scores stay on a proposal that loses no first score" with scenarios
 
 test "a withdrawn proposal's second scores go with it" with scenarios {
   play(() => {
-    (cast, _, _) = narrowed_round()
+    cast = narrowed_round().cast
     cast.curator.send(Server.proposals.withdraw(cast.id, 1, Seen.of(1)))
     expect last_line(cast).ends_with("which deleted 3 scores and 1 second score.")
     expect second_scores_in(cast) == 2
@@ -117,7 +117,7 @@ test "a second score that races a tie doesn't outlast the first score that was d
     with scenarios {
   set_time_limit(2m)
   play(() => {
-    (cast, di, _) = split_round()
+    WithDi { cast, di, .. } = split_round()
     cast.curator.send(opening_call(cast))
     giving = second_score(di, cast.id, 1, 8)
     simulate(only: [], () => {

@@ -2,8 +2,8 @@
 import calls { Seen }
 import server/scenarios { kill, start }
 import ./helpers {
-  decision_of, disputed, first_score, first_scores_shown, locking_call, open_round, opening_call,
-  split_round,
+  WithDi, decision_of, disputed, first_score, first_scores_shown, locking_call, open_round,
+  opening_call, split_round,
 }
 import ./main { play }
 import ./panel
@@ -14,7 +14,8 @@ import ./second_look
 
 test "everyone sees what's disputed, and only its scorers see its first scores" with scenarios {
   play(() => {
-    ((cast, di, _), (ed, ed_id)) = (split_round(), invited("ed"))
+    WithDi { cast, di, .. } = split_round()
+    (ed, ed_id) = invited("ed")
     (id, admin) = (cast.id, cast.curator)
     expect disputed(di, id) is none and first_scores_shown(di, id) == "- - - -"
     admin.send(opening_call(cast))
@@ -50,7 +51,7 @@ test "equal first scores come in the same order, whoever gave which" with scenar
 
 test "with nothing disputed, it opens all the same, and shows no scores" with scenarios {
   play(() => {
-    (cast, di, _) = split_round()
+    WithDi { cast, di, .. } = split_round()
     (id, admin) = (cast.id, cast.curator)
     for number in [1, 3, 4] {
       admin.send(Server.proposals.withdraw(id, number, Seen.of(1)))

@@ -3,8 +3,8 @@ import calls { Seen }
 import server/scenarios { TestClient, kill, start }
 import ./decision
 import ./helpers {
-  another_round, content, decision_of, first_score, locking_call, narrowed_round, opening_call,
-  score_all, split_round,
+  WithDi, another_round, content, decision_of, first_score, locking_call, narrowed_round,
+  opening_call, score_all, split_round,
 }
 import ./main { play }
 import ./panel
@@ -31,7 +31,7 @@ expect mean_of(List.filled(19, Score(10)) + [Score(9)]) == 10.0
 test "the panel and the curators get the figures, and a shared end counts for nobody"
     with scenarios {
   play(() => {
-    (cast, di, _) = split_round()
+    WithDi { cast, di, .. } = split_round()
     cast.curator.send(locking_call(cast))
     for viewer in [cast.curator, di] { expect sent_to(viewer, cast.id) == of_split_round }
   })
@@ -39,7 +39,7 @@ test "the panel and the curators get the figures, and a shared end counts for no
 
 test "a second score stands in place of its first" with scenarios {
   play(() => {
-    (cast, _, _) = narrowed_round()
+    cast = narrowed_round().cast
     cast.curator.send(locking_call(cast))
     expect sent_to(cast.curator, cast.id) == ["5.8, 2, 0", "6.5, 0, 2", "7.0, 1, 0"]
   })
@@ -47,7 +47,7 @@ test "a second score stands in place of its first" with scenarios {
 
 test "nobody is sent any before the lock, even in a second look" with scenarios {
   play(() => {
-    (cast, _, _) = split_round()
+    cast = split_round().cast
     if each(false, true) { cast.curator.send(opening_call(cast)) }
     for viewer in [cast.curator, cast.ann] {
       expect viewer.send(Server.figures.of_panel(cast.id)) is none
@@ -58,7 +58,8 @@ test "nobody is sent any before the lock, even in a second look" with scenarios 
 test "a proposal's only score counts toward the mean alone, and no scores give no figures"
     with scenarios {
   play(() => {
-    ((cast, di, _), (_, ed_id)) = (split_round(), invited("ed"))
+    WithDi { cast, di, .. } = split_round()
+    (_, ed_id) = invited("ed")
     cast.curator.send(Server.panel.seat(cast.id, [ed_id]))
     number = cast.curator.send(Server.proposals.add(cast.id, content("Metal")))
     _ = di.send(first_score(cast.id, number, 10))
@@ -69,7 +70,7 @@ test "a proposal's only score counts toward the mean alone, and no scores give n
 
 test "a reviewer who was taken off isn't listed, and nobody is compared with them" with scenarios {
   play(() => {
-    (cast, _, _) = split_round()
+    cast = split_round().cast
     cast.curator.send(Server.panel.unseat(cast.id, cast.bo_id, Seen.of(4)))
     cast.curator.send(locking_call(cast))
     expect sent_to(cast.curator, cast.id) == ["5.8, 1, 1", "5.7, 1, 1"]
@@ -78,7 +79,7 @@ test "a reviewer who was taken off isn't listed, and nobody is compared with the
 
 test "they outlast the draw, setting aside, another round and a restart" with scenarios {
   play(() => {
-    (cast, _, _) = split_round()
+    cast = split_round().cast
     cast.curator.send(locking_call(cast))
     cast.curator.send(Server.decision.draw(cast.id))
     cast.curator.send(Server.rounds.set_aside(cast.id, "A late tie"))
@@ -100,7 +101,7 @@ test "they outlast the draw, setting aside, another round and a restart" with sc
 // With proposal 4 in them, Di could tell that it was Ann who gave it the 2.
 test "someone with a tie gets them without that proposal, on the panel or off it" with scenarios {
   play(() => {
-    (cast, di, di_id) = split_round()
+    WithDi { cast, di, di_id } = split_round()
     di.send(Server.ties.declare(cast.id, 4, "My own lab"))
     is_seated = each(true, false)
     if not is_seated {

@@ -1,7 +1,9 @@
 // The figures on the Panel screen. helpers.tests has the scores of `split_round`.
 import test_tabs { BrowserTab, css }
 import server/scenarios
-import ./helpers { content, first_score, locking_call, narrowed_round, opening_call, split_round }
+import ./helpers {
+  WithDi, content, first_score, locking_call, narrowed_round, opening_call, split_round,
+}
 import ./main { play }
 import ./panel
 import ./people { invited }
@@ -12,7 +14,7 @@ fn numbers_in(tab: BrowserTab) -> Text { tab.texts(css(".figures dd")).join(" ")
 
 test "the figures appear at the lock, for the curators and the panel" with scenarios, test_tabs {
   play(() => {
-    (cast, di, _) = split_round()
+    WithDi { cast, di, .. } = split_round()
     tabs = [cast.curator, cast.ann, di].map(viewer => viewer.open_tab("/rounds/{cast.id}/panel"))
     if each(false, true) { cast.curator.send(opening_call(cast)) }
     test_tabs.wait(15s)
@@ -34,7 +36,7 @@ test "the figures appear at the lock, for the curators and the panel" with scena
 
 test "a whole mean keeps its decimal place" with scenarios, test_tabs {
   play(() => {
-    (cast, _, _) = narrowed_round()
+    cast = narrowed_round().cast
     cast.curator.send(locking_call(cast))
     expect numbers_in(cast.ann.open_tab("/rounds/{cast.id}/panel")) == "5.8 2 0 6.5 0 2 7.0 1 0"
   })
@@ -43,7 +45,8 @@ test "a whole mean keeps its decimal place" with scenarios, test_tabs {
 test "it says who gave no scores, and tells someone with a tie what's left out"
     with scenarios, test_tabs {
   play(() => {
-    ((cast, _, _), (_, ed_id), (flo, flo_id)) = (split_round(), invited("ed"), invited("flo"))
+    cast = split_round().cast
+    ((_, ed_id), (flo, flo_id)) = (invited("ed"), invited("flo"))
     cast.curator.send(Server.panel.seat(cast.id, [ed_id, flo_id]))
     number = cast.curator.send(Server.proposals.add(cast.id, content("Metal")))
     _ = flo.send(first_score(cast.id, number, 10))
@@ -64,7 +67,8 @@ test "it says who gave no scores, and tells someone with a tie what's left out"
 
 test "the rows fit a phone, even with a long name" with scenarios, test_tabs {
   play(() => {
-    ((cast, _, _), (long, long_id)) = (split_round(), invited("m".repeat(50)))
+    cast = split_round().cast
+    (long, long_id) = invited("m".repeat(50))
     cast.curator.send(Server.panel.seat(cast.id, [long_id]))
     _ = long.send(first_score(cast.id, 1, 10))
     cast.curator.send(locking_call(cast))

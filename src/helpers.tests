@@ -152,14 +152,17 @@ pub fn close_round() -> Cast {
   cast
 }
 
-// An unlocked round with two grains, on which the panel is split. Returns Di and Di's id too.
+// A round whose panel has Di as well.
+pub data WithDi { cast: Cast, di: TestClient, di_id: Text }
+
+// An unlocked round with two grains, on which the panel is split.
 //
 //     proposal   Ann   Bo   Di
 //     1. Salts   9     9    4
 //     2. Clays   7     8    7
 //     3. Gases   5     7    6
 //     4. Water   2     5
-pub fn split_round() -> (Cast, TestClient, Text) {
+pub fn split_round() -> WithDi {
   (cast, (di, di_id)) = (open_round(2, 4), invited("di"))
   cast.curator.send(Server.panel.seat(cast.id, [di_id]))
   _ = cast.ann.send(first_score(cast.id, 1, 9, "Sound"))
@@ -168,15 +171,15 @@ pub fn split_round() -> (Cast, TestClient, Text) {
   score_all(cast.ann, cast.id, [none, 7, 5, 2])
   score_all(cast.bo, cast.id, [none, 8, 7, 5])
   score_all(di, cast.id, [none, 7, 6])
-  (cast, di, di_id)
+  WithDi { cast, di, di_id }
 }
 
 // The same round in its second look, with one second score on each of proposals 1, 3 and 4.
-pub fn narrowed_round() -> (Cast, TestClient, Text) {
-  (cast, di, di_id) = split_round()
+pub fn narrowed_round() -> WithDi {
+  WithDi { cast, di, di_id } = split_round()
   cast.curator.send(opening_call(cast))
   _ = di.send(second_score(di, cast.id, 1, 8, "I misread it"))
   _ = cast.bo.send(second_score(cast.bo, cast.id, 3, 6))
   _ = cast.bo.send(second_score(cast.bo, cast.id, 4, 3))
-  (cast, di, di_id)
+  WithDi { cast, di, di_id }
 }

@@ -3,7 +3,7 @@
 import calls { Edit, Seen }
 import test_tabs { BrowserTab, css }
 import server/scenarios { TestClient }
-import ./helpers { Cast, content, first_score, narrowed_round, open_round, started }
+import ./helpers { Cast, WithDi, content, first_score, narrowed_round, open_round, started }
 import ./history
 import ./main { play }
 import ./people { invited }
@@ -102,7 +102,8 @@ test "a press is stopped just if what it would delete has changed since it was s
 test "clearing a second score is stopped just if it has changed since it was shown"
     with scenarios, test_tabs {
   play(() => {
-    ((cast, di, _), is_changed) = (narrowed_round(), each(false, true))
+    WithDi { cast, di, .. } = narrowed_round()
+    is_changed = each(false, true)
     reading = Server.second_look.dispute(cast.id, 1)
     change = Edit.of(di.send(reading)?.own_second, Assessment { score: 5 })
     tab = di.open_tab("/rounds/{cast.id}/proposals/1")

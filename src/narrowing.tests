@@ -1,7 +1,7 @@
 // Which scores count at the lock. helpers.tests has the first scores of `split_round`.
 import calls { Seen }
 import server/scenarios
-import ./helpers { lock_and_read, narrowed_round, opening_call, second_score, split_round }
+import ./helpers { WithDi, lock_and_read, narrowed_round, opening_call, second_score, split_round }
 import ./main { play }
 import ./scoring
 import ./second_look
@@ -9,7 +9,7 @@ import ./state { Assessment }
 
 test "a second score counts in place of its reviewer's first" with scenarios {
   play(() => {
-    (cast, _, _) = narrowed_round()
+    cast = narrowed_round().cast
     expect lock_and_read(cast) == [
       "8-9 (was 4-9) accepted",
       "7-8 (was 7-8) accepted",
@@ -28,7 +28,7 @@ test "a second score counts in place of its reviewer's first" with scenarios {
 
 test "the first score counts again once the second is cleared" with scenarios {
   play(() => {
-    (cast, di, _) = split_round()
+    WithDi { cast, di, .. } = split_round()
     cast.curator.send(opening_call(cast))
     saved = di.send(second_score(di, cast.id, 1, 9)) else never
     di.send(Server.second_look.clear(cast.id, 1, Seen.of(saved)))
@@ -39,7 +39,7 @@ test "the first score counts again once the second is cleared" with scenarios {
 
 test "a round that had no second look has no first ranges" with scenarios {
   play(() => {
-    expect lock_and_read(split_round().0)
+    expect lock_and_read(split_round().cast)
       == ["4-9", "7-8", "5-7", "2-5"].map(it => "{it} in_lottery")
   })
 }

@@ -1,14 +1,14 @@
 // What a locked round shows of its second look. helpers.tests has the rounds.
 import test_tabs { css }
 import server/scenarios
-import ./helpers { locking_call, narrowed_round, opening_call, split_round }
+import ./helpers { WithDi, locking_call, narrowed_round, opening_call, split_round }
 import ./main { play }
 import ./ties
 
 test "a proposal's screen shows both scores by name, and its first range if that narrowed"
     with scenarios, test_tabs {
   play(() => {
-    (cast, di, _) = narrowed_round()
+    WithDi { cast, di, .. } = narrowed_round()
     di.send(Server.ties.declare(cast.id, 4, "Kin"))
     cast.curator.send(locking_call(cast))
     tab = cast.ann.open_tab("/rounds/{cast.id}/proposals/1")
@@ -28,7 +28,7 @@ test "a proposal's screen shows both scores by name, and its first range if that
 
 test "the chart draws the first range of each proposal that narrowed" with scenarios, test_tabs {
   play(() => {
-    (cast, _, _) = narrowed_round()
+    cast = narrowed_round().cast
     cast.curator.send(locking_call(cast))
     tab = cast.ann.open_tab("/rounds/{cast.id}/decision")
     expect tab.texts(css(".bar b")).join(" ") == "8 9 7 8 5 6 2 3"
@@ -48,7 +48,7 @@ test "the spreadsheet has the first ranges just if the round had a second look"
     with scenarios, test_tabs {
   play(() => {
     kind = each("narrowed", "opened", "plain")
-    (cast, _, _) = if kind == "narrowed" { narrowed_round() } else { split_round() }
+    cast = if kind == "narrowed" { narrowed_round().cast } else { split_round().cast }
     if kind == "opened" { cast.curator.send(opening_call(cast)) }
     cast.curator.send(locking_call(cast))
     tab = cast.ann.open_tab("/rounds/{cast.id}/decision")

@@ -2,7 +2,9 @@
 import calls { Edit }
 import tasks
 import server/scenarios
-import ./helpers { content, first_score, locking_call, open_round, opening_call, split_round }
+import ./helpers {
+  WithDi, content, first_score, locking_call, open_round, opening_call, split_round,
+}
 import ./main { play }
 import ./panel
 import ./people { invited }
@@ -14,7 +16,8 @@ import ./ties
 
 test "only a curator who runs the round opens it, once every proposal has a score" with scenarios {
   play(() => {
-    ((cast, _, _), (cy, cy_id)) = (split_round(), invited("cy", :curator))
+    cast = split_round().cast
+    (cy, cy_id) = invited("cy", :curator)
     (id, admin) = (cast.id, cast.curator)
     admin.send(Server.panel.seat(id, [cy_id]))
     cy.send(Server.ties.declare(id, 2, "Co-author"))
@@ -35,7 +38,7 @@ test "only a curator who runs the round opens it, once every proposal has a scor
 test "it isn't opened in a round that's locked, or has no proposals" with scenarios {
   play(() => {
     is_locked = each(false, true)
-    cast = if is_locked { split_round().0 } else { open_round(1, 0) }
+    cast = if is_locked { split_round().cast } else { open_round(1, 0) }
     if is_locked { cast.curator.send(locking_call(cast)) }
     expect cast.curator.send(opening_call(cast)) fails e
       and e.message.contains(if is_locked { "have been locked" } else { "no proposals" })
@@ -45,7 +48,7 @@ test "it isn't opened in a round that's locked, or has no proposals" with scenar
 test "it's stopped by a score that has gone since the curator was asked, but not by a new one"
     with scenarios {
   play(() => {
-    (cast, di, _) = split_round()
+    WithDi { cast, di, .. } = split_round()
     opening = opening_call(cast)
     if each(false, true) {
       _ = di.send(first_score(cast.id, 4, 3))
@@ -62,7 +65,8 @@ test "when two open it as a score arrives, one succeeds, and the score is saved 
     with scenarios {
   set_time_limit(2m)
   play(() => {
-    ((cast, di, _), (cy, _)) = (split_round(), invited("cy", :curator))
+    WithDi { cast, di, .. } = split_round()
+    (cy, _) = invited("cy", :curator)
     (curators, names, opening) = ([cast.curator, cy], ["Admin", "cy"], opening_call(cast))
     lines_before = di.send(Server.history.list(cast.id)).size
     simulate(only: [], () => {
@@ -87,7 +91,8 @@ test "when two open it as a score arrives, one succeeds, and the score is saved 
 test "once it's open, first scores and proposals are fixed, and the rest can still change"
     with scenarios {
   play(() => {
-    ((cast, di, _), (ed, ed_id)) = (split_round(), invited("ed"))
+    WithDi { cast, di, .. } = split_round()
+    (ed, ed_id) = invited("ed")
     (id, admin) = (cast.id, cast.curator)
     own = di.send(Server.proposals.one(id, 1)).own_assessment
     admin.send(opening_call(cast))
@@ -121,7 +126,8 @@ test "once it's open, first scores and proposals are fixed, and the rest can sti
 test "a proposal with no score left takes just one, even if two arrive together" with scenarios {
   set_time_limit(2m)
   play(() => {
-    ((cast, di, _), (ed, ed_id)) = (split_round(), invited("ed"))
+    WithDi { cast, di, .. } = split_round()
+    (ed, ed_id) = invited("ed")
     cast.curator.send(opening_call(cast))
     cast.curator.send(Server.panel.seat(cast.id, [ed_id]))
     for scorer in [cast.ann, cast.bo] { scorer.send(Server.ties.declare(cast.id, 4, "Co-author")) }

@@ -2,7 +2,7 @@
 import calls { Seen }
 import test_tabs { css }
 import server/scenarios
-import ./helpers { narrowed_round, open_round, opening_call, split_round }
+import ./helpers { WithDi, narrowed_round, open_round, opening_call, split_round }
 import ./main { play }
 import ./panel
 import ./proposals
@@ -10,7 +10,7 @@ import ./proposals
 test "a curator is told what's missing, and opens it, and the panel sees that"
     with scenarios, test_tabs {
   play(() => {
-    (cast, _, _) = split_round()
+    cast = split_round().cast
     address = "/rounds/{cast.id}/decision"
     (office, desk) = (cast.curator.open_tab(address), cast.ann.open_tab(address))
     expect not desk.is_visible("Open a second look") and desk.count(css(".steps li")) == 3
@@ -31,7 +31,7 @@ test "a curator is told what's missing, and opens it, and the panel sees that"
 test "until it's opened, the Decision screen says what it would show, and what it's for"
     with scenarios, test_tabs {
   play(() => {
-    (cast, _, _) = split_round()
+    cast = split_round().cast
     tab = each(cast.curator, cast.ann).open_tab("/rounds/{cast.id}/decision")
     expect tab.has_text(css(".sealed"), "Nobody sees anyone else's score")
     expect tab.texts(css(".second-look-offer")) == [
@@ -52,7 +52,7 @@ test "it isn't offered until every proposal has a score" with scenarios, test_ta
 
 test "it says when nothing is disputed" with scenarios, test_tabs {
   play(() => {
-    (cast, di, _) = split_round()
+    WithDi { cast, di, .. } = split_round()
     for number in [1, 3, 4] {
       cast.curator.send(Server.proposals.withdraw(cast.id, number, Seen.of(1)))
     }
@@ -64,7 +64,7 @@ test "it says when nothing is disputed" with scenarios, test_tabs {
 
 test "the curator is told how many second scores are missing, and locks" with scenarios, test_tabs {
   play(() => {
-    (cast, _, _) = narrowed_round()
+    cast = narrowed_round().cast
     tab = cast.curator.open_tab("/rounds/{cast.id}/decision")
     expect tab.texts(css(".checklist li"))
       == ["Every proposal has a score.", "The panel has given 3 of its 8 second scores."]
@@ -79,7 +79,7 @@ test "the curator is told how many second scores are missing, and locks" with sc
 test "the curator is offered all but entering and editing, and is warned of what's deleted"
     with scenarios, test_tabs {
   play(() => {
-    (cast, _, _) = narrowed_round()
+    cast = narrowed_round().cast
     tab = cast.curator.open_tab("/")
     expect tab.texts(css(".badge")) == ["Second look"]
     tab.click("Ryugu")
@@ -100,7 +100,7 @@ test "the curator is offered all but entering and editing, and is warned of what
 
 test "everyone sees what's disputed, and how many second scores are in" with scenarios, test_tabs {
   play(() => {
-    (cast, _, _) = narrowed_round()
+    cast = narrowed_round().cast
     tab = each(cast.curator, cast.ann).open_tab("/")
     expect tab.texts(css(".tally-count")) == ["3 of 8"]
     tab.click("Ryugu")

@@ -2,7 +2,7 @@
 import calls { Edit, Seen }
 import test_tabs { css }
 import server/scenarios
-import ./helpers { content, narrowed_round, opening_call, split_round }
+import ./helpers { WithDi, content, narrowed_round, opening_call, split_round }
 import ./main { play }
 import ./proposals
 import ./second_look
@@ -12,7 +12,7 @@ import ./ties
 test "a reviewer is led through the proposals that want their second score"
     with scenarios, test_tabs {
   play(() => {
-    (cast, di, _) = split_round()
+    WithDi { cast, di, .. } = split_round()
     cast.curator.send(opening_call(cast))
     tab = di.open_tab("/")
     expect tab.texts(css(".badge")) == ["Second look: 2 for you"]
@@ -41,7 +41,7 @@ test "a reviewer is led through the proposals that want their second score"
 
 test "a reviewer changes a second score, clears it, and gives another" with scenarios, test_tabs {
   play(() => {
-    (cast, di, _) = narrowed_round()
+    WithDi { cast, di, .. } = narrowed_round()
     (address, reading) = ("/rounds/{cast.id}/proposals/1", Server.second_look.dispute(cast.id, 1))
     tab = di.open_tab(address)
     expect tab.is_checked("8") and tab.value("Your note") == "I misread it"
@@ -62,7 +62,7 @@ test "a reviewer changes a second score, clears it, and gives another" with scen
 test "those who can't give a second score are told why, and see nobody else's score"
     with scenarios, test_tabs {
   play(() => {
-    (cast, di, _) = narrowed_round()
+    WithDi { cast, di, .. } = narrowed_round()
     for (viewer, number, words) in [
       (cast.curator, 1, "1 of 3 second scores are in."),
       (di, 2, "This proposal isn't disputed, so your score of 7 stands."),
@@ -76,7 +76,7 @@ test "those who can't give a second score are told why, and see nobody else's sc
 
 test "a first score from a page that was opened earlier is refused" with scenarios, test_tabs {
   play(() => {
-    (cast, di, _) = split_round()
+    WithDi { cast, di, .. } = split_round()
     tab = di.open_tab("/rounds/{cast.id}/proposals/1")
     tab.click("8")
     tab.set_network(:late_request(2s))
@@ -94,7 +94,7 @@ test "a first score from a page that was opened earlier is refused" with scenari
 test "only a proposal with no score left wants a first one, and not one that was edited"
     with scenarios, test_tabs {
   play(() => {
-    (cast, di, _) = split_round()
+    WithDi { cast, di, .. } = split_round()
     _ = cast.curator.send(
       Server.proposals.update(cast.id, 2, Edit.of(content("Clays"), content("Ice")))
     )

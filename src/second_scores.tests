@@ -1,7 +1,7 @@
 // Giving second scores. helpers.tests has the first scores of `split_round`.
 import calls { Edit, Seen }
 import server/scenarios { TestClient, kill, start }
-import ./helpers { locking_call, opening_call, second_score, split_round }
+import ./helpers { WithDi, locking_call, opening_call, second_score, split_round }
 import ./main { play }
 import ./panel
 import ./people { invited }
@@ -27,7 +27,7 @@ fn own_second(viewer: TestClient, id: Str, number: Int) -> Assessment? {
 
 test "a second score is seen by its author, and the others only count it" with scenarios {
   play(() => {
-    (cast, di, _) = split_round()
+    WithDi { cast, di, .. } = split_round()
     (id, admin) = (cast.id, cast.curator)
     expect counts(admin, id) == "-; - - - -; - - -"
     admin.send(opening_call(cast))
@@ -51,7 +51,7 @@ test "a second score is seen by its author, and the others only count it" with s
 
 test "a second score lies from the lowest first score to the highest" with scenarios {
   play(() => {
-    (cast, di, _) = split_round()
+    WithDi { cast, di, .. } = split_round()
     cast.curator.send(opening_call(cast))
     score = each(3, 4, 9, 10)
     reply = di.post_call(second_score(di, cast.id, 1, score))
@@ -66,7 +66,8 @@ test "a second score lies from the lowest first score to the highest" with scena
 test "only those who scored a disputed proposal give it one, during the second look"
     with scenarios {
   play(() => {
-    ((cast, di, _), (ed, ed_id)) = (split_round(), invited("ed"))
+    WithDi { cast, di, .. } = split_round()
+    (ed, ed_id) = invited("ed")
     (id, admin) = (cast.id, cast.curator)
     expect di.send(second_score(di, id, 1, 8)) fails e and e.kind is :forbidden
     admin.send(opening_call(cast))
@@ -80,7 +81,7 @@ test "only those who scored a disputed proposal give it one, during the second l
 test "it can be changed or cleared until the lock, but not from a screen that's out of date"
     with scenarios {
   play(() => {
-    (cast, di, _) = split_round()
+    WithDi { cast, di, .. } = split_round()
     (id, eight, seven) = (cast.id, Assessment { score: 8 }, Assessment { score: 7 })
     cast.curator.send(opening_call(cast))
     _ = di.send(second_score(di, id, 1, 7))

@@ -11,14 +11,15 @@ import ./panel
 import ./people { invited }
 import ./ties
 
+data WithTiedEd { cast: Cast, di: TestClient, ed: TestClient }
+
 // Ann, Bo, Di and Ed are the panel, and each gives proposal 2 a 6. Ed has a tie to proposal 1.
-// Returns Di and Ed too.
-fn round_with_tie() -> (Cast, TestClient, TestClient) {
+fn round_with_tie() -> WithTiedEd {
   (cast, (di, di_id), (ed, ed_id)) = (open_round(1, 2), invited("di"), invited("ed"))
   cast.curator.send(Server.panel.seat(cast.id, [di_id, ed_id]))
   ed.send(Server.ties.declare(cast.id, 1, "My own lab"))
   for reviewer in [cast.ann, cast.bo, di, ed] { score_all(reviewer, cast.id, [none, 6]) }
-  (cast, di, ed)
+  WithTiedEd { cast, di, ed }
 }
 
 // Proposal 1 gets two 9s and a 4, which becomes an 8 in the second look.
@@ -38,7 +39,8 @@ fn counts_in(tab: BrowserTab) -> List<Text> {
 test "the Panel screen's counts leave out the viewer's tie, before the lock and after"
     with scenarios, test_tabs {
   play(() => {
-    ((cast, di, ed), is_locked) = (round_with_tie(), each(false, true))
+    WithTiedEd { cast, di, ed } = round_with_tie()
+    is_locked = each(false, true)
     expect mark_down(cast, low: di, high: cast.ann).status() == 200
     if is_locked { cast.curator.send(locking_call(cast)) }
 
@@ -67,7 +69,8 @@ test "someone with a tie can't tell who marked their proposal down, on the panel
   set_time_limit(5m)
   is_locked = each(false, true)
   two_worlds.run(play, worlds => {
-    ((cast, di, ed), (cy, cy_id)) = (round_with_tie(), invited("cy", :curator))
+    WithTiedEd { cast, di, ed } = round_with_tie()
+    (cy, cy_id) = invited("cy", :curator)
     cast.curator.send(Server.panel.seat(cast.id, [cy_id]))
     cy.send(Server.ties.declare(cast.id, 1, "Co-author"))
     cast.curator.send(Server.panel.unseat(cast.id, cy_id, Seen.of(0)))
