@@ -119,6 +119,19 @@ test "a curator or an admin who sat in the second look can't run that round, but
   })
 }
 
+test "a curator who has a tie from their time on the panel can't record another's"
+    with scenarios, test_tabs {
+  play(() => {
+    cast = open_round(1, 1)
+    cast.ann.send(Server.ties.declare(cast.id, 1, "Co-author"))
+    cast.curator.send(Server.panel.unseat(cast.id, cast.ann_id, Seen.of(0)))
+    cast.curator.send(Server.people.set_role(cast.ann_id, :curator))
+    expect not cast.ann.open_tab("/rounds/{cast.id}/proposals/1").is_visible("Record a tie")
+    expect cast.ann.send(Server.ties.record(cast.id, 1, cast.bo_id, "Co-author")) fails e
+      and e.kind is :forbidden
+  })
+}
+
 test "a curator with a tie can't hand their own laboratory the grain" with scenarios {
   play(() => {
     WithCy { cast, cy, .. } = tied_round(:reviewer)
