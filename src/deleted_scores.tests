@@ -46,7 +46,8 @@ test "a tie deletes a first score, and every second score on that proposal" with
   })
 }
 
-test "so does leaving the panel, and a proposal with no score left takes a new one" with scenarios {
+test "leaving the panel deletes second scores too, and a proposal with no score left takes a new one"
+    with scenarios {
   play(() => {
     WithDi { cast, di, .. } = split_round()
     (id, admin) = (cast.id, cast.curator)

@@ -49,7 +49,7 @@ test "equal first scores come in the same order, whoever gave which" with scenar
   })
 }
 
-test "with nothing disputed, it opens all the same, and shows no scores" with scenarios {
+test "with nothing disputed, a second look opens all the same, and shows no scores" with scenarios {
   play(() => {
     WithDi { cast, di, .. } = split_round()
     (id, admin) = (cast.id, cast.curator)
