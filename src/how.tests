@@ -3,7 +3,7 @@ import server/scenarios
 import ./account { joined }
 import ./main { play }
 
-test "the example follows its sliders" with scenarios, test_tabs {
+test "the example in How it works follows its sliders" with scenarios, test_tabs {
   play(() => {
     tab = joined("ann").open_tab("/")
     tab.click("How it works")
@@ -20,7 +20,7 @@ test "the example follows its sliders" with scenarios, test_tabs {
   })
 }
 
-test "it explains the second look" with scenarios, test_tabs {
+test "How it works explains the second look" with scenarios, test_tabs {
   play(() => {
     tab = joined("ann").open_tab("/how-it-works")
     for words in ["2 or more apart", "without names", "counts in place of their first"] {

@@ -31,7 +31,7 @@ test "each proposal's screen says why it landed where it did" with scenarios, te
   })
 }
 
-test "after the draw, it says when the proposal's lot came up" with scenarios, test_tabs {
+test "after the draw, a proposal's screen says when its lot came up" with scenarios, test_tabs {
   play(() => {
     cast = close_round()
     cast.curator.send(Server.decision.draw(cast.id))
