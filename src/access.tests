@@ -1,3 +1,4 @@
+// Who can see and do what, whichever export they call.
 import calls { Edit, Seen }
 import json
 import server/access_test { Customer }
@@ -22,18 +23,60 @@ import ./second_look
 import ./state { Assessment }
 import ./ties
 
-// This fails if a user can see or change what's another's, or use what's only for staff. It finds
-// each export by itself, so it covers those that are added later.
-test "each route keeps users apart" with scenarios {
-  set_time_limit(5m)
-  access_test.run(play, set_up_users, [
-    :shared("/_calls/account/join"),
-    :shared("/_calls/reset/*"),
-  ])
+// ## Secrets
+
+// The status of each call that `probe` makes. Any that a test doesn't name has to be forbidden.
+data Statuses {
+  change_score: Int = 403,
+  give_score: Int = 403,
+  seat: Int = 403,
+  stale_lock: Int = 403,
+  lock: Int = 403,
+  draw: Int = 403,
+  set_aside: Int = 403,
+  change_second_score: Int = 403,
 }
 
-// The test above lets a `:shared` route send anything. This one plays a scene twice, changing only
-// a secret, and fails if any route then sends an outsider something different.
+const all_forbidden = Statuses {}
+
+// A reviewer who hasn't scored proposal 1 can give it a score, but has none to change.
+const as_reviewer = Statuses { change_score: 400, give_score: 200 }
+
+// The curator can seat someone, but the round isn't ready to lock.
+const as_curator = Statuses { seat: 200, stale_lock: 400, lock: 400, draw: 400, set_aside: 400 }
+
+const as_visitor = Statuses {
+  change_score: 401,
+  give_score: 401,
+  seat: 401,
+  stale_lock: 401,
+  lock: 401,
+  draw: 401,
+  set_aside: 401,
+  change_second_score: 401,
+}
+
+// Makes the calls whose arguments two_worlds can't make up. They guess that Ann found proposal 1
+// hopeless, which is right in just one of the worlds.
+fn probe(cast: Cast, outsider: TestClient, newcomer_id: Str) -> Statuses {
+  (id, guess) = (cast.id, Assessment { score: 2, note: "Hopeless" })
+  stale = Readiness { ..cast.curator.send(Server.locking.readiness(id)), grains: 99 }
+  change = Edit<Assessment?>.of(guess, guess)
+  Statuses {
+    change_score: outsider.post_call(Server.scoring.give(id, 1, Seen.of(1), change)).status(),
+    give_score: outsider.post_call(first_score(id, 1, guess.score, guess.note)).status(),
+    seat: outsider.post_call(Server.panel.seat(id, [cast.ann_id, newcomer_id])).status(),
+    stale_lock: outsider.post_call(Server.locking.lock(id, Seen.of(stale))).status(),
+    lock: outsider.post_call(locking_call(cast)).status(),
+    draw: outsider.post_call(Server.decision.draw(id)).status(),
+    set_aside: outsider.post_call(Server.rounds.set_aside(id, "A guess")).status(),
+    change_second_score: outsider.post_call(Server.second_look.give(id, 1, Seen.of(3), change))
+      .status(),
+  }
+}
+
+// The test of every route lets a `:shared` one send anything. This one plays a scene twice,
+// changing only a secret, and fails if any route then sends an outsider something different.
 test "only curators can tell what a member's email address is" with scenarios {
   set_time_limit(5m)
   two_worlds.run(play, worlds => {
@@ -49,8 +92,8 @@ test "only curators can tell what a member's email address is" with scenarios {
     cy_id =
       admin.send(Server.people.list()).first_where(person => person.name == "Cy")?.id else never
     admin.send(Server.panel.seat(cast.id, [cy_id]))
-    expect probe(cast, cast.bo, cy_id) == [400, 200, 403, 403, 403, 403, 403, 403]
-    expect probe(cast, anonymous(), cy_id).all(status => status == 401)
+    expect probe(cast, cast.bo, cy_id) == as_reviewer
+    expect probe(cast, anonymous(), cy_id) == as_visitor
   })
 }
 
@@ -69,8 +112,8 @@ test "before the lock, nobody else can tell what a reviewer gave, not even the c
 
     // The curator goes first, since Bo's score would hide Ann's. Proposal 2 never gets one, so the
     // lock is refused.
-    expect probe(cast, cast.curator, cy_id) == [403, 403, 200, 400, 400, 400, 400, 403]
-    expect probe(cast, cast.bo, cy_id) == [400, 200, 403, 403, 403, 403, 403, 403]
+    expect probe(cast, cast.curator, cy_id) == as_curator
+    expect probe(cast, cast.bo, cy_id) == as_reviewer
     cast.curator.send(Server.decision.draw(locked.id))
     expect cast.bo.send(Server.ties.record(cast.id, 1, cast.ann_id, "A guess")) fails _
     cast.curator.send(Server.ties.record(cast.id, 2, cast.ann_id, "Co-author"))
@@ -104,8 +147,8 @@ test "a second look shows a first score only to those who scored that disputed p
     // Proposal 3 loses its only score, so the lock is refused.
     cast.curator.send(opening_call(cast))
     for id in [cy_id, cast.bo_id] { cast.curator.send(Server.ties.record(cast.id, 3, id, "Kin")) }
-    expect probe(cast, cast.curator, cy_id) == [403, 403, 200, 400, 400, 400, 400, 403]
-    expect probe(cast, cast.bo, cy_id).all(status => status == 403)
+    expect probe(cast, cast.curator, cy_id) == as_curator
+    expect probe(cast, cast.bo, cy_id) == all_forbidden
     cast.curator.send(Server.decision.draw(locked.id))
   })
 }
@@ -137,8 +180,8 @@ test "another scorer can't tell who gave which first score, or anyone's second s
 
     // Proposal 2 loses its only score, so the lock is refused.
     cast.curator.send(Server.ties.record(cast.id, 2, cy_id, "Kin"))
-    expect probe(cast, cast.curator, cy_id) == [403, 403, 200, 400, 400, 400, 400, 403]
-    expect probe(cast, cy, cy_id) == [403, 403, 403, 403, 403, 403, 403, 400]
+    expect probe(cast, cast.curator, cy_id) == as_curator
+    expect probe(cast, cy, cy_id) == Statuses { change_second_score: 400 }
     cast.curator.send(Server.decision.draw(locked.id))
   })
 }
@@ -149,25 +192,6 @@ fn disagree(cast: Cast, low: TestClient, high: TestClient, second: Assessment) -
   _ = high.send(first_score(cast.id, 1, 9, "Splendid"))
   cast.curator.send(opening_call(cast))
   cast.ann.post_call(second_score(cast.ann, cast.id, 1, second.score, second.note))
-}
-
-// Makes the calls whose arguments two_worlds can't make up, and returns their statuses. They guess
-// that Ann found proposal 1 hopeless, which is right in just one of the worlds.
-fn probe(cast: Cast, outsider: TestClient, newcomer_id: Str) -> List<Int> {
-  (id, guess) = (cast.id, Assessment { score: 2, note: "Hopeless" })
-  readiness = cast.curator.send(Server.locking.readiness(id))
-  replies = [
-    outsider.post_call(Server.scoring.give(id, 1, Seen.of(1), Edit.of(guess, guess))),
-    outsider.post_call(first_score(id, 1, guess.score, guess.note)),
-    outsider.post_call(Server.panel.seat(id, [cast.ann_id, newcomer_id])),
-    outsider.post_call(Server.locking.lock(id, Seen.of(Readiness { ..readiness, grains: 99 }))),
-    outsider.post_call(locking_call(cast)),
-    outsider.post_call(Server.decision.draw(id)),
-    outsider.post_call(Server.rounds.set_aside(id, "A guess")),
-    outsider.post_call(Server.second_look.give(id, 1, Seen.of(3), Edit.of(guess, guess))),
-  ]
-
-  replies.map(reply => Int(reply.status()))
 }
 
 test "after the lock, someone with a tie can't tell who gave which score, or what they wrote"
@@ -191,12 +215,12 @@ test "after the lock, someone with a tie can't tell who gave which score, or wha
     )
 
     cast.curator.send(locking_call(cast))
-    expect probe(cast, cy, cast.bo_id) == [403, 403, 403, 403, 403, 403, 403, 403]
+    expect probe(cast, cy, cast.bo_id) == all_forbidden
   })
 }
 
-// The first test knows a leak by a name, and a round's readiness has only numbers. This one would
-// notice any number that depended on another round.
+// The test of every route knows a leak by a name, and a round's readiness has only numbers. This
+// one would notice any number that depended on another round.
 test "a reviewer can't tell that there's another round, or anything in it" with scenarios {
   set_time_limit(5m)
   two_worlds.run(play, worlds => {
@@ -219,7 +243,7 @@ test "a reviewer can't tell that there's another round, or anything in it" with 
     hidden_id = json.decode<Text>(started.body)
     expect cast.bo.send(Server.locking.readiness(hidden_id)) fails e and e.kind is :not_found
     expect cast.bo.send(Server.locking.readiness(cast.id)).unscored == [1, 2]
-    expect probe(cast, cast.bo, cy_id) == [400, 200, 403, 403, 403, 403, 403, 403]
+    expect probe(cast, cast.bo, cy_id) == as_reviewer
   })
 }
 
@@ -264,6 +288,18 @@ test "a stranger is answered as if the round didn't exist" with scenarios {
     expect replies.all(reply => reply.status() == 404 and reply.contains("There's no such round"))
     expect stranger.send(Server.rounds.list()).is_empty()
   })
+}
+
+// ## Every route
+
+// This fails if a user can see or change what's another's, or use what's only for staff. It finds
+// each export by itself, so it covers those that are added later.
+test "each route keeps users apart" with scenarios {
+  set_time_limit(5m)
+  access_test.run(play, set_up_users, [
+    :shared("/_calls/account/join"),
+    :shared("/_calls/reset/*"),
+  ])
 }
 
 // List what a lower role may use after `except`, so that a route that's added later is refused too.
