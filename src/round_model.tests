@@ -3,7 +3,7 @@
 import calls { Edit, Seen }
 import server/scenarios { TestClient, kill, start }
 import ../share/cutoff { Score }
-import ./decision
+import ./decision { Placing }
 import ./figures { Figures, Mean }
 import ./helpers { Cast, content, locking_call, open_round, opening_call, score_all }
 import ./main { play }
@@ -40,6 +40,8 @@ type Step =
 type Runner = admin | bo
 
 type Steps = List<(Runner, Step)> where it.size <= 16
+
+// ## The model
 
 // It starts with one grain, two proposals, and Ann's score for each.
 type Model {
@@ -217,6 +219,8 @@ fn Model.apply(edit self, runner: Runner, step: Step) {
   @seconds.retain((key, _) => not swayed.has(key.1))
 }
 
+// ## The same steps on the server
+
 fn client_of(cast: Cast, who: Who) -> TestClient {
   if who is :ann { cast.ann } else { cast.bo }
 }
@@ -273,10 +277,13 @@ fn send(cast: Cast, model: Model, runner: Runner, step: Step) -> Int {
   reply.status()
 }
 
+// ## The tests
+// Generated steps alone would seldom get far, so each test opens with a few of its own.
+
 test "a round agrees with a plain model" (bo_tie: Duty?, steps: Steps) with scenarios {
   set_time_limit(5m)
 
-  // Generated steps alone would seldom leave Bo off the panel with a tie.
+  // Bo may be left off the panel with a tie.
   opening: Steps = if bo_tie is some(by) {
     [(:admin, :add_tie(by, :bo, 2)), (:admin, :unseat(:bo))]
   } else {
@@ -286,7 +293,7 @@ test "a round agrees with a plain model" (bo_tie: Duty?, steps: Steps) with scen
   compare(opening, steps)
 }
 
-// Nor would they often reach a dispute.
+// This opens with a dispute.
 test "a second look agrees with a plain model" (first: Score, second: Score, steps: Steps)
     with scenarios {
   set_time_limit(5m)
@@ -301,7 +308,7 @@ test "a second look agrees with a plain model" (first: Score, second: Score, ste
   compare(opening, steps)
 }
 
-// Or take Bo off the panel just before a second look, or during one.
+// Bo is taken off the panel just before a second look, or during one.
 test "who runs a round agrees with a plain model" (leaves_first: Bool, steps: Steps)
     with scenarios {
   set_time_limit(5m)
@@ -309,7 +316,7 @@ test "who runs a round agrees with a plain model" (leaves_first: Bool, steps: St
   compare(if leaves_first { opening.reversed() } else { opening }, steps)
 }
 
-// Or have both sides enter the same tie, and then one of them remove it.
+// Both sides enter the same tie, and then one of them removes it.
 test "a tie from both sides agrees with a plain model" (first: Duty, remover: Duty, steps: Steps)
     with scenarios {
   set_time_limit(5m)
@@ -320,6 +327,39 @@ test "a tie from both sides agrees with a plain model" (first: Duty, remover: Du
   ]
 
   compare(opening, steps)
+}
+
+// ## Comparing the two
+
+// Takes these steps, and then tries to lock and draw.
+fn compare(opening: Steps, steps: Steps) {
+  play(() => {
+    cast = open_round(1, 2)
+    score_all(cast.ann, cast.id, [5, 5])
+    cast.curator.send(Server.people.set_role(cast.bo_id, :curator))
+
+    var model = Model {}
+    for (runner, step) in opening + steps + [(:admin, :lock), (:admin, :draw)] {
+      take_step(cast, edit model, runner, step)
+      expect_counts(cast, model)
+      expect_ties(cast, model)
+      expect_who_runs(cast, model)
+      for who in model.panel {
+        expect_own_scores(cast, model, who)
+        expect_disputes(cast, model, who)
+      }
+    }
+
+    expect_figures(cast, model)
+    expect_decision(cast, model)
+  })
+}
+
+// The server accepts a step just if the model allows it.
+fn take_step(cast: Cast, edit model: Model, runner: Runner, step: Step) {
+  status = send(cast, model, runner, step)
+  expect (status == 200) == model.allows(runner, step) and status < 500
+  if model.allows(runner, step) { model.apply(runner, step) }
 }
 
 // The admin, and Bo, who is a curator and so sees the round even from off its panel.
@@ -346,59 +386,54 @@ fn expect_ties(cast: Cast, model: Model) {
   }
 }
 
-fn compare(opening: Steps, steps: Steps) {
-  play(() => {
-    cast = open_round(1, 2)
-    score_all(cast.ann, cast.id, [5, 5])
-    cast.curator.send(Server.people.set_role(cast.bo_id, :curator))
+fn expect_who_runs(cast: Cast, model: Model) {
+  expect cast.bo.send(Server.rounds.one(cast.id)).may_run == model.is_run_by(:bo)
+}
 
-    var model = Model {}
-    for (runner, step) in opening + steps + [(:admin, :lock), (:admin, :draw)] {
-      status = send(cast, model, runner, step)
-      expect (status == 200) == model.allows(runner, step) and status < 500
-      if model.allows(runner, step) { model.apply(runner, step) }
+fn expect_own_scores(cast: Cast, model: Model, who: Who) {
+  listed = client_of(cast, who).send(Server.proposals.list(cast.id))
+  expect listed.map(row => (row.number, row.own_score, row.own_status is :tied))
+    == model.numbers.map(
+      n => (n, model.scores.get((who, n)).map(it => Int(it)), model.has_tie(who, n))
+    )
+}
 
-      expect_counts(cast, model)
-      expect_ties(cast, model)
-      expect cast.bo.send(Server.rounds.one(cast.id)).may_run == model.is_run_by(:bo)
-      for who in model.panel {
-        listed = client_of(cast, who).send(Server.proposals.list(cast.id))
-        expect listed.map(row => (row.number, row.own_score, row.own_status is :tied))
-          == model.numbers.map(
-            n => (n, model.scores.get((who, n)).map(it => Int(it)), model.has_tie(who, n))
-          )
-        for number in model.numbers {
-          dispute = client_of(cast, who).send(Server.second_look.dispute(cast.id, number))
-          shown = dispute?.first_assessments.map(all => all.map(it => it.score))
-          expect (dispute is not none) == model.is_disputed(number)
-          expect shown
-            == if model.sees_firsts(who, number) { some(model.firsts_for(number)) } else { none }
-          expect dispute?.own_second?.score == model.seconds.get((who, number))
-        }
-      }
-    }
+fn expect_disputes(cast: Cast, model: Model, who: Who) {
+  for number in model.numbers {
+    dispute = client_of(cast, who).send(Server.second_look.dispute(cast.id, number))
+    shown = dispute?.first_assessments.map(all => all.map(it => it.score))
+    expect (dispute is not none) == model.is_disputed(number)
+    expect shown
+      == if model.sees_firsts(who, number) { some(model.firsts_for(number)) } else { none }
+    expect dispute?.own_second?.score == model.seconds.get((who, number))
+  }
+}
 
-    for viewer in viewers {
-      client = if viewer is none { cast.curator } else { cast.bo }
-      sent = client.send(Server.figures.of_panel(cast.id))
-      expect (sent is not none) == model.is_locked
-      rows = sent?.reviewers else continue
-      expect rows.map(row => (row.reviewer_id, row.figures))
-        == model.panel.map(who => (id_of(cast, who), model.figures(viewer, who)))
-    }
+fn expect_figures(cast: Cast, model: Model) {
+  for viewer in viewers {
+    client = if viewer is none { cast.curator } else { cast.bo }
+    sent = client.send(Server.figures.of_panel(cast.id))
+    expect (sent is not none) == model.is_locked
+    rows = sent?.reviewers else continue
+    expect rows.map(row => (row.reviewer_id, row.figures))
+      == model.panel.map(who => (id_of(cast, who), model.figures(viewer, who)))
+  }
+}
 
-    decision = cast.curator.send(Server.decision.one(cast.id))
-    expect (decision is not none) == model.is_locked
-    placings = decision?.placings else return
-    expect decision?.is_set_aside == model.is_set_aside
-    is_never_drawn = model.is_set_aside and not model.is_drawn and not model.has_clear_winner()
-    expect placings.count(placing => placing.outcome.gets_grain) == Int(not is_never_drawn)
-    expect placings.map(placing => placing.entry.number).sorted() == model.numbers
-    for placing in placings {
-      scores = model.scores_for(placing.entry.number)
-      expect scores.min() == placing.entry.low and scores.max() == placing.entry.high
-      firsts = if model.has_second_look { model.firsts_for(placing.entry.number) } else { [] }
-      expect firsts.min() == placing.first_range?.low and firsts.max() == placing.first_range?.high
-    }
-  })
+fn expect_decision(cast: Cast, model: Model) {
+  decision = cast.curator.send(Server.decision.one(cast.id))
+  expect (decision is not none) == model.is_locked
+  placings = decision?.placings else return
+  expect decision?.is_set_aside == model.is_set_aside
+  is_never_drawn = model.is_set_aside and not model.is_drawn and not model.has_clear_winner()
+  expect placings.count(placing => placing.outcome.gets_grain) == Int(not is_never_drawn)
+  expect placings.map(placing => placing.entry.number).sorted() == model.numbers
+  for placing in placings { expect_ranges(placing, model) }
+}
+
+fn expect_ranges(placing: Placing, model: Model) {
+  scores = model.scores_for(placing.entry.number)
+  expect scores.min() == placing.entry.low and scores.max() == placing.entry.high
+  firsts = if model.has_second_look { model.firsts_for(placing.entry.number) } else { [] }
+  expect firsts.min() == placing.first_range?.low and firsts.max() == placing.first_range?.high
 }
