@@ -226,6 +226,19 @@ test "a round with no close call, or no clear winner, says so" with scenarios, t
   })
 }
 
+test "the tray draws up to 24 grains, and none if there are more" with scenarios, test_tabs {
+  play(() => {
+    (grains, spare) = each((24, 22), (25, 23))
+    cast = open_round(grains, 2)
+    score_all(cast.ann, cast.id, [1, 7])
+    cast.curator.send(locking_call(cast))
+    tab = cast.curator.open_tab("/rounds/{cast.id}/decision")
+    expect tab.is_visible("Every proposal is accepted, with {spare} grains to spare.")
+    expect tab.texts(css(".tray li")).join(" ")
+      == if grains == 24 { "#2 #1" + " Spare".repeat(22) } else { "" }
+  })
+}
+
 test "the command on the screen gives each ticket, and the lowest won" with scenarios, test_tabs {
   play(() => {
     cast = close_round()

@@ -4,10 +4,12 @@ import tasks
 import server/scenarios
 import ./helpers {
   Cast, WithDi, disputed, first_score, first_scores_shown, last_line, lock_and_read, locking_call,
-  narrowed_round, open_round, opening_call, second_score, split_round,
+  narrowed_round, open_round, opening_call, score_all, second_score, split_round,
 }
+import ./history
 import ./main { play }
 import ./panel
+import ./people { invited }
 import ./proposals
 import ./rounds
 import ./scoring
@@ -102,6 +104,48 @@ test "second scores stay on a proposal that loses no first score" with scenarios
     cast.curator.send(Server.panel.unseat(cast.id, di_id, Seen.of(4)))
     expect cast.bo.send(Server.proposals.list(cast.id)).map(row => row.own_second_score)
       == [none, none, none, 3]
+  })
+}
+
+test "a removal's line counts every score that it deleted, even for someone with a tie"
+    with scenarios {
+  play(() => {
+    (cast, (di, di_id), (ed, ed_id)) = (open_round(1, 2), invited("di"), invited("ed"))
+    (id, admin) = (cast.id, cast.curator)
+    admin.send(Server.panel.seat(id, [di_id, ed_id]))
+    ed.send(Server.ties.declare(id, 1, "My own lab"))
+    for reviewer in [cast.ann, cast.bo] { score_all(reviewer, id, [9, 6]) }
+    score_all(di, id, [4, 6])
+    score_all(ed, id, [none, 6])
+    admin.send(opening_call(cast))
+    _ = di.send(second_score(di, id, 1, 8))
+
+    admin.send(Server.panel.unseat(id, cast.bo_id, Seen.of(2)))
+    for viewer in [ed, admin] {
+      expect viewer.send(Server.history.list(id))[0].sentence
+        == "Admin took bo off the panel, which deleted 2 scores and 1 second score."
+    }
+
+    expect lock_and_read(cast) == ["4-9 (was 4-9) in_lottery", "6-6 (was 6-6) in_lottery"]
+  })
+}
+
+test "recording a tie that's already declared deletes nothing more" with scenarios {
+  play(() => {
+    (cast, (di, di_id), (ed, ed_id)) = (open_round(1, 1), invited("di"), invited("ed"))
+    (id, admin) = (cast.id, cast.curator)
+    admin.send(Server.panel.seat(id, [di_id, ed_id]))
+    for reviewer in [cast.ann, cast.bo] { score_all(reviewer, id, [9]) }
+    score_all(di, id, [4])
+    score_all(ed, id, [6])
+    admin.send(opening_call(cast))
+    cast.ann.send(Server.ties.declare(id, 1, "Co-author"))
+    expect last_line(cast).ends_with("(Co-author), which deleted 1 score.")
+
+    _ = di.send(second_score(di, id, 1, 8))
+    admin.send(Server.ties.record(id, 1, cast.ann_id, "Same laboratory"))
+    expect last_line(cast) == "Admin entered ann's tie to proposal 1 (Same laboratory)."
+    expect lock_and_read(cast) == ["6-9 (was 4-9) accepted"]
   })
 }
 

@@ -216,6 +216,22 @@ test "a curator can't keep a reviewer from declaring their tie" with scenarios, 
   })
 }
 
+test "removing a declaration twice leaves the record, even if it has the same reason"
+    with scenarios {
+  play(() => {
+    cast = open_round(1, 1)
+    (id, ann) = (cast.id, cast.ann)
+    ann.send(Server.ties.declare(id, 1, "Co-author"))
+    cast.curator.send(Server.ties.record(id, 1, cast.ann_id, "Co-author"))
+    (removing, listing) =
+      (Server.ties.remove(id, 1, cast.ann_id, Seen.of("Co-author")), Server.ties.list(id, 1))
+    ann.send(removing)
+    expect ann.send(listing).map(tie => tie.entered_by) == [:curator]
+    expect ann.send(removing) fails e and e.kind is :forbidden
+    expect ann.send(listing).map(tie => tie.entered_by) == [:curator]
+  })
+}
+
 test "a tie's record stands, however it races the removal of a declaration and a score"
     with scenarios {
   set_time_limit(2m)
@@ -289,6 +305,27 @@ test "the Panel screen's counts leave out the viewer's tie, before the lock and 
     expect tied.texts(css(".accepted .first-range")) == ["First range: 4 to 9"]
     expect tied.texts(css(".accepted .bar b")) == ["8", "9"]
     expect tied.texts(css(".accepted .result")) == ["Accepted"]
+  })
+}
+
+test "the Panel screen names each of the viewer's ties once, and leaves them all out"
+    with scenarios, test_tabs {
+  play(() => {
+    (cast, (ed, ed_id)) = (open_round(1, 3), invited("ed"))
+    (id, admin) = (cast.id, cast.curator)
+    admin.send(Server.panel.seat(id, [ed_id]))
+    score_all(cast.ann, id, [9, 6, 2])
+    for number in [1, 3] { ed.send(Server.ties.declare(id, number, "My own lab")) }
+    admin.send(Server.ties.record(id, 1, ed_id, "Their own lab"))
+    score_all(ed, id, [none, 8])
+    admin.send(locking_call(cast))
+
+    // Ann's is the first row. It has her count, and then her mean, lowest on and highest on.
+    anns_row = css("li:first-child .tally-count, li:first-child .figures dd")
+    tied = ed.open_tab("/rounds/{id}/panel")
+    expect tied.has_text(css(".left-out"), "You have a tie to proposals 1, 3.")
+    expect tied.texts(anns_row) == ["1 of 1", "6.0", "1", "0"]
+    expect admin.open_tab("/rounds/{id}/panel").texts(anns_row) == ["3 of 3", "5.7", "1", "0"]
   })
 }
 

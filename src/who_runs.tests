@@ -177,6 +177,20 @@ test "a curator who left before the second look runs the round, unless seated ag
   })
 }
 
+test "one curator can bar another, by seating them in a second look and taking them off"
+    with scenarios {
+  play(() => {
+    (cast, (cy, _)) = (open_round(1, 1), invited("cy", :curator))
+    admin_id = id_of(cy, "admin")
+    score_all(cast.ann, cast.id, [5])
+    cast.curator.send(opening_call(cast))
+    cy.send(Server.panel.seat(cast.id, [admin_id]))
+    cy.send(Server.panel.unseat(cast.id, admin_id, Seen.of(0)))
+    expect is_refused(cast.curator.post_call(locking_call(cast)), :bar)
+    expect cy.send(locking_call(cast)) succeeds
+  })
+}
+
 test "a reviewer who sat in the second look is barred, even if they're made a curator afterward"
     with scenarios {
   play(() => {
@@ -199,6 +213,25 @@ test "a bar outlasts an attempt to withdraw that person's invitation, and send i
     expect cast.curator.send(Server.people.withdraw(di_id)) fails e
       and e.message.contains("the second look of “Ryugu”")
     expect is_refused(invited("di", :curator).0.post_call(locking_call(cast)), :bar)
+  })
+}
+
+test "a bar goes with its round, and the invitation can then be withdrawn" with scenarios {
+  play(() => {
+    cast = open_round(1, 1)
+    (id, admin) = (cast.id, cast.curator)
+    admin.send(Server.people.invite("fay", "fay@example.com", :reviewer))
+    fay_id = id_of(admin, "fay")
+    score_all(cast.ann, id, [5])
+    admin.send(opening_call(cast))
+    admin.send(Server.panel.seat(id, [fay_id]))
+    admin.send(Server.panel.unseat(id, fay_id, Seen.of(0)))
+    expect admin.send(Server.people.withdraw(fay_id)) fails e
+      and e.message.contains("the second look of “Ryugu”")
+
+    admin.send(Server.proposals.withdraw(id, 1, Seen.of(1)))
+    admin.send(Server.rounds.delete(id, Seen.of(Details { title: "Ryugu", grains: 1 })))
+    expect admin.send(Server.people.withdraw(fay_id)) succeeds
   })
 }
 
@@ -291,5 +324,31 @@ test "a curator who sat in the second look reads each screen, and is told why it
     ]
 
     expect_only_reads(barred_round(), :bar, screens + shared_screens)
+  })
+}
+
+test "a curator with both a tie and a bar is told of the bar, which outlasts the tie"
+    with scenarios, test_tabs {
+  play(() => {
+    WithCy { cast, cy, cy_id } = round_with_cy()
+    (id, admin) = (cast.id, cast.curator)
+    score_all(cast.ann, id, [5, 5])
+    cy.send(Server.ties.declare(id, 2, "My own lab"))
+    admin.send(opening_call(cast))
+    admin.send(Server.panel.unseat(id, cy_id, Seen.of(0)))
+
+    desk = cy.open_tab("/")
+    for path in ["", "/proposals/2", "/panel", "/decision", "/history"] {
+      desk.visit("/rounds/{id}{path}")
+      expect desk.has_text(css(".cannot-run"), Cause.bar.notice)
+        and not desk.has_text(css(".cannot-run"), Cause.tie.notice)
+    }
+
+    reply = cy.post_call(locking_call(cast))
+    expect is_refused(reply, :bar) and not is_refused(reply, :tie)
+
+    admin.send(Server.proposals.withdraw(id, 2, Seen.of(1)))
+    expect is_refused(cy.post_call(locking_call(cast)), :bar)
+    expect admin.send(locking_call(cast)) succeeds
   })
 }
