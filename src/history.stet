@@ -33,17 +33,6 @@ pub fn record_for_reviewer(edit db: State, edit tx: Tx, reviewer_id: Str, act: S
   }
 }
 
-// The end of an act that may have deleted some first scores, and second scores along with them.
-pub fn deleting(scores: Int, second_scores: Int) -> Text {
-  if scores == 0 { return "" }
-  var cost = ", which deleted {scores.with_noun("score", "scores")}"
-  if second_scores > 0 {
-    cost.add(" and {second_scores.with_noun("second score", "second scores")}")
-  }
-
-  cost
-}
-
 pub data ListedEvent { key id: Text, at: Moment, sentence: Text }
 
 pub ListedEvent is fields.Fields

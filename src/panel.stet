@@ -4,6 +4,7 @@ import server/backend { Tx, User }
 import server/members
 import ./access
 import ./account
+import ./deleting
 import ./history
 import ./progress { Tally }
 import ./state { Round, State }
@@ -56,8 +57,7 @@ fn check_can_sit(user: User, accounts: members.Members, people: [Text]) {
   }
 }
 
-// Their scores go, and so does every second score that those may have swayed. Their ties stay, in
-// case they're seated again. `scores_given` counts both their first and their second scores.
+// Their scores go. Their ties stay, in case they're seated again.
 export mutation unseat(
   user: User,
   edit db: State,
@@ -66,26 +66,31 @@ export mutation unseat(
   reviewer_id: Text,
   scores_given: Seen<Int>,
 ) {
-  var round = access.round_to_change(db, user, round_id)
+  round = access.round_to_change(db, user, round_id)
   if not round.panel.has(reviewer_id) { return }
-  given = progress.tally(db, round_id, db.numbers(round_id), [reviewer_id]).given
-  given_again = progress.second_look(db, round_id, [reviewer_id])?.scores.given else 0
-  scores_given.check_unchanged(given + given_again)
+  scores_given.check_unchanged(count_scores(db, round_id, reviewer_id))
 
-  second_scores = db.second_scores.count_under(round_id)
-  state.remove_pairings(
-    edit db.second_scores,
-    round_id,
-    key => db.reviews.has((round_id, key.1, reviewer_id)),
-  )
-  swayed = second_scores - db.second_scores.count_under(round_id)
-  (name, cost) = (account.name_of(db, reviewer_id), history.deleting(given, swayed))
-  history.record(edit db, edit tx, round_id, "took {name} off the panel{cost}")
+  take_off_panel(edit db, round_id, round, reviewer_id)
+  theirs = db.reviews.keys_in(:under(round_id)).filter(key => key.2 == reviewer_id)
+  prove every key in theirs { key.0 == round_id }  // So no locked round is touched.
+  deleted = deleting.first_scores(edit db, theirs)
+  act = "took {account.name_of(db, reviewer_id)} off the panel{deleted.clause()}"
+  history.record(edit db, edit tx, round_id, act)
+}
+
+// Their first and second scores together, as the Panel screen shows them.
+fn count_scores(db: State, round_id: Str, reviewer_id: Text) -> Int {
+  firsts = progress.tally(db, round_id, db.numbers(round_id), [reviewer_id]).given
+  seconds = progress.second_look(db, round_id, [reviewer_id])?.scores.given else 0
+  firsts + seconds
+}
+
+// In a second look they may have read the sealed scores, so they're barred from running the round.
+fn take_off_panel(edit db: State, round_id: Str, take round: Round, reviewer_id: Str) {
   round.panel.retain(id => id != reviewer_id)
   if db.second_looks.has(round_id) and not round.barred.has(reviewer_id) {
     round.barred.push(reviewer_id)
   }
 
   db.rounds.put(round_id, round)
-  state.remove_pairings(edit db.reviews, round_id, key => key.2 == reviewer_id)
 }

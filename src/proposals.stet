@@ -3,6 +3,7 @@ import calls { Edit, Seen }
 import fields
 import server/backend { Tx, User }
 import ./access
+import ./deleting
 import ./history
 import ./progress { Due, Status, Tally }
 import ./state { Assessment, Laboratory, Paragraphs, Proposal, Round, State, Title }
@@ -134,10 +135,9 @@ export mutation withdraw(
 ) {
   saved = access.proposal_to_change(db, user, round_id, number)
   revision.check_unchanged(saved.revision)
-  second_scores = db.second_scores.remove_range(:under((round_id, number))).size
-  cost = history.deleting(db.reviews.count_under((round_id, number)), second_scores)
-  history.record(edit db, edit tx, round_id, "withdrew proposal {number}, “{saved.title}”{cost}")
   db.proposals.remove((round_id, number))
-  state.remove_pairings(edit db.reviews, round_id, key => key.1 == number)
-  state.remove_pairings(edit db.ties, round_id, key => key.1 == number)
+  _ = db.ties.remove_range(:under((round_id, number)))
+  deleted = deleting.first_scores(edit db, db.reviews.keys_in(:under((round_id, number))))
+  act = "withdrew proposal {number}, “{saved.title}”{deleted.clause()}"
+  history.record(edit db, edit tx, round_id, act)
 }

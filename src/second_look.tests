@@ -1,5 +1,5 @@
 // Opening a second look, and what it fixes. helpers.tests has the scores of `split_round`.
-// disputes.tests, second_scores.tests and deleted_scores.tests go on from here.
+// disputes.tests, second_scores.tests and deleting.tests go on from here.
 import calls { Edit, Seen }
 import tasks
 import test_tabs { css }

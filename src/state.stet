@@ -162,34 +162,6 @@ pub fn State.has_tie_in(self, round_id: Str, user_id: Str) -> Bool {
   @ties.keys_in(:under(round_id)).any(key => key.2 == user_id)
 }
 
-// Removes the round's rows whose keys match.
-pub fn remove_pairings<T: store.Row + Copy + Owned>(
-  edit table: store.Table<Pairing, T>,
-  round_id: Str,
-  matches: fn(Pairing) -> Bool,
-) {
-  claim every key: Pairing {
-    if key.0 == round_id and matches(key) {
-      table.row(key) is none
-    } else {
-      identical(table.row(key), (old table).row(key))
-    }
-  }
-
-  matching = table.all().under(round_id).keys().filter(matches)
-  for done, key in matching {
-    invariant every other: Pairing {
-      if matching[..done].has(other) {
-        table.row(other) is none
-      } else {
-        identical(table.row(other), (old table).row(other))
-      }
-    }
-
-    table.remove(key)
-  }
-}
-
 pub const database = saved_state.Database<State>.new()
 
 // Users sign in with an email address that they've shown is theirs. Their session is in a cookie.

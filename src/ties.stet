@@ -5,6 +5,7 @@ import fields
 import server/backend { Tx, User }
 import ./access
 import ./account
+import ./deleting
 import ./history
 import ./state { Duty, Pairing, Reason, State, Tie }
 
@@ -128,22 +129,16 @@ fn set_reason(edit db: State, pairing: Pairing, side: Duty, reason: Reason?) {
   }
 }
 
-// Any score goes for good, and doesn't come back if the tie is removed. It may have swayed the
-// proposal's second scores, so they all go with it.
+// Any score goes for good, and doesn't come back if the tie is removed.
 fn add(edit db: State, edit tx: Tx, pairing: Pairing, side: Duty, reason: Reason) {
   if db.ties.get(pairing) is some(tie) and tie.reason_from(side) is not none {
     fail calls.invalid("That tie is already on record.")
   }
 
-  had_score = db.reviews.has(pairing)
-  cost = history.deleting(Int(had_score), db.second_scores.count_under((pairing.0, pairing.1)))
-  act = "entered {describe(db, pairing, side)} ({reason}){cost}"
-  history.record(edit db, edit tx, pairing.0, act)
   set_reason(edit db, pairing, side, reason)
-  db.reviews.remove(pairing)
-  if had_score {
-    _ = db.second_scores.remove_range(:under((pairing.0, pairing.1)))
-  }
+  deleted = deleting.first_scores(edit db, [pairing])
+  act = "entered {describe(db, pairing, side)} ({reason}){deleted.clause()}"
+  history.record(edit db, edit tx, pairing.0, act)
 }
 
 // A reviewer removes their declaration, and a curator removes the record.

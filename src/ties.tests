@@ -1,4 +1,4 @@
-// Ties, and what they hide. who_runs.tests has a curator who has one, and deleted_scores.tests has
+// Ties, and what they hide. who_runs.tests has a curator who has one, and deleting.tests has
 // what one deletes in a second look.
 import calls { Seen }
 import tasks

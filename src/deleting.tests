@@ -1,4 +1,4 @@
-// Ties, leaving the panel and withdrawals, during a second look. helpers.tests has the rounds.
+// What a tie, a removal and a withdrawal delete in a second look. helpers.tests has the rounds.
 import calls { Seen }
 import tasks
 import server/scenarios
