@@ -2,10 +2,9 @@
 // test the user themselves.
 import calls
 import server/backend { User }
-import server/private_rows
-import ../share/cutoff
+import ./disputes
 import ./roles { Role }
-import ./state { Assessment, Duty, Event, Lock, Pairing, Proposal, Round, State, Tie }
+import ./state { Duty, Event, Lock, Pairing, Proposal, Round, State, Tie }
 
 // ## Rounds
 
@@ -108,6 +107,11 @@ pub fn check_may_seat(user: User, reviewer_id: Str) {
   }
 }
 
+pub fn lock(db: State, user: User, round_id: Str) -> Lock? {
+  _ = round(db, user, round_id)
+  db.locks.get(round_id)
+}
+
 // A round's events, with their ids, oldest first.
 pub fn history(db: State, user: User, round_id: Str) -> List<(Text, Event)> {
   _ = round(db, user, round_id)
@@ -155,13 +159,6 @@ pub fn proposal_to_score(db: State, user: User, round_id: Str, number: Int) -> P
   saved
 }
 
-pub fn check_may_score_again(db: State, user: User, round_id: Str, number: Int) {
-  _ = proposal_to_review(db, user, round_id, number)
-  if not (db.reviews.has((round_id, number, user.id)) and is_disputed(db, round_id, number)) {
-    fail calls.forbidden("You can only give a second score to a disputed proposal that you scored.")
-  }
-}
-
 // ## Ties
 
 // The ties to a proposal, with their reviewers' ids.
@@ -198,188 +195,25 @@ pub fn may_remove_tie(
   }
 }
 
-// ## Scores
-// main.stet lists the functions that may open an assessment.
+// ## Other people's scores
+// These say who may see them. disputes.stet and sealed.stet open them.
 
-pub fn own_assessment(db: State, user: User, round_id: Str, number: Int) -> Assessment? {
-  claim if result is not none {
-    db.reviews.row((round_id, number, user.id))?.assessment.owner == user.id
-  }
-
-  review = try db.reviews.get((round_id, number, user.id))
-  review.assessment.read(private_rows.read_as(user.id))
+// Whether they may compare a proposal's first scores, without names, and give it a second score.
+pub fn may_compare_scores(db: State, user: User, round_id: Str, number: Int) -> Bool {
+  not db.locks.has(round_id)
+    and db.reviews.has((round_id, number, user.id))
+    and disputes.is_disputed(db, round_id, number)
 }
 
-pub fn own_second(db: State, user: User, round_id: Str, number: Int) -> Assessment? {
-  claim if result is not none {
-    db.second_scores.row((round_id, number, user.id))?.assessment.owner == user.id
-  }
-
-  second = try db.second_scores.get((round_id, number, user.id))
-  second.assessment.read(private_rows.read_as(user.id))
-}
-
-pub spec fn saved_first(db: State, pairing: Pairing) -> Assessment? {
-  db.reviews.row(pairing)?.assessment.read(private_rows.read_as(pairing.2))
-}
-
-// Every key has one. This uses `filter_map` since privacy.stet's proofs can't follow a panic here.
-fn first_assessments(db: State, round_id: Str, number: Int) -> List<Assessment> {
-  claim result
-    == db.reviews.keys_in(:under((round_id, number)))
-      .map(key => saved_first(db, key))
-      .filter_map(first => first)
-  claim every first in result {
-    any id: Text { saved_first(db, (round_id, number, id)) == first }
-  }
-
-  claim every id: Text {
-    if saved_first(db, (round_id, number, id)) is some(first) { result.has(first) }
-  }
-
-  db.reviews.keys_in(:under((round_id, number)))
-    .map(key => first_assessment(db, key))
-    .filter_map(first => copy first)
-}
-
-fn first_assessment(db: State, pairing: Pairing) -> Assessment? {
-  claim result == saved_first(db, pairing)
-
-  review = try db.reviews.get(pairing)
-  review.assessment.read(private_rows.read_as(pairing.2))
-}
-
-// Whether the second look is open, and two of the proposal's first scores are 2 or more apart.
-pub spec fn has_dispute(db: State, round_id: Str, number: Int) -> Bool {
-  db.second_looks.row(round_id) is not none and any low_id: Text {
-    any high_id: Text {
-      saved_first(db, (round_id, number, low_id)) is some(low)
-        and saved_first(db, (round_id, number, high_id)) is some(high)
-        and high.score - low.score >= 2
-    }
+pub fn check_may_score_again(db: State, user: User, round_id: Str, number: Int) {
+  _ = proposal_to_review(db, user, round_id, number)
+  if not may_compare_scores(db, user, round_id, number) {
+    fail calls.forbidden("You can only give a second score to a disputed proposal that you scored.")
   }
 }
 
-// Anyone who sees the round may know this much of its scores.
-pub fn is_disputed(db: State, round_id: Str, number: Int) -> Bool {
-  claim result == has_dispute(db, round_id, number)
-
-  if not db.second_looks.has(round_id) { return false }
-  scores = first_assessments(db, round_id, number).map(first => first.score)
-  cutoff.entry_for(number, scores) is some(range) and range.high - range.low >= 2
-}
-
-// A disputed proposal's first assessments, for a reviewer who gave one of them, until the lock.
-pub fn unsigned_assessments(
-  db: State,
-  user: User,
-  round_id: Str,
-  number: Int,
-) -> List<Assessment>? {
-  claim (result is not none)
-    == (db.reviews.has((round_id, number, user.id))
-      and is_disputed(db, round_id, number)
-      and not db.locks.has(round_id))
-
-  // They're just that proposal's, lowest first.
-  claim if result is some(shown) {
-    every assessment in shown {
-      any id: Text { saved_first(db, (round_id, number, id)) == assessment }
-    }
-  }
-
-  claim if result is some(shown) {
-    every id: Text {
-      if saved_first(db, (round_id, number, id)) is some(assessment) { shown.has(assessment) }
-    }
-  }
-
-  claim if result is some(shown) {
-    every i in 0..shown.size {
-      every j in i..shown.size { shown[i].score <= shown[j].score }
-    }
-  }
-
-  is_scorer = db.reviews.has((round_id, number, user.id))
-  if db.locks.has(round_id) or not (is_scorer and is_disputed(db, round_id, number)) { return none }
-  assessments = first_assessments(db, round_id, number)
-
-  // Equal scores go by their notes, since the table's order would tell whose they are.
-  assessments.sorted_by(assessment => (assessment.score, assessment.note[..]))
-}
-
-// They depend on no other proposal's scores.
-pub proof fn unsigned_agree(a: State, b: State, user: User, round_id: Str, number: Int) {
-  require every key: Pairing { a.reviews.has(key) == b.reviews.has(key) }
-  require every id: Text {
-    saved_first(a, (round_id, number, id)) == saved_first(b, (round_id, number, id))
-  }
-
-  claim if unsigned_assessments(a, user, round_id, number) is some(in_a)
-      and unsigned_assessments(b, user, round_id, number) is some(in_b) {
-    in_a == in_b
-  }
-
-  if a.reviews.keys_in(:under((round_id, number))) returns keys {
-    if b.reviews.keys_in(:under((round_id, number))) returns others {
-      prove every key in keys { others.has(key) }
-      prove every key in others { keys.has(key) }
-      same_members_sorted(keys, others, (one, next) => one < next)
-      prove every key in keys { key.0 == round_id and key.1 == number }
-      prove every key in keys { saved_first(a, key) == saved_first(b, key) }
-      prove keys.map(key => saved_first(a, key)) == others.map(key => saved_first(b, key))
-      prove first_assessments(a, round_id, number) == first_assessments(b, round_id, number)
-    }
-  }
-}
-
-pub fn lock(db: State, user: User, round_id: Str) -> Lock? {
+// Whether they may see who gave a proposal which score. This fails for a stranger to the round.
+pub fn may_see_who_scored(db: State, user: User, round_id: Str, number: Int) -> Bool {
   _ = round(db, user, round_id)
-  db.locks.get(round_id)
-}
-
-// Each reviewer's id, first assessment of a proposal and any second, if the user may see them.
-pub fn unsealed_assessments(
-  db: State,
-  user: User,
-  round_id: Str,
-  number: Int,
-) -> List<(Text, Assessment, Assessment?)>? {
-  // They're only shown after the lock, to the panel and curators, and never to someone with a tie.
-  claim if succeeds and result is not none {
-    db.locks.has(round_id)
-      and not db.ties.has((round_id, number, user.id))
-      and db.rounds.row(round_id) is some(saved)
-      and (saved.panel.has(user.id) or user.role >= Role.curator.rank())
-  }
-
-  // They're that proposal's, so a locked round can't open the scores of another.
-  claim if succeeds and result is some(shown) {
-    every (reviewer_id, assessment, second) in shown {
-      db.reviews.row((round_id, number, reviewer_id))?.assessment
-            .read(private_rows.read_as(reviewer_id))
-          == assessment
-        and db.second_scores.row((round_id, number, reviewer_id))?.assessment
-            .read(private_rows.read_as(reviewer_id))
-          == second
-    }
-  }
-
-  // Everyone else who sees the round gets them all.
-  claim succeeds
-    == (db.rounds.row(round_id) is some(saved)
-      and (saved.panel.has(user.id) or user.role >= Role.curator.rank()))
-  claim if succeeds and db.locks.has(round_id) and not db.ties.has((round_id, number, user.id)) {
-    result is some(shown)
-      and shown.map(row => row.0)
-        == db.reviews.keys_in(:under((round_id, number))).map(key => key.2)
-  }
-
-  if lock(db, user, round_id) is none or db.ties.has((round_id, number, user.id)) { return none }
-  db.reviews.keys_in(:under((round_id, number))).map(key => {
-    assessment = db.reviews.get(key)?.assessment.read(private_rows.read_as(key.2))
-      else panic("a review is saved under its owner's id")
-    second = db.second_scores.get(key)?.assessment.read(private_rows.read_as(key.2))
-    (key.2, copy assessment, second.map(it => copy it))
-  })
+  db.locks.has(round_id) and not db.ties.has((round_id, number, user.id))
 }

@@ -5,6 +5,7 @@ import server/backend { User }
 import ../share/cutoff { Score, highest_score, lowest_score }
 import ./access
 import ./roles { Role }
+import ./sealed
 import ./state { Pairing, State }
 
 pub type Mean = Decimal(1)
@@ -68,7 +69,7 @@ fn counted_scores(db: State, user: User, round_id: Str, number: Int) -> List<Cou
     are_open_scores(result, db, user, round_id, number)
   }
 
-  assessments = access.unsealed_assessments(db, user, round_id, number) else return []
+  assessments = sealed.unsealed_assessments(db, user, round_id, number) else return []
   assessments.map(((reviewer_id, first, second)) => Counted {
     reviewer_id,
     score: second?.score else first.score,

@@ -14,19 +14,21 @@ import server/members
 import server/private_rows
 import server/saved_state
 import ./access
+import ./disputes
 import ./locking
 import ./people
 import ./privacy
 import ./routes
+import ./sealed
 import ./state { database }
 
 // No other code can look inside a saved score or note.
 claim never uses private_rows.read_as except [
-  access.own_assessment,
-  access.own_second,
-  access.is_disputed,
-  access.unsigned_assessments,
-  access.unsealed_assessments,
+  sealed.own_assessment,
+  sealed.own_second,
+  sealed.unsealed_assessments,
+  disputes.is_disputed,
+  disputes.unsigned_assessments,
   locking.save_lock,
   state.State.rules,
 ]

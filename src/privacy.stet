@@ -6,6 +6,7 @@ import server/backend { Tx, User }
 import server/private_rows { Private }
 import ./access
 import ./decision { Drawing }
+import ./disputes
 import ./figures
 import ./history
 import ./locking { Readiness }
@@ -30,9 +31,9 @@ fn swapped(db: State, user: User, swap: Swap) -> State? {
   if reviewer_id == user.id or db.locks.has(round_id) { return none }
   other = try with_swap(db, swap)
   if swap.is_second { return other }
-  is_disputed = access.is_disputed(db, round_id, number)
+  is_disputed = disputes.is_disputed(db, round_id, number)
   if is_disputed and db.reviews.has((round_id, number, user.id)) { return none }
-  if is_disputed != access.is_disputed(other, round_id, number) { return none }
+  if is_disputed != disputes.is_disputed(other, round_id, number) { return none }
   other
 }
 
@@ -57,7 +58,7 @@ fn with_swap(db: State, swap: Swap) -> State? {
 // ## Queries
 
 // This leaves out `rounds.list`, which is `rounds.one` for each round, and `scoring.unsealed`,
-// which rests on the claims of `access.unsealed_assessments`. Disputes and figures come below.
+// which rests on the claims of `sealed.unsealed_assessments`. Disputes and figures come below.
 pub type Query =
   | round
   | proposals
@@ -108,8 +109,8 @@ pub fn disputes_tell_nothing(
 
   other = swapped(db, user, swap) else return proof_only(true)
   proof second_tallies_agree(db, other)
-  proof if db.reviews.has((id, number, user.id)) and access.has_dispute(db, id, number) {
-    access.unsigned_agree(db, other, user, id, number)
+  proof if db.reviews.has((id, number, user.id)) and disputes.has_dispute(db, id, number) {
+    disputes.unsigned_agree(db, other, user, id, number)
   }
 
   reads_alike(db, other, saved => second_look.dispute(user, saved, id, number))
@@ -242,8 +243,8 @@ pub fn giving_again_tells_nothing(
   claim result
 
   other = swapped(db, user, swap) else return proof_only(true)
-  proof if db.reviews.has((id, number, user.id)) and access.has_dispute(db, id, number) {
-    access.unsigned_agree(db, other, user, id, number)
+  proof if db.reviews.has((id, number, user.id)) and disputes.has_dispute(db, id, number) {
+    disputes.unsigned_agree(db, other, user, id, number)
   }
 
   writes_alike(
@@ -336,7 +337,7 @@ fn dry_run<T, E>(db: State, tx: Tx, mutation: fn(edit State, edit Tx) -> T fails
 spec fn disputes_agree(a: State, b: State) -> Bool {
   every round_id: Text {
     every number: Int {
-      access.has_dispute(a, round_id, number) == access.has_dispute(b, round_id, number)
+      disputes.has_dispute(a, round_id, number) == disputes.has_dispute(b, round_id, number)
     }
   }
 }
@@ -367,8 +368,8 @@ proof fn second_tallies_agree(a: State, b: State) {
       progress.disputed(a, round_id, numbers) == progress.disputed(b, round_id, numbers)
     }
   } by {
-    prove numbers.map(number => (number, access.is_disputed(a, round_id, number)))
-      == numbers.map(number => (number, access.is_disputed(b, round_id, number)))
+    prove numbers.map(number => (number, disputes.is_disputed(a, round_id, number)))
+      == numbers.map(number => (number, disputes.is_disputed(b, round_id, number)))
   }
 }
 
@@ -417,20 +418,20 @@ proof fn same_are_disputed(a: State, b: State, round_id: Str, numbers: [Int]) {
 
   prove every number in numbers {
     every id: Text {
-      access.saved_first(a, (round_id, number, id)) == access.saved_first(b, (round_id, number, id))
+      disputes.saved_first(a, (round_id, number, id)) == disputes.saved_first(b, (round_id, number, id))
     }
   }
 
   prove every number in numbers {
-    access.has_dispute(a, round_id, number) == access.has_dispute(b, round_id, number)
+    disputes.has_dispute(a, round_id, number) == disputes.has_dispute(b, round_id, number)
   }
 
   prove every number in numbers {
-    access.is_disputed(a, round_id, number) == access.is_disputed(b, round_id, number)
+    disputes.is_disputed(a, round_id, number) == disputes.is_disputed(b, round_id, number)
   }
 
-  prove numbers.map(number => (number, access.is_disputed(a, round_id, number)))
-    == numbers.map(number => (number, access.is_disputed(b, round_id, number)))
+  prove numbers.map(number => (number, disputes.is_disputed(a, round_id, number)))
+    == numbers.map(number => (number, disputes.is_disputed(b, round_id, number)))
 }
 
 spec fn have_same_scores(a: State, b: State, round_id: Str, numbers: [Int]) -> Bool {

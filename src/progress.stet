@@ -2,6 +2,7 @@
 // they gave. It reads reviews with `map`, and filters afterward, since privacy.stet's proofs can
 // follow that.
 import ./access
+import ./disputes
 import ./state { State }
 
 // Where one reviewer stands with one proposal. An outdated score was given before the proposal was
@@ -38,7 +39,7 @@ pub fn due(db: State, round_id: Str, number: Int, reviewer_id: Str) -> Due? {
   if own is :waiting | :outdated and db.takes_first_score(round_id, number) { return :first_score }
   has_just_first =
     own is :scored | :outdated and not db.second_scores.has((round_id, number, reviewer_id))
-  if has_just_first and access.is_disputed(db, round_id, number) { :second_score } else { none }
+  if has_just_first and disputes.is_disputed(db, round_id, number) { :second_score } else { none }
 }
 
 // The next proposal that needs this reviewer. After the last, it goes back to those they skipped.
@@ -58,7 +59,7 @@ pub fn numbers_with(db: State, round_id: Str, scores: Int) -> List<Int> {
 
 // Those of these proposals that are disputed.
 pub fn disputed(db: State, round_id: Str, numbers: [Int]) -> List<Int> {
-  marked = numbers.map(number => (number, access.is_disputed(db, round_id, number)))
+  marked = numbers.map(number => (number, disputes.is_disputed(db, round_id, number)))
   marked.filter(((_, is_disputed)) => is_disputed).map(((number, _)) => number)
 }
 

@@ -4,8 +4,10 @@ import fields
 import server/backend { Tx, User }
 import ./access
 import ./deleting
+import ./disputes
 import ./history
 import ./progress { Due, Status, Tally }
+import ./sealed
 import ./state { Assessment, Laboratory, Paragraphs, Proposal, Round, State, Title }
 
 pub data Content { title: Title, laboratory: Laboratory, summary: Paragraphs = "" }
@@ -37,14 +39,14 @@ export query list(user: User, db: State, round_id: Text) -> List<Listed> {
     label: "{number}. {proposal.title}",
     laboratory: proposal.laboratory,
     scores: progress.tally(db, round_id, [number], round.panel),
-    second_scores: if access.is_disputed(db, round_id, number) {
+    second_scores: if disputes.is_disputed(db, round_id, number) {
       progress.second_tally(db, round_id, [number], round.panel)
     } else {
       none
     },
     own_status: progress.status(db, round_id, number, user.id),
-    own_score: access.own_assessment(db, user, round_id, number).map(own => Int(own.score)),
-    own_second_score: access.own_second(db, user, round_id, number).map(own => Int(own.score)),
+    own_score: sealed.own_assessment(db, user, round_id, number).map(own => Int(own.score)),
+    own_second_score: sealed.own_second(db, user, round_id, number).map(own => Int(own.score)),
     due: progress.due(db, round_id, number, user.id),
   })
 }
@@ -66,7 +68,7 @@ export query one(user: User, db: State, round_id: Text, number: Int) -> Opened {
     revision: proposal.revision,
     content: Content(proposal),
     own_status: progress.status(db, round_id, number, user.id),
-    own_assessment: access.own_assessment(db, user, round_id, number),
+    own_assessment: sealed.own_assessment(db, user, round_id, number),
     due: progress.due(db, round_id, number, user.id),
     next_to_score: progress.next_to_score(db, round_id, user.id, number),
   }

@@ -5,6 +5,7 @@ import server/private_rows { Private }
 import ./access
 import ./account
 import ./progress
+import ./sealed
 import ./state { Assessment, Review, State }
 
 // `revision` is the one that the reviewer was shown, so they can't score an edited proposal unread.
@@ -19,7 +20,7 @@ export mutation give(
 ) -> Assessment? {
   proposal = access.proposal_to_score(db, user, round_id, number)
   revision.check_unchanged(proposal.revision)
-  assessment = change.over(access.own_assessment(db, user, round_id, number))
+  assessment = change.over(sealed.own_assessment(db, user, round_id, number))
     else fail calls.invalid("Choose a score from 1 to 10.")
 
   review = Review { revision: proposal.revision, assessment: Private(user.id, assessment) }
@@ -44,7 +45,7 @@ export query unsealed(
   round_id: Text,
   number: Int,
 ) -> List<SignedAssessment>? {
-  assessments = try access.unsealed_assessments(db, user, round_id, number)
+  assessments = try sealed.unsealed_assessments(db, user, round_id, number)
   assessments.map(((reviewer_id, assessment, second)) => SignedAssessment {
     reviewer_id,
     name: account.name_of(db, reviewer_id),

@@ -4,8 +4,10 @@ import server/backend { Tx, User }
 import server/private_rows { Private }
 import ./access
 import ./account
+import ./disputes
 import ./history
 import ./progress { Tally }
+import ./sealed
 import ./state { Assessment, SecondLook, SecondScore, State }
 
 // `missing` is how many scores the curator was told that they'd go without. Scores keep arriving,
@@ -44,12 +46,12 @@ pub data Dispute {
 // Returns none for a proposal that isn't disputed.
 export query dispute(user: User, db: State, round_id: Text, number: Int) -> Dispute? {
   _ = access.proposal(db, user, round_id, number)
-  if not access.is_disputed(db, round_id, number) { return none }
+  if not disputes.is_disputed(db, round_id, number) { return none }
   panel = access.round(db, user, round_id).panel
   Dispute {
-    first_assessments: access.unsigned_assessments(db, user, round_id, number),
+    first_assessments: disputes.unsigned_assessments(db, user, round_id, number),
     second_scores: progress.second_tally(db, round_id, [number], panel),
-    own_second: access.own_second(db, user, round_id, number),
+    own_second: sealed.own_second(db, user, round_id, number),
   }
 }
 
@@ -66,7 +68,7 @@ export mutation give(
   claim if succeeds { db.is_within_firsts((round_id, number, user.id)) }
 
   access.check_may_score_again(db, user, round_id, number)
-  firsts = access.unsigned_assessments(db, user, round_id, number) else panic("they gave one")
+  firsts = disputes.unsigned_assessments(db, user, round_id, number) else panic("they gave one")
   first_scores.check_unchanged(
     firsts.size,
     message: "One of the first scores has been deleted. Look at those that are left, and try again.",
@@ -77,10 +79,10 @@ export mutation give(
   prove any id: Text { db.first_at((round_id, number, id)) == low }
   prove any id: Text { db.first_at((round_id, number, id)) == high }
   prove db.has_firsts_apart(round_id, number)
-  second = change.over(access.own_second(db, user, round_id, number))
+  second = change.over(sealed.own_second(db, user, round_id, number))
   if second is some(assessment) and low <= assessment.score <= high {
-    sealed = SecondScore { assessment: Private(user.id, assessment) }
-    db.second_scores.put((round_id, number, user.id), sealed)
+    saved = SecondScore { assessment: Private(user.id, assessment) }
+    db.second_scores.put((round_id, number, user.id), saved)
     prove db.has_firsts_apart(round_id, number)
     prove db.second_at((round_id, number, user.id)) == assessment.score
     prove any id: Text {
@@ -106,6 +108,6 @@ export mutation clear(
   seen: Seen<Assessment>,
 ) {
   _ = access.proposal_to_review(db, user, round_id, number)
-  seen.check_unchanged(access.own_second(db, user, round_id, number) else return)
+  seen.check_unchanged(sealed.own_second(db, user, round_id, number) else return)
   db.second_scores.remove((round_id, number, user.id))
 }
