@@ -418,7 +418,8 @@ proof fn same_are_disputed(a: State, b: State, round_id: Str, numbers: [Int]) {
 
   prove every number in numbers {
     every id: Text {
-      disputes.saved_first(a, (round_id, number, id)) == disputes.saved_first(b, (round_id, number, id))
+      disputes.saved_first(a, (round_id, number, id))
+        == disputes.saved_first(b, (round_id, number, id))
     }
   }
 

@@ -8,7 +8,7 @@ import ./disputes
 import ./history
 import ./progress { Tally }
 import ./sealed
-import ./state { Assessment, SecondLook, SecondScore, State }
+import ./state { Assessment, Pairing, SecondLook, SecondScore, State }
 
 // `missing` is how many scores the curator was told that they'd go without. Scores keep arriving,
 // so they're only stopped if it has grown.
@@ -75,29 +75,31 @@ export mutation give(
   )
 
   (low, high) = (firsts[0].score, firsts[firsts.size - 1].score)
-  prove high - low >= 2
-  prove any id: Text { db.first_at((round_id, number, id)) == low }
-  prove any id: Text { db.first_at((round_id, number, id)) == high }
-  prove db.has_firsts_apart(round_id, number)
   second = change.over(sealed.own_second(db, user, round_id, number))
   if second is some(assessment) and low <= assessment.score <= high {
     saved = SecondScore { assessment: Private(user.id, assessment) }
     db.second_scores.put((round_id, number, user.id), saved)
-    prove db.has_firsts_apart(round_id, number)
-    prove db.second_at((round_id, number, user.id)) == assessment.score
-    prove any id: Text {
-      db.first_at((round_id, number, id)) is some(first) and first <= assessment.score
-    }
-
-    prove any id: Text {
-      db.first_at((round_id, number, id)) is some(first) and first >= assessment.score
-    }
-
-    prove db.is_within_firsts((round_id, number, user.id))
+    proof fits_the_rules(db, (round_id, number, user.id), low, high)
     return assessment
   }
 
   fail calls.invalid("Choose a second score from {low} to {high}.")
+}
+
+// `give` tests a score against the ends of the list that the reviewer was shown. rules.stet doesn't
+// rely on that list, and reads the table itself. This shows that the one test passes the other.
+proof fn fits_the_rules(db: State, pairing: Pairing, low: Int, high: Int) {
+  require any id: Text {
+    db.first_at((pairing.0, pairing.1, id)) is some(first) and first == low
+  }
+
+  require any id: Text {
+    db.first_at((pairing.0, pairing.1, id)) is some(first) and first == high
+  }
+
+  require high - low >= 2, db.second_at(pairing) is some(second) and low <= second <= high
+
+  claim db.has_firsts_apart(pairing.0, pairing.1) and db.is_within_firsts(pairing)
 }
 
 export mutation clear(
