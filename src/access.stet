@@ -4,9 +4,12 @@ import calls
 import server/backend { User }
 import ./disputes
 import ./roles { Role }
-import ./state { Duty, Event, Lock, Pairing, Proposal, Round, State, Tie }
+import ./state { Event, Lock, Pairing, Proposal, Round, Side, State, Tie }
 
 // ## Rounds
+
+// What someone does in one round.
+pub type Duty = curator | reviewer
 
 // Returns none for someone who has nothing to do with the round.
 pub fn duty(user: User, round: Round) -> Duty? {
@@ -186,7 +189,7 @@ pub fn may_remove_tie(
   user: User,
   round: Round,
   pairing: Pairing,
-  entered_by: Duty,
+  entered_by: Side,
 ) -> Bool {
   (round_id, _, reviewer_id) = pairing
   match entered_by {

@@ -14,7 +14,7 @@ import ./proposals
 import ./rounds
 import ./scoring
 import ./second_look
-import ./state { Assessment, Duty, Reason }
+import ./state { Assessment, Reason, Side }
 import ./ties
 
 type Who = ann | bo
@@ -26,8 +26,8 @@ type Step =
   | seat(Who)
   | unseat(Who)
   | score(Who, Number, Score)
-  | add_tie(Duty, Who, Number)
-  | remove_tie(Duty, Who, Number)
+  | add_tie(Side, Who, Number)
+  | remove_tie(Side, Who, Number)
   | open
   | score_again(Who, Number, Score)
   | clear(Who, Number)
@@ -49,7 +49,7 @@ type Model {
   entered: Int = 2,
   panel: List<Who> = [:ann, :bo],
   scores: Map<(Who, Int), Score> = Map.of([1, 2], number => ((Who.ann, number), Score(5))),
-  ties: List<(Who, Int, Duty)> = [],  // with the side that entered each
+  ties: List<(Who, Int, Side)> = [],  // with the side that entered each
   has_second_look: Bool = false,
   has_bo_sat_in_it: Bool = false,
   seconds: Map<(Who, Int), Score> = Map(),
@@ -59,7 +59,7 @@ type Model {
 }
 
 fn Model.has_tie(self, who: Who, number: Int) -> Bool {
-  Duty.all.any(side => @ties.has((who, number, side)))
+  Side.all.any(side => @ties.has((who, number, side)))
 }
 
 fn Model.firsts_for(self, number: Int) -> List<Score> {
@@ -143,11 +143,11 @@ fn Model.may_remove_tie(self, sender: Who?, who: Who, number: Int) -> Bool {
 }
 
 // Bo can only mean his declaration, even if he sends the step as a curator.
-fn side_removed(runner: Runner, by: Duty, who: Who) -> Duty {
+fn side_removed(runner: Runner, by: Side, who: Who) -> Side {
   if runner is :bo and who is :bo { :reviewer } else { by }
 }
 
-table reason_for(side: Duty) -> Reason {
+table reason_for(side: Side) -> Reason {
   :reviewer => "Co-author"
   :curator  => "Same laboratory"
 }
@@ -280,7 +280,7 @@ fn send(cast: Cast, model: Model, runner: Runner, step: Step) -> Int {
 // ## The tests
 // Generated steps alone would seldom get far, so each test opens with a few of its own.
 
-test "a round agrees with a plain model" (bo_tie: Duty?, steps: Steps) with scenarios {
+test "a round agrees with a plain model" (bo_tie: Side?, steps: Steps) with scenarios {
   set_time_limit(5m)
 
   // Bo may be left off the panel with a tie.
@@ -317,7 +317,7 @@ test "who runs a round agrees with a plain model" (leaves_first: Bool, steps: St
 }
 
 // Both sides enter the same tie, and then one of them removes it.
-test "a tie from both sides agrees with a plain model" (first: Duty, remover: Duty, steps: Steps)
+test "a tie from both sides agrees with a plain model" (first: Side, remover: Side, steps: Steps)
     with scenarios {
   set_time_limit(5m)
   opening: Steps = [

@@ -3,11 +3,11 @@
 import calls { Edit, Seen }
 import server/backend { Tx, User }
 import ../share/cutoff { Grains }
-import ./access
+import ./access { Duty }
 import ./account
 import ./history
 import ./progress { SecondLookProgress, Tally }
-import ./state { Duty, Paragraphs, Reason, Round, SetAside, Stage, State, Title }
+import ./state { Paragraphs, Reason, Round, SetAside, Stage, State, Title }
 
 pub data Details { title: Title, sample: Paragraphs = "", grains: Grains }
 

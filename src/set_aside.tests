@@ -12,7 +12,7 @@ import ./main { play }
 import ./panel
 import ./people { invited }
 import ./rounds
-import ./state { Duty, Reason }
+import ./state { Reason, Side }
 import ./ties
 
 test "a round is set aside for good, and its lock and any draw stay as they were" with scenarios {
@@ -265,7 +265,7 @@ test "setting a round aside warns that its ties stay behind, and its Decision sc
 
 type Who = ann | bo
 type Number = Int where 1 <= it <= 3
-type Entered = List<(Number, Who, Duty)> where it.size <= 8
+type Entered = List<(Number, Who, Side)> where it.size <= 8
 
 // Each tie is entered in an earlier round too, with another reason.
 test "a set-aside round lists just the ties that it had" (entered: Entered, is_bo_taken_off: Bool)
@@ -300,7 +300,7 @@ test "a set-aside round lists just the ties that it had" (entered: Entered, is_b
   })
 }
 
-fn enter(cast: Cast, number: Int, who: Who, side: Duty, reason: Reason) {
+fn enter(cast: Cast, number: Int, who: Who, side: Side, reason: Reason) {
   (reviewer, reviewer_id) = if who is :ann {
     (cast.ann, cast.ann_id)
   } else {

@@ -55,8 +55,8 @@ pub data SecondScore { assessment: Private<Assessment> }
 // Which scores a range is made from: the first ones, or those that count at the lock.
 pub type Basis = first | counted
 
-// What someone does in one round.
-pub type Duty = curator | reviewer
+// Who entered a tie: the reviewer who has it, or any curator. Lists of ties keep this order.
+pub type Side = reviewer | curator
 
 // The reviewer's own reason, and a curator's. The tie lasts until both are gone.
 pub data Tie { declared: Reason?, recorded: Reason? }
@@ -74,12 +74,12 @@ pub Tie is store.Row {
 }
 
 // A tie as earlier releases saved it.
-data TieV1 { reason: Reason, entered_by: Duty }
+data TieV1 { reason: Reason, entered_by: Side }
 
 pub TieV1 is store.Row
 
 // Returns none unless that side has entered the tie.
-pub fn Tie.reason_from(self, side: Duty) -> Reason? {
+pub fn Tie.reason_from(self, side: Side) -> Reason? {
   match side {
     :reviewer => @declared
     :curator => @recorded

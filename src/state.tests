@@ -95,20 +95,20 @@ test "a score only goes with its proposal, with its reviewer, or for a tie" {
   })
 }
 
-fn sample_tie(entered_by: Duty) -> Tie {
+fn sample_tie(entered_by: Side) -> Tie {
   match entered_by {
     :reviewer => Tie { declared: "Co-author", recorded: none }
     :curator => Tie { declared: none, recorded: "Same laboratory" }
   }
 }
 
-fn set_tie(edit db: State, number: Int, reviewer: Str, entered_by: Duty) {
+fn set_tie(edit db: State, number: Int, reviewer: Str, entered_by: Side) {
   db.ties.put(("r", number, reviewer), sample_tie(entered_by))
 }
 
 test "a tie is only changed by the side that entered it" {
   rule = "a tie is only changed by the side that entered it"
-  (user, entered_by) = (each("ann", "bo", "cora"), each(Duty.curator, Duty.reviewer))
+  (user, entered_by) = (each("ann", "bo", "cora"), each(Side.curator, Side.reviewer))
   is_theirs = user == if entered_by is :curator { "cora" } else { "bo" }
   var tied = open_state()
   expect passes(rule, tied, user, db => set_tie(edit db, 2, "bo", entered_by)) == is_theirs
@@ -118,7 +118,7 @@ test "a tie is only changed by the side that entered it" {
 
 test "where both sides enter a tie, neither can end, reword or replace the other's entry" {
   rule = "a tie is only changed by the side that entered it"
-  (user, side, other) = each(("bo", Duty.reviewer, Duty.curator), ("cora", :curator, :reviewer))
+  (user, side, other) = each(("bo", Side.reviewer, Side.curator), ("cora", :curator, :reviewer))
   both = Tie { declared: "Co-author", recorded: "Same laboratory" }
   var tied = open_state()
   set_tie(edit tied, 2, "bo", other)
@@ -134,7 +134,7 @@ test "where both sides enter a tie, neither can end, reword or replace the other
 }
 
 test "a tie that an earlier release saved keeps its reason and its side" (saved: TieV1) {
-  side = Duty.all[each(0, 1)]
+  side = Side.all[each(0, 1)]
   expect Tie.upgrade(saved).reason_from(side)
     == if side == saved.entered_by { some(saved.reason) } else { none }
 }
@@ -343,7 +343,7 @@ test "a round is set aside once, after the lock, and no lots are drawn from then
 }
 
 test "a curator runs every round but one in which they have a tie" {
-  (tied_in, number, entered_by) = (each("r", "r2"), each(1, 3), each(Duty.curator, Duty.reviewer))
+  (tied_in, number, entered_by) = (each("r", "r2"), each(1, 3), each(Side.curator, Side.reviewer))
   var open = open_state(), locked = locked_state()
   tie = sample_tie(entered_by)
   open.ties.put((tied_in, number, "cora"), tie)
@@ -405,7 +405,7 @@ test "just those who leave the panel in its second look are barred, and for good
 test "nobody removes their own tie from off the panel" {
   rule = "a tie is only changed by the side that entered it"
   var tied = open_state()
-  set_tie(edit tied, 2, "cora", each(Duty.curator, Duty.reviewer))
+  set_tie(edit tied, 2, "cora", each(Side.curator, Side.reviewer))
   expect not passes(rule, tied, "cora", db => db.ties.remove(("r", 2, "cora")))
 }
 

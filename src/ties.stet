@@ -7,24 +7,22 @@ import ./access
 import ./account
 import ./deleting
 import ./history
-import ./state { Duty, Pairing, Reason, State, Tie }
+import ./state { Pairing, Reason, Side, State, Tie }
 
 // A tie that both sides have entered is listed twice.
 pub data ListedTie {
   reviewer_id: Text,
   name: Text,
   reason: Text,
-  entered_by: Duty,
+  entered_by: Side,
   is_yours: Bool,
   may_remove: Bool,
 }
 
-const sides: [Duty] = [:reviewer, :curator]
-
 export query list(user: User, db: State, round_id: Text, number: Int) -> List<ListedTie> {
   round = access.round(db, user, round_id)
   access.ties(db, user, round_id, number).flat_map(((reviewer_id, tie)) => {
-    sides.filter_map(side => ListedTie {
+    Side.all.filter_map(side => ListedTie {
       reviewer_id,
       name: account.name_of(db, reviewer_id),
       reason: try tie.reason_from(side),
@@ -43,7 +41,7 @@ pub data RoundTie {
   reviewer_id: Text,
   name: Text,
   reason: Text,
-  entered_by: Duty,
+  entered_by: Side,
 }
 
 pub RoundTie is fields.Fields
@@ -52,7 +50,7 @@ pub RoundTie is fields.Fields
 export query of_round(user: User, db: State, round_id: Text) -> List<RoundTie> {
   access.proposals(db, user, round_id).flat_map(((number, proposal)) => {
     access.ties(db, user, round_id, number).flat_map(((reviewer_id, tie)) => {
-      sides.filter_map(side => RoundTie {
+      Side.all.filter_map(side => RoundTie {
         number,
         proposal: "{number}. {proposal.title}",
         reviewer_id,
@@ -106,7 +104,7 @@ export mutation record(
 }
 
 // The round isn't locked, and has that proposal and that reviewer. This side hasn't yet entered it.
-spec fn may_be_entered(db: State, pairing: Pairing, side: Duty) -> Bool {
+spec fn may_be_entered(db: State, pairing: Pairing, side: Side) -> Bool {
   ((round_id, number, reviewer_id), tie) = (pairing, db.ties.row(pairing))
   db.locks.row(round_id) is none
     and db.proposals.row((round_id, number)) is not none
@@ -115,7 +113,7 @@ spec fn may_be_entered(db: State, pairing: Pairing, side: Duty) -> Bool {
 }
 
 // Adds or removes one side's entry, and leaves the other's as it is.
-fn set_reason(edit db: State, pairing: Pairing, side: Duty, reason: Reason?) {
+fn set_reason(edit db: State, pairing: Pairing, side: Side, reason: Reason?) {
   tie = db.ties.get(pairing)
   (declared, recorded) = match side {
     :reviewer => (reason, tie?.recorded)
@@ -130,7 +128,7 @@ fn set_reason(edit db: State, pairing: Pairing, side: Duty, reason: Reason?) {
 }
 
 // Any score goes for good, and doesn't come back if the tie is removed.
-fn add(edit db: State, edit tx: Tx, pairing: Pairing, side: Duty, reason: Reason) {
+fn add(edit db: State, edit tx: Tx, pairing: Pairing, side: Side, reason: Reason) {
   if db.ties.get(pairing) is some(tie) and tie.reason_from(side) is not none {
     fail calls.invalid("That tie is already on record.")
   }
@@ -154,7 +152,7 @@ export mutation remove(
   round = access.round_to_take_part_in(db, user, round_id)
   pairing: Pairing = (round_id, number, reviewer_id)
   tie = db.ties.get(pairing) else return
-  for side in sides {
+  for side in Side.all {
     if tie.reason_from(side) is some(saved)
         and access.may_remove_tie(db, user, round, pairing, side) {
       reason.check_unchanged(saved)
@@ -167,7 +165,7 @@ export mutation remove(
   fail calls.forbidden("A tie can only be removed by the reviewer or the curators who entered it.")
 }
 
-fn describe(db: State, pairing: Pairing, side: Duty) -> Text {
+fn describe(db: State, pairing: Pairing, side: Side) -> Text {
   (_, number, reviewer_id) = pairing
   match side {
     :reviewer => "their own tie to proposal {number}"

@@ -13,7 +13,7 @@ import ./panel
 import ./people { id_of, invited }
 import ./proposals
 import ./rounds { Details }
-import ./state { Duty }
+import ./state { Side }
 import ./ties
 
 data WithCy { cast: Cast, cy: TestClient, cy_id: Text }
@@ -26,7 +26,7 @@ fn round_with_cy() -> WithCy {
 }
 
 // Cy has left the panel with a tie to proposal 1, and there are no scores.
-fn tied_round(entered_by: Duty) -> WithCy {
+fn tied_round(entered_by: Side) -> WithCy {
   WithCy { cast, cy, cy_id } = round_with_cy()
   match entered_by {
     :reviewer => cy.send(Server.ties.declare(cast.id, 1, "My own lab"))
@@ -147,7 +147,7 @@ test "a curator with a tie can't hand their own laboratory the grain" with scena
 
 test "a curator runs the round again once their tie has gone" with scenarios {
   play(() => {
-    entered_by = each(Duty.reviewer, Duty.curator)
+    entered_by = each(Side.reviewer, Side.curator)
     WithCy { cast, cy, cy_id } = tied_round(entered_by)
     score_all(cast.ann, cast.id, [2, 10])
     cast.curator.send(match entered_by {

@@ -1,6 +1,6 @@
 // Anyone can choose any name, so wherever a curator picks a person, their address is shown too.
+import ../../src/access { Duty }
 import ../../src/people { Person }
-import ../../src/state { Duty }
 
 // Gives just the name of someone who isn't `known`.
 pub fn label(known: [Person], id: Str, name: Str) -> Text {

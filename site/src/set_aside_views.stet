@@ -3,8 +3,8 @@ import icons { Icon }
 import locale
 import extra/data_table
 import widgets/dialog
+import ../../src/access { Duty }
 import ../../src/rounds { Overview, ShownSetAside }
-import ../../src/state { Duty }
 import ../../src/ties { RoundTie }
 import ./layout { Field }
 import ./naming { KnownPeople }

@@ -5,7 +5,7 @@ import widgets/dialog
 import ../../src/panel
 import ../../src/people
 import ../../src/rounds { Overview }
-import ../../src/state { Duty }
+import ../../src/state { Side }
 import ../../src/ties { ListedTie }
 import ./layout { Field }
 import ./naming { KnownPeople }
@@ -65,7 +65,7 @@ view TieRow(round_id: Text, number: Int, tie: ListedTie, label: Text) {
   </li>
 }
 
-pub table how_entered(side: Duty) -> Str {
+pub table how_entered(side: Side) -> Str {
   :reviewer => "Declared by them"
   :curator  => "Recorded by a curator"
 }
