@@ -2,6 +2,7 @@
 // both.
 import calls { Seen }
 import fields
+import format { Flat }
 import server/backend { Tx, User }
 import ./access
 import ./account
@@ -9,56 +10,51 @@ import ./deleting
 import ./history
 import ./state { Pairing, Reason, Side, State, Tie }
 
-// A tie that both sides have entered is listed twice.
-pub data ListedTie {
-  reviewer_id: Text,
-  name: Text,
-  reason: Text,
-  entered_by: Side,
-  is_yours: Bool,
-  may_remove: Bool,
-}
+// A declaration or a record. A tie that both sides have entered has one of each.
+pub data TieEntry { reviewer_id: Text, name: Text, reason: Text, entered_by: Side }
 
-export query list(user: User, db: State, round_id: Text, number: Int) -> List<ListedTie> {
-  round = access.round(db, user, round_id)
+pub TieEntry is fields.Fields
+
+fn entries(db: State, user: User, round_id: Str, number: Int) -> List<TieEntry> {
   access.ties(db, user, round_id, number).flat_map(((reviewer_id, tie)) => {
-    Side.all.filter_map(side => ListedTie {
+    Side.all.filter_map(side => TieEntry {
       reviewer_id,
       name: account.name_of(db, reviewer_id),
       reason: try tie.reason_from(side),
       entered_by: side,
-      is_yours: reviewer_id == user.id,
-      may_remove: not db.locks.has(round_id)
-        and access.may_remove_tie(db, user, round, (round_id, number, reviewer_id), side),
     })
   })
 }
 
-// `proposal` is as in "3. Gases".
-pub data RoundTie {
-  number: Int,
-  proposal: Text,
-  reviewer_id: Text,
-  name: Text,
-  reason: Text,
-  entered_by: Side,
+// A reply, or a table on the page, has the fields of a `Flat` beside the others.
+pub data ListedTie { entry: Flat<TieEntry>, is_yours: Bool, may_remove: Bool }
+
+export query list(user: User, db: State, round_id: Text, number: Int) -> List<ListedTie> {
+  round = access.round(db, user, round_id)
+  entries(db, user, round_id, number).map(entry => ListedTie {
+    entry: Flat(entry),
+    is_yours: entry.reviewer_id == user.id,
+    may_remove: not db.locks.has(round_id)
+      and access.may_remove_tie(
+        db,
+        user,
+        round,
+        (round_id, number, entry.reviewer_id),
+        entry.entered_by,
+      ),
+  })
 }
+
+// `proposal` is as in "3. Gases".
+pub data RoundTie { number: Int, proposal: Text, entry: Flat<TieEntry> }
 
 pub RoundTie is fields.Fields
 
 // It has the ties of those who have left the panel too.
 export query of_round(user: User, db: State, round_id: Text) -> List<RoundTie> {
   access.proposals(db, user, round_id).flat_map(((number, proposal)) => {
-    access.ties(db, user, round_id, number).flat_map(((reviewer_id, tie)) => {
-      Side.all.filter_map(side => RoundTie {
-        number,
-        proposal: "{number}. {proposal.title}",
-        reviewer_id,
-        name: account.name_of(db, reviewer_id),
-        reason: try tie.reason_from(side),
-        entered_by: side,
-      })
-    })
+    entries(db, user, round_id, number)
+      .map(entry => RoundTie { number, proposal: "{number}. {proposal.title}", entry: Flat(entry) })
   })
 }
 

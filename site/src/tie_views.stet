@@ -6,12 +6,12 @@ import ../../src/panel
 import ../../src/people
 import ../../src/rounds { Overview }
 import ../../src/state { Side }
-import ../../src/ties { ListedTie }
+import ../../src/ties { ListedTie, TieEntry }
 import ./layout { Field }
 import ./naming { KnownPeople }
 
 pub view Ties(round: Overview, number: Int, listed: List<ListedTie>) {
-  live has_declared = listed.any(tie => tie.is_yours and tie.entered_by is :reviewer)
+  live has_declared = listed.any(tie => tie.is_yours and tie.entry.value.entered_by is :reviewer)
   live may_add = round.may_run or (round.duty is :reviewer and not @has_declared)
   var is_adding = false
 
@@ -23,9 +23,15 @@ pub view Ties(round: Overview, number: Int, listed: List<ListedTie>) {
       <ul class="list" aria-label="Ties">
         <KnownPeople duty={round.duty}>
           view content(known) {
-            for tie in listed key "{tie.reviewer_id} {tie.entered_by.name}" {
-              label = naming.label(known, tie.reviewer_id, tie.name)
-              <TieRow round_id={round.id} number={number} tie={tie} label={label}/>
+            for tie in listed key entry_key(tie.entry.value) {
+              entry = tie.entry.value
+              <TieRow
+                round_id={round.id}
+                number={number}
+                tie={entry}
+                label={naming.label(known, entry.reviewer_id, entry.name)}
+                may_remove={tie.may_remove}
+              />
             }
           }
         </KnownPeople>
@@ -45,7 +51,7 @@ pub view Ties(round: Overview, number: Int, listed: List<ListedTie>) {
   </section>
 }
 
-view TieRow(round_id: Text, number: Int, tie: ListedTie, label: Text) {
+view TieRow(round_id: Text, number: Int, tie: TieEntry, label: Text, may_remove: Bool) {
   live decision = calls.deciding_on(tie.reason)
 
   <li>
@@ -53,7 +59,7 @@ view TieRow(round_id: Text, number: Int, tie: ListedTie, label: Text) {
       <span class="tie">"{label}: {tie.reason}"</span>
       <small>{how_entered(tie.entered_by)}</small>
     </div>
-    if tie.may_remove {
+    if may_remove {
       <button
         class="ghost small"
         aria-label="Remove {label}'s tie"
@@ -64,6 +70,9 @@ view TieRow(round_id: Text, number: Int, tie: ListedTie, label: Text) {
     }
   </li>
 }
+
+// This tells one of a proposal's entries from the others.
+pub fn entry_key(entry: TieEntry) -> Text { "{entry.reviewer_id} {entry.entered_by.name}" }
 
 pub table how_entered(side: Side) -> Str {
   :reviewer => "Declared by them"
