@@ -151,7 +151,7 @@ pub fn proposal_to_review(db: State, user: User, round_id: Str, number: Int) -> 
 
 pub fn proposal_to_score(db: State, user: User, round_id: Str, number: Int) -> Proposal {
   saved = proposal_to_review(db, user, round_id, number)
-  if db.ties.has((round_id, number, user.id)) {
+  if has_tie_to(db, user, round_id, number) {
     fail calls.forbidden("You have a tie to this proposal, so you can't score it.")
   }
 
@@ -170,10 +170,19 @@ pub fn ties(db: State, user: User, round_id: Str, number: Int) -> List<(Text, Ti
   db.ties.all().under((round_id, number)).map(row => (row.key().2, row.value()))
 }
 
-// The numbers of the proposals that may be counted reviewer by reviewer for this user. A count that
-// took in one that they have a tie to could tell them who gave it which score.
+fn has_tie_to(db: State, user: User, round_id: Str, number: Int) -> Bool {
+  db.ties.has((round_id, number, user.id))
+}
+
+// Those of these proposals that the user has a tie to.
+pub fn numbers_tied_to(db: State, user: User, round_id: Str, numbers: [Int]) -> List<Int> {
+  numbers.filter(number => has_tie_to(db, user, round_id, number))
+}
+
+// The round's other proposals, which may be counted reviewer by reviewer for this user. A count
+// that took in one that they have a tie to could tell them who gave it which score.
 pub fn numbers_to_count(db: State, user: User, round_id: Str) -> List<Int> {
-  db.numbers(round_id).filter(number => not db.ties.has((round_id, number, user.id)))
+  db.numbers(round_id).filter(number => not has_tie_to(db, user, round_id, number))
 }
 
 // Returns the round if the user is on its panel or runs it, and its scores haven't been locked.
@@ -218,5 +227,5 @@ pub fn check_may_score_again(db: State, user: User, round_id: Str, number: Int) 
 // Whether they may see who gave a proposal which score. This fails for a stranger to the round.
 pub fn may_see_who_scored(db: State, user: User, round_id: Str, number: Int) -> Bool {
   _ = round(db, user, round_id)
-  db.locks.has(round_id) and not db.ties.has((round_id, number, user.id))
+  db.locks.has(round_id) and not has_tie_to(db, user, round_id, number)
 }

@@ -17,7 +17,8 @@ pub data Figures { mean: Mean, lowest_on: Int, highest_on: Int }
 pub data ReviewerFigures { reviewer_id: Text, figures: Figures? }
 
 // `left_out` has the numbers of the proposals that the user has a tie to. From figures that had
-// those in them, they could work out who gave which score.
+// those in them, they could work out who gave which score. It's the same as `Overview.tied_to`,
+// which the page reads instead, since it needs that before the lock too.
 pub data PanelFigures { reviewers: List<ReviewerFigures>, left_out: List<Int> }
 
 // Returns none until the scores are locked.
@@ -56,7 +57,7 @@ export query of_panel(user: User, db: State, round_id: Text) -> PanelFigures? {
       reviewer_id: id,
       figures: figures_of(id, proposals),
     }),
-    left_out: numbers.filter(number => db.ties.has((round_id, number, user.id))),
+    left_out: access.numbers_tied_to(db, user, round_id, numbers),
   }
 }
 

@@ -57,7 +57,7 @@ fn overview(db: State, user: User, id: Str) -> Overview {
     may_run,
     may_change: may_run and stage is :scoring | :second_look,
     is_barred: access.is_barred(user, round),
-    tied_to: numbers.filter(number => db.ties.has((id, number, user.id))),
+    tied_to: access.numbers_tied_to(db, user, id, numbers),
     proposals: numbers.size,
     reviewers: round.panel.size,
     scores: progress.tally(db, id, numbers, round.panel),

@@ -2,7 +2,7 @@
 import ../../src/figures { PanelFigures }
 import ../../src/panel { Reviewer }
 
-pub view OwnFigures(panel: PanelFigures, reviewer: Reviewer) {
+pub view OwnFigures(panel: PanelFigures, reviewer: Reviewer, viewer_has_tie: Bool) {
   live own = panel.reviewers.first_where(row => row.reviewer_id == reviewer.id)?.figures
 
   if @own is some(own) {
@@ -13,7 +13,7 @@ pub view OwnFigures(panel: PanelFigures, reviewer: Reviewer) {
     </dl>
   } else {
     <p class="figures muted">
-      if panel.left_out.is_empty() { "No scores" } else { "No scores that you can see" }
+      if viewer_has_tie { "No scores that you can see" } else { "No scores" }
     </p>
   }
 }

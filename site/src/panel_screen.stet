@@ -75,7 +75,9 @@ view ReviewerRow(round: Overview, reviewer: Reviewer, label: Text, figures: Pane
       }
     </div>
     <TallyBar label="Scores from {label}" tally={reviewer.scores}/>
-    if figures is some(shown) { <OwnFigures panel={shown} reviewer={reviewer}/> }
+    if figures is some(shown) {
+      <OwnFigures panel={shown} reviewer={reviewer} viewer_has_tie={not round.tied_to.is_empty()}/>
+    }
     if round.may_change {
       <button class="ghost small" aria-label="Remove {label}" on.click={unseat()}>"Remove"</button>
     }
