@@ -1,24 +1,13 @@
-// The rules that every change has to follow. Each compares the State before a change with the State
-// after it. They don't call access.stet, so that one slip can't weaken both. A few helpers are
-// public for the sake of claims. They open scores, so main.stet keeps other code from calling them.
+// The rules that every change has to follow, in the order that `State.rules` lists them. Each
+// compares the State before a change with the State after it. They don't call access.stet or the
+// other code that they check, so that one slip can't weaken both.
 part of state
+
+// ## Who may do what
 
 fn names_are_own(before: State, after: State, tx: saved_state.Tx) -> Bool {
   tx.role >= Role.curator.rank()
     or after.names.all_changes(before.names, (user_id, _, _) => user_id == tx.user_id)
-}
-
-// Whether this change is made by a curator who has no seat and no tie in the round, and no bar.
-fn is_by_curator(before: State, tx: saved_state.Tx, round_id: Str) -> Bool {
-  if tx.role < Role.curator.rank() { return false }
-  round = before.rounds.get(round_id) else return true  // They're starting it.
-  not round.panel.has(tx.user_id)
-    and not round.barred.has(tx.user_id)
-    and not before.has_tie_in(round_id, tx.user_id)
-}
-
-fn State.is_on_panel(self, round_id: Str, user_id: Str) -> Bool {
-  @rounds.get(round_id) is some(round) and round.panel.has(user_id)
 }
 
 fn only_curators_run(before: State, after: State, tx: saved_state.Tx) -> Bool {
@@ -63,13 +52,6 @@ fn scores_stand(before: State, after: State) -> Bool {
   })
 }
 
-fn State.may_have_score(self, pairing: Pairing) -> Bool {
-  (round_id, number, reviewer_id) = pairing
-  @proposals.has((round_id, number))
-    and @is_on_panel(round_id, reviewer_id)
-    and not @ties.has(pairing)
-}
-
 fn ties_are_own(before: State, after: State, tx: saved_state.Tx) -> Bool {
   after.ties.all_changes(before.ties, ((round_id, number, reviewer_id), old_tie, new_tie) => {
     if new_tie is none and not after.proposals.has((round_id, number)) { return true }
@@ -80,17 +62,7 @@ fn ties_are_own(before: State, after: State, tx: saved_state.Tx) -> Bool {
   })
 }
 
-// It takes two tests, since either the score or the tie can come second.
-fn no_tied_scores(before: State, after: State) -> Bool {
-  after.reviews.all_changes(
-    before.reviews,
-    (key, _, review) => review is none or not after.ties.has(key),
-  )
-    and after.ties.all_changes(
-      before.ties,
-      (key, earlier, _) => earlier is not none or not after.reviews.has(key),
-    )
-}
+// ## The second look
 
 // It only goes when its round is deleted.
 fn second_look_is_final(before: State, after: State) -> Bool {
@@ -124,36 +96,6 @@ fn second_scores_fit(before: State, after: State, tx: saved_state.Tx) -> Bool {
   })
 }
 
-pub fn State.has_firsts_apart(self, round_id: Str, number: Int) -> Bool {
-  claim result == any low_id: Text {
-    any high_id: Text {
-      @are_apart((round_id, number, low_id), (round_id, number, high_id))
-    }
-  }
-
-  keys = @reviews.keys_in(:under((round_id, number)))
-  keys.any(low_key => keys.any(high_key => @are_apart(low_key, high_key)))
-}
-
-fn State.are_apart(self, low_key: Pairing, high_key: Pairing) -> Bool {
-  @first_at(low_key) is some(low) and @first_at(high_key) is some(high) and high - low >= 2
-}
-
-// One of the proposal's first scores is no higher than this second score, and one is no lower.
-pub fn State.is_within_firsts(self, key: Pairing) -> Bool {
-  claim result
-    == (@second_at(key) is some(given)
-      and any id: Text { @first_at((key.0, key.1, id)) is some(low) and low <= given }
-      and any id: Text {
-        @first_at((key.0, key.1, id)) is some(high) and high >= given
-      })
-
-  second = @second_at(key) else return false
-  keys = @reviews.keys_in(:under((key.0, key.1)))
-  keys.any(other => @first_at(other) is some(low) and low <= second)
-    and keys.any(other => @first_at(other) is some(high) and high >= second)
-}
-
 fn second_scores_follow(before: State, after: State, tx: saved_state.Tx) -> Bool {
   after.reviews.all_changes(before.reviews, (key, _, review) => {
     review is not none or after.second_scores.count_under((key.0, key.1)) == 0
@@ -165,14 +107,7 @@ fn second_scores_follow(before: State, after: State, tx: saved_state.Tx) -> Bool
     })
 }
 
-fn has_lost_first(before: State, after: State, round_id: Str, number: Int) -> Bool {
-  claim result == any id: Text {
-    before.reviews.row((round_id, number, id)) is not none
-      and after.reviews.row((round_id, number, id)) is none
-  }
-
-  before.reviews.keys_in(:under((round_id, number))).any(key => not after.reviews.has(key))
-}
+// ## The lock, the draw and setting aside
 
 // This goes by the locks in `after`, so the change that locks a round can't edit it either.
 fn locks_hold(before: State, after: State) -> Bool {
@@ -204,26 +139,6 @@ fn locks_are_true(before: State, after: State) -> Bool {
       and has_first_ranges
       and first_ranges.all(entry => after.is_true_range(id, entry, :first))
   })
-}
-
-// Every such score for the proposal is within the range, and someone gave each of its ends.
-pub fn State.is_true_range(self, round_id: Str, entry: cutoff.Entry, basis: Basis) -> Bool {
-  keys = @reviews.keys_in(:under((round_id, entry.number)))
-  keys.all(key => @score_at(key, basis) is some(score) and entry.low <= score <= entry.high)
-    and keys.any(key => @score_at(key, basis) == entry.low)
-    and keys.any(key => @score_at(key, basis) == entry.high)
-}
-
-fn State.score_at(self, key: Pairing, basis: Basis) -> Score? {
-  if basis is :counted and @second_scores.has(key) { @second_at(key) } else { @first_at(key) }
-}
-
-pub fn State.first_at(self, key: Pairing) -> Score? {
-  @reviews.get(key)?.assessment.read(private_rows.read_as(key.2))?.score
-}
-
-pub fn State.second_at(self, key: Pairing) -> Score? {
-  @second_scores.get(key)?.assessment.read(private_rows.read_as(key.2))?.score
 }
 
 fn drawn_once(before: State, after: State) -> Bool {
@@ -271,6 +186,15 @@ fn set_aside_is_final(before: State, after: State) -> Bool {
   ) and after.draws.all_changes(before.draws, (id, _, _) => not after.set_asides.has(id))
 }
 
+// ## The record
+
+fn history_stands(before: State, after: State) -> Bool {
+  after.history.all_changes(
+    before.history,
+    (key, earlier, _) => earlier is none or not after.rounds.has(key.0),
+  )
+}
+
 // Each of these rows has the id of whoever made it, and the time that they did.
 fn signatures_are_true(before: State, after: State, tx: saved_state.Tx) -> Bool {
   after.locks.all_changes(before.locks, (_, _, row) => {
@@ -288,13 +212,6 @@ fn signatures_are_true(before: State, after: State, tx: saved_state.Tx) -> Bool 
     and after.history.all_changes(before.history, (_, _, row) => {
       row is not some(event) or (event.by == tx.user_id and event.at == tx.now)
     })
-}
-
-fn history_stands(before: State, after: State) -> Bool {
-  after.history.all_changes(
-    before.history,
-    (key, earlier, _) => earlier is none or not after.rounds.has(key.0),
-  )
 }
 
 // Every change to a round but a score adds a line to its history. So does deleting a score, which
@@ -338,10 +255,6 @@ fn renamings_are_recorded(before: State, after: State) -> Bool {
   })
 }
 
-fn has_new_event(before: State, after: State, round_id: Str) -> Bool {
-  after.history.count_under(round_id) > before.history.count_under(round_id)
-}
-
 // A round's `last_number` never falls, and a new proposal's number is above what it was and within
 // what it becomes.
 fn numbers_are_new(before: State, after: State) -> Bool {
@@ -361,6 +274,20 @@ fn only_empty_rounds_go(before: State, after: State) -> Bool {
   after.rounds.all_changes(before.rounds, (id, _, round) => {
     round is not none or before.proposals.count_under(id) == 0
   })
+}
+
+// ## Invariants, which also hold of the rows that a release starts with
+
+// It takes two tests, since either the score or the tie can come second.
+fn no_tied_scores(before: State, after: State) -> Bool {
+  after.reviews.all_changes(
+    before.reviews,
+    (key, _, review) => review is none or not after.ties.has(key),
+  )
+    and after.ties.all_changes(
+      before.ties,
+      (key, earlier, _) => earlier is not none or not after.reviews.has(key),
+    )
 }
 
 fn no_orphans(before: State, after: State) -> Bool {

@@ -1,6 +1,7 @@
 // What the server saves, and the rules that it follows. Rows are held in memory, and each change is
 // synced to a log on disk before the reply is sent.
 part rules
+part rule_helpers
 part valid
 part narrowing_proofs
 
@@ -199,27 +200,29 @@ pub State is saved_state.Stored {
       history: _,
     } = after
 
-    kept_names =
-      tx.keeps_rule("only a curator can set someone else's name", names_are_own(before, after, tx))
-    proved require kept_names
+    // ## Who may do what
 
-    kept_curators = tx.keeps_rule(
+    kept_names_are_own =
+      tx.keeps_rule("only a curator can set someone else's name", names_are_own(before, after, tx))
+    proved require kept_names_are_own
+
+    kept_only_curators_run = tx.keeps_rule(
       "only a curator with no seat, no tie and no bar runs a round",
       only_curators_run(before, after, tx),
     )
-    proved require kept_curators
+    proved require kept_only_curators_run
 
-    kept_bars = tx.keeps_rule(
+    kept_bars_hold = tx.keeps_rule(
       "just those who leave the panel in its second look are barred, and for good",
       bars_hold(before, after),
     )
-    proved require kept_bars
+    proved require kept_bars_hold
 
-    kept_own_scores = tx.keeps_rule(
+    kept_scores_are_own = tx.keeps_rule(
       "only a reviewer on the panel scores, in their own name",
       scores_are_own(before, after, tx),
     )
-    proved require kept_own_scores
+    proved require kept_scores_are_own
 
     kept_scores_stand = tx.keeps_rule(
       "a score only goes with its proposal, with its reviewer, or for a tie",
@@ -227,97 +230,107 @@ pub State is saved_state.Stored {
     )
     proved require kept_scores_stand
 
-    kept_ties = tx.keeps_rule(
+    kept_ties_are_own = tx.keeps_rule(
       "a tie is only changed by the side that entered it",
       ties_are_own(before, after, tx),
     )
-    proved require kept_ties
+    proved require kept_ties_are_own
 
-    kept_one_second_look = tx.keeps_rule(
+    // ## The second look
+
+    kept_second_look_is_final = tx.keeps_rule(
       "a second look is opened once, when every proposal has a score",
       second_look_is_final(before, after),
     )
-    proved require kept_one_second_look
+    proved require kept_second_look_is_final
 
-    kept_first_scores = tx.keeps_rule(
+    kept_first_scores_hold = tx.keeps_rule(
       "a second look fixes the first scores and the proposals",
       first_scores_hold(before, after),
     )
-    proved require kept_first_scores
+    proved require kept_first_scores_hold
 
-    kept_second_scores = tx.keeps_rule(
+    kept_second_scores_fit = tx.keeps_rule(
       "a reviewer who scored a disputed proposal gives their own second score, within its first",
       second_scores_fit(before, after, tx),
     )
-    proved require kept_second_scores
+    proved require kept_second_scores_fit
 
-    kept_unswayed = tx.keeps_rule(
+    kept_second_scores_follow = tx.keeps_rule(
       "second scores all go with a first score, and otherwise only when their author clears them",
       second_scores_follow(before, after, tx),
     )
-    proved require kept_unswayed
+    proved require kept_second_scores_follow
 
-    kept_locks = tx.keeps_rule(
+    // ## The lock, the draw and setting aside
+
+    kept_locks_hold = tx.keeps_rule(
       "once a round is locked, nothing that it rests on changes",
       locks_hold(before, after),
     )
-    proved require kept_locks
+    proved require kept_locks_hold
 
-    kept_true_ranges =
+    kept_locks_are_true =
       tx.keeps_rule("a lock has every proposal's true range", locks_are_true(before, after))
-    proved require kept_true_ranges
+    proved require kept_locks_are_true
 
-    kept_one_draw = tx.keeps_rule("lots are drawn once, after the lock", drawn_once(before, after))
-    proved require kept_one_draw
+    kept_drawn_once =
+      tx.keeps_rule("lots are drawn once, after the lock", drawn_once(before, after))
+    proved require kept_drawn_once
 
-    kept_close_calls =
+    kept_only_close_calls_drawn =
       tx.keeps_rule("just the close calls are drawn", only_close_calls_drawn(before, after))
-    proved require kept_close_calls
+    proved require kept_only_close_calls_drawn
 
-    kept_awards =
+    kept_awards_fit =
       tx.keeps_rule("awards use up the grains, and never outnumber them", awards_fit(before, after))
-    proved require kept_awards
+    proved require kept_awards_fit
 
-    kept_tickets = tx.keeps_rule("the seed's lowest tickets win", lowest_tickets_win(before, after))
-    proved require kept_tickets
+    kept_lowest_tickets_win =
+      tx.keeps_rule("the seed's lowest tickets win", lowest_tickets_win(before, after))
+    proved require kept_lowest_tickets_win
 
-    kept_set_aside = tx.keeps_rule(
+    kept_set_aside_is_final = tx.keeps_rule(
       "a round is set aside once, after the lock, and no lots are drawn from then on",
       set_aside_is_final(before, after),
     )
-    proved require kept_set_aside
+    proved require kept_set_aside_is_final
 
-    kept_history =
+    // ## The record
+
+    kept_history_stands =
       tx.keeps_rule("a round's history is only added to", history_stands(before, after))
-    proved require kept_history
+    proved require kept_history_stands
 
-    kept_signatures = tx.keeps_rule(
+    kept_signatures_are_true = tx.keeps_rule(
       "each step of a round, and each line of its history, names who made it, and when",
       signatures_are_true(before, after, tx),
     )
-    proved require kept_signatures
+    proved require kept_signatures_are_true
 
-    kept_on_record = tx.keeps_rule(
+    kept_changes_are_recorded = tx.keeps_rule(
       "every change to a round but a score is in its history",
       changes_are_recorded(before, after),
     )
-    proved require kept_on_record
+    proved require kept_changes_are_recorded
 
-    kept_renamings = tx.keeps_rule(
+    kept_renamings_are_recorded = tx.keeps_rule(
       "renaming a reviewer is in the history of each of their unlocked rounds",
       renamings_are_recorded(before, after),
     )
-    proved require kept_renamings
+    proved require kept_renamings_are_recorded
 
-    kept_numbers =
+    kept_numbers_are_new =
       tx.keeps_rule("a proposal's number is never used again", numbers_are_new(before, after))
-    proved require kept_numbers
+    proved require kept_numbers_are_new
 
-    kept_rounds = tx.keeps_rule(
+    kept_only_empty_rounds_go = tx.keeps_rule(
       "a round is only deleted while it has no proposals",
       only_empty_rounds_go(before, after),
     )
-    proved require kept_rounds
+    proved require kept_only_empty_rounds_go
+
+    // ## What the claims about replies and ranges rest on
 
     // Only the tests skip a proof, to break the rules on purpose.
     if not tx.skips_proof {

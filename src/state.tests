@@ -1,7 +1,8 @@
+// These tests break each rule on purpose. The mutations never do, so nothing else would notice if a
+// rule were weakened or removed. They're grouped as in rules.stet.
 import ../share/cutoff { contest_of }
 
-// These tests break each rule on purpose. The mutations never do, so nothing else would notice if a
-// rule were weakened or removed.
+// ## Sample states and changes
 
 fn sample_round() -> Round {
   Round { title: "Ryugu", sample: "", grains: 1, panel: ["ann", "bo"], last_number: 3 }
@@ -58,6 +59,63 @@ fn empty_state() -> State {
   sample
 }
 
+fn sample_tie(entered_by: Side) -> Tie {
+  match entered_by {
+    :reviewer => Tie { declared: "Co-author", recorded: none }
+    :curator => Tie { declared: none, recorded: "Same laboratory" }
+  }
+}
+
+fn set_tie(edit db: State, number: Int, reviewer: Str, entered_by: Side) {
+  db.ties.put(("r", number, reviewer), sample_tie(entered_by))
+}
+
+fn open_second_look(edit db: State) {
+  db.second_looks.put("r", SecondLook { by: "cora", at: Moment.epoch() })
+}
+
+fn second_look_state() -> State {
+  var sample = open_state()
+  open_second_look(edit sample)
+  sample
+}
+
+fn set_second(edit db: State, number: Int, reviewer: Str, score: Score) {
+  second = SecondScore { assessment: Private(reviewer, Assessment { score }) }
+  db.second_scores.put(("r", number, reviewer), second)
+}
+
+// Proposals 1 and 2 are in the lottery, and 3 is declined.
+fn true_contest() -> Contest { contest_of(1, [(6, 9), (7, 7), (2, 2)]) }
+
+fn set_lock(edit db: State, contest: Contest) {
+  db.locks.put("r", Lock { by: "cora", at: Moment.epoch(), contest })
+}
+
+fn locked_state() -> State {
+  var sample = open_state()
+  set_lock(edit sample, true_contest())
+  sample
+}
+
+// The proposals are given by their numbers. With this seed, the tickets of 1 and 2 begin with 9ead
+// and c5dc.
+fn sample_draw(winners: [Int], others: [Int]) -> Draw {
+  entries = true_contest().entries
+  lots = Lots { winners: winners.map(n => entries[n - 1]), others: others.map(n => entries[n - 1]) }
+  Draw { by: "cora", at: Moment.epoch(), seed: "bennu", lots }
+}
+
+fn set_draw(edit db: State, winners: [Int], others: [Int]) {
+  db.draws.put("r", sample_draw(winners, others))
+}
+
+fn set_aside(edit db: State, reason: Reason) {
+  db.set_asides.put("r", SetAside { by: "cora", at: Moment.epoch(), reason })
+}
+
+// ## Who may do what
+
 test "only a curator can set someone else's name" {
   rule = "only a curator can set someone else's name"
   user = each("ann", "cora", "mal")
@@ -77,167 +135,10 @@ test "only a curator who isn't on its panel can change a round" {
     == (user == "cora")
 }
 
-test "only a reviewer on the panel scores, in their own name" {
-  rule = "only a reviewer on the panel scores, in their own name"
-  user = each("ann", "bo", "cora", "mal")
-  is_on_panel = user is "ann" | "bo"
-  expect passes(rule, open_state(), user, db => set_score(edit db, 2, user, 5)) == is_on_panel
-  expect passes(rule, open_state(), user, db => set_score(edit db, 2, "ann", 5)) == (user == "ann")
-  expect not passes(rule, open_state(), user, db => set_score(edit db, 4, user, 5))
-}
-
-test "a score only goes with its proposal, with its reviewer, or for a tie" {
-  rule = "a score only goes with its proposal, with its reviewer, or for a tie"
-  expect not passes(rule, open_state(), "cora", db => db.reviews.remove(("r", 2, "ann")))
-  expect passes(rule, open_state(), "cora", db => {
-    db.proposals.remove(("r", 2))
-    db.reviews.remove(("r", 2, "ann"))
-  })
-}
-
-fn sample_tie(entered_by: Side) -> Tie {
-  match entered_by {
-    :reviewer => Tie { declared: "Co-author", recorded: none }
-    :curator => Tie { declared: none, recorded: "Same laboratory" }
-  }
-}
-
-fn set_tie(edit db: State, number: Int, reviewer: Str, entered_by: Side) {
-  db.ties.put(("r", number, reviewer), sample_tie(entered_by))
-}
-
-test "a tie is only changed by the side that entered it" {
-  rule = "a tie is only changed by the side that entered it"
-  (user, entered_by) = (each("ann", "bo", "cora"), each(Side.curator, Side.reviewer))
-  is_theirs = user == if entered_by is :curator { "cora" } else { "bo" }
-  var tied = open_state()
-  expect passes(rule, tied, user, db => set_tie(edit db, 2, "bo", entered_by)) == is_theirs
-  set_tie(edit tied, 2, "bo", entered_by)
-  expect passes(rule, tied, user, db => db.ties.remove(("r", 2, "bo"))) == is_theirs
-}
-
-test "where both sides enter a tie, neither can end, reword or replace the other's entry" {
-  rule = "a tie is only changed by the side that entered it"
-  (user, side, other) = each(("bo", Side.reviewer, Side.curator), ("cora", :curator, :reviewer))
-  both = Tie { declared: "Co-author", recorded: "Same laboratory" }
-  var tied = open_state()
-  set_tie(edit tied, 2, "bo", other)
-  expect passes(rule, tied, user, db => db.ties.put(("r", 2, "bo"), both))
-  expect not passes(rule, tied, user, db => set_tie(edit db, 2, "bo", side))
-
-  tied.ties.put(("r", 2, "bo"), both)
-  reworded = Tie { declared: "Nothing much", recorded: "Nothing much" }
-  expect passes(rule, tied, user, db => set_tie(edit db, 2, "bo", other))
-  expect not passes(rule, tied, user, db => set_tie(edit db, 2, "bo", side))
-  expect not passes(rule, tied, user, db => db.ties.put(("r", 2, "bo"), reworded))
-  expect not passes(rule, tied, user, db => db.ties.remove(("r", 2, "bo")))
-}
-
-test "a tie that an earlier release saved keeps its reason and its side" (saved: TieV1) {
-  side = Side.all[each(0, 1)]
-  expect Tie.upgrade(saved).reason_from(side)
-    == if side == saved.entered_by { some(saved.reason) } else { none }
-}
-
-test "nobody has a score on a proposal that they have a tie to" {
-  rule = "nobody has a score on a proposal that they have a tie to"
-  var tied = open_state()
-  expect not passes(rule, tied, "bo", db => set_tie(edit db, 1, "bo", :reviewer))
-
-  // An earlier rule already refuses a score that comes second.
-  set_tie(edit tied, 2, "bo", :reviewer)
-  earlier_rule = "only a reviewer on the panel scores, in their own name"
-  expect not passes(earlier_rule, tied, "bo", db => set_score(edit db, 2, "bo", 5))
-}
-
-fn open_second_look(edit db: State) {
-  db.second_looks.put("r", SecondLook { by: "cora", at: Moment.epoch() })
-}
-
-fn second_look_state() -> State {
-  var sample = open_state()
-  open_second_look(edit sample)
-  sample
-}
-
 test "only a curator opens a second look" {
   rule = "only a curator with no seat, no tie and no bar runs a round"
   user = each("ann", "bo", "cora")
   expect passes(rule, open_state(), user, db => open_second_look(edit db)) == (user == "cora")
-}
-
-test "a second look is opened once, when every proposal has a score" {
-  rule = "a second look is opened once, when every proposal has a score"
-  var unscored = open_state(), opened = open_state()
-  unscored.reviews.remove(("r", 3, "ann"))
-  expect not passes(rule, unscored, "cora", db => open_second_look(edit db))
-
-  opened.second_looks.put("r", SecondLook { by: "cy", at: Moment.epoch() })
-  expect not passes(rule, opened, "cora", db => open_second_look(edit db))
-  expect not passes(rule, opened, "cora", db => db.second_looks.remove("r"))
-}
-
-test "a second look fixes the first scores and the proposals" {
-  rule = "a second look fixes the first scores and the proposals"
-  var opened = second_look_state()
-  revised = Proposal { ..sample_proposal(), revision: 2 }
-  expect not passes(rule, opened, "ann", db => set_score(edit db, 2, "ann", 8))
-  expect not passes(rule, opened, "bo", db => set_score(edit db, 2, "bo", 8))
-  expect not passes(rule, opened, "cora", db => add_proposal(edit db, 4, last_number: 4))
-  expect not passes(rule, opened, "cora", db => db.proposals.put(("r", 3), revised))
-
-  opened.reviews.remove(("r", 2, "ann"))
-  expect passes(rule, opened, "bo", db => set_score(edit db, 2, "bo", 8))
-}
-
-fn set_second(edit db: State, number: Int, reviewer: Str, score: Score) {
-  second = SecondScore { assessment: Private(reviewer, Assessment { score }) }
-  db.second_scores.put(("r", number, reviewer), second)
-}
-
-test "a reviewer who scored a disputed proposal gives their own second score, within its first" {
-  rule = "a reviewer who scored a disputed proposal gives their own second score, within its first"
-  var opened = second_look_state()
-  expect [5, 6, 9, 10].map(
-    it => passes(rule, opened, "ann", db => set_second(edit db, 1, "ann", it))
-  ) == [false, true, true, false]
-  expect not passes(rule, opened, "bo", db => set_second(edit db, 1, "ann", 7))
-  expect not passes(rule, opened, "cora", db => set_second(edit db, 1, "cora", 7))
-  expect not passes(rule, open_state(), "ann", db => set_second(edit db, 1, "ann", 7))
-
-  // Ann gave proposal 2 a 7.
-  by_bo = each(8, 9)
-  set_score(edit opened, 2, "bo", by_bo)
-  expect passes(rule, opened, "ann", db => set_second(edit db, 2, "ann", 8)) == (by_bo == 9)
-}
-
-test "second scores all go with a first score, and otherwise only when their author clears them" {
-  rule = "second scores all go with a first score, and otherwise only when their author clears them"
-  var narrowed = second_look_state()
-  set_second(edit narrowed, 1, "ann", 7)
-  user = each("ann", "bo", "cora")
-  expect passes(rule, narrowed, user, db => db.second_scores.remove(("r", 1, "ann")))
-    == (user == "ann")
-
-  is_deleted = each(false, true)
-  expect is_deleted == passes(rule, narrowed, "bo", db => {
-    set_tie(edit db, 1, "bo", :reviewer)
-    db.reviews.remove(("r", 1, "bo"))
-    if is_deleted { db.second_scores.remove(("r", 1, "ann")) }
-  })
-}
-
-// Proposals 1 and 2 are in the lottery, and 3 is declined.
-fn true_contest() -> Contest { contest_of(1, [(6, 9), (7, 7), (2, 2)]) }
-
-fn set_lock(edit db: State, contest: Contest) {
-  db.locks.put("r", Lock { by: "cora", at: Moment.epoch(), contest })
-}
-
-fn locked_state() -> State {
-  var sample = open_state()
-  set_lock(edit sample, true_contest())
-  sample
 }
 
 test "only a curator locks" {
@@ -247,74 +148,10 @@ test "only a curator locks" {
     == (user == "cora")
 }
 
-test "a lock has every proposal's true range" {
-  rule = "a lock has every proposal's true range"
-  wrong = each(
-    contest_of(2, [(6, 9), (7, 7), (2, 2)]),
-    contest_of(1, [(6, 9), (7, 7)]),
-    contest_of(1, [(9, 9), (7, 7), (2, 2)]),
-    contest_of(1, [(6, 6), (7, 7), (2, 2)]),
-    contest_of(1, [(5, 9), (7, 7), (2, 2)]),
-    contest_of(1, [(6, 9), (7, 7), (2, 3)]),
-  )
-
-  expect not passes(rule, open_state(), "cora", db => set_lock(edit db, wrong))
-}
-
-test "after a second look, a lock has the ranges that count, and the first ranges too" {
-  rule = "a lock has every proposal's true range"
-  var narrowed = second_look_state()
-  set_second(edit narrowed, 1, "bo", 8)
-  (first, counted) = (true_contest(), contest_of(1, [(8, 9), (7, 7), (2, 2)]))
-  (contest, first_ranges) = (each(first, counted), each(first.entries, counted.entries, []))
-  lock = Lock { by: "cora", at: Moment.epoch(), contest, first_ranges }
-  expect passes(rule, narrowed, "cora", db => db.locks.put("r", lock))
-    == (contest == counted and first_ranges == first.entries)
-  expect passes(rule, open_state(), "cora", db => db.locks.put("r", lock))
-    == (contest == first and first_ranges.is_empty())
-}
-
-test "once a round is locked, nothing that it rests on changes" {
-  rule = "once a round is locked, nothing that it rests on changes"
-  locked = locked_state()
-  expect not passes(rule, locked, "cora", db => db.locks.remove("r"))
-  expect not passes(rule, locked, "cora", db => db.rounds.put("r", Round {
-    ..sample_round(),
-    grains: 2,
-  }))
-
-  expect not passes(rule, locked, "cora", db => db.proposals.put(("r", 4), sample_proposal()))
-  expect not passes(rule, locked, "ann", db => set_score(edit db, 1, "ann", 10))
-  expect not passes(rule, locked, "bo", db => set_tie(edit db, 2, "bo", :reviewer))
-  expect not passes(rule, locked, "cora", db => open_second_look(edit db))
-
-  var looked_at = locked_state()
-  open_second_look(edit looked_at)
-  set_second(edit looked_at, 1, "ann", 9)
-  expect not passes(rule, looked_at, "ann", db => set_second(edit db, 1, "ann", 7))
-  expect not passes(rule, looked_at, "ann", db => db.second_scores.remove(("r", 1, "ann")))
-}
-
-// The proposals are given by their numbers. With this seed, the tickets of 1 and 2 begin with 9ead
-// and c5dc.
-fn sample_draw(winners: [Int], others: [Int]) -> Draw {
-  entries = true_contest().entries
-  lots = Lots { winners: winners.map(n => entries[n - 1]), others: others.map(n => entries[n - 1]) }
-  Draw { by: "cora", at: Moment.epoch(), seed: "bennu", lots }
-}
-
-fn set_draw(edit db: State, winners: [Int], others: [Int]) {
-  db.draws.put("r", sample_draw(winners, others))
-}
-
 test "only a curator draws" {
   rule = "only a curator with no seat, no tie and no bar runs a round"
   user = each("ann", "bo", "cora")
   expect passes(rule, locked_state(), user, db => set_draw(edit db, [1], [2])) == (user == "cora")
-}
-
-fn set_aside(edit db: State, reason: Reason) {
-  db.set_asides.put("r", SetAside { by: "cora", at: Moment.epoch(), reason })
 }
 
 test "only a curator sets a round aside" {
@@ -322,24 +159,6 @@ test "only a curator sets a round aside" {
   user = each("ann", "bo", "cora")
   expect passes(rule, locked_state(), user, db => set_aside(edit db, "A late tie"))
     == (user == "cora")
-}
-
-test "a round is set aside once, after the lock, and no lots are drawn from then on" {
-  rule = "a round is set aside once, after the lock, and no lots are drawn from then on"
-  expect not passes(rule, open_state(), "cora", db => set_aside(edit db, "A late tie"))
-  expect not passes(rule, locked_state(), "cora", db => {
-    set_aside(edit db, "A late tie")
-    set_draw(edit db, [1], [2])
-  })
-
-  var drawn = locked_state(), aside = locked_state()
-  set_draw(edit drawn, [1], [2])
-  expect passes(rule, drawn, "cora", db => set_aside(edit db, "A late tie"))
-
-  set_aside(edit aside, "A late tie")
-  expect not passes(rule, aside, "cora", db => set_aside(edit db, "Another reason"))
-  expect not passes(rule, aside, "cora", db => db.set_asides.remove("r"))
-  expect not passes(rule, aside, "cora", db => set_draw(edit db, [1], [2]))
 }
 
 test "a curator runs every round but one in which they have a tie" {
@@ -402,11 +221,164 @@ test "just those who leave the panel in its second look are barred, and for good
     == if is_open { barred == ["di", "cy"] } else { barred == ["di"] }
 }
 
+test "only a reviewer on the panel scores, in their own name" {
+  rule = "only a reviewer on the panel scores, in their own name"
+  user = each("ann", "bo", "cora", "mal")
+  is_on_panel = user is "ann" | "bo"
+  expect passes(rule, open_state(), user, db => set_score(edit db, 2, user, 5)) == is_on_panel
+  expect passes(rule, open_state(), user, db => set_score(edit db, 2, "ann", 5)) == (user == "ann")
+  expect not passes(rule, open_state(), user, db => set_score(edit db, 4, user, 5))
+}
+
+test "a score only goes with its proposal, with its reviewer, or for a tie" {
+  rule = "a score only goes with its proposal, with its reviewer, or for a tie"
+  expect not passes(rule, open_state(), "cora", db => db.reviews.remove(("r", 2, "ann")))
+  expect passes(rule, open_state(), "cora", db => {
+    db.proposals.remove(("r", 2))
+    db.reviews.remove(("r", 2, "ann"))
+  })
+}
+
+test "a tie is only changed by the side that entered it" {
+  rule = "a tie is only changed by the side that entered it"
+  (user, entered_by) = (each("ann", "bo", "cora"), each(Side.curator, Side.reviewer))
+  is_theirs = user == if entered_by is :curator { "cora" } else { "bo" }
+  var tied = open_state()
+  expect passes(rule, tied, user, db => set_tie(edit db, 2, "bo", entered_by)) == is_theirs
+  set_tie(edit tied, 2, "bo", entered_by)
+  expect passes(rule, tied, user, db => db.ties.remove(("r", 2, "bo"))) == is_theirs
+}
+
+test "where both sides enter a tie, neither can end, reword or replace the other's entry" {
+  rule = "a tie is only changed by the side that entered it"
+  (user, side, other) = each(("bo", Side.reviewer, Side.curator), ("cora", :curator, :reviewer))
+  both = Tie { declared: "Co-author", recorded: "Same laboratory" }
+  var tied = open_state()
+  set_tie(edit tied, 2, "bo", other)
+  expect passes(rule, tied, user, db => db.ties.put(("r", 2, "bo"), both))
+  expect not passes(rule, tied, user, db => set_tie(edit db, 2, "bo", side))
+
+  tied.ties.put(("r", 2, "bo"), both)
+  reworded = Tie { declared: "Nothing much", recorded: "Nothing much" }
+  expect passes(rule, tied, user, db => set_tie(edit db, 2, "bo", other))
+  expect not passes(rule, tied, user, db => set_tie(edit db, 2, "bo", side))
+  expect not passes(rule, tied, user, db => db.ties.put(("r", 2, "bo"), reworded))
+  expect not passes(rule, tied, user, db => db.ties.remove(("r", 2, "bo")))
+}
+
 test "nobody removes their own tie from off the panel" {
   rule = "a tie is only changed by the side that entered it"
   var tied = open_state()
   set_tie(edit tied, 2, "cora", each(Side.curator, Side.reviewer))
   expect not passes(rule, tied, "cora", db => db.ties.remove(("r", 2, "cora")))
+}
+
+// ## The second look
+
+test "a second look is opened once, when every proposal has a score" {
+  rule = "a second look is opened once, when every proposal has a score"
+  var unscored = open_state(), opened = open_state()
+  unscored.reviews.remove(("r", 3, "ann"))
+  expect not passes(rule, unscored, "cora", db => open_second_look(edit db))
+
+  opened.second_looks.put("r", SecondLook { by: "cy", at: Moment.epoch() })
+  expect not passes(rule, opened, "cora", db => open_second_look(edit db))
+  expect not passes(rule, opened, "cora", db => db.second_looks.remove("r"))
+}
+
+test "a second look fixes the first scores and the proposals" {
+  rule = "a second look fixes the first scores and the proposals"
+  var opened = second_look_state()
+  revised = Proposal { ..sample_proposal(), revision: 2 }
+  expect not passes(rule, opened, "ann", db => set_score(edit db, 2, "ann", 8))
+  expect not passes(rule, opened, "bo", db => set_score(edit db, 2, "bo", 8))
+  expect not passes(rule, opened, "cora", db => add_proposal(edit db, 4, last_number: 4))
+  expect not passes(rule, opened, "cora", db => db.proposals.put(("r", 3), revised))
+
+  opened.reviews.remove(("r", 2, "ann"))
+  expect passes(rule, opened, "bo", db => set_score(edit db, 2, "bo", 8))
+}
+
+test "a reviewer who scored a disputed proposal gives their own second score, within its first" {
+  rule = "a reviewer who scored a disputed proposal gives their own second score, within its first"
+  var opened = second_look_state()
+  expect [5, 6, 9, 10].map(
+    it => passes(rule, opened, "ann", db => set_second(edit db, 1, "ann", it))
+  ) == [false, true, true, false]
+  expect not passes(rule, opened, "bo", db => set_second(edit db, 1, "ann", 7))
+  expect not passes(rule, opened, "cora", db => set_second(edit db, 1, "cora", 7))
+  expect not passes(rule, open_state(), "ann", db => set_second(edit db, 1, "ann", 7))
+
+  // Ann gave proposal 2 a 7.
+  by_bo = each(8, 9)
+  set_score(edit opened, 2, "bo", by_bo)
+  expect passes(rule, opened, "ann", db => set_second(edit db, 2, "ann", 8)) == (by_bo == 9)
+}
+
+test "second scores all go with a first score, and otherwise only when their author clears them" {
+  rule = "second scores all go with a first score, and otherwise only when their author clears them"
+  var narrowed = second_look_state()
+  set_second(edit narrowed, 1, "ann", 7)
+  user = each("ann", "bo", "cora")
+  expect passes(rule, narrowed, user, db => db.second_scores.remove(("r", 1, "ann")))
+    == (user == "ann")
+
+  is_deleted = each(false, true)
+  expect is_deleted == passes(rule, narrowed, "bo", db => {
+    set_tie(edit db, 1, "bo", :reviewer)
+    db.reviews.remove(("r", 1, "bo"))
+    if is_deleted { db.second_scores.remove(("r", 1, "ann")) }
+  })
+}
+
+// ## The lock, the draw and setting aside
+
+test "once a round is locked, nothing that it rests on changes" {
+  rule = "once a round is locked, nothing that it rests on changes"
+  locked = locked_state()
+  expect not passes(rule, locked, "cora", db => db.locks.remove("r"))
+  expect not passes(rule, locked, "cora", db => db.rounds.put("r", Round {
+    ..sample_round(),
+    grains: 2,
+  }))
+
+  expect not passes(rule, locked, "cora", db => db.proposals.put(("r", 4), sample_proposal()))
+  expect not passes(rule, locked, "ann", db => set_score(edit db, 1, "ann", 10))
+  expect not passes(rule, locked, "bo", db => set_tie(edit db, 2, "bo", :reviewer))
+  expect not passes(rule, locked, "cora", db => open_second_look(edit db))
+
+  var looked_at = locked_state()
+  open_second_look(edit looked_at)
+  set_second(edit looked_at, 1, "ann", 9)
+  expect not passes(rule, looked_at, "ann", db => set_second(edit db, 1, "ann", 7))
+  expect not passes(rule, looked_at, "ann", db => db.second_scores.remove(("r", 1, "ann")))
+}
+
+test "a lock has every proposal's true range" {
+  rule = "a lock has every proposal's true range"
+  wrong = each(
+    contest_of(2, [(6, 9), (7, 7), (2, 2)]),
+    contest_of(1, [(6, 9), (7, 7)]),
+    contest_of(1, [(9, 9), (7, 7), (2, 2)]),
+    contest_of(1, [(6, 6), (7, 7), (2, 2)]),
+    contest_of(1, [(5, 9), (7, 7), (2, 2)]),
+    contest_of(1, [(6, 9), (7, 7), (2, 3)]),
+  )
+
+  expect not passes(rule, open_state(), "cora", db => set_lock(edit db, wrong))
+}
+
+test "after a second look, a lock has the ranges that count, and the first ranges too" {
+  rule = "a lock has every proposal's true range"
+  var narrowed = second_look_state()
+  set_second(edit narrowed, 1, "bo", 8)
+  (first, counted) = (true_contest(), contest_of(1, [(8, 9), (7, 7), (2, 2)]))
+  (contest, first_ranges) = (each(first, counted), each(first.entries, counted.entries, []))
+  lock = Lock { by: "cora", at: Moment.epoch(), contest, first_ranges }
+  expect passes(rule, narrowed, "cora", db => db.locks.put("r", lock))
+    == (contest == counted and first_ranges == first.entries)
+  expect passes(rule, open_state(), "cora", db => db.locks.put("r", lock))
+    == (contest == first and first_ranges.is_empty())
 }
 
 test "lots are drawn once, after the lock" {
@@ -440,6 +412,26 @@ test "the seed's lowest tickets win" {
   expect passes(rule, locked_state(), "cora", db => set_draw(edit db, [1], [2]))
   expect not passes(rule, locked_state(), "cora", db => set_draw(edit db, [2], [1]))
 }
+
+test "a round is set aside once, after the lock, and no lots are drawn from then on" {
+  rule = "a round is set aside once, after the lock, and no lots are drawn from then on"
+  expect not passes(rule, open_state(), "cora", db => set_aside(edit db, "A late tie"))
+  expect not passes(rule, locked_state(), "cora", db => {
+    set_aside(edit db, "A late tie")
+    set_draw(edit db, [1], [2])
+  })
+
+  var drawn = locked_state(), aside = locked_state()
+  set_draw(edit drawn, [1], [2])
+  expect passes(rule, drawn, "cora", db => set_aside(edit db, "A late tie"))
+
+  set_aside(edit aside, "A late tie")
+  expect not passes(rule, aside, "cora", db => set_aside(edit db, "Another reason"))
+  expect not passes(rule, aside, "cora", db => db.set_asides.remove("r"))
+  expect not passes(rule, aside, "cora", db => set_draw(edit db, [1], [2]))
+}
+
+// ## The record
 
 test "a round's history is only added to" {
   rule = "a round's history is only added to"
@@ -529,6 +521,38 @@ test "a round is only deleted while it has no proposals" {
   expect not passes_as_is(rule, open_state(), "cora", db => db.rounds.remove("r"))
 }
 
+// ## Invariants
+
+test "nobody has a score on a proposal that they have a tie to" {
+  rule = "nobody has a score on a proposal that they have a tie to"
+  var tied = open_state()
+  expect not passes(rule, tied, "bo", db => set_tie(edit db, 1, "bo", :reviewer))
+
+  // An earlier rule already refuses a score that comes second.
+  set_tie(edit tied, 2, "bo", :reviewer)
+  earlier_rule = "only a reviewer on the panel scores, in their own name"
+  expect not passes(earlier_rule, tied, "bo", db => set_score(edit db, 2, "bo", 5))
+}
+
+test "a proposal's scores and ties go with it" {
+  rule = "a proposal's scores and ties go with it"
+  var tied = open_state()
+  expect not passes(rule, tied, "cora", db => db.proposals.remove(("r", 2)))
+  set_tie(edit tied, 2, "bo", :reviewer)
+  expect not passes(rule, tied, "cora", db => {
+    db.proposals.remove(("r", 2))
+    db.reviews.remove(("r", 2, "ann"))
+  })
+}
+
+// ## Rows that another release saved
+
+test "a tie that an earlier release saved keeps its reason and its side" (saved: TieV1) {
+  side = Side.all[each(0, 1)]
+  expect Tie.upgrade(saved).reason_from(side)
+    == if side == saved.entered_by { some(saved.reason) } else { none }
+}
+
 test "a release doesn't start on a lock or a draw that doesn't add up" {
   var saved = locked_state()
   set_draw(edit saved, [1], [2])
@@ -552,15 +576,4 @@ test "the saved locks and draws are all tested when there was no lock before" {
   var unlocked = open_state()
   set_draw(edit unlocked, [1], [2])
   expect not passes(rule, unlocked, "cora", _ => {})
-}
-
-test "a proposal's scores and ties go with it" {
-  rule = "a proposal's scores and ties go with it"
-  var tied = open_state()
-  expect not passes(rule, tied, "cora", db => db.proposals.remove(("r", 2)))
-  set_tie(edit tied, 2, "bo", :reviewer)
-  expect not passes(rule, tied, "cora", db => {
-    db.proposals.remove(("r", 2))
-    db.reviews.remove(("r", 2, "ann"))
-  })
 }
