@@ -213,7 +213,7 @@ pub fn may_remove_tie(
 // Whether they may compare a proposal's first scores, without names, and give it a second score.
 pub fn may_compare_scores(db: State, user: User, round_id: Str, number: Int) -> Bool {
   not db.locks.has(round_id)
-    and db.reviews.has((round_id, number, user.id))
+    and db.first_scores.has((round_id, number, user.id))
     and disputes.is_disputed(db, round_id, number)
 }
 

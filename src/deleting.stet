@@ -9,9 +9,9 @@ pub data Deleted { first_scores: Int = 0, second_scores: Int = 0 }
 pub fn first_scores(edit db: State, pairings: [Pairing]) -> Deleted {
   claim every key: Pairing {
     if pairings.has(key) {
-      db.reviews.row(key) is none
+      db.first_scores.row(key) is none
     } else {
-      identical(db.reviews.row(key), (old db).reviews.row(key))
+      identical(db.first_scores.row(key), (old db).first_scores.row(key))
     }
   }
 
@@ -25,8 +25,8 @@ pub fn first_scores(edit db: State, pairings: [Pairing]) -> Deleted {
 
   var deleted = Deleted {}
   for pairing in pairings {
-    if not db.reviews.has(pairing) { continue }
-    db.reviews.remove(pairing)
+    if not db.first_scores.has(pairing) { continue }
+    db.first_scores.remove(pairing)
     deleted.first_scores += 1
     deleted.second_scores += db.second_scores.remove_range(:under((pairing.0, pairing.1))).size
   }
@@ -37,7 +37,7 @@ pub fn first_scores(edit db: State, pairings: [Pairing]) -> Deleted {
 // One of these pairings has a first score on that proposal.
 spec fn loses_first(db: State, pairings: [Pairing], round_id: Str, number: Int) -> Bool {
   any key in pairings {
-    key.0 == round_id and key.1 == number and db.reviews.row(key) is not none
+    key.0 == round_id and key.1 == number and db.first_scores.row(key) is not none
   }
 }
 

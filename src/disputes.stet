@@ -25,7 +25,7 @@ pub fn unsigned_assessments(
   number: Int,
 ) -> List<Assessment>? {
   claim (result is not none)
-    == (db.reviews.has((round_id, number, user.id))
+    == (db.first_scores.has((round_id, number, user.id))
       and is_disputed(db, round_id, number)
       and not db.locks.has(round_id))
 
@@ -58,7 +58,7 @@ pub fn unsigned_assessments(
 // Every key has one. This uses `filter_map` since privacy.stet's proofs can't follow a panic here.
 fn first_assessments(db: State, round_id: Str, number: Int) -> List<Assessment> {
   claim result
-    == db.reviews.keys_in(:under((round_id, number)))
+    == db.first_scores.keys_in(:under((round_id, number)))
       .map(key => saved_first(db, key))
       .filter_map(first => first)
   claim every first in result {
@@ -69,7 +69,7 @@ fn first_assessments(db: State, round_id: Str, number: Int) -> List<Assessment> 
     if saved_first(db, (round_id, number, id)) is some(first) { result.has(first) }
   }
 
-  db.reviews.keys_in(:under((round_id, number)))
+  db.first_scores.keys_in(:under((round_id, number)))
     .map(key => first_assessment(db, key))
     .filter_map(first => copy first)
 }
@@ -77,6 +77,6 @@ fn first_assessments(db: State, round_id: Str, number: Int) -> List<Assessment> 
 fn first_assessment(db: State, pairing: Pairing) -> Assessment? {
   claim result == saved_first(db, pairing)
 
-  review = try db.reviews.get(pairing)
-  review.assessment.read(private_rows.read_as(pairing.2))
+  first = try db.first_scores.get(pairing)
+  first.assessment.read(private_rows.read_as(pairing.2))
 }

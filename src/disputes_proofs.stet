@@ -2,7 +2,7 @@
 part of disputes
 
 pub spec fn saved_first(db: State, pairing: Pairing) -> Assessment? {
-  db.reviews.row(pairing)?.assessment.read(private_rows.read_as(pairing.2))
+  db.first_scores.row(pairing)?.assessment.read(private_rows.read_as(pairing.2))
 }
 
 // Whether the second look is open, and two of the proposal's first scores are 2 or more apart.
@@ -18,7 +18,7 @@ pub spec fn has_dispute(db: State, round_id: Str, number: Int) -> Bool {
 
 // The first scores that are shown for one proposal depend on no other proposal's.
 pub proof fn unsigned_agree(a: State, b: State, user: User, round_id: Str, number: Int) {
-  require every key: Pairing { a.reviews.has(key) == b.reviews.has(key) }
+  require every key: Pairing { a.first_scores.has(key) == b.first_scores.has(key) }
   require every id: Text {
     saved_first(a, (round_id, number, id)) == saved_first(b, (round_id, number, id))
   }
@@ -28,8 +28,8 @@ pub proof fn unsigned_agree(a: State, b: State, user: User, round_id: Str, numbe
     in_a == in_b
   }
 
-  if a.reviews.keys_in(:under((round_id, number))) returns keys {
-    if b.reviews.keys_in(:under((round_id, number))) returns others {
+  if a.first_scores.keys_in(:under((round_id, number))) returns keys {
+    if b.first_scores.keys_in(:under((round_id, number))) returns others {
       prove every key in keys { others.has(key) }
       prove every key in others { keys.has(key) }
       same_members_sorted(keys, others, (one, next) => one < next)

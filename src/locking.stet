@@ -52,8 +52,9 @@ pub fn save_lock(edit db: State, tx: Tx, round_id: Str, grains: cutoff.Grains) {
   // It's refused just if there's no proposal, or one that has no score.
   spec numbers = (old db).numbers(round_id)
   claim fails
-    == (numbers.is_empty()
-      or any number in numbers { (old db).reviews.count_in(:under((round_id, number))) == 0 })
+    == (numbers.is_empty() or any number in numbers {
+      (old db).first_scores.count_in(:under((round_id, number))) == 0
+    })
 
   if db.numbers(round_id).is_empty() {
     fail calls.invalid("There are no proposals, so there's nothing to lock.")
@@ -85,20 +86,20 @@ fn ranges(db: State, round_id: Str, basis: Basis) -> List<Entry> {
 
 // Returns none for a proposal that nobody has scored.
 fn range_of(db: State, round_id: Str, number: Int, basis: Basis) -> Entry? {
-  claim (result is none) == (db.reviews.count_in(:under((round_id, number))) == 0)
+  claim (result is none) == (db.first_scores.count_in(:under((round_id, number))) == 0)
   claim if result is some(entry) {
     entry.number == number and db.is_true_range(round_id, entry, basis)
   }
 
-  scores = db.reviews.keys_in(:under((round_id, number))).map(key => {
+  scores = db.first_scores.keys_in(:under((round_id, number))).map(key => {
     sealed = if basis is :counted and db.second_scores.has(key) {
       db.second_scores.get(key)?.assessment
     } else {
-      db.reviews.get(key)?.assessment
+      db.first_scores.get(key)?.assessment
     }
 
     sealed?.read(private_rows.read_as(key.2))?.score
-      else panic("a review is saved under its owner's id")
+      else panic("a score is saved under its owner's id")
   })
 
   cutoff.entry_for(number, scores)

@@ -135,6 +135,6 @@ test "a reviewer whose score arrives after the lock is told so" with scenarios, 
       5s,
       () => tab.has_text(css("body"), "The scores have been locked"),
     )
-    expect cast.bo.send(Server.proposals.one(cast.id, 1)).own_assessment is none
+    expect cast.bo.send(Server.proposals.one(cast.id, 1)).own_first is none
   })
 }

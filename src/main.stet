@@ -24,7 +24,7 @@ import ./state { database }
 
 // No other code can look inside a saved score or note.
 claim never uses private_rows.read_as except [
-  sealed.own_assessment,
+  sealed.own_first,
   sealed.own_second,
   sealed.unsealed_assessments,
   disputes.is_disputed,

@@ -30,7 +30,7 @@ test "a curator can record a tie for the right one of two namesakes" with scenar
     tab.click("Save tie")
     expect cast.bo.send(Server.ties.list(cast.id, 1)).map(tie => tie.entry.value.reviewer_id)
       == [namesake_id]
-    expect cast.ann.send(Server.proposals.one(cast.id, 1)).own_assessment?.score == 8
+    expect cast.ann.send(Server.proposals.one(cast.id, 1)).own_first?.score == 8
   })
 }
 

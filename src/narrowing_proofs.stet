@@ -32,7 +32,7 @@ pub proof fn no_range_widens(db: State, round_id: Str, first: cutoff.Entry, coun
     first.low <= counted.low and counted.high <= first.high
   }
 
-  if db.reviews.keys_in(:under((round_id, first.number))) returns keys {
+  if db.first_scores.keys_in(:under((round_id, first.number))) returns keys {
     if db.is_true_range(round_id, first, :first) {
       prove every id: Text {
         if db.first_at((round_id, first.number, id)) is not none {

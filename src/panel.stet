@@ -71,7 +71,7 @@ export mutation unseat(
   scores_given.check_unchanged(count_scores(db, round_id, reviewer_id))
 
   take_off_panel(edit db, round_id, round, reviewer_id)
-  theirs = db.reviews.keys_in(:under(round_id)).filter(key => key.2 == reviewer_id)
+  theirs = db.first_scores.keys_in(:under(round_id)).filter(key => key.2 == reviewer_id)
   prove every key in theirs { key.0 == round_id }  // So no locked round is touched.
   deleted = deleting.first_scores(edit db, theirs)
   act = "took {account.name_of(db, reviewer_id)} off the panel{deleted.clause()}"

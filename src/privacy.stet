@@ -1,6 +1,6 @@
 // Proves that replies don't depend on a score or a note that's sealed from the user. Each function
 // makes a call twice, with that assessment as it is and as any other, and compares the two answers
-// or refusals. Nothing runs them. Add each new query here, and any mutation that reads a review.
+// or refusals. Nothing runs them. Add each new query here, and any mutation that reads a score.
 import calls { Edit, Seen }
 import server/backend { Tx, User }
 import server/private_rows { Private }
@@ -16,7 +16,7 @@ import ./proposals
 import ./rounds
 import ./scoring
 import ./second_look
-import ./state { Assessment, Pairing, Review, SecondScore, State }
+import ./state { Assessment, Pairing, FirstScore, SecondScore, State }
 import ./ties
 
 // An assessment to put in place of a saved one, which is a reviewer's first or their second.
@@ -32,7 +32,7 @@ fn swapped(db: State, user: User, swap: Swap) -> State? {
   other = try with_swap(db, swap)
   if swap.is_second { return other }
   is_disputed = disputes.is_disputed(db, round_id, number)
-  if is_disputed and db.reviews.has((round_id, number, user.id)) { return none }
+  if is_disputed and db.first_scores.has((round_id, number, user.id)) { return none }
   if is_disputed != disputes.is_disputed(other, round_id, number) { return none }
   other
 }
@@ -49,9 +49,9 @@ fn with_swap(db: State, swap: Swap) -> State? {
     return other
   }
 
-  review = try db.reviews.get(swap.pairing)
-  assessment = Private(review.assessment.owner, swap.assessment)
-  other.reviews.put(swap.pairing, Review { ..review, assessment })
+  first = try db.first_scores.get(swap.pairing)
+  assessment = Private(first.assessment.owner, swap.assessment)
+  other.first_scores.put(swap.pairing, FirstScore { ..first, assessment })
   other
 }
 
@@ -109,7 +109,7 @@ pub fn disputes_tell_nothing(
 
   other = swapped(db, user, swap) else return proof_only(true)
   proof second_tallies_agree(db, other)
-  proof if db.reviews.has((id, number, user.id)) and disputes.has_dispute(db, id, number) {
+  proof if db.first_scores.has((id, number, user.id)) and disputes.has_dispute(db, id, number) {
     disputes.unsigned_agree(db, other, user, id, number)
   }
 
@@ -136,7 +136,7 @@ pub fn counts_tell_nothing(
   db: State,
   user: User,
   pairing: Pairing,
-  first: Review?,
+  first: FirstScore?,
   second: SecondScore?,
   id: Text,
 ) -> ProofOnly<Bool> fails nothing {
@@ -153,11 +153,11 @@ pub fn counts_tell_nothing(
   reads_alike(db, other, saved => panel.list(user, saved, id))
 }
 
-fn with_scores(db: State, pairing: Pairing, first: Review?, second: SecondScore?) -> State {
+fn with_scores(db: State, pairing: Pairing, first: FirstScore?, second: SecondScore?) -> State {
   var other = copy db
   match first {
-    some(review) => other.reviews.put(pairing, review)
-    none => other.reviews.remove(pairing)
+    some(score) => other.first_scores.put(pairing, score)
+    none => other.first_scores.remove(pairing)
   }
 
   match second {
@@ -243,7 +243,7 @@ pub fn giving_again_tells_nothing(
   claim result
 
   other = swapped(db, user, swap) else return proof_only(true)
-  proof if db.reviews.has((id, number, user.id)) and disputes.has_dispute(db, id, number) {
+  proof if db.first_scores.has((id, number, user.id)) and disputes.has_dispute(db, id, number) {
     disputes.unsigned_agree(db, other, user, id, number)
   }
 
@@ -344,7 +344,10 @@ spec fn disputes_agree(a: State, b: State) -> Bool {
 
 proof fn second_tallies_agree(a: State, b: State) {
   require identical(a.proposals, b.proposals), identical(a.ties, b.ties), disputes_agree(a, b)
-  require every key: Pairing { a.reviews.row(key)?.revision == b.reviews.row(key)?.revision }
+  require every key: Pairing {
+    a.first_scores.row(key)?.revision == b.first_scores.row(key)?.revision
+  }
+
   require every key: Pairing { a.second_scores.has(key) == b.second_scores.has(key) }
 
   claim every round_id: Text {
@@ -375,7 +378,9 @@ proof fn second_tallies_agree(a: State, b: State) {
 
 proof fn tallies_agree(a: State, b: State) {
   require identical(a.proposals, b.proposals), identical(a.ties, b.ties)
-  require every key: Pairing { a.reviews.row(key)?.revision == b.reviews.row(key)?.revision }
+  require every key: Pairing {
+    a.first_scores.row(key)?.revision == b.first_scores.row(key)?.revision
+  }
 
   claim every round_id: Text {
     every numbers: List<Int> {
@@ -441,7 +446,10 @@ spec fn have_same_scores(a: State, b: State, round_id: Str, numbers: [Int]) -> B
     and identical(a.second_looks, b.second_looks)
     and every number in numbers {
       every id: Text {
-        identical(a.reviews.row((round_id, number, id)), b.reviews.row((round_id, number, id)))
+        identical(
+          a.first_scores.row((round_id, number, id)),
+          b.first_scores.row((round_id, number, id)),
+        )
           and a.second_scores.has((round_id, number, id))
             == b.second_scores.has((round_id, number, id))
       }

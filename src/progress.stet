@@ -1,5 +1,5 @@
 // How far the scoring has got. This knows who has scored what, and what's disputed, but never what
-// they gave. It reads reviews with `map`, and filters afterward, since privacy.stet's proofs can
+// they gave. It reads scores with `map`, and filters afterward, since privacy.stet's proofs can
 // follow that.
 import ./access
 import ./disputes
@@ -11,9 +11,9 @@ pub type Status = waiting | outdated | scored | tied
 
 pub fn status(db: State, round_id: Str, number: Int, reviewer_id: Str) -> Status {
   if db.ties.has((round_id, number, reviewer_id)) { return :tied }
-  review = db.reviews.get((round_id, number, reviewer_id)) else return :waiting
+  first = db.first_scores.get((round_id, number, reviewer_id)) else return :waiting
   revision = db.proposals.read((round_id, number), proposal => proposal.revision)
-  if revision == review.revision { :scored } else { :outdated }
+  if revision == first.revision { :scored } else { :outdated }
 }
 
 // `given` scores are in, of the `wanted` that the panel could give. Some may be `outdated`.
@@ -51,7 +51,8 @@ pub fn next_to_score(db: State, round_id: Str, reviewer_id: Str, after: Int) -> 
 
 // The numbers of the proposals that have just this many scores.
 pub fn numbers_with(db: State, round_id: Str, scores: Int) -> List<Int> {
-  counts = db.numbers(round_id).map(number => (number, db.reviews.count_under((round_id, number))))
+  counts =
+    db.numbers(round_id).map(number => (number, db.first_scores.count_under((round_id, number))))
   counts.filter(((_, count)) => count == scores).map(((number, _)) => number)
 }
 

@@ -1,6 +1,7 @@
 // The laboratories' proposals, which a curator enters.
 import calls { Edit, Seen }
 import fields
+import json { Json }
 import server/backend { Tx, User }
 import ./access
 import ./deleting
@@ -45,7 +46,7 @@ export query list(user: User, db: State, round_id: Text) -> List<Listed> {
       none
     },
     own_status: progress.status(db, round_id, number, user.id),
-    own_score: sealed.own_assessment(db, user, round_id, number).map(own => Int(own.score)),
+    own_score: sealed.own_first(db, user, round_id, number).map(own => Int(own.score)),
     own_second_score: sealed.own_second(db, user, round_id, number).map(own => Int(own.score)),
     due: progress.due(db, round_id, number, user.id),
   })
@@ -56,10 +57,13 @@ pub data Opened {
   revision: Int,
   content: Content,
   own_status: Status,
-  own_assessment: Assessment?,
+  own_first: Assessment?,
   due: Due?,
   next_to_score: Int?,
 }
+
+// Replies keep the field's earlier name, which a page that's already open still reads.
+pub Opened is Json { own_first as "own_assessment" }
 
 export query one(user: User, db: State, round_id: Text, number: Int) -> Opened {
   proposal = access.proposal(db, user, round_id, number)
@@ -68,7 +72,7 @@ export query one(user: User, db: State, round_id: Text, number: Int) -> Opened {
     revision: proposal.revision,
     content: Content(proposal),
     own_status: progress.status(db, round_id, number, user.id),
-    own_assessment: sealed.own_assessment(db, user, round_id, number),
+    own_first: sealed.own_first(db, user, round_id, number),
     due: progress.due(db, round_id, number, user.id),
     next_to_score: progress.next_to_score(db, round_id, user.id, number),
   }
@@ -139,7 +143,7 @@ export mutation withdraw(
   revision.check_unchanged(saved.revision)
   db.proposals.remove((round_id, number))
   _ = db.ties.remove_range(:under((round_id, number)))
-  deleted = deleting.first_scores(edit db, db.reviews.keys_in(:under((round_id, number))))
+  deleted = deleting.first_scores(edit db, db.first_scores.keys_in(:under((round_id, number))))
   act = "withdrew proposal {number}, “{saved.title}”{deleted.clause()}"
   history.record(edit db, edit tx, round_id, act)
 }

@@ -27,7 +27,7 @@ fn State.may_have_score(self, pairing: Pairing) -> Bool {
 // ## Scores
 
 pub fn State.first_at(self, key: Pairing) -> Score? {
-  @reviews.get(key)?.assessment.read(private_rows.read_as(key.2))?.score
+  @first_scores.get(key)?.assessment.read(private_rows.read_as(key.2))?.score
 }
 
 pub fn State.second_at(self, key: Pairing) -> Score? {
@@ -40,7 +40,7 @@ fn State.score_at(self, key: Pairing, basis: Basis) -> Score? {
 
 // Every such score for the proposal is within the range, and someone gave each of its ends.
 pub fn State.is_true_range(self, round_id: Str, entry: cutoff.Entry, basis: Basis) -> Bool {
-  keys = @reviews.keys_in(:under((round_id, entry.number)))
+  keys = @first_scores.keys_in(:under((round_id, entry.number)))
   keys.all(key => @score_at(key, basis) is some(score) and entry.low <= score <= entry.high)
     and keys.any(key => @score_at(key, basis) == entry.low)
     and keys.any(key => @score_at(key, basis) == entry.high)
@@ -53,7 +53,7 @@ pub fn State.has_firsts_apart(self, round_id: Str, number: Int) -> Bool {
     }
   }
 
-  keys = @reviews.keys_in(:under((round_id, number)))
+  keys = @first_scores.keys_in(:under((round_id, number)))
   keys.any(low_key => keys.any(high_key => @are_apart(low_key, high_key)))
 }
 
@@ -71,7 +71,7 @@ pub fn State.is_within_firsts(self, key: Pairing) -> Bool {
       })
 
   second = @second_at(key) else return false
-  keys = @reviews.keys_in(:under((key.0, key.1)))
+  keys = @first_scores.keys_in(:under((key.0, key.1)))
   keys.any(other => @first_at(other) is some(low) and low <= second)
     and keys.any(other => @first_at(other) is some(high) and high >= second)
 }
@@ -80,11 +80,12 @@ pub fn State.is_within_firsts(self, key: Pairing) -> Bool {
 
 fn has_lost_first(before: State, after: State, round_id: Str, number: Int) -> Bool {
   claim result == any id: Text {
-    before.reviews.row((round_id, number, id)) is not none
-      and after.reviews.row((round_id, number, id)) is none
+    before.first_scores.row((round_id, number, id)) is not none
+      and after.first_scores.row((round_id, number, id)) is none
   }
 
-  before.reviews.keys_in(:under((round_id, number))).any(key => not after.reviews.has(key))
+  before.first_scores.keys_in(:under((round_id, number)))
+    .any(key => not after.first_scores.has(key))
 }
 
 fn has_new_event(before: State, after: State, round_id: Str) -> Bool {

@@ -39,16 +39,16 @@ fn bars_hold(before: State, after: State) -> Bool {
 }
 
 fn scores_are_own(before: State, after: State, tx: saved_state.Tx) -> Bool {
-  after.reviews.all_changes(before.reviews, (key, _, review) => {
-    owner = review?.assessment.owner else return true
+  after.first_scores.all_changes(before.first_scores, (key, _, first) => {
+    owner = first?.assessment.owner else return true
     key.2 == tx.user_id and owner == tx.user_id and after.may_have_score(key)
   })
 }
 
 // So nobody can drop a score that they don't like.
 fn scores_stand(before: State, after: State) -> Bool {
-  after.reviews.all_changes(before.reviews, (key, _, review) => {
-    review is not none or not after.may_have_score(key)
+  after.first_scores.all_changes(before.first_scores, (key, _, first) => {
+    first is not none or not after.may_have_score(key)
   })
 }
 
@@ -68,16 +68,16 @@ fn ties_are_own(before: State, after: State, tx: saved_state.Tx) -> Bool {
 fn second_look_is_final(before: State, after: State) -> Bool {
   after.second_looks.all_changes(before.second_looks, (id, earlier, _) => {
     if earlier is not none { return not after.rounds.has(id) }
-    after.numbers(id).all(number => after.reviews.count_under((id, number)) > 0)
+    after.numbers(id).all(number => after.first_scores.count_under((id, number)) > 0)
   })
 }
 
 // Either can still be deleted, and a proposal that has no score left can be given one.
 fn first_scores_hold(before: State, after: State) -> Bool {
-  after.reviews.all_changes(before.reviews, (key, _, review) => {
-    review is none
+  after.first_scores.all_changes(before.first_scores, (key, _, first) => {
+    first is none
       or not after.second_looks.has(key.0)
-      or before.reviews.count_under((key.0, key.1)) == 0
+      or before.first_scores.count_under((key.0, key.1)) == 0
   })
     and after.proposals.all_changes(before.proposals, (key, _, proposal) => {
       proposal is none or not after.second_looks.has(key.0)
@@ -90,15 +90,15 @@ fn second_scores_fit(before: State, after: State, tx: saved_state.Tx) -> Bool {
     key.2 == tx.user_id
       and owner == tx.user_id
       and after.second_looks.has(key.0)
-      and after.reviews.has(key)
+      and after.first_scores.has(key)
       and after.has_firsts_apart(key.0, key.1)
       and after.is_within_firsts(key)
   })
 }
 
 fn second_scores_follow(before: State, after: State, tx: saved_state.Tx) -> Bool {
-  after.reviews.all_changes(before.reviews, (key, _, review) => {
-    review is not none or after.second_scores.count_under((key.0, key.1)) == 0
+  after.first_scores.all_changes(before.first_scores, (key, _, first) => {
+    first is not none or after.second_scores.count_under((key.0, key.1)) == 0
   })
     and after.second_scores.all_changes(before.second_scores, (key, _, _) => {
       key.2 == tx.user_id
@@ -111,14 +111,14 @@ fn second_scores_follow(before: State, after: State, tx: saved_state.Tx) -> Bool
 
 // This goes by the locks in `after`, so the change that locks a round can't edit it either.
 fn locks_hold(before: State, after: State) -> Bool {
-  State { rounds, proposals, reviews, ties, second_looks, second_scores, locks, .. } = after
+  State { rounds, proposals, first_scores, ties, second_looks, second_scores, locks, .. } = after
   locks.all_old_rows(before.locks, _ => false)
     and rounds.all_changes(
       before.rounds,
       (id, old_round, _) => old_round is none or not locks.has(id),
     )
     and proposals.all_changes(before.proposals, (key, _, _) => not locks.has(key.0))
-    and reviews.all_changes(before.reviews, (key, _, _) => not locks.has(key.0))
+    and first_scores.all_changes(before.first_scores, (key, _, _) => not locks.has(key.0))
     and ties.all_changes(before.ties, (key, _, _) => not locks.has(key.0))
     and second_looks.all_changes(before.second_looks, (id, _, _) => not locks.has(id))
     and second_scores.all_changes(before.second_scores, (key, _, _) => not locks.has(key.0))
@@ -219,7 +219,7 @@ fn signatures_are_true(before: State, after: State, tx: saved_state.Tx) -> Bool 
 fn changes_are_recorded(before: State, after: State) -> Bool {
   State {
     names: _,
-    reviews: _,
+    first_scores: _,
     second_scores: _,
     history: _,
     rounds,
@@ -280,18 +280,18 @@ fn only_empty_rounds_go(before: State, after: State) -> Bool {
 
 // It takes two tests, since either the score or the tie can come second.
 fn no_tied_scores(before: State, after: State) -> Bool {
-  after.reviews.all_changes(
-    before.reviews,
-    (key, _, review) => review is none or not after.ties.has(key),
+  after.first_scores.all_changes(
+    before.first_scores,
+    (key, _, first) => first is none or not after.ties.has(key),
   )
     and after.ties.all_changes(
       before.ties,
-      (key, earlier, _) => earlier is not none or not after.reviews.has(key),
+      (key, earlier, _) => earlier is not none or not after.first_scores.has(key),
     )
 }
 
 fn no_orphans(before: State, after: State) -> Bool {
   after.proposals.all_changes(before.proposals, (key, _, proposal) => {
-    proposal is not none or after.reviews.count_under(key) + after.ties.count_under(key) == 0
+    proposal is not none or after.first_scores.count_under(key) + after.ties.count_under(key) == 0
   })
 }

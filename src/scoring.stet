@@ -6,7 +6,7 @@ import ./access
 import ./account
 import ./progress
 import ./sealed
-import ./state { Assessment, Review, State }
+import ./state { Assessment, FirstScore, State }
 
 // `revision` is the one that the reviewer was shown, so they can't score an edited proposal unread.
 // Their assessment is none until they first save it.
@@ -20,11 +20,11 @@ export mutation give(
 ) -> Assessment? {
   proposal = access.proposal_to_score(db, user, round_id, number)
   revision.check_unchanged(proposal.revision)
-  assessment = change.over(sealed.own_assessment(db, user, round_id, number))
+  assessment = change.over(sealed.own_first(db, user, round_id, number))
     else fail calls.invalid("Choose a score from 1 to 10.")
 
-  review = Review { revision: proposal.revision, assessment: Private(user.id, assessment) }
-  db.reviews.put((round_id, number, user.id), review)
+  first = FirstScore { revision: proposal.revision, assessment: Private(user.id, assessment) }
+  db.first_scores.put((round_id, number, user.id), first)
   assessment
 }
 

@@ -6,13 +6,13 @@ import ./access
 import ./roles { Role }
 import ./state { Assessment, State }
 
-pub fn own_assessment(db: State, user: User, round_id: Str, number: Int) -> Assessment? {
+pub fn own_first(db: State, user: User, round_id: Str, number: Int) -> Assessment? {
   claim if result is not none {
-    db.reviews.row((round_id, number, user.id))?.assessment.owner == user.id
+    db.first_scores.row((round_id, number, user.id))?.assessment.owner == user.id
   }
 
-  review = try db.reviews.get((round_id, number, user.id))
-  review.assessment.read(private_rows.read_as(user.id))
+  first = try db.first_scores.get((round_id, number, user.id))
+  first.assessment.read(private_rows.read_as(user.id))
 }
 
 pub fn own_second(db: State, user: User, round_id: Str, number: Int) -> Assessment? {
@@ -42,7 +42,7 @@ pub fn unsealed_assessments(
   // They're that proposal's, so a locked round can't open the scores of another.
   claim if succeeds and result is some(shown) {
     every (reviewer_id, assessment, second) in shown {
-      db.reviews.row((round_id, number, reviewer_id))?.assessment
+      db.first_scores.row((round_id, number, reviewer_id))?.assessment
             .read(private_rows.read_as(reviewer_id))
           == assessment
         and db.second_scores.row((round_id, number, reviewer_id))?.assessment
@@ -58,13 +58,13 @@ pub fn unsealed_assessments(
   claim if succeeds and db.locks.has(round_id) and not db.ties.has((round_id, number, user.id)) {
     result is some(shown)
       and shown.map(row => row.0)
-        == db.reviews.keys_in(:under((round_id, number))).map(key => key.2)
+        == db.first_scores.keys_in(:under((round_id, number))).map(key => key.2)
   }
 
   if not access.may_see_who_scored(db, user, round_id, number) { return none }
-  db.reviews.keys_in(:under((round_id, number))).map(key => {
-    assessment = db.reviews.get(key)?.assessment.read(private_rows.read_as(key.2))
-      else panic("a review is saved under its owner's id")
+  db.first_scores.keys_in(:under((round_id, number))).map(key => {
+    assessment = db.first_scores.get(key)?.assessment.read(private_rows.read_as(key.2))
+      else panic("a score is saved under its owner's id")
     second = db.second_scores.get(key)?.assessment.read(private_rows.read_as(key.2))
     (key.2, copy assessment, second.map(it => copy it))
   })

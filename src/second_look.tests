@@ -85,7 +85,7 @@ test "when two open a second look as a score arrives, one succeeds, and the scor
       expect lines.size == lines_before + 1 and lines[0] == "{names[first]} opened the second look."
 
       expect replies[2].status() is 200 | 403
-      expect di.send(Server.proposals.one(cast.id, 4)).own_assessment
+      expect di.send(Server.proposals.one(cast.id, 4)).own_first
         == if replies[2].status() == 200 { some(Assessment { score: 3 }) } else { none }
     })
   })
@@ -97,7 +97,7 @@ test "in a second look, first scores and proposals are fixed, and the rest can s
     WithDi { cast, di, .. } = split_round()
     (ed, ed_id) = invited("ed")
     (id, admin) = (cast.id, cast.curator)
-    own = di.send(Server.proposals.one(id, 1)).own_assessment
+    own = di.send(Server.proposals.one(id, 1)).own_first
     admin.send(opening_call(cast))
     admin.send(Server.panel.seat(id, [ed_id]))
 
@@ -112,7 +112,7 @@ test "in a second look, first scores and proposals are fixed, and the rest can s
         admin.post_call(Server.proposals.update(id, 1, Edit.of(content("Salts"), content("Ice")))),
       ]
     expect replies.all(reply => reply.status() == 403 and reply.contains("The second look is open"))
-    expect di.send(Server.proposals.one(id, 1)).own_assessment == own
+    expect di.send(Server.proposals.one(id, 1)).own_first == own
 
     details = admin.send(Server.rounds.one(id)).details
     more_grains = Details { ..details, grains: 3 }

@@ -47,8 +47,8 @@ pub data Proposal { title: Title, laboratory: Laboratory, summary: Paragraphs, r
 
 pub data Assessment { score: Score, note: Paragraphs = "" }
 
-// A first score. The panel may know who has scored which revision, but not what they gave.
-pub data Review { revision: Int, assessment: Private<Assessment> }
+// The panel may know who has scored which revision, but not what they gave.
+pub data FirstScore { revision: Int, assessment: Private<Assessment> }
 
 // At the lock, this counts in place of its reviewer's first score.
 pub data SecondScore { assessment: Private<Assessment> }
@@ -111,7 +111,7 @@ pub type State {
   pub names: store.Table<Text, UserName> = store.Table(),
   pub rounds: store.Table<Text, Round> = store.Table(),               // by id
   pub proposals: store.Table<(Text, Int), Proposal> = store.Table(),  // by round and number
-  pub reviews: store.Table<Pairing, Review> = store.Table(),
+  pub first_scores: store.Table<Pairing, FirstScore> = store.Table(),
   pub ties: store.Table<Pairing, Tie> = store.Table(),
   pub second_looks: store.Table<Text, SecondLook> = store.Table(),  // by round
   pub second_scores: store.Table<Pairing, SecondScore> = store.Table(),
@@ -121,7 +121,8 @@ pub type State {
   pub history: store.Table<(Text, Text), Event> = store.Table(),  // by round, oldest first
 }
 
-pub State is store.Tables
+// `first_scores` is still saved under the name that it had before there were second looks.
+pub State is store.Tables { first_scores as "reviews" }
 
 // If the scores settle everything, a round is decided as soon as they're locked.
 pub type Stage = scoring | second_look | awaiting_draw | decided | set_aside
@@ -153,7 +154,7 @@ fn numbers_in(proposals: store.Table<(Text, Int), Proposal>, round_id: Str) -> L
 
 // In a second look, only a proposal that has no score left does, so that the round can be locked.
 pub fn State.takes_first_score(self, round_id: Str, number: Int) -> Bool {
-  not @second_looks.has(round_id) or @reviews.count_under((round_id, number)) == 0
+  not @second_looks.has(round_id) or @first_scores.count_under((round_id, number)) == 0
 }
 
 // Whether they have a tie to any of the round's proposals, whoever entered it.
@@ -190,7 +191,7 @@ pub State is saved_state.Stored {
       names: _,
       rounds: _,
       proposals: _,
-      reviews: _,
+      first_scores: _,
       ties: _,
       second_looks: _,
       second_scores: _,

@@ -13,8 +13,8 @@ fn sample_proposal() -> Proposal {
 }
 
 fn set_score(edit db: State, number: Int, reviewer: Str, score: Score) {
-  review = Review { revision: 1, assessment: Private(reviewer, Assessment { score }) }
-  db.reviews.put(("r", number, reviewer), review)
+  first = FirstScore { revision: 1, assessment: Private(reviewer, Assessment { score }) }
+  db.first_scores.put(("r", number, reviewer), first)
 }
 
 // The round "r" has three proposals, and Ann and Bo are on its panel. Ann has scored them all, and
@@ -232,10 +232,10 @@ test "only a reviewer on the panel scores, in their own name" {
 
 test "a score only goes with its proposal, with its reviewer, or for a tie" {
   rule = "a score only goes with its proposal, with its reviewer, or for a tie"
-  expect not passes(rule, open_state(), "cora", db => db.reviews.remove(("r", 2, "ann")))
+  expect not passes(rule, open_state(), "cora", db => db.first_scores.remove(("r", 2, "ann")))
   expect passes(rule, open_state(), "cora", db => {
     db.proposals.remove(("r", 2))
-    db.reviews.remove(("r", 2, "ann"))
+    db.first_scores.remove(("r", 2, "ann"))
   })
 }
 
@@ -278,7 +278,7 @@ test "nobody removes their own tie from off the panel" {
 test "a second look is opened once, when every proposal has a score" {
   rule = "a second look is opened once, when every proposal has a score"
   var unscored = open_state(), opened = open_state()
-  unscored.reviews.remove(("r", 3, "ann"))
+  unscored.first_scores.remove(("r", 3, "ann"))
   expect not passes(rule, unscored, "cora", db => open_second_look(edit db))
 
   opened.second_looks.put("r", SecondLook { by: "cy", at: Moment.epoch() })
@@ -295,7 +295,7 @@ test "a second look fixes the first scores and the proposals" {
   expect not passes(rule, opened, "cora", db => add_proposal(edit db, 4, last_number: 4))
   expect not passes(rule, opened, "cora", db => db.proposals.put(("r", 3), revised))
 
-  opened.reviews.remove(("r", 2, "ann"))
+  opened.first_scores.remove(("r", 2, "ann"))
   expect passes(rule, opened, "bo", db => set_score(edit db, 2, "bo", 8))
 }
 
@@ -326,7 +326,7 @@ test "second scores all go with a first score, and otherwise only when their aut
   is_deleted = each(false, true)
   expect is_deleted == passes(rule, narrowed, "bo", db => {
     set_tie(edit db, 1, "bo", :reviewer)
-    db.reviews.remove(("r", 1, "bo"))
+    db.first_scores.remove(("r", 1, "bo"))
     if is_deleted { db.second_scores.remove(("r", 1, "ann")) }
   })
 }
@@ -541,7 +541,7 @@ test "a proposal's scores and ties go with it" {
   set_tie(edit tied, 2, "bo", :reviewer)
   expect not passes(rule, tied, "cora", db => {
     db.proposals.remove(("r", 2))
-    db.reviews.remove(("r", 2, "ann"))
+    db.first_scores.remove(("r", 2, "ann"))
   })
 }
 

@@ -118,7 +118,7 @@ test "if a score and a tie arrive together, only the tie stays" with scenarios {
       })
 
       expect replies[1].status() == 200
-      expect cast.ann.send(Server.proposals.one(cast.id, 1)).own_assessment is none
+      expect cast.ann.send(Server.proposals.one(cast.id, 1)).own_first is none
     })
   })
 }
@@ -249,7 +249,7 @@ test "a tie's record stands, however it races the removal of a declaration and a
       expect replies[0].status() == 200 and replies[1].status() == 200
       expect ann.send(Server.ties.list(id, 1)).map(tie => tie.entry.value.reason)
         == ["Same laboratory"]
-      expect ann.send(Server.proposals.one(id, 1)).own_assessment is none
+      expect ann.send(Server.proposals.one(id, 1)).own_first is none
     })
   })
 }

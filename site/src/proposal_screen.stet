@@ -68,7 +68,7 @@ view ReviewerCard(round: Overview, proposal: Opened, dispute: Dispute?) {
         firsts={firsts}
         saved={dispute?.own_second}
       />
-    } else if proposal.own_assessment is some(own) {
+    } else if proposal.own_first is some(own) {
       <p>"This proposal isn't disputed, so your score of {own.score} stands."</p>
       if not own.note.is_blank() { <p class="prose muted">{own.note}</p> }
     } else {

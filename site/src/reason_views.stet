@@ -79,23 +79,23 @@ pub view Assessments(assessments: List<SignedAssessment>?) {
     <h3>"Scores and notes"</h3>
     if assessments is some(signed) {
       <ul class="list" aria-label="Scores and notes">
-        for review in signed {
+        for given in signed {
           <li>
-            <Avatar name={review.name}/>
+            <Avatar name={given.name}/>
             <div>
-              <span class="reviewer">{review.name}</span>
-              if review.is_outdated { <small>"Scored before the proposal was last edited"</small> }
-              if not review.note.is_blank() { <p class="prose muted">{review.note}</p> }
-              if review.second is some(second) and not second.note.is_blank() {
+              <span class="reviewer">{given.name}</span>
+              if given.is_outdated { <small>"Scored before the proposal was last edited"</small> }
+              if not given.note.is_blank() { <p class="prose muted">{given.note}</p> }
+              if given.second is some(second) and not second.note.is_blank() {
                 <p class="prose muted"><b>"Second look: "</b>{second.note}</p>
               }
             </div>
             <strong class="score">
-              if review.second is some(second) {
-                <span class="replaced">"{review.score}, then "</span>
+              if given.second is some(second) {
+                <span class="replaced">"{given.score}, then "</span>
                 "{second.score}"
               } else {
-                "{review.score}"
+                "{given.score}"
               }
             </strong>
           </li>

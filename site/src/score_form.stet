@@ -12,7 +12,7 @@ import ./layout { LongField }
 
 pub view ScoreForm(round_id: Text, proposal: Opened, is_final: Bool) {
   live decision = calls.deciding_on(proposal.revision)
-  var draft = Draft.of(proposal.own_assessment)
+  var draft = Draft.of(proposal.own_first)
 
   <form
     edits={edit @draft}
@@ -74,7 +74,7 @@ pub view SecondScoreForm(
     <fieldset>
       <legend>"Your second score, from {@low} to {@high}"</legend>
       <Scale draft={edit @draft} low={@low} high={@high}/>
-      if proposal.own_assessment is some(first) {
+      if proposal.own_first is some(first) {
         <div class="anchors muted">"Without one, your first score of {first.score} counts."</div>
       }
     </fieldset>
