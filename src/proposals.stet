@@ -3,6 +3,7 @@ import calls { Edit, Seen }
 import fields
 import json { Json }
 import server/backend { Tx, User }
+import ../share/labels { proposal_label }
 import ./access
 import ./deleting
 import ./disputes
@@ -37,7 +38,7 @@ export query list(user: User, db: State, round_id: Text) -> List<Listed> {
   access.proposals(db, user, round_id).map(((number, proposal)) => Listed {
     number,
     title: proposal.title,
-    label: "{number}. {proposal.title}",
+    label: proposal_label(number, proposal.title),
     laboratory: proposal.laboratory,
     scores: progress.tally(db, round_id, [number], round.panel),
     second_scores: if disputes.is_disputed(db, round_id, number) {

@@ -3,11 +3,12 @@
 import calls { Edit, Seen }
 import server/backend { Tx, User }
 import ../share/cutoff { Grains }
+import ../share/stages { Stage }
 import ./access { Duty }
 import ./account
 import ./history
 import ./progress { SecondLookProgress, Tally }
-import ./state { Paragraphs, Reason, Round, SetAside, Stage, State, Title }
+import ./state { Paragraphs, Reason, Round, SetAside, State, Title }
 
 pub data Details { title: Title, sample: Paragraphs = "", grains: Grains }
 
@@ -55,7 +56,7 @@ fn overview(db: State, user: User, id: Str) -> Overview {
       reason: saved.reason,
     }),
     may_run,
-    may_change: may_run and stage is :scoring | :second_look,
+    may_change: may_run and not stage.is_locked,
     is_barred: access.is_barred(user, round),
     tied_to: access.numbers_tied_to(db, user, id, numbers),
     proposals: numbers.size,

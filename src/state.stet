@@ -12,6 +12,7 @@ import server/private_rows { Private }
 import server/saved_state
 import server/store
 import ../share/cutoff { Contest, Grains, Score }
+import ../share/stages { Stage }
 import ./lottery { Lots }
 import ./roles { Role }
 
@@ -123,9 +124,6 @@ pub type State {
 
 // `first_scores` is still saved under the name that it had before there were second looks.
 pub State is store.Tables { first_scores as "reviews" }
-
-// If the scores settle everything, a round is decided as soon as they're locked.
-pub type Stage = scoring | second_look | awaiting_draw | decided | set_aside
 
 pub fn State.stage(self, round_id: Str) -> Stage {
   lock = @locks.get(round_id)

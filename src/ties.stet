@@ -4,6 +4,7 @@ import calls { Seen }
 import fields
 import format { Flat }
 import server/backend { Tx, User }
+import ../share/labels { proposal_label }
 import ./access
 import ./account
 import ./deleting
@@ -53,8 +54,11 @@ pub RoundTie is fields.Fields
 // It has the ties of those who have left the panel too.
 export query of_round(user: User, db: State, round_id: Text) -> List<RoundTie> {
   access.proposals(db, user, round_id).flat_map(((number, proposal)) => {
-    entries(db, user, round_id, number)
-      .map(entry => RoundTie { number, proposal: "{number}. {proposal.title}", entry: Flat(entry) })
+    entries(db, user, round_id, number).map(entry => RoundTie {
+      number,
+      proposal: proposal_label(number, proposal.title),
+      entry: Flat(entry),
+    })
   })
 }
 

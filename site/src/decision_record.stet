@@ -4,6 +4,7 @@ import csv
 import fields
 import icons { Icon }
 import extra/data_table
+import ../../share/labels { proposal_label }
 import ../../src/decision { Decision }
 import ./wording
 
@@ -53,7 +54,7 @@ fn ticket_rows(decision: Decision) -> List<TicketRow> {
     lot = try placing.lot
     TicketRow {
       place: wording.ordinal(lot.place),
-      proposal: "{placing.entry.number}. {placing.title}",
+      proposal: proposal_label(placing.entry.number, placing.title),
       ticket: "{lot.ticket.first_bytes(12)}…",
     }
   })

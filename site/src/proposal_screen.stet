@@ -2,6 +2,7 @@
 import calls
 import router
 import widgets/dialog
+import ../../share/labels { proposal_label }
 import ../../src/decision
 import ../../src/proposals { Opened }
 import ../../src/rounds { Overview }
@@ -28,7 +29,7 @@ view ProposalScreen(id: Text, number: Int) at "/rounds/{id}/proposals/{number}" 
   <div class="with-aside">
     <article class="stack">
       <hgroup>
-        <h2 class="proposal-title">"{number}. {@content.title}"</h2>
+        <h2 class="proposal-title">{proposal_label(number, @content.title)}</h2>
         <p>{@content.laboratory}</p>
       </hgroup>
       if @content.summary.is_blank() {

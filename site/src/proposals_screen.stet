@@ -65,7 +65,7 @@ view ProposalTable(round: Overview, listed: List<Listed>) {
         <Icon name={icons.plus}/>
         "Enter proposals"
       </button>
-    } else if round.duty is :reviewer and round.stage is :scoring | :second_look {
+    } else if round.duty is :reviewer and not round.stage.is_locked {
       <NextToScore round_id={round.id} listed={listed}/>
     }
   </div>

@@ -1,5 +1,6 @@
 // Draws each proposal's range on one scale, across the band of scores that are too close to call.
 import ../../share/cutoff { Contest, Entry, Verdict, highest_score, lowest_score }
+import ../../share/labels { proposal_label }
 import ../../share/outcomes { Outcome }
 import ../../src/decision { Placing }
 import ./wording
@@ -73,7 +74,7 @@ fn reason(verdict: Verdict, grains: Int) -> Text {
 }
 
 view Name(placing: Placing, round_id: Text?) {
-  live label = "{placing.entry.number}. {placing.title}"
+  live label = proposal_label(placing.entry.number, placing.title)
 
   <div class="name">
     if round_id is some(id) {

@@ -47,10 +47,10 @@ view RoundCard(round: Overview) {
     <div class="sky dark">
       <h2>
         // Once the scores are locked, the decision is what people come for.
-        if round.stage is :scoring | :second_look {
-          <a href="/rounds/{round.id}">{round.details.title}</a>
-        } else {
+        if round.stage.is_locked {
           <a href="/rounds/{round.id}/decision">{round.details.title}</a>
+        } else {
+          <a href="/rounds/{round.id}">{round.details.title}</a>
         }
       </h2>
       <p class="muted">

@@ -1,6 +1,6 @@
 // Shows which stage a round has reached.
 import icons { Icon }
-import ../../src/state { Stage }
+import ../../share/stages { Stage }
 
 pub view StageBadge(stage: Stage) {
   match stage {
@@ -12,6 +12,7 @@ pub view StageBadge(stage: Stage) {
   }
 }
 
+// In the order that a round takes them.
 const steps: [(Stage, Str)] = [
   (:scoring, "Scoring"), (:second_look, "Second look"), (:awaiting_draw, "Locked"),
   (:decided, "Decided"),
@@ -25,7 +26,7 @@ pub view StageSteps(stage: Stage, has_second_look: Bool) {
   <ol class="steps" aria-label="Stage">
     taken = steps.filter(((step, _)) => has_second_look or step is not :second_look)
     for i, (step, name) in taken key step {
-      is_done = Int(step) < Int(stage) or stage is :decided
+      is_done = stage is :decided or taken[i + 1..].any(((later, _)) => later == stage)
       <li class.done={is_done} aria-current={if step == stage { "step" }}>
         <span class="mark" aria-hidden="true">
           if is_done { <Icon name={icons.check}/> } else { "{i + 1}" }

@@ -37,7 +37,7 @@ pub view Ties(round: Overview, number: Int, listed: List<ListedTie>) {
         </KnownPeople>
       </ul>
     }
-    if round.stage is :scoring | :second_look and @may_add {
+    if @may_add and not round.stage.is_locked {
       <div>
         <button on.click={@is_adding = true}>
           <Icon name={icons.link_2}/>
