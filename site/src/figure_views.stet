@@ -2,14 +2,14 @@
 import ../../src/figures { PanelFigures }
 import ../../src/panel { Reviewer }
 
-pub view OwnFigures(panel: PanelFigures, reviewer: Reviewer, viewer_has_tie: Bool) {
-  live own = panel.reviewers.first_where(row => row.reviewer_id == reviewer.id)?.figures
+pub view FiguresOf(panel: PanelFigures, reviewer: Reviewer, viewer_has_tie: Bool) {
+  live figures = panel.reviewers.first_where(row => row.reviewer_id == reviewer.id)?.figures
 
-  if @own is some(own) {
+  if @figures is some(figures) {
     <dl class="figures">
-      <div><dt>"Mean"</dt><dd>"{own.mean}"</dd></div>
-      <div><dt>"Lowest on"</dt><dd>"{own.lowest_on}"</dd></div>
-      <div><dt>"Highest on"</dt><dd>"{own.highest_on}"</dd></div>
+      <div><dt>"Mean"</dt><dd>"{figures.mean}"</dd></div>
+      <div><dt>"Lowest on"</dt><dd>"{figures.lowest_on}"</dd></div>
+      <div><dt>"Highest on"</dt><dd>"{figures.highest_on}"</dd></div>
     </dl>
   } else {
     <p class="figures muted">

@@ -8,7 +8,7 @@ import ../../src/figures { PanelFigures }
 import ../../src/panel { Reviewer }
 import ../../src/people
 import ../../src/rounds { Overview }
-import ./figure_views { FiguresKey, OwnFigures }
+import ./figure_views { FiguresKey, FiguresOf }
 import ./naming { KnownPeople }
 import ./progress_views { TallyBar }
 import ./round_layout { RoundLayout }
@@ -50,7 +50,8 @@ view LeftOut(numbers: List<Int>, has_figures: Bool) {
 }
 
 view ReviewerRow(round: Overview, reviewer: Reviewer, label: Text, figures: PanelFigures?) {
-  live decision = calls.deciding_on(reviewer.scores.given + (reviewer.second_scores?.given else 0))
+  live scores_given =
+    calls.deciding_on(reviewer.scores.given + (reviewer.second_scores?.given else 0))
 
   action unseat() {
     skip if running
@@ -62,7 +63,7 @@ view ReviewerRow(round: Overview, reviewer: Reviewer, label: Text, figures: Pane
     }
 
     if await dialog.confirm(question, detail, accept: "Take off", is_destructive: true) {
-      await Server.panel.unseat(round.id, reviewer.id, @decision.seen)
+      await Server.panel.unseat(round.id, reviewer.id, @scores_given.seen)
     }
   }
 
@@ -76,7 +77,7 @@ view ReviewerRow(round: Overview, reviewer: Reviewer, label: Text, figures: Pane
     </div>
     <TallyBar label="Scores from {label}" tally={reviewer.scores}/>
     if figures is some(shown) {
-      <OwnFigures panel={shown} reviewer={reviewer} viewer_has_tie={not round.tied_to.is_empty()}/>
+      <FiguresOf panel={shown} reviewer={reviewer} viewer_has_tie={not round.tied_to.is_empty()}/>
     }
     if round.may_change {
       <button class="ghost small" aria-label="Remove {label}" on.click={unseat()}>"Remove"</button>

@@ -81,7 +81,7 @@ view ReviewerCard(round: Overview, proposal: Opened, dispute: Dispute?) {
 }
 
 view CuratorButtons(round_id: Text, proposal: Opened, may_edit: Bool) {
-  live decision = calls.deciding_on(proposal.revision)
+  live revision = calls.deciding_on(proposal.revision)
   var is_editing = false
 
   action withdraw() {
@@ -90,7 +90,7 @@ view CuratorButtons(round_id: Text, proposal: Opened, may_edit: Bool) {
     question = "Withdraw “{proposal.content.title}”?"
     detail = "It leaves the round for good, and any scores for it are deleted. If it's entered again, it starts with no ties."
     if await dialog.confirm(question, detail, accept: "Withdraw", is_destructive: true) {
-      await Server.proposals.withdraw(round_id, proposal.number, @decision.seen)
+      await Server.proposals.withdraw(round_id, proposal.number, @revision.seen)
       router.replace("/rounds/{round_id}")
     }
   }

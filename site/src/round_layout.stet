@@ -59,7 +59,7 @@ fn current(area: Str) -> Literal? {
 }
 
 view RoundMenu(round: Overview) {
-  live decision = calls.deciding_on(round.details)
+  live details = calls.deciding_on(round.details)
   var is_editing = false
 
   action delete() {
@@ -67,7 +67,7 @@ view RoundMenu(round: Overview) {
 
     question = "Delete “{round.details.title}”?"
     if await dialog.confirm(question, accept: "Delete", is_destructive: true) {
-      await Server.rounds.delete(round.id, @decision.seen)
+      await Server.rounds.delete(round.id, @details.seen)
       router.replace("/")
     }
   }

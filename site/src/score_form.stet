@@ -11,14 +11,14 @@ import ../../src/state { Assessment }
 import ./layout { LongField }
 
 pub view ScoreForm(round_id: Text, proposal: Opened, is_final: Bool) {
-  live decision = calls.deciding_on(proposal.revision)
+  live revision = calls.deciding_on(proposal.revision)
   var draft = Draft.of(proposal.own_first)
 
   <form
     edits={edit @draft}
     key={proposal.number}
     on.submit={
-      await Server.scoring.give(round_id, proposal.number, @decision.seen, form)
+      await Server.scoring.give(round_id, proposal.number, @revision.seen, form)
       toasts.show("Your score for proposal {proposal.number} has been saved.", kind: :success)
       move_on(round_id, proposal)
     }
@@ -54,7 +54,7 @@ pub view SecondScoreForm(
   firsts: List<Assessment>,
   saved: Assessment?,
 ) {
-  live decision = calls.deciding_on(Int(firsts.size))
+  live first_scores = calls.deciding_on(Int(firsts.size))
   live low = firsts[0].score
   live high = firsts[firsts.size - 1].score
   var draft = Draft.of(saved)
@@ -63,7 +63,7 @@ pub view SecondScoreForm(
     edits={edit @draft}
     key={proposal.number}
     on.submit={
-      await Server.second_look.give(round_id, proposal.number, @decision.seen, form)
+      await Server.second_look.give(round_id, proposal.number, @first_scores.seen, form)
       toasts.show(
         "Your second score for proposal {proposal.number} has been saved.",
         kind: :success,
@@ -93,12 +93,12 @@ pub view SecondScoreForm(
 }
 
 view ClearButton(round_id: Text, number: Int, saved: Assessment) {
-  live decision = calls.deciding_on(saved)
+  live second_score = calls.deciding_on(saved)
 
   <button
     type="button"
     class="ghost"
-    on.click={await Server.second_look.clear(round_id, number, @decision.seen)}
+    on.click={await Server.second_look.clear(round_id, number, @second_score.seen)}
   >
     "Clear second score"
   </button>

@@ -52,7 +52,7 @@ pub view Ties(round: Overview, number: Int, listed: List<ListedTie>) {
 }
 
 view TieRow(round_id: Text, number: Int, tie: TieEntry, label: Text, may_remove: Bool) {
-  live decision = calls.deciding_on(tie.reason)
+  live reason = calls.deciding_on(tie.reason)
 
   <li>
     <div>
@@ -63,7 +63,7 @@ view TieRow(round_id: Text, number: Int, tie: TieEntry, label: Text, may_remove:
       <button
         class="ghost small"
         aria-label="Remove {label}'s tie"
-        on.click={await Server.ties.remove(round_id, number, tie.reviewer_id, @decision.seen)}
+        on.click={await Server.ties.remove(round_id, number, tie.reviewer_id, @reason.seen)}
       >
         "Remove"
       </button>
