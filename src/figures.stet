@@ -71,10 +71,13 @@ fn counted_scores(db: State, user: User, round_id: Str, number: Int) -> List<Cou
   }
 
   assessments = sealed.unsealed_assessments(db, user, round_id, number) else return []
-  assessments.map(((reviewer_id, first, second)) => Counted {
+  scores = assessments.map(((reviewer_id, first, second)) => Counted {
     reviewer_id,
     score: second?.score else first.score,
   })
+
+  proof all_are_counted(scores, db, user, round_id, number)
+  scores
 }
 
 fn figures_of(reviewer_id: Str, proposals: [List<Counted>]) -> Figures? {

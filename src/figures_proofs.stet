@@ -61,6 +61,26 @@ spec fn is_alone_at(end: End, db: State, user: User, pairing: Pairing) -> Bool {
 
 // ## The code meets those definitions
 
+// A list that has an open score for each of a proposal's first scores leaves none out.
+proof fn all_are_counted(scores: [Counted], db: State, user: User, round_id: Str, number: Int) {
+  spec keys = db.first_scores.keys_in(:under((round_id, number)))
+
+  require scores.map(counted => counted.reviewer_id) == keys.map(key => key.2)
+  require every counted in scores {
+    open_score(db, user, (round_id, number, counted.reviewer_id)) == counted.score
+  }
+
+  claim are_open_scores(scores, db, user, round_id, number)
+
+  prove every id: Text {
+    if db.first_at((round_id, number, id)) is not none { keys.has((round_id, number, id)) }
+  }
+
+  prove every key in keys {
+    any counted in scores { counted.reviewer_id == key.2 }
+  }
+}
+
 proof fn one_proposal_agrees(scores: [Counted], db: State, user: User, pairing: Pairing) {
   require are_open_scores(scores, db, user, pairing.0, pairing.1)
 
