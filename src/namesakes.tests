@@ -28,8 +28,7 @@ test "a curator can record a tie for the right one of two namesakes" with scenar
     tab.type("Reviewer", choices[0])
     tab.type("Reason", "Her own lab")
     tab.click("Save tie")
-    expect cast.bo.send(Server.ties.list(cast.id, 1)).map(tie => tie.entry.value.reviewer_id)
-      == [namesake_id]
+    expect cast.bo.send(Server.ties.list(cast.id, 1)).map(tie => tie.reviewer_id) == [namesake_id]
     expect cast.ann.send(Server.proposals.one(cast.id, 1)).own_first?.score == 8
   })
 }

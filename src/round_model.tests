@@ -379,7 +379,7 @@ fn expect_counts(cast: Cast, model: Model) {
 
 fn expect_ties(cast: Cast, model: Model) {
   for number in model.numbers {
-    sent = cast.curator.send(Server.ties.list(cast.id, number)).map(tie => tie.entry.value)
+    sent = cast.curator.send(Server.ties.list(cast.id, number))
     entered = model.ties.filter(tie => tie.1 == number)
     expect sent.map(tie => "{tie.name}, {tie.entered_by.name}, {tie.reason}").sorted()
       == entered.map(((who, _, by)) => "{who.name}, {by.name}, {reason_for(by)}").sorted()

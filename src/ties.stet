@@ -2,7 +2,6 @@
 // both.
 import calls { Seen }
 import fields
-import format { Flat }
 import server/backend { Tx, User }
 import ../share/labels { proposal_label }
 import ./access
@@ -11,53 +10,66 @@ import ./deleting
 import ./history
 import ./state { Pairing, Reason, Side, State, Tie }
 
-// A declaration or a record. A tie that both sides have entered has one of each.
-pub data TieEntry { reviewer_id: Text, name: Text, reason: Text, entered_by: Side }
-
-pub TieEntry is fields.Fields
-
-fn entries(db: State, user: User, round_id: Str, number: Int) -> List<TieEntry> {
+// Makes a row for each declaration or record of a tie to the proposal, from the reviewer's id, the
+// side and the reason. So a tie that both sides have entered has two.
+fn rows_for<T: Owned>(
+  db: State,
+  user: User,
+  round_id: Str,
+  number: Int,
+  row: fn(Str, Side, Str) -> T,
+) -> List<T> {
   access.ties(db, user, round_id, number).flat_map(((reviewer_id, tie)) => {
-    Side.all.filter_map(side => TieEntry {
-      reviewer_id,
-      name: account.name_of(db, reviewer_id),
-      reason: try tie.reason_from(side),
-      entered_by: side,
-    })
+    Side.all.filter_map(side => row(reviewer_id, side, try tie.reason_from(side)))
   })
 }
 
-// A reply, or a table on the page, has the fields of a `Flat` beside the others.
-pub data ListedTie { entry: Flat<TieEntry>, is_yours: Bool, may_remove: Bool }
+// A row on a proposal's screen.
+pub data ListedTie {
+  reviewer_id: Text,
+  name: Text,
+  reason: Text,
+  entered_by: Side,
+  is_yours: Bool,
+  may_remove: Bool,
+}
 
 export query list(user: User, db: State, round_id: Text, number: Int) -> List<ListedTie> {
   round = access.round(db, user, round_id)
-  entries(db, user, round_id, number).map(entry => ListedTie {
-    entry: Flat(entry),
-    is_yours: entry.reviewer_id == user.id,
+  rows_for(db, user, round_id, number, (reviewer_id, side, reason) => ListedTie {
+    reviewer_id,
+    name: account.name_of(db, reviewer_id),
+    reason,
+    entered_by: side,
+    is_yours: reviewer_id == user.id,
     may_remove: not db.locks.has(round_id)
-      and access.may_remove_tie(
-        db,
-        user,
-        round,
-        (round_id, number, entry.reviewer_id),
-        entry.entered_by,
-      ),
+      and access.may_remove_tie(db, user, round, (round_id, number, reviewer_id), side),
   })
 }
 
-// `proposal` is as in "3. Gases".
-pub data RoundTie { number: Int, proposal: Text, entry: Flat<TieEntry> }
+// A row in a set-aside round's table. It has no button, and asking `may_remove` for every tie of a
+// large round would be slow.
+pub data RoundTie {
+  number: Int,
+  proposal: Text,
+  reviewer_id: Text,
+  name: Text,
+  reason: Text,
+  entered_by: Side,
+}
 
 pub RoundTie is fields.Fields
 
 // It has the ties of those who have left the panel too.
 export query of_round(user: User, db: State, round_id: Text) -> List<RoundTie> {
   access.proposals(db, user, round_id).flat_map(((number, proposal)) => {
-    entries(db, user, round_id, number).map(entry => RoundTie {
+    rows_for(db, user, round_id, number, (reviewer_id, side, reason) => RoundTie {
       number,
       proposal: proposal_label(number, proposal.title),
-      entry: Flat(entry),
+      reviewer_id,
+      name: account.name_of(db, reviewer_id),
+      reason,
+      entered_by: side,
     })
   })
 }

@@ -149,7 +149,7 @@ test "a withdrawn proposal takes its ties with it, and leaves the others" with s
     }
 
     cast.curator.send(Server.proposals.withdraw(cast.id, 1, Seen.of(1)))
-    expect cast.bo.send(Server.ties.list(cast.id, 2)).map(tie => tie.entry.value.name) == ["ann"]
+    expect cast.bo.send(Server.ties.list(cast.id, 2)).map(tie => tie.name) == ["ann"]
   })
 }
 
@@ -226,9 +226,9 @@ test "removing a declaration twice leaves the record, even if it has the same re
     (removing, listing) =
       (Server.ties.remove(id, 1, cast.ann_id, Seen.of("Co-author")), Server.ties.list(id, 1))
     ann.send(removing)
-    expect ann.send(listing).map(tie => tie.entry.value.entered_by) == [:curator]
+    expect ann.send(listing).map(tie => tie.entered_by) == [:curator]
     expect ann.send(removing) fails e and e.kind is :forbidden
-    expect ann.send(listing).map(tie => tie.entry.value.entered_by) == [:curator]
+    expect ann.send(listing).map(tie => tie.entered_by) == [:curator]
   })
 }
 
@@ -247,8 +247,7 @@ test "a tie's record stands, however it races the removal of a declaration and a
       })
 
       expect replies[0].status() == 200 and replies[1].status() == 200
-      expect ann.send(Server.ties.list(id, 1)).map(tie => tie.entry.value.reason)
-        == ["Same laboratory"]
+      expect ann.send(Server.ties.list(id, 1)).map(tie => tie.reason) == ["Same laboratory"]
       expect ann.send(Server.proposals.one(id, 1)).own_first is none
     })
   })

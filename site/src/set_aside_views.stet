@@ -86,7 +86,7 @@ view TieTable(duty: Duty, listed: List<RoundTie>) {
   ]
   live table = data_table.table(
     listed,
-    row => "{row.number} {tie_views.entry_key(row.entry.value)}",
+    row => "{row.number} {row.reviewer_id} {row.entered_by.name}",
     @columns,
     is_paged: false,
   )
@@ -95,10 +95,9 @@ view TieTable(duty: Duty, listed: List<RoundTie>) {
     view content(known) {
       <data_table.Table table={@table} label="Ties">
         view cell(row, field) {
-          entry = row.entry.value
           match field {
-            "name" => "{naming.label(known, entry.reviewer_id, entry.name)}"
-            "entered_by" => "{tie_views.how_entered(entry.entered_by)}"
+            "name" => "{naming.label(known, row.reviewer_id, row.name)}"
+            "entered_by" => "{tie_views.how_entered(row.entered_by)}"
             else => "{@table.cell_text(row, field)}"
           }
         }

@@ -6,12 +6,12 @@ import ../../src/panel
 import ../../src/people
 import ../../src/rounds { Overview }
 import ../../src/state { Side }
-import ../../src/ties { ListedTie, TieEntry }
+import ../../src/ties { ListedTie }
 import ./layout { Field }
 import ./naming { KnownPeople }
 
 pub view Ties(round: Overview, number: Int, listed: List<ListedTie>) {
-  live has_declared = listed.any(tie => tie.is_yours and tie.entry.value.entered_by is :reviewer)
+  live has_declared = listed.any(tie => tie.is_yours and tie.entered_by is :reviewer)
   live may_add = round.may_run or (round.duty is :reviewer and not @has_declared)
   var is_adding = false
 
@@ -23,15 +23,9 @@ pub view Ties(round: Overview, number: Int, listed: List<ListedTie>) {
       <ul class="list" aria-label="Ties">
         <KnownPeople duty={round.duty}>
           view content(known) {
-            for tie in listed key entry_key(tie.entry.value) {
-              entry = tie.entry.value
-              <TieRow
-                round_id={round.id}
-                number={number}
-                tie={entry}
-                label={naming.label(known, entry.reviewer_id, entry.name)}
-                may_remove={tie.may_remove}
-              />
+            for tie in listed key "{tie.reviewer_id} {tie.entered_by.name}" {
+              label = naming.label(known, tie.reviewer_id, tie.name)
+              <TieRow round_id={round.id} number={number} tie={tie} label={label}/>
             }
           }
         </KnownPeople>
@@ -51,7 +45,7 @@ pub view Ties(round: Overview, number: Int, listed: List<ListedTie>) {
   </section>
 }
 
-view TieRow(round_id: Text, number: Int, tie: TieEntry, label: Text, may_remove: Bool) {
+view TieRow(round_id: Text, number: Int, tie: ListedTie, label: Text) {
   live reason = calls.deciding_on(tie.reason)
 
   <li>
@@ -59,7 +53,7 @@ view TieRow(round_id: Text, number: Int, tie: TieEntry, label: Text, may_remove:
       <span class="tie">"{label}: {tie.reason}"</span>
       <small>{how_entered(tie.entered_by)}</small>
     </div>
-    if may_remove {
+    if tie.may_remove {
       <button
         class="ghost small"
         aria-label="Remove {label}'s tie"
@@ -70,9 +64,6 @@ view TieRow(round_id: Text, number: Int, tie: TieEntry, label: Text, may_remove:
     }
   </li>
 }
-
-// This tells one of a proposal's entries from the others.
-pub fn entry_key(entry: TieEntry) -> Text { "{entry.reviewer_id} {entry.entered_by.name}" }
 
 pub table how_entered(side: Side) -> Str {
   :reviewer => "Declared by them"
