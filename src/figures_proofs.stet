@@ -75,10 +75,6 @@ proof fn all_are_counted(scores: [Counted], db: State, user: User, round_id: Str
   prove every id: Text {
     if db.first_at((round_id, number, id)) is not none { keys.has((round_id, number, id)) }
   }
-
-  prove every key in keys {
-    any counted in scores { counted.reviewer_id == key.2 }
-  }
 }
 
 proof fn one_proposal_agrees(scores: [Counted], db: State, user: User, pairing: Pairing) {

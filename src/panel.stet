@@ -66,6 +66,10 @@ export mutation unseat(
   reviewer_id: Text,
   scores_given: Seen<Int>,
 ) {
+  claim if succeeds and (old db).rounds.row(round_id)?.panel.has(reviewer_id) == true {
+    every number: Int { db.first_scores.row((round_id, number, reviewer_id)) is none }
+  }
+
   round = access.round_to_change(db, user, round_id)
   if not round.panel.has(reviewer_id) { return }
   scores_given.check_unchanged(count_scores(db, round_id, reviewer_id))
