@@ -13,7 +13,7 @@ There are none.
 - The draw's seed is made when the button is pressed. A proposal's ticket is the SHA-256 of `SEED:NUMBER`, and the lowest tickets win.
 
 ### The order of things
-- The second look, the lock, the draw and setting aside come in that order. Each happens at most once, even if two people press together, and is never changed or undone.
+- The second look, the lock, the draw and setting aside come in that order, though a round may have just the lock. Each happens at most once, even if two people press together, and is never changed or undone.
 - A second look and a lock each need at least one proposal, and a score for every proposal.
 - After the lock, nothing that the decision rests on changes: the scores, ties, proposals, panel and number of grains.
 - Only a locked round is drawn or set aside. It can be set aside with a draw or without one, and no lots are drawn after that.
